@@ -1,0 +1,30 @@
+# Notes
+
+## Open questions about the spec
+- **Do two "change" marks disagree?** Here they do, unless their comments are the same, since "make it shorter" and "say more" can't both be followed. Two "keep" marks agree whatever their comments say, and so do two "cut" marks. The first comment is then the one that's sent, unless the lead picks another.
+- **Does silence disagree?** No. A paragraph that nobody has marked is kept, and the lead may send before everyone has finished. They're told who hasn't.
+- **May reviewers see each other's marks?** Yes, so that they can come to agree before the lead has to choose.
+- **What happens when the included rounds run out?** The lead can still send one, after accepting its fee. The app records fees, and takes no payments.
+- **What if the lead leaves?** The writer can make one of the existing reviewers the lead. If there are none, the writer has to start a new project. A writer who could add people to the client's side could add a second account of their own, and read the comments.
+
+## Rules that must always hold
+A role belongs to one project, so someone can write for one and review another.
+
+| Who | Sees | Does |
+|-|-|-|
+| The writer | The terms, the team, every draft and every sent round | Starts the project, sets its terms, invites the first lead and posts drafts |
+| A reviewer | All that, and the client's marks and the lead's picks | Marks paragraphs, and says when they've finished |
+| The lead reviewer | The same as a reviewer | The same, and also invites and removes reviewers, settles disagreements, sends rounds and approves the copy |
+| Anyone else, even an admin | Nothing of the project, but for an invitation to their own address | Accepts or declines that invitation |
+
+1. A round is never sent while a paragraph has an unsettled disagreement.
+2. A sent round has one instruction for each paragraph: the one that the reviewers agreed on, or that the lead picked.
+3. The writer never sees an unsent or overruled comment, and can't tell whether there are any.
+4. Sending the same round twice, or from two screens, uses up only one round.
+5. The rounds that are counted as used are exactly those that were sent.
+6. Nobody is charged while an included round remains, or charged a fee that the lead wasn't shown.
+7. Only the lead settles a paragraph, sends a round or approves the copy.
+8. Nobody makes, changes or removes someone else's mark.
+9. A posted draft and a sent round never change, and nor do the marks on a draft that's closed.
+10. Once the lead has joined, the terms can only get better for the client.
+11. The writer is never one of the reviewers, and can't add any once the lead has joined.
