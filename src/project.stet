@@ -1,0 +1,31 @@
+// A project is one piece of copy that a writer is writing for one client.
+import ./terms { Allowance, Currency }
+
+pub type Title = Text
+  where not it.is_blank() and it.char_count() <= 80, "Enter a title of up to 80 characters."
+
+pub type ClientName = Text
+  where not it.is_blank() and it.char_count() <= 80, "Enter a company of up to 80 characters."
+
+pub type ProjectRole = writer | lead | reviewer
+
+// The lead is one of the reviewers. There are none until the writer's invitation is accepted.
+pub data Project {
+  title: Title,
+  client: ClientName,
+  currency: Currency,
+  allowance: Allowance,
+  writer_id: Text,
+  lead_id: Text? = none,
+  reviewer_ids: List<Text> = [],
+}
+
+pub fn Project.role_of(self, user_id: Str) -> ProjectRole? {
+  claim (result == :writer) == (user_id == @writer_id)
+  claim if result == :lead { @lead_id == user_id }
+  claim (result is none) == (user_id != @writer_id and not @reviewer_ids.has(user_id))
+
+  if user_id == @writer_id { return :writer }
+  if not @reviewer_ids.has(user_id) { return none }
+  if @lead_id == user_id { :lead } else { :reviewer }
+}

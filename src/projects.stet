@@ -1,0 +1,53 @@
+// Starting a project, and what everyone on it is told about it.
+import server/backend { Tx, User }
+import ./access { Seat }
+import ./account
+import ./project { ClientName, Project, ProjectRole, Title }
+import ./state { State }
+import ./terms { Allowance, Currency, Terms }
+
+pub data Overview {
+  key id: Text,
+  title: Text,
+  client: Text,
+  writer: Text,
+  role: ProjectRole,
+  terms: Terms,
+  currency: Currency,
+  rounds_left: Int,
+  extra_rounds: Int,
+}
+
+fn describe(db: State, seat: Seat) -> Overview {
+  project = seat.project
+  Overview {
+    id: seat.project_id,
+    title: project.title,
+    client: project.client,
+    writer: account.name_of(db, project.writer_id),
+    role: seat.role,
+    terms: project.allowance.terms,
+    currency: project.currency,
+    rounds_left: project.allowance.rounds_left(),
+    extra_rounds: project.allowance.extra_used,
+  }
+}
+
+export query list(user: User, db: State) -> List<Overview> {
+  access.seats(db, user).map(seat => describe(db, seat))
+}
+
+export mutation start(
+  user: User,
+  edit db: State,
+  edit tx: Tx,
+  title: Title,
+  client: ClientName,
+  terms: Terms,
+  currency: Currency,
+) -> Text {
+  id = tx.new_id()
+  allowance = Allowance { terms }
+  db.projects.insert(id, Project { title, client, currency, allowance, writer_id: user.id })
+  id
+}

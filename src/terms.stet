@@ -1,0 +1,15 @@
+// What the client has paid for, and what each further round costs.
+
+pub type Money = Decimal(2)
+pub type Fee = Money where 0 <= it <= 100_000, "Enter a fee from 0 to 100,000."
+pub type IncludedRounds = Int where 0 <= it <= 20, "Choose from 0 to 20 rounds."
+pub type Currency = usd | eur | gbp | cad | aud
+
+pub data Terms { included_rounds: IncludedRounds, extra_fee: Fee }
+
+// The terms, and how many rounds have been sent under them. Extra rounds are counted apart, so that
+// a round that the writer adds later is a whole free round.
+pub data Allowance { terms: Terms, included_used: Size = 0, extra_used: Size = 0 }
+  where included_used <= terms.included_rounds
+
+pub fn Allowance.rounds_left(self) -> Int { @terms.included_rounds - @included_used }
