@@ -7,6 +7,8 @@ pub type Title = Text
 pub type ClientName = Text
   where not it.is_blank() and it.char_count() <= 80, "Enter a company of up to 80 characters."
 
+pub const max_reviewers = 12
+
 pub type ProjectRole = writer | lead | reviewer
 
 // The lead is one of the reviewers. There are none until the writer's invitation is accepted.
@@ -18,7 +20,7 @@ pub data Project {
   writer_id: Text,
   lead_id: Text? = none,
   reviewer_ids: List<Text> = [],
-}
+} where not reviewer_ids.has(writer_id)
 
 pub fn Project.role_of(self, user_id: Str) -> ProjectRole? {
   claim (result == :writer) == (user_id == @writer_id)
@@ -28,4 +30,13 @@ pub fn Project.role_of(self, user_id: Str) -> ProjectRole? {
   if user_id == @writer_id { return :writer }
   if not @reviewer_ids.has(user_id) { return none }
   if @lead_id == user_id { :lead } else { :reviewer }
+}
+
+pub fn Project.member_ids(self) -> List<Text> { [@writer_id] + @reviewer_ids }
+
+// The first reviewer to join is the one whom the writer invited to lead.
+pub fn Project.add_reviewer(edit self, user_id: Str) {
+  if @role_of(user_id) is not none { return }
+  @reviewer_ids.push(user_id)
+  if @lead_id is none { @lead_id = user_id }
 }

@@ -1,6 +1,6 @@
 // Starting a project, and what everyone on it is told about it.
 import server/backend { Tx, User }
-import ./access { Seat }
+import ./access { Action, Seat }
 import ./account
 import ./project { ClientName, Project, ProjectRole, Title }
 import ./state { State }
@@ -12,6 +12,7 @@ pub data Overview {
   client: Text,
   writer: Text,
   role: ProjectRole,
+  allowed: List<Action>,
   terms: Terms,
   currency: Currency,
   rounds_left: Int,
@@ -26,6 +27,7 @@ fn describe(db: State, seat: Seat) -> Overview {
     client: project.client,
     writer: account.name_of(db, project.writer_id),
     role: seat.role,
+    allowed: seat.allowed(),
     terms: project.allowance.terms,
     currency: project.currency,
     rounds_left: project.allowance.rounds_left(),
@@ -35,6 +37,10 @@ fn describe(db: State, seat: Seat) -> Overview {
 
 export query list(user: User, db: State) -> List<Overview> {
   access.seats(db, user).map(seat => describe(db, seat))
+}
+
+export query get(user: User, db: State, project_id: Text) -> Overview {
+  describe(db, access.seat(db, user, project_id, :read))
 }
 
 export mutation start(

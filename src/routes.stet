@@ -3,24 +3,28 @@ import server/backend
 import server/http
 import ./account
 import ./account_mail
+import ./invitations
 import ./people
 import ./projects
 import ./reset
 import ./state { database }
+import ./team
 
 // To keep one user from filling the server, add `calls_per_tenant` (`stet doc OVERLOAD`).
 pub fn config() -> http.Config {
   http.Config {
-    logged_params: ["id"],  // The log shows each mutation's id, so it mustn't be a secret.
+    logged_params: ["id", "project_id"],  // The log shows these, so they mustn't be secrets.
   }
 }
 
 // A file's add_routes serves its queries and mutations.
 pub fn add(edit router: backend.Router) {
   account.add_routes(edit router)
+  invitations.add_routes(edit router)
   people.add_routes(edit router)
   projects.add_routes(edit router)
   reset.add_routes(edit router)
+  team.add_routes(edit router)
   backend.add_sign_out(edit router, database)
   router.background(() => account_mail.send_codes(database))
   router.background(() => account_mail.send_links(database))

@@ -1,5 +1,7 @@
 // What the server saves, and the rules that it follows. Rows are held in memory, and each change is
 // synced to a log on disk before the reply is sent.
+part rules
+
 import server/members
 import server/saved_state
 import server/store
@@ -10,9 +12,16 @@ import ./roles { Role }
 pub type UserName = Text
   where not it.is_blank() and it.char_count() <= 100, "Enter a name of up to 100 characters."
 
+pub data Invitation { inviter_id: Text }
+
 pub type State {
   pub names: store.Table<Text, UserName> = store.Table(),  // by user id
+  pub emails: store.Table<Text, Text> = store.Table(),     // by user id
   pub projects: store.Table<Text, Project, store.InMemory, ProjectIndexes> = store.Table(),
+
+  // By project and email address.
+  pub invitations: store.Table<(Text, Text), Invitation, store.InMemory, InvitationIndexes> =
+    store.Table(),
 }
 
 pub State is store.Tables
@@ -24,6 +33,12 @@ pub ProjectIndexes is store.Indexes<Text, Project> {
     @member.add(project.writer_id)
     for id in project.reviewer_ids { @member.add(id) }
   }
+}
+
+pub data InvitationIndexes { address: store.Index<Text> }
+
+pub InvitationIndexes is store.Indexes<(Text, Text), Invitation> {
+  fn add_keys(edit self, key: (Text, Text), _invitation: Invitation) { @address.add(key.1) }
 }
 
 pub const database = saved_state.Database<State>.new()
@@ -45,22 +60,37 @@ pub State is saved_state.Stored {
   staff_role = Role.staff.rank()  // The lowest rank for an export that takes `Staff`.
 
   // This runs after every change, whichever mutation, job or sign-up made it. If a rule is broken,
-  // nothing is saved. To add a rule, copy one of these, and test it in state.tests.
+  // nothing is saved. Each `proved require` also shows that no mutation can break that rule.
   fn rules(before: State, after: State, edit tx: saved_state.Tx) {
-    // A new table won't compile until it's listed here. Give it a rule, or write `name: _`.
-    State { names, projects } = after
+    // A new table won't compile until it's listed here, which is the time to give it a rule.
+    State { names: _, emails: _, projects: _, invitations: _ } = after
+    by = copy tx.user_id
 
-    only_own_name = names.all_changes(before.names, (member_id, _, _) => member_id == tx.user_id)
     tx.guard_rule(
-      "only staff can set someone else's name",
-      only_own_name or tx.role >= Role.staff.rank(),
+      "only staff can set someone else's name or address",
+      changes_only_own_account(before, after, by) or tx.role >= Role.staff.rank(),
     )
 
-    keeps_writer = projects.all_changes(before.projects, (_, old_project, new_project) => {
-      new_project?.writer_id == (old_project?.writer_id else tx.user_id)
-    })
+    writer =
+      tx.keeps_rule("a project's writer is whoever started it", keeps_writer(before, after, by))
+    proved require writer
 
-    kept_writer = tx.keeps_rule("a project's writer is whoever started it", keeps_writer)
-    proved require kept_writer
+    invited = tx.keeps_rule(
+      "the lead invites, or the writer until there is one",
+      invites_properly(before, after, by),
+    )
+    proved require invited
+
+    team = tx.keeps_rule(
+      "reviewers join by invitation, and only the lead removes them",
+      changes_team_properly(before, after, by),
+    )
+    proved require team
+
+    lead = tx.keeps_rule(
+      "only the lead or the writer replaces the lead",
+      replaces_lead_properly(before, after, by),
+    )
+    proved require lead
   }
 }

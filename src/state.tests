@@ -49,3 +49,33 @@ test "a project's writer is whoever started it" {
   expect broken_by("mal", db => edit_project(edit db, it => { it.writer_id = "mal" })) == rule
   expect broken_by("wren", db => db.projects.remove("p")) == rule
 }
+
+test "the writer can't invite anyone once there's a lead, and a reviewer never can" {
+  rule = "the lead invites, or the writer until there is one"
+  by = each("lee", "wren", "rae", "mal")
+  invitation = Invitation { inviter_id: by }
+  broken = broken_by(by, db => db.invitations.put(("p", "sam@example.com"), invitation))
+  expect broken == if by == "lee" { "" } else { rule }
+}
+
+test "reviewers join by invitation, and only the lead removes them" {
+  rule = "reviewers join by invitation, and only the lead removes them"
+  var invited = sample_state()
+  invited.emails.put("sam", "sam@example.com")
+  invited.invitations.put(("p", "sam@example.com"), Invitation { inviter_id: "lee" })
+  with_sam = Project { ..sample_project(), reviewer_ids: ["lee", "rae", "sam"] }
+  expect broken_from(invited, "sam", db => db.projects.put("p", with_sam)) == ""
+  expect broken_from(invited, "wren", db => db.projects.put("p", with_sam)) == rule
+  expect broken_by("sam", db => db.projects.put("p", with_sam)) == rule
+
+  without_rae = Project { ..sample_project(), reviewer_ids: ["lee"] }
+  expect broken_by("lee", db => db.projects.put("p", without_rae)) == ""
+  expect broken_by("wren", db => db.projects.put("p", without_rae)) == rule
+}
+
+test "a reviewer can't take over as the lead" {
+  rule = "only the lead or the writer replaces the lead"
+  led_by_rae = Project { ..sample_project(), lead_id: "rae" }
+  expect broken_by(each("lee", "wren"), db => db.projects.put("p", led_by_rae)) == ""
+  expect broken_by("rae", db => db.projects.put("p", led_by_rae)) == rule
+}

@@ -1,0 +1,35 @@
+// The people and the project that most scenes start from.
+import calls { Seen }
+import server/scenarios { TestClient }
+import ./account { joined }
+import ./invitations
+import ./projects
+import ./team
+import ./terms { Terms }
+
+// Wren writes project `id`. Lee is the client's lead, and Rae and Sam are its other reviewers.
+pub data Cast { id: Text, wren: TestClient, lee: TestClient, rae: TestClient, sam: TestClient }
+
+pub fn with_team(included_rounds: Int = 2) -> Cast {
+  (wren, lee, rae, sam) = (joined("Wren"), joined("Lee"), joined("Rae"), joined("Sam"))
+  id = start_project(wren, included_rounds)
+  bring_in(wren, id, lee, "Lee")
+  bring_in(lee, id, rae, "Rae")
+  bring_in(lee, id, sam, "Sam")
+  Cast { id, wren, lee, rae, sam }
+}
+
+pub fn start_project(writer: TestClient, included_rounds: Int = 2) -> Text {
+  terms = Terms { included_rounds, extra_fee: 150 }
+  writer.send(Server.projects.start("Home page", "Acme", terms, :usd))
+}
+
+pub fn bring_in(inviter: TestClient, project_id: Str, newcomer: TestClient, name: Str) {
+  inviter.send(Server.invitations.invite(project_id, "{name}@example.com"))
+  newcomer.send(Server.invitations.accept(Seen.of(newcomer.send(Server.invitations.mine())[0])))
+}
+
+pub fn Cast.id_of(self, name: Str) -> Text {
+  members = @wren.send(Server.team.get(@id)).members
+  (members.first_where(member => member.name == name) else panic("they aren't on the team")).id
+}

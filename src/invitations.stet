@@ -1,0 +1,84 @@
+// An invitation is to an email address. Whoever has shown that the address is theirs finds it on
+// their first screen, so there's no link to forward, and nobody learns who has an account.
+import calls { Seen }
+import server/account as addresses
+import server/backend { Tx, User }
+import ./access
+import ./account
+import ./project { max_reviewers }
+import ./state { Invitation, State }
+import ./terms { Currency, Terms }
+
+// What someone agrees to by accepting.
+pub data Offer {
+  key project_id: Text,
+  title: Text,
+  client: Text,
+  inviter: Text,
+  is_to_lead: Bool,
+  terms: Terms,
+  currency: Currency,
+}
+
+fn describe(db: State, invited: access.Invited) -> Offer {
+  project = invited.project
+  Offer {
+    project_id: invited.project_id,
+    title: project.title,
+    client: project.client,
+    inviter: account.name_of(db, invited.inviter_id),
+    is_to_lead: project.lead_id is none,
+    terms: project.allowance.terms,
+    currency: project.currency,
+  }
+}
+
+export query mine(user: User, db: State) -> List<Offer> {
+  access.invitations(db, user).map(invited => describe(db, invited))
+}
+
+export mutation invite(user: User, edit db: State, project_id: Text, email: Text) {
+  seat = access.seat(db, user, project_id, :invite)
+  address = account.address_key(email)
+  if not addresses.is_email(address) {
+    fail calls.invalid("Enter an address such as name@company.com.", field: "email")
+  }
+
+  if seat.project.member_ids().any(id => db.emails.get(id) == address) {
+    fail calls.invalid("They're already on this project.", field: "email")
+  }
+
+  // A project has one lead, so the writer's new invitation replaces their last.
+  if seat.project.lead_id is none { withdraw_all_by(edit db, project_id, user.id) }
+
+  db.invitations.put((project_id, address), Invitation { inviter_id: user.id })
+  if seat.project.reviewer_ids.size + db.invitations.count_under(project_id) > max_reviewers {
+    fail calls.invalid("A project can have up to {max_reviewers} reviewers.", field: "email")
+  }
+}
+
+export mutation withdraw(user: User, edit db: State, project_id: Text, email: Text) {
+  _ = access.seat(db, user, project_id, :invite)
+  key = (project_id, account.address_key(email))
+  if not db.invitations.has(key) { fail calls.invalid("That invitation is no longer open.") }
+  db.invitations.remove(key)
+}
+
+pub fn withdraw_all_by(edit db: State, project_id: Str, inviter_id: Str) {
+  for key in db.invitations.all().under(project_id).keys() {
+    if db.invitations.get(key)?.inviter_id == inviter_id { db.invitations.remove(key) }
+  }
+}
+
+export mutation accept(user: User, edit db: State, seen: Seen<Offer>) {
+  invited = access.invitation(db, user, seen.value.project_id)
+  seen.check_unchanged(describe(db, invited))
+  var project = copy invited.project
+  project.add_reviewer(user.id)
+  db.projects.put(invited.project_id, project)
+  db.invitations.remove((invited.project_id, invited.address))
+}
+
+export mutation decline(user: User, edit db: State, project_id: Text) {
+  db.invitations.remove((project_id, access.invitation(db, user, project_id).address))
+}

@@ -1,0 +1,67 @@
+import server/scenarios
+import ./account { joined }
+import ./cast { start_project, with_team }
+import ./main { play }
+import ./projects
+import ./team
+
+with scenarios
+
+test "an invitation waits for its address to join, however that was typed" {
+  play(() => {
+    wren = joined("Wren")
+    id = start_project(wren)
+    wren.send(Server.invitations.invite(id, " LEE@Example.com "))
+    (lee, mal) = (joined("Lee"), joined("Mal"))
+    accepting = Server.invitations.accept(Seen.of(lee.send(Server.invitations.mine())[0]))
+    expect lee.send(Server.projects.get(id)) fails e and e.kind is :not_found
+    expect mal.send(Server.invitations.mine()).is_empty()
+    expect mal.send(accepting) fails e and e.kind is :not_found
+    lee.send(accepting)
+    expect lee.send(Server.projects.get(id)).role == :lead
+    expect lee.send(Server.invitations.mine()).is_empty()
+  })
+}
+
+test "an invitation ends if it's replaced, withdrawn or declined" {
+  play(() => {
+    (wren, lee) = (joined("Wren"), joined("Lee"))
+    id = start_project(wren)
+    wren.send(Server.invitations.invite(id, "lee@example.com"))
+    accepting = Server.invitations.accept(Seen.of(lee.send(Server.invitations.mine())[0]))
+    match each("replaced", "withdrawn", "declined") {
+      "replaced" => wren.send(Server.invitations.invite(id, "leigh@example.com"))
+      "withdrawn" => wren.send(Server.invitations.withdraw(id, "lee@example.com"))
+      else => lee.send(Server.invitations.decline(id))
+    }
+
+    expect lee.send(accepting) fails e and e.message == "That invitation is no longer open."
+  })
+}
+
+test "once there's a lead, nobody else can invite, and the writer can't be invited" {
+  play(() => {
+    team = with_team()
+    for other in [copy team.wren, copy team.rae] {
+      expect other.send(Server.invitations.invite(team.id, "mal@example.com")) fails e
+        and e.message == "Only the lead reviewer chooses who reviews."
+    }
+
+    expect team.lee.send(Server.invitations.invite(team.id, "WREN@example.com")) fails e
+      and e.message == "They're already on this project."
+    expect team.lee.send(Server.invitations.invite(team.id, "wren")) fails e and e.kind is :invalid
+  })
+}
+
+test "open invitations count toward the limit on reviewers" {
+  play(() => {
+    team = with_team()
+    for n in 4..=12 {
+      team.lee.send(Server.invitations.invite(team.id, "{n}@example.com"))
+    }
+
+    expect team.lee.send(Server.invitations.invite(team.id, "13@example.com")) fails e
+      and e.message == "A project can have up to 12 reviewers."
+    expect team.lee.send(Server.team.get(team.id)).invited.size == 9
+  })
+}
