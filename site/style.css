@@ -14,6 +14,7 @@
 main { overflow-wrap: anywhere }
 h1 { font-size: 2rem }
 h2 { font-size: 1.35rem }
+.columns.top { align-items: start }
 .short-form { max-width: 38rem }
 
 .sign-in { width: 100%; max-width: 24rem; margin-inline: auto }

@@ -21,6 +21,7 @@ test "a writer joins and starts a project, which only they can see" with test_ta
 
     tab.type("Fee per extra round", "120.50")
     tab.click("Start project")
+    tab.click("Projects")
     expect tab.is_visible("For Acme, by Wren")
     expect tab.is_visible("3 of 3 included rounds left") and tab.is_visible("Then £120.50 a round")
     expect tab.count(css(".pip.left")) == 3

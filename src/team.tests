@@ -1,5 +1,7 @@
-import server/scenarios
-import ./cast { with_team }
+import test_tabs { css }
+import server/scenarios { becomes_true }
+import ./account { joined }
+import ./cast { start_project, with_team }
 import ./main { play }
 
 with scenarios
@@ -30,5 +32,45 @@ test "a former lead who is removed loses the project, and the invitations that t
     team.rae.send(removing)
     expect team.lee.send(Server.team.get(team.id)) fails e and e.kind is :not_found
     expect team.rae.send(Server.team.get(team.id)).invited == ["kit@example.com"]
+  })
+}
+
+// ## Through the page
+
+test "the writer invites a lead, who sees the terms and takes over the inviting" with test_tabs {
+  play(() => {
+    writer = joined("Wren")
+    wren = writer.open_tab("/projects/{start_project(writer)}/team")
+    wren.type("Their email", "lee@example.com")
+    wren.click("Invite")
+
+    lee = joined("Lee").open_tab("/")
+    expect lee.is_visible("Wren invites you to lead the review of “Home page”")
+    expect lee.is_visible("Acme has 2 revision rounds included, then pays $150.00 a round.")
+    lee.click("Accept")
+    lee.click("Home page")
+    lee.click("Team")
+    expect lee.is_visible("Invite a reviewer")
+    expect becomes_true(5s, () => not wren.is_visible("Their email"))
+  })
+}
+
+test "the lead withdraws an invitation, removes a reviewer and hands over" with test_tabs {
+  play(() => {
+    team = with_team()
+    lee = team.lee.open_tab("/projects/{team.id}/team")
+    lee.type("Their email", "kit@example.com")
+    lee.click("Invite")
+    lee.click("Withdraw the invitation to kit@example.com")
+    lee.click("Remove Sam")
+    lee.click("Remove them")
+    lee.click("Make Rae the lead")
+    lee.click("Change the lead")
+    expect lee.texts(css("li small")) == [
+      "Writer · wren@example.com",
+      "Reviewer · lee@example.com",
+      "Lead reviewer · rae@example.com",
+    ]
+    expect lee.count(css("main button")) == 0
   })
 }

@@ -1,18 +1,22 @@
 // The first screen lists the projects that someone writes or reviews.
+import calls
 import icons { Icon }
+import ../../src/invitations { Offer }
 import ../../src/projects { Overview }
-import ./allowance { RoundMeter }
+import ./allowance { price, RoundMeter }
 import ./layout { Shell }
 
 view HomeScreen() at "/" in Shell {
   live mine = await Server.projects.list()
+  live offers = await Server.invitations.mine()
 
   <title>"Your projects"</title>
   <header>
     <h1>"Your projects"</h1>
     <a class="button" href="/new"><Icon name={icons.plus}/>"New project"</a>
   </header>
-  if @mine.is_empty() {
+  for offer in @offers { <OfferCard offer={offer}/> }
+  if @mine.is_empty() and @offers.is_empty() {
     <div class="empty">
       <Icon name={icons.pen_line}/>
       <h2>"No projects yet"</h2>
@@ -29,9 +33,32 @@ view HomeScreen() at "/" in Shell {
 view ProjectCard(project: Overview) {
   <article class="card project">
     <hgroup>
-      <h2>{project.title}</h2>
+      <h2><a href="/projects/{project.id}/team">{project.title}</a></h2>
       <p>"For {project.client}, by {project.writer}"</p>
     </hgroup>
     <RoundMeter project={project}/>
+  </article>
+}
+
+view OfferCard(offer: Offer) {
+  live decision = calls.deciding_on(offer)
+  live task_name = if offer.is_to_lead { "lead the review of" } else { "review" }
+  live rounds = offer.terms.included_rounds.with_noun("revision round", "revision rounds")
+
+  <article class="card row offer">
+    <hgroup>
+      <h2>"{offer.inviter} invites you to {@task_name} “{offer.title}”"</h2>
+      <p>
+        "{offer.client} has {@rounds} included, then pays {price(offer.terms.extra_fee, offer.currency)} a round."
+      </p>
+    </hgroup>
+    <div class="row end">
+      <button class="ghost" on.click={await Server.invitations.decline(offer.project_id)}>
+        "Decline"
+      </button>
+      <button class="primary" on.click={await Server.invitations.accept(@decision.seen)}>
+        "Accept"
+      </button>
+    </div>
   </article>
 }

@@ -12,8 +12,8 @@ view NewProjectScreen() at "/new" in Shell {
   <form
     class="card short-form"
     on.submit={
-      _ = await Server.projects.start(form)
-      router.push("/")
+      id = await Server.projects.start(form)
+      router.push("/projects/{id}/team")
     }
   >
     <Field
