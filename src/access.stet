@@ -5,7 +5,7 @@ import server/backend { User }
 import ./project { Project, ProjectRole }
 import ./state { State }
 
-pub type Action = read | invite | remove_reviewer | choose_lead
+pub type Action = read | invite | remove_reviewer | choose_lead | post_draft
 
 // Returns why someone may not do this, or none if they may. The first row that matches wins.
 table refusal(action: Action, role: ProjectRole, has_lead: Bool) -> Str? {
@@ -15,6 +15,8 @@ table refusal(action: Action, role: ProjectRole, has_lead: Bool) -> Str? {
   :invite or :remove_reviewer | _                | _     => "Only the lead reviewer chooses who reviews."
   :choose_lead                | :writer or :lead | _     => none
   :choose_lead                | _                | _     => "Only the lead or the writer can choose a new lead."
+  :post_draft                 | :writer          | _     => none
+  :post_draft                 | _                | _     => "Only the writer can do that."
 }
 
 // ## Seats

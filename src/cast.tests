@@ -1,7 +1,9 @@
 // The people and the project that most scenes start from.
-import calls { Seen }
+import calls { ExportCall, Seen }
+import time
 import server/scenarios { TestClient }
 import ./account { joined }
+import ./drafts
 import ./invitations
 import ./projects
 import ./team
@@ -19,6 +21,13 @@ pub fn with_team(included_rounds: Int = 2) -> Cast {
   Cast { id, wren, lee, rae, sam }
 }
 
+// The team is reviewing a first draft of four paragraphs.
+pub fn with_draft(included_rounds: Int = 2) -> Cast {
+  cast = with_team(included_rounds)
+  cast.wren.send(cast.posting("Anvils that last.\n\nSince 1949.\n\nFree delivery.\n\nOrder today."))
+  cast
+}
+
 pub fn start_project(writer: TestClient, included_rounds: Int = 2) -> Text {
   terms = Terms { included_rounds, extra_fee: 150 }
   writer.send(Server.projects.start("Home page", "Acme", terms, :usd))
@@ -32,4 +41,11 @@ pub fn bring_in(inviter: TestClient, project_id: Str, newcomer: TestClient, name
 pub fn Cast.id_of(self, name: Str) -> Text {
   members = @wren.send(Server.team.get(@id)).members
   (members.first_where(member => member.name == name) else panic("they aren't on the team")).id
+}
+
+// ## Calls, as a screen that's up to date would make them
+
+pub fn Cast.posting(self, text: Str, due: time.Date? = none) -> ExportCall<()> {
+  progress = @wren.send(Server.projects.get(@id)).progress
+  Server.drafts.post(@id, Seen.of(progress), text, "", due)
 }

@@ -11,12 +11,20 @@ pub const max_reviewers = 12
 
 pub type ProjectRole = writer | lead | reviewer
 
+pub type Stage = writing | reviewing | approved
+
+// `draft` is the latest draft's number, or 0 before the first.
+pub data Progress { draft: Size = 0, stage: Stage = :writing }
+
+pub fn Progress.is_reviewing(self, draft: Int) -> Bool { @stage is :reviewing and @draft == draft }
+
 // The lead is one of the reviewers. There are none until the writer's invitation is accepted.
 pub data Project {
   title: Title,
   client: ClientName,
   currency: Currency,
   allowance: Allowance,
+  progress: Progress = Progress {},
   writer_id: Text,
   lead_id: Text? = none,
   reviewer_ids: List<Text> = [],

@@ -2,7 +2,7 @@
 import server/backend { Tx, User }
 import ./access { Action, Seat }
 import ./account
-import ./project { ClientName, Project, ProjectRole, Title }
+import ./project { ClientName, Progress, Project, ProjectRole, Title }
 import ./state { State }
 import ./terms { Allowance, Currency, Terms }
 
@@ -11,6 +11,8 @@ pub data Overview {
   title: Text,
   client: Text,
   writer: Text,
+  lead: Text?,
+  progress: Progress,
   role: ProjectRole,
   allowed: List<Action>,
   terms: Terms,
@@ -26,6 +28,8 @@ fn describe(db: State, seat: Seat) -> Overview {
     title: project.title,
     client: project.client,
     writer: account.name_of(db, project.writer_id),
+    lead: project.lead_id.map(id => account.name_of(db, id)),
+    progress: project.progress,
     role: seat.role,
     allowed: seat.allowed(),
     terms: project.allowance.terms,

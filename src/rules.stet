@@ -41,3 +41,11 @@ fn replaces_lead_properly(before: State, after: State, by: Str) -> Bool {
     new_lead_id == lead_id or by == lead_id or by == was.writer_id
   })
 }
+
+// ## Drafts and marks
+
+fn posts_properly(before: State, after: State, by: Str) -> Bool {
+  after.drafts.all_changes(before.drafts, (key, was, _) => {
+    was is none and before.projects.get(key.0)?.writer_id == by
+  })
+}

@@ -2,6 +2,7 @@
 // synced to a log on disk before the reply is sent.
 part rules
 
+import time
 import server/members
 import server/saved_state
 import server/store
@@ -14,6 +15,9 @@ pub type UserName = Text
 
 pub data Invitation { inviter_id: Text }
 
+pub type CoverNote = Text where it.char_count() <= 1_000, "Keep the note to 1,000 characters."
+pub data PostedDraft { paragraphs: List<Text>, note: CoverNote, due: time.Date?, posted_at: Moment }
+
 pub type State {
   pub names: store.Table<Text, UserName> = store.Table(),  // by user id
   pub emails: store.Table<Text, Text> = store.Table(),     // by user id
@@ -22,6 +26,9 @@ pub type State {
   // By project and email address.
   pub invitations: store.Table<(Text, Text), Invitation, store.InMemory, InvitationIndexes> =
     store.Table(),
+
+  // By project and the draft's number.
+  pub drafts: store.Table<(Text, Int), PostedDraft> = store.Table(),
 }
 
 pub State is store.Tables
@@ -63,7 +70,7 @@ pub State is saved_state.Stored {
   // nothing is saved. Each `proved require` also shows that no mutation can break that rule.
   fn rules(before: State, after: State, edit tx: saved_state.Tx) {
     // A new table won't compile until it's listed here, which is the time to give it a rule.
-    State { names: _, emails: _, projects: _, invitations: _ } = after
+    State { names: _, emails: _, projects: _, invitations: _, drafts: _ } = after
     by = copy tx.user_id
 
     tx.guard_rule(
@@ -92,5 +99,11 @@ pub State is saved_state.Stored {
       replaces_lead_properly(before, after, by),
     )
     proved require lead
+
+    posted = tx.keeps_rule(
+      "only the writer posts a draft, and it never changes",
+      posts_properly(before, after, by),
+    )
+    proved require posted
   }
 }

@@ -1,12 +1,18 @@
 // These tests break each rule on purpose. The mutations never do, so nothing else would notice if a
 // rule were weakened or removed.
+import ./project { Progress }
 import ./terms { Allowance, Terms }
 
-// Wren writes project "p" for Lee, who is the lead, and Rae.
+// Wren writes project "p" for Lee, who is the lead, and Rae. They're reviewing its first draft.
 fn sample_state() -> State {
   var sample = State {}
   sample.projects.insert("p", sample_project())
+  sample.drafts.insert(("p", 1), draft_of("Hello"))
   sample
+}
+
+fn draft_of(text: Str) -> PostedDraft {
+  PostedDraft { paragraphs: [text], note: "", due: none, posted_at: Moment.epoch() }
 }
 
 fn sample_project() -> Project {
@@ -15,6 +21,7 @@ fn sample_project() -> Project {
     client: "Acme",
     currency: :usd,
     allowance: Allowance { terms: Terms { included_rounds: 2, extra_fee: 150 } },
+    progress: Progress { draft: 1, stage: :reviewing },
     writer_id: "wren",
     lead_id: "lee",
     reviewer_ids: ["lee", "rae"],
@@ -78,4 +85,12 @@ test "a reviewer can't take over as the lead" {
   led_by_rae = Project { ..sample_project(), lead_id: "rae" }
   expect broken_by(each("lee", "wren"), db => db.projects.put("p", led_by_rae)) == ""
   expect broken_by("rae", db => db.projects.put("p", led_by_rae)) == rule
+}
+
+test "only the writer posts a draft, and it never changes" {
+  rule = "only the writer posts a draft, and it never changes"
+  expect broken_by("wren", db => db.drafts.put(("p", 2), draft_of("Hi"))) == ""
+  expect broken_by("lee", db => db.drafts.put(("p", 2), draft_of("Hi"))) == rule
+  expect broken_by("wren", db => db.drafts.put(("p", 1), draft_of("Hi"))) == rule
+  expect broken_by("wren", db => db.drafts.remove(("p", 1))) == rule
 }

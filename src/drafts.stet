@@ -1,0 +1,83 @@
+// Posting a draft, and reading one. Everyone on a project gets the same answer here.
+import calls { Seen }
+import time
+import server/backend { Tx, User }
+import ../share/paragraphs as splitting
+import ./access
+import ./project { Progress }
+import ./state { CoverNote, PostedDraft, State }
+
+const max_paragraphs = 200
+
+pub type DraftText = Text where it.char_count() <= 100_000, "Keep a draft to 100,000 characters."
+
+// `previous` has the paragraphs of the draft before this one.
+pub data ShownDraft {
+  number: Int,
+  paragraphs: List<Text>,
+  previous: List<Text>,
+  note: Text,
+  due: time.Date?,
+  posted_at: Moment,
+  is_open: Bool,
+}
+
+// Gives the latest draft if there's no `number`, or none if the writer hasn't posted one yet.
+export query get(user: User, db: State, project_id: Text, number: Int?) -> ShownDraft? {
+  project = access.seat(db, user, project_id, :read).project
+  if number is none and project.progress.draft == 0 { return none }
+  wanted = number else project.progress.draft
+  draft = db.drafts.get((project_id, wanted)) else fail calls.not_found("There's no such draft.")
+  ShownDraft {
+    number: wanted,
+    paragraphs: draft.paragraphs,
+    previous: db.drafts.get((project_id, wanted - 1))?.paragraphs else [],
+    note: draft.note,
+    due: draft.due,
+    posted_at: draft.posted_at,
+    is_open: project.progress.is_reviewing(wanted),
+  }
+}
+
+// A draft that's posted during a review replaces the one being reviewed, and costs no round. `seen`
+// stops a writer from doing that by accident, or from posting over a round that they haven't read.
+export mutation post(
+  user: User,
+  edit db: State,
+  edit tx: Tx,
+  project_id: Text,
+  seen: Seen<Progress>,
+  text: DraftText,
+  note: CoverNote,
+  due: time.Date?,
+) {
+  var project = access.seat(db, user, project_id, :post_draft).project
+  if project.progress.stage is :approved { fail calls.invalid("This copy has been approved.") }
+  seen.check_unchanged(
+    project.progress,
+    message: "This project has moved on since you began. Check its latest draft, and then post again.",
+  )
+  check_due_date(due, tx.now)
+
+  number = project.progress.draft + 1
+  draft = PostedDraft { paragraphs: read_paragraphs(text), note, due, posted_at: tx.now }
+  db.drafts.insert((project_id, number), draft)
+  project.progress = Progress { draft: number, stage: :reviewing }
+  db.projects.put(project_id, project)
+}
+
+fn read_paragraphs(text: Str) -> List<Text> {
+  paragraphs = splitting.split(text)
+  if not (1 <= paragraphs.size <= max_paragraphs) {
+    fail calls.invalid("A draft needs from 1 to {max_paragraphs} paragraphs.", field: "text")
+  }
+
+  paragraphs
+}
+
+// The writer's time zone isn't known, so a day has only passed once it's over everywhere.
+fn check_due_date(due: time.Date?, now: Moment) {
+  if due is some(day) and day < time.date(now - 12h) {
+    fail calls.invalid("That date has already passed.", field: "due")
+  }
+}

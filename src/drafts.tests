@@ -1,0 +1,46 @@
+import server/scenarios
+import ./cast { with_draft, with_team }
+import ./main { play }
+
+with scenarios
+
+test "only the writer posts a draft, and the whole team can read it" {
+  play(() => {
+    team = with_team()
+    expect team.rae.send(Server.drafts.get(team.id, none)) is none
+    expect team.lee.send(team.posting("Mine")) fails e
+      and e.message == "Only the writer can do that."
+    team.wren.send(team.posting("One\n\nTwo"))
+    expect team.rae.send(Server.drafts.get(team.id, none))?.paragraphs == ["One", "Two"]
+    expect team.rae.send(Server.drafts.get(team.id, each(0, 2, Int.min_value()))) fails e
+      and e.kind is :not_found
+  })
+}
+
+test "an empty or endless draft is refused, and so is a date that has passed" {
+  play(() => {
+    team = with_team()
+    for text in [Text(" \n"), "Word\n\n".repeat(201)] {
+      expect team.wren.send(team.posting(text)) fails e
+        and e.message == "A draft needs from 1 to 200 paragraphs."
+    }
+
+    // It's 09:00 on March 1 in UTC, so it's still February 28 in Hawaii.
+    expect team.wren.send(team.posting("One", due: time.Date.parse("2027-02-27"))) fails e
+      and e.message == "That date has already passed."
+    team.wren.send(team.posting("One", due: time.Date.parse("2027-02-28")))
+  })
+}
+
+test "a draft isn't replaced from a screen that's behind, and a replaced one can still be read" {
+  play(() => {
+    team = with_draft()
+    replacing = team.posting("Better")
+    team.wren.send(replacing)
+    expect team.wren.send(replacing) fails e and e.message.contains("has moved on")
+    first = team.rae.send(Server.drafts.get(team.id, 1)) else never
+    latest = team.rae.send(Server.drafts.get(team.id, none)) else never
+    expect not first.is_open and latest.is_open
+    expect latest.number == 2 and latest.previous == first.paragraphs
+  })
+}
