@@ -15,6 +15,9 @@ main { overflow-wrap: anywhere }
 h1 { font-size: 2rem }
 h2 { font-size: 1.35rem }
 .columns.top { align-items: start }
+.comment { white-space: pre-line }
+.changes, .copy-field { font: 1.15rem/1.6 var(--font-copy) }
+.copy-field { min-height: 18rem; max-height: none }
 .short-form { max-width: 38rem }
 
 .sign-in { width: 100%; max-width: 24rem; margin-inline: auto }

@@ -47,5 +47,5 @@ pub fn Cast.id_of(self, name: Str) -> Text {
 
 pub fn Cast.posting(self, text: Str, due: time.Date? = none) -> ExportCall<()> {
   progress = @wren.send(Server.projects.get(@id)).progress
-  Server.drafts.post(@id, Seen.of(progress), text, "", due)
+  Server.drafts.post(@id, Seen.of(progress), drafts.NewDraft { text, note: "", due })
 }

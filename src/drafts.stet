@@ -11,6 +11,8 @@ const max_paragraphs = 200
 
 pub type DraftText = Text where it.char_count() <= 100_000, "Keep a draft to 100,000 characters."
 
+pub data NewDraft { text: DraftText, note: CoverNote, due: time.Date? }
+
 // `previous` has the paragraphs of the draft before this one.
 pub data ShownDraft {
   number: Int,
@@ -47,9 +49,7 @@ export mutation post(
   edit tx: Tx,
   project_id: Text,
   seen: Seen<Progress>,
-  text: DraftText,
-  note: CoverNote,
-  due: time.Date?,
+  new_draft: NewDraft,
 ) {
   var project = access.seat(db, user, project_id, :post_draft).project
   if project.progress.stage is :approved { fail calls.invalid("This copy has been approved.") }
@@ -57,8 +57,9 @@ export mutation post(
     project.progress,
     message: "This project has moved on since you began. Check its latest draft, and then post again.",
   )
-  check_due_date(due, tx.now)
 
+  NewDraft { text, note, due } = new_draft
+  check_due_date(due, tx.now)
   number = project.progress.draft + 1
   draft = PostedDraft { paragraphs: read_paragraphs(text), note, due, posted_at: tx.now }
   db.drafts.insert((project_id, number), draft)

@@ -1,3 +1,4 @@
+import test_tabs { css, wait }
 import server/scenarios
 import ./cast { with_draft, with_team }
 import ./main { play }
@@ -42,5 +43,45 @@ test "a draft isn't replaced from a screen that's behind, and a replaced one can
     latest = team.rae.send(Server.drafts.get(team.id, none)) else never
     expect not first.is_open and latest.is_open
     expect latest.number == 2 and latest.previous == first.paragraphs
+  })
+}
+
+// ## Through the page
+
+test "the writer previews and posts a draft, and its reviewers see when it's overdue"
+    with test_tabs {
+  play(() => {
+    team = with_team()
+    wren = team.wren.open_tab("/projects/{team.id}")
+    wren.click("Write draft 1")
+    wren.type("Copy", "Anvils.\n\n\nOrder today.")
+    wren.type("Feedback due (optional)", "2027-03-02")
+    wait(5s)
+    wren.reload()
+    expect wren.texts(css(".copy")) == ["Anvils.", "Order today."]
+    wren.click("Post draft 1")
+    expect wren.is_visible("Posted by Wren on Mar 1, 2027")
+    wren.close()
+
+    wait(24h)
+    rae = team.rae.open_tab("/projects/{team.id}")
+    expect rae.texts(css(".numeral")) == ["1", "2"]
+    expect rae.is_visible("Feedback due Mar 2, 2027") and not rae.is_visible("Replace this draft")
+    rae.close()
+    wait(24h)
+    expect team.rae.open_tab("/projects/{team.id}").is_visible("Feedback was due Mar 2, 2027")
+  })
+}
+
+test "a new draft starts from the last one, and shows what changed" with test_tabs {
+  play(() => {
+    team = with_draft()
+    wren = team.wren.open_tab("/projects/{team.id}")
+    wren.click("Replace this draft")
+    wren.type("Copy", wren.value("Copy").replace("1949", "1952"))
+    wren.click("Post draft 2")
+    wren.click("Changes since draft 1")
+    expect wren.has_text(css(".changes del"), "1949") and wren.has_text(css(".changes ins"), "1952")
+    expect wren.is_visible("2 of 2 included rounds left")
   })
 }

@@ -4,12 +4,14 @@ import calls { CallError }
 import site
 import ./layout { Layout }
 import ./account_screen
+import ./draft_screen
 import ./home_screen
 import ./new_project_screen
 import ./people_screen
 import ./reset_screens
 import ./team_screen
 import ./welcome { Welcome }
+import ./write_screen
 
 // The page's settings, which an ordinary app leaves as they are.
 const config = site.Config {}

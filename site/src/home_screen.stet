@@ -33,7 +33,7 @@ view HomeScreen() at "/" in Shell {
 view ProjectCard(project: Overview) {
   <article class="card project">
     <hgroup>
-      <h2><a href="/projects/{project.id}/team">{project.title}</a></h2>
+      <h2><a href="/projects/{project.id}">{project.title}</a></h2>
       <p>"For {project.client}, by {project.writer}"</p>
     </hgroup>
     <RoundMeter project={project}/>

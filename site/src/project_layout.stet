@@ -24,6 +24,9 @@ pub view ProjectLayout(id: Text, children: view()) at "/projects/{id}" in Shell 
     <RoundMeter project={@project}/>
   </header>
   <nav aria-label="Project">
+    <a href="/projects/{id}" aria-current={if @section == "" { "page" }}>
+      "Draft"
+    </a>
     <a href="/projects/{id}/team" aria-current={if @section == "team" { "page" }}>
       "Team"
     </a>

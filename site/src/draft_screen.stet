@@ -1,0 +1,114 @@
+// A project's main screen has its latest draft, or the one that's named in the address.
+import icons { Icon }
+import locale
+import time
+import extra/diff_view
+import extra/prose_diff
+import widgets/tabs
+import ../../src/drafts { ShownDraft }
+import ../../src/projects { Overview }
+import ./manuscript { PlainSheet }
+import ./project_layout { ProjectLayout }
+
+type Pane = text | changes
+
+view DraftScreen(id: Text, draft: Int? = none) at "/projects/{id}" in ProjectLayout {
+  live project = await Server.projects.get(id)
+  live shown = await Server.drafts.get(id, draft)
+
+  if @project.lead is none {
+    <p class="alert warning">
+      <span>
+        "Nobody at {@project.client} has joined yet. "
+        <a href="/projects/{id}/team">"Invite their lead"</a>
+      </span>
+    </p>
+  }
+  if @shown is some(shown) {
+    <DraftHeading project={@project} draft={shown}/>
+    <Panes key={shown.number} draft={shown}/>
+  } else {
+    <NoDraft project={@project}/>
+  }
+}
+
+view NoDraft(project: Overview) {
+  <div class="empty">
+    <Icon name={icons.pen_line}/>
+    <h2>"There's no draft yet"</h2>
+    if project.allowed.has(:post_draft) {
+      <a class="button primary" href="/projects/{project.id}/write">"Write draft 1"</a>
+    } else {
+      <p>"It will appear here as soon as {project.writer} posts it."</p>
+    }
+  </div>
+}
+
+view DraftHeading(project: Overview, draft: ShownDraft) {
+  live progress = project.progress
+
+  <div class="row">
+    <hgroup>
+      <h2>"Draft {draft.number}"</h2>
+      <p>"Posted by {project.writer} on {locale.moment_date(draft.posted_at)}"</p>
+    </hgroup>
+    <div class="row end">
+      if draft.is_open and draft.due is some(due) { <DueDate due={due}/> }
+      if draft.number != @progress.draft {
+        <a class="button" href="/projects/{project.id}">"Go to the latest draft"</a>
+      } else if project.allowed.has(:post_draft) and @progress.stage is not :approved {
+        <a class="button" class.primary={not draft.is_open} href="/projects/{project.id}/write">
+          if draft.is_open { "Replace this draft" } else { "Write draft {draft.number + 1}" }
+        </a>
+      }
+    </div>
+  </div>
+  if not draft.note.is_blank() { <blockquote class="comment">{draft.note}</blockquote> }
+}
+
+view DueDate(due: time.Date) {
+  var today = locale.local_date(Clock.now())
+
+  if @today is some(today) and due < today {
+    <span class="badge danger">"Feedback was due {locale.date(due)}"</span>
+  } else {
+    <span class="badge">"Feedback due {locale.date(due)}"</span>
+  }
+}
+
+view Panes(draft: ShownDraft) {
+  var selected = Pane.text
+  live panes = Pane.all.filter(pane => pane is not :changes or draft.number > 1)
+
+  if @panes.size > 1 {
+    <tabs.Tabs
+      id="panes"
+      aria-label="Views of this draft"
+      items={@panes}
+      selected={@selected}
+      on.select={@selected = value}
+    >
+      view label(pane) {
+        match pane {
+          :text => "Full text"
+          :changes => "Changes since draft {draft.number - 1}"
+        }
+      }
+    </tabs.Tabs>
+  }
+  <tabs.Panel id="panes" class="stack">
+    match @selected {
+      :text => <PlainSheet paragraphs={draft.paragraphs}/>
+      :changes => <diff_view.Prose
+        class="card changes"
+        before={as_prose(draft.previous)}
+        after={as_prose(draft.paragraphs)}
+        whole_text={true}
+      />
+    }
+  </tabs.Panel>
+}
+
+fn as_prose(paragraphs: [Text]) -> List<prose_diff.Paragraph> {
+  prose_diff.from_text(paragraphs.join("\n"))
+}

@@ -1,0 +1,76 @@
+// Where the writer pastes or revises a draft, and sees how it will be numbered.
+import calls
+import drafts as kept_drafts
+import editing { Draft }
+import router
+import ../../share/paragraphs
+import ../../src/drafts { NewDraft }
+import ../../src/projects { Overview }
+import ./layout { Field }
+import ./manuscript { PlainSheet }
+import ./project_layout { ProjectLayout }
+
+view WriteScreen(id: Text) at "/projects/{id}/write" in ProjectLayout {
+  live project = await Server.projects.get(id)
+  live latest = await Server.drafts.get(id, none)
+
+  if not @project.allowed.has(:post_draft) {
+    <p class="alert">"Only {@project.writer} can post a draft."</p>
+  } else if @project.progress.stage is :approved {
+    <p class="alert">"This copy has been approved, so it takes no more drafts."</p>
+  } else {
+    <Editor project={@project} last_text={(@latest?.paragraphs else []).join("\n\n")}/>
+  }
+}
+
+view Editor(project: Overview, last_text: Str) {
+  var draft = Draft<NewDraft>.blank().preset((edit new) => new.text.set(last_text))
+  live decision = calls.deciding_on(project.progress)
+  live number = project.progress.draft + 1
+  live preview = paragraphs.split(@draft.text.text())
+
+  <div class="columns top" style.--column-width="22rem">
+    <form
+      edits={edit @draft}
+      key={project.id}
+      on.submit={
+        await Server.drafts.post(project.id, @decision.seen, form)
+        router.push("/projects/{project.id}")
+      }
+    >
+      <h2>"Draft {@number}"</h2>
+      if project.progress.stage is :reviewing {
+        <p class="alert warning">
+          "Draft {@number - 1} is still in review. Replacing it uses no round, but the reviewers will have to mark the new one afresh."
+        </p>
+      }
+      <div>
+        <label>
+          "Copy"
+          <textarea
+            class="copy-field"
+            value={edit @draft.text}
+            placeholder="Leave a blank line between paragraphs."
+            required
+          ></textarea>
+        </label>
+      </div>
+      <div>
+        <label>
+          "Note to the reviewers (optional)" <textarea value={edit @draft.note}></textarea>
+        </label>
+      </div>
+      <Field label="Feedback due (optional)" type="date" value={edit @draft.due}/>
+      <kept_drafts.Autosave name="next draft"/>
+      <footer><button class="primary">"Post draft {@number}"</button></footer>
+    </form>
+    <div class="stack">
+      <h2>"How it will be numbered"</h2>
+      if @preview.is_empty() {
+        <p class="empty">"Your paragraphs will appear here."</p>
+      } else {
+        <PlainSheet paragraphs={@preview}/>
+      }
+    </div>
+  </div>
+}
