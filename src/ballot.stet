@@ -1,0 +1,81 @@
+// A ballot is all that the client's side has said about one paragraph. This file decides whether
+// they disagree, and which single instruction speaks for them.
+
+pub type Verdict = keep | change | cut
+pub type Comment = Text where it.char_count() <= 1_000, "Keep a comment to 1,000 characters."
+
+pub data Instruction { verdict: Verdict, comment: Comment = "" }
+  where verdict is not :change or not comment.is_blank(), "Say what should change."
+
+// The lead's choice. It stops being current if the marks that they chose among change.
+pub data Pick { instruction: Instruction, is_current: Bool = true }
+
+// Each reviewer has at most one mark, under their id.
+pub data Ballot { marks: Map<Text, Instruction> = Map(), pick: Pick? = none }
+
+pub fn Instruction.asks_for_work(self) -> Bool { @verdict is not :keep }
+
+// A keep or a cut means the same whatever its comment says, but a change is its comment.
+pub fn Instruction.agrees_with(self, other: Instruction) -> Bool {
+  @verdict == other.verdict and (@verdict is not :change or @comment == other.comment)
+}
+
+// Two reviewers want things that the writer can't do at once. This is the claims' own definition,
+// so that a slip in `agrees_with` can't change them too.
+spec fn Ballot.has_conflict(self) -> Bool {
+  any a in @marks.values() {
+    any b in @marks.values() {
+      a.verdict != b.verdict or (a.verdict is :change and a.comment != b.comment)
+    }
+  }
+}
+
+// Returns what the writer would be told, or none if the lead has a disagreement to settle.
+pub fn Ballot.outcome(self) -> Instruction? {
+  claim if @pick is none { (result is none) == @has_conflict() }
+  claim if @pick is some(pick) and pick.is_current { result == pick.instruction }
+
+  // No reviewer loses a disagreement unless the lead has chosen, knowing what they all said.
+  claim if @has_conflict() and result is not none { @pick?.is_current == true }
+
+  // An overruled comment can't slip out because the marks have changed since.
+  claim if @pick is some(pick) and result is some(sent) { sent == pick.instruction }
+
+  // The writer is never told something that nobody said, and an unmarked paragraph is kept.
+  claim if @pick is none and result is some(sent) {
+    if @marks.size == 0 {
+      sent.verdict is :keep and sent.comment == ""
+    } else {
+      @marks.values().has(sent)
+    }
+  }
+
+  agreed = consensus(@marks.values())
+  pick = @pick else return agreed
+  if pick.is_current or agreed == pick.instruction { pick.instruction } else { none }
+}
+
+fn consensus(marks: [Instruction]) -> Instruction? {
+  first = marks.first() else return Instruction { verdict: :keep }
+  if not marks.all(mark => mark.agrees_with(first)) { return none }
+  marks.first_where(mark => not mark.comment.is_empty()) else first
+}
+
+// Sets a reviewer's mark, or removes it if `mark` is none. Unless they're siding with the lead's
+// pick, the lead has to look again.
+pub fn Ballot.set_mark(edit self, reviewer_id: Str, mark: Instruction?) {
+  claim @marks.get(reviewer_id) == mark
+
+  // A new objection is never hidden behind a pick that was made without it.
+  claim if @pick is some(pick) and pick.is_current {
+    mark == pick.instruction or mark == (old @marks).get(reviewer_id)
+  }
+
+  if @marks.get(reviewer_id) == mark { return }
+  match mark {
+    some(instruction) => @marks[reviewer_id] = instruction
+    none => @marks.retain((id, _) => id != reviewer_id)
+  }
+
+  if edit @pick is some(pick) and mark != pick.instruction { pick.is_current = false }
+}
