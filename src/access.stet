@@ -1,22 +1,31 @@
 // Who may see and do what. Queries and mutations get their rows from these functions, and don't
 // test the user themselves.
 import calls
-import server/backend { User }
+import server/backend { Tx, User }
+import server/private_rows { Reader }
+import ./ballot { Ballot }
 import ./project { Project, ProjectRole }
 import ./state { State }
 
-pub type Action = read | invite | remove_reviewer | choose_lead | post_draft
+// To `decide` is to settle a paragraph, send a round or approve the copy.
+pub type Action = read | invite | remove_reviewer | choose_lead | post_draft | mark | decide
+
+const only_reviewers = "Only the client's reviewers can do that."
 
 // Returns why someone may not do this, or none if they may. The first row that matches wins.
 table refusal(action: Action, role: ProjectRole, has_lead: Bool) -> Str? {
-  :read                       | _                | _     => none
-  :invite                     | :writer          | false => none
-  :invite or :remove_reviewer | :lead            | _     => none
-  :invite or :remove_reviewer | _                | _     => "Only the lead reviewer chooses who reviews."
-  :choose_lead                | :writer or :lead | _     => none
-  :choose_lead                | _                | _     => "Only the lead or the writer can choose a new lead."
-  :post_draft                 | :writer          | _     => none
-  :post_draft                 | _                | _     => "Only the writer can do that."
+  :read                       | _                  | _     => none
+  :invite                     | :writer            | false => none
+  :invite or :remove_reviewer | :lead              | _     => none
+  :invite or :remove_reviewer | _                  | _     => "Only the lead reviewer chooses who reviews."
+  :choose_lead                | :writer or :lead   | _     => none
+  :choose_lead                | _                  | _     => "Only the lead or the writer can choose a new lead."
+  :post_draft                 | :writer            | _     => none
+  :post_draft                 | _                  | _     => "Only the writer can do that."
+  :mark                       | :lead or :reviewer | _     => none
+  :mark                       | _                  | _     => only_reviewers
+  :decide                     | :lead              | _     => none
+  :decide                     | _                  | _     => "Only the lead reviewer can do that."
 }
 
 // ## Seats
@@ -30,15 +39,15 @@ pub check Seat {
   pub readonly project: Project,
 }
 
-fn find_seat(db: State, user: User, project_id: Str) -> Seat? {
+fn find_seat(db: State, user_id: Str, project_id: Str) -> Seat? {
   project = try db.projects.get(project_id)
-  Seat { user_id: user.id, role: try project.role_of(user.id), project_id, project }
+  Seat { user_id, role: try project.role_of(user_id), project_id, project }
 }
 
 // Returns the user's seat if it lets them do `action`. A stranger can't tell that the project
 // exists.
 pub fn seat(db: State, user: User, project_id: Str, action: Action) -> Seat {
-  found = find_seat(db, user, project_id)
+  found = find_seat(db, user.id, project_id)
     else fail calls.not_found("That project doesn't exist, or you aren't on it.")
   if found.refusal(action) is some(reason) { fail calls.forbidden(reason) }
   found
@@ -54,7 +63,46 @@ pub fn Seat.allowed(self) -> List<Action> { Action.all.filter(action => @refusal
 // The user's seats, with the newest project first.
 pub fn seats(db: State, user: User) -> List<Seat> {
   ids = db.projects.all_with_key(it => it.member, user.id).reversed().keys()
-  ids.filter_map(id => find_seat(db, user, id))
+  ids.filter_map(id => find_seat(db, user.id, id))
+}
+
+// ## The client's side
+
+// The right to read what a project's reviewers have said among themselves.
+pub check ClientSide { reader: Reader }
+
+pub fn client_side(seat: Seat) -> ClientSide? {
+  claim if result is some(client) {
+    seat.user_id != seat.project.writer_id
+      and seat.project.reviewer_ids.has(seat.user_id)
+      and client.reader.owner == seat.project_id
+  }
+
+  if not seat.project.reviewer_ids.has(seat.user_id) { return none }
+  ClientSide { reader: private_rows.read_as(seat.project_id) }
+}
+
+pub fn Seat.as_client(self) -> ClientSide {
+  client_side(self) else fail calls.forbidden(only_reviewers)
+}
+
+// The rules read ballots as the person who is making the change.
+pub fn client_side_of_change(db: State, tx: Tx, project_id: Str) -> ClientSide? {
+  client_side(try find_seat(db, tx.user_id, project_id))
+}
+
+pub fn ClientSide.ballot(self, db: State, draft: Int, paragraph: Int) -> Ballot {
+  stored = db.ballots.get((@reader.owner, draft, paragraph)) else return Ballot {}
+  stored.read(@reader) else panic("a ballot belongs to the project in its key")
+}
+
+// One for each of the draft's paragraphs, in order.
+pub fn ClientSide.ballots(self, db: State, draft: Int) -> List<Ballot> {
+  List.filled_by(db.paragraph_count(@reader.owner, draft), index => @ballot(db, draft, index + 1))
+}
+
+pub fn ClientSide.has_finished(self, db: State, draft: Int, reviewer_id: Str) -> Bool {
+  db.finishes.has((@reader.owner, draft, reviewer_id))
 }
 
 // ## Invitations

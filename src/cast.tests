@@ -3,9 +3,11 @@ import calls { ExportCall, Seen }
 import time
 import server/scenarios { TestClient }
 import ./account { joined }
+import ./ballot { Instruction }
 import ./drafts
 import ./invitations
 import ./projects
+import ./reviews { Place, ReviewedParagraph }
 import ./team
 import ./terms { Terms }
 
@@ -43,9 +45,39 @@ pub fn Cast.id_of(self, name: Str) -> Text {
   (members.first_where(member => member.name == name) else panic("they aren't on the team")).id
 }
 
+pub fn Cast.place(self, paragraph: Int) -> Place {
+  Place { project_id: @id, draft: @lee.send(Server.projects.get(@id)).progress.draft, paragraph }
+}
+
+// A paragraph of the latest draft, as the lead sees it.
+pub fn Cast.paragraph(self, number: Int) -> ReviewedParagraph { @paragraph_for(@lee, number) }
+
+fn Cast.paragraph_for(self, reviewer: TestClient, number: Int) -> ReviewedParagraph {
+  review = reviewer.send(Server.reviews.get(@id, none)) else panic("they aren't a reviewer")
+  review.paragraphs[number - 1]
+}
+
+pub fn Cast.mark(self, reviewer: TestClient, paragraph: Int, instruction: Instruction?) {
+  reviewer.send(@marking(reviewer, paragraph, instruction))
+}
+
 // ## Calls, as a screen that's up to date would make them
 
 pub fn Cast.posting(self, text: Str, due: time.Date? = none) -> ExportCall<()> {
   progress = @wren.send(Server.projects.get(@id)).progress
   Server.drafts.post(@id, Seen.of(progress), drafts.NewDraft { text, note: "", due })
+}
+
+pub fn Cast.marking(
+  self,
+  reviewer: TestClient,
+  paragraph: Int,
+  instruction: Instruction?,
+) -> ExportCall<()> {
+  seen = Seen.of(@paragraph_for(reviewer, paragraph).my_mark)
+  Server.reviews.mark(@place(paragraph), seen, instruction)
+}
+
+pub fn Cast.settling(self, paragraph: Int, instruction: Instruction?) -> ExportCall<()> {
+  Server.reviews.settle(@place(paragraph), Seen.of(@paragraph(paragraph).debate), instruction)
 }

@@ -1,4 +1,5 @@
 // A project is one piece of copy that a writer is writing for one client.
+import calls
 import ./terms { Allowance, Currency }
 
 pub type Title = Text
@@ -47,4 +48,18 @@ pub fn Project.add_reviewer(edit self, user_id: Str) {
   if @role_of(user_id) is not none { return }
   @reviewer_ids.push(user_id)
   if @lead_id is none { @lead_id = user_id }
+}
+
+// Fails, with the reason, unless that draft is open for marks.
+pub fn Project.check_is_reviewing(self, draft: Int) {
+  claim succeeds == (@progress.stage is :reviewing and @progress.draft == draft)
+
+  if @progress.is_reviewing(draft) { return }
+  if not (1 <= draft <= @progress.draft) { fail calls.not_found("There's no such draft.") }
+  if @progress.stage is :approved { fail calls.invalid("This copy has already been approved.") }
+  if draft < @progress.draft {
+    fail calls.invalid("The writer has posted a newer draft since.")
+  }
+
+  fail calls.invalid("This draft's round has already been sent. It counted as one round.")
 }

@@ -8,6 +8,7 @@ import ./invitations
 import ./people
 import ./projects
 import ./reset
+import ./reviews
 import ./state { database }
 import ./team
 
@@ -26,6 +27,7 @@ pub fn add(edit router: backend.Router) {
   people.add_routes(edit router)
   projects.add_routes(edit router)
   reset.add_routes(edit router)
+  reviews.add_routes(edit router)
   team.add_routes(edit router)
   backend.add_sign_out(edit router, database)
   router.background(() => account_mail.send_codes(database))

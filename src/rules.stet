@@ -49,3 +49,31 @@ fn posts_properly(before: State, after: State, by: Str) -> Bool {
     was is none and before.projects.get(key.0)?.writer_id == by
   })
 }
+
+fn marks_properly(before: State, after: State, tx: saved_state.Tx) -> Bool {
+  after.ballots.all_changes(before.ballots, (key, _, stored) => {
+    (project_id, draft, paragraph) = key
+    project = before.projects.get(project_id) else return false
+    client = access.client_side_of_change(before, tx, project_id) else return false
+    if stored?.owner != project_id or not project.progress.is_reviewing(draft) { return false }
+
+    (was, now) = (client.ballot(before, draft, paragraph), client.ballot(after, draft, paragraph))
+    keeps_others_marks(was, now, tx.user_id)
+      and (project.lead_id == tx.user_id or keeps_pick(was, now))
+  })
+}
+
+fn keeps_others_marks(was: Ballot, now: Ballot, by: Str) -> Bool {
+  was.marks.all((id, mark) => id == by or now.marks.get(id) == mark)
+    and now.marks.all((id, _) => id == by or was.marks.has(id))
+}
+
+// A reviewer's new mark may put the lead's pick out of date, but can't do anything else to it.
+fn keeps_pick(was: Ballot, now: Ballot) -> Bool {
+  now.pick?.instruction == was.pick?.instruction
+    and (now.pick?.is_current != true or was.pick?.is_current == true)
+}
+
+fn finishes_only_own(before: State, after: State, by: Str) -> Bool {
+  after.finishes.all_changes(before.finishes, (key, _, _) => key.2 == by)
+}

@@ -4,8 +4,11 @@ part rules
 
 import time
 import server/members
+import server/private_rows { Private }
 import server/saved_state
 import server/store
+import ./access
+import ./ballot { Ballot }
 import ./project { Project }
 import ./roles { Role }
 
@@ -29,9 +32,19 @@ pub type State {
 
   // By project and the draft's number.
   pub drafts: store.Table<(Text, Int), PostedDraft> = store.Table(),
+
+  // By project, draft and paragraph. Only the client's side can look inside one.
+  pub ballots: store.Table<(Text, Int, Int), Private<Ballot>> = store.Table(),
+
+  // When each reviewer said that they had finished, by project, draft and reviewer.
+  pub finishes: store.Table<(Text, Int, Text), Moment> = store.Table(),
 }
 
 pub State is store.Tables
+
+pub fn State.paragraph_count(self, project_id: Str, draft: Int) -> Size {
+  @drafts.get((project_id, draft))?.paragraphs.size else 0
+}
 
 pub data ProjectIndexes { member: store.Index<Text> }
 
@@ -70,7 +83,8 @@ pub State is saved_state.Stored {
   // nothing is saved. Each `proved require` also shows that no mutation can break that rule.
   fn rules(before: State, after: State, edit tx: saved_state.Tx) {
     // A new table won't compile until it's listed here, which is the time to give it a rule.
-    State { names: _, emails: _, projects: _, invitations: _, drafts: _ } = after
+    State { names: _, emails: _, projects: _, invitations: _, drafts: _, ballots: _, finishes: _ } =
+      after
     by = copy tx.user_id
 
     tx.guard_rule(
@@ -105,5 +119,11 @@ pub State is saved_state.Stored {
       posts_properly(before, after, by),
     )
     proved require posted
+
+    marked = tx.keeps_rule(
+      "reviewers change only their own marks, while the draft is open, and only the lead picks",
+      marks_properly(before, after, tx) and finishes_only_own(before, after, by),
+    )
+    proved require marked
   }
 }

@@ -1,5 +1,6 @@
 // These tests break each rule on purpose. The mutations never do, so nothing else would notice if a
 // rule were weakened or removed.
+import ./ballot { cut, keep, Pick }
 import ./project { Progress }
 import ./terms { Allowance, Terms }
 
@@ -8,8 +9,19 @@ fn sample_state() -> State {
   var sample = State {}
   sample.projects.insert("p", sample_project())
   sample.drafts.insert(("p", 1), draft_of("Hello"))
+  put_ballot(edit sample, disputed())
   sample
 }
+
+// Lee would keep the draft's only paragraph, and Rae would cut it.
+fn disputed() -> Ballot {
+  var marked = Ballot {}
+  marked.set_mark("lee", keep())
+  marked.set_mark("rae", cut())
+  marked
+}
+
+fn put_ballot(edit db: State, marked: Ballot) { db.ballots.put(("p", 1, 1), Private("p", marked)) }
 
 fn draft_of(text: Str) -> PostedDraft {
   PostedDraft { paragraphs: [text], note: "", due: none, posted_at: Moment.epoch() }
@@ -93,4 +105,22 @@ test "only the writer posts a draft, and it never changes" {
   expect broken_by("lee", db => db.drafts.put(("p", 2), draft_of("Hi"))) == rule
   expect broken_by("wren", db => db.drafts.put(("p", 1), draft_of("Hi"))) == rule
   expect broken_by("wren", db => db.drafts.remove(("p", 1))) == rule
+}
+
+test "nobody makes, changes or removes someone else's mark" {
+  (by, whose) = (each("lee", "rae", "wren", "mal"), each("rae", "wren"))
+  var changed = disputed()
+  changed.set_mark(whose, if whose == "rae" { each(some(keep()), none) } else { keep() })
+  expect (broken_by(by, db => put_ballot(edit db, changed)) == "") == (by == "rae" and whose == by)
+  expect broken_by(by, db => db.finishes.put(("p", 1, "sam"), Moment.epoch())) != ""
+}
+
+test "only the lead picks, and only while the draft is open" {
+  settled = Ballot { ..disputed(), pick: Pick { instruction: cut() } }
+  expect broken_by("lee", db => put_ballot(edit db, settled)) == ""
+  expect broken_by("rae", db => put_ballot(edit db, settled)) != ""
+
+  var closed = sample_state()
+  edit_project(edit closed, it => { it.progress.stage = :writing })
+  expect broken_from(closed, "lee", db => put_ballot(edit db, settled)) != ""
 }

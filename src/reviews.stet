@@ -1,0 +1,147 @@
+// The client's side of a draft: marking its paragraphs, and settling where the marks disagree.
+import calls { Seen }
+import server/backend { Tx, User }
+import server/private_rows { Private }
+import ./access { Action, Seat }
+import ./account
+import ./ballot { Ballot, Instruction, Pick }
+import ./state { State }
+
+pub data Place { project_id: Text, draft: Int, paragraph: Int }
+
+pub data Mark { key reviewer_id: Text, reviewer: Text, instruction: Instruction }
+
+// What the lead had before them when they settled a paragraph.
+pub data Debate { marks: List<Mark>, pick: Instruction? }
+
+pub type Standing = unmarked | agreed | settled | disputed | reopened
+
+pub data ReviewedParagraph {
+  key number: Int,
+  debate: Debate,
+  my_mark: Instruction?,
+  standing: Standing,
+  outcome: Instruction?,
+}
+
+pub data Reviewer { key id: Text, name: Text, is_finished: Bool }
+
+pub data Review { my_id: Text, paragraphs: List<ReviewedParagraph>, reviewers: List<Reviewer> }
+
+// Gives the latest draft's review if there's no `draft`. The writer always gets none.
+export query get(user: User, db: State, project_id: Text, draft: Int?) -> Review? {
+  seat = access.seat(db, user, project_id, :read)
+  client = try access.client_side(seat)
+  number = draft else seat.project.progress.draft
+  ballots = client.ballots(db, number)
+  Review {
+    my_id: user.id,
+    paragraphs: List.filled_by(
+      ballots.size,
+      index => describe(db, seat, index + 1, ballots[index]),
+    ),
+    reviewers: seat.project.reviewer_ids.map(id => Reviewer {
+      id,
+      name: account.name_of(db, id),
+      is_finished: client.has_finished(db, number, id),
+    }),
+  }
+}
+
+fn describe(db: State, seat: Seat, number: Int, ballot: Ballot) -> ReviewedParagraph {
+  outcome = ballot.outcome()
+  ReviewedParagraph {
+    number,
+    debate: debate_of(db, ballot),
+    my_mark: ballot.marks.get(seat.user_id),
+    standing: standing(outcome is not none, ballot.pick is not none, ballot.marks.size > 0),
+    outcome,
+  }
+}
+
+table standing(has_outcome: Bool, has_pick: Bool, has_marks: Bool) -> Standing {
+  false | false | _     => :disputed
+  false | true  | _     => :reopened
+  true  | true  | _     => :settled
+  true  | false | true  => :agreed
+  true  | false | false => :unmarked
+}
+
+fn debate_of(db: State, ballot: Ballot) -> Debate {
+  marks = ballot.marks.map((reviewer_id, instruction) => Mark {
+    reviewer_id,
+    reviewer: account.name_of(db, reviewer_id),
+    instruction,
+  })
+
+  Debate { marks, pick: ballot.pick?.instruction }
+}
+
+// Sets the user's own mark, or removes it. `seen` is the one that it replaces, so that a screen
+// that's behind can't wipe out a comment that they wrote on another.
+export mutation mark(
+  user: User,
+  edit db: State,
+  place: Place,
+  seen: Seen<Instruction?>,
+  instruction: Instruction?,
+) {
+  var ballot = open_ballot(db, user, place, :mark)
+  seen.check_unchanged(
+    ballot.marks.get(user.id),
+    message: "You've changed this mark on another screen. Check it, and try again.",
+  )
+  ballot.set_mark(user.id, instruction.map(trimmed))
+  save_ballot(edit db, place, ballot)
+}
+
+// Sets the lead's pick, which may be someone's mark or their own words, or takes it back.
+export mutation settle(
+  user: User,
+  edit db: State,
+  place: Place,
+  seen: Seen<Debate>,
+  instruction: Instruction?,
+) {
+  var ballot = open_ballot(db, user, place, :decide)
+  seen.check_unchanged(
+    debate_of(db, ballot),
+    message: "This paragraph's marks have changed. Read them, and then choose again.",
+  )
+  ballot.pick = instruction.map(chosen => Pick { instruction: trimmed(chosen) })
+  save_ballot(edit db, place, ballot)
+}
+
+export mutation set_finished(
+  user: User,
+  edit db: State,
+  edit tx: Tx,
+  project_id: Text,
+  draft: Int,
+  is_finished: Bool,
+) {
+  access.seat(db, user, project_id, :mark).project.check_is_reviewing(draft)
+  key = (project_id, draft, user.id)
+  if is_finished { db.finishes.put(key, tx.now) } else { db.finishes.remove(key) }
+}
+
+// Returns a paragraph's ballot, if the user may do `action` to it now.
+fn open_ballot(db: State, user: User, place: Place, action: Action) -> Ballot {
+  seat = access.seat(db, user, place.project_id, action)
+  seat.project.check_is_reviewing(place.draft)
+  if not (1 <= place.paragraph <= db.paragraph_count(place.project_id, place.draft)) {
+    fail calls.not_found("There's no such paragraph.")
+  }
+
+  seat.as_client().ballot(db, place.draft, place.paragraph)
+}
+
+fn save_ballot(edit db: State, place: Place, ballot: Ballot) {
+  Place { project_id, draft, paragraph } = place
+  db.ballots.put((project_id, draft, paragraph), Private(project_id, ballot))
+}
+
+// Otherwise a stray space would make two changes disagree.
+fn trimmed(instruction: Instruction) -> Instruction {
+  Instruction { verdict: instruction.verdict, comment: instruction.comment.trim() }
+}
