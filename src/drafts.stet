@@ -22,6 +22,7 @@ pub data ShownDraft {
   due: time.Date?,
   posted_at: Moment,
   is_open: Bool,
+  is_approved: Bool,
 }
 
 // Gives the latest draft if there's no `number`, or none if the writer hasn't posted one yet.
@@ -38,6 +39,7 @@ export query get(user: User, db: State, project_id: Text, number: Int?) -> Shown
     due: draft.due,
     posted_at: draft.posted_at,
     is_open: project.progress.is_reviewing(wanted),
+    is_approved: project.progress.stage is :approved and wanted == project.progress.draft,
   }
 }
 

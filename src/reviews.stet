@@ -9,7 +9,12 @@ import ./state { State }
 
 pub data Place { project_id: Text, draft: Int, paragraph: Int }
 
-pub data Mark { key reviewer_id: Text, reviewer: Text, instruction: Instruction }
+pub data Mark {
+  key reviewer_id: Text,
+  reviewer: Text,
+  instruction: Instruction,
+  is_overruled: Bool,
+}
 
 // What the lead had before them when they settled a paragraph.
 pub data Debate { marks: List<Mark>, pick: Instruction? }
@@ -26,7 +31,12 @@ pub data ReviewedParagraph {
 
 pub data Reviewer { key id: Text, name: Text, is_finished: Bool }
 
-pub data Review { my_id: Text, paragraphs: List<ReviewedParagraph>, reviewers: List<Reviewer> }
+pub data Review {
+  draft: Int,
+  my_id: Text,
+  paragraphs: List<ReviewedParagraph>,
+  reviewers: List<Reviewer>,
+}
 
 // Gives the latest draft's review if there's no `draft`. The writer always gets none.
 export query get(user: User, db: State, project_id: Text, draft: Int?) -> Review? {
@@ -35,6 +45,7 @@ export query get(user: User, db: State, project_id: Text, draft: Int?) -> Review
   number = draft else seat.project.progress.draft
   ballots = client.ballots(db, number)
   Review {
+    draft: number,
     my_id: user.id,
     paragraphs: List.filled_by(
       ballots.size,
@@ -68,10 +79,12 @@ table standing(has_outcome: Bool, has_pick: Bool, has_marks: Bool) -> Standing {
 }
 
 fn debate_of(db: State, ballot: Ballot) -> Debate {
+  outcome = ballot.outcome()
   marks = ballot.marks.map((reviewer_id, instruction) => Mark {
     reviewer_id,
     reviewer: account.name_of(db, reviewer_id),
     instruction,
+    is_overruled: outcome is some(chosen) and not instruction.agrees_with(chosen),
   })
 
   Debate { marks, pick: ballot.pick?.instruction }

@@ -7,14 +7,17 @@ import extra/prose_diff
 import widgets/tabs
 import ../../src/drafts { ShownDraft }
 import ../../src/projects { Overview }
+import ../../src/reviews { Review }
 import ./manuscript { PlainSheet }
 import ./project_layout { ProjectLayout }
+import ./review_sheet { ReviewSheet }
 
 type Pane = text | changes
 
 view DraftScreen(id: Text, draft: Int? = none) at "/projects/{id}" in ProjectLayout {
   live project = await Server.projects.get(id)
   live shown = await Server.drafts.get(id, draft)
+  live review = await Server.reviews.get(id, draft)
 
   if @project.lead is none {
     <p class="alert warning">
@@ -26,7 +29,7 @@ view DraftScreen(id: Text, draft: Int? = none) at "/projects/{id}" in ProjectLay
   }
   if @shown is some(shown) {
     <DraftHeading project={@project} draft={shown}/>
-    <Panes key={shown.number} draft={shown}/>
+    <Panes key={shown.number} project={@project} draft={shown} review={@review}/>
   } else {
     <NoDraft project={@project}/>
   }
@@ -76,7 +79,7 @@ view DueDate(due: time.Date) {
   }
 }
 
-view Panes(draft: ShownDraft) {
+view Panes(project: Overview, draft: ShownDraft, review: Review?) {
   var selected = Pane.text
   live panes = Pane.all.filter(pane => pane is not :changes or draft.number > 1)
 
@@ -98,6 +101,11 @@ view Panes(draft: ShownDraft) {
   }
   <tabs.Panel id="panes" class="stack">
     match @selected {
+      :text if review is some(marked) and marked.draft == draft.number => <ReviewSheet
+        project={project}
+        draft={draft}
+        review={marked}
+      />
       :text => <PlainSheet paragraphs={draft.paragraphs}/>
       :changes => <diff_view.Prose
         class="card changes"

@@ -1,0 +1,139 @@
+// Beside each paragraph, the client's side sees everyone's marks, and the lead settles them.
+import calls
+import widgets/dialog
+import ../../src/ballot { Instruction }
+import ../../src/reviews { Place, ReviewedParagraph }
+import ./instructions { InstructionForm, VerdictLabel }
+import ./my_mark { MyMark }
+
+// What this person can do to the draft that's shown.
+pub type Mode = reading | marking | leading
+
+pub view Margin(place: Place, paragraph: ReviewedParagraph, my_id: Str, mode: Mode) {
+  live debate = paragraph.debate
+  var is_wording = false
+
+  // Marks are meant to keep arriving while the lead watches, so only one that this screen hasn't
+  // shown yet stops a pick.
+  fn settle(instruction: Instruction?) {
+    await Server.reviews.settle(place, calls.Seen.of(@debate), instruction)
+  }
+
+  <StandingLine paragraph={paragraph}>
+    if mode is :leading and paragraph.standing is :settled {
+      <button
+        class="ghost small"
+        aria-label="Undo the pick for paragraph {paragraph.number}"
+        on.click={await settle(none)}
+      >
+        "Undo"
+      </button>
+    }
+    if mode is :leading {
+      <button
+        class="ghost small"
+        aria-label="Use my own words for paragraph {paragraph.number}"
+        on.click={@is_wording = true}
+      >
+        "Use my own words"
+      </button>
+    }
+  </StandingLine>
+
+  for mark in @debate.marks {
+    is_chosen = paragraph.outcome == mark.instruction
+    <Voice
+      who={if mark.reviewer_id == my_id { "You" } else { mark.reviewer }}
+      instruction={mark.instruction}
+      class.chosen={is_chosen and paragraph.standing is :settled}
+      class.overruled={mark.is_overruled}
+    >
+      if mark.is_overruled { <span class="badge">"Overruled"</span> }
+      if mode is :leading and not is_chosen {
+        <button
+          class="small"
+          aria-label="Use this: {mark.reviewer} on paragraph {paragraph.number}"
+          on.click={await settle(mark.instruction)}
+        >
+          "Use this"
+        </button>
+      } else if mode is :marking and paragraph.my_mark != mark.instruction {
+        <button
+          class="ghost small"
+          aria-label="Agree with {mark.reviewer} on paragraph {paragraph.number}"
+          on.click={await agree(place, paragraph.my_mark, mark.instruction)}
+        >
+          "Agree"
+        </button>
+      }
+    </Voice>
+  }
+
+  if @debate.pick is some(pick) and not @debate.marks.any(mark => mark.instruction == pick) {
+    <Voice who="The lead's pick" instruction={pick} class.chosen={paragraph.standing is :settled}>
+      if mode is :leading and paragraph.standing is :reopened {
+        <button
+          class="small"
+          aria-label="Use this: the earlier pick for paragraph {paragraph.number}"
+          on.click={await settle(pick)}
+        >
+          "Use this"
+        </button>
+      }
+    </Voice>
+  }
+
+  if mode is :leading and @is_wording {
+    <InstructionForm
+      verdict={paragraph.outcome?.verdict else :change}
+      comment={paragraph.outcome?.comment else ""}
+      save_label="Settle on this"
+      on.save={await settle(value)}
+      on.close={@is_wording = false}
+    />
+  } else if mode is not :reading {
+    <MyMark place={place} mine={paragraph.my_mark}/>
+  }
+}
+
+// Makes a colleague's mark this reviewer's too.
+fn agree(place: Place, mine: Instruction?, theirs: Instruction) {
+  if mine is some(mark) and not mark.comment.is_empty() {
+    if not await dialog.confirm(
+      "Replace your comment with theirs?",
+      mark.comment,
+      accept: "Replace it",
+    ) {
+      return
+    }
+  }
+
+  await Server.reviews.mark(place, calls.Seen.of(mine), theirs)
+}
+
+view StandingLine(paragraph: ReviewedParagraph, children: view()) {
+  live mark_count = paragraph.debate.marks.size
+
+  if paragraph.standing is :unmarked { return }
+  <div class="row standing">
+    match paragraph.standing {
+      :disputed => <span class="status warning">"Reviewers disagree"</span>
+      :reopened => <span class="status warning">"Marks changed since it was settled"</span>
+      :settled => <span class="status primary">"Settled by the lead"</span>
+      :agreed if @mark_count > 1 => <span class="status success">"{@mark_count} agree"</span>
+      else => <span class="status success">"Unopposed"</span>
+    }
+    <div class="row end">children()</div>
+  </div>
+}
+
+view Voice(who: Str, instruction: Instruction, children: view(), ...div) {
+  <div class="voice" ...>
+    <div class="row">
+      <VerdictLabel verdict={instruction.verdict}/>
+      <span class="muted who">{who}</span>
+      <div class="row end">children()</div>
+    </div>
+    if not instruction.comment.is_empty() { <p class="comment">{instruction.comment}</p> }
+  </div>
+}

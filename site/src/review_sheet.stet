@@ -1,0 +1,32 @@
+// A draft as the client's side sees it, with their marks in the margin.
+import ../../src/drafts { ShownDraft }
+import ../../src/projects { Overview }
+import ../../src/reviews { Place, Review }
+import ./manuscript { Paragraph, Sheet }
+import ./margin { Margin, Mode }
+
+pub view ReviewSheet(project: Overview, draft: ShownDraft, review: Review) {
+  <Sheet>
+    for paragraph in review.paragraphs {
+      <Paragraph
+        number={paragraph.number}
+        text={draft.paragraphs[paragraph.number - 1]}
+        class.unsettled={paragraph.outcome is none}
+        class.struck={paragraph.outcome?.verdict == :cut and not draft.is_approved}
+      >
+        <Margin
+          place={Place { project_id: project.id, draft: draft.number, paragraph: paragraph.number }}
+          paragraph={paragraph}
+          my_id={review.my_id}
+          mode={mode(draft.is_open, may_decide: project.allowed.has(:decide))}
+        />
+      </Paragraph>
+    }
+  </Sheet>
+}
+
+table mode(is_open: Bool, may_decide: Bool) -> Mode {
+  false | _     => :reading
+  true  | false => :marking
+  true  | true  => :leading
+}

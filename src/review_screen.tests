@@ -1,0 +1,70 @@
+// Marking and settling, through the page.
+import test_tabs { css }
+import server/scenarios { becomes_true, wait }
+import ./ballot { change, cut, keep }
+import ./cast { with_draft }
+import ./main { play }
+
+with scenarios, test_tabs
+
+test "a reviewer marks, comments and unmarks, and a change has to say what to change" {
+  play(() => {
+    team = with_draft()
+    rae = team.rae.open_tab("/projects/{team.id}")
+    rae.click("Keep paragraph 1")
+    rae.click("Change paragraph 2")
+    rae.click("Save my mark")
+    expect rae.is_visible("Say what should change.")
+    rae.type("Comment", "It was 1952")
+    rae.click("Save my mark")
+    rae.click("Cut paragraph 3")
+    rae.click("Comment on paragraph 3")
+    rae.type("Comment", "We charge now")
+    rae.click("Save my mark")
+    rae.click("Cut paragraph 4")
+    rae.click("Unmark paragraph 4")
+
+    expect rae.texts(css(".voice .verdict")) == ["Keep", "Change", "Cut"]
+    expect rae.texts(css(".voice .comment")) == ["It was 1952", "We charge now"]
+    expect team.paragraph(3).outcome == cut("We charge now")
+  })
+}
+
+test "a reviewer ends a disagreement by agreeing with a colleague" {
+  play(() => {
+    team = with_draft()
+    team.mark(team.rae, 2, change("Say 1952"))
+    team.mark(team.sam, 2, change("Say 75 years"))
+    sam = team.sam.open_tab("/projects/{team.id}")
+    expect sam.texts(css(".who")) == ["Rae", "You"] and not sam.is_visible("Use this")
+    expect sam.texts(css(".unsettled .copy")) == ["Since 1949."]
+    sam.click("Agree with Rae on paragraph 2")
+    sam.click("Replace it")
+    expect sam.is_visible("2 agree") and sam.count(css(".unsettled")) == 0
+  })
+}
+
+test "the lead picks a mark or words their own, and a new objection reopens the paragraph" {
+  play(() => {
+    team = with_draft()
+    team.mark(team.rae, 1, change("Warmer"))
+    team.mark(team.sam, 1, keep())
+    lee = team.lee.open_tab("/projects/{team.id}")
+    lee.click("Use this: Rae on paragraph 1")
+    expect lee.texts(css(".chosen .who")) == ["Rae"]
+      and lee.texts(css(".overruled .who")) == ["Sam"]
+    lee.click("Undo the pick for paragraph 1")
+    expect lee.is_visible("Reviewers disagree")
+
+    lee.click("Use my own words for paragraph 1")
+    lee.type("Comment", "A little warmer")
+    lee.click("Settle on this")
+    expect team.paragraph(1).outcome == change("A little warmer")
+
+    team.mark(team.sam, 1, cut("Legal objects"))
+    expect becomes_true(5s, () => lee.is_visible("Marks changed since it was settled"))
+    wait(1s)
+    lee.click("Use this: the earlier pick for paragraph 1")
+    expect lee.texts(css(".chosen .comment")) == ["A little warmer"]
+  })
+}
