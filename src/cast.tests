@@ -8,6 +8,7 @@ import ./drafts
 import ./invitations
 import ./projects
 import ./reviews { Place, ReviewedParagraph }
+import ./rounds { Outgoing }
 import ./team
 import ./terms { Terms }
 
@@ -57,6 +58,10 @@ fn Cast.paragraph_for(self, reviewer: TestClient, number: Int) -> ReviewedParagr
   review.paragraphs[number - 1]
 }
 
+pub fn Cast.outgoing(self) -> Outgoing {
+  @lee.send(Server.reviews.get(@id, none))?.outgoing else panic("Lee is a reviewer")
+}
+
 pub fn Cast.mark(self, reviewer: TestClient, paragraph: Int, instruction: Instruction?) {
   reviewer.send(@marking(reviewer, paragraph, instruction))
 }
@@ -81,3 +86,6 @@ pub fn Cast.marking(
 pub fn Cast.settling(self, paragraph: Int, instruction: Instruction?) -> ExportCall<()> {
   Server.reviews.settle(@place(paragraph), Seen.of(@paragraph(paragraph).debate), instruction)
 }
+
+pub fn Cast.sending(self) -> ExportCall<()> { Server.rounds.send(Seen.of(@outgoing())) }
+pub fn Cast.approving(self) -> ExportCall<()> { Server.rounds.approve(Seen.of(@outgoing())) }

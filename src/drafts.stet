@@ -4,14 +4,19 @@ import time
 import server/backend { Tx, User }
 import ../share/paragraphs as splitting
 import ./access
+import ./account
 import ./project { Progress }
-import ./state { CoverNote, PostedDraft, State }
+import ./rounds { Item }
+import ./state { CoverNote, PostedDraft, Round, State }
+import ./terms { Fee }
 
 const max_paragraphs = 200
 
 pub type DraftText = Text where it.char_count() <= 100_000, "Keep a draft to 100,000 characters."
 
 pub data NewDraft { text: DraftText, note: CoverNote, due: time.Date? }
+
+pub data SentRound { number: Int, items: List<Item>, fee: Fee?, lead: Text, sent_at: Moment }
 
 // `previous` has the paragraphs of the draft before this one.
 pub data ShownDraft {
@@ -23,6 +28,7 @@ pub data ShownDraft {
   posted_at: Moment,
   is_open: Bool,
   is_approved: Bool,
+  round: SentRound?,
 }
 
 // Gives the latest draft if there's no `number`, or none if the writer hasn't posted one yet.
@@ -40,6 +46,17 @@ export query get(user: User, db: State, project_id: Text, number: Int?) -> Shown
     posted_at: draft.posted_at,
     is_open: project.progress.is_reviewing(wanted),
     is_approved: project.progress.stage is :approved and wanted == project.progress.draft,
+    round: db.rounds.get((project_id, wanted)).map(round => describe_round(db, round)),
+  }
+}
+
+fn describe_round(db: State, round: Round) -> SentRound {
+  SentRound {
+    number: round.number,
+    items: rounds.items_of(round.instructions.map(instruction => some(instruction))),
+    fee: round.fee,
+    lead: account.name_of(db, round.lead_id),
+    sent_at: round.sent_at,
   }
 }
 

@@ -66,6 +66,11 @@ export mutation withdraw(user: User, edit db: State, project_id: Text, email: Te
 
 pub fn withdraw_all_by(edit db: State, project_id: Str, inviter_id: Str) {
   for key in db.invitations.all().under(project_id).keys() {
+    invariant every other: (Text, Text) {
+      db.invitations.row(other) is none
+        or identical(db.invitations.row(other), (old db).invitations.row(other))
+    }
+
     if db.invitations.get(key)?.inviter_id == inviter_id { db.invitations.remove(key) }
   }
 }

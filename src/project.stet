@@ -19,6 +19,8 @@ pub data Progress { draft: Size = 0, stage: Stage = :writing }
 
 pub fn Progress.is_reviewing(self, draft: Int) -> Bool { @stage is :reviewing and @draft == draft }
 
+pub data Approval { lead_id: Text, at: Moment }
+
 // The lead is one of the reviewers. There are none until the writer's invitation is accepted.
 pub data Project {
   title: Title,
@@ -26,6 +28,7 @@ pub data Project {
   currency: Currency,
   allowance: Allowance,
   progress: Progress = Progress {},
+  approval: Approval? = none,
   writer_id: Text,
   lead_id: Text? = none,
   reviewer_ids: List<Text> = [],

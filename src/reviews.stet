@@ -5,6 +5,7 @@ import server/private_rows { Private }
 import ./access { Action, Seat }
 import ./account
 import ./ballot { Ballot, Instruction, Pick }
+import ./rounds { Outgoing }
 import ./state { State }
 
 pub data Place { project_id: Text, draft: Int, paragraph: Int }
@@ -36,6 +37,7 @@ pub data Review {
   my_id: Text,
   paragraphs: List<ReviewedParagraph>,
   reviewers: List<Reviewer>,
+  outgoing: Outgoing,
 }
 
 // Gives the latest draft's review if there's no `draft`. The writer always gets none.
@@ -56,6 +58,7 @@ export query get(user: User, db: State, project_id: Text, draft: Int?) -> Review
       name: account.name_of(db, id),
       is_finished: client.has_finished(db, number, id),
     }),
+    outgoing: rounds.outgoing(seat, number, ballots),
   }
 }
 

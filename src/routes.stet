@@ -9,6 +9,7 @@ import ./people
 import ./projects
 import ./reset
 import ./reviews
+import ./rounds
 import ./state { database }
 import ./team
 
@@ -28,6 +29,7 @@ pub fn add(edit router: backend.Router) {
   projects.add_routes(edit router)
   reset.add_routes(edit router)
   reviews.add_routes(edit router)
+  rounds.add_routes(edit router)
   team.add_routes(edit router)
   backend.add_sign_out(edit router, database)
   router.background(() => account_mail.send_codes(database))

@@ -77,3 +77,67 @@ fn keeps_pick(was: Ballot, now: Ballot) -> Bool {
 fn finishes_only_own(before: State, after: State, by: Str) -> Bool {
   after.finishes.all_changes(before.finishes, (key, _, _) => key.2 == by)
 }
+
+// ## Rounds and fees
+
+fn sends_once(before: State, after: State, by: Str) -> Bool {
+  after.rounds.all_changes(before.rounds, (key, was, now) => {
+    (project_id, draft) = key
+    project = before.projects.get(project_id) else return false
+    was is none
+      and now?.project_id == project_id
+      and project.lead_id == by
+      and project.progress.is_reviewing(draft)
+      and after.projects.get(project_id)?.progress.stage == :writing
+  })
+}
+
+fn sends_one_voice(before: State, after: State, tx: saved_state.Tx) -> Bool {
+  after.rounds.all_changes(before.rounds, (key, _, now) => {
+    (project_id, draft) = key
+    round = now else return true
+    client = access.client_side_of_change(before, tx, project_id) else return false
+    ballots = client.ballots(before, draft)
+    round.instructions.size == ballots.size
+      and every index in 0..ballots.size { ballots[index].outcome() == round.instructions[index] }
+  })
+}
+
+fn charges_properly(before: State, after: State) -> Bool {
+  after.rounds.all_changes(before.rounds, (key, _, now) => {
+    round = now else return true
+    allowance = before.projects.get(key.0)?.allowance else return false
+    if allowance.included_used < allowance.terms.included_rounds {
+      round.fee is none
+    } else {
+      round.fee == allowance.terms.extra_fee
+    }
+  })
+}
+
+fn approves_properly(before: State, after: State, by: Str) -> Bool {
+  after.projects.all_changes(before.projects, (_, was, now) => {
+    if was?.progress.stage == :approved { return now?.progress == was?.progress }
+    now?.progress.stage != :approved or was?.lead_id == by
+  })
+}
+
+fn counts_rounds(before: State, after: State) -> Bool {
+  counts_included = after.rounds.totals_match(
+    before.rounds,
+    key: round => round.project_id,
+    amount: round => if round.fee is none { 1 } else { 0 },
+    totals: after.projects,
+    totals_before: before.projects,
+    total: project => project.allowance.included_used,
+  )
+  counts_extra = after.rounds.totals_match(
+    before.rounds,
+    key: round => round.project_id,
+    amount: round => if round.fee is none { 0 } else { 1 },
+    totals: after.projects,
+    totals_before: before.projects,
+    total: project => project.allowance.extra_used,
+  )
+  counts_included and counts_extra
+}

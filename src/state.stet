@@ -8,9 +8,10 @@ import server/private_rows { Private }
 import server/saved_state
 import server/store
 import ./access
-import ./ballot { Ballot }
+import ./ballot { Ballot, Instruction }
 import ./project { Project }
 import ./roles { Role }
+import ./terms { Fee }
 
 // A form shows the message that follows each `where`.
 pub type UserName = Text
@@ -20,6 +21,17 @@ pub data Invitation { inviter_id: Text }
 
 pub type CoverNote = Text where it.char_count() <= 1_000, "Keep the note to 1,000 characters."
 pub data PostedDraft { paragraphs: List<Text>, note: CoverNote, due: time.Date?, posted_at: Moment }
+
+// All that the writer ever gets of a review. It has one instruction for each paragraph, and doesn't
+// say whose words they were. `fee` is none for a round that was included.
+pub data Round {
+  project_id: Text,
+  number: Int,
+  instructions: List<Instruction>,
+  fee: Fee?,
+  lead_id: Text,
+  sent_at: Moment,
+}
 
 pub type State {
   pub names: store.Table<Text, UserName> = store.Table(),  // by user id
@@ -38,6 +50,9 @@ pub type State {
 
   // When each reviewer said that they had finished, by project, draft and reviewer.
   pub finishes: store.Table<(Text, Int, Text), Moment> = store.Table(),
+
+  // By project and draft, so a draft can have only one.
+  pub rounds: store.Table<(Text, Int), Round> = store.Table(),
 }
 
 pub State is store.Tables
@@ -83,8 +98,17 @@ pub State is saved_state.Stored {
   // nothing is saved. Each `proved require` also shows that no mutation can break that rule.
   fn rules(before: State, after: State, edit tx: saved_state.Tx) {
     // A new table won't compile until it's listed here, which is the time to give it a rule.
-    State { names: _, emails: _, projects: _, invitations: _, drafts: _, ballots: _, finishes: _ } =
-      after
+    State {
+      names: _,
+      emails: _,
+      projects: _,
+      invitations: _,
+      drafts: _,
+      ballots: _,
+      finishes: _,
+      rounds: _,
+    } = after
+
     by = copy tx.user_id
 
     tx.guard_rule(
@@ -125,5 +149,38 @@ pub State is saved_state.Stored {
       marks_properly(before, after, tx) and finishes_only_own(before, after, by),
     )
     proved require marked
+
+    once = tx.keeps_rule(
+      "the lead sends a draft's round once, and it never changes",
+      sends_once(before, after, by),
+    )
+    proved require once
+
+    settled = tx.keeps_rule(
+      "a round has each paragraph's one settled instruction",
+      sends_one_voice(before, after, tx),
+    )
+    proved require settled
+
+    charged = tx.keeps_rule(
+      "a round is free while any are included, and then costs the agreed fee",
+      charges_properly(before, after),
+    )
+    proved require charged
+
+    approved = tx.keeps_rule(
+      "only the lead approves the copy, and that's final",
+      approves_properly(before, after, by),
+    )
+    proved require approved
+  }
+
+  // This is proved too, and a new release tests it on the rows that it starts with.
+  fn invariants(before: State, after: State, edit checks: saved_state.Checks) {
+    counted = checks.keeps_rule(
+      "the rounds that are counted are those that were sent",
+      counts_rounds(before, after),
+    )
+    proved require counted
   }
 }

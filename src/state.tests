@@ -124,3 +124,68 @@ test "only the lead picks, and only while the draft is open" {
   edit_project(edit closed, it => { it.progress.stage = :writing })
   expect broken_from(closed, "lee", db => put_ballot(edit db, settled)) != ""
 }
+
+// ## Rounds
+
+// Lee has settled on Rae's cut.
+fn settled_state() -> State {
+  var sample = sample_state()
+  put_ballot(edit sample, Ballot { ..disputed(), pick: Pick { instruction: cut() } })
+  sample
+}
+
+// Records and counts a round, without any of the mutation's checks.
+fn force_round(edit db: State, instructions: List<Instruction>, fee: Fee? = none) {
+  db.rounds.put(("p", 1), Round {
+    project_id: "p",
+    number: 1,
+    instructions,
+    fee,
+    lead_id: "lee",
+    sent_at: Moment.epoch(),
+  })
+
+  edit_project(edit db, it => {
+    it.progress.stage = :writing
+    _ = it.allowance.use_round()
+  })
+}
+
+test "a round can't have an unsettled, an overruled or a missing instruction" {
+  rule = "a round has each paragraph's one settled instruction"
+  expect broken_from(settled_state(), "lee", db => force_round(edit db, [cut()])) == ""
+  expect broken_by("lee", db => force_round(edit db, [each(cut(), keep())])) == rule
+  expect broken_from(settled_state(), "lee", db => force_round(edit db, [keep()])) == rule
+  expect broken_from(settled_state(), "lee", db => force_round(edit db, [])) == rule
+}
+
+test "only the lead sends a round, and only once" {
+  rule = "the lead sends a draft's round once, and it never changes"
+  expect broken_from(settled_state(), "rae", db => force_round(edit db, [cut()])) == rule
+  var sent = settled_state()
+  force_round(edit sent, [cut()])
+  expect broken_from(sent, "lee", db => force_round(edit db, [keep()])) == rule
+  expect broken_from(sent, "lee", db => db.rounds.remove(("p", 1))) == rule
+  expect broken_from(sent, "lee", db => force_round(edit db, [cut()]))
+    == "the rounds that are counted are those that were sent"
+}
+
+test "a round is free while any are included, and then costs the agreed fee" {
+  rule = "a round is free while any are included, and then costs the agreed fee"
+  expect broken_from(settled_state(), "lee", db => force_round(edit db, [cut()], fee: 150)) == rule
+  var spent = settled_state()
+  edit_project(edit spent, it => { it.allowance.included_used = 2 })
+  expect broken_from(spent, "lee", db => force_round(edit db, [cut()], fee: 150)) == ""
+  expect broken_from(spent, "lee", db => force_round(edit db, [cut()], fee: 151)) == rule
+  expect broken_from(spent, "lee", db => force_round(edit db, [cut()])) == rule
+}
+
+test "only the lead approves the copy, and that's final" {
+  rule = "only the lead approves the copy, and that's final"
+  approved = Project { ..sample_project(), progress: Progress { draft: 1, stage: :approved } }
+  expect broken_by("lee", db => db.projects.put("p", approved)) == ""
+  expect broken_by(each("wren", "rae"), db => db.projects.put("p", approved)) == rule
+  var done = sample_state()
+  done.projects.put("p", approved)
+  expect broken_from(done, "lee", db => db.projects.put("p", sample_project())) == rule
+}

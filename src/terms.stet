@@ -13,3 +13,19 @@ pub data Allowance { terms: Terms, included_used: Size = 0, extra_used: Size = 0
   where included_used <= terms.included_rounds
 
 pub fn Allowance.rounds_left(self) -> Int { @terms.included_rounds - @included_used }
+pub fn Allowance.rounds_sent(self) -> Int { @included_used + @extra_used }
+
+// What the next round will cost, or none if it's included.
+pub fn Allowance.next_fee(self) -> Fee? {
+  if @rounds_left() > 0 { none } else { @terms.extra_fee }
+}
+
+// Counts one round, and returns its fee.
+pub fn Allowance.use_round(edit self) -> Fee? {
+  claim @included_used + @extra_used == old @included_used + old @extra_used + 1
+  claim (result is none) == (old @included_used < @terms.included_rounds)
+
+  fee = @next_fee()
+  if fee is none { @included_used += 1 } else { @extra_used += 1 }
+  fee
+}

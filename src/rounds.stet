@@ -1,0 +1,90 @@
+// The two ways in which a review ends: the lead sends a round, or approves the copy.
+import calls { Seen }
+import server/backend { Tx, User }
+import ./access { Seat }
+import ./ballot { Ballot, Instruction }
+import ./project { Approval }
+import ./state { Round, State }
+import ./terms { Fee }
+
+// One line of the writer's list.
+pub data Item { key paragraph: Int, instruction: Instruction }
+
+// What the lead is shown before they send a round. `fee` is none for one that's included.
+pub data Outgoing { project_id: Text, draft: Int, number: Int, items: List<Item>, fee: Fee? }
+
+pub fn outgoing(seat: Seat, draft: Int, ballots: [Ballot]) -> Outgoing {
+  allowance = seat.project.allowance
+  Outgoing {
+    project_id: seat.project_id,
+    draft,
+    number: allowance.rounds_sent() + 1,
+    items: items_of(ballots.map(ballot => ballot.outcome())),
+    fee: allowance.next_fee(),
+  }
+}
+
+// The list leaves out a paragraph that's kept without comment.
+pub fn items_of(instructions: [Instruction?]) -> List<Item> {
+  var items = List<Item>()
+  for index, given in instructions {
+    if given is some(instruction) and instruction != (Instruction { verdict: :keep }) {
+      items.push(Item { paragraph: index + 1, instruction })
+    }
+  }
+
+  items
+}
+
+// `seen` names its draft, and sending closes that draft. So a second screen's send is refused, even
+// if it arrives after the writer has posted the next one.
+export mutation send(user: User, edit db: State, edit tx: Tx, seen: Seen<Outgoing>) {
+  seat = access.seat(db, user, seen.value.project_id, :decide)
+  instructions = settled_instructions(db, seat, seen)
+  if not instructions.any(instruction => instruction.asks_for_work()) {
+    fail calls.invalid(
+      "This round asks for no changes or cuts. Approve the copy instead, for free."
+    )
+  }
+
+  var project = copy seat.project
+  fee = project.allowance.use_round()
+  project.progress.stage = :writing
+  db.rounds.insert((seat.project_id, seen.value.draft), Round {
+    project_id: seat.project_id,
+    number: project.allowance.rounds_sent(),
+    instructions,
+    fee,
+    lead_id: user.id,
+    sent_at: tx.now,
+  })
+
+  db.projects.put(seat.project_id, project)
+}
+
+// Accepts the draft as it's written. That uses no round, so none of its marks are sent.
+export mutation approve(user: User, edit db: State, edit tx: Tx, seen: Seen<Outgoing>) {
+  seat = access.seat(db, user, seen.value.project_id, :decide)
+  _ = settled_instructions(db, seat, seen)
+
+  var project = copy seat.project
+  project.progress.stage = :approved
+  project.approval = Approval { lead_id: user.id, at: tx.now }
+  db.projects.put(seat.project_id, project)
+}
+
+// Fails unless the draft is still open, all settled, and just as the lead saw it.
+fn settled_instructions(db: State, seat: Seat, seen: Seen<Outgoing>) -> List<Instruction> {
+  draft = seen.value.draft
+  seat.project.check_is_reviewing(draft)
+  ballots = seat.as_client().ballots(db, draft)
+  if ballots.find_where(ballot => ballot.outcome() is none) is some(index) {
+    fail calls.invalid("Paragraph {index + 1} has a disagreement to settle first.")
+  }
+
+  seen.check_unchanged(
+    outgoing(seat, draft, ballots),
+    message: "This round has changed since you saw it. Check it, and then try again.",
+  )
+  ballots.map(ballot => ballot.outcome() else panic("they're all settled"))
+}
