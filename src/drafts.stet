@@ -5,7 +5,7 @@ import server/backend { Tx, User }
 import ../share/paragraphs as splitting
 import ./access
 import ./account
-import ./project { Progress }
+import ./project { Progress, Project }
 import ./rounds { Item }
 import ./state { CoverNote, PostedDraft, Round, State }
 import ./terms { Fee }
@@ -18,6 +18,8 @@ pub data NewDraft { text: DraftText, note: CoverNote, due: time.Date? }
 
 pub data SentRound { number: Int, items: List<Item>, fee: Fee?, lead: Text, sent_at: Moment }
 
+pub data ShownApproval { lead: Text, at: Moment }
+
 // `previous` has the paragraphs of the draft before this one.
 pub data ShownDraft {
   number: Int,
@@ -27,7 +29,7 @@ pub data ShownDraft {
   due: time.Date?,
   posted_at: Moment,
   is_open: Bool,
-  is_approved: Bool,
+  approval: ShownApproval?,
   round: SentRound?,
 }
 
@@ -45,9 +47,15 @@ export query get(user: User, db: State, project_id: Text, number: Int?) -> Shown
     due: draft.due,
     posted_at: draft.posted_at,
     is_open: project.progress.is_reviewing(wanted),
-    is_approved: project.progress.stage is :approved and wanted == project.progress.draft,
+    approval: describe_approval(db, project, wanted),
     round: db.rounds.get((project_id, wanted)).map(round => describe_round(db, round)),
   }
+}
+
+fn describe_approval(db: State, project: Project, draft: Int) -> ShownApproval? {
+  if draft != project.progress.draft { return none }
+  approval = try project.approval
+  ShownApproval { lead: account.name_of(db, approval.lead_id), at: approval.at }
 }
 
 fn describe_round(db: State, round: Round) -> SentRound {

@@ -32,6 +32,7 @@ pub data ReviewedParagraph {
 
 pub data Reviewer { key id: Text, name: Text, is_finished: Bool }
 
+// `reviewers` leaves out the lead, who finishes by sending the round.
 pub data Review {
   draft: Int,
   my_id: Text,
@@ -46,6 +47,7 @@ export query get(user: User, db: State, project_id: Text, draft: Int?) -> Review
   client = try access.client_side(seat)
   number = draft else seat.project.progress.draft
   ballots = client.ballots(db, number)
+  colleagues = seat.project.reviewer_ids.filter(id => id != seat.project.lead_id)
   Review {
     draft: number,
     my_id: user.id,
@@ -53,7 +55,7 @@ export query get(user: User, db: State, project_id: Text, draft: Int?) -> Review
       ballots.size,
       index => describe(db, seat, index + 1, ballots[index]),
     ),
-    reviewers: seat.project.reviewer_ids.map(id => Reviewer {
+    reviewers: colleagues.map(id => Reviewer {
       id,
       name: account.name_of(db, id),
       is_finished: client.has_finished(db, number, id),

@@ -2,17 +2,12 @@
 import icons { Icon }
 import locale
 import time
-import extra/diff_view
-import extra/prose_diff
-import widgets/tabs
 import ../../src/drafts { ShownDraft }
 import ../../src/projects { Overview }
-import ../../src/reviews { Review }
-import ./manuscript { PlainSheet }
+import ../../src/reviews
+import ./draft_panes { CopyButton, DraftPanes }
 import ./project_layout { ProjectLayout }
-import ./review_sheet { ReviewSheet }
-
-type Pane = text | changes
+import ./status { Status }
 
 view DraftScreen(id: Text, draft: Int? = none) at "/projects/{id}" in ProjectLayout {
   live project = await Server.projects.get(id)
@@ -29,7 +24,7 @@ view DraftScreen(id: Text, draft: Int? = none) at "/projects/{id}" in ProjectLay
   }
   if @shown is some(shown) {
     <DraftHeading project={@project} draft={shown}/>
-    <Panes key={shown.number} project={@project} draft={shown} review={@review}/>
+    <DraftPanes key={shown.number} project={@project} draft={shown} review={@review}/>
   } else {
     <NoDraft project={@project}/>
   }
@@ -56,6 +51,7 @@ view DraftHeading(project: Overview, draft: ShownDraft) {
       <p>"Posted by {project.writer} on {locale.moment_date(draft.posted_at)}"</p>
     </hgroup>
     <div class="row end">
+      if draft.number == @progress.draft { <Status project={project}/> }
       if draft.is_open and draft.due is some(due) { <DueDate due={due}/> }
       if draft.number != @progress.draft {
         <a class="button" href="/projects/{project.id}">"Go to the latest draft"</a>
@@ -66,6 +62,12 @@ view DraftHeading(project: Overview, draft: ShownDraft) {
       }
     </div>
   </div>
+  if draft.approval is some(approval) {
+    <div class="alert success approval">
+      <b>"{approval.lead} approved this as the final copy on {locale.moment_date(approval.at)}."</b>
+      <CopyButton label="Copy the text" text={draft.paragraphs.join("\n\n")}/>
+    </div>
+  }
   if not draft.note.is_blank() { <blockquote class="comment">{draft.note}</blockquote> }
 }
 
@@ -77,46 +79,4 @@ view DueDate(due: time.Date) {
   } else {
     <span class="badge">"Feedback due {locale.date(due)}"</span>
   }
-}
-
-view Panes(project: Overview, draft: ShownDraft, review: Review?) {
-  var selected = Pane.text
-  live panes = Pane.all.filter(pane => pane is not :changes or draft.number > 1)
-
-  if @panes.size > 1 {
-    <tabs.Tabs
-      id="panes"
-      aria-label="Views of this draft"
-      items={@panes}
-      selected={@selected}
-      on.select={@selected = value}
-    >
-      view label(pane) {
-        match pane {
-          :text => "Full text"
-          :changes => "Changes since draft {draft.number - 1}"
-        }
-      }
-    </tabs.Tabs>
-  }
-  <tabs.Panel id="panes" class="stack">
-    match @selected {
-      :text if review is some(marked) and marked.draft == draft.number => <ReviewSheet
-        project={project}
-        draft={draft}
-        review={marked}
-      />
-      :text => <PlainSheet paragraphs={draft.paragraphs}/>
-      :changes => <diff_view.Prose
-        class="card changes"
-        before={as_prose(draft.previous)}
-        after={as_prose(draft.paragraphs)}
-        whole_text={true}
-      />
-    }
-  </tabs.Panel>
-}
-
-fn as_prose(paragraphs: [Text]) -> List<prose_diff.Paragraph> {
-  prose_diff.from_text(paragraphs.join("\n"))
 }

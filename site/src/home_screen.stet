@@ -5,6 +5,7 @@ import ../../src/invitations { Offer }
 import ../../src/projects { Overview }
 import ./allowance { price, RoundMeter }
 import ./layout { Shell }
+import ./status { Status }
 
 view HomeScreen() at "/" in Shell {
   live mine = await Server.projects.list()
@@ -36,6 +37,7 @@ view ProjectCard(project: Overview) {
       <h2><a href="/projects/{project.id}">{project.title}</a></h2>
       <p>"For {project.client}, by {project.writer}"</p>
     </hgroup>
+    <Status project={project}/>
     <RoundMeter project={project}/>
   </article>
 }

@@ -38,6 +38,7 @@ pub view InstructionForm(
     await on.save(Instruction { verdict: chosen, comment: typed })
   }
 
+  // allow(unchecked-edit): `on.save` sends a Seen of what this replaces.
   <form
     on.submit={
       await save(form)

@@ -6,6 +6,7 @@ li {
   gap: 0.75rem 1rem;
   padding: 1.25rem;
   outline: none;
+  scroll-margin-top: 7rem;
 }
 
 li + li { border-block-start: 1px solid var(--border) }

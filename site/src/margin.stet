@@ -13,9 +13,8 @@ pub view Margin(place: Place, paragraph: ReviewedParagraph, my_id: Str, mode: Mo
   live debate = paragraph.debate
   var is_wording = false
 
-  // Marks are meant to keep arriving while the lead watches, so only one that this screen hasn't
-  // shown yet stops a pick.
   fn settle(instruction: Instruction?) {
+    // allow(unchecked-edit): Marks are meant to keep arriving beside these buttons.
     await Server.reviews.settle(place, calls.Seen.of(@debate), instruction)
   }
 
@@ -108,6 +107,7 @@ fn agree(place: Place, mine: Instruction?, theirs: Instruction) {
     }
   }
 
+  // allow(unchecked-edit): They have just been shown any comment that this replaces.
   await Server.reviews.mark(place, calls.Seen.of(mine), theirs)
 }
 

@@ -4,15 +4,19 @@ import ../../src/projects { Overview }
 import ../../src/reviews { Place, Review }
 import ./manuscript { Paragraph, Sheet }
 import ./margin { Margin, Mode }
+import ./review_bar { ReviewBar }
 
 pub view ReviewSheet(project: Overview, draft: ShownDraft, review: Review) {
+  if draft.is_open {
+    <ReviewBar project={project} draft={draft} review={review}/>
+  }
   <Sheet>
     for paragraph in review.paragraphs {
       <Paragraph
         number={paragraph.number}
         text={draft.paragraphs[paragraph.number - 1]}
         class.unsettled={paragraph.outcome is none}
-        class.struck={paragraph.outcome?.verdict == :cut and not draft.is_approved}
+        class.struck={paragraph.outcome?.verdict == :cut and draft.approval is none}
       >
         <Margin
           place={Place { project_id: project.id, draft: draft.number, paragraph: paragraph.number }}

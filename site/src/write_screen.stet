@@ -6,6 +6,7 @@ import router
 import ../../share/paragraphs
 import ../../src/drafts { NewDraft }
 import ../../src/projects { Overview }
+import ./draft_panes { RoundCard }
 import ./layout { Field }
 import ./manuscript { PlainSheet }
 import ./project_layout { ProjectLayout }
@@ -19,11 +20,16 @@ view WriteScreen(id: Text) at "/projects/{id}/write" in ProjectLayout {
   } else if @project.progress.stage is :approved {
     <p class="alert">"This copy has been approved, so it takes no more drafts."</p>
   } else {
-    <Editor project={@project} last_text={(@latest?.paragraphs else []).join("\n\n")}/>
+    <Editor project={@project} last_text={(@latest?.paragraphs else []).join("\n\n")}>
+      if @latest is some(latest) and latest.round is some(round) {
+        <RoundCard project={@project} round={round} paragraphs={latest.paragraphs}/>
+      }
+    </Editor>
   }
 }
 
-view Editor(project: Overview, last_text: Str) {
+// `children` goes beside the form, above the preview.
+view Editor(project: Overview, last_text: Str, children: view()) {
   var draft = Draft<NewDraft>.blank().preset((edit new) => new.text.set(last_text))
   live decision = calls.deciding_on(project.progress)
   live number = project.progress.draft + 1
@@ -65,6 +71,7 @@ view Editor(project: Overview, last_text: Str) {
       <footer><button class="primary">"Post draft {@number}"</button></footer>
     </form>
     <div class="stack">
+      children()
       <h2>"How it will be numbered"</h2>
       if @preview.is_empty() {
         <p class="empty">"Your paragraphs will appear here."</p>

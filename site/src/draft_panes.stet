@@ -1,0 +1,104 @@
+// The ways of looking at one draft: the round that was sent for it, its text, and what's new in it.
+import icons { Icon }
+import locale
+import extra/diff_view
+import extra/prose_diff
+import widgets/tabs
+import widgets/toasts
+import ../../src/drafts { SentRound, ShownDraft }
+import ../../src/projects { Overview }
+import ../../src/reviews { Review }
+import ./allowance { price }
+import ./manuscript { PlainSheet }
+import ./review_sheet { ReviewSheet }
+import ./round_list { RoundList }
+
+type Pane = round | text | changes
+
+fn panes_of(draft: ShownDraft) -> List<Pane> {
+  Pane.all.filter(pane => match pane {
+    :round => draft.round is not none
+    :text => true
+    :changes => draft.number > 1
+  })
+}
+
+// `review` is none for the writer.
+pub view DraftPanes(project: Overview, draft: ShownDraft, review: Review?) {
+  var chosen: Pane? = none
+  live panes = panes_of(draft)
+  live selected = @chosen else @panes[0]
+
+  <tabs.Tabs
+    id="panes"
+    aria-label="Views of this draft"
+    hidden={@panes.size == 1}
+    items={@panes}
+    selected={@selected}
+    on.select={@chosen = value}
+  >
+    view label(pane) {
+      match pane {
+        :round => "Instructions"
+        :text if review is none => "Full text"
+        :text => "Text and marks"
+        :changes => "Changes since draft {draft.number - 1}"
+      }
+    }
+  </tabs.Tabs>
+  <tabs.Panel id="panes" class="stack">
+    match @selected {
+      :round if draft.round is some(round) => <RoundCard
+        project={project}
+        round={round}
+        paragraphs={draft.paragraphs}
+      />
+      :changes => <diff_view.Prose
+        class="card changes"
+        before={as_prose(draft.previous)}
+        after={as_prose(draft.paragraphs)}
+        whole_text={true}
+      />
+      :text if review is some(marked) and marked.draft == draft.number => <ReviewSheet
+        project={project}
+        draft={draft}
+        review={marked}
+      />
+      else => <PlainSheet paragraphs={draft.paragraphs}/>
+    }
+  </tabs.Panel>
+}
+
+fn as_prose(paragraphs: [Text]) -> List<prose_diff.Paragraph> {
+  prose_diff.from_text(paragraphs.join("\n"))
+}
+
+pub view RoundCard(project: Overview, round: SentRound, paragraphs: [Text]) {
+  <article class="card stack">
+    <div class="row">
+      <hgroup>
+        <h2>"Round {round.number}"</h2>
+        <p>
+          "Sent by {round.lead} on {locale.moment_date(round.sent_at)} · "
+          if round.fee is some(fee) { "Extra, {price(fee, project.currency)}" } else { "Included" }
+        </p>
+      </hgroup>
+      <CopyButton label="Copy the list" text={round_list.as_text(round.items)}/>
+    </div>
+    <RoundList items={round.items} paragraphs={paragraphs}/>
+  </article>
+}
+
+pub view CopyButton(label: Str, text: Str) {
+  fn copy_text() {
+    if await Clipboard.write(text) {
+      toasts.show("Copied", kind: :success)
+    } else {
+      toasts.show("Your browser didn't allow copying.", kind: :error)
+    }
+  }
+
+  <button class="small end" on.click={await copy_text()}>
+    <Icon name={icons.clipboard}/>{label}
+  </button>
+}

@@ -1,0 +1,47 @@
+// The single clean list. The lead checks it before sending, and the writer works from it.
+import ../../src/ballot { Instruction }
+import ../../src/rounds { Item }
+import ./instructions { verdict_title, VerdictLabel }
+
+pub view RoundList(items: [Item], paragraphs: [Text]) {
+  live unlisted = paragraphs.size - items.size
+
+  <ol class="round-list">
+    for item in items {
+      <li>
+        <span class="numeral">"¶ {item.paragraph}"</span>
+        <div>
+          <VerdictLabel verdict={item.instruction.verdict}/>
+          if not item.instruction.comment.is_empty() {
+            <p class="comment">{item.instruction.comment}</p>
+          }
+          <p class="quoted">{paragraphs[item.paragraph - 1]}</p>
+        </div>
+      </li>
+    }
+  </ol>
+  if @unlisted > 0 {
+    <p class="muted">
+      "Keep the other {@unlisted.with_noun("paragraph", "paragraphs")} as written."
+    </p>
+  }
+}
+
+// The list as plain text, for a writer who works in another program.
+pub fn as_text(items: [Item]) -> Text {
+  lines = items.map(item => {
+    Instruction { verdict, comment } = item.instruction
+    ending = if comment.is_empty() { Text("") } else { ": {comment}" }
+    "¶ {item.paragraph} {verdict_title(verdict)}{ending}"
+  })
+
+  lines.join("\n")
+}
+
+test "the list as text has a line for each item" {
+  items = [
+    Item { paragraph: 2, instruction: Instruction { verdict: :change, comment: "Say 1952" } },
+    Item { paragraph: 4, instruction: Instruction { verdict: :cut } },
+  ]
+  expect as_text(items) == "¶ 2 Change: Say 1952\n¶ 4 Cut"
+}

@@ -1,0 +1,113 @@
+// The lead's two ways of ending a review. Each shows them what will happen before it does.
+import calls
+import icons { Icon }
+import locale
+import widgets/dialog
+import ../../src/drafts { ShownDraft }
+import ../../src/projects { Overview }
+import ../../src/reviews { Review }
+import ../../src/rounds
+import ./allowance { price }
+import ./round_list { RoundList }
+
+type Ending = sending | approving
+
+pub view EndingButtons(project: Overview, draft: ShownDraft, review: Review) {
+  var asking: Ending? = none
+  live is_settled = review.paragraphs.all(paragraph => paragraph.outcome is not none)
+  live has_requests = request_count(review) > 0
+
+  <button
+    class.primary={@is_settled and not @has_requests}
+    disabled={not @is_settled}
+    on.click={@asking = :approving}
+  >
+    "Approve as it is"
+  </button>
+  <button
+    class.primary={@has_requests}
+    disabled={not (@is_settled and @has_requests)}
+    on.click={@asking = :sending}
+  >
+    <Icon name={icons.send}/>
+    "Send round {review.outgoing.number}"
+  </button>
+  match @asking {
+    some(:sending) => <SendDialog
+      project={project}
+      draft={draft}
+      review={review}
+      is_settled={@is_settled}
+      on.close={@asking = none}
+    />
+    some(:approving) => <ApproveDialog project={project} review={review} on.close={@asking = none}/>
+    none => {}
+  }
+}
+
+fn request_count(review: Review) -> Int {
+  review.outgoing.items.count(item => item.instruction.verdict is not :keep)
+}
+
+view SendDialog(project: Overview, draft: ShownDraft, review: Review, is_settled: Bool, on.close) {
+  live outgoing = review.outgoing
+  live decision = calls.deciding_on(review.outgoing)
+
+  <dialog.Dialog class="send-dialog" aria-label="Check this round" on.close={on.close()}>
+    <form on.submit={await Server.rounds.send(@decision.seen)}>
+      <hgroup>
+        <h2>"Send round {@outgoing.number}?"</h2>
+        <p>"This is all that {project.writer} will see. It can't be changed afterward."</p>
+      </hgroup>
+      <RoundList items={@outgoing.items} paragraphs={draft.paragraphs}/>
+      <StillReviewing review={review}/>
+      if not is_settled {
+        <p class="alert danger">"A new disagreement has come in. Go back and settle it first."</p>
+      }
+      if @outgoing.fee is some(fee) {
+        <label class="alert warning">
+          <input type="checkbox" required/>
+          "I accept the {price(fee, project.currency)} fee for this extra round"
+        </label>
+      } else {
+        <p><b>"This uses an included round, which leaves {project.rounds_left - 1}."</b></p>
+      }
+      <footer>
+        <button type="button" class="ghost" on.click={on.close()}>"Go back"</button>
+        <button class="primary" disabled={not is_settled}>"Send to {project.writer}"</button>
+      </footer>
+    </form>
+  </dialog.Dialog>
+}
+
+view ApproveDialog(project: Overview, review: Review, on.close) {
+  live decision = calls.deciding_on(review.outgoing)
+  live requests = request_count(review)
+
+  <dialog.Dialog aria-label="Approve this draft" on.close={on.close()}>
+    <form on.submit={await Server.rounds.approve(@decision.seen)}>
+      <hgroup>
+        <h2>"Approve draft {review.draft} as final?"</h2>
+        <p>"That finishes the project, and can't be undone. It uses no round."</p>
+      </hgroup>
+      if @requests > 0 {
+        <p class="alert warning">
+          "{project.writer} will never see your team's {@requests.with_noun("request", "requests")} to change or cut."
+        </p>
+      }
+      <StillReviewing review={review}/>
+      <footer>
+        <button type="button" class="ghost" on.click={on.close()}>"Go back"</button>
+        <button class="primary">"Approve"</button>
+      </footer>
+    </form>
+  </dialog.Dialog>
+}
+
+view StillReviewing(review: Review) {
+  live names = review.reviewers.filter(it => not it.is_finished).map(it => it.name)
+
+  if not @names.is_empty() {
+    <p class="alert">"Still reviewing: {locale.list(@names)}."</p>
+  }
+}

@@ -1,0 +1,109 @@
+// Sending and approving, through the page.
+import test_tabs { BrowserTab, css }
+import server/scenarios { becomes_true, wait }
+import ./ballot { change, cut, keep }
+import ./cast { with_draft }
+import ./main { play }
+
+with scenarios, test_tabs
+
+fn listed(tab: BrowserTab) -> List<Text> {
+  tab.texts(css(".round-list .numeral, .round-list .verdict, .round-list p"))
+}
+
+test "the lead settles and sends, and the writer's open screen gets just the clean list" {
+  play(() => {
+    team = with_draft(included_rounds: 3)
+    team.mark(team.rae, 2, change("Say 1952"))
+    team.mark(team.sam, 2, change("Say 75 years"))
+    team.mark(team.rae, 4, keep("Punchy"))
+    team.mark(team.sam, 4, cut())
+    team.rae.open_tab("/projects/{team.id}").click("I've finished reviewing")
+    wren = team.wren.open_tab("/projects/{team.id}")
+    lee = team.lee.open_tab("/projects/{team.id}")
+    expect lee.is_visible("2 disagreements to settle")
+      and lee.texts(css(".jumps a")) == ["¶ 2", "¶ 4"]
+    expect lee.texts(css(".reviewers .badge")) == ["Rae has finished", "Sam is reviewing"]
+
+    lee.click("Use this: Rae on paragraph 2")
+    expect lee.is_disabled("Send round 1") and lee.is_disabled("Approve as it is")
+    lee.click("Use this: Sam on paragraph 4")
+    lee.click("Send round 1")
+    list: List<Text> = ["¶ 2", "Change", "Say 1952", "Since 1949.", "¶ 4", "Cut", "Order today."]
+    expect listed(lee) == list and listed(wren).is_empty()
+    expect lee.is_visible("Still reviewing: Sam.")
+    expect lee.is_visible("This uses an included round, which leaves 2.")
+
+    lee.click("Send to Wren")
+    expect becomes_true(5s, () => listed(wren) == list)
+    expect wren.is_visible("Keep the other 2 paragraphs as written.")
+    expect wren.is_visible("Sent by Lee on Mar 1, 2027 · Included")
+    expect wren.is_visible("2 of 3 included rounds left") and wren.count(css(".pip.left")) == 2
+    wait(1s)
+    wren.click("Write draft 2")
+    expect listed(wren) == list
+  })
+}
+
+test "of two screens that send the same round, the slower is told that it has gone" {
+  play(() => {
+    team = with_draft()
+    team.mark(team.rae, 1, cut())
+    laptop = team.lee.open_tab("/projects/{team.id}")
+    phone = team.lee.open_tab("/projects/{team.id}", browser: "phone")
+    laptop.click("Send round 1")
+    phone.click("Send round 1")
+    phone.set_network(:late_request(2s))
+    phone.click("Send to Wren")
+    laptop.click("Send to Wren")
+    expect becomes_true(10s, () => phone.has_text(css("body"), "It counted as one round."))
+    expect becomes_true(10s, () => phone.is_visible("1 of 2 included rounds left"))
+  })
+}
+
+test "a round is used once, whatever the network does" {
+  play(() => {
+    team = with_draft()
+    team.mark(team.rae, 1, cut())
+    lee = team.lee.open_tab("/projects/{team.id}")
+    lee.click("Send round 1")
+    lee.set_network(each(:lost_request(1), :lost_reply(1), :repeat(5s)))
+    lee.click("Send to Wren")
+    wait(45s)
+    expect lee.is_visible("1 of 2 included rounds left") and lee.is_visible("Round 1")
+  })
+}
+
+test "an extra round isn't sent until the lead accepts its fee" {
+  play(() => {
+    team = with_draft(included_rounds: 0)
+    team.mark(team.rae, 1, cut())
+    lee = team.lee.open_tab("/projects/{team.id}")
+    expect lee.is_visible("No included rounds left")
+      and lee.is_visible("Each further round costs $150.00")
+    lee.click("Send round 1")
+    lee.click("Send to Wren")
+    expect not lee.is_visible("Round 1")
+    lee.click("I accept the $150.00 fee for this extra round")
+    lee.click("Send to Wren")
+    expect lee.is_visible("Sent by Lee on Mar 1, 2027 · Extra, $150.00")
+  })
+}
+
+test "the lead can approve in place of paying for a change, which the writer then never sees" {
+  play(() => {
+    team = with_draft()
+    team.mark(team.rae, 1, change("A quibble"))
+    team.mark(team.rae, 2, keep("Good"))
+    wren = team.wren.open_tab("/")
+    expect wren.is_visible("Acme is reviewing draft 1")
+    lee = team.lee.open_tab("/projects/{team.id}")
+    lee.click("Approve as it is")
+    expect lee.is_visible("Wren will never see your team's 1 request to change or cut.")
+    lee.click("Approve")
+    expect becomes_true(5s, () => wren.is_visible("Approved"))
+    wren.visit("/projects/{team.id}")
+    expect wren.is_visible("Lee approved this as the final copy on Mar 1, 2027.")
+    expect not wren.screen().contains("quibble") and not wren.is_visible("Write draft 2")
+  })
+}
