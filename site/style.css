@@ -13,7 +13,9 @@
 
 main { overflow-wrap: anywhere }
 h1 { font-size: 2rem }
-h2 { font-size: 1.35rem }
+h2 { font-family: var(--font-heading); font-size: 1.4rem; outline: none }
+p { margin-block: 0 }
+.alert { max-width: none }
 .columns.top { align-items: start }
 .comment { white-space: pre-line }
 .changes, .copy-field { font: 1.15rem/1.6 var(--font-copy) }

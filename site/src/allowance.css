@@ -4,3 +4,5 @@
 .pip.left { background: var(--primary) }
 .spent strong { color: var(--change) }
 small { color: var(--muted-foreground) }
+
+@media (width < 36rem) { .meter { width: 100% } }

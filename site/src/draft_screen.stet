@@ -50,7 +50,7 @@ view DraftHeading(project: Overview, draft: ShownDraft) {
       <h2>"Draft {draft.number}"</h2>
       <p>"Posted by {project.writer} on {locale.moment_date(draft.posted_at)}"</p>
     </hgroup>
-    <div class="row end">
+    <div class="row end" style.--gap="0.5rem 1rem">
       if draft.number == @progress.draft { <Status project={project}/> }
       if draft.is_open and draft.due is some(due) { <DueDate due={due}/> }
       if draft.number != @progress.draft {

@@ -47,6 +47,9 @@ pub view Margin(place: Place, paragraph: ReviewedParagraph, my_id: Str, mode: Mo
       class.chosen={is_chosen and paragraph.standing is :settled}
       class.overruled={mark.is_overruled}
     >
+      if is_chosen and mode is not :reading and not mark.instruction.comment.is_empty() {
+        <span class="badge primary">"In this round"</span>
+      }
       if mark.is_overruled { <span class="badge">"Overruled"</span> }
       if mode is :leading and not is_chosen {
         <button

@@ -30,6 +30,7 @@ pub view MyMark(place: Place, mine: Instruction?) {
   }
 
   <div class="row" style.--gap="0.25rem">
+    <small class="muted wide-only" style.margin-inline-end="0.25rem">"Your mark"</small>
     <div class="segmented" role="group" aria-label="Your mark">
       for verdict in Verdict.all {
         <button

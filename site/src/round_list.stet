@@ -20,7 +20,8 @@ pub view RoundList(items: [Item], paragraphs: [Text]) {
       </li>
     }
   </ol>
-  if @unlisted > 0 {
+  if @unlisted == 1 { <p class="muted">"Keep the other paragraph as written."</p> }
+  if @unlisted > 1 {
     <p class="muted">
       "Keep the other {@unlisted.with_noun("paragraph", "paragraphs")} as written."
     </p>

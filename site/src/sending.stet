@@ -56,7 +56,8 @@ view SendDialog(project: Overview, draft: ShownDraft, review: Review, is_settled
   <dialog.Dialog class="send-dialog" aria-label="Check this round" on.close={on.close()}>
     <form on.submit={await Server.rounds.send(@decision.seen)}>
       <hgroup>
-        <h2>"Send round {@outgoing.number}?"</h2>
+        // With the focus here, a long list opens at its top.
+        <h2 tabindex="-1" autofocus>"Send round {@outgoing.number}?"</h2>
         <p>"This is all that {project.writer} will see. It can't be changed afterward."</p>
       </hgroup>
       <RoundList items={@outgoing.items} paragraphs={draft.paragraphs}/>
