@@ -8,24 +8,32 @@ import ./project { Project, ProjectRole }
 import ./state { State }
 
 // To `decide` is to settle a paragraph, send a round or approve the copy.
-pub type Action = read | invite | remove_reviewer | choose_lead | post_draft | mark | decide
+pub type Action =
+  | read
+  | invite
+  | remove_reviewer
+  | choose_lead
+  | change_terms
+  | post_draft
+  | mark
+  | decide
 
 const only_reviewers = "Only the client's reviewers can do that."
 
 // Returns why someone may not do this, or none if they may. The first row that matches wins.
 table refusal(action: Action, role: ProjectRole, has_lead: Bool) -> Str? {
-  :read                       | _                  | _     => none
-  :invite                     | :writer            | false => none
-  :invite or :remove_reviewer | :lead              | _     => none
-  :invite or :remove_reviewer | _                  | _     => "Only the lead reviewer chooses who reviews."
-  :choose_lead                | :writer or :lead   | _     => none
-  :choose_lead                | _                  | _     => "Only the lead or the writer can choose a new lead."
-  :post_draft                 | :writer            | _     => none
-  :post_draft                 | _                  | _     => "Only the writer can do that."
-  :mark                       | :lead or :reviewer | _     => none
-  :mark                       | _                  | _     => only_reviewers
-  :decide                     | :lead              | _     => none
-  :decide                     | _                  | _     => "Only the lead reviewer can do that."
+  :read                        | _                  | _     => none
+  :invite                      | :writer            | false => none
+  :invite or :remove_reviewer  | :lead              | _     => none
+  :invite or :remove_reviewer  | _                  | _     => "Only the lead reviewer chooses who reviews."
+  :choose_lead                 | :writer or :lead   | _     => none
+  :choose_lead                 | _                  | _     => "Only the lead or the writer can choose a new lead."
+  :post_draft or :change_terms | :writer            | _     => none
+  :post_draft or :change_terms | _                  | _     => "Only the writer can do that."
+  :mark                        | :lead or :reviewer | _     => none
+  :mark                        | _                  | _     => only_reviewers
+  :decide                      | :lead              | _     => none
+  :decide                      | _                  | _     => "Only the lead reviewer can do that."
 }
 
 // ## Seats

@@ -1,4 +1,5 @@
 // Starting a project, and what everyone on it is told about it.
+import calls { Edit }
 import server/backend { Tx, User }
 import ./access { Action, Seat }
 import ./account
@@ -18,7 +19,6 @@ pub data Overview {
   terms: Terms,
   currency: Currency,
   rounds_left: Int,
-  extra_rounds: Int,
 }
 
 fn describe(db: State, seat: Seat) -> Overview {
@@ -35,7 +35,6 @@ fn describe(db: State, seat: Seat) -> Overview {
     terms: project.allowance.terms,
     currency: project.currency,
     rounds_left: project.allowance.rounds_left(),
-    extra_rounds: project.allowance.extra_used,
   }
 }
 
@@ -60,4 +59,23 @@ export mutation start(
   allowance = Allowance { terms }
   db.projects.insert(id, Project { title, client, currency, allowance, writer_id: user.id })
   id
+}
+
+export mutation change_terms(
+  user: User,
+  edit db: State,
+  project_id: Text,
+  change: Edit<Terms>,
+) -> Terms {
+  var project = access.seat(db, user, project_id, :change_terms).project
+  terms = change.over(project.allowance.terms)
+  if project.lead_id is not none and not terms.is_as_good_as(project.allowance.terms) {
+    fail calls.invalid(
+      "The client has agreed to the terms, so you can only add rounds or lower the fee."
+    )
+  }
+
+  project.allowance.terms = terms
+  db.projects.put(project_id, project)
+  terms
 }

@@ -1,7 +1,10 @@
+import calls { Seen }
 import test_tabs { css, open_tab }
 import server/scenarios
 import ./account { join_by_form, joined }
+import ./cast { start_project, with_team }
 import ./main { play }
+import ./invitations
 
 with scenarios
 
@@ -35,5 +38,39 @@ test "signing out clears every tab" with test_tabs {
     join_by_form(tab, "Wren")
     open_tab("/").click("Sign out")
     expect tab.is_visible("Sign in") and not tab.is_visible("Your projects")
+  })
+}
+
+const first_terms = Terms { included_rounds: 2, extra_fee: 150 }
+
+test "agreed terms can't get worse, and the client can't improve them for themselves" {
+  play(() => {
+    team = with_team()
+    for worse in [
+      Terms { ..first_terms, included_rounds: 1 },
+      Terms { included_rounds: 9, extra_fee: 150.01 },
+    ] {
+      changing = Server.projects.change_terms(team.id, Edit.of(first_terms, worse))
+      expect team.wren.send(changing) fails e and e.message.contains("can only add rounds")
+    }
+
+    better = Edit.of(first_terms, Terms { ..first_terms, included_rounds: 9 })
+    expect team.lee.send(Server.projects.change_terms(team.id, better)) fails e
+      and e.kind is :forbidden
+  })
+}
+
+test "a lead can't be signed up to terms that changed after they looked" {
+  play(() => {
+    (wren, lee) = (joined("Wren"), joined("Lee"))
+    id = start_project(wren)
+    wren.send(Server.invitations.invite(id, "lee@example.com"))
+    seen = Seen.of(lee.send(Server.invitations.mine())[0])
+    _ = wren.send(Server.projects.change_terms(id, Edit.of(first_terms, Terms {
+      ..first_terms,
+      extra_fee: 900,
+    })))
+
+    expect lee.send(Server.invitations.accept(seen)) fails e and e.code == "changed_elsewhere"
   })
 }

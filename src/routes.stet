@@ -4,6 +4,7 @@ import server/http
 import ./account
 import ./account_mail
 import ./drafts
+import ./history
 import ./invitations
 import ./people
 import ./projects
@@ -24,6 +25,7 @@ pub fn config() -> http.Config {
 pub fn add(edit router: backend.Router) {
   account.add_routes(edit router)
   drafts.add_routes(edit router)
+  history.add_routes(edit router)
   invitations.add_routes(edit router)
   people.add_routes(edit router)
   projects.add_routes(edit router)

@@ -115,6 +115,18 @@ fn charges_properly(before: State, after: State) -> Bool {
   })
 }
 
+fn changes_terms_fairly(before: State, after: State, by: Str) -> Bool {
+  after.projects.all_changes(before.projects, (_, old_project, new_project) => {
+    (some(was), some(now)) = (old_project, new_project) else return true
+    (agreed, offered) = (was.allowance.terms, now.allowance.terms)
+    is_worse =
+      offered.included_rounds < agreed.included_rounds or offered.extra_fee > agreed.extra_fee
+    now.currency == was.currency
+      and (offered == agreed or by == was.writer_id)
+      and (was.lead_id is none or not is_worse)
+  })
+}
+
 fn approves_properly(before: State, after: State, by: Str) -> Bool {
   after.projects.all_changes(before.projects, (_, was, now) => {
     if was?.progress.stage == :approved { return now?.progress == was?.progress }

@@ -168,6 +168,12 @@ pub State is saved_state.Stored {
     )
     proved require charged
 
+    fair = tx.keeps_rule(
+      "only the writer changes the terms, and never for the worse once agreed",
+      changes_terms_fairly(before, after, by),
+    )
+    proved require fair
+
     approved = tx.keeps_rule(
       "only the lead approves the copy, and that's final",
       approves_properly(before, after, by),

@@ -2,7 +2,7 @@
 // rule were weakened or removed.
 import ./ballot { cut, keep, Pick }
 import ./project { Progress }
-import ./terms { Allowance, Terms }
+import ./terms { Allowance, Money, Terms }
 
 // Wren writes project "p" for Lee, who is the lead, and Rae. They're reviewing its first draft.
 fn sample_state() -> State {
@@ -188,4 +188,11 @@ test "only the lead approves the copy, and that's final" {
   var done = sample_state()
   done.projects.put("p", approved)
   expect broken_from(done, "lee", db => db.projects.put("p", sample_project())) == rule
+}
+
+test "only the writer changes the terms, and never for the worse once agreed" {
+  (by, included_rounds, extra_fee) = (each("wren", "lee"), each(1, 3), each(149, 151))
+  terms = Terms { included_rounds, extra_fee: Money.units(extra_fee * 100) }
+  broken = broken_by(by, db => edit_project(edit db, it => { it.allowance.terms = terms }))
+  expect (broken == "") == (by == "wren" and included_rounds == 3 and extra_fee == 149)
 }

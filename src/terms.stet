@@ -7,6 +7,10 @@ pub type Currency = usd | eur | gbp | cad | aud
 
 pub data Terms { included_rounds: IncludedRounds, extra_fee: Fee }
 
+pub fn Terms.is_as_good_as(self, agreed: Terms) -> Bool {
+  @included_rounds >= agreed.included_rounds and @extra_fee <= agreed.extra_fee
+}
+
 // The terms, and how many rounds have been sent under them. Extra rounds are counted apart, so that
 // a round that the writer adds later is a whole free round.
 pub data Allowance { terms: Terms, included_used: Size = 0, extra_used: Size = 0 }

@@ -27,6 +27,9 @@ pub view ProjectLayout(id: Text, children: view()) at "/projects/{id}" in Shell 
     <a href="/projects/{id}" aria-current={if @section == "" { "page" }}>
       "Draft"
     </a>
+    <a href="/projects/{id}/rounds" aria-current={if @section == "rounds" { "page" }}>
+      "Rounds and fees"
+    </a>
     <a href="/projects/{id}/team" aria-current={if @section == "team" { "page" }}>
       "Team"
     </a>

@@ -1,0 +1,48 @@
+// Each draft of a project, what became of it, and what its round cost.
+import fields
+import server/backend { User }
+import ./access
+import ./project { Progress, Stage }
+import ./state { State }
+import ./terms { Fee }
+
+pub type Fate = in_review | sent | replaced | approved
+
+// `round` is the number of the round that was sent for this draft.
+pub data Entry {
+  draft: Int,
+  posted_at: Moment,
+  fate: Fate,
+  round: Int?,
+  changes: Int?,
+  cuts: Int?,
+  fee: Fee?,
+}
+
+pub Entry is fields.Fields
+
+export query get(user: User, db: State, project_id: Text) -> List<Entry> {
+  progress = access.seat(db, user, project_id, :read).project.progress
+  List.filled_by(progress.draft, index => entry(db, project_id, progress, index + 1))
+}
+
+fn entry(db: State, project_id: Str, progress: Progress, draft: Int) -> Entry {
+  posted = db.drafts.get((project_id, draft)) else panic("drafts are numbered without gaps")
+  round = db.rounds.get((project_id, draft))
+  Entry {
+    draft,
+    posted_at: posted.posted_at,
+    fate: fate(round is not none, draft == progress.draft, progress.stage),
+    round: round?.number,
+    changes: round.map(sent => sent.instructions.count(it => it.verdict is :change)),
+    cuts: round.map(sent => sent.instructions.count(it => it.verdict is :cut)),
+    fee: round?.fee,
+  }
+}
+
+table fate(has_round: Bool, is_latest: Bool, stage: Stage) -> Fate {
+  true | _     | _         => :sent
+  _    | false | _         => :replaced
+  _    | _     | :approved => :approved
+  _    | _     | _         => :in_review
+}
