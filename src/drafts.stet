@@ -5,6 +5,7 @@ import server/backend { Tx, User }
 import ../share/paragraphs as splitting
 import ./access
 import ./account
+import ./notices
 import ./project { Progress, Project }
 import ./rounds { Item }
 import ./state { CoverNote, PostedDraft, Round, State }
@@ -78,7 +79,8 @@ export mutation post(
   seen: Seen<Progress>,
   new_draft: NewDraft,
 ) {
-  var project = access.seat(db, user, project_id, :post_draft).project
+  seat = access.seat(db, user, project_id, :post_draft)
+  var project = copy seat.project
   if project.progress.stage is :approved { fail calls.invalid("This copy has been approved.") }
   seen.check_unchanged(
     project.progress,
@@ -92,6 +94,7 @@ export mutation post(
   db.drafts.insert((project_id, number), draft)
   project.progress = Progress { draft: number, stage: :reviewing }
   db.projects.put(project_id, project)
+  notices.tell(db, edit tx, seat, :posted, seat.project.reviewer_ids)
 }
 
 fn read_paragraphs(text: Str) -> List<Text> {

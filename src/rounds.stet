@@ -3,6 +3,7 @@ import calls { Seen }
 import server/backend { Tx, User }
 import ./access { Seat }
 import ./ballot { Ballot, Instruction }
+import ./notices
 import ./project { Approval }
 import ./state { Round, State }
 import ./terms { Fee }
@@ -60,6 +61,7 @@ export mutation send(user: User, edit db: State, edit tx: Tx, seen: Seen<Outgoin
   })
 
   db.projects.put(seat.project_id, project)
+  notices.tell(db, edit tx, seat, :sent, [seat.project.writer_id])
 }
 
 // Accepts the draft as it's written. That uses no round, so none of its marks are sent.
@@ -71,6 +73,7 @@ export mutation approve(user: User, edit db: State, edit tx: Tx, seen: Seen<Outg
   project.progress.stage = :approved
   project.approval = Approval { lead_id: user.id, at: tx.now }
   db.projects.put(seat.project_id, project)
+  notices.tell(db, edit tx, seat, :approved, [seat.project.writer_id])
 }
 
 // Fails unless the draft is still open, all settled, and just as the lead saw it.

@@ -18,6 +18,7 @@ pub type UserName = Text
   where not it.is_blank() and it.char_count() <= 100, "Enter a name of up to 100 characters."
 
 pub data Invitation { inviter_id: Text }
+pub data DailyCount { day: time.Date, count: Int }
 
 pub type CoverNote = Text where it.char_count() <= 1_000, "Keep the note to 1,000 characters."
 pub data PostedDraft { paragraphs: List<Text>, note: CoverNote, due: time.Date?, posted_at: Moment }
@@ -41,6 +42,7 @@ pub type State {
   // By project and email address.
   pub invitations: store.Table<(Text, Text), Invitation, store.InMemory, InvitationIndexes> =
     store.Table(),
+  pub invitations_sent: store.Table<Text, DailyCount> = store.Table(),  // by user id
 
   // By project and the draft's number.
   pub drafts: store.Table<(Text, Int), PostedDraft> = store.Table(),
@@ -103,6 +105,7 @@ pub State is saved_state.Stored {
       emails: _,
       projects: _,
       invitations: _,
+      invitations_sent: _,
       drafts: _,
       ballots: _,
       finishes: _,

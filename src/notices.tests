@@ -1,0 +1,54 @@
+import server/scenarios { Checkpoint, checkpoint, last_as_reply, wait }
+import ./ballot { change }
+import ./cast { with_draft }
+import ./main { play }
+import ./invitations
+
+with scenarios
+
+fn mail_count(since: Checkpoint, name: Str) -> Int {
+  wait(1m)
+  since.outgoing_calls("MAIL {name}@example.com").size
+}
+
+fn last_mail(since: Checkpoint, name: Str) -> List<Text> {
+  body = last_as_reply(since.outgoing_calls("MAIL {name}@example.com")).body
+  body.lines().filter(line => not line.is_empty()).map(line => Text(line))
+}
+
+test "the writer is mailed once for a round and never for a mark, and reviewers for a draft" {
+  play(() => {
+    team = with_draft()
+    wait(1m)
+    since = checkpoint()
+    team.mark(team.rae, 1, change("Warmer"))
+    expect mail_count(since, "wren") == 0
+
+    sending = team.sending()
+    for _ in 0..2 { _ = team.lee.post_call(sending) }
+    expect mail_count(since, "wren") == 1 and mail_count(since, "rae") == 0
+    expect last_mail(since, "wren") == [
+      "Lee has sent a round of revisions for “Home page”.",
+      "https://app.example/projects/{team.id}",
+    ]
+
+    team.wren.send(team.posting("Better"))
+    for name in ["lee", "rae", "sam"] { expect mail_count(since, name) == 1 }
+    team.lee.send(team.approving())
+    expect mail_count(since, "wren") == 2
+    expect last_mail(since, "wren")[0] == "Lee has approved “Home page”."
+  })
+}
+
+test "an invitation is mailed, but nobody can send more than 50 in a day" {
+  play(() => {
+    (team, since) = (with_draft(), checkpoint())
+    inviting = Server.invitations.invite(team.id, "kit@example.com")
+    for _ in 3..=50 { team.lee.send(inviting) }
+    expect team.lee.send(inviting) fails e and e.message.contains("50 invitations a day")
+    expect mail_count(since, "kit") == 48
+    expect last_mail(since, "kit")[0] == "Lee has invited you to review “Home page”."
+    wait(24h)
+    team.lee.send(inviting)
+  })
+}
