@@ -42,14 +42,12 @@ view HistoryTable(project: Overview, entries: List<Entry>) {
     entry => "{entry.draft}",
     @columns,
     default_sort: "draft",
-    is_paged: false,
   )
 
   <data_table.Table
     table={@table}
     label="Drafts and rounds"
     empty="No drafts have been posted yet."
-    style.max-height="70vh"
   >
     view cell(entry, field) {
       match field {
@@ -64,6 +62,7 @@ view HistoryTable(project: Overview, entries: List<Entry>) {
       }
     }
   </data_table.Table>
+  if @table.page_count > 1 { <data_table.Footer table={@table}/> }
 }
 
 view Outcome(entry: Entry) {
