@@ -2,12 +2,18 @@ import server/access_test { Customer }
 import server/scenarios { anonymous }
 import server/two_worlds
 import ./account { joined, signed_in }
+import ./ballot { change, cut }
+import ./cast { bring_in, Cast, start_project }
 import ./main { play }
 import ./people { invited }
+import ./terms { Terms }
+import ./team
+import ./projects
+import ./invitations
+import ./reviews
 
 // This fails if a user can see or change what's another's, or use what's only for staff. It finds
-// each export by itself, so keep it when you replace the example. If the app is meant to share
-// something, list that here.
+// each export by itself. If the app is meant to share something, list that here.
 test "each route keeps users apart" with scenarios {
   set_time_limit(5m)
   access_test.run(play, set_up_users, [
@@ -16,9 +22,18 @@ test "each route keeps users apart" with scenarios {
   ])
 }
 
-// The test above lets a `:shared` route send anything. This one plays a scene twice, changing only
-// a secret, and fails if any route then sends an outsider something different. Copy it for each
-// thing that your app hides, such as a private title or a bid.
+// This is apart from the test above, in which the lead hands over and so can't remove anyone, and
+// the reviewer is invited to other projects, which they rightly keep.
+test "a reviewer who is removed can't use any route on the project" with scenarios {
+  set_time_limit(5m)
+  access_test.run(play, set_up_removal, [
+    :untested("/_calls/team/make_lead /_calls/invitations/*"),
+    :untested("/_calls/account/* /_calls/people/* /_calls/reset/*"),
+  ])
+}
+
+// The tests above let a `:shared` route send anything. This one plays a scene twice, changing only
+// a secret, and fails if any route then sends an outsider something different.
 test "only staff can tell what a member's email address is" with scenarios {
   set_time_limit(5m)
   two_worlds.run(play, worlds => {
@@ -38,18 +53,70 @@ const only_for_admins = """
   /_calls/people/set_disabled
   """
 
-// This is called for each of two users, on one server. If the test can't make an export work, it
+// This is called for each of two teams, on one server. If the test can't make an export work, it
 // prints a line to add here, and a release waits for that.
 fn set_up_users(name: Str) -> Customer {
-  (user, signed_out, admin) = (joined(name), joined("old-{name}"), signed_in("admin"))
+  (signed_out, admin) = (joined("old-{name}"), signed_in("admin"))
   expect signed_out.post("/_calls/sign_out", "").status() == 204
   ((clerk, _), (leaver, leaver_id)) =
     (invited("clerk-{name}", :staff), invited("left-{name}", :staff))
+  cast = set_up_team(name)
+  bring_in(cast.lee, cast.id, leaver, "left-{name}")
+  set_up_review(cast, name)
+  set_up_approval(cast, name)
   Customer {
-    people: [user],
-    staff: [copy admin, copy clerk],  // They may see every user's data.
+    people: [copy cast.lee, copy cast.wren, copy cast.rae],
+    staff: [copy admin, copy clerk],
     staff_only: ["/_calls/people/*"],
-    refused: [(signed_out, "/_calls/account/my_name"), (clerk, only_for_admins)],
+    refused: [
+      (signed_out, "/_calls/account/my_name"),
+      (clerk, only_for_admins),
+      (copy cast.wren, "/_calls/rounds/* /_calls/reviews/* except /_calls/reviews/get"),
+      (copy cast.rae, "/_calls/rounds/* /_calls/reviews/settle /_calls/drafts/post"),
+    ],
     leavers: [(leaver, admin.new_call(Server.people.set_disabled(leaver_id, true)))],
   }
+}
+
+fn set_up_removal(name: Str) -> Customer {
+  cast = set_up_team(name)
+  set_up_review(cast, name)
+  set_up_approval(cast, name)
+  removing = cast.lee.new_call(Server.team.remove(cast.id, cast.id_of("sam-{name}")))
+  Customer { people: [copy cast.lee, copy cast.wren], leavers: [(copy cast.sam, removing)] }
+}
+
+// The lead also has an invitation to a second project.
+fn set_up_team(name: Str) -> Cast {
+  (wren, lee) = (joined("wren-{name}"), joined("lee-{name}"))
+  (rae, sam) = (joined("rae-{name}"), joined("sam-{name}"))
+  starting =
+    Server.projects.start("{name} copy", name, Terms { included_rounds: 2, extra_fee: 150 }, :usd)
+  id = wren.send(starting)
+  bring_in(wren, id, lee, "lee-{name}")
+  bring_in(lee, id, rae, "rae-{name}")
+  bring_in(lee, id, sam, "sam-{name}")
+  wren.send(Server.invitations.invite(wren.send(starting), "lee-{name}@example.com"))
+  Cast { id, wren, lee, rae, sam }
+}
+
+// One round has been sent, and the next is ready to go.
+fn set_up_review(cast: Cast, name: Str) {
+  cast.wren.send(cast.posting("{name} draft"))
+  cast.mark(cast.rae, 1, change("{name} comment"))
+  cast.mark(cast.sam, 1, cut("{name} objection"))
+  cast.lee.send(cast.settling(1, change("{name} comment")))
+  cast.lee.send(cast.sending())
+  cast.wren.send(cast.posting("{name} revision"))
+  cast.mark(cast.rae, 1, change("{name} afterthought"))
+  cast.rae.send(Server.reviews.set_finished(cast.id, 2, true))
+}
+
+fn set_up_approval(cast: Cast, name: Str) {
+  other = Cast { ..cast, id: start_project(cast.wren) }
+  bring_in(cast.wren, other.id, cast.lee, "lee-{name}")
+  cast.lee.send(Server.invitations.invite(other.id, "kit-{name}@example.com"))
+  cast.lee.send(Server.invitations.withdraw(other.id, "kit-{name}@example.com"))
+  cast.wren.send(other.posting("{name} slogan"))
+  cast.lee.send(other.approving())
 }

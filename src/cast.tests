@@ -38,7 +38,9 @@ pub fn start_project(writer: TestClient, included_rounds: Int = 2) -> Text {
 
 pub fn bring_in(inviter: TestClient, project_id: Str, newcomer: TestClient, name: Str) {
   inviter.send(Server.invitations.invite(project_id, "{name}@example.com"))
-  newcomer.send(Server.invitations.accept(Seen.of(newcomer.send(Server.invitations.mine())[0])))
+  offers = newcomer.send(Server.invitations.mine())
+  offer = offers.first_where(it => it.project_id == project_id) else panic("they were just invited")
+  newcomer.send(Server.invitations.accept(Seen.of(offer)))
 }
 
 pub fn Cast.id_of(self, name: Str) -> Text {

@@ -37,12 +37,7 @@ view HistoryTable(project: Overview, entries: List<Entry>) {
     data_table.column("cuts", "Cuts"),
     data_table.column("fee", "Cost", numeric: true),
   ]
-  live table = data_table.table(
-    entries,
-    entry => "{entry.draft}",
-    @columns,
-    default_sort: "draft",
-  )
+  live table = data_table.table(entries, entry => "{entry.draft}", @columns, default_sort: "draft")
 
   <data_table.Table
     table={@table}

@@ -1,0 +1,40 @@
+// Each of these plays a scene twice, changing only a secret, and fails if any query or mutation
+// then tells the writer something different. They find the routes themselves, including any new
+// ones.
+import server/scenarios
+import server/two_worlds
+import ./account { signed_in }
+import ./ballot { change, cut }
+import ./cast { with_draft }
+import ./main { play }
+
+with scenarios
+
+test "neither the writer nor an admin can tell that there's an unsent mark" {
+  set_time_limit(5m)
+  two_worlds.run(play, worlds => {
+    cast = with_draft()
+    marking = cast.marking(cast.rae, 1, cut("Dreadful"))
+    _ = worlds.secretly(owner: cast.lee, outsiders: [copy cast.wren, signed_in("admin")], () => {
+      cast.rae.send(Server.reviews.set_finished(cast.id, 1, true))
+      cast.rae.post_call(marking)
+    })
+  })
+}
+
+test "the writer can't tell from a sent round that anyone was overruled" {
+  set_time_limit(5m)
+  two_worlds.run(play, worlds => {
+    cast = with_draft()
+    cast.mark(cast.rae, 1, change("Warmer"))
+    _ = worlds.secretly(owner: cast.lee, outsiders: [copy cast.wren], () => {
+      cast.mark(cast.sam, 1, cut("Dreadful"))
+      cast.lee.post_call(cast.settling(1, change("Warmer")))
+    })
+
+    cast.lee.send(cast.sending())
+    expect cast.wren.send(cast.approving()) fails e and e.kind is :forbidden
+    expect cast.wren.send(Server.reviews.set_finished(cast.id, 1, true)) fails e
+      and e.kind is :forbidden
+  })
+}
