@@ -66,6 +66,13 @@ pub view DraftPanes(project: Overview, draft: ShownDraft, review: Review?) {
       />
       else => <PlainSheet paragraphs={draft.paragraphs}/>
     }
+    if @selected is :changes {
+      <p>
+        <a href="/projects/{project.id}?draft={draft.number - 1}">
+          "Look back at draft {draft.number - 1}"
+        </a>
+      </p>
+    }
   </tabs.Panel>
 }
 

@@ -30,14 +30,15 @@ view HistoryScreen(id: Text) at "/projects/{id}/rounds" in ProjectLayout {
 
 view HistoryTable(project: Overview, entries: List<Entry>) {
   live columns = [
-    data_table.column("draft", "Draft"),
+    data_table.column("link", "Draft", has_data: false),
     data_table.column("posted_at", "Posted"),
     data_table.column("fate", "Outcome", sortable: false),
     data_table.column("changes", "Changes"),
     data_table.column("cuts", "Cuts"),
     data_table.column("fee", "Cost", numeric: true),
   ]
-  live table = data_table.table(entries, entry => "{entry.draft}", @columns, default_sort: "draft")
+  live table =
+    data_table.table(entries, entry => "{entry.draft}", @columns, default_sort: "posted_at")
 
   <data_table.Table
     table={@table}
@@ -46,7 +47,7 @@ view HistoryTable(project: Overview, entries: List<Entry>) {
   >
     view cell(entry, field) {
       match field {
-        "draft" => <a class="row-link" href="/projects/{project.id}?draft={entry.draft}">
+        "link" => <a class="row-link" href="/projects/{project.id}?draft={entry.draft}">
           "Draft {entry.draft}"
         </a>
         "posted_at" => "{locale.moment_date(entry.posted_at)}"

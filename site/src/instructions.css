@@ -3,3 +3,4 @@
 .verdict-change { color: var(--change) }
 .verdict-cut { color: var(--cut) }
 form { gap: 0.6rem; padding: 0.75rem; border: 1px solid var(--primary); border-radius: var(--radius); background: var(--card) }
+[role=radiogroup] { gap: 1.25rem }

@@ -19,7 +19,7 @@ pub view Margin(place: Place, paragraph: ReviewedParagraph, my_id: Str, mode: Mo
   }
 
   <StandingLine paragraph={paragraph}>
-    if mode is :leading and paragraph.standing is :settled {
+    if mode is :leading and @debate.pick is not none {
       <button
         class="ghost small"
         aria-label="Undo the pick for paragraph {paragraph.number}"

@@ -9,7 +9,7 @@ pub view Welcome() {
       <h1>"Settle it among yourselves, before it costs a round."</h1>
       <ol>
         <li><b>"The writer posts a draft"</b>" as numbered paragraphs."</li>
-        <li><b>"Reviewers mark each one"</b>" keep, change or cut, where the writer can't see."</li>
+        <li><b>"Reviewers mark each one"</b>" keep, change or cut, in private."</li>
         <li><b>"The lead settles disagreements"</b>" and sends one clean list."</li>
       </ol>
       <p class="muted">"Invited to review? Create an account with the address that was invited."</p>
