@@ -1,0 +1,80 @@
+#!/usr/bin/env node
+// Takes the largest review that the limits allow through the built server: 12 reviewers disagree
+// about each of 200 paragraphs, in comments of 1,000 characters of up to four bytes each.
+import assert from "node:assert/strict";
+import { spawn } from "node:child_process";
+import { setTimeout as sleep } from "node:timers/promises";
+
+const server = spawn(process.env.PROGRAM, { env: { ...process.env, SMTP: "log" }, timeout: 300_000 });
+process.on("exit", () => server.kill());
+
+let log = "";
+for (const stream of [server.stdout, server.stderr]) stream.on("data", text => (log += text));
+
+async function logged(pattern) {
+  for (let tries = 0; tries < 600; tries++) {
+    if (pattern.test(log)) return log.match(pattern);
+    await sleep(100);
+  }
+  assert.fail(`The server never logged ${pattern}:\n${log}`);
+}
+
+// Returns a function that calls the server as that person.
+async function join(name) {
+  let cookie = "";
+  async function call(path, args = {}) {
+    const reply = await fetch(`${process.env.URL}/_calls/${path}`, {
+      method: "POST",
+      headers: { "content-type": "application/json", "idempotency-key": crypto.randomUUID(), cookie },
+      body: JSON.stringify(args),
+    });
+    const body = await reply.text();
+    assert.equal(reply.status, 200, `${path}: ${body.slice(0, 300)}`);
+    cookie = reply.headers.getSetCookie()[0]?.split(";")[0] ?? cookie;
+    return JSON.parse(body);
+  }
+
+  const account = { name, email: `${name}@example.com`, password: "a-password" };
+  log = "";
+  await call("account/join", account);
+  const [, code] = await logged(/mail: +(\w{4}-\w{4}-\w{4})/);
+  await call("account/join", { ...account, code });
+  return call;
+}
+
+await logged(/^ready/m);
+const writer = await join("writer");
+const terms = { included_rounds: 1, extra_fee: 150 };
+const project_id = await writer("projects/start", { title: "Book", client: "Acme", terms, currency: "usd" });
+
+const reviewers = [];
+for (let index = 0; index < 12; index++) {
+  await (reviewers[0] ?? writer)("invitations/invite", { project_id, email: `r${index}@example.com` });
+  const reviewer = await join(`r${index}`);
+  await reviewer("invitations/accept", { seen: (await reviewer("invitations/mine"))[0] });
+  reviewers.push(reviewer);
+}
+
+const text = Array(200).fill("𝔞".repeat(498)).join("\n\n");
+const { progress } = await writer("projects/get", { project_id });
+await writer("drafts/post", { project_id, seen: progress, new_draft: { text, note: "" } });
+
+const place = paragraph => ({ project_id, draft: 1, paragraph });
+const markBy = index => ({ verdict: "change", comment: index.toString(12) + "𝔟".repeat(999) });
+await Promise.all(reviewers.map(async (reviewer, index) => {
+  for (let paragraph = 1; paragraph <= 200; paragraph++) {
+    await reviewer("reviews/mark", { place: place(paragraph), seen: null, instruction: markBy(index) });
+  }
+}));
+
+const lead = reviewers[0];
+for (const { number, debate } of (await lead("reviews/get", { project_id })).paragraphs) {
+  assert.equal(debate.marks.length, 12);
+  await lead("reviews/settle", { place: place(number), seen: debate, instruction: markBy(number % 12) });
+}
+await lead("rounds/send", { seen: (await lead("reviews/get", { project_id })).outgoing });
+
+const { round } = await writer("drafts/get", { project_id });
+assert.equal(round.items.length, 200);
+for (const item of round.items) assert.deepEqual(item.instruction, markBy(item.paragraph % 12));
+server.kill();
