@@ -104,6 +104,17 @@ pub fn ClientSide.ballot(self, db: State, draft: Int, paragraph: Int) -> Ballot 
   stored.read(@reader) else panic("a ballot belongs to the project in its key")
 }
 
+// The rules and the code both call `ballot`, so only this would notice it reading the wrong row.
+pub proof fn reads_the_saved_ballot(client: ClientSide, db: State, draft: Int, paragraph: Int) {
+  claim if db.ballots.row((client.reader.owner, draft, paragraph)) is some(stored) {
+    if stored.read(client.reader) is some(saved) {
+      identical(client.ballot(db, draft, paragraph), saved)
+    }
+  } else {
+    identical(client.ballot(db, draft, paragraph), Ballot {})
+  }
+}
+
 // One for each of the draft's paragraphs, in order.
 pub fn ClientSide.ballots(self, db: State, draft: Int) -> List<Ballot> {
   List.filled_by(db.paragraph_count(@reader.owner, draft), index => @ballot(db, draft, index + 1))

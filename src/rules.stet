@@ -97,9 +97,11 @@ fn sends_one_voice(before: State, after: State, tx: saved_state.Tx) -> Bool {
     (project_id, draft) = key
     round = now else return true
     client = access.client_side_of_change(before, tx, project_id) else return false
-    ballots = client.ballots(before, draft)
-    round.instructions.size == ballots.size
-      and every index in 0..ballots.size { ballots[index].outcome() == round.instructions[index] }
+    posted = before.drafts.get(key) else return false
+    round.instructions.size == posted.paragraphs.size
+      and every index in 0..round.instructions.size {
+        client.ballot(before, draft, index + 1).outcome() == round.instructions[index]
+      }
   })
 }
 

@@ -61,6 +61,23 @@ test "of two screens that send the same round, the slower is told that it has go
   })
 }
 
+test "what comes in while the lead is checking a round isn't sent unread" {
+  play(() => {
+    team = with_draft()
+    team.mark(team.rae, 1, cut())
+    lee = team.lee.open_tab("/projects/{team.id}")
+    lee.click("Send round 1")
+    team.mark(team.sam, 1, keep())
+    expect becomes_true(5s, () => lee.is_disabled("Send to Wren"))
+
+    team.mark(team.sam, 1, cut("Who wrote this?"))
+    wait(5s)
+    lee.click("Send to Wren")
+    expect lee.has_text(css("dialog"), "has changed since")
+    expect lee.has_text(css("dialog"), "Who wrote this?") and not lee.is_visible("Round 1")
+  })
+}
+
 test "a round is used once, whatever the network does" {
   play(() => {
     team = with_draft()
