@@ -26,6 +26,7 @@ test "a reviewer marks, comments and unmarks, and a change has to say what to ch
 
     expect rae.texts(css(".voice .verdict")) == ["Keep", "Change", "Cut"]
     expect rae.texts(css(".voice .comment")) == ["It was 1952", "We charge now"]
+    expect rae.texts(css(".struck .copy")) == ["Free delivery."]
     expect team.paragraph(3).outcome == cut("We charge now")
   })
 }
@@ -38,9 +39,11 @@ test "a reviewer ends a disagreement by agreeing with a colleague" {
     sam = team.sam.open_tab("/projects/{team.id}")
     expect sam.texts(css(".who")) == ["Rae", "You"] and not sam.is_visible("Use this")
     expect sam.texts(css(".unsettled .copy")) == ["Since 1949."]
+    expect not sam.is_visible("In this round")
     sam.click("Agree with Rae on paragraph 2")
     sam.click("Replace it")
     expect sam.is_visible("2 agree") and sam.count(css(".unsettled")) == 0
+    expect sam.is_visible("In this round")
   })
 }
 
@@ -66,5 +69,17 @@ test "the lead picks a mark or words their own, and a new objection reopens the 
     wait(1s)
     lee.click("Use this: the earlier pick for paragraph 1")
     expect lee.texts(css(".chosen .comment")) == ["A little warmer"]
+  })
+}
+
+test "a reviewer says that they've finished, and can take that back" {
+  play(() => {
+    team = with_draft()
+    sam = team.sam.open_tab("/projects/{team.id}")
+    sam.click("I've finished reviewing")
+    expect sam.texts(css(".reviewers .badge")) == ["Rae is reviewing", "Sam has finished"]
+    wait(1s)
+    sam.click("I have more to add")
+    expect sam.texts(css(".reviewers .badge")) == ["Rae is reviewing", "Sam is reviewing"]
   })
 }

@@ -39,6 +39,8 @@ test "the lead settles and sends, and the writer's open screen gets just the cle
     expect wren.is_visible("Keep the other 2 paragraphs as written.")
     expect wren.is_visible("Sent by Lee on Mar 1, 2027 · Included")
     expect wren.is_visible("2 of 3 included rounds left") and wren.count(css(".pip.left")) == 2
+    expect wren.is_visible("Your turn to write draft 2")
+      and lee.is_visible("Wren is writing draft 2")
     wait(1s)
     wren.click("Write draft 2")
     expect listed(wren) == list
@@ -104,6 +106,14 @@ test "an extra round isn't sent until the lead accepts its fee" {
     lee.click("I accept the $150.00 fee for this extra round")
     lee.click("Send to Wren")
     expect lee.is_visible("Sent by Lee on Mar 1, 2027 · Extra, $150.00")
+
+    team.wren.send(team.posting("Better.\n\nShorter."))
+    lee.reload()
+    expect lee.is_visible("Your team is reviewing draft 2") and lee.is_disabled("Send round 2")
+    lee.click("Cut paragraph 2")
+    lee.click("Send round 2")
+    expect lee.is_visible("Keep the other paragraph as written.")
+    expect not lee.is_checked("I accept the $150.00 fee for this extra round")
   })
 }
 
