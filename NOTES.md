@@ -28,3 +28,20 @@ A role belongs to one project, so someone can write for one and review another.
 9. A posted draft and a sent round never change, and nor do the marks on a draft that's closed.
 10. Once the lead has joined, the terms can only get better for the client.
 11. The writer is never one of the reviewers, and can't add any once the lead has joined.
+
+## Other rules that a user would notice
+- Blank lines separate paragraphs. A draft has up to 200 of them, and 100,000 characters. A comment has up to 1,000.
+- A change needs a comment, and a keep or a cut doesn't.
+- The lead marks paragraphs like any reviewer, and their mark has no special weight. To settle one, they pick a mark or write their own instruction, and may do that even where nobody disagrees.
+- If a settled paragraph's marks change, the lead has to settle it again, unless the new mark is the same as the pick, or the marks now agree on it.
+- The writer's list doesn't say whose words they were, and leaves out paragraphs that are kept without comment.
+- A round has to ask for at least one change or cut.
+- Approving also needs every disagreement settled. It's free and final, and sends no comments.
+- The writer can replace a draft that's in review, which uses no round. The new one starts unmarked, and the client's side can still read the old one's marks.
+- A due date can't be in the past when it's set. It's only a reminder, and nothing closes when it passes.
+- A round keeps the fee that it was sent at. If the writer adds an included round later, the next one is free.
+- An invitation is to an email address, and lasts until it's answered or withdrawn, or its sender is removed. The writer's invitation to a lead replaces their last.
+- A project has up to 12 reviewers, counting open invitations, and up to 20 included rounds. One person can send 50 invitations in a day, by UTC.
+- Everyone on a project sees its members' and invitees' addresses.
+- A removed reviewer's marks stay. The lead can't be removed until someone else is the lead.
+- Mail goes to an invitee, to the reviewers when a draft is posted, and to the writer when a round is sent or the copy is approved. It never quotes a comment.
