@@ -66,6 +66,12 @@ fn consensus(marks: [Instruction]) -> Instruction? {
 pub fn Ballot.set_mark(edit self, reviewer_id: Str, mark: Instruction?) {
   claim @marks.get(reviewer_id) == mark
 
+  // It leaves everyone else's marks alone, and can only make the lead's pick out of date.
+  claim (old @marks).all((id, other) => id == reviewer_id or @marks.get(id) == other)
+  claim @marks.all((id, _) => id == reviewer_id or (old @marks).has(id))
+  claim @pick?.instruction == (old @pick)?.instruction
+  claim @pick?.is_current != true or (old @pick)?.is_current == true
+
   // A new objection is never hidden behind a pick that was made without it.
   claim if @pick is some(pick) and pick.is_current {
     mark == pick.instruction or mark == (old @marks).get(reviewer_id)
