@@ -90,6 +90,7 @@ export mutation withdraw(user: User, edit db: State, project_id: Text, email: Te
 
 pub fn withdraw_all_by(edit db: State, project_id: Str, inviter_id: Str) {
   for key in db.invitations.all().under(project_id).keys() {
+    // The rule on who may invite needs to know that this loop only removes rows.
     invariant every other: (Text, Text) {
       db.invitations.row(other) is none
         or identical(db.invitations.row(other), (old db).invitations.row(other))
