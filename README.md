@@ -5,7 +5,7 @@ A copywriter's approval portal. The writer posts a draft as numbered paragraphs,
     stet run --watch    # serves it at http://127.0.0.1:8081, and prints its mail
     stet prove --thorough && stet test --thorough --scripts
 
-Both need Node 22.15 or later. To try it, create an account with the code that's printed, start a project and invite a lead. Then join with that address in a private window, and invite a reviewer from there.
+Both need Node 22.15 or later. To try it, create an account with the code that's printed, start a project and invite a lead. Then join with that address in a private window, and invite a reviewer from there. A built server starts with no settings, but nobody can join until SMTP is set, if only to `log`.
 
 ## What's proved
 These are proved for every mutation, and are also checked as each change is saved.

@@ -79,7 +79,9 @@ test "a new draft starts from the last one, and shows what changed" with test_ta
     wren = team.wren.open_tab("/projects/{team.id}")
     wren.click("Replace this draft")
     wren.type("Copy", wren.value("Copy").replace("1949", "1952"))
+    wren.type("Note to the reviewers (optional)", "Wrong year.")
     wren.click("Post draft 2")
+    expect wren.is_visible("Note from Wren: Wrong year.")
     wren.click("Changes since draft 1")
     expect wren.has_text(css(".changes del"), "1949") and wren.has_text(css(".changes ins"), "1952")
     expect wren.is_visible("2 of 2 included rounds left")
