@@ -68,7 +68,11 @@ view DraftHeading(project: Overview, draft: ShownDraft) {
       <CopyButton label="Copy the text" text={draft.paragraphs.join("\n\n")}/>
     </div>
   }
-  if not draft.note.is_blank() { <div class="alert"><p class="comment"><b>"Note from {project.writer}: "</b>{draft.note}</p></div> }
+  if not draft.note.is_blank() {
+    <div class="alert">
+      <p class="comment"><b>"Note from {project.writer}: "</b>{draft.note}</p>
+    </div>
+  }
 }
 
 view DueDate(due: time.Date) {
