@@ -74,6 +74,22 @@ fn keeps_pick(was: Ballot, now: Ballot) -> Bool {
     and (now.pick?.is_current != true or was.pick?.is_current == true)
 }
 
+// This binds the lead too, so nobody can mark and renew the pick in one change.
+fn reopens_picks(before: State, after: State, tx: saved_state.Tx) -> Bool {
+  after.ballots.all_changes(before.ballots, (key, _, _) => {
+    (project_id, draft, paragraph) = key
+    client = access.client_side_of_change(before, tx, project_id) else return false
+    (was, now) = (client.ballot(before, draft, paragraph), client.ballot(after, draft, paragraph))
+    pick = now.pick else return true
+    not pick.is_current or only_gains_support(was, now, pick.instruction)
+  })
+}
+
+fn only_gains_support(was: Ballot, now: Ballot, picked: Instruction) -> Bool {
+  was.marks.all((id, _) => now.marks.has(id))
+    and now.marks.all((id, mark) => mark == picked or was.marks.get(id) == mark)
+}
+
 fn finishes_only_own(before: State, after: State, by: Str) -> Bool {
   after.finishes.all_changes(before.finishes, (key, _, _) => key.2 == by)
 }

@@ -153,6 +153,12 @@ pub State is saved_state.Stored {
     )
     proved require marked
 
+    reopened = tx.keeps_rule(
+      "a changed mark puts the pick out of date, unless it sides with the pick",
+      reopens_picks(before, after, tx),
+    )
+    proved require reopened
+
     once = tx.keeps_rule(
       "the lead sends a draft's round once, and it never changes",
       sends_once(before, after, by),

@@ -125,6 +125,26 @@ test "only the lead picks, and only while the draft is open" {
   expect broken_from(closed, "lee", db => put_ballot(edit db, settled)) != ""
 }
 
+test "a changed mark puts the pick out of date, unless it sides with the pick" {
+  rule = "a changed mark puts the pick out of date, unless it sides with the pick"
+  picked = Ballot { ..disputed(), pick: Pick { instruction: cut("Dated") } }
+  var start = sample_state()
+  edit_project(edit start, it => it.reviewer_ids.push("sam"))
+  put_ballot(edit start, picked)
+
+  // Sam has no mark yet, so removing it changes nothing.
+  (by, mark) = (each("lee", "rae", "sam"), each(some(cut("Dated")), keep("It's the law"), none))
+  var changed = copy picked
+  changed.marks.retain((id, _) => id != by)
+  if mark is some(instruction) { changed.marks[by] = instruction }
+  may_stand = mark == cut("Dated") or (by == "sam" and mark is none)
+  broken = broken_from(start, by, db => put_ballot(edit db, changed))
+  expect broken == if may_stand { "" } else { rule }
+
+  changed.pick = Pick { instruction: cut("Dated"), is_current: false }
+  expect broken_from(start, by, db => put_ballot(edit db, changed)) == ""
+}
+
 // ## Rounds
 
 // Lee has settled on Rae's cut.
