@@ -50,12 +50,64 @@ fn posts_properly(before: State, after: State, by: Str) -> Bool {
   })
 }
 
+fn progresses_properly(before: State, after: State) -> Bool {
+  after.projects.all_changes(before.projects, (project_id, old_project, new_project) => {
+    now = new_project?.progress else return true
+    was = old_project?.progress else return now == Progress {}
+    if now == was { return true }
+
+    key = (copy project_id, now.draft)
+    is_step(was, now) and match now.stage {
+      :reviewing => after.drafts.has(key) and not before.drafts.has(key)
+      :writing => after.rounds.has(key) and not before.rounds.has(key)
+      :approved => true  // `approves_properly` says what this takes.
+    }
+  })
+}
+
+// A project either opens its next draft, or closes the one that's open.
+fn is_step(was: Progress, now: Progress) -> Bool {
+  if now.stage is :reviewing {
+    now.draft == was.draft + 1
+  } else {
+    was.stage is :reviewing and now.draft == was.draft
+  }
+}
+
+// Otherwise the marks behind a sent round could change, or a draft could use a second round.
+pub proof fn closed_drafts_stay_closed(was: Progress, now: Progress, draft: Int) {
+  claim if is_step(was, now) and has_closed(was, draft) { has_closed(now, draft) }
+  claim if has_closed(now, draft) { not now.is_reviewing(draft) }
+}
+
+spec fn has_closed(progress: Progress, draft: Int) -> Bool {
+  draft < progress.draft or (draft == progress.draft and progress.stage is not :reviewing)
+}
+
+fn opens_posted_drafts(before: State, after: State) -> Bool {
+  after.drafts.all_changes(before.drafts, (key, _, _) => {
+    (project_id, draft) = key
+    is_open(after, project_id, draft) and not is_open(before, project_id, draft)
+  })
+}
+
+fn is_open(db: State, project_id: Str, draft: Int) -> Bool {
+  db.projects.get(project_id) is some(project) and project.progress.is_reviewing(draft)
+}
+
+// The change that closes a draft can't touch its marks, or it could bury an objection.
+fn stays_open(before: State, after: State, project_id: Str, draft: Int) -> Bool {
+  is_open(before, project_id, draft) and is_open(after, project_id, draft)
+}
+
 fn marks_properly(before: State, after: State, tx: saved_state.Tx) -> Bool {
   after.ballots.all_changes(before.ballots, (key, _, stored) => {
     (project_id, draft, paragraph) = key
     project = before.projects.get(project_id) else return false
     client = access.client_side_of_change(before, tx, project_id) else return false
-    if stored?.owner != project_id or not project.progress.is_reviewing(draft) { return false }
+    if stored?.owner != project_id or not stays_open(before, after, project_id, draft) {
+      return false
+    }
 
     (was, now) = (client.ballot(before, draft, paragraph), client.ballot(after, draft, paragraph))
     keeps_others_marks(was, now, tx.user_id)
@@ -91,7 +143,13 @@ fn only_gains_support(was: Ballot, now: Ballot, picked: Instruction) -> Bool {
 }
 
 fn finishes_only_own(before: State, after: State, by: Str) -> Bool {
-  after.finishes.all_changes(before.finishes, (key, _, _) => key.2 == by)
+  after.finishes.all_changes(before.finishes, (key, _, _) => {
+    (project_id, draft, reviewer_id) = key
+    project = before.projects.get(project_id) else return false
+    reviewer_id == by
+      and project.reviewer_ids.has(by)
+      and stays_open(before, after, project_id, draft)
+  })
 }
 
 // ## Rounds and fees

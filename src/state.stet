@@ -9,7 +9,7 @@ import server/saved_state
 import server/store
 import ./access
 import ./ballot { Ballot, Instruction }
-import ./project { Project }
+import ./project { Progress, Project }
 import ./roles { Role }
 import ./terms { Fee }
 
@@ -188,6 +188,12 @@ pub State is saved_state.Stored {
       approves_properly(before, after, by),
     )
     proved require approved
+
+    onward = tx.keeps_rule(
+      "a draft opens as it's posted, and closes for good when it's sent, replaced or approved",
+      progresses_properly(before, after) and opens_posted_drafts(before, after),
+    )
+    proved require onward
   }
 
   // This is proved too, and a new release tests it on the rows that it starts with.

@@ -1,7 +1,7 @@
 // These tests break each rule on purpose. The mutations never do, so nothing else would notice if a
 // rule were weakened or removed.
 import ./ballot { cut, keep, Pick }
-import ./project { Progress }
+import ./project { Stage }
 import ./terms { Allowance, Money, Terms }
 
 // Wren writes project "p" for Lee, who is the lead, and Rae. They're reviewing its first draft.
@@ -40,6 +40,10 @@ fn sample_project() -> Project {
   }
 }
 
+fn new_project() -> Project {
+  Project { ..sample_project(), progress: Progress {}, lead_id: none, reviewer_ids: [] }
+}
+
 // Returns the name of the first rule that this edit breaks, or "" if it's allowed.
 fn broken_by(user_id: Str, role: Int = 0, make_edit: fn(edit State)) -> Text {
   broken_from(sample_state(), user_id, role, make_edit)
@@ -62,7 +66,7 @@ test "only staff can set someone else's name" {
 
 test "a project's writer is whoever started it" {
   rule = "a project's writer is whoever started it"
-  fresh = Project { ..sample_project(), lead_id: none, reviewer_ids: [] }
+  fresh = new_project()
   expect broken_by("wren", db => db.projects.put("q", fresh)) == ""
   expect broken_by("mal", db => db.projects.put("q", fresh)) == rule
   expect broken_by("mal", db => edit_project(edit db, it => { it.writer_id = "mal" })) == rule
@@ -99,10 +103,19 @@ test "a reviewer can't take over as the lead" {
   expect broken_by("rae", db => db.projects.put("p", led_by_rae)) == rule
 }
 
+fn post_draft(edit db: State, number: Size) {
+  db.drafts.put(("p", number), draft_of("Hi"))
+  set_progress(edit db, number, :reviewing)
+}
+
+fn set_progress(edit db: State, draft: Size, stage: Stage) {
+  edit_project(edit db, it => { it.progress = Progress { draft, stage } })
+}
+
 test "only the writer posts a draft, and it never changes" {
   rule = "only the writer posts a draft, and it never changes"
-  expect broken_by("wren", db => db.drafts.put(("p", 2), draft_of("Hi"))) == ""
-  expect broken_by("lee", db => db.drafts.put(("p", 2), draft_of("Hi"))) == rule
+  expect broken_by("wren", db => post_draft(edit db, 2)) == ""
+  expect broken_by("lee", db => post_draft(edit db, 2)) == rule
   expect broken_by("wren", db => db.drafts.put(("p", 1), draft_of("Hi"))) == rule
   expect broken_by("wren", db => db.drafts.remove(("p", 1))) == rule
 }
@@ -215,4 +228,46 @@ test "only the writer changes the terms, and never for the worse once agreed" {
   terms = Terms { included_rounds, extra_fee: Money.units(extra_fee * 100) }
   broken = broken_by(by, db => edit_project(edit db, it => { it.allowance.terms = terms }))
   expect (broken == "") == (by == "wren" and included_rounds == 3 and extra_fee == 149)
+}
+
+// ## Progress
+
+const progress_rule =
+  "a draft opens as it's posted, and closes for good when it's sent, replaced or approved"
+
+test "a sent or a replaced draft can't be reopened" {
+  var closed = settled_state()
+  if each(true, false) { force_round(edit closed, [cut()]) } else { post_draft(edit closed, 2) }
+  by = each("wren", "lee")
+  expect broken_from(closed, by, db => set_progress(edit db, 1, :reviewing)) == progress_rule
+}
+
+test "a project starts with no draft, and each one takes the next number and opens" {
+  begun = Project { ..new_project(), progress: Progress { draft: 1 } }
+  expect broken_by("wren", db => db.projects.put("q", begun)) == progress_rule
+  expect broken_by("wren", db => post_draft(edit db, 3)) == progress_rule
+  expect broken_by("wren", db => set_progress(edit db, 2, :reviewing)) == progress_rule
+  expect broken_by("wren", db => db.drafts.put(("p", 2), draft_of("Hi"))) == progress_rule
+}
+
+test "a review doesn't go back to the writer without a round" {
+  expect broken_by(each("wren", "lee"), db => set_progress(edit db, 1, :writing)) == progress_rule
+}
+
+const marks_rule =
+  "reviewers change only their own marks, while the draft is open, and only the lead picks"
+
+test "the change that sends a round can't also change a ballot" {
+  broken = broken_from(settled_state(), "lee", db => {
+    force_round(edit db, [cut()])
+    put_ballot(edit db, disputed())
+  })
+
+  expect broken == marks_rule
+}
+
+test "only a reviewer finishes, and only the open draft" {
+  (by, draft) = (each("rae", "wren", "mal"), each(1, 2))
+  broken = broken_by(by, db => db.finishes.put(("p", draft, by), Moment.epoch()))
+  expect broken == if by == "rae" and draft == 1 { "" } else { marks_rule }
 }
