@@ -42,6 +42,20 @@ fn replaces_lead_properly(before: State, after: State, by: Str) -> Bool {
   })
 }
 
+// A proof starts from any rows at all, so this lets off a row that was already wrong. There are
+// none, since a new release tests every row as if it had just been added.
+fn keeps_lead_among_reviewers(before: State, after: State) -> Bool {
+  after.projects.all_changes(before.projects, (_, old_project, new_project) => {
+    now = new_project else return true
+    is_led_by_reviewer(now) or (old_project is some(was) and not is_led_by_reviewer(was))
+  })
+}
+
+fn is_led_by_reviewer(project: Project) -> Bool {
+  lead_id = project.lead_id else return project.reviewer_ids.is_empty()
+  project.reviewer_ids.has(lead_id) and lead_id != project.writer_id
+}
+
 // ## Drafts and marks
 
 fn posts_properly(before: State, after: State, by: Str) -> Bool {

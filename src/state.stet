@@ -203,5 +203,11 @@ pub State is saved_state.Stored {
       counts_rounds(before, after),
     )
     proved require counted
+
+    led = checks.keeps_rule(
+      "the reviewers are led by one of themselves, and never by the writer",
+      keeps_lead_among_reviewers(before, after),
+    )
+    proved require led
   }
 }

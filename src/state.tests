@@ -103,6 +103,18 @@ test "a reviewer can't take over as the lead" {
   expect broken_by("rae", db => db.projects.put("p", led_by_rae)) == rule
 }
 
+test "the reviewers are led by one of themselves, and never by the writer" {
+  rule = "the reviewers are led by one of themselves, and never by the writer"
+  usurped = Project { ..sample_project(), lead_id: each("wren", "mal") }
+  expect broken_by(each("wren", "lee"), db => db.projects.put("p", usurped)) == rule
+
+  without_lee = Project { ..sample_project(), reviewer_ids: ["rae"] }
+  expect broken_by("lee", db => db.projects.put("p", without_lee)) == rule
+
+  led_by_writer = Project { ..new_project(), lead_id: "wren" }
+  expect broken_by("wren", db => db.projects.put("q", led_by_writer)) == rule
+}
+
 fn post_draft(edit db: State, number: Size) {
   db.drafts.put(("p", number), draft_of("Hi"))
   set_progress(edit db, number, :reviewing)
