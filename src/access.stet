@@ -138,6 +138,10 @@ fn find_invitation(db: State, user: User, project_id: Str) -> Invited? {
   address = try db.emails.get(user.id)
   saved = try db.invitations.get((project_id, address))
   project = try db.projects.get(project_id)
+
+  // The mutations leave no invitation from a removed reviewer, or from the writer once there's a
+  // lead. If one ever did, it mustn't let anyone in.
+  if project.lead_id is not none and not project.reviewer_ids.has(saved.inviter_id) { return none }
   Invited { address, inviter_id: saved.inviter_id, project_id, project }
 }
 

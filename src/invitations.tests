@@ -53,6 +53,16 @@ test "once there's a lead, nobody else can invite, and the writer can't be invit
   })
 }
 
+test "an invitation still works after its sender has handed over the lead" {
+  play(() => {
+    (team, kit) = (with_team(), joined("Kit"))
+    team.lee.send(Server.invitations.invite(team.id, "kit@example.com"))
+    team.lee.send(Server.team.make_lead(team.id, team.id_of("Rae")))
+    kit.send(Server.invitations.accept(Seen.of(kit.send(Server.invitations.mine())[0])))
+    expect kit.send(Server.projects.get(team.id)).role == :reviewer
+  })
+}
+
 test "open invitations count toward the limit on reviewers" {
   play(() => {
     team = with_team()

@@ -26,8 +26,9 @@ fn changes_team_properly(before: State, after: State, by: Str) -> Bool {
   after.projects.all_changes(before.projects, (project_id, old_project, new_project) => {
     now = new_project else return true
     was = old_project else return now.reviewer_ids.is_empty()
-    is_invited =
-      before.emails.get(by) is some(address) and before.invitations.has((project_id, address))
+    is_invited = before.emails.get(by) is some(address)
+      and before.invitations.get((project_id, address)) is some(invitation)
+      and (was.lead_id is none or was.reviewer_ids.has(invitation.inviter_id))
     now.reviewer_ids.all(id => was.reviewer_ids.has(id) or (id == by and is_invited))
       and (was.lead_id == by or was.reviewer_ids.all(id => now.reviewer_ids.has(id)))
   })

@@ -96,6 +96,17 @@ test "reviewers join by invitation, and only the lead removes them" {
   expect broken_by("wren", db => db.projects.put("p", without_rae)) == rule
 }
 
+test "once there's a lead, only an invitation from the client's side lets anyone in" {
+  rule = "reviewers join by invitation, and only the lead removes them"
+  inviter_id = each("rae", "wren", "removed")  // Rae may have been the lead before Lee.
+  var invited = sample_state()
+  invited.emails.put("sam", "sam@example.com")
+  invited.invitations.put(("p", "sam@example.com"), Invitation { inviter_id })
+  with_sam = Project { ..sample_project(), reviewer_ids: ["lee", "rae", "sam"] }
+  broken = broken_from(invited, "sam", db => db.projects.put("p", with_sam))
+  expect broken == if inviter_id == "rae" { "" } else { rule }
+}
+
 test "a reviewer can't take over as the lead" {
   rule = "only the lead or the writer replaces the lead"
   led_by_rae = Project { ..sample_project(), lead_id: "rae" }
