@@ -117,6 +117,9 @@ pub proof fn reads_the_saved_ballot(client: ClientSide, db: State, draft: Int, p
 
 // One for each of the draft's paragraphs, in order.
 pub fn ClientSide.ballots(self, db: State, draft: Int) -> List<Ballot> {
+  claim result.size == (db.drafts.row((@reader.owner, draft))?.paragraphs.size else 0)
+  claim every index in 0..result.size { identical(result[index], @ballot(db, draft, index + 1)) }
+
   List.filled_by(db.paragraph_count(@reader.owner, draft), index => @ballot(db, draft, index + 1))
 }
 

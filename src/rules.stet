@@ -218,10 +218,27 @@ fn changes_terms_fairly(before: State, after: State, by: Str) -> Bool {
   })
 }
 
-fn approves_properly(before: State, after: State, by: Str) -> Bool {
-  after.projects.all_changes(before.projects, (_, was, now) => {
-    if was?.progress.stage == :approved { return now?.progress == was?.progress }
-    now?.progress.stage != :approved or was?.lead_id == by
+fn approves_properly(before: State, after: State, tx: saved_state.Tx) -> Bool {
+  after.projects.all_changes(before.projects, (_, old_project, new_project) => {
+    now = new_project else return old_project?.progress.stage != :approved
+    was = old_project else return now.progress.stage is not :approved and now.approval is none
+    if was.progress.stage is :approved {
+      return now.progress == was.progress and now.approval == was.approval
+    }
+
+    if now.progress.stage is not :approved { return now.approval == was.approval }
+    was.lead_id == tx.user_id and now.approval == Approval { lead_id: tx.user_id, at: tx.now }
+  })
+}
+
+fn approves_only_settled(before: State, after: State, tx: saved_state.Tx) -> Bool {
+  after.projects.all_changes(before.projects, (project_id, was, new_project) => {
+    now = new_project?.progress else return true
+    if now.stage is not :approved or was?.progress.stage == :approved { return true }
+
+    client = access.client_side_of_change(before, tx, project_id) else return false
+    is_open(before, project_id, now.draft)
+      and client.ballots(before, now.draft).all(ballot => ballot.outcome() is not none)
   })
 }
 

@@ -9,7 +9,7 @@ import server/saved_state
 import server/store
 import ./access
 import ./ballot { Ballot, Instruction }
-import ./project { Progress, Project }
+import ./project { Approval, Progress, Project }
 import ./roles { Role }
 import ./terms { Fee }
 
@@ -185,9 +185,15 @@ pub State is saved_state.Stored {
 
     approved = tx.keeps_rule(
       "only the lead approves the copy, and that's final",
-      approves_properly(before, after, by),
+      approves_properly(before, after, tx),
     )
     proved require approved
+
+    undisputed = tx.keeps_rule(
+      "only an open draft is approved, and only with every disagreement settled",
+      approves_only_settled(before, after, tx),
+    )
+    proved require undisputed
 
     onward = tx.keeps_rule(
       "a draft opens as it's posted, and closes for good when it's sent, replaced or approved",

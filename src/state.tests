@@ -236,14 +236,53 @@ test "a round is free while any are included, and then costs the agreed fee" {
   expect broken_from(spent, "lee", db => force_round(edit db, [cut()])) == rule
 }
 
+// Records an approval, without any of the mutation's checks.
+fn force_approval(edit db: State, lead_id: Str, at: Moment = Moment.epoch()) {
+  edit_project(edit db, it => {
+    it.progress.stage = :approved
+    it.approval = Approval { lead_id, at }
+  })
+}
+
 test "only the lead approves the copy, and that's final" {
   rule = "only the lead approves the copy, and that's final"
-  approved = Project { ..sample_project(), progress: Progress { draft: 1, stage: :approved } }
-  expect broken_by("lee", db => db.projects.put("p", approved)) == ""
-  expect broken_by(each("wren", "rae"), db => db.projects.put("p", approved)) == rule
-  var done = sample_state()
-  done.projects.put("p", approved)
-  expect broken_from(done, "lee", db => db.projects.put("p", sample_project())) == rule
+  by = each("lee", "wren", "rae")
+  broken = broken_from(settled_state(), by, db => force_approval(edit db, by))
+  expect broken == if by == "lee" { "" } else { rule }
+  var done = settled_state()
+  force_approval(edit done, "lee")
+  expect broken_from(done, by, db => set_progress(edit db, 1, :reviewing)) == rule
+  expect broken_from(done, "wren", db => post_draft(edit db, 2)) == rule
+}
+
+test "an approval says who gave it and when, and that never changes" {
+  rule = "only the lead approves the copy, and that's final"
+  var done = settled_state()
+  force_approval(edit done, "lee")
+  for start in [settled_state(), copy done] {
+    expect broken_from(start, "lee", db => force_approval(edit db, "rae")) == rule
+    expect broken_from(start, "lee", db => force_approval(edit db, "lee", Moment.epoch() + 1h))
+      == rule
+  }
+
+  expect broken_from(done, "lee", db => edit_project(edit db, it => { it.approval = none })) == rule
+  expect broken_from(settled_state(), "lee", db => set_progress(edit db, 1, :approved)) == rule
+  early = Project { ..sample_project(), approval: Approval { lead_id: "lee", at: Moment.epoch() } }
+  expect broken_by("lee", db => db.projects.put("p", early)) == rule
+}
+
+test "a disputed draft can't be approved, and nor can one whose round was sent" {
+  rule = "only an open draft is approved, and only with every disagreement settled"
+  var reopened = sample_state(), sent = settled_state()
+  put_ballot(edit reopened, Ballot {
+    ..disputed(),
+    pick: Pick { instruction: cut(), is_current: false },
+  })
+
+  force_round(edit sent, [cut()])
+  for start in [sample_state(), reopened, sent] {
+    expect broken_from(start, "lee", db => force_approval(edit db, "lee")) == rule
+  }
 }
 
 test "only the writer changes the terms, and never for the worse once agreed" {
