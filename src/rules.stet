@@ -194,6 +194,25 @@ fn sends_one_voice(before: State, after: State, tx: saved_state.Tx) -> Bool {
   })
 }
 
+fn records_rounds_truly(before: State, after: State, tx: saved_state.Tx) -> Bool {
+  after.rounds.all_changes(before.rounds, (key, _, now) => {
+    round = now else return true
+    allowance = before.projects.get(key.0)?.allowance else return false
+
+    // `counts_rounds` ties these two counts to the rounds that are saved.
+    round.number == allowance.included_used + allowance.extra_used + 1
+      and round.lead_id == tx.user_id
+      and round.sent_at == tx.now
+  })
+}
+
+fn sends_no_empty_round(before: State, after: State) -> Bool {
+  after.rounds.all_changes(before.rounds, (_, _, now) => {
+    round = now else return true
+    round.instructions.any(instruction => instruction.verdict is :change | :cut)
+  })
+}
+
 fn charges_properly(before: State, after: State) -> Bool {
   after.rounds.all_changes(before.rounds, (key, _, now) => {
     round = now else return true

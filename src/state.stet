@@ -177,6 +177,16 @@ pub State is saved_state.Stored {
     )
     proved require charged
 
+    numbered = tx.keeps_rule(
+      "a round takes the next number, and says who sent it and when",
+      records_rounds_truly(before, after, tx),
+    )
+    proved require numbered
+
+    worthwhile =
+      tx.keeps_rule("a round asks for a change or a cut", sends_no_empty_round(before, after))
+    proved require worthwhile
+
     fair = tx.keeps_rule(
       "only the writer changes the terms, and never for the worse once agreed",
       changes_terms_fairly(before, after, by),

@@ -194,7 +194,7 @@ fn settled_state() -> State {
 fn force_round(edit db: State, instructions: List<Instruction>, fee: Fee? = none) {
   db.rounds.put(("p", 1), Round {
     project_id: "p",
-    number: 1,
+    number: (db.projects.get("p")?.allowance.rounds_sent() else 0) + 1,
     instructions,
     fee,
     lead_id: "lee",
@@ -222,8 +222,10 @@ test "only the lead sends a round, and only once" {
   force_round(edit sent, [cut()])
   expect broken_from(sent, "lee", db => force_round(edit db, [keep()])) == rule
   expect broken_from(sent, "lee", db => db.rounds.remove(("p", 1))) == rule
-  expect broken_from(sent, "lee", db => force_round(edit db, [cut()]))
-    == "the rounds that are counted are those that were sent"
+  expect broken_from(sent, "lee", db => force_round(edit db, [cut()])) == rule
+  expect broken_from(sent, "lee", db => edit_project(edit db, it => {
+    _ = it.allowance.use_round()
+  })) == "the rounds that are counted are those that were sent"
 }
 
 test "a round is free while any are included, and then costs the agreed fee" {
@@ -234,6 +236,30 @@ test "a round is free while any are included, and then costs the agreed fee" {
   expect broken_from(spent, "lee", db => force_round(edit db, [cut()], fee: 150)) == ""
   expect broken_from(spent, "lee", db => force_round(edit db, [cut()], fee: 151)) == rule
   expect broken_from(spent, "lee", db => force_round(edit db, [cut()])) == rule
+}
+
+test "a round takes the next number, and says who sent it and when" {
+  slip = each("behind", "ahead", "sender", "time")
+  broken = broken_from(settled_state(), "lee", db => {
+    force_round(edit db, [cut()])
+    _ = db.rounds.update(("p", 1), round => {
+      match slip {
+        "behind" => round.number = 0
+        "ahead" => round.number = 2
+        "sender" => round.lead_id = "rae"
+        else => round.sent_at += 1h
+      }
+    })
+  })
+
+  expect broken == "a round takes the next number, and says who sent it and when"
+}
+
+test "a round can't be used up on keeping everything" {
+  var content = sample_state()
+  put_ballot(edit content, Ballot { ..disputed(), pick: Pick { instruction: keep("Lovely") } })
+  expect broken_from(content, "lee", db => force_round(edit db, [keep("Lovely")]))
+    == "a round asks for a change or a cut"
 }
 
 // Records an approval, without any of the mutation's checks.
