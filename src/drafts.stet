@@ -36,6 +36,17 @@ pub data ShownDraft {
 
 // Gives the latest draft if there's no `number`, or none if the writer hasn't posted one yet.
 export query get(user: User, db: State, project_id: Text, number: Int?) -> ShownDraft? {
+  // It's the draft that was asked for, with the list, the number and the fee of its saved round.
+  claim if succeeds and result is some(shown) {
+    db.projects.row(project_id) is some(saved)
+      and shown.number == (number else saved.progress.draft)
+      and db.drafts.row((project_id, shown.number))?.paragraphs == shown.paragraphs
+  }
+
+  claim if succeeds and result is some(shown) {
+    shows_round(shown.round, db.rounds.row((project_id, shown.number)))
+  }
+
   project = access.seat(db, user, project_id, :read).project
   if number is none and project.progress.draft == 0 { return none }
   wanted = number else project.progress.draft
@@ -51,6 +62,14 @@ export query get(user: User, db: State, project_id: Text, number: Int?) -> Shown
     approval: describe_approval(db, project, wanted),
     round: db.rounds.get((project_id, wanted)).map(round => describe_round(db, round)),
   }
+}
+
+spec fn shows_round(shown: SentRound?, saved: Round?) -> Bool {
+  round = saved else return shown is none
+  shown is some(sent)
+    and rounds.lists_round(sent.items, round)
+    and sent.number == round.number
+    and sent.fee == round.fee
 }
 
 fn describe_approval(db: State, project: Project, draft: Int) -> ShownApproval? {

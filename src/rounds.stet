@@ -25,8 +25,36 @@ pub fn outgoing(seat: Seat, draft: Int, ballots: [Ballot]) -> Outgoing {
   }
 }
 
-// The list leaves out a paragraph that's kept without comment.
+// Each item is its own paragraph's instruction, in order and once. The only ones that are left out
+// keep a paragraph without comment, or are still unsettled.
+spec fn is_list_of(items: [Item], instructions: [Instruction?]) -> Bool {
+  is_true = every item in items {
+    1 <= item.paragraph <= instructions.size
+      and instructions[item.paragraph - 1] == item.instruction
+      and says_something(item.instruction)
+  }
+
+  is_whole = every index in 0..instructions.size {
+    if instructions[index] is some(instruction) and says_something(instruction) {
+      any item in items { item.paragraph == index + 1 }
+    }
+  }
+
+  is_in_order = every index in 1..items.size { items[index - 1].paragraph < items[index].paragraph }
+  is_true and is_whole and is_in_order
+}
+
+pub spec fn lists_round(items: [Item], round: Round) -> Bool {
+  is_list_of(items, round.instructions.map(instruction => some(instruction)))
+}
+
+spec fn says_something(instruction: Instruction) -> Bool {
+  instruction.verdict is not :keep or instruction.comment != ""
+}
+
 pub fn items_of(instructions: [Instruction?]) -> List<Item> {
+  claim is_list_of(result, instructions)
+
   var items = List<Item>()
   for index, given in instructions {
     if given is some(instruction) and instruction != (Instruction { verdict: :keep }) {
@@ -40,6 +68,14 @@ pub fn items_of(instructions: [Instruction?]) -> List<Item> {
 // `seen` names its draft, and sending closes that draft. So a second screen's send is refused, even
 // if it arrives after the writer has posted the next one.
 export mutation send(user: User, edit db: State, edit tx: Tx, seen: Seen<Outgoing>) {
+  // The round that's saved has just the list, the number and the fee that the lead was shown.
+  claim if succeeds {
+    db.rounds.row((seen.value.project_id, seen.value.draft)) is some(round)
+      and lists_round(seen.value.items, round)
+      and round.number == seen.value.number
+      and round.fee == seen.value.fee
+  }
+
   seat = access.seat(db, user, seen.value.project_id, :decide)
   instructions = settled_instructions(db, seat, seen)
   if not instructions.any(instruction => instruction.asks_for_work()) {
