@@ -22,6 +22,15 @@ pub data Entry {
 pub Entry is fields.Fields
 
 export query get(user: User, db: State, project_id: Text) -> List<Entry> {
+  // Every draft is listed, with the number and the fee that its round was saved with.
+  claim if succeeds { db.projects.row(project_id)?.progress.draft == result.size }
+  claim if succeeds {
+    every index in 0..result.size {
+      (shown, round) = (result[index], db.rounds.row((project_id, index + 1)))
+      shown.draft == index + 1 and shown.round == round?.number and shown.fee == round?.fee
+    }
+  }
+
   progress = access.seat(db, user, project_id, :read).project.progress
   List.filled_by(progress.draft, index => entry(db, project_id, progress, index + 1))
 }

@@ -101,6 +101,13 @@ pub fn withdraw_all_by(edit db: State, project_id: Str, inviter_id: Str) {
 }
 
 export mutation accept(user: User, edit db: State, seen: Seen<Offer>) {
+  // Nobody is signed up to terms that they weren't shown.
+  claim if succeeds {
+    db.projects.row(seen.value.project_id) is some(joined)
+      and joined.allowance.terms == seen.value.terms
+      and joined.currency == seen.value.currency
+  }
+
   invited = access.invitation(db, user, seen.value.project_id)
   seen.check_unchanged(describe(db, invited))
   var project = copy invited.project

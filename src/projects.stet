@@ -21,7 +21,14 @@ pub data Overview {
   rounds_left: Int,
 }
 
+spec fn shows_allowance(overview: Overview, allowance: Allowance) -> Bool {
+  overview.terms == allowance.terms
+    and overview.rounds_left == allowance.terms.included_rounds - allowance.included_used
+}
+
 fn describe(db: State, seat: Seat) -> Overview {
+  claim shows_allowance(result, seat.project.allowance)
+
   project = seat.project
   Overview {
     id: seat.project_id,
@@ -43,6 +50,12 @@ export query list(user: User, db: State) -> List<Overview> {
 }
 
 export query get(user: User, db: State, project_id: Text) -> Overview {
+  // Everyone on the project, and nobody else, is told how many included rounds are left.
+  spec saved = db.projects.row(project_id)
+  claim succeeds
+    == (saved is some(it) and (it.writer_id == user.id or it.reviewer_ids.has(user.id)))
+  claim if succeeds { saved is some(it) and shows_allowance(result, it.allowance) }
+
   describe(db, access.seat(db, user, project_id, :read))
 }
 
