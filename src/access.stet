@@ -115,6 +115,15 @@ pub proof fn reads_the_saved_ballot(client: ClientSide, db: State, draft: Int, p
   }
 }
 
+// A claim may read any ballot, since it never runs.
+pub spec fn saved_ballot(db: State, project_id: Str, draft: Int, paragraph: Int) -> Ballot {
+  ClientSide { reader: private_rows.read_as(project_id) }.ballot(db, draft, paragraph)
+}
+
+pub spec fn saved_ballots(db: State, project_id: Str, draft: Int) -> List<Ballot> {
+  ClientSide { reader: private_rows.read_as(project_id) }.ballots(db, draft)
+}
+
 // One for each of the draft's paragraphs, in order.
 pub fn ClientSide.ballots(self, db: State, draft: Int) -> List<Ballot> {
   claim result.size == (db.drafts.row((@reader.owner, draft))?.paragraphs.size else 0)

@@ -104,6 +104,14 @@ export mutation mark(
   seen: Seen<Instruction?>,
   instruction: Instruction?,
 ) {
+  // A reviewer whose screen is up to date is always heard.
+  claim succeeds
+    == (may_mark(old db, user.id, place)
+      and seen.value == ballot_at(old db, place).marks.get(user.id))
+  claim if succeeds {
+    is_as_typed(ballot_at(db, place).marks.get(user.id), instruction)
+  }
+
   var ballot = open_ballot(db, user, place, :mark)
   seen.check_unchanged(
     ballot.marks.get(user.id),
@@ -121,6 +129,23 @@ export mutation settle(
   seen: Seen<Debate>,
   instruction: Instruction?,
 ) {
+  spec was = ballot_at(old db, place)
+  spec is_lead = (old db).projects.row(place.project_id)?.lead_id == user.id
+  claim succeeds
+    == (is_lead and may_mark(old db, user.id, place) and seen.value == debate_of(old db, was))
+  claim if succeeds {
+    is_as_typed(ballot_at(db, place).pick?.instruction, instruction)
+  }
+
+  claim if succeeds and instruction is not none { ballot_at(db, place).outcome() is not none }
+
+  // Nobody is overruled by a lead who wasn't shown their mark.
+  claim if succeeds {
+    every id, said in was.marks {
+      any shown in seen.value.marks { shown.reviewer_id == id and shown.instruction == said }
+    }
+  }
+
   var ballot = open_ballot(db, user, place, :decide)
   seen.check_unchanged(
     debate_of(db, ballot),
@@ -162,4 +187,23 @@ fn save_ballot(edit db: State, place: Place, ballot: Ballot) {
 // Otherwise a stray space would make two changes disagree.
 fn trimmed(instruction: Instruction) -> Instruction {
   Instruction { verdict: instruction.verdict, comment: instruction.comment.trim() }
+}
+
+// ## The claims' terms
+
+spec fn ballot_at(db: State, place: Place) -> Ballot {
+  access.saved_ballot(db, place.project_id, place.draft, place.paragraph)
+}
+
+spec fn may_mark(db: State, user_id: Str, place: Place) -> Bool {
+  project = db.projects.row(place.project_id) else return false
+  posted = db.drafts.row((place.project_id, place.draft)) else return false
+  project.reviewer_ids.has(user_id)
+    and project.progress.is_reviewing(place.draft)
+    and 1 <= place.paragraph <= posted.paragraphs.size
+}
+
+spec fn is_as_typed(saved: Instruction?, typed: Instruction?) -> Bool {
+  given = typed else return saved is none
+  saved is some(it) and it.verdict == given.verdict and it.comment == given.comment.trim()
 }

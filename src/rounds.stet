@@ -68,6 +68,10 @@ pub fn items_of(instructions: [Instruction?]) -> List<Item> {
 // `seen` names its draft, and sending closes that draft. So a second screen's send is refused, even
 // if it arrives after the writer has posted the next one.
 export mutation send(user: User, edit db: State, edit tx: Tx, seen: Seen<Outgoing>) {
+  claim succeeds
+    == (may_end_review(old db, user.id, seen.value)
+      and seen.value.items.any(item => item.instruction.verdict is not :keep))
+
   // The round that's saved has just the list, the number and the fee that the lead was shown.
   claim if succeeds {
     db.rounds.row((seen.value.project_id, seen.value.draft)) is some(round)
@@ -102,6 +106,8 @@ export mutation send(user: User, edit db: State, edit tx: Tx, seen: Seen<Outgoin
 
 // Accepts the draft as it's written. That uses no round, so none of its marks are sent.
 export mutation approve(user: User, edit db: State, edit tx: Tx, seen: Seen<Outgoing>) {
+  claim succeeds == may_end_review(old db, user.id, seen.value)
+
   seat = access.seat(db, user, seen.value.project_id, :decide)
   _ = settled_instructions(db, seat, seen)
 
@@ -110,6 +116,19 @@ export mutation approve(user: User, edit db: State, edit tx: Tx, seen: Seen<Outg
   project.approval = Approval { lead_id: user.id, at: tx.now }
   db.projects.put(seat.project_id, project)
   notices.tell(db, edit tx, seat, :approved, [seat.project.writer_id])
+}
+
+// The user is the lead, the draft is open and settled, and their screen is up to date.
+spec fn may_end_review(db: State, user_id: Str, shown: Outgoing) -> Bool {
+  project = db.projects.row(shown.project_id) else return false
+  outcomes = access.saved_ballots(db, shown.project_id, shown.draft).map(ballot => ballot.outcome())
+  project.lead_id == user_id
+    and project.reviewer_ids.has(user_id)
+    and project.progress.is_reviewing(shown.draft)
+    and outcomes.all(outcome => outcome is not none)
+    and shown.items == items_of(outcomes)
+    and shown.number == project.allowance.rounds_sent() + 1
+    and shown.fee == project.allowance.next_fee()
 }
 
 // Fails unless the draft is still open, all settled, and just as the lead saw it.
