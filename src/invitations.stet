@@ -4,11 +4,12 @@ import calls { Seen }
 import time
 import server/account as addresses
 import server/backend { Tx, User }
+import server/store
 import ./access
 import ./account
 import ./notices
 import ./project { max_reviewers }
-import ./state { DailyCount, Invitation, State }
+import ./state { DailyCount, Invitation, InvitationIndexes, State }
 import ./terms { Currency, Terms }
 
 // Anyone can join and invite, so this keeps one account from using the server to send spam.
@@ -54,7 +55,7 @@ export mutation invite(user: User, edit db: State, edit tx: Tx, project_id: Text
   }
 
   // A project has one lead, so the writer's new invitation replaces their last.
-  if seat.project.lead_id is none { withdraw_all_by(edit db, project_id, user.id) }
+  if seat.project.lead_id is none { withdraw_all_by(edit db.invitations, project_id, user.id) }
 
   db.invitations.put((project_id, address), Invitation { inviter_id: user.id })
   if seat.project.reviewer_ids.size + db.invitations.count_under(project_id) > max_reviewers {
@@ -88,15 +89,22 @@ export mutation withdraw(user: User, edit db: State, project_id: Text, email: Te
   db.invitations.remove(key)
 }
 
-pub fn withdraw_all_by(edit db: State, project_id: Str, inviter_id: Str) {
-  for key in db.invitations.all().under(project_id).keys() {
-    // The rule on who may invite needs to know that this loop only removes rows.
-    invariant every other: (Text, Text) {
-      db.invitations.row(other) is none
-        or identical(db.invitations.row(other), (old db).invitations.row(other))
-    }
+type Invitations = store.Table<(Text, Text), Invitation, store.InMemory, InvitationIndexes>
 
-    if db.invitations.get(key)?.inviter_id == inviter_id { db.invitations.remove(key) }
+// This isn't handed the State, which is how secrecy.stet knows that its loop reads no marks.
+pub fn withdraw_all_by(edit open: Invitations, project_id: Str, inviter_id: Str) {
+  claim only_loses_rows(old open, open)  // The rule on who may invite needs to know this.
+
+  for key in open.all().under(project_id).keys() {
+    invariant only_loses_rows(old open, open)
+
+    if open.get(key)?.inviter_id == inviter_id { open.remove(key) }
+  }
+}
+
+spec fn only_loses_rows(was: Invitations, now: Invitations) -> Bool {
+  every key: (Text, Text) {
+    now.row(key) is none or identical(now.row(key), was.row(key))
   }
 }
 

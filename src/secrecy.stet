@@ -7,14 +7,17 @@ import server/backend { Tx, User }
 import server/private_rows { Private }
 import server/store
 import ./account
-import ./ballot { Ballot }
-import ./drafts
+import ./ballot { Ballot, Instruction }
+import ./drafts { NewDraft }
 import ./history
-import ./invitations
+import ./invitations { Offer }
+import ./project { ClientName, Progress, Title }
 import ./projects
-import ./reviews
+import ./reviews { Debate, Place }
+import ./rounds { Outgoing }
 import ./state { State }
 import ./team
+import ./terms { Currency, Terms }
 
 // Any marks, picks and finishes at all, on every project.
 pub data Secrets {
@@ -34,7 +37,7 @@ fn is_reviewer(db: State, user: User, id: Str) -> Bool {
 
 type Answer<T> = replied(T) | refused(CallError) | failed(Error)
 
-fn answer<T>(ask: fn() -> T fails CallError | Error) -> Answer<T> {
+inline fn answer<T>(ask: fn() -> T fails CallError | Error) -> Answer<T> {
   :replied(ask() catch failure {
     return match failure {
       CallError(refusal) => :refused(refusal)
@@ -63,7 +66,7 @@ pub fn queries_hide_secrets(
 data Screens {
   name: Answer<Text>,
   list: Answer<List<projects.Overview>>,
-  offers: Answer<List<invitations.Offer>>,
+  offers: Answer<List<Offer>>,
   project: Answer<projects.Overview>,
   draft: Answer<drafts.ShownDraft?>,
   review: Answer<reviews.Review?>,
@@ -82,4 +85,180 @@ fn screens(db: State, user: User, id: Str, draft: Int?) -> Screens {
     history: answer(() => history.get(user, db, id)),
     team: answer(() => team.get(user, db, id)),
   }
+}
+
+// ## Comparing a mutation's two runs
+
+// A new table won't compile until it's listed here, which is the time to say if it's a secret.
+spec fn look_alike(here: State, there: State) -> Bool {
+  State {
+    names,
+    emails,
+    projects: all_projects,
+    invitations: open,
+    invitations_sent,
+    drafts: posted,
+    ballots: _,
+    finishes: _,
+    rounds: sent,
+  } = here
+
+  identical(names, there.names)
+    and identical(emails, there.emails)
+    and identical(all_projects, there.projects)
+    and identical(open, there.invitations)
+    and identical(invitations_sent, there.invitations_sent)
+    and identical(posted, there.drafts)
+    and identical(sent, there.rounds)
+}
+
+// The second world is the first with other secrets.
+pub data Worlds { db: State, tx: Tx, other_secrets: Secrets }
+
+// Whether a mutation gives the same reply or refusal in both, and leaves them looking alike.
+inline fn Worlds.agree_on<T>(
+  self,
+  mutate: fn(edit State, edit Tx) -> T fails CallError | Error,
+) -> ProofOnly<Bool> {
+  var here = copy @db, there = with_secrets(@db, @other_secrets)
+  var tx_here = copy @tx, tx_there = copy @tx
+
+  // allow(lost-edit): nothing in a proof is saved
+  (first, second) =
+    (answer(() => mutate(edit here, edit tx_here)), answer(() => mutate(edit there, edit tx_there)))
+  proof_only(identical(first, second) and look_alike(here, there))
+}
+
+// ## Mutations that have no business with the secrets
+// These hold whoever calls, so a reviewer's call can't copy a secret to where the writer sees it.
+
+pub fn starting(
+  worlds: Worlds,
+  user: User,
+  title: Title,
+  client: ClientName,
+  terms: Terms,
+  currency: Currency,
+) -> ProofOnly<Bool> fails nothing {
+  claim result
+
+  worlds.agree_on(
+    (db, tx) => projects.start(user, edit db, edit tx, title, client, terms, currency)
+  )
+}
+
+pub fn changing_terms(worlds: Worlds, user: User, id: Text, change: Edit<Terms>) -> ProofOnly<Bool>
+    fails nothing {
+  claim result
+
+  worlds.agree_on((db, _) => projects.change_terms(user, edit db, id, change))
+}
+
+pub fn posting(
+  worlds: Worlds,
+  user: User,
+  id: Text,
+  seen: Seen<Progress>,
+  draft: NewDraft,
+) -> ProofOnly<Bool> fails nothing {
+  claim result
+
+  worlds.agree_on((db, tx) => drafts.post(user, edit db, edit tx, id, seen, draft))
+}
+
+pub fn inviting(worlds: Worlds, user: User, id: Text, email: Text) -> ProofOnly<Bool>
+    fails nothing {
+  claim result
+
+  worlds.agree_on((db, tx) => invitations.invite(user, edit db, edit tx, id, email))
+}
+
+pub fn withdrawing(worlds: Worlds, user: User, id: Text, email: Text) -> ProofOnly<Bool>
+    fails nothing {
+  claim result
+
+  worlds.agree_on((db, _) => invitations.withdraw(user, edit db, id, email))
+}
+
+pub fn accepting(worlds: Worlds, user: User, seen: Seen<Offer>) -> ProofOnly<Bool> fails nothing {
+  claim result
+
+  worlds.agree_on((db, _) => invitations.accept(user, edit db, seen))
+}
+
+pub fn declining(worlds: Worlds, user: User, id: Text) -> ProofOnly<Bool> fails nothing {
+  claim result
+
+  worlds.agree_on((db, _) => invitations.decline(user, edit db, id))
+}
+
+pub fn making_lead(worlds: Worlds, user: User, id: Text, reviewer_id: Text) -> ProofOnly<Bool>
+    fails nothing {
+  claim result
+
+  worlds.agree_on((db, _) => team.make_lead(user, edit db, id, reviewer_id))
+}
+
+pub fn removing(worlds: Worlds, user: User, id: Text, reviewer_id: Text) -> ProofOnly<Bool>
+    fails nothing {
+  claim result
+
+  worlds.agree_on((db, tx) => team.remove(user, edit db, edit tx, id, reviewer_id))
+}
+
+// ## The client's side's own mutations
+// The writer can call these too, and learns nothing from how they're refused.
+
+pub fn marking(
+  worlds: Worlds,
+  user: User,
+  place: Place,
+  seen: Seen<Instruction?>,
+  mark: Instruction?,
+) -> ProofOnly<Bool> fails nothing {
+  claim result
+
+  if is_reviewer(worlds.db, user, place.project_id) { return proof_only(true) }
+  worlds.agree_on((db, _) => reviews.mark(user, edit db, place, seen, mark))
+}
+
+pub fn settling(
+  worlds: Worlds,
+  user: User,
+  place: Place,
+  seen: Seen<Debate>,
+  pick: Instruction?,
+) -> ProofOnly<Bool> fails nothing {
+  claim result
+
+  if is_reviewer(worlds.db, user, place.project_id) { return proof_only(true) }
+  worlds.agree_on((db, _) => reviews.settle(user, edit db, place, seen, pick))
+}
+
+pub fn finishing(
+  worlds: Worlds,
+  user: User,
+  id: Text,
+  draft: Int,
+  is_finished: Bool,
+) -> ProofOnly<Bool> fails nothing {
+  claim result
+
+  if is_reviewer(worlds.db, user, id) { return proof_only(true) }
+  worlds.agree_on((db, tx) => reviews.set_finished(user, edit db, edit tx, id, draft, is_finished))
+}
+
+pub fn sending(worlds: Worlds, user: User, seen: Seen<Outgoing>) -> ProofOnly<Bool> fails nothing {
+  claim result
+
+  if is_reviewer(worlds.db, user, seen.value.project_id) { return proof_only(true) }
+  worlds.agree_on((db, tx) => rounds.send(user, edit db, edit tx, seen))
+}
+
+pub fn approving(worlds: Worlds, user: User, seen: Seen<Outgoing>) -> ProofOnly<Bool>
+    fails nothing {
+  claim result
+
+  if is_reviewer(worlds.db, user, seen.value.project_id) { return proof_only(true) }
+  worlds.agree_on((db, tx) => rounds.approve(user, edit db, edit tx, seen))
 }

@@ -45,7 +45,7 @@ export mutation remove(
   db.projects.put(project_id, project)
 
   // A former lead could otherwise come back by an invitation that they had sent.
-  invitations.withdraw_all_by(edit db, project_id, reviewer_id)
+  invitations.withdraw_all_by(edit db.invitations, project_id, reviewer_id)
   tx.withhold_stored_responses(reviewer_id)
 }
 
