@@ -167,6 +167,33 @@ fn finishes_only_own(before: State, after: State, by: Str) -> Bool {
   })
 }
 
+// The writer can see something of every other table, so even a count there would give marks away.
+fn marks_leave_no_trace(before: State, after: State) -> Bool {
+  State {
+    names,
+    emails,
+    projects,
+    invitations,
+    invitations_sent,
+    drafts,
+    ballots,
+    finishes,
+    rounds,
+  } = after
+
+  keeps_secrets = ballots.all_changes(before.ballots, (_, _, _) => false)
+    and finishes.all_changes(before.finishes, (_, _, _) => false)
+  if keeps_secrets { return true }
+
+  names.all_changes(before.names, (_, _, _) => false)
+    and emails.all_changes(before.emails, (_, _, _) => false)
+    and projects.all_changes(before.projects, (_, _, _) => false)
+    and invitations.all_changes(before.invitations, (_, _, _) => false)
+    and invitations_sent.all_changes(before.invitations_sent, (_, _, _) => false)
+    and drafts.all_changes(before.drafts, (_, _, _) => false)
+    and rounds.all_changes(before.rounds, (_, _, _) => false)
+}
+
 // ## Rounds and fees
 
 fn sends_once(before: State, after: State, by: Str) -> Bool {

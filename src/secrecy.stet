@@ -6,6 +6,7 @@ import error { Error }
 import server/backend { Tx, User }
 import server/private_rows { Private }
 import server/store
+import ./access
 import ./account
 import ./ballot { Ballot, Instruction }
 import ./drafts { NewDraft }
@@ -261,4 +262,52 @@ pub fn approving(worlds: Worlds, user: User, seen: Seen<Outgoing>) -> ProofOnly<
 
   if is_reviewer(worlds.db, user, seen.value.project_id) { return proof_only(true) }
   worlds.agree_on((db, tx) => rounds.approve(user, edit db, edit tx, seen))
+}
+
+// ## What's overruled
+// Whatever marks led to the list that the lead was shown, ending the review leaves the writer the
+// same things to see.
+
+pub fn sending_tells_only_the_list(
+  worlds: Worlds,
+  lead: User,
+  seen: Seen<Outgoing>,
+) -> ProofOnly<Bool> fails nothing {
+  claim result
+
+  var here = copy worlds.db, there = with_secrets(worlds.db, worlds.other_secrets)
+  var tx_here = copy worlds.tx, tx_there = copy worlds.tx
+  spec is_same_list = outcomes(here, seen.value) == outcomes(there, seen.value)
+
+  // allow(lost-edit): nothing in a proof is saved
+  rounds.send(lead, edit here, edit tx_here, seen) catch _ { return proof_only(true) }
+
+  // allow(lost-edit): nothing in a proof is saved
+  rounds.send(lead, edit there, edit tx_there, seen) catch _ { return proof_only(true) }
+  proof_only(not is_same_list or look_alike(here, there))
+}
+
+spec fn outcomes(db: State, shown: Outgoing) -> List<Instruction?> {
+  access.saved_ballots(db, shown.project_id, shown.draft).map(ballot => ballot.outcome())
+}
+
+// An approval sends no list, so here the two worlds' lists may differ as well.
+pub fn approving_tells_nothing(
+  worlds: Worlds,
+  lead: User,
+  seen_here: Seen<Outgoing>,
+  seen_there: Seen<Outgoing>,
+) -> ProofOnly<Bool> fails nothing {
+  claim result
+
+  if seen_here.value.project_id != seen_there.value.project_id { return proof_only(true) }
+  var here = copy worlds.db, there = with_secrets(worlds.db, worlds.other_secrets)
+  var tx_here = copy worlds.tx, tx_there = copy worlds.tx
+
+  // allow(lost-edit): nothing in a proof is saved
+  rounds.approve(lead, edit here, edit tx_here, seen_here) catch _ { return proof_only(true) }
+
+  // allow(lost-edit): nothing in a proof is saved
+  rounds.approve(lead, edit there, edit tx_there, seen_there) catch _ { return proof_only(true) }
+  proof_only(look_alike(here, there))
 }

@@ -210,6 +210,12 @@ pub State is saved_state.Stored {
       progresses_properly(before, after) and opens_posted_drafts(before, after),
     )
     proved require onward
+
+    traceless = tx.keeps_rule(
+      "marking, settling and finishing change nothing that the writer can see",
+      marks_leave_no_trace(before, after),
+    )
+    proved require traceless
   }
 
   // This is proved too, and a new release tests it on the rows that it starts with.

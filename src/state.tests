@@ -359,3 +359,24 @@ test "only a reviewer finishes, and only the open draft" {
   broken = broken_by(by, db => db.finishes.put(("p", draft, by), Moment.epoch()))
   expect broken == if by == "rae" and draft == 1 { "" } else { marks_rule }
 }
+
+// ## Secrecy
+
+test "marking, settling and finishing change nothing that the writer can see" {
+  (is_pick, leak) = (each(true, false), each("title", "name", "invitation"))
+  broken = broken_by("lee", db => {
+    if is_pick {
+      put_ballot(edit db, Ballot { ..disputed(), pick: Pick { instruction: keep() } })
+    } else {
+      db.finishes.put(("p", 1, "lee"), Moment.epoch())
+    }
+
+    match leak {
+      "title" => edit_project(edit db, it => { it.title = "Home page (marked)" })
+      "name" => db.names.put("lee", "Lee (busy)")
+      else => db.invitations.put(("p", "sam@example.com"), Invitation { inviter_id: "lee" })
+    }
+  })
+
+  expect broken == "marking, settling and finishing change nothing that the writer can see"
+}
