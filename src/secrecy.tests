@@ -38,3 +38,23 @@ test "the writer can't tell from a sent round that anyone was overruled" {
       and e.kind is :forbidden
   })
 }
+
+// The writes that the tests above make up are refused early, as coming from a screen that's behind.
+test "the writer can't tell that there are marks from the mutations that are theirs to make" {
+  set_time_limit(5m)
+  two_worlds.run(play, worlds => {
+    cast = with_draft()
+    marking = cast.marking(cast.rae, 1, cut("Dreadful"))
+    _ = worlds.secretly(owner: cast.lee, outsiders: [copy cast.wren], () => {
+      cast.mark(cast.sam, 1, change("Warmer"))
+      cast.sam.send(Server.reviews.set_finished(cast.id, 1, true))
+      cast.rae.post_call(marking)
+    })
+
+    agreed = cast.wren.send(Server.projects.get(cast.id)).terms
+    better = Terms { ..agreed, included_rounds: 3 }
+    expect cast.wren.send(Server.projects.change_terms(cast.id, Edit.of(agreed, better))) == better
+    cast.wren.send(Server.team.make_lead(cast.id, cast.id_of("Rae")))
+    cast.wren.send(cast.posting("Better"))
+  })
+}
