@@ -1,0 +1,161 @@
+// Plays generated reviews on the server and on a plain model of NOTES.md, and compares what the
+// lead and the writer are told after each step. The model calls none of the server's logic.
+import calls { Edit }
+import server/scenarios
+import ./ballot { change, cut, Instruction, keep }
+import ./cast { Cast, with_team }
+import ./drafts
+import ./history
+import ./main { play }
+import ./projects
+import ./reviews
+import ./rounds { Item }
+import ./terms { Terms }
+
+// With so few things to say, marks often agree with each other and with the pick.
+type Opinion = fine | warmer | shorter | dull
+
+table Opinion.instruction(self) -> Instruction {
+  :fine    => keep()
+  :warmer  => change("Warmer")
+  :shorter => change("Shorter")
+  :dull    => cut("Dull")
+}
+
+type Person = lee | rae | sam
+
+type Step =
+  | mark(Person, Opinion)
+  | unmark(Person)
+  | settle(Opinion?)
+  | finish(Person, is_finished: Bool)
+  | send
+  | post
+  | add_round
+
+// Approving ends everything, so it's tried once, after the steps. These are too few to add rounds
+// beyond the limit of 20.
+type Steps = List<Step> where it.size <= 19
+
+// The review of a draft that has one paragraph.
+data ModelReview {
+  marks: List<Opinion?> = [none, none, none],
+  finished: List<Bool> = [false, false, false],
+  pick: Opinion? = none,
+  is_pick_stale: Bool = false,
+  sent: Opinion? = none,
+}
+
+fn ModelReview.outcome(self) -> Opinion? {
+  said = @marks.filter_map(mark => mark)
+  first = said.first() else :fine
+  agreed = if said.all(opinion => opinion == first) { some(first) } else { none }
+  if @pick is none { return agreed }
+  if @is_pick_stale and agreed != @pick { none } else { @pick }
+}
+
+// `charges` says, for each round that was sent, whether it had a fee.
+data Model { review: ModelReview = ModelReview {}, rounds_left: Int, charges: List<Bool> = [] }
+
+// Returns whether the step is allowed.
+fn Model.apply(edit self, step: Step) -> Bool {
+  if @review.sent is not none and step is not :post | :add_round { return false }
+  match step {
+    :mark(person, opinion) => @review.set_mark(person, opinion)
+    :unmark(person) => @review.set_mark(person, none)
+    :settle(pick) => @review = ModelReview { ..@review, pick, is_pick_stale: false }
+    :finish(person, is_finished) => @review.finished[Int(person)] = is_finished
+    :send => {
+      if (@review.outcome() else :fine) is :fine { return false }
+      @review.sent = @review.outcome()
+      @charges.push(@rounds_left == 0)
+      if @rounds_left > 0 { @rounds_left -= 1 }
+    }
+    :post => @review = ModelReview {}
+    :add_round => @rounds_left += 1
+  }
+
+  true
+}
+
+fn ModelReview.set_mark(edit self, person: Person, mark: Opinion?) {
+  if mark != @marks[Int(person)] and mark != @pick { @is_pick_stale = true }
+  @marks[Int(person)] = mark
+}
+
+// Returns whether the server allowed the step. A broken rule's 500 doesn't count as a refusal.
+fn perform(team: Cast, step: Step) -> Bool {
+  people = [copy team.lee, copy team.rae, copy team.sam]
+  reply = match step {
+    :mark(person, opinion) =>
+      people[Int(person)].post_call(team.marking(people[Int(person)], 1, opinion.instruction()))
+    :unmark(person) => people[Int(person)].post_call(team.marking(people[Int(person)], 1, none))
+    :settle(pick) => team.lee.post_call(team.settling(1, pick.map(it => it.instruction())))
+    :finish(person, is_finished) => people[Int(person)].post_call(
+      Server.reviews.set_finished(team.id, team.place(1).draft, is_finished)
+    )
+    :send => team.lee.post_call(team.sending())
+    :post => team.wren.post_call(team.posting("Anvils."))
+    :add_round => {
+      terms = team.wren.send(Server.projects.get(team.id)).terms
+      better = Terms { ..terms, included_rounds: terms.included_rounds + 1 }
+      team.wren.post_call(Server.projects.change_terms(team.id, Edit.of(terms, better)))
+    }
+  }
+
+  expect reply.status() is 200 | 400
+  reply.status() == 200
+}
+
+fn expect_same(team: Cast, model: Model) {
+  review = team.lee.send(Server.reviews.get(team.id, none)) else panic("Lee is a reviewer")
+  paragraph = review.paragraphs[0]
+  expect paragraph.outcome == model.review.outcome().map(it => it.instruction())
+  for index, name in ["Lee", "Rae", "Sam"] {
+    shown = paragraph.debate.marks.first_where(mark => mark.reviewer == name)
+    expect shown?.instruction == model.review.marks[index].map(it => it.instruction())
+  }
+
+  expect review.reviewers.map(it => it.is_finished) == model.review.finished[1..]
+
+  list = team.wren.send(Server.drafts.get(team.id, none))?.round?.items
+  if model.review.sent is some(sent) {
+    expect list == [Item { paragraph: 1, instruction: sent.instruction() }]
+  } else {
+    expect list is none
+  }
+
+  expect team.wren.send(Server.projects.list())[0].rounds_left == model.rounds_left
+  entries = team.wren.send(Server.history.get(team.id)).filter(entry => entry.fate is :sent)
+  expect entries.map(entry => entry.fee is not none) == model.charges
+}
+
+fn play_both(steps: [Step]) {
+  play(() => {
+    team = with_team(included_rounds: 1)
+    var model = Model { rounds_left: 1 }
+    team.wren.send(team.posting("Anvils."))
+    for step in steps {
+      is_allowed = model.apply(step)
+      expect perform(team, step) == is_allowed
+      expect_same(team, model)
+    }
+
+    may_approve = model.review.sent is none and model.review.outcome() is not none
+    expect team.lee.post_call(team.approving()).status() == if may_approve { 200 } else { 400 }
+    expect_same(team, model)
+  })
+}
+
+test "the server agrees with a plain model of a review" (steps: Steps) with scenarios {
+  set_time_limit(5m)
+  play_both(steps)
+}
+
+// Generated steps seldom get as far as an extra round.
+test "they agree through a reopened pick, an extra round and an added one" with scenarios {
+  disputed: List<Step> = [:mark(:rae, :warmer), :mark(:sam, :dull), :finish(:rae, true), :send]
+  reopened: List<Step> = [:settle(:warmer), :unmark(:rae), :send, :settle(:shorter), :send, :send]
+  next_round: List<Step> = [:post, :mark(:lee, :dull), :send]
+  play_both(disputed + reopened + next_round + [Step.add_round] + next_round)
+}
