@@ -40,6 +40,20 @@ test "three reviewers who mark a paragraph at once are all heard" {
   })
 }
 
+test "an objection that races a pick is never settled by it" {
+  play(() => {
+    team = with_draft()
+    team.mark(team.lee, 1, keep())
+    team.mark(team.rae, 1, cut())
+    callers = [copy team.lee, copy team.sam]
+    racing = [team.settling(1, cut()), team.marking(team.sam, 1, keep("It's the law"))]
+    replies = simulate(only: [], () => tasks.map_index(2, i => callers[i].post_call(racing[i])))
+    expect replies[1].status() == 200
+    expect team.paragraph(1).standing
+      == if replies[0].status() == 200 { :reopened } else { :disputed }
+  })
+}
+
 test "a screen that's behind can't settle a paragraph, or overwrite its owner's mark" {
   play(() => {
     team = with_draft()

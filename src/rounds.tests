@@ -2,6 +2,7 @@ import tasks
 import server/scenarios { kill, start }
 import ./ballot { change, cut, keep }
 import ./cast { Cast, with_draft }
+import ./history { Fate }
 import ./main { play }
 import ./projects
 import ./drafts
@@ -84,6 +85,23 @@ test "an objection that races a send either stops it or is refused" {
     replies = simulate(only: [], () => tasks.map_index(2, i => racing[i].0.post_call(racing[i].1)))
     expect replies.count(reply => reply.status() == 200) == 1
     expect (writers_list(team) is none) == (team.paragraph(1).standing == :disputed)
+  })
+}
+
+test "of a send, an approval and a new draft at once, just one ends the review" {
+  play(() => {
+    team = with_draft()
+    team.mark(team.rae, 1, cut())
+    callers = [copy team.lee, copy team.lee, copy team.wren]
+    endings = [team.sending(), team.approving(), team.posting("Better")]
+    replies = simulate(only: [], () => tasks.map_index(3, i => callers[i].post_call(endings[i])))
+    expect replies.count(reply => reply.status() == 200) == 1
+    expect replies.count(reply => reply.status() is 400 | 409) == 2
+
+    winner = replies.find_where(reply => reply.status() == 200) else panic("one was accepted")
+    fates: List<Fate> = [:sent, :approved, :replaced]
+    expect team.wren.send(Server.history.get(team.id))[0].fate == fates[winner]
+    expect rounds_left(team) == if winner == 0 { 1 } else { 2 }
   })
 }
 
