@@ -8,6 +8,11 @@ fn changes_only_own_account(before: State, after: State, by: Str) -> Bool {
     and after.emails.all_changes(before.emails, (id, _, _) => id == by)
 }
 
+// An invitation is to an address, so someone who could edit theirs could take another's place.
+fn keeps_addresses(before: State, after: State) -> Bool {
+  after.emails.all_changes(before.emails, (_, was, now) => was is none or now is none)
+}
+
 fn keeps_writer(before: State, after: State, by: Str) -> Bool {
   after.projects.all_changes(before.projects, (_, was, now) => {
     now?.writer_id == (was?.writer_id else by)

@@ -119,6 +119,8 @@ pub State is saved_state.Stored {
       changes_only_own_account(before, after, by) or tx.role >= Role.staff.rank(),
     )
 
+    tx.guard_rule("an account's address never changes", keeps_addresses(before, after))
+
     writer =
       tx.keeps_rule("a project's writer is whoever started it", keeps_writer(before, after, by))
     proved require writer

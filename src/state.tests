@@ -64,6 +64,18 @@ test "only staff can set someone else's name" {
   expect broken_by("bo", Role.staff.rank(), db => db.names.put("ann", "Ann")) == ""
 }
 
+test "only staff can set someone else's address, and nobody can change one" {
+  expect broken_by("ann", db => db.emails.put("ann", "ann@example.com")) == ""
+  expect broken_by("bo", db => db.emails.put("ann", "ann@example.com"))
+    == "only staff can set someone else's name or address"
+
+  var joined = sample_state()
+  joined.emails.put("ann", "ann@example.com")
+  rank = each(Role.member, :admin).rank()
+  expect broken_from(joined, "ann", rank, db => db.emails.put("ann", "lee@example.com"))
+    == "an account's address never changes"
+}
+
 test "a project's writer is whoever started it" {
   rule = "a project's writer is whoever started it"
   fresh = new_project()
