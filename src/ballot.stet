@@ -41,6 +41,15 @@ pub fn Ballot.outcome(self) -> Instruction? {
   // An overruled comment can't slip out because the marks have changed since.
   claim if @pick is some(pick) and result is some(sent) { sent == pick.instruction }
 
+  // Nor can a pick that's out of date overrule anyone, even if they all agree with each other.
+  claim if @pick is some(pick) and not pick.is_current and result is not none {
+    if @marks.size == 0 {
+      pick.instruction.verdict is :keep and pick.instruction.comment == ""
+    } else {
+      @marks.values().has(pick.instruction)
+    }
+  }
+
   // The writer is never told something that nobody said, and an unmarked paragraph is kept.
   claim if @pick is none and result is some(sent) {
     if @marks.size == 0 {

@@ -44,8 +44,8 @@ spec fn is_list_of(items: [Item], instructions: [Instruction?]) -> Bool {
   is_true and is_whole and is_in_order
 }
 
-pub spec fn lists_round(items: [Item], round: Round) -> Bool {
-  is_list_of(items, round.instructions.map(instruction => some(instruction)))
+pub spec fn lists_all(items: [Item], settled: [Instruction]) -> Bool {
+  is_list_of(items, settled.map(instruction => some(instruction)))
 }
 
 spec fn says_something(instruction: Instruction) -> Bool {
@@ -75,7 +75,7 @@ export mutation send(user: User, edit db: State, edit tx: Tx, seen: Seen<Outgoin
   // The round that's saved has just the list, the number and the fee that the lead was shown.
   claim if succeeds {
     db.rounds.row((seen.value.project_id, seen.value.draft)) is some(round)
-      and lists_round(seen.value.items, round)
+      and lists_all(seen.value.items, round.instructions)
       and round.number == seen.value.number
       and round.fee == seen.value.fee
   }
@@ -133,6 +133,13 @@ spec fn may_end_review(db: State, user_id: Str, shown: Outgoing) -> Bool {
 
 // Fails unless the draft is still open, all settled, and just as the lead saw it.
 fn settled_instructions(db: State, seat: Seat, seen: Seen<Outgoing>) -> List<Instruction> {
+  // `send` claims these of the round that it saves, and its proof is much steadier with them.
+  claim if succeeds { lists_all(seen.value.items, result) }
+  claim if succeeds {
+    allowance = seat.project.allowance
+    seen.value.number == allowance.rounds_sent() + 1 and seen.value.fee == allowance.next_fee()
+  }
+
   draft = seen.value.draft
   seat.project.check_is_reviewing(draft)
   ballots = seat.as_client().ballots(db, draft)
