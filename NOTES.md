@@ -6,6 +6,7 @@
 - **May reviewers see each other's marks?** Yes, so that they can come to agree before the lead has to choose.
 - **What happens when the included rounds run out?** The lead can still send one, after accepting its fee. The app records fees, and takes no payments.
 - **What if the lead leaves?** The writer can make one of the existing reviewers the lead. If there are none, the writer has to start a new project. A writer who could add people to the client's side could add a second account of their own, and read the comments.
+- **Who vouches for the first lead?** Nobody. The writer invites them, and the app can't tell a second account of the writer's from the client. That account could invite the real lead, hand over and stay on as a reviewer. The new lead sees everyone's address, and can remove it.
 
 ## Rules that must always hold
 A role belongs to one project, so someone can write for one and review another.
@@ -25,9 +26,10 @@ A role belongs to one project, so someone can write for one and review another.
 6. Nobody is charged while an included round remains, or charged a fee that the lead wasn't shown.
 7. Only the lead settles a paragraph, sends a round or approves the copy.
 8. Nobody makes, changes or removes someone else's mark.
-9. A posted draft and a sent round never change, and nor do the marks on a draft that's closed.
+9. A posted draft, a sent round and an approval never change. A draft that's closed never reopens, and its marks never change.
 10. Once the lead has joined, the terms can only get better for the client.
-11. The writer is never one of the reviewers, and can't add any once the lead has joined.
+11. The writer is never one of the reviewers, and can't add any once the lead has joined. The lead always is one.
+12. A pick never settles an objection that was made after it.
 
 ## Other rules that a user would notice
 - Blank lines separate paragraphs. A draft has up to 200 of them, and 100,000 characters. A comment has up to 1,000.

@@ -8,21 +8,46 @@ A copywriter's approval portal. The writer posts a draft as numbered paragraphs,
 Both need Node 22.15 or later. To try it, create an account with the code that's printed, start a project and invite a lead. Then join with that address in a private window, and invite a reviewer from there. A built server starts with no settings, but nobody can join until SMTP is set, if only to `log`.
 
 ## What's proved
-These are proved for every mutation, and are also checked as each change is saved.
-- A round is only sent when every paragraph has one instruction: what its marks agree on, or the lead's pick. Marks that conflict have none without an up-to-date pick, and while there's a pick, nothing else can go out in its place.
-- A draft has at most one round, which only the lead sends and which never changes. The rounds that are counted as used are exactly those that were sent.
-- A round is free while an included one remains, and then costs the agreed fee. Once the lead has joined, the terms never get worse.
-- Nobody changes someone else's mark, or any mark on a closed draft. Only the lead picks or approves, and only the writer posts a draft, which never changes.
-- Nobody becomes a reviewer without an invitation to their address. Once there's a lead, only the lead invites.
+The proofs assume that Stet's store works as it says, and don't cover a call that panics.
 
-It's also proved that no mark or pick makes any difference to what the writer is sent by the five queries behind a project's screens, until it's in a sent round. The compiler checks that marks can only be read through one function, which is proved to refuse the writer and strangers. The proofs assume that Stet's store works as it says.
+### For every mutation
+These cover any that's added later, and are also checked as each change is saved. Of the rows that an earlier release saved, only the counts of rounds and who leads are checked, when a new release starts.
+- A round is only sent when every paragraph has one instruction: what its marks agree on, or the lead's pick. Marks that conflict have none without an up-to-date pick, and while there's a pick, nothing else can go out in its place.
+- Adding, changing or removing a mark puts the pick out of date, unless the new mark is the same as the pick.
+- A draft has at most one round, which only the lead sends and which never changes. It asks for a change or a cut, takes the next number, and says who sent it and when. The rounds that are counted as used are exactly those that were sent.
+- A round is free while an included one remains, and then costs the agreed fee. Once the lead has joined, the terms never get worse.
+- Only the writer posts a draft, which takes the next number and never changes. It closes only by being sent, replaced or approved, and never reopens.
+- Nobody changes someone else's mark, or any mark on a closed draft, and only the lead picks.
+- Only the lead approves, and only an open draft whose disagreements are all settled. That's final, and so is the record of who did it and when.
+- The lead is one of the reviewers, and never the writer.
+- Nobody becomes a reviewer without an invitation to their saved address. Once there's a lead, only the lead invites, and no invitation from the writer or from someone who has been removed lets anyone in.
+
+### For today's queries and mutations
+A new one would need claims of its own.
+- A sent round has just the list, the number and the fee that the lead confirmed. Where a draft is shown, it comes with its saved round's list, number and fee. That list has each instruction once, in order and under its own paragraph, and leaves out only a keep without a comment.
+- A pick is only saved if the lead confirmed every mark on the paragraph, and someone only joins on the terms that they confirmed.
+- Everyone on a project can get its overview, and nobody else can. It has the saved terms and the included rounds that are left. The history has every draft, with its round's number and fee.
+- A mark, a pick, a send or an approval is accepted whenever it's allowed and the screen is up to date. Marks and picks are saved as typed, apart from spaces at their ends.
+
+### About secrets
+The secrets are the marks, the picks and who has finished.
+- They make no difference to any reply or refusal about a project, for its writer or for anyone else who isn't one of its reviewers. That covers their lists of projects and invitations, and every query and mutation but those that manage accounts. src/secrecy.stet names each one, so a new one isn't covered until it's added.
+- None of those mutations copies a secret to where the writer could see it, apart from a sent round's list. What was overruled makes no difference to what a send saves, and no mark makes any to what an approval saves.
+- The compiler checks that what a mark says can only be read through one function, which is proved to refuse the writer and strangers. That doesn't stop new code from asking whether a paragraph has marks, or who has finished.
+
+These proofs say nothing of mail, or of how long a reply takes.
+
+## What's only checked at run time
+- That only staff set someone else's name or address, and that nobody's address is edited.
+- That the writer isn't listed as a reviewer, and the limits on texts, fees and included rounds, which are all in their types.
 
 ## What's only tested
-- That what's allowed works. A server that refused everything would keep the rules above.
-- That a round has just the list and the fee that the lead was shown, and that the writer's list is drawn correctly from it.
-- That no other query, mutation or mail tells the writer about marks, or about who has finished, and that strangers and removed reviewers get nothing of a project.
-- Screens that are out of date, people acting at once, lost replies, crashes, and the largest review that the limits allow.
-- Accounts, mail, and everything on the page, including its figures.
+- That everything else that's allowed works. A server that refused to start a project would keep the rules above.
+- That reviewers are shown the right marks, outcomes and finishes, and that the history says what became of each draft. src/model.tests compares generated reviews with a plain model.
+- That the page shows people what they confirm, and everything else on the page, including its figures.
+- That neither mail nor the routes for accounts tell the writer about marks, and that strangers and removed reviewers get nothing else of a project.
+- That someone's saved address is their own, and the rest of accounts and mail.
+- Other screens that are out of date, people acting at once, lost replies, crashes, and the largest review that the limits allow.
 
 ## Reading the code
 Start with src/ballot.stet, which decides what a disagreement is. src/state.stet has the saved data and names its rules, src/rules.stet spells those out, and src/access.stet says who may do what. The page is in site/src/, and starts at app.stet.
