@@ -134,3 +134,19 @@ test "the lead can approve in place of paying for a change, which the writer the
     expect not wren.screen().contains("quibble") and not wren.is_visible("Write draft 2")
   })
 }
+
+test "the lead isn't offered to approve a draft that has replaced the one that they read" {
+  play(() => {
+    team = with_draft()
+    lee = team.lee.open_tab("/projects/{team.id}")
+    team.wren.send(team.posting("Anvils that rust."))
+    wait(5s)
+    expect not lee.is_visible("Approve as it is")
+
+    lee.click("Read draft 2")
+    expect lee.texts(css(".copy")) == ["Anvils that rust."]
+    lee.click("Approve as it is")
+    lee.click("Approve")
+    expect lee.is_visible("Lee approved this as the final copy on Mar 1, 2027.")
+  })
+}
