@@ -1,5 +1,6 @@
 import test_tabs { css, wait }
 import server/scenarios
+import ./ballot { cut }
 import ./cast { with_draft, with_team }
 import ./main { play }
 
@@ -85,5 +86,49 @@ test "a new draft starts from the last one, and shows what changed" with test_ta
     wren.click("Changes since draft 1")
     expect wren.has_text(css(".changes del"), "1949") and wren.has_text(css(".changes ins"), "1952")
     expect wren.is_visible("2 of 2 included rounds left")
+  })
+}
+
+test "nobody can act on a draft that reaches their open screen until they ask for it"
+    with test_tabs {
+  play(() => {
+    team = with_draft()
+    team.mark(team.sam, 1, cut())
+    reader = if each("lead", "reviewer") == "lead" { copy team.lee } else { copy team.rae }
+    tab = reader.open_tab("/projects/{team.id}")
+    tab.set_network(each(:ok, :offline))
+    match each("replaced", "replaced twice", "sent") {
+      "replaced twice" => team.wren.send(team.posting("Passing."))
+      "sent" => team.lee.send(team.sending())
+      else => {}
+    }
+
+    team.wren.send(team.posting("Unread."))
+    tab.set_network(:ok)
+    wait(1m)
+    reading: Text = "Read draft {team.place(1).draft}"
+    expect tab.texts(css("main button")) == [copy reading]
+    tab.click(reading)
+    expect tab.texts(css(".copy")) == ["Unread."] and tab.is_visible("Cut paragraph 1")
+  })
+}
+
+test "a first draft shows at once, and so does one that's reached by a link" with test_tabs {
+  play(() => {
+    team = with_team()
+    rae = team.rae.open_tab("/projects/{team.id}")
+    team.wren.send(team.posting("First."))
+    wait(5s)
+    expect rae.texts(css(".copy")) == ["First."]
+
+    rae.visit("/projects/{team.id}?draft=1")
+    team.wren.send(team.posting("Second."))
+    wait(5s)
+    expect rae.texts(css(".copy")) == ["First."]
+    rae.click("Go to the latest draft")
+    expect rae.texts(css(".copy")) == ["Second."]
+    rae.click("Changes since draft 1")
+    rae.click("Look back at draft 1")
+    expect rae.texts(css(".copy")) == ["First."]
   })
 }
