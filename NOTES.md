@@ -40,6 +40,7 @@ A role belongs to one project, so someone can write for one and review another.
 - A round has to ask for at least one change or cut.
 - Approving also needs every disagreement settled. It's free and final, and sends no comments.
 - The writer can replace a draft that's in review, which uses no round. The new one starts unmarked, and the client's side can still read the old one's marks.
+- A new draft doesn't take the place of one that's on someone's screen. They're told of it, and press to read it.
 - A due date can't be in the past when it's set. It's only a reminder, and nothing closes when it passes.
 - A round keeps the fee that it was sent at. If the writer adds an included round later, the next one is free.
 - An invitation is to an email address, and lasts until it's answered or withdrawn, or its sender is removed. The writer's invitation to a lead replaces their last.

@@ -4,7 +4,7 @@ import locale
 import time
 import ../../src/drafts { ShownDraft }
 import ../../src/projects { Overview }
-import ../../src/reviews
+import ../../src/reviews { Review }
 import ./draft_panes { CopyButton, DraftPanes }
 import ./project_layout { ProjectLayout }
 import ./status { Status }
@@ -23,10 +23,26 @@ view DraftScreen(id: Text, draft: Int? = none) at "/projects/{id}" in ProjectLay
     </p>
   }
   if @shown is some(shown) {
-    <DraftHeading project={@project} draft={shown}/>
-    <DraftPanes key={shown.number} project={@project} draft={shown} review={@review}/>
+    <OpenedDraft key={draft else 0} project={@project} draft={shown} review={@review}/>
   } else {
     <NoDraft project={@project}/>
+  }
+}
+
+// A newer draft waits to be asked for, or it could be marked or approved as the one that was read.
+view OpenedDraft(project: Overview, draft: ShownDraft, review: Review?) {
+  var opened = draft.number
+
+  if draft.number == @opened {
+    <DraftHeading project={project} draft={draft}/>
+    <DraftPanes project={project} draft={draft} review={review}/>
+  } else {
+    <div class="empty">
+      <Icon name={icons.pen_line}/>
+      <h2>"{project.writer} has posted a new draft"</h2>
+      <p role="status">"You were looking at draft {@opened}."</p>
+      <button class="primary" on.click={@opened = draft.number}>"Read draft {draft.number}"</button>
+    </div>
   }
 }
 
