@@ -83,3 +83,32 @@ test "a reviewer says that they've finished, and can take that back" {
     expect sam.texts(css(".reviewers .badge")) == ["Rae is reviewing", "Sam is reviewing"]
   })
 }
+
+test "the lead's change doesn't turn into a cut because the reviewers agree while they type" {
+  play(() => {
+    team = with_draft()
+    team.mark(team.rae, 1, cut())
+    team.mark(team.sam, 1, keep())
+    lee = team.lee.open_tab("/projects/{team.id}")
+    lee.click("Use my own words for paragraph 1")
+    lee.type("Comment", "Make it warmer")
+    team.mark(team.sam, 1, cut())
+    wait(5s)
+    expect lee.is_checked(css("input[value=change]"))
+  })
+}
+
+test "the lead's own words don't overrule an objection that came in while they typed" {
+  play(() => {
+    team = with_draft()
+    team.mark(team.rae, 1, cut())
+    team.mark(team.sam, 1, keep())
+    lee = team.lee.open_tab("/projects/{team.id}")
+    lee.click("Use my own words for paragraph 1")
+    lee.type("Comment", "Make it warmer")
+    team.mark(team.sam, 1, keep("Legal needs these exact words"))
+    wait(5s)
+    lee.click("Settle on this")
+    expect team.paragraph(1).standing == :disputed
+  })
+}
