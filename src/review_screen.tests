@@ -1,7 +1,7 @@
 // Marking and settling, through the page.
 import test_tabs { css }
 import server/scenarios { becomes_true, wait }
-import ./ballot { change, cut, keep }
+import ./ballot { change, cut, Instruction, keep, Verdict }
 import ./cast { with_draft }
 import ./main { play }
 
@@ -110,5 +110,33 @@ test "the lead's own words don't overrule an objection that came in while they t
     wait(5s)
     lee.click("Settle on this")
     expect team.paragraph(1).standing == :disputed
+  })
+}
+
+test "however a mark changes while the lead words a pick, they're told, and their form stands" {
+  play(() => {
+    team = with_draft()
+    opinions: List<Instruction?> = [none, keep("Fine"), change("Shorter"), cut("Dated")]
+    (before, after) = (opinions[each(0..4)], opinions[each(0..4)])
+    team.mark(team.rae, 1, cut())
+    team.mark(team.sam, 1, before)
+    lee = team.lee.open_tab("/projects/{team.id}")
+    lee.click("Use my own words for paragraph 1")
+    verdict = Verdict.all.first_where(it => lee.is_checked(css("input[value={it.name}]")))
+      else panic("one is chosen from the start")
+    if verdict is :change or each(true, false) { lee.type("Comment", "My words") }
+    meant = Instruction { verdict, comment: lee.value("Comment") }
+
+    team.mark(team.sam, 1, after)
+    wait(5s)
+    if after != before {
+      lee.click("Settle on this")
+      expect team.paragraph(1).debate.pick is none
+      expect lee.has_text(css("form"), "has changed")
+      wait(1s)
+    }
+
+    lee.click("Settle on this")
+    expect team.paragraph(1).outcome == meant
   })
 }
