@@ -35,6 +35,7 @@ A role belongs to one project, so someone can write for one and review another.
 - Blank lines separate paragraphs. A draft has up to 200 of them, and 100,000 characters. A comment has up to 1,000.
 - A change needs a comment, and a keep or a cut doesn't.
 - The lead marks paragraphs like any reviewer, and their mark has no special weight. To settle one, they pick a mark or write their own instruction, and may do that even where nobody disagrees.
+- If a paragraph's marks change while the lead is writing their own instruction, their first press to save it is stopped.
 - If a settled paragraph's marks change, the lead has to settle it again, unless the new mark is the same as the pick, or the marks now agree on it.
 - The writer's list doesn't say whose words they were, and leaves out paragraphs that are kept without comment.
 - A round has to ask for at least one change or cut.

@@ -86,16 +86,24 @@ pub view Margin(place: Place, paragraph: ReviewedParagraph, my_id: Str, mode: Mo
   }
 
   if mode is :leading and @is_wording {
-    <InstructionForm
-      verdict={paragraph.outcome?.verdict else :change}
-      comment={paragraph.outcome?.comment else ""}
-      save_label="Settle on this"
-      on.save={await settle(value)}
-      on.close={@is_wording = false}
-    />
+    <OwnWords place={place} paragraph={paragraph} on.close={@is_wording = false}/>
   } else if mode is not :reading {
     <MyMark place={place} mine={paragraph.my_mark}/>
   }
+}
+
+// Marks may change while the lead types. That stops their next press, and leaves the form alone.
+view OwnWords(place: Place, paragraph: ReviewedParagraph, on.close) {
+  var start = paragraph.outcome
+  live decision = calls.deciding_on(paragraph.debate)
+
+  <InstructionForm
+    verdict={@start?.verdict else :change}
+    comment={@start?.comment else ""}
+    save_label="Settle on this"
+    on.save={await Server.reviews.settle(place, @decision.seen, value)}
+    on.close={on.close()}
+  />
 }
 
 // Makes a colleague's mark this reviewer's too.
