@@ -140,3 +140,16 @@ test "however a mark changes while the lead words a pick, they're told, and thei
     expect team.paragraph(1).outcome == meant
   })
 }
+
+test "a comment that's half written outlasts a look at what has changed" {
+  play(() => {
+    team = with_draft()
+    team.wren.send(team.posting("Better."))
+    rae = team.rae.open_tab("/projects/{team.id}")
+    rae.click("Change paragraph 1")
+    rae.type("Comment", "Go back to")
+    rae.click("Changes since draft 1")
+    rae.click("Text and marks")
+    expect rae.value("Comment") == "Go back to"
+  })
+}
