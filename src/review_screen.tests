@@ -153,3 +153,65 @@ test "a comment that's half written outlasts a look at what has changed" {
     expect rae.value("Comment") == "Go back to"
   })
 }
+
+test "nothing else that the lead does on the screen loses the mark that they're writing" {
+  play(() => {
+    team = with_draft()
+    team.wren.send(team.posting("Better.\n\nShorter."))
+    team.mark(team.rae, 1, cut("Dated"))
+    team.mark(team.sam, 1, cut("Dull"))
+    lee = team.lee.open_tab("/projects/{team.id}")
+    lee.click("Change paragraph 1")
+    lee.type("Comment", "Warmer")
+    detour = each(
+      "Changes since draft 1, Text and marks",
+      "Use my own words for paragraph 1, Cancel",
+      "Use my own words for paragraph 1, Settle on this",
+      "Use this: Sam on paragraph 1, Undo the pick for paragraph 1",
+      "Cut paragraph 2, Unmark paragraph 2",
+      "Send round 1, Go back",
+      "Approve as it is, Go back",
+    )
+    for button in detour.split_text(", ") {
+      lee.click(button)
+      wait(1s)
+    }
+
+    lee.click("Save my mark")
+    expect team.paragraph(1).my_mark == change("Warmer")
+  })
+}
+
+test "an unsaved comment is quoted if the review ends, whichever view is showing" {
+  play(() => {
+    team = with_draft()
+    team.wren.send(team.posting("Better."))
+    team.mark(team.sam, 1, cut())
+    rae = team.rae.open_tab("/projects/{team.id}")
+    rae.click("Change paragraph 1")
+    rae.type("Comment", "Go back to")
+    rae.click(each("Text and marks", "Changes since draft 1"))
+    match each("sent", "approved", "replaced") {
+      "sent" => team.lee.send(team.sending())
+      "approved" => team.lee.send(team.approving())
+      else => team.wren.send(team.posting("Best."))
+    }
+
+    wait(5s)
+    expect rae.screen().contains("You had typed: “Go back to”")
+  })
+}
+
+test "an unsaved comment is quoted after a look back at the draft before" {
+  play(() => {
+    team = with_draft()
+    team.wren.send(team.posting("Better."))
+    rae = team.rae.open_tab("/projects/{team.id}")
+    rae.click("Change paragraph 1")
+    rae.type("Comment", "Go back to")
+    rae.click("Changes since draft 1")
+    rae.click("Look back at draft 1")
+    if each(true, false) { rae.back() } else { rae.click("Go to the latest draft") }
+    expect rae.screen().contains("You had typed: “Go back to”")
+  })
+}
