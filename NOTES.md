@@ -34,6 +34,7 @@ A role belongs to one project, so someone can write for one and review another.
 ## Other rules that a user would notice
 - Blank lines separate paragraphs. A draft has up to 200 of them, and 100,000 characters. A comment has up to 1,000.
 - A change needs a comment, and a keep or a cut doesn't.
+- A comment or a draft that's typed and not saved stays on that device for its author, even after they sign out.
 - The lead marks paragraphs like any reviewer, and their mark has no special weight. To settle one, they pick a mark or write their own instruction, and may do that even where nobody disagrees.
 - If a paragraph's marks change while the lead is writing their own instruction, their first press to save it is stopped.
 - If a settled paragraph's marks change, the lead has to settle it again, unless the new mark is the same as the pick, or the marks now agree on it.

@@ -182,6 +182,8 @@ test "nothing else that the lead does on the screen loses the mark that they're 
   })
 }
 
+const unsaved = "You typed this earlier, and it hasn't been saved."
+
 test "an unsaved comment is quoted if the review ends, whichever view is showing" {
   play(() => {
     team = with_draft()
@@ -198,7 +200,7 @@ test "an unsaved comment is quoted if the review ends, whichever view is showing
     }
 
     wait(5s)
-    expect rae.screen().contains("You had typed: “Go back to”")
+    expect rae.is_visible(unsaved) and rae.is_visible("Go back to")
   })
 }
 
@@ -212,6 +214,27 @@ test "an unsaved comment is quoted after a look back at the draft before" {
     rae.click("Changes since draft 1")
     rae.click("Look back at draft 1")
     if each(true, false) { rae.back() } else { rae.click("Go to the latest draft") }
-    expect rae.screen().contains("You had typed: “Go back to”")
+    expect rae.is_visible(unsaved) and rae.is_visible("Go back to")
+  })
+}
+
+test "a comment comes back after a reload, but not once it's been saved or canceled" {
+  play(() => {
+    team = with_draft()
+    rae = team.rae.open_tab("/projects/{team.id}")
+    rae.click("Change paragraph 1")
+    rae.type("Comment", "Warmer")
+    wait(5s)
+    rae.reload()
+    rae.click("Change paragraph 1")
+    expect rae.value("Comment") == "Warmer"
+
+    ending = each("Save my mark", "Cancel")
+    if ending != "Cancel" { rae.set_network(each(:ok, :lost_reply(1))) }
+    rae.click(ending)
+    wait(45s)
+    rae.reload()
+    expect not rae.is_visible(unsaved)
+    expect team.paragraph(1).outcome == if ending == "Cancel" { keep() } else { change("Warmer") }
   })
 }

@@ -47,6 +47,12 @@ pub view DraftPanes(project: Overview, draft: ShownDraft, review: Review?) {
     }
   </tabs.Tabs>
   <tabs.Panel id="panes" class="stack">
+    // This is hidden and not removed, since it may hold comments that are being typed.
+    if review is some(marked) and marked.draft == draft.number {
+      <div class="stack" hidden={@selected is not :text}>
+        <ReviewSheet project={project} draft={draft} review={marked}/>
+      </div>
+    }
     match @selected {
       :round if draft.round is some(round) => <RoundCard
         project={project}
@@ -59,11 +65,7 @@ pub view DraftPanes(project: Overview, draft: ShownDraft, review: Review?) {
         after={as_prose(draft.paragraphs)}
         whole_text={true}
       />
-      :text if review is some(marked) and marked.draft == draft.number => <ReviewSheet
-        project={project}
-        draft={draft}
-        review={marked}
-      />
+      :text if review?.draft == draft.number => {}
       else => <PlainSheet paragraphs={draft.paragraphs}/>
     }
     if @selected is :changes {

@@ -1,5 +1,7 @@
 // Showing and writing an instruction, whether it's a reviewer's mark or the lead's own wording.
 import calls
+import drafts
+import editing { Draft }
 import icons { Icon }
 import ../../src/ballot { Comment, Instruction, Verdict }
 
@@ -23,48 +25,58 @@ pub view VerdictLabel(verdict: Verdict) {
   </b>
 }
 
+// Unlike an Instruction, this may be a change that has no comment yet.
+data Wording { verdict: Verdict, comment: Comment }
+
+// What's typed is kept on the device under `name` until it's saved or canceled.
 pub view InstructionForm(
+  name: Str,
   verdict: Verdict,
   comment: Str,
   save_label: Str,
   on.save: Instruction,
   on.close,
 ) {
-  fn save(chosen: Verdict, typed: Comment) {
-    if chosen is :change and typed.is_blank() {
-      fail calls.invalid("Say what should change.", field: "typed")
+  var draft = Draft<Wording>.blank().preset((edit new) => new.set(Wording { verdict, comment }))
+
+  fn save(typed: Wording) {
+    if typed.verdict is :change and typed.comment.is_blank() {
+      fail calls.invalid("Say what should change.", field: "comment")
     }
 
-    await on.save(Instruction { verdict: chosen, comment: typed })
+    await on.save(Instruction { verdict: typed.verdict, comment: typed.comment })
   }
 
   // allow(unchecked-edit): `on.save` sends a Seen of what this replaces.
   <form
+    edits={edit @draft}
+    key={name}
     on.submit={
       await save(form)
+      form.reset()
       on.close()
     }
   >
     <div class="row" role="radiogroup" aria-label="Instruction">
       for choice in Verdict.all {
         <label>
-          <input type="radio" name="chosen" value={choice.name} checked={choice == verdict}/>
+          <input type="radio" value={choice.name} checked={edit @draft.verdict}/>
           {verdict_title(choice)}
         </label>
       }
     </div>
     <div>
       <textarea
-        name="typed"
         aria-label="Comment"
         placeholder="What should the writer know?"
-        value={comment}
+        value={edit @draft.comment}
         autofocus
       ></textarea>
     </div>
+    <drafts.Autosave name={name}/>
     <div class="row">
       <button class="primary small">{save_label}</button>
-      <button type="button" class="ghost small" on.click={on.close()}>"Cancel"</button>
+      <button type="button" class="ghost small" on.click={form.reset(); on.close()}>"Cancel"</button>
     </div>
   </form>
 }

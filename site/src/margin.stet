@@ -12,6 +12,7 @@ pub type Mode = reading | marking | leading
 pub view Margin(place: Place, paragraph: ReviewedParagraph, my_id: Str, mode: Mode) {
   live debate = paragraph.debate
   var is_wording = false
+  live shows_own_words = mode is :leading and @is_wording
 
   fn settle(instruction: Instruction?) {
     // allow(unchecked-edit): Marks are meant to keep arriving beside these buttons.
@@ -85,10 +86,13 @@ pub view Margin(place: Place, paragraph: ReviewedParagraph, my_id: Str, mode: Mo
     </Voice>
   }
 
-  if mode is :leading and @is_wording {
+  if @shows_own_words {
     <OwnWords place={place} paragraph={paragraph} on.close={@is_wording = false}/>
-  } else if mode is not :reading {
-    <MyMark place={place} mine={paragraph.my_mark}/>
+  }
+
+  // This is hidden and not removed, since it may hold a comment that's being typed.
+  if mode is not :reading {
+    <div hidden={@shows_own_words}><MyMark place={place} mine={paragraph.my_mark}/></div>
   }
 }
 
@@ -98,6 +102,7 @@ view OwnWords(place: Place, paragraph: ReviewedParagraph, on.close) {
   live decision = calls.deciding_on(paragraph.debate)
 
   <InstructionForm
+    name="pick on draft {place.draft}, paragraph {place.paragraph}"
     verdict={@start?.verdict else :change}
     comment={@start?.comment else ""}
     save_label="Settle on this"

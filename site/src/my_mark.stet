@@ -20,6 +20,7 @@ pub view MyMark(place: Place, mine: Instruction?) {
 
   if @writing is some(verdict) {
     <InstructionForm
+      name="mark on draft {place.draft}, paragraph {place.paragraph}"
       verdict={verdict}
       comment={@comment}
       save_label="Save my mark"
