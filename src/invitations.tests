@@ -75,3 +75,11 @@ test "open invitations count toward the limit on reviewers" {
     expect team.lee.send(Server.team.get(team.id)).invited.size == 9
   })
 }
+
+test "someone with a look-alike address doesn't get another's invitation" {
+  play(() => {
+    wren = joined("Wren")
+    wren.send(Server.invitations.invite(start_project(wren), "sam@example.com"))
+    expect joined("ſam").send(Server.invitations.mine()).is_empty()
+  })
+}
