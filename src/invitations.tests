@@ -1,4 +1,4 @@
-import server/scenarios
+import server/scenarios { anonymous }
 import ./account { joined }
 import ./cast { start_project, with_team }
 import ./main { play }
@@ -81,5 +81,26 @@ test "someone with a look-alike address doesn't get another's invitation" {
     wren = joined("Wren")
     wren.send(Server.invitations.invite(start_project(wren), "sam@example.com"))
     expect joined("ſam").send(Server.invitations.mine()).is_empty()
+  })
+}
+
+test "someone sees an invitation only if its address couldn't be another account's" {
+  play(() => {
+    (invited, joining) = each(
+      ("kit", "\u{212a}it"),
+      ("\u{212a}it", "kit"),
+      ("ſam", "sam"),
+      ("ida", "İda"),
+      ("ida", "ıda"),
+      ("ross", "roß"),
+      ("émile", "Émile"),
+      ("ΝΊΚΟΣ", "νίκος"),
+    )
+    wren = joined("Wren")
+    wren.send(Server.invitations.invite(start_project(wren), "{invited}@example.com"))
+    offers = joined(joining).send(Server.invitations.mine())
+    signing_in = Server.account.sign_in("{invited}@example.com", "a-password")
+    is_theirs = anonymous().post_call(signing_in).status() == 200
+    expect offers.size == if is_theirs { 1 } else { 0 }
   })
 }
