@@ -11,8 +11,17 @@ pub type UserName = state.UserName
 
 pub fn name_of(db: State, user_id: Str) -> Text { db.names.get(user_id) else "" }
 
-// The form in which addresses are saved and compared, since their case doesn't matter.
-pub fn address_key(email: Str) -> Text { unicode.fold_simple(unicode.trim(email)) }
+// The form in which addresses are saved and compared, since their case doesn't matter. Unicode also
+// folds ſ to s and the Kelvin sign to k, but those spell other people's addresses.
+pub fn address_key(email: Str) -> Text {
+  var key = ""
+  for letter in unicode.trim(email).chars {
+    folded = unicode.fold_char(letter)
+    key.push_char(if Int(folded) < 128 <= Int(letter) { letter } else { folded })
+  }
+
+  key
+}
 
 export query my_name(user: User, db: State) -> Text { name_of(db, user.id) }
 
