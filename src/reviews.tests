@@ -97,3 +97,12 @@ test "removing a reviewer doesn't settle their disagreement" {
     expect team.rae.send(Server.reviews.get(team.id, none)) fails e and e.kind is :not_found
   })
 }
+
+test "a comment that's only a wide space doesn't take the place of a colleague's" {
+  play(() => {
+    team = with_draft()
+    team.mark(team.rae, 1, cut("\u{3000}"))
+    team.mark(team.sam, 1, cut("Legal says so"))
+    expect team.paragraph(1).outcome == cut("Legal says so")
+  })
+}
