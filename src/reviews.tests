@@ -106,3 +106,18 @@ test "a comment that's only a wide space doesn't take the place of a colleague's
     expect team.paragraph(1).outcome == cut("Legal says so")
   })
 }
+
+test "no space counts as a comment, or as part of one at its ends" {
+  for code in 0..=0xffff {
+    letter = Char.of(u32(code)) else continue
+    if "{letter}".is_blank() {
+      expect trimmed(cut("{letter} {letter}")) == cut()
+    } else {
+      expect trimmed(change("{letter}")) == change("{letter}")
+    }
+
+    if letter.is_space() {
+      expect trimmed(change("{letter}A b{letter}")) == change("A b")
+    }
+  }
+}
