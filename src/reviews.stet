@@ -1,5 +1,6 @@
 // The client's side of a draft: marking its paragraphs, and settling where the marks disagree.
 import calls { Seen }
+import unicode
 import server/backend { Tx, User }
 import server/private_rows { Private }
 import ./access { Action, Seat }
@@ -184,9 +185,10 @@ fn save_ballot(edit db: State, place: Place, ballot: Ballot) {
   db.ballots.put((project_id, draft, paragraph), Private(project_id, ballot))
 }
 
-// Otherwise a stray space would make two changes disagree.
+// Otherwise a stray space would make two changes disagree, or be sent in place of a real comment.
 fn trimmed(instruction: Instruction) -> Instruction {
-  Instruction { verdict: instruction.verdict, comment: instruction.comment.trim() }
+  Instruction { verdict, comment } = instruction
+  Instruction { verdict, comment: if comment.is_blank() { "" } else { unicode.trim(comment) } }
 }
 
 // ## The claims' terms
@@ -205,5 +207,11 @@ spec fn may_mark(db: State, user_id: Str, place: Place) -> Bool {
 
 spec fn is_as_typed(saved: Instruction?, typed: Instruction?) -> Bool {
   given = typed else return saved is none
-  saved is some(it) and it.verdict == given.verdict and it.comment == given.comment.trim()
+  kept = saved else return false
+  kept.verdict == given.verdict
+    and if given.comment.is_blank() {
+      kept.comment == ""
+    } else {
+      kept.comment == unicode.trim(given.comment)
+    }
 }
