@@ -1,6 +1,6 @@
 import calls { Seen }
 import test_tabs { css, open_tab }
-import server/scenarios
+import server/scenarios { kill, wait }
 import ./account { join_by_form, joined }
 import ./cast { start_project, with_team }
 import ./main { play }
@@ -72,5 +72,22 @@ test "a lead can't be signed up to terms that changed after they looked" {
     })))
 
     expect lee.send(Server.invitations.accept(seen)) fails e and e.code == "changed_elsewhere"
+  })
+}
+
+test "one person can add 100 projects and drafts in a day, and no more" {
+  play(() => {
+    team = with_team()
+    for _ in 1..40 { _ = start_project(team.wren) }
+    for _ in 0..60 { team.wren.send(team.posting("Again")) }
+    kill()
+    scenarios.start([])
+
+    refusal = "You can add 100 projects and drafts a day. Try again tomorrow."
+    expect start_project(team.wren) fails e and "{e}".contains(refusal)
+    expect team.wren.send(team.posting("Again")) fails e and e.message == refusal
+    _ = start_project(team.lee)
+    wait(24h)
+    team.wren.send(team.posting("Again"))
   })
 }
