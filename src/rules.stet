@@ -70,6 +70,25 @@ fn posts_properly(before: State, after: State, by: Str) -> Bool {
   })
 }
 
+fn counts_additions(before: State, after: State, by: Str, today: time.Date) -> Bool {
+  added =
+    after.projects.size() - before.projects.size() + after.drafts.size() - before.drafts.size()
+  if added == 0 {
+    return after.additions.all_changes(before.additions, (_, _, _) => false)
+  }
+
+  earlier = if before.additions.get(by) is some(last) and last.day == today {
+    last.count
+  } else {
+    0
+  }
+
+  counted = after.additions.get(by) else return false
+  counted == DailyCount { day: today, count: earlier + added }
+    and counted.count <= max_daily_additions
+    and after.additions.all_changes(before.additions, (id, _, _) => id == by)
+}
+
 fn progresses_properly(before: State, after: State) -> Bool {
   after.projects.all_changes(before.projects, (project_id, old_project, new_project) => {
     now = new_project?.progress else return true
@@ -180,6 +199,7 @@ fn marks_leave_no_trace(before: State, after: State) -> Bool {
     projects,
     invitations,
     invitations_sent,
+    additions,
     drafts,
     ballots,
     finishes,
@@ -195,6 +215,7 @@ fn marks_leave_no_trace(before: State, after: State) -> Bool {
     and projects.all_changes(before.projects, (_, _, _) => false)
     and invitations.all_changes(before.invitations, (_, _, _) => false)
     and invitations_sent.all_changes(before.invitations_sent, (_, _, _) => false)
+    and additions.all_changes(before.additions, (_, _, _) => false)
     and drafts.all_changes(before.drafts, (_, _, _) => false)
     and rounds.all_changes(before.rounds, (_, _, _) => false)
 }

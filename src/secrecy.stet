@@ -98,6 +98,7 @@ spec fn look_alike(here: State, there: State) -> Bool {
     projects: all_projects,
     invitations: open,
     invitations_sent,
+    additions,
     drafts: posted,
     ballots: _,
     finishes: _,
@@ -109,6 +110,7 @@ spec fn look_alike(here: State, there: State) -> Bool {
     and identical(all_projects, there.projects)
     and identical(open, there.invitations)
     and identical(invitations_sent, there.invitations_sent)
+    and identical(additions, there.additions)
     and identical(posted, there.drafts)
     and identical(sent, there.rounds)
 }

@@ -20,6 +20,9 @@ pub type UserName = Text
 pub data Invitation { inviter_id: Text }
 pub data DailyCount { day: time.Date, count: Int }
 
+// Anyone can join, and nothing is deleted, so this limits how fast an account can fill the server.
+pub const max_daily_additions = 100
+
 pub type CoverNote = Text where it.char_count() <= 1_000, "Keep the note to 1,000 characters."
 pub data PostedDraft { paragraphs: List<Text>, note: CoverNote, due: time.Date?, posted_at: Moment }
 
@@ -43,6 +46,9 @@ pub type State {
   pub invitations: store.Table<(Text, Text), Invitation, store.InMemory, InvitationIndexes> =
     store.Table(),
   pub invitations_sent: store.Table<Text, DailyCount> = store.Table(),  // by user id
+
+  // How many projects each user has started, and drafts posted, on the last day that they did.
+  pub additions: store.Table<Text, DailyCount> = store.Table(),
 
   // By project and the draft's number.
   pub drafts: store.Table<(Text, Int), PostedDraft> = store.Table(),
@@ -106,6 +112,7 @@ pub State is saved_state.Stored {
       projects: _,
       invitations: _,
       invitations_sent: _,
+      additions: _,
       drafts: _,
       ballots: _,
       finishes: _,
@@ -218,6 +225,12 @@ pub State is saved_state.Stored {
       marks_leave_no_trace(before, after),
     )
     proved require traceless
+
+    limited = tx.keeps_rule(
+      "each new project or draft counts toward its writer's limit for the day",
+      counts_additions(before, after, by, time.date(tx.now)),
+    )
+    proved require limited
   }
 
   // This is proved too, and a new release tests it on the rows that it starts with.

@@ -79,7 +79,7 @@ test "only staff can set someone else's address, and nobody can change one" {
 test "a project's writer is whoever started it" {
   rule = "a project's writer is whoever started it"
   fresh = new_project()
-  expect broken_by("wren", db => db.projects.put("q", fresh)) == ""
+  expect broken_by("wren", db => add_project(edit db, fresh)) == ""
   expect broken_by("mal", db => db.projects.put("q", fresh)) == rule
   expect broken_by("mal", db => edit_project(edit db, it => { it.writer_id = "mal" })) == rule
   expect broken_by("wren", db => db.projects.remove("p")) == rule
@@ -135,12 +135,22 @@ test "the reviewers are led by one of themselves, and never by the writer" {
   expect broken_by("lee", db => db.projects.put("p", without_lee)) == rule
 
   led_by_writer = Project { ..new_project(), lead_id: "wren" }
-  expect broken_by("wren", db => db.projects.put("q", led_by_writer)) == rule
+  expect broken_by("wren", db => add_project(edit db, led_by_writer)) == rule
 }
 
 fn post_draft(edit db: State, number: Size) {
   db.drafts.put(("p", number), draft_of("Hi"))
   set_progress(edit db, number, :reviewing)
+  set_additions(edit db, "wren", 1)
+}
+
+fn add_project(edit db: State, added: Project) {
+  db.projects.put("q", added)
+  set_additions(edit db, "wren", 1)
+}
+
+fn set_additions(edit db: State, user_id: Str, count: Int) {
+  db.additions.put(user_id, DailyCount { day: time.date(Moment.epoch()), count })
 }
 
 fn set_progress(edit db: State, draft: Size, stage: Stage) {
@@ -352,6 +362,30 @@ test "a project starts with no draft, and each one takes the next number and ope
 
 test "a review doesn't go back to the writer without a round" {
   expect broken_by(each("wren", "lee"), db => set_progress(edit db, 1, :writing)) == progress_rule
+}
+
+const additions_rule = "each new project or draft counts toward its writer's limit for the day"
+
+test "a project or a draft is only added if it's counted, and is within the day's limit" {
+  (earlier, counted, is_draft) = (each(99, 100), each(0, 1, 2), each(true, false))
+  var busy = sample_state()
+  set_additions(edit busy, "wren", earlier)
+  broken = broken_from(busy, "wren", db => {
+    if is_draft { post_draft(edit db, 2) } else { db.projects.put("q", new_project()) }
+    set_additions(edit db, "wren", earlier + counted)
+  })
+
+  expect broken == if earlier == 99 and counted == 1 { "" } else { additions_rule }
+}
+
+test "nobody resets their count for the day, or uses up someone else's" {
+  expect broken_by("wren", db => set_additions(edit db, "wren", 0)) == additions_rule
+  broken = broken_by("wren", db => {
+    post_draft(edit db, 2)
+    set_additions(edit db, "lee", 100)
+  })
+
+  expect broken == additions_rule
 }
 
 const marks_rule =
