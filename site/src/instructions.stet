@@ -76,7 +76,16 @@ pub view InstructionForm(
     <drafts.Autosave name={name}/>
     <div class="row">
       <button class="primary small">{save_label}</button>
-      <button type="button" class="ghost small" on.click={form.reset(); on.close()}>"Cancel"</button>
+      <button
+        type="button"
+        class="ghost small"
+        on.click={
+          form.reset()
+          on.close()
+        }
+      >
+        "Cancel"
+      </button>
     </div>
   </form>
 }
