@@ -46,7 +46,7 @@ A role belongs to one project, so someone can write for one and review another.
 - A due date can't be in the past when it's set. It's only a reminder, and nothing closes when it passes.
 - A round keeps the fee that it was sent at. If the writer adds an included round later, the next one is free.
 - An invitation is to an email address, and lasts until it's answered or withdrawn, or its sender is removed. The writer's invitation to a lead replaces their last.
-- A project has up to 12 reviewers, counting open invitations, and up to 20 included rounds. One person can send 50 invitations in a day, by UTC.
+- A project has up to 12 reviewers, counting open invitations, and up to 20 included rounds. In a day, by UTC, one person can send 50 invitations, and add 100 projects and drafts in all.
 - Everyone on a project sees its members' and invitees' addresses.
 - A removed reviewer's marks stay. The lead can't be removed until someone else is the lead.
 - Mail goes to an invitee, to the reviewers when a draft is posted, and to the writer when a round is sent or the copy is approved. It never quotes a comment.

@@ -5,6 +5,7 @@ import server/backend { Tx, User }
 import ../share/paragraphs as splitting
 import ./access
 import ./account
+import ./daily_limits
 import ./notices
 import ./project { Progress, Project }
 import ./rounds { Item }
@@ -108,6 +109,7 @@ export mutation post(
 
   NewDraft { text, note, due } = new_draft
   check_due_date(due, tx.now)
+  daily_limits.count_addition(edit db, user.id, tx.now)
   number = project.progress.draft + 1
   draft = PostedDraft { paragraphs: read_paragraphs(text), note, due, posted_at: tx.now }
   db.drafts.insert((project_id, number), draft)

@@ -1,19 +1,16 @@
 // An invitation is to an email address. Whoever has shown that the address is theirs finds it on
 // their first screen, so there's no link to forward, and nobody learns who has an account.
 import calls { Seen }
-import time
 import server/account as addresses
 import server/backend { Tx, User }
 import server/store
 import ./access
 import ./account
+import ./daily_limits
 import ./notices
 import ./project { max_reviewers }
-import ./state { DailyCount, Invitation, InvitationIndexes, State }
+import ./state { Invitation, InvitationIndexes, State }
 import ./terms { Currency, Terms }
-
-// Anyone can join and invite, so this keeps one account from using the server to send spam.
-const max_daily_invitations = 50
 
 // What someone agrees to by accepting.
 pub data Offer {
@@ -62,24 +59,8 @@ export mutation invite(user: User, edit db: State, edit tx: Tx, project_id: Text
     fail calls.invalid("A project can have up to {max_reviewers} reviewers.", field: "email")
   }
 
-  count_invitation(edit db, user.id, time.date(tx.now))
+  daily_limits.count_invitation(edit db, user.id, tx.now)
   notices.tell_address(db, edit tx, seat, :invited, address)
-}
-
-fn count_invitation(edit db: State, inviter_id: Str, day: time.Date) {
-  sent = if db.invitations_sent.get(inviter_id) is some(last) and last.day == day {
-    last.count
-  } else {
-    0
-  }
-
-  if sent >= max_daily_invitations {
-    fail calls.invalid(
-      "You can send {max_daily_invitations} invitations a day. Try again tomorrow."
-    )
-  }
-
-  db.invitations_sent.put(inviter_id, DailyCount { day, count: sent + 1 })
 }
 
 export mutation withdraw(user: User, edit db: State, project_id: Text, email: Text) {

@@ -3,6 +3,7 @@ import calls { Edit }
 import server/backend { Tx, User }
 import ./access { Action, Seat }
 import ./account
+import ./daily_limits
 import ./project { ClientName, Progress, Project, ProjectRole, Title }
 import ./state { State }
 import ./terms { Allowance, Currency, Terms }
@@ -68,6 +69,7 @@ export mutation start(
   terms: Terms,
   currency: Currency,
 ) -> Text {
+  daily_limits.count_addition(edit db, user.id, tx.now)
   id = tx.new_id()
   allowance = Allowance { terms }
   db.projects.insert(id, Project { title, client, currency, allowance, writer_id: user.id })

@@ -84,7 +84,7 @@ test "one person can add 100 projects and drafts in a day, and no more" {
     scenarios.start([])
 
     refusal = "You can add 100 projects and drafts a day. Try again tomorrow."
-    expect start_project(team.wren) fails e and "{e}".contains(refusal)
+    expect start_project(team.wren) fails e and e.message == refusal
     expect team.wren.send(team.posting("Again")) fails e and e.message == refusal
     _ = start_project(team.lee)
     wait(24h)
