@@ -132,3 +132,14 @@ test "a first draft shows at once, and so does one that's reached by a link" wit
     expect rae.texts(css(".copy")) == ["First."]
   })
 }
+
+test "joining two paragraphs, or splitting one at a line break, shows as a change" with test_tabs {
+  play(() => {
+    team = with_team()
+    (joined, apart) = ("Anvils that last.\nSince 1949.", "Anvils that last.\n\nSince 1949.")
+    for text in each([apart, joined], [joined, apart]) { team.wren.send(team.posting(text)) }
+    lee = team.lee.open_tab("/projects/{team.id}")
+    lee.click("Changes since draft 1")
+    expect lee.has_text(css(".changes"), "changed")
+  })
+}
