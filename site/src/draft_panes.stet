@@ -79,7 +79,7 @@ pub view DraftPanes(project: Overview, draft: ShownDraft, review: Review?) {
 }
 
 fn as_prose(paragraphs: [Text]) -> List<prose_diff.Paragraph> {
-  prose_diff.from_text(paragraphs.join("\n"))
+  paragraphs.map(text => prose_diff.Paragraph { spans: [prose_diff.Span { text }] })
 }
 
 pub view RoundCard(project: Overview, round: SentRound, paragraphs: [Text]) {
