@@ -8,7 +8,7 @@ A copywriter's approval portal. The writer posts a draft as numbered paragraphs,
 Both need Node 22.15 or later. To try it, create an account with the code that's printed, start a project and invite a lead. Then join with that address in a private window, and invite a reviewer from there. A built server starts with no settings, but nobody can join until SMTP is set, if only to `log`.
 
 ## What's proved
-The proofs assume that Stet's store works as it says, and don't cover a call that panics.
+The proofs assume that Stet's store works as it says, and don't cover a call that panics. They're about accounts, and can't tell that two belong to one person.
 
 ### For every mutation
 These cover any that's added later, and are also checked as each change is saved. Of the rows that an earlier release saved, only the counts of rounds and who leads are checked, when a new release starts.
@@ -19,11 +19,12 @@ These cover any that's added later, and are also checked as each change is saved
 - Only the writer posts a draft, which takes the next number and never changes. It closes only by being sent, replaced or approved, and never reopens.
 - Nobody changes someone else's mark, or any mark on a closed draft, and only the lead picks.
 - Only the lead approves, and only an open draft whose disagreements are all settled. That's final, and so is the record of who did it and when.
-- The lead is one of the reviewers, and never the writer.
+- The lead is one of the reviewers, and never the writer. Only the lead or the writer chooses another, but the writer may do so at any time.
+- Each new project or draft is counted, and nobody's count for the day passes 100.
 - Nobody becomes a reviewer without an invitation to their saved address. Once there's a lead, only the lead invites, and no invitation from the writer or from someone who has been removed lets anyone in.
 
 ### For today's queries and mutations
-A new one would need claims of its own.
+A new one would need claims of its own. Someone has "confirmed" whatever their page says that it showed, whether or not they read it.
 - A sent round has just the list, the number and the fee that the lead confirmed. Where a draft is shown, it comes with its saved round's list, number and fee. That list has each instruction once, in order and under its own paragraph, and leaves out only a keep without a comment.
 - A pick is only saved if the lead confirmed every mark on the paragraph, and someone only joins on the terms that they confirmed.
 - Everyone on a project can get its overview, and nobody else can. It has the saved terms and the included rounds that are left. The history has every draft, with its round's number and fee.
@@ -44,8 +45,9 @@ These proofs say nothing of mail, or of how long a reply takes.
 ## What's only tested
 - That everything else that's allowed works. A server that refused to start a project would keep the rules above.
 - That reviewers are shown the right marks, outcomes and finishes, and that the history says what became of each draft. src/model.tests compares generated reviews with a plain model.
-- That the page shows people what they confirm, and everything else on the page, including its figures.
+- That the page shows people what they confirm, and everything else on the page, including its figures, that a new draft waits to be opened, and that unsaved comments are kept.
 - That neither mail nor the routes for accounts tell the writer about marks, and that strangers and removed reviewers get nothing else of a project.
+- The limits on paragraphs, reviewers and invitations.
 - That someone's saved address is their own, and the rest of accounts and mail.
 - Other screens that are out of date, people acting at once, lost replies, crashes, and the largest review that the limits allow.
 
