@@ -4,13 +4,7 @@
 The first two can harm a client, so settle them before a release.
 - **May the writer replace a lead who hasn't left?** Here they can make any reviewer the lead at any time, and nobody is mailed. That reviewer can then remove the old lead, accept fees and approve the copy. It's meant for when a lead has left, and the alternative is to leave that to staff. If there's no other reviewer, the writer has to start a new project.
 - **Who vouches for the first lead?** Nobody. The writer invites them, and the app can't tell a second account of the writer's from the client. That account could invite the real lead, hand over, and stay on to read the comments. The new lead sees its address, but until they've removed it, the writer can make it the lead again and remove them. The alternative is for the client to start the project and invite the writer.
-- **Do two "change" marks disagree?** Here they do, unless their comments are the same, since "make it shorter" and "say more" can't both be followed. Two "keep" marks agree whatever their comments say, and so do two "cut" marks. Only the comment of whoever marked first is then sent, unless the lead picks another. So "Lovely" can push out "But fix the typo", and neither sending nor approving warns of that.
-- **Does silence disagree?** No. A paragraph that nobody has marked is kept, and the lead may send before everyone has finished. They're told who hasn't, but not who has yet to accept an invitation.
-- **May reviewers see each other's marks?** Yes, so that they can come to agree before the lead has to choose.
-- **What happens when the included rounds run out?** The lead can still send one, after accepting its fee. The app records fees, and takes no payments.
 - **Should disabling an account take it off its projects?** Here it doesn't. It's still mailed about drafts, and invitations that it sent still let people in, until a lead removes it. Nobody can leave a project by themselves.
-- **Should "Use this" stop the lead if a mark has just changed?** Here it doesn't, since marks keep arriving while they read. So they can pick or overrule a comment that has been on their screen for only a second.
-- **May anyone join?** Here they may, and nothing is ever deleted. Each account can add 40 MB of drafts a day, and more in comments, so someone with many accounts can still fill the server. The alternative is `anyone_may_join = false`.
 
 ## Rules that must always hold
 A role belongs to one project, so someone can write for one and review another.
@@ -36,11 +30,15 @@ A role belongs to one project, so someone can write for one and review another.
 12. A pick never settles an objection that was made after it.
 
 ## Other rules that a user would notice
+- Anyone may join, and nothing is ever deleted. The daily limits below are for each account, so someone with many accounts can still fill the server.
 - Blank lines separate paragraphs, and a line's indent is dropped. A draft has up to 200 of them, and 100,000 characters. A comment has up to 1,000.
 - A change needs a comment, and a keep or a cut doesn't. A comment that's only spaces counts as none.
 - A comment or a draft that's typed and not saved stays on that device for its author, even after they sign out.
+- Reviewers see each other's marks, so that they can come to agree before the lead has to choose.
+- Two "change" marks disagree unless their comments are the same. Two "keep" marks agree whatever their comments say, and so do two "cut" marks. Only the first of those comments is sent, unless the lead picks another.
+- Silence doesn't disagree. A paragraph that nobody has marked is kept, and the lead may send before everyone has finished. They're told who hasn't.
 - The lead marks paragraphs like any reviewer, and their mark has no special weight. To settle one, they pick a mark or write their own instruction, and may do that even where nobody disagrees.
-- If a paragraph's marks change while the lead is writing their own instruction, their first press to save it is stopped.
+- If a paragraph's marks change while the lead is writing their own instruction, their first press to save it is stopped. "Use this" isn't stopped once the change is on their screen, however briefly.
 - If a settled paragraph's marks change, the lead has to settle it again, unless the new mark is the same as the pick, or the marks now agree, and would send just that instruction by themselves.
 - The writer's list doesn't say whose words they were, and leaves out paragraphs that are kept without comment.
 - A round has to ask for at least one change or cut.
@@ -48,6 +46,7 @@ A role belongs to one project, so someone can write for one and review another.
 - The writer can replace a draft that's in review, which uses no round. The new one starts unmarked, and the client's side can still read the old one's marks.
 - If a new draft arrives while someone has the last one open, they're told, and have to press to read it.
 - A due date can't be in the past when it's set. It's only a reminder, and nothing closes when it passes.
+- When the included rounds run out, the lead can still send one, after accepting its fee. The app records fees, and takes no payments.
 - A round keeps the fee that it was sent at. If the writer adds an included round later, the next one is free.
 - An invitation is to an email address, and lasts until it's answered or withdrawn, or its sender is removed. The writer's invitation to a lead replaces their last.
 - Addresses are compared without their case, and mail about a project goes to the lower-case form.
