@@ -1,8 +1,9 @@
 import server/scenarios { Checkpoint, checkpoint, last_as_reply, wait }
-import ./ballot { change }
+import ./ballot { change, cut }
 import ./cast { with_draft }
 import ./main { play }
 import ./invitations
+import ./reviews
 
 with scenarios
 
@@ -14,6 +15,15 @@ fn mail_count(since: Checkpoint, name: Str) -> Int {
 fn last_mail(since: Checkpoint, name: Str) -> List<Text> {
   body = last_as_reply(since.outgoing_calls("MAIL {name}@example.com")).body
   body.lines().filter(line => not line.is_empty()).map(line => Text(line))
+}
+
+// The subject and the lines of each mail that they've been sent.
+pub fn mail_to(since: Checkpoint, name: Str) -> List<List<Text>> {
+  wait(1m)
+  since.outgoing_calls("MAIL {name}@example.com").map(sent => {
+    lines = sent.body.lines().filter(line => not line.is_empty()).map(line => Text(line))
+    [sent.header("subject")] + lines
+  })
 }
 
 test "the writer is mailed once for a round and never for a mark, and reviewers for a draft" {
@@ -50,5 +60,26 @@ test "an invitation is mailed, but nobody can send more than 50 in a day" {
     expect last_mail(since, "kit")[0] == "Lee has invited you to review “Home page”."
     wait(24h)
     team.lee.send(inviting)
+  })
+}
+
+test "the writer's mail is the same whether or not anyone was overruled, or had finished" {
+  play(() => {
+    (since, team) = (checkpoint(), with_draft())
+    is_disputed = each(false, true)
+    if is_disputed {
+      team.mark(team.sam, 1, cut("Dreadful"))
+      team.sam.send(Server.reviews.set_finished(team.id, 1, true))
+    }
+
+    team.mark(team.rae, 1, change("Warmer"))
+    if is_disputed { team.lee.send(team.settling(1, change("Warmer"))) }
+    team.lee.send(team.sending())
+    mail = mail_to(since, "wren")
+    expect mail.map(lines => lines[0]) == ["Your code to join", "You have a round of revisions"]
+    expect mail[1][1..] == [
+      "Lee has sent a round of revisions for “Home page”.",
+      "https://app.example/projects/{team.id}",
+    ]
   })
 }
