@@ -86,6 +86,12 @@ pub fn Ballot.set_mark(edit self, reviewer_id: Str, mark: Instruction?) {
     mark == pick.instruction or mark == (old @marks).get(reviewer_id)
   }
 
+  // The same, as `State.rules` puts it. That rule's proof is much steadier with this.
+  claim if @pick is some(pick) and pick.is_current {
+    (old @marks).all((id, _) => @marks.has(id))
+      and @marks.all((id, now) => now == pick.instruction or (old @marks).get(id) == now)
+  }
+
   if @marks.get(reviewer_id) == mark { return }
   match mark {
     some(instruction) => @marks[reviewer_id] = instruction

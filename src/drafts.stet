@@ -115,7 +115,7 @@ export mutation post(
   db.drafts.insert((project_id, number), draft)
   project.progress = Progress { draft: number, stage: :reviewing }
   db.projects.put(project_id, project)
-  notices.tell(db, edit tx, seat, :posted, seat.project.reviewer_ids)
+  notices.tell(edit db, seat, :posted, seat.project.reviewer_ids)
 }
 
 fn read_paragraphs(text: Str) -> List<Text> {

@@ -2,6 +2,7 @@
 // STET_BEHIND_PROXY, ADMIN_EMAIL, ADMIN_PASSWORD and those in mail_settings.stet.
 
 import cores
+import net { Net }
 import settings
 import system
 import server/backend
@@ -10,16 +11,44 @@ import server/compression
 import server/config
 import server/earlier_pages
 import server/http
+import server/jobs
 import server/private_rows
 import server/saved_state
 import ./access
+import ./account
+import ./account_mail
+import ./drafts
+import ./invitations
+import ./notices
+import ./pending_mail { PendingMail }
 import ./people
+import ./reset
+import ./rounds
 import ./routes
 import ./secrecy  // so that a release proves it
 import ./state { database }
 
 // The only way to look inside a saved ballot is through a function that refuses the writer.
 claim never uses private_rows.read_as except [access.client_side]
+
+// Only these mutations send mail about a project. List another only once secrecy.stet has it, and
+// never one that marks, picks or finishes, since any mail at all would show that it had happened.
+claim never uses PendingMail.add except [
+  drafts.post,
+  invitations.invite,
+  rounds.send,
+  rounds.approve,
+]
+
+// Nor is there another way to queue or send mail, but for the codes and links for accounts.
+claim never uses jobs.Queue.add except [
+  state.State.add_to_change,
+  account.join,
+  people.Invitation.save,
+  reset.send_link,
+]
+
+claim never uses Net.connect except [notices.send, account_mail.send_codes, account_mail.send_links]
 
 fn main() {
   system.private_file_modes()  // so that this machine's other users can't read what it saves

@@ -1,12 +1,13 @@
 // Plays generated reviews on the server and on a plain model of NOTES.md, and compares what the
 // lead and the writer are told after each step. The model calls none of the server's logic.
 import calls { Edit }
-import server/scenarios
+import server/scenarios { checkpoint }
 import ./ballot { change, cut, Instruction, keep }
 import ./cast { Cast, with_team }
 import ./drafts
 import ./history
 import ./main { play }
+import ./notices { mail_to }
 import ./projects
 import ./reviews
 import ./rounds { Item }
@@ -130,10 +131,23 @@ fn expect_same(team: Cast, model: Model) {
   expect entries.map(entry => entry.fee is not none) == model.charges
 }
 
+// The marks, the picks and the finishes have no say in it.
+fn writers_mail(team: Cast, rounds_sent: Int, is_approved: Bool) -> List<List<Text>> {
+  link: Text = "https://app.example/projects/{team.id}"
+  sent: List<Text> = [
+    "You have a round of revisions",
+    "Lee has sent a round of revisions for “Home page”.",
+    link,
+  ]
+  approved: List<Text> = ["Your copy has been approved", "Lee has approved “Home page”.", link]
+  List.filled(rounds_sent, sent) + List.filled(if is_approved { 1 } else { 0 }, approved)
+}
+
 fn play_both(steps: [Step]) {
   play(() => {
     team = with_team(included_rounds: 1)
     var model = Model { rounds_left: 1 }
+    since = checkpoint()
     team.wren.send(team.posting("Anvils."))
     for step in steps {
       is_allowed = model.apply(step)
@@ -144,6 +158,7 @@ fn play_both(steps: [Step]) {
     may_approve = model.review.sent is none and model.review.outcome() is not none
     expect team.lee.post_call(team.approving()).status() == if may_approve { 200 } else { 400 }
     expect_same(team, model)
+    expect mail_to(since, "wren").sorted() == writers_mail(team, model.charges.size, may_approve)
   })
 }
 

@@ -1,5 +1,4 @@
-// The mail that tells someone that it's their turn. It's queued in the change that causes it, so
-// it's sent just if that's saved. It never quotes a comment.
+// The mail that tells someone that it's their turn. It never quotes a comment.
 import error
 import json { Json }
 import logging
@@ -7,9 +6,12 @@ import smtp
 import server/backend { Tx }
 import server/jobs
 import server/mail
+import server/saved_state
+import server/store
 import ./access { Seat }
 import ./account
 import ./mail_settings { Mailer }
+import ./pending_mail { PendingMail }
 import ./state { database, State }
 
 pub table News | subject: Str                         | deed: Str {
@@ -20,9 +22,9 @@ pub table News | subject: Str                         | deed: Str {
 }
 
 // `project_id` is none for an invitation, since its reader can't open the project yet.
-data Notice { to: Text, subject: Text, sentence: Text, project_id: Text? }
+pub type Notice { to: Text, subject: Text, sentence: Text, project_id: Text? }
 
-Notice is Json { is_saved = true }
+pub Notice is Json { is_saved = true }
 
 data Outbox {}
 
@@ -32,16 +34,34 @@ Outbox is jobs.Queue {
 }
 
 // Tells some of the team what the person in `seat` has done.
-pub fn tell(db: State, edit tx: Tx, seat: Seat, news: News, user_ids: [Text]) {
-  for id in user_ids {
-    if db.emails.get(id) is some(address) { tell_address(db, edit tx, seat, news, address) }
-  }
+pub fn tell(edit db: State, seat: Seat, news: News, user_ids: [Text]) {
+  tell_addresses(edit db, seat, news, addresses_of(db.emails, user_ids))
 }
 
-pub fn tell_address(db: State, edit tx: Tx, seat: Seat, news: News, to: Str) {
+pub fn tell_addresses(edit db: State, seat: Seat, news: News, addresses: [Text]) {
   sentence = "{account.name_of(db, seat.user_id)} has {news.deed} “{seat.project.title}”."
   project_id = if news is :invited { none } else { some(seat.project_id) }
-  Outbox {}.add(edit tx, seat.user_id, Notice { to, subject: news.subject, sentence, project_id })
+  add_pending(edit db.mail, addresses, news.subject, sentence, project_id)
+}
+
+// Neither of these is handed the State, which is how secrecy.stet knows that they read no marks.
+fn addresses_of(emails: store.Table<Text, Text>, user_ids: [Text]) -> List<Text> {
+  user_ids.filter_map(id => emails.get(id))
+}
+
+fn add_pending(
+  edit pending: PendingMail,
+  addresses: [Text],
+  subject: Str,
+  sentence: Str,
+  project_id: Text?,
+) {
+  for to in addresses { pending.add(Notice { to, subject, sentence, project_id }) }
+}
+
+// This ends every change, so its mail is sent just if it's saved.
+pub fn queue(edit pending: PendingMail, edit tx: Tx) {
+  for notice in pending.take_all() { Outbox {}.add(edit tx, copy tx.user_id, notice) }
 }
 
 // Sends the queued mail until the server stops.
@@ -55,6 +75,8 @@ pub fn send_queued() {
 }
 
 fn send(mailer: Mailer, site_url: Href, job: jobs.Job<Notice>) {
+  claim never uses saved_state.Store  // so that what's sent can't depend on the marks
+
   notice = job.value
   address =
     smtp.Address.parse_international(notice.to) else fail jobs.give_up(error.other("bad address"))

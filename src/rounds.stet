@@ -101,7 +101,7 @@ export mutation send(user: User, edit db: State, edit tx: Tx, seen: Seen<Outgoin
   })
 
   db.projects.put(seat.project_id, project)
-  notices.tell(db, edit tx, seat, :sent, [seat.project.writer_id])
+  notices.tell(edit db, seat, :sent, [seat.project.writer_id])
 }
 
 // Accepts the draft as it's written. That uses no round, so none of its marks are sent.
@@ -115,7 +115,7 @@ export mutation approve(user: User, edit db: State, edit tx: Tx, seen: Seen<Outg
   project.progress.stage = :approved
   project.approval = Approval { lead_id: user.id, at: tx.now }
   db.projects.put(seat.project_id, project)
-  notices.tell(db, edit tx, seat, :approved, [seat.project.writer_id])
+  notices.tell(edit db, seat, :approved, [seat.project.writer_id])
 }
 
 // The user is the lead, the draft is open and settled, and their screen is up to date.

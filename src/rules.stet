@@ -204,6 +204,7 @@ fn marks_leave_no_trace(before: State, after: State) -> Bool {
     ballots,
     finishes,
     rounds,
+    mail: _,  // It has been queued by now. main.stet says which mutations may add any.
   } = after
 
   keeps_secrets = ballots.all_changes(before.ballots, (_, _, _) => false)

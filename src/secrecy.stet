@@ -1,6 +1,6 @@
 // Proofs that the writer can't learn what the client's side has said among themselves, or who has
 // finished. Each runs the real exports in two worlds that differ only in those secrets, and
-// compares what comes of it. Nothing calls them.
+// compares what comes of it, including the mail. Nothing calls them.
 import calls { CallError, Edit, Seen }
 import error { Error }
 import server/backend { Tx, User }
@@ -103,6 +103,7 @@ spec fn look_alike(here: State, there: State) -> Bool {
     ballots: _,
     finishes: _,
     rounds: sent,
+    mail,
   } = here
 
   identical(names, there.names)
@@ -113,6 +114,7 @@ spec fn look_alike(here: State, there: State) -> Bool {
     and identical(additions, there.additions)
     and identical(posted, there.drafts)
     and identical(sent, there.rounds)
+    and identical(mail, there.mail)
 }
 
 // The second world is the first with other secrets.
@@ -247,7 +249,6 @@ pub fn finishing(
 ) -> ProofOnly<Bool> fails nothing {
   claim result
 
-  if is_reviewer(worlds.db, user, id) { return proof_only(true) }
   worlds.agree_on((db, tx) => reviews.set_finished(user, edit db, edit tx, id, draft, is_finished))
 }
 

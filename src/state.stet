@@ -9,6 +9,8 @@ import server/saved_state
 import server/store
 import ./access
 import ./ballot { Ballot, Instruction }
+import ./notices
+import ./pending_mail { PendingMail }
 import ./project { Approval, Progress, Project }
 import ./roles { Role }
 import ./terms { Fee }
@@ -61,6 +63,9 @@ pub type State {
 
   // By project and draft, so a draft can have only one.
   pub rounds: store.Table<(Text, Int), Round> = store.Table(),
+
+  // The mail that this change will send. It's empty between changes.
+  pub mail: PendingMail = PendingMail(),
 }
 
 pub State is store.Tables
@@ -102,6 +107,10 @@ pub State is saved_state.Stored {
   keeps_jobs = true
   staff_role = Role.staff.rank()  // The lowest rank for an export that takes `Staff`.
 
+  fn add_to_change(_before: State, edit after: State, edit tx: saved_state.Tx) {
+    notices.queue(edit after.mail, edit tx)
+  }
+
   // This runs after every change, whichever mutation, job or sign-up made it. If a rule is broken,
   // nothing is saved. Each `proved require` also shows that no mutation can break that rule.
   fn rules(before: State, after: State, edit tx: saved_state.Tx) {
@@ -117,6 +126,7 @@ pub State is saved_state.Stored {
       ballots: _,
       finishes: _,
       rounds: _,
+      mail: _,
     } = after
 
     by = copy tx.user_id
