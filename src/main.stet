@@ -12,6 +12,7 @@ import server/config
 import server/earlier_pages
 import server/http
 import server/jobs
+import server/members
 import server/private_rows
 import server/saved_state
 import ./access
@@ -49,6 +50,9 @@ claim never uses jobs.Queue.add except [
 ]
 
 claim never uses Net.connect except [notices.send, account_mail.send_codes, account_mail.send_links]
+
+// Any other way to disable an account would leave its invitations open.
+claim never uses members.disable except [people.set_disabled]
 
 fn main() {
   system.private_file_modes()  // so that this machine's other users can't read what it saves

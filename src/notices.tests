@@ -20,7 +20,7 @@ fn last_mail(since: Checkpoint, name: Str) -> List<Text> {
 // The subject and the lines of each mail that they've been sent.
 pub fn mail_to(since: Checkpoint, name: Str) -> List<List<Text>> {
   wait(1m)
-  since.outgoing_calls("MAIL {name}@example.com").map(sent => {
+  since.outgoing_calls("MAIL {name.lower_ascii()}@example.com").map(sent => {
     lines = sent.body.lines().filter(line => not line.is_empty()).map(line => Text(line))
     [sent.header("subject")] + lines
   })

@@ -87,11 +87,19 @@ export mutation set_role(staff: Staff, edit _db: State, edit tx: Tx, id: Text, r
 // For someone who has left. They're signed out and can't sign in, and their rows stay.
 export mutation set_disabled(
   staff: Staff,
-  edit _db: State,
+  edit db: State,
   edit tx: Tx,
   id: Text,
   is_disabled: Bool,
 ) {
+  // No invitation of theirs is left to let anyone in, on any project, and everyone else's stay.
+  claim if succeeds {
+    every key: (Text, Text) {
+      was = (old db).invitations.row(key)
+      db.invitations.row(key) == if is_disabled and was?.inviter_id == id { none } else { was }
+    }
+  }
+
   if is_disabled {
     members.disable(edit tx, id, members.as_staff(staff), database)
   } else {

@@ -1,8 +1,10 @@
 import calls { Seen }
+import tasks
 import test_tabs { open_tab }
-import server/scenarios { TestClient, anonymous, checkpoint, wait }
+import server/scenarios { TestClient, anonymous, checkpoint, set_peer, wait }
 import ./account { joined, mailed_code, signed_in }
-import ./cast { with_draft }
+import ./ballot { cut }
+import ./cast { start_project, with_draft }
 import ./invitations
 import ./main { play }
 import ./notices { mail_to }
@@ -10,6 +12,8 @@ import ./people
 import ./projects
 import ./reset
 import ./roles { Role }
+import ./team
+import ./reviews
 
 // Returns someone whom the admin has invited, and their account's id.
 pub fn invited(name: Str, role: Role = :member) -> (TestClient, Text) {
@@ -86,5 +90,84 @@ test "a disabled lead's invitation ends for good, and they're only mailed once t
     cast.wren.send(cast.posting("Draft three"))
     expect mail_to(since, "lee").map(lines => lines[0]) == ["A draft is ready to review"]
     expect kit.send(Server.invitations.mine()).is_empty()
+  })
+}
+
+test "disabling withdraws just that account's invitations, on every project, and its marks stay"
+    with scenarios {
+  play(() => {
+    (cast, admin) = (with_draft(), signed_in("admin"))
+    own_project = start_project(cast.lee)
+    for id in [copy cast.id, copy own_project] {
+      cast.lee.send(Server.invitations.invite(id, "kit@example.com"))
+    }
+
+    cast.mark(cast.lee, 1, cut("Dated"))
+    cast.lee.send(Server.team.make_lead(cast.id, cast.id_of("Rae")))
+    cast.rae.send(Server.invitations.invite(cast.id, "ida@example.com"))
+    for is_disabled in [true, false] {
+      admin.send(Server.people.set_disabled(cast.id_of("Lee"), is_disabled))
+      expect cast.rae.send(Server.team.get(cast.id)).invited == ["ida@example.com"]
+      review = cast.rae.send(Server.reviews.get(cast.id, none)) else never
+      expect review.paragraphs[0].outcome == cut("Dated")
+    }
+
+    expect signed_in("Lee").send(Server.team.get(own_project)).invited.is_empty()
+  })
+}
+
+test "an invitation that races its sender's disabling isn't left open" with scenarios {
+  play(() => {
+    cast = with_draft()
+    callers = [copy cast.lee, signed_in("admin")]
+    racing = [
+      Server.invitations.invite(cast.id, "kit@example.com"),
+      Server.people.set_disabled(cast.id_of("Lee"), true),
+    ]
+    replies = simulate(only: [], () => tasks.map_index(2, i => callers[i].post_call(racing[i])))
+    expect replies[0].status() is 200 | 401 and replies[1].status() == 200
+    expect cast.rae.send(Server.team.get(cast.id)).invited.is_empty()
+  })
+}
+
+test "no kind of news reaches a disabled account, even once it's enabled again" with scenarios {
+  play(() => {
+    (cast, admin) = (with_draft(), signed_in("admin"))
+    cast.mark(cast.rae, 1, cut())
+    (caller, call, name) = match each(notices.News.all) {
+      :invited => (
+        copy cast.wren,
+        Server.invitations.invite(start_project(cast.wren), "SAM@example.com"),
+        "Sam",
+      )
+      :posted => (copy cast.wren, cast.posting("Better"), "Sam")
+      :sent => (copy cast.lee, cast.sending(), "Wren")
+      :approved => (copy cast.lee, cast.approving(), "Wren")
+    }
+
+    wait(1m)
+    since = checkpoint()
+    set_peer("smtp", :down, optional: true)
+    admin.send(Server.people.set_disabled(cast.id_of(name), true))
+    caller.send(call)
+    admin.send(Server.people.set_disabled(cast.id_of(name), false))
+    set_peer("smtp", :ok)
+    wait(20m)
+    expect mail_to(since, name).is_empty()
+  })
+}
+
+test "mail that was held up isn't sent to an account that has been disabled since" with scenarios {
+  play(() => {
+    (cast, admin) = (with_draft(), signed_in("admin"))
+    wait(1m)
+    since = checkpoint()
+    set_peer("smtp", :down)
+    cast.wren.send(cast.posting("Better"))
+    wait(1m)
+    admin.send(Server.people.set_disabled(cast.id_of("Sam"), true))
+    set_peer("smtp", :ok)
+    wait(20m)
+    expect ["rae", "sam"].map(name => mail_to(since, name).size) == [1, 0]
   })
 }
