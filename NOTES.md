@@ -4,7 +4,6 @@
 The first two can harm a client, so settle them before a release.
 - **May the writer replace a lead who hasn't left?** Here they can make any reviewer the lead at any time, and nobody is mailed. That reviewer can then remove the old lead, accept fees and approve the copy. It's meant for when a lead has left, and the alternative is to leave that to staff. If there's no other reviewer, the writer has to start a new project.
 - **Who vouches for the first lead?** Nobody. The writer invites them, and the app can't tell a second account of the writer's from the client. That account could invite the real lead, hand over, and stay on to read the comments. The new lead sees its address, but until they've removed it, the writer can make it the lead again and remove them. The alternative is for the client to start the project and invite the writer.
-- **Should disabling an account take it off its projects?** Here it doesn't. It's still mailed about drafts, and invitations that it sent still let people in, until a lead removes it. Nobody can leave a project by themselves.
 
 ## Rules that must always hold
 A role belongs to one project, so someone can write for one and review another.
@@ -48,9 +47,10 @@ A role belongs to one project, so someone can write for one and review another.
 - A due date can't be in the past when it's set. It's only a reminder, and nothing closes when it passes.
 - When the included rounds run out, the lead can still send one, after accepting its fee. The app records fees, and takes no payments.
 - A round keeps the fee that it was sent at. If the writer adds an included round later, the next one is free.
-- An invitation is to an email address, and lasts until it's answered or withdrawn, or its sender is removed. The writer's invitation to a lead replaces their last.
+- An invitation is to an email address, and lasts until it's answered or withdrawn, or its sender is removed or disabled. Enabling them doesn't bring it back. The writer's invitation to a lead replaces their last.
 - Addresses are compared without their case, and mail about a project goes to the lower-case form.
 - A project has up to 12 reviewers, counting open invitations, and up to 20 included rounds. In a day, by UTC, one person can send 50 invitations, and add 100 projects and drafts in all.
 - Everyone on a project sees its members' and invitees' addresses.
-- A removed reviewer's marks stay. The lead can't be removed until someone else is the lead.
+- A removed reviewer's marks stay. The lead can't be removed until someone else is the lead. Nobody can leave a project by themselves.
 - Mail goes to an invitee, to the reviewers when a draft is posted, and to the writer when a round is sent or the copy is approved. It never quotes a comment.
+- A disabled account keeps its places and its marks. It gets no mail about projects, not even an invitation or one that was still queued, and what it missed isn't sent later.

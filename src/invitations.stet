@@ -83,6 +83,22 @@ pub fn withdraw_all_by(edit open: Invitations, project_id: Str, inviter_id: Str)
   }
 }
 
+pub fn withdraw_on_every_project(edit open: Invitations, inviter_id: Str) {
+  claim every key: (Text, Text) {
+    was = (old open).row(key)
+    identical(open.row(key), if was?.inviter_id == inviter_id { none } else { was })
+  }
+
+  sent = open.all_with_key(it => it.inviter, inviter_id).keys()
+  for done, withdrawn in sent {
+    invariant every key: (Text, Text) {
+      identical(open.row(key), if sent[..done].has(key) { none } else { (old open).row(key) })
+    }
+
+    open.remove(withdrawn)
+  }
+}
+
 spec fn only_loses_rows(was: Invitations, now: Invitations) -> Bool {
   every key: (Text, Text) {
     now.row(key) is none or identical(now.row(key), was.row(key))

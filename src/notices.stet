@@ -6,6 +6,7 @@ import smtp
 import server/backend { Tx }
 import server/jobs
 import server/mail
+import server/members { Members }
 import server/saved_state
 import server/store
 import ./access { Seat }
@@ -61,7 +62,13 @@ fn add_pending(
 
 // This ends every change, so its mail is sent just if it's saved.
 pub fn queue(edit pending: PendingMail, edit tx: Tx) {
-  for notice in pending.take_all() { Outbox {}.add(edit tx, copy tx.user_id, notice) }
+  for notice in pending.take_all() {
+    if not is_disabled(tx.members, notice.to) { Outbox {}.add(edit tx, copy tx.user_id, notice) }
+  }
+}
+
+fn is_disabled(accounts: Members, address: Str) -> Bool {
+  accounts.by_name(address)?.disabled == true
 }
 
 // Sends the queued mail until the server stops.
@@ -75,9 +82,12 @@ pub fn send_queued() {
 }
 
 fn send(mailer: Mailer, site_url: Href, job: jobs.Job<Notice>) {
-  claim never uses saved_state.Store  // so that what's sent can't depend on the marks
+  // What's sent can't depend on the marks, since this can't read them.
+  claim never uses saved_state.Store except [saved_state.Database.members]
 
   notice = job.value
+  if is_disabled(database.members(), notice.to) { return }  // That happened while this waited.
+
   address =
     smtp.Address.parse_international(notice.to) else fail jobs.give_up(error.other("bad address"))
   message = smtp.Mail {

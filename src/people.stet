@@ -7,9 +7,11 @@
 import server/backend { After, Staff, Tx }
 import server/members
 import server/password_reset
+import server/rules
 import ./account
 import ./account { UserName }
 import ./account_mail
+import ./invitations
 import ./roles
 import ./roles { Role }
 import ./state { database, State }
@@ -84,7 +86,7 @@ export mutation set_role(staff: Staff, edit _db: State, edit tx: Tx, id: Text, r
   members.set_role(edit tx, id, role.rank(), members.as_staff(staff), database)
 }
 
-// For someone who has left. They're signed out and can't sign in, and their rows stay.
+// For someone who has left. They're signed out and can't sign in, and their places and marks stay.
 export mutation set_disabled(
   staff: Staff,
   edit db: State,
@@ -102,7 +104,19 @@ export mutation set_disabled(
 
   if is_disabled {
     members.disable(edit tx, id, members.as_staff(staff), database)
+    invitations.withdraw_on_every_project(edit db.invitations, id)
   } else {
     members.enable(edit tx, id, members.as_staff(staff), database)
   }
+}
+
+// An earlier release left these open when it disabled an account.
+pub fn withdraw_invitations_of_disabled() {
+  database.change(rules.no_caller(), (db, tx) => {
+    for member in tx.members.list().items {
+      if member.disabled {
+        invitations.withdraw_on_every_project(edit db.invitations, member.id)
+      }
+    }
+  })
 }

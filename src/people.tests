@@ -146,11 +146,11 @@ test "no kind of news reaches a disabled account, even once it's enabled again" 
     }
 
     wait(1m)
-    since = checkpoint()
+    (since, id) = (checkpoint(), cast.id_of(name))
     set_peer("smtp", :down, optional: true)
-    admin.send(Server.people.set_disabled(cast.id_of(name), true))
+    admin.send(Server.people.set_disabled(id, true))
     caller.send(call)
-    admin.send(Server.people.set_disabled(cast.id_of(name), false))
+    admin.send(Server.people.set_disabled(id, false))
     set_peer("smtp", :ok)
     wait(20m)
     expect mail_to(since, name).is_empty()

@@ -83,10 +83,13 @@ pub ProjectIndexes is store.Indexes<Text, Project> {
   }
 }
 
-pub data InvitationIndexes { address: store.Index<Text> }
+pub data InvitationIndexes { address: store.Index<Text>, inviter: store.Index<Text> }
 
 pub InvitationIndexes is store.Indexes<(Text, Text), Invitation> {
-  fn add_keys(edit self, key: (Text, Text), _invitation: Invitation) { @address.add(key.1) }
+  fn add_keys(edit self, key: (Text, Text), invitation: Invitation) {
+    @address.add(key.1)
+    @inviter.add(invitation.inviter_id)
+  }
 }
 
 pub const database = saved_state.Database<State>.new()
