@@ -2,13 +2,18 @@
 import test_tabs { BrowserTab, css }
 import server/scenarios { becomes_true, wait }
 import ./ballot { change, cut, keep }
-import ./cast { with_draft }
+import ./cast { with_draft, with_team }
+import ./invitations
 import ./main { play }
 
 with scenarios, test_tabs
 
 fn listed(tab: BrowserTab) -> List<Text> {
   tab.texts(css(".round-list .numeral, .round-list .verdict, .round-list p"))
+}
+
+fn left_out(tab: BrowserTab) -> List<Text> {
+  tab.texts(css(".left-out .numeral, .left-out .who, .left-out .comment"))
 }
 
 test "the lead settles and sends, and the writer's open screen gets just the clean list" {
@@ -148,5 +153,63 @@ test "the lead isn't offered to approve a draft that has replaced the one that t
     lee.click("Approve as it is")
     lee.click("Approve")
     expect lee.is_visible("Lee approved this as the final copy on Mar 1, 2027.")
+  })
+}
+
+test "both dialogs show the comment that would be left out, and who hasn't joined" {
+  play(() => {
+    team = with_team()
+    team.wren.send(team.posting("One.\n\nTwo.\n\nThree."))
+    team.mark(team.rae, 1, keep("Lovely"))
+    team.mark(team.sam, 1, keep("But fix the typo"))
+    team.mark(team.rae, 2, cut("Too long"))
+    team.mark(team.sam, 2, cut("Too long"))
+    team.mark(team.rae, 3, change("Warmer"))
+    team.mark(team.sam, 3, cut("Dull"))
+    team.lee.send(team.settling(3, change("Warmer")))
+    team.lee.send(Server.invitations.invite(team.id, "kit@example.com"))
+
+    list = "¶ 1|Keep|Lovely|One.|¶ 2|Cut|Too long|Two.|¶ 3|Change|Warmer|Three."
+    lee = team.lee.open_tab("/projects/{team.id}")
+    for button in ["Approve as it is", "Send round 1"] {
+      lee.click(button)
+      expect left_out(lee) == ["¶ 1", "Sam", "But fix the typo"]
+      expect listed(lee).join("|") == list
+      expect lee.is_visible("Invited, and yet to answer: kit@example.com.")
+      lee.click("Go back")
+    }
+
+    lee.click("Send round 1")
+    lee.click("Send to Wren")
+    wren = team.wren.open_tab("/projects/{team.id}")
+    expect listed(wren).join("|") == list
+    expect wren.texts(css(".comment")) == ["Lovely", "Too long", "Warmer"]
+  })
+}
+
+test "a comment that's left out while a dialog is open stops the lead's press, once" {
+  play(() => {
+    (opening, confirming, outcome) = each(
+      ("Send round 1", "Send to Wren", "1 of 2 included rounds left"),
+      ("Approve as it is", "Approve", "Approved"),
+    )
+    team = with_draft()
+    team.mark(team.rae, 2, cut())
+    team.mark(team.rae, 1, keep("Lovely"))
+    team.lee.send(team.settling(1, keep("Lovely")))
+    lee = team.lee.open_tab("/projects/{team.id}")
+    lee.click(opening)
+    expect lee.count(css(".left-out")) == 0 and not lee.has_text(css("dialog"), "Invited")
+
+    team.mark(team.sam, 1, keep("But fix the typo"))
+    wait(each(0s, 5s))  // The press may come before the page has heard, or after.
+    lee.click(confirming)
+    wait(5s)
+    expect lee.is_visible("2 of 2 included rounds left") and not lee.is_visible(outcome)
+    expect lee.has_text(css("dialog"), "has changed since")
+    expect left_out(lee) == ["¶ 1", "Sam", "But fix the typo"]
+
+    lee.click(confirming)
+    expect lee.is_visible(outcome)
   })
 }
