@@ -14,14 +14,18 @@ import ./rounds { Item }
 import ./terms { Terms }
 
 // With so few things to say, marks often agree with each other and with the pick.
-type Opinion = fine | warmer | shorter | dull
+type Opinion = fine | lovely | typo | warmer | shorter | dull
 
 table Opinion.instruction(self) -> Instruction {
   :fine    => keep()
+  :lovely  => keep("Lovely")
+  :typo    => keep("But fix the typo")
   :warmer  => change("Warmer")
   :shorter => change("Shorter")
   :dull    => cut("Dull")
 }
+
+fn Opinion.is_keep(self) -> Bool { self is :fine | :lovely | :typo }
 
 type Person = lee | rae | sam
 
@@ -41,6 +45,7 @@ type Steps = List<Step> where it.size <= 19
 // The review of a draft that has one paragraph.
 data ModelReview {
   marks: List<Opinion?> = [none, none, none],
+  marking_order: List<Person> = [],
   finished: List<Bool> = [false, false, false],
   pick: Opinion? = none,
   is_pick_stale: Bool = false,
@@ -48,11 +53,22 @@ data ModelReview {
 }
 
 fn ModelReview.outcome(self) -> Opinion? {
-  said = @marks.filter_map(mark => mark)
-  first = said.first() else :fine
-  agreed = if said.all(opinion => opinion == first) { some(first) } else { none }
+  said = @marking_order.filter_map(person => @marks[Int(person)])
+  first = said.first_where(opinion => opinion is not :fine) else :fine
+  is_agreed = said.all(opinion => opinion == first) or said.all(opinion => opinion.is_keep())
+  agreed = if is_agreed { some(first) } else { none }
   if @pick is none { return agreed }
   if @is_pick_stale and agreed != @pick { none } else { @pick }
+}
+
+fn ModelReview.left_out(self) -> List<(Text, Instruction)> {
+  sent = @outcome() else return []
+  if @pick is not none and not @is_pick_stale { return [] }
+  @marking_order.filter_map(person => {
+    opinion = try @marks[Int(person)]
+    if opinion is :fine or opinion == sent { return none }
+    (Text(person.name), opinion.instruction())
+  })
 }
 
 // `charges` says, for each round that was sent, whether it had a fee.
@@ -67,7 +83,7 @@ fn Model.apply(edit self, step: Step) -> Bool {
     :settle(pick) => @review = ModelReview { ..@review, pick, is_pick_stale: false }
     :finish(person, is_finished) => @review.finished[Int(person)] = is_finished
     :send => {
-      if (@review.outcome() else :fine) is :fine { return false }
+      if (@review.outcome() else :fine).is_keep() { return false }
       @review.sent = @review.outcome()
       @charges.push(@rounds_left == 0)
       if @rounds_left > 0 { @rounds_left -= 1 }
@@ -82,6 +98,8 @@ fn Model.apply(edit self, step: Step) -> Bool {
 fn ModelReview.set_mark(edit self, person: Person, mark: Opinion?) {
   if mark != @marks[Int(person)] and mark != @pick { @is_pick_stale = true }
   @marks[Int(person)] = mark
+  if not @marking_order.has(person) { @marking_order.push(person) }
+  if mark is none { @marking_order.retain(other => other != person) }
 }
 
 // Returns whether the server allowed the step. A broken rule's 500 doesn't count as a refusal.
@@ -118,6 +136,8 @@ fn expect_same(team: Cast, model: Model) {
   }
 
   expect review.reviewers.map(it => it.is_finished) == model.review.finished[1..]
+  expect review.left_out.map(it => (it.author.lower_ascii(), it.instruction))
+    == model.review.left_out()
 
   list = team.wren.send(Server.drafts.get(team.id, none))?.round?.items
   if model.review.sent is some(sent) {
@@ -173,4 +193,10 @@ test "they agree through a reopened pick, an extra round and an added one" with 
   reopened: List<Step> = [:settle(:warmer), :unmark(:rae), :send, :settle(:shorter), :send, :send]
   next_round: List<Step> = [:post, :mark(:lee, :dull), :send]
   play_both(disputed + reopened + next_round + [Step.add_round] + next_round)
+}
+
+test "they agree on what's left out, as a pick is made and goes out of date" with scenarios {
+  agreed: List<Step> = [:mark(:lee, :fine), :mark(:sam, :lovely), :mark(:rae, :typo)]
+  picked: List<Step> = [:settle(:lovely), :mark(:lee, :lovely), :unmark(:lee), :unmark(:sam)]
+  play_both(agreed + picked)
 }

@@ -6,6 +6,7 @@ import server/private_rows { Private }
 import ./access { Action, Seat }
 import ./account
 import ./ballot { Ballot, Instruction, Pick }
+import ./left_out { LeftOut }
 import ./rounds { Outgoing }
 import ./state { State }
 
@@ -40,10 +41,17 @@ pub data Review {
   paragraphs: List<ReviewedParagraph>,
   reviewers: List<Reviewer>,
   outgoing: Outgoing,
+  left_out: List<LeftOut>,
 }
 
 // Gives the latest draft's review if there's no `draft`. The writer always gets none.
 export query get(user: User, db: State, project_id: Text, draft: Int?) -> Review? {
+  // It has every comment that the round would lose, and those are the ones that the lead confirms.
+  claim if succeeds and result is some(review) {
+    left_out.lists_all(review.left_out, db, access.saved_ballots(db, project_id, review.draft))
+      and review.outgoing.left_out_digest == left_out.digest(review.left_out)
+  }
+
   seat = access.seat(db, user, project_id, :read)
   client = try access.client_side(seat)
   number = draft else seat.project.progress.draft
@@ -61,7 +69,8 @@ export query get(user: User, db: State, project_id: Text, draft: Int?) -> Review
       name: account.name_of(db, id),
       is_finished: client.has_finished(db, number, id),
     }),
-    outgoing: rounds.outgoing(seat, number, ballots),
+    outgoing: rounds.outgoing(seat, number, ballots, []),
+    left_out: [],
   }
 }
 

@@ -3,6 +3,7 @@ import calls { Seen }
 import server/backend { Tx, User }
 import ./access { Seat }
 import ./ballot { Ballot, Instruction }
+import ./left_out { LeftOut }
 import ./notices
 import ./project { Approval }
 import ./state { Round, State }
@@ -12,15 +13,23 @@ import ./terms { Fee }
 pub data Item { key paragraph: Int, instruction: Instruction }
 
 // What the lead is shown before they send a round. `fee` is none for one that's included.
-pub data Outgoing { project_id: Text, draft: Int, number: Int, items: List<Item>, fee: Fee? }
+pub data Outgoing {
+  project_id: Text,
+  draft: Int,
+  number: Int,
+  items: List<Item>,
+  left_out_digest: Text,
+  fee: Fee?,
+}
 
-pub fn outgoing(seat: Seat, draft: Int, ballots: [Ballot]) -> Outgoing {
+pub fn outgoing(seat: Seat, draft: Int, ballots: [Ballot], unsent: List<LeftOut>) -> Outgoing {
   allowance = seat.project.allowance
   Outgoing {
     project_id: seat.project_id,
     draft,
     number: allowance.rounds_sent() + 1,
     items: items_of(ballots.map(ballot => ballot.outcome())),
+    left_out_digest: left_out.digest(unsent),
     fee: allowance.next_fee(),
   }
 }
@@ -80,6 +89,8 @@ export mutation send(user: User, edit db: State, edit tx: Tx, seen: Seen<Outgoin
       and round.fee == seen.value.fee
   }
 
+  claim if succeeds { confirms_what_is_lost(old db, seen.value) }
+
   seat = access.seat(db, user, seen.value.project_id, :decide)
   instructions = settled_instructions(db, seat, seen)
   if not instructions.any(instruction => instruction.asks_for_work()) {
@@ -107,6 +118,7 @@ export mutation send(user: User, edit db: State, edit tx: Tx, seen: Seen<Outgoin
 // Accepts the draft as it's written. That uses no round, so none of its marks are sent.
 export mutation approve(user: User, edit db: State, edit tx: Tx, seen: Seen<Outgoing>) {
   claim succeeds == may_end_review(old db, user.id, seen.value)
+  claim if succeeds { confirms_what_is_lost(old db, seen.value) }
 
   seat = access.seat(db, user, seen.value.project_id, :decide)
   _ = settled_instructions(db, seat, seen)
@@ -131,6 +143,13 @@ spec fn may_end_review(db: State, user_id: Str, shown: Outgoing) -> Bool {
     and shown.fee == project.allowance.next_fee()
 }
 
+spec fn confirms_what_is_lost(db: State, shown: Outgoing) -> Bool {
+  any comments: List<LeftOut> {
+    left_out.lists_all(comments, db, access.saved_ballots(db, shown.project_id, shown.draft))
+      and left_out.digest(comments) == shown.left_out_digest
+  }
+}
+
 // Fails unless the draft is still open, all settled, and just as the lead saw it.
 fn settled_instructions(db: State, seat: Seat, seen: Seen<Outgoing>) -> List<Instruction> {
   // `send` claims these of the round that it saves, and its proof is much steadier with them.
@@ -148,7 +167,7 @@ fn settled_instructions(db: State, seat: Seat, seen: Seen<Outgoing>) -> List<Ins
   }
 
   seen.check_unchanged(
-    outgoing(seat, draft, ballots),
+    outgoing(seat, draft, ballots, []),
     message: "This round has changed since you saw it. Check it, and then try again.",
   )
   ballots.map(ballot => ballot.outcome() else panic("they're all settled"))
