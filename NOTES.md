@@ -17,7 +17,7 @@ A role belongs to one project, so someone can write for one and review another.
 
 1. A round is never sent while a paragraph has an unsettled disagreement.
 2. A sent round has one instruction for each paragraph: the one that the reviewers agreed on, or that the lead picked.
-3. The writer never sees an unsent or overruled comment, and can't tell whether there are any.
+3. The writer never sees an unsent or overruled comment, and can't tell whether there are any, on screen or by mail.
 4. Sending the same round twice, or from two screens, uses up only one round.
 5. The rounds that are counted as used are exactly those that were sent.
 6. Nobody is charged while an included round remains, or charged a fee that the lead wasn't shown.
@@ -27,6 +27,7 @@ A role belongs to one project, so someone can write for one and review another.
 10. Once the lead has joined, the terms can only get better for the client.
 11. The writer is never one of the reviewers, and can't add any once the lead has joined. The lead always is one.
 12. A pick never settles an objection that was made after it.
+13. No comment is left out of a sent round unless an up-to-date pick overruled it, or the lead confirmed that it would be left out.
 
 ## Other rules that a user would notice
 - Anyone may join, and nothing is ever deleted. The daily limits below are for each account, so someone with many accounts can still fill the server.
@@ -35,11 +36,12 @@ A role belongs to one project, so someone can write for one and review another.
 - A comment or a draft that's typed and not saved stays on that device for its author, even after they sign out.
 - Reviewers see each other's marks, so that they can come to agree before the lead has to choose.
 - Two "change" marks disagree unless their comments are the same. Two "keep" marks agree whatever their comments say, and so do two "cut" marks. Only the first of those comments is sent, unless the lead picks another.
-- Silence doesn't disagree. A paragraph that nobody has marked is kept, and the lead may send before everyone has finished. They're told who hasn't.
+- Silence doesn't disagree. A paragraph that nobody has marked is kept, and the lead may send before everyone has finished. They're told who hasn't, and who has yet to answer an invitation.
 - The lead marks paragraphs like any reviewer, and their mark has no special weight. To settle one, they pick a mark or write their own instruction, and may do that even where nobody disagrees.
 - If a paragraph's marks change while the lead is writing their own instruction, their first press to save it is stopped. "Use this" isn't stopped once the change is on their screen, however briefly.
 - If a settled paragraph's marks change, the lead has to settle it again, unless the new mark is the same as the pick, or the marks now agree, and would send just that instruction by themselves.
 - The writer's list doesn't say whose words they were, and leaves out paragraphs that are kept without comment.
+- The send dialog lists, apart from the round, each comment that won't be sent, with its paragraph and author. It skips a paragraph that has an up-to-date pick or is still unsettled, and a comment whose words are being sent for that paragraph. The approve dialog shows both lists. If either changes while a dialog is open, the next press is stopped.
 - A round has to ask for at least one change or cut.
 - Approving also needs every disagreement settled. It's free and final, and sends no comments.
 - The writer can replace a draft that's in review, which uses no round. The new one starts unmarked, and the client's side can still read the old one's marks.

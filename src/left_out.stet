@@ -11,6 +11,23 @@ pub data LeftOut { paragraph: Int, author: Text, instruction: Instruction }
 
 pub LeftOut is Json
 
+// An unsettled paragraph has none yet, since the lead still has to choose among its comments.
+pub fn find(db: State, ballots: [Ballot]) -> List<LeftOut> {
+  claim lists_all(result, db, ballots)
+
+  var comments = List<LeftOut>()
+  for index, ballot in ballots {
+    if ballot.pick is some(pick) and pick.is_current { continue }
+    sent = ballot.outcome() else continue
+    for id, instruction in ballot.marks {
+      if instruction.comment.is_empty() or instruction.comment == sent.comment { continue }
+      comments.push(LeftOut { paragraph: index + 1, author: account.name_of(db, id), instruction })
+    }
+  }
+
+  comments
+}
+
 // The lead confirms this in place of the comments, which can be far larger than a request may be.
 pub fn digest(comments: List<LeftOut>) -> Text { codec.hex(sha256.sha256(json.encode(comments))) }
 

@@ -40,6 +40,7 @@ pub data Review {
   my_id: Text,
   paragraphs: List<ReviewedParagraph>,
   reviewers: List<Reviewer>,
+  invited: List<Text>,
   outgoing: Outgoing,
   left_out: List<LeftOut>,
 }
@@ -56,6 +57,7 @@ export query get(user: User, db: State, project_id: Text, draft: Int?) -> Review
   client = try access.client_side(seat)
   number = draft else seat.project.progress.draft
   ballots = client.ballots(db, number)
+  unsent = left_out.find(db, ballots)
   colleagues = seat.project.reviewer_ids.filter(id => id != seat.project.lead_id)
   Review {
     draft: number,
@@ -69,8 +71,9 @@ export query get(user: User, db: State, project_id: Text, draft: Int?) -> Review
       name: account.name_of(db, id),
       is_finished: client.has_finished(db, number, id),
     }),
-    outgoing: rounds.outgoing(seat, number, ballots, []),
-    left_out: [],
+    invited: db.invited_to(project_id),
+    outgoing: rounds.outgoing(seat, number, ballots, unsent),
+    left_out: unsent,
   }
 }
 

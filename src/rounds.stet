@@ -133,12 +133,14 @@ export mutation approve(user: User, edit db: State, edit tx: Tx, seen: Seen<Outg
 // The user is the lead, the draft is open and settled, and their screen is up to date.
 spec fn may_end_review(db: State, user_id: Str, shown: Outgoing) -> Bool {
   project = db.projects.row(shown.project_id) else return false
-  outcomes = access.saved_ballots(db, shown.project_id, shown.draft).map(ballot => ballot.outcome())
+  ballots = access.saved_ballots(db, shown.project_id, shown.draft)
+  outcomes = ballots.map(ballot => ballot.outcome())
   project.lead_id == user_id
     and project.reviewer_ids.has(user_id)
     and project.progress.is_reviewing(shown.draft)
     and outcomes.all(outcome => outcome is not none)
     and shown.items == items_of(outcomes)
+    and shown.left_out_digest == left_out.digest(left_out.find(db, ballots))
     and shown.number == project.allowance.rounds_sent() + 1
     and shown.fee == project.allowance.next_fee()
 }
@@ -167,7 +169,7 @@ fn settled_instructions(db: State, seat: Seat, seen: Seen<Outgoing>) -> List<Ins
   }
 
   seen.check_unchanged(
-    outgoing(seat, draft, ballots, []),
+    outgoing(seat, draft, ballots, left_out.find(db, ballots)),
     message: "This round has changed since you saw it. Check it, and then try again.",
   )
   ballots.map(ballot => ballot.outcome() else panic("they're all settled"))

@@ -132,6 +132,28 @@ test "a round isn't sent with a comment or a fee that the lead hasn't seen" {
   })
 }
 
+test "a review doesn't end if its left-out comments have changed in any way since they were seen" {
+  play(() => {
+    team = with_draft()
+    for paragraph in [1, 2] { team.mark(team.rae, paragraph, cut("Dated")) }
+    team.mark(team.sam, 1, cut("Dull"))
+    (list, behind) = (team.outgoing().items, [team.sending(), team.approving()])
+
+    team.mark(team.sam, 1, none)
+    match each("words", "paragraph", "author", "removed") {
+      "words" => team.mark(team.sam, 1, cut("Untrue"))
+      "paragraph" => team.mark(team.sam, 2, cut("Dull"))
+      "author" => team.mark(team.lee, 1, cut("Dull"))
+      else => {}
+    }
+
+    expect team.outgoing().items == list
+    for ending in behind {
+      expect team.lee.send(ending) fails e and e.message.contains("has changed since you saw it")
+    }
+  })
+}
+
 test "a round that asks for nothing is refused, and approving is free and final" {
   play(() => {
     team = with_draft()

@@ -271,22 +271,26 @@ pub fn approving(worlds: Worlds, user: User, seen: Seen<Outgoing>) -> ProofOnly<
 // Whatever marks led to the list that the lead was shown, ending the review leaves the writer the
 // same things to see.
 
+// The lead may have confirmed different left-out comments in each world.
 pub fn sending_tells_only_the_list(
   worlds: Worlds,
   lead: User,
-  seen: Seen<Outgoing>,
+  seen_here: Seen<Outgoing>,
+  seen_there: Seen<Outgoing>,
 ) -> ProofOnly<Bool> fails nothing {
   claim result
 
+  (shown, other) = (seen_here.value, seen_there.value)
+  if shown.project_id != other.project_id or shown.draft != other.draft { return proof_only(true) }
   var here = copy worlds.db, there = with_secrets(worlds.db, worlds.other_secrets)
   var tx_here = copy worlds.tx, tx_there = copy worlds.tx
-  spec is_same_list = outcomes(here, seen.value) == outcomes(there, seen.value)
+  spec is_same_list = outcomes(here, seen_here.value) == outcomes(there, seen_there.value)
 
   // allow(lost-edit): nothing in a proof is saved
-  rounds.send(lead, edit here, edit tx_here, seen) catch _ { return proof_only(true) }
+  rounds.send(lead, edit here, edit tx_here, seen_here) catch _ { return proof_only(true) }
 
   // allow(lost-edit): nothing in a proof is saved
-  rounds.send(lead, edit there, edit tx_there, seen) catch _ { return proof_only(true) }
+  rounds.send(lead, edit there, edit tx_there, seen_there) catch _ { return proof_only(true) }
   proof_only(not is_same_list or look_alike(here, there))
 }
 

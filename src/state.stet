@@ -74,6 +74,11 @@ pub fn State.paragraph_count(self, project_id: Str, draft: Int) -> Size {
   @drafts.get((project_id, draft))?.paragraphs.size else 0
 }
 
+// The addresses that have an open invitation.
+pub fn State.invited_to(self, project_id: Str) -> List<Text> {
+  @invitations.all().under(project_id).keys().map(key => key.1)
+}
+
 pub data ProjectIndexes { member: store.Index<Text> }
 
 pub ProjectIndexes is store.Indexes<Text, Project> {

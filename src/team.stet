@@ -20,7 +20,7 @@ export query get(user: User, db: State, project_id: Text) -> Team {
     role: try project.role_of(id),
   })
 
-  Team { members, invited: db.invitations.all().under(project_id).keys().map(key => key.1) }
+  Team { members, invited: db.invited_to(project_id) }
 }
 
 export mutation make_lead(user: User, edit db: State, project_id: Text, reviewer_id: Text) {

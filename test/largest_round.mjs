@@ -1,6 +1,7 @@
 #!/usr/bin/env node
 // Takes the largest review that the limits allow through the built server: 12 reviewers disagree
-// about each of 200 paragraphs, in comments of 1,000 characters of up to four bytes each.
+// about each of 200 paragraphs, in comments of 1,000 characters of up to four bytes each. Then
+// they agree about the next draft in different words, which leaves out the most comments.
 import assert from "node:assert/strict";
 import { spawn } from "node:child_process";
 import { setTimeout as sleep } from "node:timers/promises";
@@ -56,25 +57,34 @@ for (let index = 0; index < 12; index++) {
 }
 
 const text = Array(200).fill("𝔞".repeat(498)).join("\n\n");
-const { progress } = await writer("projects/get", { project_id });
-await writer("drafts/post", { project_id, seen: progress, new_draft: { text, note: "" } });
+const place = (draft, paragraph) => ({ project_id, draft, paragraph });
+const markBy = (index, verdict = "change") => ({ verdict, comment: index.toString(12) + "𝔟".repeat(999) });
 
-const place = paragraph => ({ project_id, draft: 1, paragraph });
-const markBy = index => ({ verdict: "change", comment: index.toString(12) + "𝔟".repeat(999) });
-await Promise.all(reviewers.map(async (reviewer, index) => {
-  for (let paragraph = 1; paragraph <= 200; paragraph++) {
-    await reviewer("reviews/mark", { place: place(paragraph), seen: null, instruction: markBy(index) });
-  }
-}));
+async function postAndMark(draft, verdict) {
+  const { progress } = await writer("projects/get", { project_id });
+  await writer("drafts/post", { project_id, seen: progress, new_draft: { text, note: "" } });
+  await Promise.all(reviewers.map(async (reviewer, index) => {
+    for (let paragraph = 1; paragraph <= 200; paragraph++) {
+      await reviewer("reviews/mark", { place: place(draft, paragraph), seen: null, instruction: markBy(index, verdict) });
+    }
+  }));
+}
 
+await postAndMark(1, "change");
 const lead = reviewers[0];
 for (const { number, debate } of (await lead("reviews/get", { project_id })).paragraphs) {
   assert.equal(debate.marks.length, 12);
-  await lead("reviews/settle", { place: place(number), seen: debate, instruction: markBy(number % 12) });
+  await lead("reviews/settle", { place: place(1, number), seen: debate, instruction: markBy(number % 12) });
 }
 await lead("rounds/send", { seen: (await lead("reviews/get", { project_id })).outgoing });
 
 const { round } = await writer("drafts/get", { project_id });
 assert.equal(round.items.length, 200);
 for (const item of round.items) assert.deepEqual(item.instruction, markBy(item.paragraph % 12));
+
+await postAndMark(2, "cut");
+const { left_out, outgoing } = await lead("reviews/get", { project_id });
+assert.equal(left_out.length, 11 * 200);
+await lead("rounds/send", { seen: outgoing });
+assert.deepEqual((await writer("drafts/get", { project_id })).round.items, outgoing.items);
 server.kill();

@@ -12,3 +12,5 @@ li > div { display: grid; gap: 0.3rem; max-width: 46rem }
   font: 1rem/1.5 var(--font-copy);
   white-space: pre-line;
 }
+
+.left-out { border-color: var(--change) }

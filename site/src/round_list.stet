@@ -1,11 +1,22 @@
 // The single clean list. The lead checks it before sending, and the writer works from it.
 import ../../src/ballot { Instruction }
+import ../../src/left_out { LeftOut }
 import ../../src/rounds { Item }
 import ./instructions { verdict_title, VerdictLabel }
 
 pub view RoundList(items: [Item], paragraphs: [Text]) {
   live unlisted = paragraphs.size - items.size
 
+  <ItemList items={items} paragraphs={paragraphs}/>
+  if @unlisted == 1 { <p class="muted">"Keep the other paragraph as written."</p> }
+  if @unlisted > 1 {
+    <p class="muted">
+      "Keep the other {@unlisted.with_noun("paragraph", "paragraphs")} as written."
+    </p>
+  }
+}
+
+pub view ItemList(items: [Item], paragraphs: [Text]) {
   <ol class="round-list">
     for item in items {
       <li>
@@ -20,12 +31,30 @@ pub view RoundList(items: [Item], paragraphs: [Text]) {
       </li>
     }
   </ol>
-  if @unlisted == 1 { <p class="muted">"Keep the other paragraph as written."</p> }
-  if @unlisted > 1 {
-    <p class="muted">
-      "Keep the other {@unlisted.with_noun("paragraph", "paragraphs")} as written."
-    </p>
-  }
+}
+
+pub view LeftOutList(comments: [LeftOut]) {
+  if comments.is_empty() { return }
+  <div class="card stack left-out">
+    <hgroup>
+      <h3>"{comments.size.with_noun("other comment", "other comments")} won't be sent"</h3>
+      <p>"Where marks agree, the list has only one of their comments."</p>
+    </hgroup>
+    <ol>
+      for index, comment in comments key index {
+        <li>
+          <span class="numeral">"¶ {comment.paragraph}"</span>
+          <div>
+            <div class="row">
+              <VerdictLabel verdict={comment.instruction.verdict}/>
+              <span class="muted who">{comment.author}</span>
+            </div>
+            <p class="comment">{comment.instruction.comment}</p>
+          </div>
+        </li>
+      }
+    </ol>
+  </div>
 }
 
 // The list as plain text, for a writer who works in another program.

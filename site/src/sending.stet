@@ -8,7 +8,7 @@ import ../../src/projects { Overview }
 import ../../src/reviews { Review }
 import ../../src/rounds
 import ./allowance { price }
-import ./round_list { RoundList }
+import ./round_list { ItemList, LeftOutList, RoundList }
 
 type Ending = sending | approving
 
@@ -40,7 +40,12 @@ pub view EndingButtons(project: Overview, draft: ShownDraft, review: Review) {
       is_settled={@is_settled}
       on.close={@asking = none}
     />
-    some(:approving) => <ApproveDialog project={project} review={review} on.close={@asking = none}/>
+    some(:approving) => <ApproveDialog
+      project={project}
+      draft={draft}
+      review={review}
+      on.close={@asking = none}
+    />
     none => {}
   }
 }
@@ -58,9 +63,10 @@ view SendDialog(project: Overview, draft: ShownDraft, review: Review, is_settled
       <hgroup>
         // With the focus here, a long list opens at its top.
         <h2 tabindex="-1" autofocus>"Send round {@outgoing.number}?"</h2>
-        <p>"This is all that {project.writer} will see. It can't be changed afterward."</p>
+        <p>"This list is all that {project.writer} will see. It can't be changed afterward."</p>
       </hgroup>
       <RoundList items={@outgoing.items} paragraphs={draft.paragraphs}/>
+      <LeftOutList comments={review.left_out}/>
       <StillReviewing review={review}/>
       if not is_settled {
         <p class="alert danger">"A new disagreement has come in. Go back and settle it first."</p>
@@ -81,14 +87,14 @@ view SendDialog(project: Overview, draft: ShownDraft, review: Review, is_settled
   </dialog.Dialog>
 }
 
-view ApproveDialog(project: Overview, review: Review, on.close) {
+view ApproveDialog(project: Overview, draft: ShownDraft, review: Review, on.close) {
   live decision = calls.deciding_on(review.outgoing)
   live requests = request_count(review)
 
-  <dialog.Dialog aria-label="Approve this draft" on.close={on.close()}>
+  <dialog.Dialog class="send-dialog" aria-label="Approve this draft" on.close={on.close()}>
     <form on.submit={await Server.rounds.approve(@decision.seen)}>
       <hgroup>
-        <h2>"Approve draft {review.draft} as final?"</h2>
+        <h2 tabindex="-1" autofocus>"Approve draft {review.draft} as final?"</h2>
         <p>"That finishes the project, and can't be undone. It uses no round."</p>
       </hgroup>
       if @requests > 0 {
@@ -96,6 +102,11 @@ view ApproveDialog(project: Overview, review: Review, on.close) {
           "{project.writer} will never see your team's {@requests.with_noun("request", "requests")} to change or cut."
         </p>
       }
+      if not review.outgoing.items.is_empty() {
+        <h3>"This list won't be sent"</h3>
+        <ItemList items={review.outgoing.items} paragraphs={draft.paragraphs}/>
+      }
+      <LeftOutList comments={review.left_out}/>
       <StillReviewing review={review}/>
       <footer>
         <button type="button" class="ghost" on.click={on.close()}>"Go back"</button>
@@ -110,5 +121,8 @@ view StillReviewing(review: Review) {
 
   if not @names.is_empty() {
     <p class="alert">"Still reviewing: {locale.list(@names)}."</p>
+  }
+  if not review.invited.is_empty() {
+    <p class="alert">"Invited, and yet to answer: {locale.list(review.invited)}."</p>
   }
 }
