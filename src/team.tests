@@ -1,8 +1,9 @@
 import test_tabs { css }
 import server/scenarios { becomes_true }
 import ./account { joined }
-import ./cast { start_project, with_team }
+import ./cast { bring_in, start_project, with_team }
 import ./main { play }
+import ./projects
 
 with scenarios
 
@@ -16,6 +17,19 @@ test "only a reviewer can be made the lead, and only by the lead or the writer" 
     team.wren.send(promoting)
     roles = team.lee.send(Server.team.get(team.id)).members.map(member => member.role)
     expect roles == [:writer, :reviewer, :lead, :reviewer]
+  })
+}
+
+test "the writer can't take the lead's place back for a second account of their own" {
+  play(() => {
+    (wren, twin, lee) = (joined("Wren"), joined("Twin"), joined("Lee"))
+    id = start_project(wren)
+    bring_in(wren, id, twin, "Twin")
+    bring_in(twin, id, lee, "Lee")
+    [_, twin_id, lee_id] = wren.send(Server.team.get(id)).members.map(it => it.id) else never
+    twin.send(Server.team.make_lead(id, lee_id))
+    expect wren.send(Server.team.make_lead(id, twin_id)) fails e and e.kind is :forbidden
+    expect lee.send(Server.projects.get(id)).role == :lead
   })
 }
 
