@@ -21,6 +21,9 @@ pub fn Progress.is_reviewing(self, draft: Int) -> Bool { @stage is :reviewing an
 
 pub data Approval { lead_id: Text, at: Moment }
 
+// The writer has asked for this reviewer to take over from the lead.
+pub data LeadRequest { reviewer_id: Text, asked_at: Moment }
+
 // The lead is one of the reviewers. There are none until the writer's invitation is accepted.
 pub data Project {
   title: Title,
@@ -32,6 +35,7 @@ pub data Project {
   writer_id: Text,
   lead_id: Text? = none,
   reviewer_ids: List<Text> = [],
+  lead_request: LeadRequest? = none,
 } where not reviewer_ids.has(writer_id)
 
 pub fn Project.role_of(self, user_id: Str) -> ProjectRole? {

@@ -39,12 +39,36 @@ fn changes_team_properly(before: State, after: State, by: Str) -> Bool {
   })
 }
 
-fn replaces_lead_properly(before: State, after: State, by: Str) -> Bool {
+fn replaces_lead_properly(before: State, after: State, tx: saved_state.Tx) -> Bool {
   after.projects.all_changes(before.projects, (_, old_project, now) => {
     was = old_project else return true
     lead_id = was.lead_id else return true
     new_lead_id = now?.lead_id else return false
-    new_lead_id == lead_id or by == lead_id or by == was.writer_id
+    if new_lead_id == lead_id or tx.user_id == lead_id { return true }
+
+    request = was.lead_request else return false
+    tx.user_id == was.writer_id
+      and new_lead_id == request.reviewer_id
+      and tx.now >= request.asked_at + 168h
+  })
+}
+
+// Otherwise a request could be backdated, or be used against a lead who wasn't the one asked.
+fn requests_lead_properly(before: State, after: State, tx: saved_state.Tx) -> Bool {
+  after.projects.all_changes(before.projects, (_, old_project, new_project) => {
+    now = new_project else return true
+    was = old_project else return now.lead_request is none
+    is_writer = tx.user_id == was.writer_id
+    request = now.lead_request
+      else return was.lead_request is none or is_writer or was.lead_id == tx.user_id
+    if was.lead_id is not none and now.lead_id != was.lead_id { return false }
+
+    is_reviewer = now.reviewer_ids.has(request.reviewer_id)
+    if was.lead_request == request {
+      return is_reviewer or not was.reviewer_ids.has(request.reviewer_id)
+    }
+
+    is_writer and request.asked_at == tx.now and is_reviewer and now.lead_id != request.reviewer_id
   })
 }
 

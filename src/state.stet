@@ -163,10 +163,16 @@ pub State is saved_state.Stored {
     proved require team
 
     lead = tx.keeps_rule(
-      "only the lead or the writer replaces the lead",
-      replaces_lead_properly(before, after, by),
+      "a lead only loses their place by handing over, or by leaving a request open for 168 hours",
+      replaces_lead_properly(before, after, tx),
     )
     proved require lead
+
+    requested = tx.keeps_rule(
+      "only the writer asks for a new lead, and that ends if the lead changes or the reviewer goes",
+      requests_lead_properly(before, after, tx),
+    )
+    proved require requested
 
     posted = tx.keeps_rule(
       "only the writer posts a draft, and it never changes",

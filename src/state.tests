@@ -1,7 +1,7 @@
 // These tests break each rule on purpose. The mutations never do, so nothing else would notice if a
 // rule were weakened or removed.
 import ./ballot { cut, keep, Pick }
-import ./project { Stage }
+import ./project { LeadRequest, Stage }
 import ./terms { Allowance, Money, Terms }
 
 // Wren writes project "p" for Lee, who is the lead, and Rae. They're reviewing its first draft.
@@ -119,17 +119,60 @@ test "once there's a lead, only an invitation from the client's side lets anyone
   expect broken == if inviter_id == "rae" { "" } else { rule }
 }
 
-test "a reviewer can't take over as the lead" {
-  rule = "only the lead or the writer replaces the lead"
+// Wren asked, this long ago, for that person to take over.
+fn requested_state(reviewer_id: Str, age: Duration) -> State {
+  var sample = sample_state()
+  set_request(edit sample, reviewer_id, age)
+  sample
+}
+
+fn set_request(edit db: State, reviewer_id: Str, age: Duration) {
+  edit_project(edit db, it => {
+    it.lead_request = LeadRequest { reviewer_id, asked_at: Moment.epoch() - age }
+  })
+}
+
+test "only the lead gives up their place, unless the writer asked for that 168 hours ago" {
+  rule = "a lead only loses their place by handing over, or by leaving a request open for 168 hours"
+  (start, is_due) = each(
+    (sample_state(), false),
+    (requested_state("rae", 168h - 1ms), false),
+    (requested_state("sam", 168h), false),
+    (requested_state("rae", 168h), true),
+  )
+  by = each("lee", "wren", "rae")
   led_by_rae = Project { ..sample_project(), lead_id: "rae" }
-  expect broken_by(each("lee", "wren"), db => db.projects.put("p", led_by_rae)) == ""
-  expect broken_by("rae", db => db.projects.put("p", led_by_rae)) == rule
+  broken = broken_from(start, by, db => db.projects.put("p", led_by_rae))
+  expect broken == if by == "lee" or (by == "wren" and is_due) { "" } else { rule }
+}
+
+const request_rule =
+  "only the writer asks for a new lead, and that ends if the lead changes or the reviewer goes"
+
+test "only the writer asks, for another reviewer, and a new request can't keep an old one's time" {
+  start = each(sample_state(), requested_state("sam", 1h))
+  (by, named, age) = (each("wren", "lee", "rae"), each("rae", "lee", "mal"), each(0s, 1h))
+  broken = broken_from(start, by, db => set_request(edit db, named, age))
+  expect broken == if by == "wren" and named == "rae" and age == 0s { "" } else { request_rule }
+}
+
+test "a request doesn't outlast its lead or its reviewer, and no other reviewer ends it" {
+  start = requested_state("rae", 1h)
+  expect broken_from(start, "lee", db => edit_project(edit db, it => { it.lead_id = "rae" }))
+    == request_rule
+  expect broken_from(start, "lee", db => edit_project(edit db, it => { it.reviewer_ids = ["lee"] }))
+    == request_rule
+
+  by = each("lee", "wren", "rae")
+  broken = broken_from(start, by, db => db.projects.put("p", sample_project()))
+  expect broken == if by == "rae" { request_rule } else { "" }
 }
 
 test "the reviewers are led by one of themselves, and never by the writer" {
   rule = "the reviewers are led by one of themselves, and never by the writer"
-  usurped = Project { ..sample_project(), lead_id: each("wren", "mal") }
-  expect broken_by(each("wren", "lee"), db => db.projects.put("p", usurped)) == rule
+  lead_id = each("wren", "mal")
+  (start, usurped) = (requested_state(lead_id, 168h), Project { ..sample_project(), lead_id })
+  expect broken_from(start, each("wren", "lee"), db => db.projects.put("p", usurped)) == rule
 
   without_lee = Project { ..sample_project(), reviewer_ids: ["rae"] }
   expect broken_by("lee", db => db.projects.put("p", without_lee)) == rule
