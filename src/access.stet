@@ -26,8 +26,8 @@ table refusal(action: Action, role: ProjectRole, has_lead: Bool) -> Str? {
   :invite                      | :writer            | false => none
   :invite or :remove_reviewer  | :lead              | _     => none
   :invite or :remove_reviewer  | _                  | _     => "Only the lead reviewer chooses who reviews."
-  :choose_lead                 | :writer or :lead   | _     => none
-  :choose_lead                 | _                  | _     => "Only the lead or the writer can choose a new lead."
+  :choose_lead                 | :lead              | _     => none
+  :choose_lead                 | _                  | _     => "Only the lead reviewer can hand over the lead."
   :post_draft or :change_terms | :writer            | _     => none
   :post_draft or :change_terms | _                  | _     => "Only the writer can do that."
   :mark                        | :lead or :reviewer | _     => none

@@ -22,7 +22,18 @@ test "each route keeps users apart" with scenarios {
   ])
 }
 
-// This is apart from the test above, in which the lead hands over and so can't remove anyone, and
+// A new lead's mail lists every reviewer's address, and the test takes any mail that has a leaver's
+// address in it for mail to them. So people.tests tries the changes of lead instead.
+test "a disabled account can't use any route, and isn't mailed" with scenarios {
+  set_time_limit(5m)
+  access_test.run(play, set_up_disabling, [
+    :shared("/_calls/account/join"),
+    :shared("/_calls/reset/*"),
+    :untested("/_calls/team/make_lead"),
+  ])
+}
+
+// This is apart from the first test, in which the lead hands over and so can't remove anyone, and
 // the reviewer is invited to other projects, which they rightly keep.
 test "a reviewer who is removed can't use any route on the project" with scenarios {
   set_time_limit(5m)
@@ -55,7 +66,9 @@ const only_for_admins = """
 
 // This is called for each of two teams, on one server. If the test can't make an export work, it
 // prints a line to add here, and a release waits for that.
-fn set_up_users(name: Str) -> Customer {
+fn set_up_users(name: Str) -> Customer { Customer { ..set_up_disabling(name), leavers: [] } }
+
+fn set_up_disabling(name: Str) -> Customer {
   (signed_out, admin) = (joined("old-{name}"), signed_in("admin"))
   expect signed_out.post("/_calls/sign_out", "").status() == 204
   ((clerk, _), (leaver, leaver_id)) =

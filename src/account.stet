@@ -11,6 +11,11 @@ pub type UserName = state.UserName
 
 pub fn name_of(db: State, user_id: Str) -> Text { db.names.get(user_id) else "" }
 
+// Anyone can type any name, so it takes an address to say who is meant.
+pub fn name_and_address(db: State, user_id: Str) -> Text {
+  "{name_of(db, user_id)} ({db.emails.get(user_id) else ""})"
+}
+
 // The form in which addresses are saved and compared, since their case doesn't matter. Unicode also
 // folds ſ to s and the Kelvin sign to k, but those spell other people's addresses.
 pub fn address_key(email: Str) -> Text {

@@ -91,3 +91,7 @@ pub fn Cast.settling(self, paragraph: Int, instruction: Instruction?) -> ExportC
 
 pub fn Cast.sending(self) -> ExportCall<()> { Server.rounds.send(Seen.of(@outgoing())) }
 pub fn Cast.approving(self) -> ExportCall<()> { Server.rounds.approve(Seen.of(@outgoing())) }
+
+pub fn Cast.handing_to(self, name: Str) -> ExportCall<()> {
+  Server.team.make_lead(@id, @id_of(name))
+}

@@ -9,7 +9,7 @@ const max_daily_invitations = 50
 pub fn count_invitation(edit db: State, inviter_id: Str, now: Moment) {
   sent = one_more(db.invitations_sent.get(inviter_id), time.date(now), max_daily_invitations)
     else fail calls.invalid(
-      "You can send {max_daily_invitations} invitations a day. Try again tomorrow."
+      "You can send {max_daily_invitations} invitations a day, counting changes of lead. Try again tomorrow."
     )
   db.invitations_sent.put(inviter_id, sent)
 }

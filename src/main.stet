@@ -28,6 +28,7 @@ import ./rounds
 import ./routes
 import ./secrecy  // so that a release proves it
 import ./state { database }
+import ./team
 
 // The only way to look inside a saved ballot is through a function that refuses the writer.
 claim never uses private_rows.read_as except [access.client_side]
@@ -39,6 +40,7 @@ claim never uses PendingMail.add except [
   invitations.invite,
   rounds.send,
   rounds.approve,
+  team.make_lead,
 ]
 
 // Nor is there another way to queue or send mail, but for the codes and links for accounts.

@@ -3,7 +3,6 @@ import server/rules
 import server/scenarios
 import ./account { joined }  // so that stet eval has it
 import ./cast { with_team }
-import ./team
 
 // Starts the server and runs a scene. Put any settings that the server needs here, as in "LIMIT=5".
 pub fn play(scene: fn()) { play_on(main, scene) }

@@ -20,6 +20,8 @@ pub table News | subject: Str                         | deed: Str {
   posted       | "A draft is ready to review"         | "posted a draft of"
   sent         | "You have a round of revisions"      | "sent a round of revisions for"
   approved     | "Your copy has been approved"        | "approved"
+  made_lead    | "You're now the lead reviewer"       | "made you the lead reviewer of"
+  lead_changed | "The lead reviewer has changed"      | "changed the lead reviewer of"
 }
 
 // `project_id` is none for an invitation, since its reader can't open the project yet.
@@ -34,15 +36,45 @@ Outbox is jobs.Queue {
   Value = Notice
 }
 
-// Tells some of the team what the person in `seat` has done.
-pub fn tell(edit db: State, seat: Seat, news: News, user_ids: [Text]) {
-  tell_addresses(edit db, seat, news, addresses_of(db.emails, user_ids))
+// Tells some of the team what the person in `seat` has done, and then any sentences in `details`.
+pub fn tell(edit db: State, seat: Seat, news: News, user_ids: [Text], details: [Text] = []) {
+  tell_addresses(edit db, seat, news, addresses_of(db.emails, user_ids), details)
 }
 
-pub fn tell_addresses(edit db: State, seat: Seat, news: News, addresses: [Text]) {
-  sentence = "{account.name_of(db, seat.user_id)} has {news.deed} “{seat.project.title}”."
+pub fn tell_addresses(
+  edit db: State,
+  seat: Seat,
+  news: News,
+  addresses: [Text],
+  details: [Text] = [],
+) {
+  opening: Text = "{account.name_of(db, seat.user_id)} has {news.deed} “{seat.project.title}”."
   project_id = if news is :invited { none } else { some(seat.project_id) }
-  add_pending(edit db.mail, addresses, news.subject, sentence, project_id)
+  add_pending(edit db.mail, addresses, news.subject, ([opening] + details).join(" "), project_id)
+}
+
+// `seat` is the old lead's or the writer's, and the other of those two is told.
+pub fn tell_of_new_lead(edit db: State, seat: Seat, lead_id: Str) {
+  project = seat.project
+  other_id = if seat.role is :writer { project.lead_id } else { some(project.writer_id) }
+  if other_id is some(id) {
+    tell(
+      edit db,
+      seat,
+      :lead_changed,
+      [id],
+      ["The lead is now {account.name_and_address(db, lead_id)}."],
+    )
+  }
+
+  reviewers = addresses_of(db.emails, project.reviewer_ids).join(", ")
+  tell(
+    edit db,
+    seat,
+    :made_lead,
+    [lead_id],
+    ["Its reviewers are {reviewers}.", "They can all read every comment."],
+  )
 }
 
 // Neither of these is handed the State, which is how secrecy.stet knows that they read no marks.

@@ -81,6 +81,7 @@ test "a disabled lead's invitation ends for good, and they're only mailed once t
 
     admin.send(Server.people.set_disabled(cast.id_of("Lee"), true))
     expect kit.send(Server.invitations.mine()).is_empty()
+    expect cast.lee.send(cast.handing_to("Rae")) fails e and e.kind is :signed_out
     expect kit.send(accepting) fails e and e.message == "That invitation is no longer open."
     cast.wren.send(cast.posting("Draft two"))
     expect ["lee", "rae", "sam"].map(name => mail_to(since, name).size) == [0, 1, 1]
@@ -143,6 +144,8 @@ test "no kind of news reaches a disabled account, even once it's enabled again" 
       :posted => (copy cast.wren, cast.posting("Better"), "Sam")
       :sent => (copy cast.lee, cast.sending(), "Wren")
       :approved => (copy cast.lee, cast.approving(), "Wren")
+      :made_lead => (copy cast.lee, cast.handing_to("Rae"), "Rae")
+      :lead_changed => (copy cast.lee, cast.handing_to("Rae"), "Wren")
     }
 
     wait(1m)

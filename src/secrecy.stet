@@ -201,7 +201,7 @@ pub fn making_lead(worlds: Worlds, user: User, id: Text, reviewer_id: Text) -> P
     fails nothing {
   claim result
 
-  worlds.agree_on((db, _) => team.make_lead(user, edit db, id, reviewer_id))
+  worlds.agree_on((db, tx) => team.make_lead(user, edit db, edit tx, id, reviewer_id))
 }
 
 pub fn removing(worlds: Worlds, user: User, id: Text, reviewer_id: Text) -> ProofOnly<Bool>

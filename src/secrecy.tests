@@ -54,7 +54,8 @@ test "the writer can't tell that there are marks from the mutations that are the
     agreed = cast.wren.send(Server.projects.get(cast.id)).terms
     better = Terms { ..agreed, included_rounds: 3 }
     expect cast.wren.send(Server.projects.change_terms(cast.id, Edit.of(agreed, better))) == better
-    cast.wren.send(Server.team.make_lead(cast.id, cast.id_of("Rae")))
+    expect cast.wren.send(Server.team.make_lead(cast.id, cast.id_of("Rae"))) fails e
+      and e.kind is :forbidden
     cast.wren.send(cast.posting("Better"))
   })
 }

@@ -1,9 +1,11 @@
 // Who is on a project, and who leads the client's side of it.
 import calls
 import server/backend { Tx, User }
-import ./access
+import ./access { Seat }
 import ./account
+import ./daily_limits
 import ./invitations
+import ./notices
 import ./project { Project, ProjectRole }
 import ./state { State }
 
@@ -23,11 +25,29 @@ export query get(user: User, db: State, project_id: Text) -> Team {
   Team { members, invited: db.invited_to(project_id) }
 }
 
-export mutation make_lead(user: User, edit db: State, project_id: Text, reviewer_id: Text) {
-  var project = access.seat(db, user, project_id, :choose_lead).project
-  check_is_reviewer(project, reviewer_id)
-  project.lead_id = reviewer_id
-  db.projects.put(project_id, project)
+// This sends mail, so it counts as one of the lead's invitations for the day.
+export mutation make_lead(
+  user: User,
+  edit db: State,
+  edit tx: Tx,
+  project_id: Text,
+  reviewer_id: Text,
+) {
+  seat = access.seat(db, user, project_id, :choose_lead)
+  if reviewer_id == user.id { return }
+  replace_lead(edit db, seat, reviewer_id)
+  daily_limits.count_invitation(edit db, user.id, tx.now)
+}
+
+pub fn replace_lead(edit db: State, seat: Seat, reviewer_id: Str) {
+  check_is_reviewer(seat.project, reviewer_id)
+  db.projects.put(seat.project_id, Project {
+    ..seat.project,
+    lead_id: reviewer_id,
+    lead_request: none,
+  })
+
+  notices.tell_of_new_lead(edit db, seat, reviewer_id)
 }
 
 // Their marks stay, so that removing someone isn't a way round a disagreement.
@@ -42,6 +62,7 @@ export mutation remove(
   check_is_reviewer(project, reviewer_id)
   if project.lead_id == reviewer_id { fail calls.invalid("Make someone else the lead first.") }
   project.reviewer_ids.retain(id => id != reviewer_id)
+  if project.lead_request?.reviewer_id == reviewer_id { project.lead_request = none }
   db.projects.put(project_id, project)
 
   // A former lead could otherwise come back by an invitation that they had sent.

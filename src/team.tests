@@ -1,20 +1,22 @@
 import test_tabs { css }
-import server/scenarios { becomes_true }
+import server/scenarios { becomes_true, checkpoint, wait }
 import ./account { joined }
 import ./cast { bring_in, start_project, with_team }
 import ./main { play }
+import ./notices { mail_to }
 import ./projects
 
 with scenarios
 
-test "only a reviewer can be made the lead, and only by the lead or the writer" {
+test "only a reviewer can be made the lead, and only by the lead" {
   play(() => {
     team = with_team()
     promoting = Server.team.make_lead(team.id, team.id_of("Rae"))
     expect team.rae.send(promoting) fails e and e.kind is :forbidden
-    expect team.wren.send(Server.team.make_lead(team.id, team.id_of("Wren"))) fails e
+    expect team.wren.send(promoting) fails e and e.kind is :forbidden
+    expect team.lee.send(Server.team.make_lead(team.id, team.id_of("Wren"))) fails e
       and e.message == "They aren't a reviewer on this project."
-    team.wren.send(promoting)
+    team.lee.send(promoting)
     roles = team.lee.send(Server.team.get(team.id)).members.map(member => member.role)
     expect roles == [:writer, :reviewer, :lead, :reviewer]
   })
@@ -30,6 +32,38 @@ test "the writer can't take the lead's place back for a second account of their 
     twin.send(Server.team.make_lead(id, lee_id))
     expect wren.send(Server.team.make_lead(id, twin_id)) fails e and e.kind is :forbidden
     expect lee.send(Server.projects.get(id)).role == :lead
+  })
+}
+
+test "a hand-over mails the new lead and the writer, unless it changes nothing" {
+  play(() => {
+    team = with_team()
+    wait(1m)
+    since = checkpoint()
+    for name in ["Lee", "Sam"] { team.lee.send(team.handing_to(name)) }
+    expect ["wren", "lee", "rae", "sam"].map(name => mail_to(since, name).size) == [1, 0, 0, 1]
+    expect mail_to(since, "wren")[0][1]
+      == "Lee has changed the lead reviewer of “Home page”. The lead is now Sam (sam@example.com)."
+    expect mail_to(since, "sam")[0][1].split_text(". ").list() == [
+      "Lee has made you the lead reviewer of “Home page”",
+      "Its reviewers are lee@example.com, rae@example.com, sam@example.com",
+      "They can all read every comment.",
+    ]
+  })
+}
+
+test "a hand-over counts as one of the lead's 50 invitations for the day" {
+  play(() => {
+    team = with_team()
+    for _ in 3..=50 {
+      team.lee.send(team.handing_to("Rae"))
+      team.rae.send(team.handing_to("Lee"))
+    }
+
+    expect team.lee.send(team.handing_to("Rae")) fails e
+      and e.message.contains("50 invitations a day")
+    wait(24h)
+    team.lee.send(team.handing_to("Rae"))
   })
 }
 

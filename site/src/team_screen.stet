@@ -43,8 +43,7 @@ view TeamScreen(id: Text) at "/projects/{id}/team" in ProjectLayout {
 
 view MemberRow(project: Overview, member: Teammate) {
   fn make_lead() {
-    detail =
-      "They'll settle disagreements, send rounds and accept fees in place of the present lead."
+    detail = "They'll settle disagreements, send rounds and accept fees in your place."
     if await dialog.confirm("Make {member.name} the lead?", detail, accept: "Change the lead") {
       await Server.team.make_lead(project.id, member.id)
     }
