@@ -1,18 +1,16 @@
 # Notes
 
 ## Open questions about the spec
-The first two can harm a client, so settle them before a release.
-- **May the writer replace a lead who hasn't left?** Here they can make any reviewer the lead at any time, and nobody is mailed. That reviewer can then remove the old lead, accept fees and approve the copy. It's meant for when a lead has left, and the alternative is to leave that to staff. If there's no other reviewer, the writer has to start a new project.
-- **Who vouches for the first lead?** Nobody. The writer invites them, and the app can't tell a second account of the writer's from the client. That account could invite the real lead, hand over, and stay on to read the comments. The new lead sees its address, but until they've removed it, the writer can make it the lead again and remove them. The alternative is for the client to start the project and invite the writer.
+None.
 
 ## Rules that must always hold
 A role belongs to one project, so someone can write for one and review another.
 
 | Who | Sees | Does |
 |-|-|-|
-| The writer | The terms, the team, every draft and every sent round | Starts the project, sets its terms, invites the first lead and posts drafts |
+| The writer | The terms, the team, every draft and every sent round | Starts the project, sets its terms, invites the first lead, asks for a new one and posts drafts |
 | A reviewer | All that, and the client's marks and the lead's picks | Marks paragraphs, and says when they've finished |
-| The lead reviewer | The same as a reviewer | The same, and also invites and removes reviewers, settles disagreements, sends rounds and approves the copy |
+| The lead reviewer | The same as a reviewer | The same, and also invites and removes reviewers, hands over the lead, settles disagreements, sends rounds and approves the copy |
 | Anyone else, even an admin | Nothing of the project, but for an invitation to their own address | Accepts or declines that invitation |
 
 1. A round is never sent while a paragraph has an unsettled disagreement.
@@ -28,6 +26,7 @@ A role belongs to one project, so someone can write for one and review another.
 11. The writer is never one of the reviewers, and can't add any once the lead has joined. The lead always is one.
 12. A pick never settles an objection that was made after it.
 13. No comment is left out of a sent round unless an up-to-date pick overruled it, or the lead confirmed that it would be left out.
+14. A lead only loses their place by handing over, or by leaving the writer's request unanswered for 168 hours.
 
 ## Other rules that a user would notice
 - Anyone may join, and nothing is ever deleted. The daily limits below are for each account, so someone with many accounts can still fill the server.
@@ -49,10 +48,14 @@ A role belongs to one project, so someone can write for one and review another.
 - A due date can't be in the past when it's set. It's only a reminder, and nothing closes when it passes.
 - When the included rounds run out, the lead can still send one, after accepting its fee. The app records fees, and takes no payments.
 - A round keeps the fee that it was sent at. If the writer adds an included round later, the next one is free.
+- The writer invites the first lead, and nobody vouches for that account.
+- A lead hands over at once. The writer can only ask for a named reviewer to take over, and complete that request once it has been open for 168 hours. Nothing happens by itself.
+- The lead sees a request on every screen of the project, and everyone sees it on the team screen, with when its wait ends. Until it's completed, the lead may refuse it and the writer may withdraw it, and neither sends mail. It also ends if the lead changes or that reviewer is removed. A new one replaces it, and restarts the wait.
 - An invitation is to an email address, and lasts until it's answered or withdrawn, or its sender is removed or disabled. Enabling them doesn't bring it back. The writer's invitation to a lead replaces their last.
 - Addresses are compared without their case, and mail about a project goes to the lower-case form.
-- A project has up to 12 reviewers, counting open invitations, and up to 20 included rounds. In a day, by UTC, one person can send 50 invitations, and add 100 projects and drafts in all.
+- A project has up to 12 reviewers, counting open invitations, and up to 20 included rounds. In a day, by UTC, one person can send 50 invitations, and add 100 projects and drafts in all. Each request for a new lead, and each hand-over, counts as an invitation.
 - Everyone on a project sees its members' and invitees' addresses.
 - A removed reviewer's marks stay. The lead can't be removed until someone else is the lead. Nobody can leave a project by themselves.
 - Mail goes to an invitee, to the reviewers when a draft is posted, and to the writer when a round is sent or the copy is approved. It never quotes a comment.
-- A disabled account keeps its places and its marks. It gets no mail about projects, not even an invitation or one that was still queued, and what it missed isn't sent later.
+- The lead is mailed about each request to replace them. When the lead is replaced, mail goes to the old lead, the new lead and the writer, except whoever did it. The new lead's lists the reviewers' addresses, and says that they can all read every comment.
+- A disabled account keeps its places and its marks. It gets no mail about projects, not even an invitation or one that was still queued, and what it missed isn't sent later. A request's wait runs even while the lead is disabled.

@@ -13,6 +13,8 @@ pub type Action =
   | invite
   | remove_reviewer
   | choose_lead
+  | request_lead
+  | cancel_lead_request
   | change_terms
   | post_draft
   | mark
@@ -28,6 +30,10 @@ table refusal(action: Action, role: ProjectRole, has_lead: Bool) -> Str? {
   :invite or :remove_reviewer  | _                  | _     => "Only the lead reviewer chooses who reviews."
   :choose_lead                 | :lead              | _     => none
   :choose_lead                 | _                  | _     => "Only the lead reviewer can hand over the lead."
+  :request_lead                | :writer            | _     => none
+  :request_lead                | _                  | _     => "Only the writer can do that."
+  :cancel_lead_request         | :writer or :lead   | _     => none
+  :cancel_lead_request         | _                  | _     => "Only the lead or the writer can do that."
   :post_draft or :change_terms | :writer            | _     => none
   :post_draft or :change_terms | _                  | _     => "Only the writer can do that."
   :mark                        | :lead or :reviewer | _     => none

@@ -29,7 +29,7 @@ test "a disabled account can't use any route, and isn't mailed" with scenarios {
   access_test.run(play, set_up_disabling, [
     :shared("/_calls/account/join"),
     :shared("/_calls/reset/*"),
-    :untested("/_calls/team/make_lead"),
+    :untested("/_calls/team/make_lead /_calls/lead_requests/complete"),
   ])
 }
 
@@ -38,7 +38,7 @@ test "a disabled account can't use any route, and isn't mailed" with scenarios {
 test "a reviewer who is removed can't use any route on the project" with scenarios {
   set_time_limit(5m)
   access_test.run(play, set_up_removal, [
-    :untested("/_calls/team/make_lead /_calls/invitations/*"),
+    :untested("/_calls/team/make_lead /_calls/lead_requests/complete /_calls/invitations/*"),
     :untested("/_calls/account/* /_calls/people/* /_calls/reset/*"),
   ])
 }
@@ -76,6 +76,7 @@ fn set_up_disabling(name: Str) -> Customer {
   cast = set_up_team(name)
   bring_in(cast.lee, cast.id, leaver, "left-{name}")
   set_up_review(cast, name)
+  set_up_lead_request(cast, name)
   set_up_approval(cast, name)
   Customer {
     people: [copy cast.lee, copy cast.wren, copy cast.rae],
@@ -86,6 +87,8 @@ fn set_up_disabling(name: Str) -> Customer {
       (clerk, only_for_admins),
       (copy cast.wren, "/_calls/rounds/* /_calls/reviews/* except /_calls/reviews/get"),
       (copy cast.rae, "/_calls/rounds/* /_calls/reviews/settle /_calls/drafts/post"),
+      (copy cast.wren, "/_calls/team/make_lead"),
+      (copy cast.rae, "/_calls/lead_requests/*"),
     ],
     leavers: [(leaver, admin.new_call(Server.people.set_disabled(leaver_id, true)))],
   }
@@ -94,6 +97,7 @@ fn set_up_disabling(name: Str) -> Customer {
 fn set_up_removal(name: Str) -> Customer {
   cast = set_up_team(name)
   set_up_review(cast, name)
+  set_up_lead_request(cast, name)
   set_up_approval(cast, name)
   removing = cast.lee.new_call(Server.team.remove(cast.id, cast.id_of("sam-{name}")))
   Customer { people: [copy cast.lee, copy cast.wren], leavers: [(copy cast.sam, removing)] }
@@ -132,4 +136,9 @@ fn set_up_approval(cast: Cast, name: Str) {
   cast.lee.send(Server.invitations.withdraw(other.id, "kit-{name}@example.com"))
   cast.wren.send(other.posting("{name} slogan"))
   cast.lee.send(other.approving())
+}
+
+fn set_up_lead_request(cast: Cast, name: Str) {
+  cast.wren.send(cast.asking_for("rae-{name}"))
+  scenarios.move_clock(168h)
 }

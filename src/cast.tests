@@ -6,6 +6,7 @@ import ./account { joined }
 import ./ballot { Instruction }
 import ./drafts
 import ./invitations
+import ./lead_requests { ShownRequest }
 import ./projects
 import ./reviews { Place, ReviewedParagraph }
 import ./rounds { Outgoing }
@@ -64,6 +65,10 @@ pub fn Cast.outgoing(self) -> Outgoing {
   @lee.send(Server.reviews.get(@id, none))?.outgoing else panic("Lee is a reviewer")
 }
 
+pub fn Cast.lead_request(self) -> ShownRequest? {
+  @wren.send(Server.projects.get(@id)).lead_request
+}
+
 pub fn Cast.mark(self, reviewer: TestClient, paragraph: Int, instruction: Instruction?) {
   reviewer.send(@marking(reviewer, paragraph, instruction))
 }
@@ -94,4 +99,15 @@ pub fn Cast.approving(self) -> ExportCall<()> { Server.rounds.approve(Seen.of(@o
 
 pub fn Cast.handing_to(self, name: Str) -> ExportCall<()> {
   Server.team.make_lead(@id, @id_of(name))
+}
+
+pub fn Cast.asking_for(self, name: Str) -> ExportCall<()> {
+  Server.lead_requests.ask(@id, @id_of(name))
+}
+
+pub fn Cast.canceling(self) -> ExportCall<()> { Server.lead_requests.cancel(@seen_request()) }
+pub fn Cast.completing(self) -> ExportCall<()> { Server.lead_requests.complete(@seen_request()) }
+
+fn Cast.seen_request(self) -> Seen<ShownRequest> {
+  Seen.of(@lead_request() else panic("no request is open"))
 }

@@ -60,7 +60,7 @@ export mutation invite(user: User, edit db: State, edit tx: Tx, project_id: Text
   }
 
   daily_limits.count_invitation(edit db, user.id, tx.now)
-  notices.tell_addresses(edit db, seat, :invited, [address])
+  notices.tell_invitee(edit db, seat, address)
 }
 
 export mutation withdraw(user: User, edit db: State, project_id: Text, email: Text) {

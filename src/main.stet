@@ -20,6 +20,7 @@ import ./account
 import ./account_mail
 import ./drafts
 import ./invitations
+import ./lead_requests
 import ./notices
 import ./pending_mail { PendingMail }
 import ./people
@@ -38,6 +39,8 @@ claim never uses private_rows.read_as except [access.client_side]
 claim never uses PendingMail.add except [
   drafts.post,
   invitations.invite,
+  lead_requests.ask,
+  lead_requests.complete,
   rounds.send,
   rounds.approve,
   team.make_lead,

@@ -15,13 +15,14 @@ import ./mail_settings { Mailer }
 import ./pending_mail { PendingMail }
 import ./state { database, State }
 
-pub table News | subject: Str                         | deed: Str {
-  invited      | "You're invited to review some copy" | "invited you to review"
-  posted       | "A draft is ready to review"         | "posted a draft of"
-  sent         | "You have a round of revisions"      | "sent a round of revisions for"
-  approved     | "Your copy has been approved"        | "approved"
-  made_lead    | "You're now the lead reviewer"       | "made you the lead reviewer of"
-  lead_changed | "The lead reviewer has changed"      | "changed the lead reviewer of"
+pub table News   | subject: Str                         | deed: Str {
+  invited        | "You're invited to review some copy" | "invited you to review"
+  posted         | "A draft is ready to review"         | "posted a draft of"
+  sent           | "You have a round of revisions"      | "sent a round of revisions for"
+  approved       | "Your copy has been approved"        | "approved"
+  lead_requested | "The writer asks for a new lead"     | "asked to replace you as the lead reviewer of"
+  made_lead      | "You're now the lead reviewer"       | "made you the lead reviewer of"
+  lead_changed   | "The lead reviewer has changed"      | "changed the lead reviewer of"
 }
 
 // `project_id` is none for an invitation, since its reader can't open the project yet.
@@ -38,19 +39,12 @@ Outbox is jobs.Queue {
 
 // Tells some of the team what the person in `seat` has done, and then any sentences in `details`.
 pub fn tell(edit db: State, seat: Seat, news: News, user_ids: [Text], details: [Text] = []) {
-  tell_addresses(edit db, seat, news, addresses_of(db.emails, user_ids), details)
+  sender = account.name_of(db, seat.user_id)
+  add_pending(edit db.mail, addresses_of(db.emails, user_ids), sender, seat, news, details)
 }
 
-pub fn tell_addresses(
-  edit db: State,
-  seat: Seat,
-  news: News,
-  addresses: [Text],
-  details: [Text] = [],
-) {
-  opening: Text = "{account.name_of(db, seat.user_id)} has {news.deed} “{seat.project.title}”."
-  project_id = if news is :invited { none } else { some(seat.project_id) }
-  add_pending(edit db.mail, addresses, news.subject, ([opening] + details).join(" "), project_id)
+pub fn tell_invitee(edit db: State, seat: Seat, address: Text) {
+  add_pending(edit db.mail, [address], account.name_of(db, seat.user_id), seat, :invited, [])
 }
 
 // `seat` is the old lead's or the writer's, and the other of those two is told.
@@ -85,11 +79,17 @@ fn addresses_of(emails: store.Table<Text, Text>, user_ids: [Text]) -> List<Text>
 fn add_pending(
   edit pending: PendingMail,
   addresses: [Text],
-  subject: Str,
-  sentence: Str,
-  project_id: Text?,
+  sender: Str,
+  seat: Seat,
+  news: News,
+  details: [Text],
 ) {
-  for to in addresses { pending.add(Notice { to, subject, sentence, project_id }) }
+  opening: Text = "{sender} has {news.deed} “{seat.project.title}”."
+  sentence = ([opening] + details).join(" ")
+  project_id = if news is :invited { none } else { some(seat.project_id) }
+  for to in addresses {
+    pending.add(Notice { to, subject: news.subject, sentence, project_id })
+  }
 }
 
 // This ends every change, so its mail is sent just if it's saved.

@@ -144,6 +144,7 @@ test "no kind of news reaches a disabled account, even once it's enabled again" 
       :posted => (copy cast.wren, cast.posting("Better"), "Sam")
       :sent => (copy cast.lee, cast.sending(), "Wren")
       :approved => (copy cast.lee, cast.approving(), "Wren")
+      :lead_requested => (copy cast.wren, cast.asking_for("Rae"), "Lee")
       :made_lead => (copy cast.lee, cast.handing_to("Rae"), "Rae")
       :lead_changed => (copy cast.lee, cast.handing_to("Rae"), "Wren")
     }
@@ -157,6 +158,21 @@ test "no kind of news reaches a disabled account, even once it's enabled again" 
     set_peer("smtp", :ok)
     wait(20m)
     expect mail_to(since, name).is_empty()
+  })
+}
+
+test "the writer can replace a disabled lead after the usual wait, and they aren't mailed"
+    with scenarios {
+  play(() => {
+    cast = with_draft()
+    wait(1m)
+    since = checkpoint()
+    signed_in("admin").send(Server.people.set_disabled(cast.id_of("Lee"), true))
+    cast.wren.send(cast.asking_for("Rae"))
+    expect cast.wren.send(cast.completing()) fails e and e.message.contains("still has time")
+    wait(168h)
+    cast.wren.send(cast.completing())
+    expect ["lee", "rae"].map(name => mail_to(since, name).size) == [0, 1]
   })
 }
 

@@ -4,6 +4,7 @@ import server/backend { Tx, User }
 import ./access { Action, Seat }
 import ./account
 import ./daily_limits
+import ./lead_requests { ShownRequest }
 import ./project { ClientName, Progress, Project, ProjectRole, Title }
 import ./state { State }
 import ./terms { Allowance, Currency, Terms }
@@ -14,6 +15,7 @@ pub data Overview {
   client: Text,
   writer: Text,
   lead: Text?,
+  lead_request: ShownRequest?,
   progress: Progress,
   role: ProjectRole,
   allowed: List<Action>,
@@ -37,6 +39,7 @@ fn describe(db: State, seat: Seat) -> Overview {
     client: project.client,
     writer: account.name_of(db, project.writer_id),
     lead: project.lead_id.map(id => account.name_of(db, id)),
+    lead_request: lead_requests.describe(db, seat),
     progress: project.progress,
     role: seat.role,
     allowed: seat.allowed(),

@@ -161,6 +161,12 @@ fn settled_instructions(db: State, seat: Seat, seen: Seen<Outgoing>) -> List<Ins
     seen.value.number == allowance.rounds_sent() + 1 and seen.value.fee == allowance.next_fee()
   }
 
+  // secrecy.stet needs this.
+  claim if succeeds {
+    saved = access.saved_ballots(db, seat.project_id, seen.value.draft)
+    result.map(instruction => some(instruction)) == saved.map(ballot => ballot.outcome())
+  }
+
   draft = seen.value.draft
   seat.project.check_is_reviewing(draft)
   ballots = seat.as_client().ballots(db, draft)

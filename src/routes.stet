@@ -6,6 +6,7 @@ import ./account_mail
 import ./drafts
 import ./history
 import ./invitations
+import ./lead_requests
 import ./notices
 import ./people
 import ./projects
@@ -28,6 +29,7 @@ pub fn add(edit router: backend.Router) {
   drafts.add_routes(edit router)
   history.add_routes(edit router)
   invitations.add_routes(edit router)
+  lead_requests.add_routes(edit router)
   people.add_routes(edit router)
   projects.add_routes(edit router)
   reset.add_routes(edit router)

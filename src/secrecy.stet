@@ -12,6 +12,7 @@ import ./ballot { Ballot, Instruction }
 import ./drafts { NewDraft }
 import ./history
 import ./invitations { Offer }
+import ./lead_requests { ShownRequest }
 import ./project { ClientName, Progress, Title }
 import ./projects
 import ./reviews { Debate, Place }
@@ -204,6 +205,27 @@ pub fn making_lead(worlds: Worlds, user: User, id: Text, reviewer_id: Text) -> P
   worlds.agree_on((db, tx) => team.make_lead(user, edit db, edit tx, id, reviewer_id))
 }
 
+pub fn requesting_lead(worlds: Worlds, user: User, id: Text, reviewer_id: Text) -> ProofOnly<Bool>
+    fails nothing {
+  claim result
+
+  worlds.agree_on((db, tx) => lead_requests.ask(user, edit db, edit tx, id, reviewer_id))
+}
+
+pub fn canceling_request(worlds: Worlds, user: User, seen: Seen<ShownRequest>) -> ProofOnly<Bool>
+    fails nothing {
+  claim result
+
+  worlds.agree_on((db, _) => lead_requests.cancel(user, edit db, seen))
+}
+
+pub fn completing_request(worlds: Worlds, user: User, seen: Seen<ShownRequest>) -> ProofOnly<Bool>
+    fails nothing {
+  claim result
+
+  worlds.agree_on((db, tx) => lead_requests.complete(user, edit db, edit tx, seen))
+}
+
 pub fn removing(worlds: Worlds, user: User, id: Text, reviewer_id: Text) -> ProofOnly<Bool>
     fails nothing {
   claim result
@@ -291,6 +313,13 @@ pub fn sending_tells_only_the_list(
 
   // allow(lost-edit): nothing in a proof is saved
   rounds.send(lead, edit there, edit tx_there, seen_there) catch _ { return proof_only(true) }
+  spec key = (shown.project_id, shown.draft)
+  prove if is_same_list {
+    here.rounds.row(key)?.instructions == there.rounds.row(key)?.instructions
+  }
+
+  prove if is_same_list { identical(here.rounds.row(key), there.rounds.row(key)) }
+  prove identical(here.mail, there.mail)
   proof_only(not is_same_list or look_alike(here, there))
 }
 

@@ -56,6 +56,11 @@ test "the writer can't tell that there are marks from the mutations that are the
     expect cast.wren.send(Server.projects.change_terms(cast.id, Edit.of(agreed, better))) == better
     expect cast.wren.send(Server.team.make_lead(cast.id, cast.id_of("Rae"))) fails e
       and e.kind is :forbidden
+    cast.wren.send(cast.asking_for("Sam"))
+    cast.wren.send(cast.canceling())
+    cast.wren.send(cast.asking_for("Rae"))
+    scenarios.move_clock(168h)
+    cast.wren.send(cast.completing())
     cast.wren.send(cast.posting("Better"))
   })
 }

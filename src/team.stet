@@ -70,7 +70,7 @@ export mutation remove(
   tx.withhold_stored_responses(reviewer_id)
 }
 
-fn check_is_reviewer(project: Project, id: Str) {
+pub fn check_is_reviewer(project: Project, id: Str) {
   if not project.reviewer_ids.has(id) {
     fail calls.not_found("They aren't a reviewer on this project.")
   }
