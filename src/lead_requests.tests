@@ -1,4 +1,5 @@
 import tasks
+import test_tabs { BrowserTab, css }
 import server/scenarios { checkpoint, kill, start, wait }
 import ./cast { bring_in, Cast, with_team }
 import ./invitations
@@ -152,5 +153,67 @@ test "a request counts as one of the writer's invitations, but answering one is 
     }
 
     cast.lee.send(cast.canceling())
+  })
+}
+
+// ## Through the page
+
+fn buttons(tab: BrowserTab) -> List<Text> { tab.texts(css(".lead-request button")) }
+
+test "the lead sees a request on every screen, and the others on the team screen" with test_tabs {
+  play(() => {
+    cast = with_team()
+    wren = cast.wren.open_tab("/projects/{cast.id}/team")
+    expect not wren.is_visible("Make Rae the lead") and not wren.is_visible("Request as lead: Lee")
+    wren.click("Request as lead: Rae")
+    wren.click("Send the request")
+    sam = cast.sam.open_tab("/projects/{cast.id}/team")
+    lee = cast.lee.open_tab("/projects/{cast.id}/team")
+    for tab in [copy wren, copy sam, copy lee] {
+      expect tab.is_visible("Wren has asked for Rae (rae@example.com) to take over as lead.")
+      expect tab.has_text(css(".lead-request"), "Wren can complete this from Mar 8, 2027, 9:00")
+    }
+
+    expect buttons(wren) == ["Withdraw the request", "Complete the request"]
+    expect buttons(sam).is_empty()
+    for screen in ["", "/rounds", "/write", "/team"] {
+      lee.visit("/projects/{cast.id}{screen}")
+      expect buttons(lee) == ["Refuse the request"]
+    }
+
+    wren.click("Withdraw the request")
+    wait(5s)
+    for tab in [wren, sam, lee] { expect tab.count(css(".lead-request")) == 0 }
+  })
+}
+
+test "the writer's press is refused during the wait, and completes the request after it"
+    with test_tabs {
+  play(() => {
+    cast = with_team()
+    cast.wren.send(cast.asking_for("Rae"))
+    is_early = each(true, false)
+    wait(if is_early { 168h - 1m } else { 168h })
+    wren = cast.wren.open_tab("/projects/{cast.id}/team")
+    wren.click("Complete the request")
+    wren.click("Change the lead")
+    expect wren.has_text(css("body"), "The lead still has time to refuse.") == is_early
+    expect wren.is_visible("Lead reviewer · rae@example.com") != is_early
+  })
+}
+
+test "the writer's press on an old screen doesn't undo the lead's refusal" with test_tabs {
+  play(() => {
+    cast = with_team()
+    cast.wren.send(cast.asking_for("Rae"))
+    wait(day * 8)
+    wren = cast.wren.open_tab("/projects/{cast.id}/team")
+    lee = cast.lee.open_tab("/projects/{cast.id}")
+    wren.click("Complete the request")
+    wren.set_network(:late_request(2s))  // Her dialog would close once her page had heard.
+    wren.click("Change the lead")
+    lee.click("Refuse the request")
+    wait(5s)
+    expect wren.has_text(css("body"), "That request is no longer open.") and lead_of(cast) == "Lee"
   })
 }

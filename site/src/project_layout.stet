@@ -4,6 +4,7 @@ import ../../src/project { ProjectRole }
 import ../../src/projects
 import ./allowance { RoundMeter }
 import ./layout { Shell }
+import ./lead_request { LeadRequestNotice }
 
 pub table role_title(role: ProjectRole) -> Str {
   :writer   => "Writer"
@@ -35,5 +36,8 @@ pub view ProjectLayout(id: Text, children: view()) at "/projects/{id}" in Shell 
     </a>
     <span class="badge end wide-only">"You: {role_title(@project.role)}"</span>
   </nav>
+  if @project.lead_request is some(request) and (@project.role is :lead or @section == "team") {
+    <LeadRequestNotice project={@project} request={request}/>
+  }
   children()
 }

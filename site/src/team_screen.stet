@@ -2,6 +2,7 @@
 import avatar { Avatar }
 import widgets/dialog
 import ../../src/invitations
+import ../../src/lead_requests
 import ../../src/projects { Overview }
 import ../../src/team { Teammate }
 import ./layout { Field }
@@ -49,6 +50,13 @@ view MemberRow(project: Overview, member: Teammate) {
     }
   }
 
+  fn ask_for_lead() {
+    detail = "The lead will be mailed. If they haven't refused in a week, you can complete the change. This replaces any open request."
+    if await dialog.confirm("Ask for {member.name} to lead?", detail, accept: "Send the request") {
+      await Server.lead_requests.ask(project.id, member.id)
+    }
+  }
+
   fn remove() {
     detail = "They'll no longer see this project. The marks that they've made will stay."
     if await dialog.confirm(
@@ -71,6 +79,15 @@ view MemberRow(project: Overview, member: Teammate) {
         on.click={await make_lead()}
       >
         "Make lead"
+      </button>
+    }
+    if member.role is :reviewer and project.allowed.has(:request_lead) {
+      <button
+        class="ghost small"
+        aria-label="Request as lead: {member.name}"
+        on.click={await ask_for_lead()}
+      >
+        "Request as lead"
       </button>
     }
     if member.role is :reviewer and project.allowed.has(:remove_reviewer) {

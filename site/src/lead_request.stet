@@ -1,0 +1,36 @@
+// The writer's open request for a new lead, with the answers that this person can give.
+import calls
+import locale
+import widgets/dialog
+import ../../src/lead_requests { ShownRequest }
+import ../../src/projects { Overview }
+
+pub view LeadRequestNotice(project: Overview, request: ShownRequest) {
+  live decision = calls.deciding_on(request)
+  live is_lead = project.role is :lead
+
+  fn complete() {
+    detail = "They'll settle disagreements, send rounds and accept fees in place of the present lead."
+    if await dialog.confirm("Make {request.reviewer} the lead?", detail, accept: "Change the lead") {
+      await Server.lead_requests.complete(@decision.seen)
+    }
+  }
+
+  <div class="alert warning lead-request">
+    <p role="status">
+      <b>"{project.writer} has asked for {request.reviewer} to take over as lead."</b>
+      if @is_lead { " Unless you refuse, " } else { " Unless the lead refuses, " }
+      "{project.writer} can complete this from {locale.date_time(request.wait_ends)}."
+    </p>
+    <div class="row end">
+      if project.allowed.has(:cancel_lead_request) {
+        <button class="small" on.click={await Server.lead_requests.cancel(@decision.seen)}>
+          if @is_lead { "Refuse the request" } else { "Withdraw the request" }
+        </button>
+      }
+      if project.allowed.has(:request_lead) {
+        <button class="small" on.click={await complete()}>"Complete the request"</button>
+      }
+    </div>
+  </div>
+}
