@@ -1,11 +1,16 @@
 # One Voice Per Round
 
-A copywriter's approval portal. The writer posts a draft as numbered paragraphs, and the client's reviewers mark each one keep, change or cut, where the writer can't see. Their lead settles each disagreement, and then either sends one clean list, which uses a round, or approves the copy. Every screen of a project shows how many included rounds are left before extra fees begin. NOTES.md has the rules, and the questions that the spec left open.
+A copywriter's approval portal. The writer posts a draft as numbered paragraphs, and the client's reviewers mark each one keep, change or cut, where the writer can't see. Their lead settles each disagreement, and then either sends one clean list, which uses a round, or approves the copy. Every screen of a project shows how many included rounds are left before extra fees begin. NOTES.md has the rules.
 
     stet run --watch    # serves it at http://127.0.0.1:8081, and prints its mail
     stet prove --thorough && stet test --thorough --scripts
 
 Both need Node 22.15 or later. To try it, create an account with the code that's printed, start a project and invite a lead. Then join with that address in a private window, and invite a reviewer from there. A built server starts with no settings, but nobody can join until SMTP is set, if only to `log`.
+
+## For clients
+**The app can't know whose an account is.** It only knows that they can read mail at its address. The writer invites the first lead, so that could be a second account of the writer's, and every reviewer can read every comment. When you become the lead, check the addresses on the team screen. Remove any reviewer, and withdraw any invitation, that you don't know.
+
+The writer can ask for another reviewer to take over from you. You're mailed, and have 168 hours to refuse.
 
 ## What's proved
 The proofs assume that Stet's store works as it says, and don't cover a call that panics. They're about accounts, and can't tell that two belong to one person.
@@ -19,24 +24,30 @@ These cover any that's added later, and are also checked as each change is saved
 - Only the writer posts a draft, which takes the next number and never changes. It closes only by being sent, replaced or approved, and never reopens.
 - Nobody changes someone else's mark, or any mark on a closed draft, and only the lead picks.
 - Only the lead approves, and only an open draft whose disagreements are all settled. That's final, and so is the record of who did it and when.
-- The lead is one of the reviewers, and never the writer. Only the lead or the writer chooses another, but the writer may do so at any time.
+- The lead is one of the reviewers, and never the writer.
+- A lead only loses their place by handing over, or when the writer completes a request for that reviewer which has been open for 168 hours. Only the writer makes one, and it can't be backdated. It ends if the lead changes or that reviewer is removed.
 - Each new project or draft is counted, and nobody's count for the day passes 100.
 - Nobody becomes a reviewer without an invitation to their saved address. Once there's a lead, only the lead invites, and no invitation from the writer or from someone who has been removed lets anyone in.
 
 ### For today's queries and mutations
 A new one would need claims of its own. Someone has "confirmed" whatever their page says that it showed, whether or not they read it.
 - A sent round has just the list, the number and the fee that the lead confirmed. Where a draft is shown, it comes with its saved round's list, number and fee. That list has each instruction once, in order and under its own paragraph, and leaves out only a keep without a comment.
+- A review lists each comment on a settled paragraph whose words wouldn't be sent and that no up-to-date pick has overruled, with its paragraph and author, and no others. A send or an approval is only accepted with the digest of that list. That a different list has a different digest rests on SHA-256 and JSON, and is only tested.
 - A pick is only saved if the lead confirmed every mark on the paragraph, and someone only joins on the terms that they confirmed.
 - Everyone on a project can get its overview, and nobody else can. It has the saved terms and the included rounds that are left. The history has every draft, with its round's number and fee.
 - A mark, a pick, a send or an approval is accepted whenever it's allowed and the screen is up to date. Marks and picks are saved as typed, apart from spaces at their ends.
+- The lead can always refuse the open request to replace them, which ends it.
+- Disabling an account withdraws all of its open invitations, and nobody else's. Enabling it brings none back.
 
 ### About secrets
 The secrets are the marks, the picks and who has finished.
 - They make no difference to any reply or refusal about a project, for its writer or for anyone else who isn't one of its reviewers. That covers their lists of projects and invitations, and every query and mutation but those that manage accounts. src/secrecy.stet names each one, so a new one isn't covered until it's added.
 - None of those mutations copies a secret to where the writer could see it, apart from a sent round's list. What was overruled makes no difference to what a send saves, and no mark makes any to what an approval saves.
+- The same goes for the mail that they queue: who it's to, what it says, and whether there is any.
+- The compiler checks that only the mutations listed in src/main.stet can send mail, so marking, picking and finishing send none, and nor does a new mutation until it's listed. It also checks that the function which delivers a project's mail can't read the marks.
 - The compiler checks that what a mark says can only be read through one function, which is proved to refuse the writer and strangers. That doesn't stop new code from asking whether a paragraph has marks, or who has finished.
 
-These proofs say nothing of mail, or of how long a reply takes.
+These proofs say nothing of the codes and links that are mailed for accounts, or of how long a reply or a mail takes.
 
 ## What's only checked at run time
 - That only staff set someone else's name or address, and that nobody's address is edited.
@@ -46,8 +57,9 @@ These proofs say nothing of mail, or of how long a reply takes.
 - That everything else that's allowed works. A server that refused to start a project would keep the rules above.
 - That reviewers are shown the right marks, outcomes and finishes, and that the history says what became of each draft. src/model.tests compares generated reviews with a plain model.
 - That the page shows people what they confirm, and everything else on the page, including its figures, that a new draft waits to be opened, and that unsaved comments are kept.
-- That neither mail nor the routes for accounts tell the writer about marks, and that strangers and removed reviewers get nothing else of a project.
-- The limits on paragraphs, reviewers and invitations.
+- That the right people are mailed, including a lead whom the writer asks to replace, and that a disabled account isn't.
+- That the routes for accounts don't tell the writer about marks, and that strangers and removed reviewers get nothing else of a project.
+- The limits on paragraphs, reviewers and invitations, and that requests and hand-overs count toward the last.
 - That someone's saved address is their own, and the rest of accounts and mail.
 - Other screens that are out of date, people acting at once, lost replies, crashes, and the largest review that the limits allow.
 
