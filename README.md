@@ -44,7 +44,7 @@ The secrets are the marks, the picks and who has finished.
 - They make no difference to any reply or refusal about a project, for its writer or for anyone else who isn't one of its reviewers. That covers their lists of projects and invitations, and every query and mutation but those that manage accounts. src/secrecy.stet names each one, so a new one isn't covered until it's added.
 - None of those mutations copies a secret to where the writer could see it, apart from a sent round's list. What was overruled makes no difference to what a send saves, and no mark makes any to what an approval saves.
 - The same goes for the mail that they queue: who it's to, what it says, and whether there is any.
-- The compiler checks that only the mutations listed in src/main.stet can send mail, so marking, picking and finishing send none, and nor does a new mutation until it's listed. It also checks that the function which delivers a project's mail can't read the marks.
+- The compiler checks that mail is only sent by way of the mutations listed in src/main.stet. So marking, picking and finishing have none of their own, and nor has a new mutation until it's listed. It also checks that the function which delivers a project's mail can't read the marks.
 - The compiler checks that what a mark says can only be read through one function, which is proved to refuse the writer and strangers. That doesn't stop new code from asking whether a paragraph has marks, or who has finished.
 
 These proofs say nothing of the codes and links that are mailed for accounts, or of how long a reply or a mail takes.
