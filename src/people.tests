@@ -176,6 +176,19 @@ test "the writer can replace a disabled lead after the usual wait, and they aren
   })
 }
 
+test "a disabled account isn't mailed in another case of its own script" with scenarios {
+  play(() => {
+    (name, typed) = each(("Émile", "émile"), ("νίκος", "ΝΊΚΟΣ"))
+    (wren, _, admin) = (joined("Wren"), joined(name), signed_in("admin"))
+    is_disabled = each(false, true)
+    admin.send(Server.people.set_disabled(id_of(admin, name), is_disabled))
+    since = checkpoint()
+    wren.send(Server.invitations.invite(start_project(wren), "{typed}@example.com"))
+    wait(1m)
+    expect since.outgoing_calls("MAIL").is_empty() == is_disabled
+  })
+}
+
 test "mail that was held up isn't sent to an account that has been disabled since" with scenarios {
   play(() => {
     (cast, admin) = (with_draft(), signed_in("admin"))

@@ -60,10 +60,13 @@ test "a hand-over counts as one of the lead's 50 invitations for the day" {
       team.rae.send(team.handing_to("Lee"))
     }
 
+    wait(1m)
+    since = checkpoint()
     expect team.lee.send(team.handing_to("Rae")) fails e
       and e.message.contains("50 invitations a day")
     wait(24h)
     team.lee.send(team.handing_to("Rae"))
+    expect mail_to(since, "rae").size == 1  // The refused one left no mail behind.
   })
 }
 
