@@ -10,8 +10,13 @@ pub view LeadRequestNotice(project: Overview, request: ShownRequest) {
   live is_lead = project.role is :lead
 
   fn complete() {
-    detail = "They'll settle disagreements, send rounds and accept fees in place of the present lead."
-    if await dialog.confirm("Make {request.reviewer} the lead?", detail, accept: "Change the lead") {
+    detail =
+      "They'll settle disagreements, send rounds and accept fees in place of the present lead."
+    if await dialog.confirm(
+      "Make {request.reviewer} the lead?",
+      detail,
+      accept: "Change the lead",
+    ) {
       await Server.lead_requests.complete(@decision.seen)
     }
   }
