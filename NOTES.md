@@ -8,9 +8,9 @@ A role belongs to one project, so someone can write for one and review another.
 
 | Who | Sees | Does |
 |-|-|-|
-| The writer | The terms, the team, every draft and every sent round | Starts the project, sets its terms, invites the first lead, asks for a new one and posts drafts |
+| The writer | The terms, the team, every draft with its answers, every sent round and every send-back | Starts the project, sets its terms, invites the first lead, asks for a new one, and posts drafts with their answers |
 | A reviewer | All that, and the client's marks and the lead's picks | Marks paragraphs, and says when they've finished |
-| The lead reviewer | The same as a reviewer | The same, and also invites and removes reviewers, hands over the lead, settles disagreements, sends rounds and approves the copy |
+| The lead reviewer | The same as a reviewer | The same, and also invites and removes reviewers, hands over the lead, settles disagreements, sends rounds, sends drafts back and approves the copy |
 | Anyone else, even an admin | Nothing of the project, but for an invitation to their own address | Accepts or declines that invitation |
 
 1. A round is never sent while a paragraph has an unsettled disagreement.
@@ -19,20 +19,23 @@ A role belongs to one project, so someone can write for one and review another.
 4. Sending the same round twice, or from two screens, uses up only one round.
 5. The rounds that are counted as used are exactly those that were sent.
 6. Nobody is charged while an included round remains, or charged a fee that the lead wasn't shown.
-7. Only the lead settles a paragraph, sends a round or approves the copy.
+7. Only the lead settles a paragraph, sends a round, sends a draft back or approves the copy.
 8. Nobody makes, changes or removes someone else's mark.
-9. A posted draft, a sent round and an approval never change. A draft that's closed never reopens, and its marks never change.
+9. A posted draft and its answers, a sent round, a send-back and an approval never change. A draft that's closed never reopens, and its marks never change.
 10. Once the lead has joined, the terms can only get better for the client.
 11. The writer is never one of the reviewers, and can't add any once the lead has joined. The lead always is one.
 12. A pick never settles an objection that was made after it.
 13. No comment is left out of a sent round unless an up-to-date pick overruled it, or the lead confirmed that it would be left out.
 14. A lead only loses their place by handing over, or by leaving the writer's request unanswered for 168 hours.
+15. No draft after a round is posted without an answer to each of the latest round's changes and cuts.
+16. Sending back never costs a round or a fee, and only repeats outstanding items of the round already sent.
+17. Only the first of a send-back, a round, an approval or a replacement closes a draft.
 
 ## Other rules that a user would notice
 - Anyone may join, and nothing is ever deleted. The daily limits below are for each account, so someone with many accounts can still fill the server.
 - Blank lines separate paragraphs, and a line's indent is dropped. A draft has up to 200 of them, and 100,000 characters. A comment has up to 1,000.
 - A change needs a comment, and a keep or a cut doesn't. A comment that's only spaces counts as none.
-- A comment or a draft that's typed and not saved stays on that device for its author, even after they sign out.
+- A comment, a draft or an answer that's typed and not saved stays on that device for its author, even after they sign out.
 - Reviewers see each other's marks, so that they can come to agree before the lead has to choose.
 - Two "change" marks disagree unless their comments are the same. Two "keep" marks agree whatever their comments say, and so do two "cut" marks. Only the first of those comments is sent, unless the lead picks another.
 - Silence doesn't disagree. A paragraph that nobody has marked is kept, and the lead may send before everyone has finished. They're told who hasn't, and who has yet to answer an invitation.
@@ -44,18 +47,28 @@ A role belongs to one project, so someone can write for one and review another.
 - A round has to ask for at least one change or cut.
 - Approving also needs every disagreement settled. It's free and final, and sends no comments.
 - The writer can replace a draft that's in review, which uses no round. The new one starts unmarked, and the client's side can still read the old one's marks.
+- Every draft after a round answers the latest round, even if it replaces another or follows a send-back. Items go by their numbers in the draft that the round was sent on.
+- Each change and cut, and nothing else, gets one answer: done or declined. Declining needs a reason, and done may have a note, and both follow the rules for comments. Only a done change may name the new paragraph that carries it. A refusal names the first item at fault.
+- One press marks every unanswered item done. A further draft on the same round starts from the last one's answers. If a newer round arrives first, the writer's unposted copy stays and its answers start afresh.
+- A draft that was posted before there were answers shows "not answered", and its outstanding items go by its text alone.
+- A paragraph of the round's draft is outstanding if it was declined, if it was to be changed or cut and the new draft has its text more times than the round kept that text, or if it was kept and the new draft has its text fewer times than that. It's listed once, as declined if it was. Paragraphs with the same text can't be told apart, so each one that fits is listed.
+- The writer sees what will be outstanding, and may still post. Everyone sees a draft's outstanding items and why, and then its other answers. The marking screen counts them, and shows an item beside the paragraph that its answer names and, if it's outstanding, beside each that still has its text.
+- The send and approve dialogs list the outstanding items, and say that going on drops any that aren't asked for afresh. They block neither.
+- The lead may send an open draft back with one or more of its outstanding items, however many rounds are left and whatever is unsettled. The writer gets the old text and the instruction as first sent, with no new words, and sees them while writing. The history and the draft show it, with who sent it back and when.
+- The send-back dialog says how many marks will go unsent, counting every reviewer's keeps, changes and cuts but not picks. If that number changes while it's open, the next press is stopped.
+- The send, approve and send-back dialogs keep their cost and buttons in view, however long their lists are.
 - If a new draft arrives while someone has the last one open, they're told, and have to press to read it.
 - A due date can't be in the past when it's set. It's only a reminder, and nothing closes when it passes.
 - When the included rounds run out, the lead can still send one, after accepting its fee. The app records fees, and takes no payments.
 - A round keeps the fee that it was sent at. If the writer adds an included round later, the next one is free.
 - The writer invites the first lead, and nobody vouches for that account.
-- A lead hands over at once. The writer can only ask for a named reviewer to take over, and complete that request once it has been open for 168 hours. Nothing happens by itself.
+- A lead hands over at once. The writer can only ask for a named reviewer to take over, and complete that request once it has been open for 168 hours. Until then its button is disabled, by the device's clock. Nothing happens by itself.
 - The lead sees a request on every screen of the project, and everyone sees it on the team screen, with when its wait ends. Until it's completed, the lead may refuse it and the writer may withdraw it, and neither sends mail. It also ends if the lead changes or that reviewer is removed. A new one replaces it, and restarts the wait.
 - An invitation is to an email address, and lasts until it's answered or withdrawn, or its sender is removed or disabled. Enabling them doesn't bring it back. The writer's invitation to a lead replaces their last.
 - Addresses are compared without their case, and mail about a project goes to the lower-case form.
 - A project has up to 12 reviewers, counting open invitations, and up to 20 included rounds. In a day, by UTC, one person can send 50 invitations, and add 100 projects and drafts in all. Each request for a new lead, and each hand-over, counts as an invitation.
 - Everyone on a project sees its members' and invitees' addresses.
 - A removed reviewer's marks stay. The lead can't be removed until someone else is the lead. Nobody can leave a project by themselves.
-- Mail goes to an invitee, to the reviewers when a draft is posted, and to the writer when a round is sent or the copy is approved. It never quotes a comment.
+- Mail goes to an invitee, to the reviewers when a draft is posted, and to the writer when a round is sent, a draft is sent back or the copy is approved. It never quotes a comment.
 - The lead is mailed about each request to replace them. When the lead is replaced, mail goes to the old lead, the new lead and the writer, except whoever did it. The new lead's lists the reviewers' addresses, and says that they can all read every comment.
 - A disabled account keeps its places and its marks. It gets no mail about projects, not even an invitation or one that was still queued, and what it missed isn't sent later. A request's wait runs even while the lead is disabled.
