@@ -187,7 +187,7 @@ test "the lead sees a request on every screen, and the others on the team screen
   })
 }
 
-test "the writer's press is refused during the wait, and completes the request after it"
+test "the writer's button is disabled during the wait, and completes the request after it"
     with test_tabs {
   play(() => {
     cast = with_team()
@@ -195,10 +195,13 @@ test "the writer's press is refused during the wait, and completes the request a
     is_early = each(true, false)
     wait(if is_early { 168h - 1m } else { 168h })
     wren = cast.wren.open_tab("/projects/{cast.id}/team")
+    expect wren.is_disabled("Complete the request") == is_early
+    wait(45s)
+    expect wren.is_disabled("Complete the request") == is_early
+    wait(30s)
     wren.click("Complete the request")
     wren.click("Change the lead")
-    expect wren.has_text(css("body"), "The lead still has time to refuse.") == is_early
-    expect wren.is_visible("Lead reviewer · rae@example.com") != is_early
+    expect wren.is_visible("Lead reviewer · rae@example.com")
   })
 }
 

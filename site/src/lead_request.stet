@@ -8,6 +8,18 @@ import ../../src/projects { Overview }
 pub view LeadRequestNotice(project: Overview, request: ShownRequest) {
   live decision = calls.deciding_on(request)
   live is_lead = project.role is :lead
+  var now = Clock.now()
+  live is_waiting = @now < request.wait_ends
+
+  // One long sleep could end late, since a timer stops while the device is asleep.
+  task follow_clock {
+    run while @is_waiting
+
+    loop {
+      await sleep(10s)
+      @now = Clock.now()
+    }
+  }
 
   fn complete() {
     detail =
@@ -34,7 +46,7 @@ pub view LeadRequestNotice(project: Overview, request: ShownRequest) {
         </button>
       }
       if project.allowed.has(:request_lead) {
-        <button class="small" on.click={await complete()}>"Complete the request"</button>
+        <button class="small" disabled={@is_waiting} on.click={await complete()}>"Complete the request"</button>
       }
     </div>
   </div>
