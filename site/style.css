@@ -20,7 +20,6 @@ p { margin-block: 0 }
 .comment { white-space: pre-line }
 .changes, .copy-field { font: 1.15rem/1.6 var(--font-copy) }
 .copy-field { min-height: 18rem; max-height: none }
-.send-dialog { width: 42rem }
 .approval { flex-wrap: wrap; align-items: center }
 .short-form { max-width: 38rem }
 

@@ -213,3 +213,41 @@ test "a comment that's left out while a dialog is open stops the lead's press, o
     expect lee.is_visible(outcome)
   })
 }
+
+// A laptop, a phone, a small phone and a phone on its side.
+pub const windows: List<(Int, Int)> = [(1280, 720), (390, 800), (320, 568), (740, 360)]
+
+pub fn is_in_view(tab: BrowserTab, target: Str, window: (Int, Int)) -> Bool {
+  (box, frame) = (tab.bounding_box(target), tab.bounding_box(css("dialog")))
+  bottom = min(frame.y + frame.height, F64(window.1))
+  0.0 <= box.y and box.y + box.height <= bottom and 0.0 <= box.x <= F64(window.0) - box.width
+}
+
+test "a long list leaves each dialog's cost and buttons in view" {
+  set_time_limit(2m)
+  play(() => {
+    (included_rounds, cost) = each(
+      (0, "I accept the $150.00 fee for this extra round"),
+      (1, "This uses an included round, which leaves 0."),
+    )
+    team = with_draft(included_rounds)
+    for paragraph in 1..=3 {
+      team.mark(team.rae, paragraph, change("Say more. ".repeat(60)))
+    }
+
+    lee = team.lee.open_tab("/projects/{team.id}")
+    dialogs = [
+      ("Send round 1", cost, "Send to Wren"),
+      ("Approve as it is", "This uses no round.", "Approve"),
+    ]
+    for window in windows {
+      lee.resize(window.0, window.1)
+      for (opening, price, accept) in dialogs {
+        lee.click(opening)
+        expect lee.texts(css(".cost")) == [price]
+        for target in [css(".cost"), accept, "Go back"] { expect is_in_view(lee, target, window) }
+        lee.click("Go back")
+      }
+    }
+  })
+}

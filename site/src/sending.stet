@@ -2,12 +2,12 @@
 import calls
 import icons { Icon }
 import locale
-import widgets/dialog
 import ../../src/drafts { ShownDraft }
 import ../../src/projects { Overview }
 import ../../src/reviews { Review }
 import ../../src/rounds
 import ./allowance { price }
+import ./ending_dialog { EndingDialog }
 import ./round_list { ItemList, LeftOutList, RoundList }
 
 type Ending = sending | approving
@@ -58,16 +58,22 @@ view SendDialog(project: Overview, draft: ShownDraft, review: Review, is_settled
   live outgoing = review.outgoing
   live decision = calls.deciding_on(review.outgoing)
 
-  <dialog.Dialog class="send-dialog" aria-label="Check this round" on.close={on.close()}>
-    <form on.submit={await Server.rounds.send(@decision.seen)}>
-      <hgroup>
-        // With the focus here, a long list opens at its top.
-        <h2 tabindex="-1" autofocus>"Send round {@outgoing.number}?"</h2>
-        <p>"This list is all that {project.writer} will see. It can't be changed afterward."</p>
-      </hgroup>
-      <RoundList items={@outgoing.items} paragraphs={draft.paragraphs}/>
-      <LeftOutList comments={review.left_out}/>
-      <StillReviewing review={review}/>
+  <EndingDialog
+    label="Check this round"
+    accept="Send to {project.writer}"
+    is_ready={is_settled}
+    on.accept={await Server.rounds.send(@decision.seen)}
+    on.close={on.close()}
+  >
+    <hgroup>
+      // With the focus here, a long list opens at its top.
+      <h2 tabindex="-1" autofocus>"Send round {@outgoing.number}?"</h2>
+      <p>"This list is all that {project.writer} will see. It can't be changed afterward."</p>
+    </hgroup>
+    <RoundList items={@outgoing.items} paragraphs={draft.paragraphs}/>
+    <LeftOutList comments={review.left_out}/>
+    <StillReviewing review={review}/>
+    view cost() {
       if not is_settled {
         <p class="alert danger">"A new disagreement has come in. Go back and settle it first."</p>
       }
@@ -79,41 +85,37 @@ view SendDialog(project: Overview, draft: ShownDraft, review: Review, is_settled
       } else {
         <p><b>"This uses an included round, which leaves {project.rounds_left - 1}."</b></p>
       }
-      <footer>
-        <button type="button" class="ghost" on.click={on.close()}>"Go back"</button>
-        <button class="primary" disabled={not is_settled}>"Send to {project.writer}"</button>
-      </footer>
-    </form>
-  </dialog.Dialog>
+    }
+  </EndingDialog>
 }
 
 view ApproveDialog(project: Overview, draft: ShownDraft, review: Review, on.close) {
   live decision = calls.deciding_on(review.outgoing)
   live requests = request_count(review)
 
-  <dialog.Dialog class="send-dialog" aria-label="Approve this draft" on.close={on.close()}>
-    <form on.submit={await Server.rounds.approve(@decision.seen)}>
-      <hgroup>
-        <h2 tabindex="-1" autofocus>"Approve draft {review.draft} as final?"</h2>
-        <p>"That finishes the project, and can't be undone. It uses no round."</p>
-      </hgroup>
-      if @requests > 0 {
-        <p class="alert warning">
-          "{project.writer} will never see your team's {@requests.with_noun("request", "requests")} to change or cut."
-        </p>
-      }
-      if not review.outgoing.items.is_empty() {
-        <h3>"This list won't be sent"</h3>
-        <ItemList items={review.outgoing.items} paragraphs={draft.paragraphs}/>
-      }
-      <LeftOutList comments={review.left_out}/>
-      <StillReviewing review={review}/>
-      <footer>
-        <button type="button" class="ghost" on.click={on.close()}>"Go back"</button>
-        <button class="primary">"Approve"</button>
-      </footer>
-    </form>
-  </dialog.Dialog>
+  <EndingDialog
+    label="Approve this draft"
+    accept="Approve"
+    on.accept={await Server.rounds.approve(@decision.seen)}
+    on.close={on.close()}
+  >
+    <hgroup>
+      <h2 tabindex="-1" autofocus>"Approve draft {review.draft} as final?"</h2>
+      <p>"That finishes the project, and can't be undone."</p>
+    </hgroup>
+    if @requests > 0 {
+      <p class="alert warning">
+        "{project.writer} will never see your team's {@requests.with_noun("request", "requests")} to change or cut."
+      </p>
+    }
+    if not review.outgoing.items.is_empty() {
+      <h3>"This list won't be sent"</h3>
+      <ItemList items={review.outgoing.items} paragraphs={draft.paragraphs}/>
+    }
+    <LeftOutList comments={review.left_out}/>
+    <StillReviewing review={review}/>
+    view cost() {<p><b>"This uses no round."</b></p>}
+  </EndingDialog>
 }
 
 view StillReviewing(review: Review) {

@@ -1,0 +1,10 @@
+.ending { width: 42rem }
+
+@media screen {
+  .ending[open], form { display: flex; flex-direction: column; min-height: 0 }
+  form, .cost { gap: 0.75rem }
+  footer { padding: 0; border: 0 }
+
+  /* The padding leaves room for focus rings, which a box that scrolls would clip. */
+  .details { margin: -4px -4px 0; padding: 4px 4px 1rem; overflow-y: auto; border-block-end: 1px solid var(--border) }
+}
