@@ -3,8 +3,10 @@ import calls { ExportCall, Seen }
 import time
 import server/scenarios { TestClient }
 import ./account { joined }
-import ./ballot { Instruction }
-import ./drafts
+import ./answers { Answer, done }
+import ./ballot { change, cut, Instruction, keep }
+import ./drafts { NewDraft, SentRound, ShownDraft }
+import ./history
 import ./invitations
 import ./lead_requests { ShownRequest }
 import ./projects
@@ -29,6 +31,16 @@ pub fn with_team(included_rounds: Int = 2) -> Cast {
 pub fn with_draft(included_rounds: Int = 2) -> Cast {
   cast = with_team(included_rounds)
   cast.wren.send(cast.posting("Anvils that last.\n\nSince 1949.\n\nFree delivery.\n\nOrder today."))
+  cast
+}
+
+// The only included round has been sent on that draft. Nobody marked paragraph 4.
+pub fn with_round() -> Cast {
+  cast = with_draft(included_rounds: 1)
+  cast.mark(cast.rae, 1, keep("Love it"))
+  cast.mark(cast.rae, 2, change("It was 1952"))
+  cast.mark(cast.sam, 3, cut("Legal"))
+  cast.lee.send(cast.sending())
   cast
 }
 
@@ -61,6 +73,16 @@ fn Cast.paragraph_for(self, reviewer: TestClient, number: Int) -> ReviewedParagr
   review.paragraphs[number - 1]
 }
 
+// As the writer sees it. It's the latest if there's no `number`.
+pub fn Cast.draft(self, number: Int? = none) -> ShownDraft {
+  @wren.send(Server.drafts.get(@id, number)) else panic("a draft has been posted")
+}
+
+fn Cast.latest_round(self) -> SentRound? {
+  sent = try @wren.send(Server.history.get(@id)).last_where(entry => entry.round is not none)
+  @draft(sent.draft).round
+}
+
 pub fn Cast.outgoing(self) -> Outgoing {
   @lee.send(Server.reviews.get(@id, none))?.outgoing else panic("Lee is a reviewer")
 }
@@ -75,9 +97,20 @@ pub fn Cast.mark(self, reviewer: TestClient, paragraph: Int, instruction: Instru
 
 // ## Calls, as a screen that's up to date would make them
 
+// This answers each change and cut of the latest round as done.
 pub fn Cast.posting(self, text: Str, due: time.Date? = none) -> ExportCall<()> {
-  progress = @wren.send(Server.projects.get(@id)).progress
-  Server.drafts.post(@id, Seen.of(progress), drafts.NewDraft { text, note: "", due })
+  round = @latest_round()
+  asked = (round?.items else []).filter(item => item.instruction.verdict is not :keep)
+  answers = asked.map(item => done(item.paragraph))
+  @posting_draft(NewDraft { text, note: "", due, round: round?.number, answers })
+}
+
+pub fn Cast.answering(self, text: Str, answers: List<Answer>) -> ExportCall<()> {
+  @posting_draft(NewDraft { text, note: "", due: none, round: @latest_round()?.number, answers })
+}
+
+pub fn Cast.posting_draft(self, draft: NewDraft) -> ExportCall<()> {
+  Server.drafts.post(@id, Seen.of(@wren.send(Server.projects.get(@id)).progress), draft)
 }
 
 pub fn Cast.marking(

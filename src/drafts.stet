@@ -5,7 +5,9 @@ import server/backend { Tx, User }
 import ../share/paragraphs as splitting
 import ./access
 import ./account
+import ./answers { Answer }
 import ./daily_limits
+import ./follow_up { FollowUp }
 import ./notices
 import ./project { Progress, Project }
 import ./rounds { Item }
@@ -16,7 +18,14 @@ const max_paragraphs = 200
 
 pub type DraftText = Text where it.char_count() <= 100_000, "Keep a draft to 100,000 characters."
 
-pub data NewDraft { text: DraftText, note: CoverNote, due: time.Date? }
+// `round` is the one that the answers were written for, since a form can outlast its round.
+pub data NewDraft {
+  text: DraftText,
+  note: CoverNote,
+  due: time.Date?,
+  round: Int? = none,
+  answers: List<Answer> = [],
+}
 
 pub data SentRound { number: Int, items: List<Item>, fee: Fee?, lead: Text, sent_at: Moment }
 
@@ -33,6 +42,7 @@ pub data ShownDraft {
   is_open: Bool,
   approval: ShownApproval?,
   round: SentRound?,
+  follow_up: FollowUp?,
 }
 
 // Gives the latest draft if there's no `number`, or none if the writer hasn't posted one yet.
@@ -62,6 +72,7 @@ export query get(user: User, db: State, project_id: Text, number: Int?) -> Shown
     is_open: project.progress.is_reviewing(wanted),
     approval: describe_approval(db, project, wanted),
     round: db.rounds.get((project_id, wanted)).map(round => describe_round(db, round)),
+    follow_up: follow_up.of(db.drafts, db.rounds, project_id, wanted),
   }
 }
 
@@ -107,15 +118,24 @@ export mutation post(
     message: "This project has moved on since you began. Check its latest draft, and then post again.",
   )
 
-  NewDraft { text, note, due } = new_draft
-  check_due_date(due, tx.now)
+  check_due_date(new_draft.due, tx.now)
   daily_limits.count_addition(edit db, user.id, tx.now)
   number = project.progress.draft + 1
-  draft = PostedDraft { paragraphs: read_paragraphs(text), note, due, posted_at: tx.now }
-  db.drafts.insert((project_id, number), draft)
+  latest_round = follow_up.round_before(db.rounds, project_id, number).map(found => found.1)
+  db.drafts.insert((project_id, number), read_draft(new_draft, latest_round, tx.now))
   project.progress = Progress { draft: number, stage: :reviewing }
   db.projects.put(project_id, project)
   notices.tell(edit db, seat, :posted, seat.project.reviewer_ids)
+}
+
+fn read_draft(typed: NewDraft, latest_round: Round?, now: Moment) -> PostedDraft {
+  paragraphs = read_paragraphs(typed.text)
+  if not typed.answers.is_empty() and latest_round is some(round) and typed.round != round.number {
+    fail calls.invalid("Those answers aren't for round {round.number}, which is the latest.")
+  }
+
+  given = answers.read(typed.answers, latest_round?.instructions else [], paragraphs.size)
+  PostedDraft { paragraphs, note: typed.note, due: typed.due, posted_at: now, answers: given }
 }
 
 fn read_paragraphs(text: Str) -> List<Text> {

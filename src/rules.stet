@@ -94,6 +94,36 @@ fn posts_properly(before: State, after: State, by: Str) -> Bool {
   })
 }
 
+fn answers_latest_round(before: State, after: State) -> Bool {
+  after.drafts.all_changes(before.drafts, (key, _, now) => {
+    posted = now else return true
+    (_, round) =
+      follow_up.round_before(after.rounds, key.0, key.1) else return posted.answers.is_empty()
+    answers_in_full(posted.answers, round.instructions, posted.paragraphs.size)
+  })
+}
+
+pub fn answers_in_full(given: [Answer], asked: [Instruction], paragraph_count: Int) -> Bool {
+  is_whole = every index in 0..asked.size {
+    count = given.count(answer => answer.paragraph == index + 1)
+    count == if asked[index].verdict is :keep { 0 } else { 1 }
+  }
+
+  is_whole and given.all(answer => is_valid_answer(answer, asked, paragraph_count))
+}
+
+fn is_valid_answer(answer: Answer, asked: [Instruction], paragraph_count: Int) -> Bool {
+  if not (1 <= answer.paragraph <= asked.size) { return false }
+  match answer.reply {
+    :unanswered => false
+    :declined(reason) => not reason.is_blank()
+    :done(done) => {
+      named = done.carried_by else return true
+      asked[answer.paragraph - 1].verdict is :change and 1 <= named <= paragraph_count
+    }
+  }
+}
+
 fn counts_additions(before: State, after: State, by: Str, today: time.Date) -> Bool {
   added =
     after.projects.size() - before.projects.size() + after.drafts.size() - before.drafts.size()

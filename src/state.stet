@@ -8,7 +8,9 @@ import server/private_rows { Private }
 import server/saved_state
 import server/store
 import ./access
+import ./answers { Answer }
 import ./ballot { Ballot, Instruction }
+import ./follow_up
 import ./notices
 import ./pending_mail { PendingMail }
 import ./project { Approval, Progress, Project }
@@ -26,7 +28,15 @@ pub data DailyCount { day: time.Date, count: Int }
 pub const max_daily_additions = 100
 
 pub type CoverNote = Text where it.char_count() <= 1_000, "Keep the note to 1,000 characters."
-pub data PostedDraft { paragraphs: List<Text>, note: CoverNote, due: time.Date?, posted_at: Moment }
+
+// `answers` are to the latest round before this draft. An earlier release saved none.
+pub data PostedDraft {
+  paragraphs: List<Text>,
+  note: CoverNote,
+  due: time.Date?,
+  posted_at: Moment,
+  answers: List<Answer> = [],
+}
 
 // All that the writer ever gets of a review. It has one instruction for each paragraph, and doesn't
 // say whose words they were. `fee` is none for a round that was included.
@@ -179,6 +189,12 @@ pub State is saved_state.Stored {
       posts_properly(before, after, by),
     )
     proved require posted
+
+    answered = tx.keeps_rule(
+      "a draft answers each change and cut of the latest round, and nothing else",
+      answers_latest_round(before, after),
+    )
+    proved require answered
 
     marked = tx.keeps_rule(
       "reviewers change only their own marks, while the draft is open, and only the lead picks",

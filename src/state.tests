@@ -1,5 +1,6 @@
 // These tests break each rule on purpose. The mutations never do, so nothing else would notice if a
 // rule were weakened or removed.
+import ./answers { declined, done }
 import ./ballot { cut, keep, Pick }
 import ./project { LeadRequest, Stage }
 import ./terms { Allowance, Money, Terms }
@@ -325,6 +326,45 @@ test "a round can't be used up on keeping everything" {
   put_ballot(edit content, Ballot { ..disputed(), pick: Pick { instruction: keep("Lovely") } })
   expect broken_from(content, "lee", db => force_round(edit db, [keep("Lovely")]))
     == "a round asks for a change or a cut"
+}
+
+fn post_answers(edit db: State, number: Size, given: List<Answer>) {
+  post_draft(edit db, number)
+  _ = db.drafts.update(("p", number), posted => { posted.answers = given })
+}
+
+test "a draft answers each change and cut of the latest round, and nothing else" {
+  rule = "a draft answers each change and cut of the latest round, and nothing else"
+  expect broken_by("wren", db => post_answers(edit db, 2, [done(1)])) == rule
+
+  var sent = settled_state()
+  force_round(edit sent, [cut()])
+  number: Size = each(2, 3)
+  if number == 3 {
+    post_answers(edit sent, 2, [done(1)])
+    sent.additions.remove("wren")
+  }
+
+  expect broken_from(sent, "wren", db => post_answers(edit db, number, [declined(1, "No")])) == ""
+  faults: List<List<Answer>> = [
+    [],
+    [Answer { paragraph: 1 }],
+    [declined(1, " ")],
+    [done(1, carried_by: 1)],
+    [done(1), done(1)],
+    [done(1), done(2)],
+  ]
+  for given in faults {
+    expect broken_from(sent, "wren", db => post_answers(edit db, number, given)) == rule
+  }
+}
+
+test "posted answers never change" {
+  var answered = settled_state()
+  force_round(edit answered, [cut()])
+  post_answers(edit answered, 2, [declined(1, "No")])
+  expect broken_from(answered, "wren", db => post_answers(edit db, 2, [done(1)]))
+    == "only the writer posts a draft, and it never changes"
 }
 
 // Records an approval, without any of the mutation's checks.

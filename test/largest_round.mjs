@@ -60,9 +60,9 @@ const text = Array(200).fill("𝔞".repeat(498)).join("\n\n");
 const place = (draft, paragraph) => ({ project_id, draft, paragraph });
 const markBy = (index, verdict = "change") => ({ verdict, comment: index.toString(12) + "𝔟".repeat(999) });
 
-async function postAndMark(draft, verdict) {
+async function postAndMark(draft, verdict, answered = {}) {
   const { progress } = await writer("projects/get", { project_id });
-  await writer("drafts/post", { project_id, seen: progress, new_draft: { text, note: "" } });
+  await writer("drafts/post", { project_id, seen: progress, new_draft: { text, note: "", ...answered } });
   await Promise.all(reviewers.map(async (reviewer, index) => {
     for (let paragraph = 1; paragraph <= 200; paragraph++) {
       await reviewer("reviews/mark", { place: place(draft, paragraph), seen: null, instruction: markBy(index, verdict) });
@@ -82,7 +82,8 @@ const { round } = await writer("drafts/get", { project_id });
 assert.equal(round.items.length, 200);
 for (const item of round.items) assert.deepEqual(item.instruction, markBy(item.paragraph % 12));
 
-await postAndMark(2, "cut");
+const done = round.items.map(({ paragraph }) => ({ paragraph, reply: { done: {} } }));
+await postAndMark(2, "cut", { round: 1, answers: done });
 const { left_out, outgoing } = await lead("reviews/get", { project_id });
 assert.equal(left_out.length, 11 * 200);
 await lead("rounds/send", { seen: outgoing });

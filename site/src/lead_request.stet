@@ -46,7 +46,9 @@ pub view LeadRequestNotice(project: Overview, request: ShownRequest) {
         </button>
       }
       if project.allowed.has(:request_lead) {
-        <button class="small" disabled={@is_waiting} on.click={await complete()}>"Complete the request"</button>
+        <button class="small" disabled={@is_waiting} on.click={await complete()}>
+          "Complete the request"
+        </button>
       }
     </div>
   </div>

@@ -114,7 +114,7 @@ view ApproveDialog(project: Overview, draft: ShownDraft, review: Review, on.clos
     }
     <LeftOutList comments={review.left_out}/>
     <StillReviewing review={review}/>
-    view cost() {<p><b>"This uses no round."</b></p>}
+    view cost() { <p><b>"This uses no round."</b></p> }
   </EndingDialog>
 }
 

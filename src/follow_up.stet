@@ -1,0 +1,39 @@
+// Follows a round into the drafts that come after it. Nothing here is handed the State, so none of
+// it can depend on the marks.
+import server/store
+import ./answers { Reply }
+import ./ballot { Instruction }
+import ./state { PostedDraft, Round }
+
+type Drafts = store.Table<(Text, Int), PostedDraft>
+type Rounds = store.Table<(Text, Int), Round>
+
+// One paragraph of the draft that the round was sent on, and what has become of it.
+pub data Point { key paragraph: Int, text: Text, instruction: Instruction, reply: Reply }
+
+// `draft` is the one that the round was sent on. There's a point for each of its paragraphs.
+pub data FollowUp { round: Int, draft: Int, points: List<Point> }
+
+// The latest round before this draft, with the number of the draft that it was sent on.
+pub fn round_before(rounds: Rounds, project_id: Str, draft: Int) -> (Int, Round)? {
+  for earlier in reverse 1..draft {
+    if rounds.get((project_id, earlier)) is some(round) { return (earlier, round) }
+  }
+
+  none
+}
+
+// Returns none if there's no such draft, or no round came before it.
+pub fn of(drafts: Drafts, rounds: Rounds, project_id: Str, draft: Int) -> FollowUp? {
+  posted = try drafts.get((project_id, draft))
+  (sent_on, round) = try round_before(rounds, project_id, draft)
+  old_texts = drafts.get((project_id, sent_on))?.paragraphs else panic("a round's draft is saved")
+  points = List.filled_by(round.instructions.size, index => Point {
+    paragraph: index + 1,
+    text: old_texts[index],
+    instruction: round.instructions[index],
+    reply: answers.reply_to(posted.answers, index + 1),
+  })
+
+  FollowUp { round: round.number, draft: sent_on, points }
+}
