@@ -17,7 +17,7 @@ pub fn declined(paragraph: Int, reason: Str) -> Answer {
 
 pub const faithful = "Anvils that last.\n\nSince 1952.\n\nOrder today."
 
-fn answers_on(team: Cast, draft: Int) -> List<Answer> {
+pub fn answers_on(team: Cast, draft: Int) -> List<Answer> {
   points = (team.draft(draft).follow_up?.points else []).filter(it => it.reply is not :unanswered)
   points.map(point => Answer { paragraph: point.paragraph, reply: point.reply })
 }

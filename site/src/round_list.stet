@@ -17,20 +17,30 @@ pub view RoundList(items: [Item], paragraphs: [Text]) {
 }
 
 pub view ItemList(items: [Item], paragraphs: [Text]) {
-  <ol class="round-list">
+  <Rows class="round-list">
     for item in items {
-      <li>
-        <span class="numeral">"¶ {item.paragraph}"</span>
-        <div>
-          <VerdictLabel verdict={item.instruction.verdict}/>
-          if not item.instruction.comment.is_empty() {
-            <p class="comment">{item.instruction.comment}</p>
-          }
-          <p class="quoted">{paragraphs[item.paragraph - 1]}</p>
-        </div>
-      </li>
+      <ItemRow
+        paragraph={item.paragraph}
+        instruction={item.instruction}
+        text={paragraphs[item.paragraph - 1]}
+      />
     }
-  </ol>
+  </Rows>
+}
+
+pub view Rows(children: view(), ...ol) {<ol ...>children()</ol>}
+
+// `text` is the paragraph that the instruction is about, and `children` goes below that.
+pub view ItemRow(paragraph: Int, instruction: Instruction, text: Str, children: view()) {
+  <li>
+    <span class="numeral">"¶ {paragraph}"</span>
+    <div>
+      <VerdictLabel verdict={instruction.verdict}/>
+      if not instruction.comment.is_empty() { <p class="comment">{instruction.comment}</p> }
+      <p class="quoted">{text}</p>
+      children()
+    </div>
+  </li>
 }
 
 pub view LeftOutList(comments: [LeftOut]) {

@@ -5,7 +5,9 @@ import editing { Draft }
 import router
 import ../../share/paragraphs
 import ../../src/drafts { NewDraft }
+import ../../src/follow_up { FollowUp }
 import ../../src/projects { Overview }
+import ./answer_fields { AnswerFields, start_answers, to_answer }
 import ./draft_panes { RoundCard }
 import ./layout { Field }
 import ./manuscript { PlainSheet }
@@ -20,7 +22,11 @@ view WriteScreen(id: Text) at "/projects/{id}/write" in ProjectLayout {
   } else if @project.progress.stage is :approved {
     <p class="alert">"This copy has been approved, so it takes no more drafts."</p>
   } else {
-    <Editor project={@project} last_text={(@latest?.paragraphs else []).join("\n\n")}>
+    <Editor
+      project={@project}
+      last_text={(@latest?.paragraphs else []).join("\n\n")}
+      asked={to_answer(@latest)}
+    >
       if @latest is some(latest) and latest.round is some(round) {
         <RoundCard project={@project} round={round} paragraphs={latest.paragraphs}/>
       }
@@ -29,8 +35,12 @@ view WriteScreen(id: Text) at "/projects/{id}/write" in ProjectLayout {
 }
 
 // `children` goes beside the form, above the preview.
-view Editor(project: Overview, last_text: Str, children: view()) {
-  var draft = Draft<NewDraft>.blank().preset((edit new) => new.text.set(last_text))
+view Editor(project: Overview, last_text: Str, asked: FollowUp?, children: view()) {
+  var draft = Draft<NewDraft>.blank().preset((edit new) => {
+    new.text.set(last_text)
+    if asked is some(round) { start_answers(edit new, round) }
+  })
+
   live decision = calls.deciding_on(project.progress)
   live number = project.progress.draft + 1
   live preview = paragraphs.split(@draft.text.text())
@@ -61,6 +71,9 @@ view Editor(project: Overview, last_text: Str, children: view()) {
           ></textarea>
         </label>
       </div>
+      if asked is some(round) {
+        <AnswerFields asked={round} paragraphs={@preview} draft={edit @draft}/>
+      }
       <div>
         <label>
           "Note to the reviewers (optional)" <textarea value={edit @draft.note}></textarea>

@@ -1,0 +1,128 @@
+// The part of the writer's form that answers the latest round.
+import editing { Draft }
+import ../../src/answers { Answer, Done, Reply }
+import ../../src/ballot { Instruction }
+import ../../src/drafts { NewDraft, ShownDraft }
+import ../../src/follow_up { FollowUp, Point }
+import ./round_list { ItemRow, Rows }
+
+// The round that the next draft answers, with any answers that the latest draft gave it.
+pub fn to_answer(shown: ShownDraft?) -> FollowUp? {
+  latest = try shown
+  round = latest.round else return latest.follow_up
+  points = List.filled_by(latest.paragraphs.size, index => Point {
+    paragraph: index + 1,
+    text: latest.paragraphs[index],
+    instruction: round.items.first_where(item => item.paragraph == index + 1)?.instruction
+      else Instruction { verdict: :keep },
+    reply: :unanswered,
+  })
+
+  FollowUp { round: round.number, draft: latest.number, points }
+}
+
+fn requests(asked: FollowUp) -> List<Point> {
+  asked.points.filter(point => point.instruction.verdict is not :keep)
+}
+
+pub fn start_answers(edit draft: Draft<NewDraft>, asked: FollowUp) {
+  draft.round.set(asked.round)
+  draft.answers.set(requests(asked).map(it => Answer { paragraph: it.paragraph, reply: it.reply }))
+}
+
+// `paragraphs` are the new draft's, as it's typed.
+pub view AnswerFields(asked: FollowUp, paragraphs: [Text], edit draft: Draft<NewDraft>) {
+  live points = requests(asked)
+  live is_current = @draft.round.value() == asked.round and @draft.answers.size == @points.size
+  live unanswered = @draft.answers.count(answer => answer.reply.text() == "unanswered")
+
+  // What was typed may date from before this round. Its copy stays, but its answers can't.
+  task start_afresh {
+    run while not @is_current
+
+    start_answers(edit @draft, asked)
+  }
+
+  fn mark_rest_done() {
+    for index in 0..@draft.answers.size {
+      if @draft.answers[index].reply.text() == "unanswered" {
+        @draft.answers[index].reply.set(:done(Done {}))
+      }
+    }
+  }
+
+  if not @is_current { return }
+  <div class="row">
+    <hgroup>
+      <h3>"Your answers to round {asked.round}"</h3>
+      <p>"{@points.size - @unanswered} of {@points.size} answered"</p>
+    </hgroup>
+    <button type="button" class="small end" disabled={@unanswered == 0} on.click={mark_rest_done()}>
+      "Mark the rest done"
+    </button>
+  </div>
+  <Rows class="answer-fields">
+    for index, point in @points {
+      <ItemRow paragraph={point.paragraph} instruction={point.instruction} text={point.text}>
+        <ReplyFields
+          point={point}
+          paragraphs={paragraphs}
+          reply={edit @draft.answers[index].reply}
+        />
+      </ItemRow>
+    }
+  </Rows>
+}
+
+view ReplyFields(point: Point, paragraphs: [Text], edit reply: Draft<Reply>) {
+  live number = point.paragraph
+
+  <div class="row choices" role="radiogroup" aria-label="Your answer to item {@number}">
+    <label>
+      <input type="radio" aria-label="Done: item {@number}" value="done" checked={edit @reply}/>
+      "Done"
+    </label>
+    <label>
+      <input
+        type="radio"
+        aria-label="Declined: item {@number}"
+        value="declined"
+        checked={edit @reply}
+      />
+      "Declined"
+    </label>
+  </div>
+  if @reply.declined.is_on() {
+    <div>
+      <textarea
+        aria-label="Reason for declining item {@number}"
+        placeholder="Why not?"
+        value={edit @reply.declined}
+      ></textarea>
+    </div>
+  }
+  if @reply.done.is_on() {
+    <div>
+      <textarea
+        aria-label="Note on item {@number}"
+        placeholder="Note (optional)"
+        value={edit @reply.done.note}
+      ></textarea>
+    </div>
+    if point.instruction.verdict is :change {
+      <div>
+        <label class="carrier">
+          "Now in paragraph (optional)"
+          <input
+            aria-label="Now in paragraph (optional): item {@number}"
+            inputmode="numeric"
+            value={edit @reply.done.carried_by}
+          />
+        </label>
+      </div>
+      if @reply.done.carried_by.value() is some(named) and 1 <= named <= paragraphs.size {
+        <p class="muted carried">{paragraphs[named - 1]}</p>
+      }
+    }
+  }
+}

@@ -1,0 +1,110 @@
+// Answering a round, through the writer's page.
+import test_tabs { BrowserTab, css }
+import server/scenarios { wait }
+import ./answers { answers_on, declined, done, faithful }
+import ./ballot { change }
+import ./cast { Cast, with_draft, with_round }
+import ./main { play }
+
+with scenarios, test_tabs
+
+fn open_editor(team: Cast) -> BrowserTab { team.wren.open_tab("/projects/{team.id}/write") }
+
+fn items(tab: BrowserTab) -> List<Text> {
+  tab.texts(css(".answer-fields :is(.numeral, .verdict, .comment, .quoted)"))
+}
+
+test "the writer is told which answer is at fault, and posts once they're all sound" {
+  play(() => {
+    team = with_round()
+    wren = open_editor(team)
+    expect items(wren).join("|")
+      == "¶ 2|Change|It was 1952|Since 1949.|¶ 3|Cut|Legal|Free delivery."
+    wren.type("Copy", faithful)
+    wren.click("Done: item 2")
+    wren.click("Post draft 2")
+    expect wren.has_text(css(".field-error"), "Item 3 needs an answer.")
+
+    wren.click("Declined: item 3")
+    wren.type("Reason for declining item 3", "   ")
+    wren.click("Post draft 2")
+    expect wren.has_text(css(".field-error"), "Say why item 3 is declined.")
+
+    wren.click("Done: item 3")
+    wren.type("Now in paragraph (optional): item 2", "4")
+    wren.click("Post draft 2")
+    expect wren.has_text(css(".field-error"), "Item 2 names paragraph 4")
+
+    wren.type("Now in paragraph (optional): item 2", "2")
+    expect wren.texts(css(".carried")) == ["Since 1952."]
+    wren.paste("Note on item 3", "é".repeat(1_001))
+    wren.click("Post draft 2")
+    expect wren.has_text(css(".field-error"), "Keep a comment to 1,000 characters.")
+
+    wren.type("Note on item 3", "Gone")
+    wren.click("Post draft 2")
+    expect answers_on(team, 2) == [done(2, carried_by: 2), done(3, "Gone")]
+  })
+}
+
+test "one press marks the rest done, and unposted answers are kept as the copy is" {
+  play(() => {
+    team = with_round()
+    first = open_editor(team)
+    first.type("Copy", faithful)
+    first.click("Declined: item 2")
+    first.type("Reason for declining item 2", "The deeds say 1949")
+    expect first.is_visible("1 of 2 answered")
+    first.click("Mark the rest done")
+    wait(5s)
+    first.close()
+
+    wren = open_editor(team)
+    wren.reload()
+    expect wren.is_visible("2 of 2 answered") and wren.is_disabled("Mark the rest done")
+    wren.click("Post draft 2")
+    expect answers_on(team, 2) == [declined(2, "The deeds say 1949"), done(3)]
+    expect team.draft().paragraphs.join("\n\n") == faithful
+  })
+}
+
+test "a further draft on the same round starts from the last one's answers" {
+  play(() => {
+    team = with_round()
+    team.wren.send(team.answering(faithful, [declined(2, "The deeds say 1949"), done(3, "Gone")]))
+    wren = open_editor(team)
+    expect wren.is_checked("Declined: item 2") and wren.is_checked("Done: item 3")
+    expect wren.value("Reason for declining item 2") == "The deeds say 1949"
+    wren.click("Done: item 2")
+    wren.click("Post draft 3")
+    expect answers_on(team, 3) == [done(2), done(3, "Gone")]
+    expect answers_on(team, 2) == [declined(2, "The deeds say 1949"), done(3, "Gone")]
+  })
+}
+
+test "if a newer round comes while the writer types, their copy stays and their answers don't" {
+  play(() => {
+    team = if each(true, false) { with_draft() } else { with_round() }
+    team.wren.send(team.posting(faithful))
+    wren = open_editor(team)
+    wren.type("Copy", "Unposted.")
+    wait(5s)
+    is_away = each(false, true)
+    if is_away { wren.visit("/") }
+
+    for paragraph in [2, 3] { team.mark(team.rae, paragraph, change("Bolder")) }
+    team.lee.send(team.sending())
+    if is_away {
+      wren.visit("/projects/{team.id}/write")
+      wren.click("Continue here")
+    }
+
+    wait(5s)
+    expect wren.value("Copy") == "Unposted." and wren.is_visible("0 of 2 answered")
+    expect items(wren).join("|") == "¶ 2|Change|Bolder|Since 1952.|¶ 3|Change|Bolder|Order today."
+    wren.click("Mark the rest done")
+    wren.click("Post draft 3")
+    if not is_away { wren.click("Post draft 3") }  // The first press is stopped by the news.
+    expect answers_on(team, 3) == [done(2), done(3)]
+  })
+}
