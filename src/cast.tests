@@ -44,6 +44,15 @@ pub fn with_round() -> Cast {
   cast
 }
 
+pub const careless = "Anvils that last.\n\nSince 1952.\n\nFree delivery.\n\nOrder now."
+
+// Draft 2 answers both items as done, but still has paragraph 3, and has reworded paragraph 4.
+pub fn with_careless_draft() -> Cast {
+  cast = with_round()
+  cast.wren.send(cast.posting(careless))
+  cast
+}
+
 pub fn start_project(writer: TestClient, included_rounds: Int = 2) -> Text {
   terms = Terms { included_rounds, extra_fee: 150 }
   writer.send(Server.projects.start("Home page", "Acme", terms, :usd))

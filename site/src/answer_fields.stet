@@ -16,6 +16,7 @@ pub fn to_answer(shown: ShownDraft?) -> FollowUp? {
     instruction: round.items.first_where(item => item.paragraph == index + 1)?.instruction
       else Instruction { verdict: :keep },
     reply: :unanswered,
+    why: none,
   })
 
   FollowUp { round: round.number, draft: latest.number, points }

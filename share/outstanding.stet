@@ -1,0 +1,26 @@
+// Which of a round's items a later draft leaves outstanding. This only compares whole paragraphs'
+// exact text, wherever they stand. The server and the writer's preview both use it, so they agree.
+
+pub type Why = declined | still_there | missing
+
+// What was to become of a paragraph. To `go` is to be changed or cut, and the writer may have
+// `declined` that.
+pub type Plan = stay | go | declined
+
+pub data Planned { text: Text, plan: Plan }
+
+// Says, for each paragraph of the old draft, why it's outstanding, or none if it isn't.
+pub fn find(planned: [Planned], new_texts: [Text]) -> List<Why?> {
+  planned.map(paragraph => {
+    kept = planned.count(other => other.plan is :stay and other.text == paragraph.text)
+    found = new_texts.count(text => text == paragraph.text)
+    why(paragraph.plan, is_in_excess: found > kept, is_short: found < kept)
+  })
+}
+
+table why(plan: Plan, is_in_excess: Bool, is_short: Bool) -> Why? {
+  :declined | _    | _    => :declined
+  :go       | true | _    => :still_there
+  :stay     | _    | true => :missing
+  _         | _    | _    => none
+}
