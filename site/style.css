@@ -20,7 +20,7 @@ p { margin-block: 0 }
 .comment { white-space: pre-line }
 .changes, .copy-field { font: 1.15rem/1.6 var(--font-copy) }
 .copy-field { min-height: 18rem; max-height: none }
-.approval { flex-wrap: wrap; align-items: center }
+.approval, .with-buttons { flex-wrap: wrap; align-items: center }
 .short-form { max-width: 38rem }
 
 .sign-in { width: 100%; max-width: 24rem; margin-inline: auto }

@@ -1,4 +1,5 @@
-// The ways of looking at one draft: the round that was sent for it, its text, and what's new in it.
+// The ways of looking at one draft: the round that was sent for it, its text, how it answers the
+// round before, and what's new in it.
 import icons { Icon }
 import locale
 import extra/diff_view
@@ -6,19 +7,22 @@ import extra/prose_diff
 import widgets/tabs
 import widgets/toasts
 import ../../src/drafts { SentRound, ShownDraft }
+import ../../src/follow_up { FollowUp }
 import ../../src/projects { Overview }
 import ../../src/reviews { Review }
 import ./allowance { price }
 import ./manuscript { PlainSheet }
+import ./points { AnswersCard, count_items, outstanding_in }
 import ./review_sheet { ReviewSheet }
 import ./round_list { RoundList }
 
-type Pane = round | text | changes
+type Pane = round | text | answers | changes
 
 fn panes_of(draft: ShownDraft) -> List<Pane> {
   Pane.all.filter(pane => match pane {
     :round => draft.round is not none
     :text => true
+    :answers => draft.follow_up is not none
     :changes => draft.number > 1
   })
 }
@@ -29,6 +33,11 @@ pub view DraftPanes(project: Overview, draft: ShownDraft, review: Review?) {
   live panes = panes_of(draft)
   live selected = @chosen else @panes[0]
 
+  if draft.follow_up is some(followed) {
+    <OutstandingCount followed={followed}>
+      <button class="small" on.click={@chosen = :answers}>"See which"</button>
+    </OutstandingCount>
+  }
   <tabs.Tabs
     id="panes"
     aria-label="Views of this draft"
@@ -42,6 +51,7 @@ pub view DraftPanes(project: Overview, draft: ShownDraft, review: Review?) {
         :round => "Instructions"
         :text if review is none => "Full text"
         :text => "Text and marks"
+        :answers => "Answers"
         :changes => "Changes since draft {draft.number - 1}"
       }
     }
@@ -58,6 +68,10 @@ pub view DraftPanes(project: Overview, draft: ShownDraft, review: Review?) {
         project={project}
         round={round}
         paragraphs={draft.paragraphs}
+      />
+      :answers if draft.follow_up is some(followed) => <AnswersCard
+        project_id={project.id}
+        followed={followed}
       />
       :changes => <diff_view.Prose
         class="card changes"
@@ -76,6 +90,20 @@ pub view DraftPanes(project: Overview, draft: ShownDraft, review: Review?) {
       </p>
     }
   </tabs.Panel>
+}
+
+// `children` is only drawn if something is outstanding.
+view OutstandingCount(followed: FollowUp, children: view()) {
+  live count = outstanding_in(followed).size
+
+  if @count == 0 {
+    <p class="status success">"Nothing is outstanding from round {followed.round}"</p>
+  } else {
+    <div class="alert warning with-buttons">
+      <b>"{count_items(@count)} from round {followed.round}"</b>
+      <div class="row end">children()</div>
+    </div>
+  }
 }
 
 fn as_prose(paragraphs: [Text]) -> List<prose_diff.Paragraph> {

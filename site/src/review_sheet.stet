@@ -4,6 +4,7 @@ import ../../src/projects { Overview }
 import ../../src/reviews { Place, Review }
 import ./manuscript { Paragraph, Sheet }
 import ./margin { Margin, Mode }
+import ./points { PointsBeside }
 import ./review_bar { ReviewBar }
 
 pub view ReviewSheet(project: Overview, draft: ShownDraft, review: Review) {
@@ -18,6 +19,13 @@ pub view ReviewSheet(project: Overview, draft: ShownDraft, review: Review) {
         class.unsettled={paragraph.outcome is none}
         class.struck={paragraph.outcome?.verdict == :cut and draft.approval is none}
       >
+        if draft.follow_up is some(followed) {
+          <PointsBeside
+            followed={followed}
+            number={paragraph.number}
+            text={draft.paragraphs[paragraph.number - 1]}
+          />
+        }
         <Margin
           place={Place { project_id: project.id, draft: draft.number, paragraph: paragraph.number }}
           paragraph={paragraph}

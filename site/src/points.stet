@@ -1,0 +1,98 @@
+// How a draft has followed its round: the writer's answers, and what's outstanding.
+import ../../share/outstanding { Why }
+import ../../src/answers { Reply }
+import ../../src/follow_up { FollowUp, Point }
+import ./instructions { VerdictLabel }
+import ./round_list { ItemRow, Rows }
+
+pub fn outstanding_in(followed: FollowUp) -> List<Point> {
+  followed.points.filter(point => point.why is not none)
+}
+
+pub fn count_items(count: Int) -> Text { count.with_noun("outstanding item", "outstanding items") }
+
+pub table explain(why: Why, is_done: Bool) -> Str {
+  :declined    | _     => "The writer declined it"
+  :still_there | true  => "Still there, though answered done"
+  :still_there | false => "Still there"
+  :missing     | _     => "Was to be kept, but is reworded or gone"
+}
+
+pub view AnswersCard(project_id: Str, followed: FollowUp) {
+  live unmet = outstanding_in(followed)
+  live others = followed.points.filter(it => it.why is none and it.instruction.verdict is not :keep)
+
+  <article class="card stack">
+    <hgroup>
+      <h2>"Answers to round {followed.round}"</h2>
+      <p>
+        "Items go by their numbers in "
+        <a href="/projects/{project_id}?draft={followed.draft}">"draft {followed.draft}"</a>
+        ". Only the text is compared, so read each change for yourself."
+      </p>
+    </hgroup>
+    if not @unmet.is_empty() {
+      <h3>"Outstanding"</h3>
+      <PointList class="outstanding" points={@unmet}/>
+    }
+    if not @others.is_empty() {
+      <h3>"Not outstanding"</h3>
+      <PointList class="answered" points={@others}/>
+    }
+  </article>
+}
+
+pub view PointList(points: [Point], ...Rows) {
+  <Rows ...>
+    for point in points {
+      <ItemRow paragraph={point.paragraph} instruction={point.instruction} text={point.text}>
+        <Aftermath point={point}/>
+      </ItemRow>
+    }
+  </Rows>
+}
+
+// The items that belong beside one paragraph of the new draft.
+pub view PointsBeside(followed: FollowUp, number: Int, text: Str) {
+  live points = followed.points.filter(point => {
+    is_named = point.reply is :done(done) and done.carried_by == number
+    is_named or (point.why is not none and point.text == text)
+  })
+
+  for point in @points {
+    <div class="beside" class.unmet={point.why is not none}>
+      <div class="row">
+        <VerdictLabel verdict={point.instruction.verdict}/>
+        <span class="muted">"Round {followed.round}, item {point.paragraph}"</span>
+      </div>
+      if not point.instruction.comment.is_empty() {
+        <p class="comment">{point.instruction.comment}</p>
+      }
+      <Aftermath point={point}/>
+    </div>
+  }
+}
+
+view Aftermath(point: Point) {
+  if point.instruction.verdict is not :keep { <ReplyLine reply={point.reply}/> }
+  if point.why is some(why) {
+    <p class="status warning why">{explain(why, is_done: point.reply is :done(_))}</p>
+  }
+}
+
+view ReplyLine(reply: Reply) {
+  <p class="comment reply">
+    match reply {
+      :unanswered => <span class="muted">"Not answered"</span>
+      :declined(reason) => {
+        <b>"Declined"</b>
+        ": {reason}"
+      }
+      :done(done) => {
+        <b>"Done"</b>
+        if done.carried_by is some(number) { ", in paragraph {number}" }
+        if not done.note.is_empty() { ": {done.note}" }
+      }
+    }
+  </p>
+}

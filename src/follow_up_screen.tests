@@ -1,0 +1,81 @@
+// Reading a draft's answers and outstanding items, through the page.
+import test_tabs { BrowserTab, css }
+import server/scenarios { kill, start }
+import ./answers { declined, done, faithful }
+import ./cast { with_careless_draft, with_round }
+import ./main { play }
+
+with scenarios, test_tabs
+
+// All that's shown of each item in the elements that `within` selects.
+pub fn shown(tab: BrowserTab, within: Str) -> Text {
+  tab.texts(css("{within} :is(.numeral, .verdict, p)")).join("|")
+}
+
+fn beside(tab: BrowserTab, paragraph: Int) -> Text { shown(tab, "#paragraph-{paragraph} .beside") }
+
+pub const careless_items: List<Text> = [
+  "¶ 3|Cut|Legal|Free delivery.|Done|Still there, though answered done",
+  "¶ 4|Keep|Order today.|Was to be kept, but is reworded or gone",
+]
+
+test "after a restart, an instruction and its answer are beside the paragraph that it names" {
+  play(() => {
+    team = with_round()
+    team.wren.send(team.answering(faithful, [done(2, carried_by: 2), done(3, "Agreed")]))
+    kill()
+    start([])
+    rae = team.rae.open_tab("/projects/{team.id}")
+    expect rae.is_visible("Nothing is outstanding from round 1")
+    expect [1, 2, 3].map(it => beside(rae, it))
+      == ["", "Change|It was 1952|Done, in paragraph 2", ""]
+    rae.click("Answers")
+    expect rae.count(css(".outstanding")) == 0
+    expect shown(rae, ".answered")
+      == "¶ 2|Change|It was 1952|Since 1949.|Done, in paragraph 2|¶ 3|Cut|Legal|Free delivery.|Done: Agreed"
+  })
+}
+
+test "everyone sees the outstanding items and why, before the other answers" {
+  play(() => {
+    team = with_careless_draft()
+    for person in [copy team.wren, copy team.lee, copy team.rae, copy team.sam] {
+      tab = person.open_tab("/projects/{team.id}")
+      expect tab.is_visible("2 outstanding items from round 1")
+      tab.click("See which")
+      expect shown(tab, ".outstanding") == careless_items.join("|")
+      expect shown(tab, ".answered") == "¶ 2|Change|It was 1952|Since 1949.|Done"
+      expect tab.texts(css("article .numeral")) == ["¶ 3", "¶ 4", "¶ 2"]
+    }
+
+    rae = team.rae.open_tab("/projects/{team.id}")
+    expect [1, 2, 3, 4].map(it => beside(rae, it))
+      == ["", "", "Cut|Legal|Done|Still there, though answered done", ""]
+  })
+}
+
+test "a replaced draft still shows what it declined, once and with the reason" {
+  play(() => {
+    team = with_round()
+    unchanged = "Anvils that last.\n\nSince 1949.\n\nOrder today."
+    team.wren.send(team.answering(unchanged, [declined(2, "The deeds say 1949"), done(3)]))
+    team.wren.send(team.posting(faithful))
+    sam = team.sam.open_tab("/projects/{team.id}?draft=2")
+    expect sam.is_visible("1 outstanding item from round 1")
+    aftermath = "Declined: The deeds say 1949|The writer declined it"
+    expect beside(sam, 2) == "Change|It was 1952|{aftermath}"
+    sam.click("Answers")
+    expect shown(sam, ".outstanding") == "¶ 2|Change|It was 1952|Since 1949.|{aftermath}"
+  })
+}
+
+test "an outstanding item is beside each paragraph that has its text, and only once" {
+  play(() => {
+    team = with_round()
+    text = "Since 1949.\n\nAnvils that last.\n\nSince 1949.\n\nOrder today."
+    team.wren.send(team.answering(text, [done(2, carried_by: 3), done(3)]))
+    rae = team.rae.open_tab("/projects/{team.id}")
+    note = "Change|It was 1952|Done, in paragraph 3|Still there, though answered done"
+    expect [1, 2, 3, 4].map(it => beside(rae, it)) == [note, "", note, ""]
+  })
+}
