@@ -3,7 +3,9 @@ import test_tabs { BrowserTab, css }
 import server/scenarios { wait }
 import ./answers { answers_on, declined, done, faithful }
 import ./ballot { change }
-import ./cast { Cast, with_draft, with_round }
+import ./cast { careless, Cast, with_draft, with_round }
+import ./follow_up { outstanding_in }
+import ./follow_up_screen { shown }
 import ./main { play }
 
 with scenarios, test_tabs
@@ -106,5 +108,27 @@ test "if a newer round comes while the writer types, their copy stays and their 
     wren.click("Post draft 3")
     if not is_away { wren.click("Post draft 3") }  // The first press is stopped by the news.
     expect answers_on(team, 3) == [done(2), done(3)]
+  })
+}
+
+test "the writer is shown what will be outstanding, and may still post" {
+  play(() => {
+    team = with_round()
+    wren = open_editor(team)
+    expect shown(wren, ".forecast")
+      == "¶ 2|Change|Still there|Since 1949.|¶ 3|Cut|Still there|Free delivery."
+    wren.type("Copy", faithful)
+    expect wren.is_visible("Nothing will be outstanding.")
+    wren.click("Declined: item 2")
+    expect shown(wren, ".forecast") == "¶ 2|Change|The writer declined it|Since 1949."
+
+    wren.click("Done: item 2")
+    wren.click("Mark the rest done")
+    wren.type("Copy", careless)
+    expect wren.is_visible("2 items will be outstanding. You can still post.")
+    expect shown(wren, ".forecast")
+      == "¶ 3|Cut|Still there, though answered done|Free delivery.|¶ 4|Keep|Was to be kept, but is reworded or gone|Order today."
+    wren.click("Post draft 2")
+    expect outstanding_in(team.draft(2).follow_up) == [(3, :still_there), (4, :missing)]
   })
 }

@@ -2,6 +2,7 @@
 import test_tabs { BrowserTab, css }
 import server/scenarios { kill, start }
 import ./answers { declined, done, faithful }
+import ./ballot { change }
 import ./cast { with_careless_draft, with_round }
 import ./main { play }
 
@@ -77,5 +78,24 @@ test "an outstanding item is beside each paragraph that has its text, and only o
     rae = team.rae.open_tab("/projects/{team.id}")
     note = "Change|It was 1952|Done, in paragraph 3|Still there, though answered done"
     expect [1, 2, 3, 4].map(it => beside(rae, it)) == [note, "", note, ""]
+  })
+}
+
+test "the send and approve dialogs list the outstanding items, and block neither" {
+  play(() => {
+    (opening, confirming, outcome) = each(
+      ("Send round 2", "Send to Wren", "Sent by Lee on Mar 1, 2027 · Extra, $150.00"),
+      ("Approve as it is", "Approve", "Approved"),
+    )
+    team = with_careless_draft()
+    team.mark(team.rae, 1, change("Bolder"))
+    lee = team.lee.open_tab("/projects/{team.id}")
+    lee.click(opening)
+    expect shown(lee, ".dropped ol") == careless_items.join("|")
+    expect lee.has_text(css(".dropped"), "Going on drops any that aren't asked for afresh.")
+    expect lee.is_visible("Also listed above: 2 outstanding items.")
+    if opening == "Send round 2" { lee.click("I accept the $150.00 fee for this extra round") }
+    lee.click(confirming)
+    expect lee.is_visible(outcome)
   })
 }

@@ -175,6 +175,7 @@ test "both dialogs show the comment that would be left out, and who hasn't joine
       lee.click(button)
       expect left_out(lee) == ["¶ 1", "Sam", "But fix the typo"]
       expect listed(lee).join("|") == list
+      expect lee.is_visible("Also listed above: 1 comment that won't be sent.")
       expect lee.is_visible("Invited, and yet to answer: kit@example.com.")
       lee.click("Go back")
     }

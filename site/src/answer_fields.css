@@ -2,4 +2,6 @@
 textarea { min-height: 2.25rem }
 .carrier { display: flex; align-items: center; gap: 0.75rem; font-weight: 400 }
 .carrier input { width: 4.5rem }
-.carried { overflow: hidden; font-family: var(--font-copy); text-overflow: ellipsis; white-space: nowrap }
+.forecast { display: grid; grid-template-columns: minmax(0, 1fr); gap: 0.6rem }
+.forecast .row { gap: 0 0.6rem }
+.excerpt { overflow: hidden; font-family: var(--font-copy); text-overflow: ellipsis; white-space: nowrap }

@@ -1,9 +1,12 @@
 // The part of the writer's form that answers the latest round.
 import editing { Draft }
+import ../../share/outstanding { Plan, Planned }
 import ../../src/answers { Answer, Done, Reply }
 import ../../src/ballot { Instruction }
 import ../../src/drafts { NewDraft, ShownDraft }
 import ../../src/follow_up { FollowUp, Point }
+import ./instructions { VerdictLabel }
+import ./points { explain }
 import ./round_list { ItemRow, Rows }
 
 // The round that the next draft answers, with any answers that the latest draft gave it.
@@ -35,7 +38,7 @@ pub fn start_answers(edit draft: Draft<NewDraft>, asked: FollowUp) {
 pub view AnswerFields(asked: FollowUp, paragraphs: [Text], edit draft: Draft<NewDraft>) {
   live points = requests(asked)
   live is_current = @draft.round.value() == asked.round and @draft.answers.size == @points.size
-  live unanswered = @draft.answers.count(answer => answer.reply.text() == "unanswered")
+  live unanswered = chosen(@draft, "unanswered").size
 
   // What was typed may date from before this round. Its copy stays, but its answers can't.
   task start_afresh {
@@ -73,6 +76,54 @@ pub view AnswerFields(asked: FollowUp, paragraphs: [Text], edit draft: Draft<New
       </ItemRow>
     }
   </Rows>
+  <Forecast
+    asked={asked}
+    paragraphs={paragraphs}
+    done={chosen(@draft, "done")}
+    declined={chosen(@draft, "declined")}
+  />
+}
+
+// The items whose answer is that case of Reply, whether or not the rest of it is valid yet.
+fn chosen(draft: Draft<NewDraft>, name: Str) -> List<Int> {
+  draft.answers.filter_map(it => if it.reply.text() == name { it.paragraph.value() } else { none })
+}
+
+view Forecast(asked: FollowUp, paragraphs: [Text], done: [Int], declined: [Int]) {
+  live planned = asked.points.map(point => Planned {
+    text: point.text,
+    plan: plan(point.instruction.verdict is :keep, declined.has(point.paragraph)),
+  })
+
+  live whys = outstanding.find(@planned, paragraphs)
+  live count = @whys.count(why => why is not none)
+
+  <div class="alert stack forecast" class.warning={@count > 0} class.success={@count == 0}>
+    <b role="status">
+      if @count == 0 {
+        "Nothing will be outstanding."
+      } else {
+        "{@count.with_noun("item", "items")} will be outstanding. You can still post."
+      }
+    </b>
+    for index, point in asked.points {
+      why = @whys[index] else continue
+      <div>
+        <div class="row">
+          <b class="numeral">"¶ {point.paragraph}"</b>
+          <VerdictLabel verdict={point.instruction.verdict}/>
+          <p>{explain(why, is_done: done.has(point.paragraph))}</p>
+        </div>
+        <p class="excerpt">{point.text}</p>
+      </div>
+    }
+  </div>
+}
+
+table plan(is_kept: Bool, is_declined: Bool) -> Plan {
+  true  | _     => :stay
+  false | true  => :declined
+  false | false => :go
 }
 
 view ReplyFields(point: Point, paragraphs: [Text], edit reply: Draft<Reply>) {
@@ -122,7 +173,7 @@ view ReplyFields(point: Point, paragraphs: [Text], edit reply: Draft<Reply>) {
         </label>
       </div>
       if @reply.done.carried_by.value() is some(named) and 1 <= named <= paragraphs.size {
-        <p class="muted carried">{paragraphs[named - 1]}</p>
+        <p class="muted excerpt carried">{paragraphs[named - 1]}</p>
       }
     }
   }

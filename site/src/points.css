@@ -2,3 +2,4 @@
 .beside .row { --gap: 0.5rem }
 .unmet { box-shadow: inset 3px 0 var(--change) }
 .why { font-weight: 500; white-space: normal }
+.dropped { border-color: var(--change) }

@@ -42,6 +42,22 @@ pub view AnswersCard(project_id: Str, followed: FollowUp) {
   </article>
 }
 
+// For the dialogs that send a round or approve the copy.
+pub view DroppedList(followed: FollowUp) {
+  live unmet = outstanding_in(followed)
+
+  if @unmet.is_empty() { return }
+  <div class="card stack dropped">
+    <hgroup>
+      <h3>"{count_items(@unmet.size)} from round {followed.round}"</h3>
+      <p>
+        "Going on drops any that aren't asked for afresh. They go by their numbers in draft {followed.draft}."
+      </p>
+    </hgroup>
+    <PointList points={@unmet}/>
+  </div>
+}
+
 pub view PointList(points: [Point], ...Rows) {
   <Rows ...>
     for point in points {

@@ -8,6 +8,7 @@ import ../../src/reviews { Review }
 import ../../src/rounds
 import ./allowance { price }
 import ./ending_dialog { EndingDialog }
+import ./points { count_items, DroppedList, outstanding_in }
 import ./round_list { ItemList, LeftOutList, RoundList }
 
 type Ending = sending | approving
@@ -72,8 +73,10 @@ view SendDialog(project: Overview, draft: ShownDraft, review: Review, is_settled
     </hgroup>
     <RoundList items={@outgoing.items} paragraphs={draft.paragraphs}/>
     <LeftOutList comments={review.left_out}/>
+    if draft.follow_up is some(followed) { <DroppedList followed={followed}/> }
     <StillReviewing review={review}/>
     view cost() {
+      <AlsoListed draft={draft} review={review}/>
       if not is_settled {
         <p class="alert danger">"A new disagreement has come in. Go back and settle it first."</p>
       }
@@ -113,9 +116,28 @@ view ApproveDialog(project: Overview, draft: ShownDraft, review: Review, on.clos
       <ItemList items={review.outgoing.items} paragraphs={draft.paragraphs}/>
     }
     <LeftOutList comments={review.left_out}/>
+    if draft.follow_up is some(followed) { <DroppedList followed={followed}/> }
     <StillReviewing review={review}/>
-    view cost() { <p><b>"This uses no round."</b></p> }
+    view cost() {
+      <AlsoListed draft={draft} review={review}/>
+      <p><b>"This uses no round."</b></p>
+    }
   </EndingDialog>
+}
+
+// The buttons can be pressed without scrolling, so this points out what may be out of sight.
+view AlsoListed(draft: ShownDraft, review: Review) {
+  live unsent = review.left_out.size
+  live dropped = draft.follow_up.map(followed => outstanding_in(followed).size) else 0
+  live counts = [
+    (@unsent, @unsent.with_noun("comment that won't be sent", "comments that won't be sent")),
+    (@dropped, count_items(@dropped)),
+  ]
+  live parts = @counts.filter(count => count.0 > 0).map(count => count.1)
+
+  if not @parts.is_empty() {
+    <p class="warning">"Also listed above: {locale.list(@parts)}."</p>
+  }
 }
 
 view StillReviewing(review: Review) {
