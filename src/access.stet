@@ -7,7 +7,7 @@ import ./ballot { Ballot }
 import ./project { Project, ProjectRole }
 import ./state { State }
 
-// To `decide` is to settle a paragraph, send a round or approve the copy.
+// To `decide` is to settle a paragraph, send a round, send a draft back or approve the copy.
 pub type Action =
   | read
   | invite

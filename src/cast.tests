@@ -12,6 +12,7 @@ import ./lead_requests { ShownRequest }
 import ./projects
 import ./reviews { Place, ReviewedParagraph }
 import ./rounds { Outgoing }
+import ./send_backs
 import ./team
 import ./terms { Terms }
 
@@ -138,6 +139,11 @@ pub fn Cast.settling(self, paragraph: Int, instruction: Instruction?) -> ExportC
 
 pub fn Cast.sending(self) -> ExportCall<()> { Server.rounds.send(Seen.of(@outgoing())) }
 pub fn Cast.approving(self) -> ExportCall<()> { Server.rounds.approve(Seen.of(@outgoing())) }
+
+pub fn Cast.sending_back(self, items: List<Int>) -> ExportCall<()> {
+  review = @lee.send(Server.reviews.get(@id, none)) else panic("Lee is a reviewer")
+  Server.send_backs.send(Seen.of(review.returning), items)
+}
 
 pub fn Cast.handing_to(self, name: Str) -> ExportCall<()> {
   Server.team.make_lead(@id, @id_of(name))

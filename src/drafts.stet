@@ -29,6 +29,8 @@ pub data NewDraft {
 
 pub data SentRound { number: Int, items: List<Item>, fee: Fee?, lead: Text, sent_at: Moment }
 
+pub data ShownSendBack { items: List<Int>, lead: Text, sent_at: Moment }
+
 pub data ShownApproval { lead: Text, at: Moment }
 
 // `previous` has the paragraphs of the draft before this one.
@@ -43,6 +45,7 @@ pub data ShownDraft {
   approval: ShownApproval?,
   round: SentRound?,
   follow_up: FollowUp?,
+  send_back: ShownSendBack?,
 }
 
 // Gives the latest draft if there's no `number`, or none if the writer hasn't posted one yet.
@@ -73,6 +76,7 @@ export query get(user: User, db: State, project_id: Text, number: Int?) -> Shown
     approval: describe_approval(db, project, wanted),
     round: db.rounds.get((project_id, wanted)).map(round => describe_round(db, round)),
     follow_up: follow_up.of(db.drafts, db.rounds, project_id, wanted),
+    send_back: describe_send_back(db, project_id, wanted),
   }
 }
 
@@ -88,6 +92,15 @@ fn describe_approval(db: State, project: Project, draft: Int) -> ShownApproval? 
   if draft != project.progress.draft { return none }
   approval = try project.approval
   ShownApproval { lead: account.name_of(db, approval.lead_id), at: approval.at }
+}
+
+fn describe_send_back(db: State, project_id: Str, draft: Int) -> ShownSendBack? {
+  sent = try db.send_backs.get((project_id, draft))
+  ShownSendBack {
+    items: sent.items,
+    lead: account.name_of(db, sent.lead_id),
+    sent_at: sent.sent_at,
+  }
 }
 
 fn describe_round(db: State, round: Round) -> SentRound {

@@ -48,6 +48,11 @@ pub fn of(drafts: Drafts, rounds: Rounds, project_id: Str, draft: Int) -> Follow
   FollowUp { round: round.number, draft: sent_on, points }
 }
 
+pub fn outstanding_items(drafts: Drafts, rounds: Rounds, project_id: Str, draft: Int) -> List<Int> {
+  followed = of(drafts, rounds, project_id, draft) else return []
+  followed.points.filter(point => point.why is not none).map(point => point.paragraph)
+}
+
 table plan(verdict: Verdict, reply: Reply) -> Plan {
   :keep | _            => :stay
   _     | :declined(_) => :declined

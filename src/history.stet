@@ -6,7 +6,7 @@ import ./project { Progress, Stage }
 import ./state { State }
 import ./terms { Fee }
 
-pub type Fate = in_review | sent | replaced | approved
+pub type Fate = in_review | sent | sent_back | replaced | approved
 
 // `round` is the number of the round that was sent for this draft.
 pub data Entry {
@@ -38,10 +38,11 @@ export query get(user: User, db: State, project_id: Text) -> List<Entry> {
 fn entry(db: State, project_id: Str, progress: Progress, draft: Int) -> Entry {
   posted = db.drafts.get((project_id, draft)) else panic("drafts are numbered without gaps")
   round = db.rounds.get((project_id, draft))
+  is_sent_back = db.send_backs.has((project_id, draft))
   Entry {
     draft,
     posted_at: posted.posted_at,
-    fate: fate(round is not none, draft == progress.draft, progress.stage),
+    fate: fate(round is not none, is_sent_back, draft == progress.draft, progress.stage),
     round: round?.number,
     changes: round.map(sent => sent.instructions.count(it => it.verdict is :change)),
     cuts: round.map(sent => sent.instructions.count(it => it.verdict is :cut)),
@@ -49,9 +50,10 @@ fn entry(db: State, project_id: Str, progress: Progress, draft: Int) -> Entry {
   }
 }
 
-table fate(has_round: Bool, is_latest: Bool, stage: Stage) -> Fate {
-  true | _     | _         => :sent
-  _    | false | _         => :replaced
-  _    | _     | :approved => :approved
-  _    | _     | _         => :in_review
+table fate(has_round: Bool, is_sent_back: Bool, is_latest: Bool, stage: Stage) -> Fate {
+  true | _    | _     | _         => :sent
+  _    | true | _     | _         => :sent_back
+  _    | _    | false | _         => :replaced
+  _    | _    | _     | :approved => :approved
+  _    | _    | _     | _         => :in_review
 }

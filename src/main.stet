@@ -28,6 +28,7 @@ import ./reset
 import ./rounds
 import ./routes
 import ./secrecy  // so that a release proves it
+import ./send_backs
 import ./state { database }
 import ./team
 
@@ -43,6 +44,7 @@ claim never uses PendingMail.add except [
   lead_requests.complete,
   rounds.send,
   rounds.approve,
+  send_backs.send,
   team.make_lead,
 ]
 

@@ -19,6 +19,7 @@ pub table News   | subject: Str                         | deed: Str {
   invited        | "You're invited to review some copy" | "invited you to review"
   posted         | "A draft is ready to review"         | "posted a draft of"
   sent           | "You have a round of revisions"      | "sent a round of revisions for"
+  sent_back      | "Your draft has been sent back"      | "sent back a draft of"
   approved       | "Your copy has been approved"        | "approved"
   lead_requested | "The writer asks for a new lead"     | "asked to replace you as the lead reviewer of"
   made_lead      | "You're now the lead reviewer"       | "made you the lead reviewer of"

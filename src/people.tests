@@ -143,6 +143,11 @@ test "no kind of news reaches a disabled account, even once it's enabled again" 
       )
       :posted => (copy cast.wren, cast.posting("Better"), "Sam")
       :sent => (copy cast.lee, cast.sending(), "Wren")
+      :sent_back => {
+        cast.lee.send(cast.sending())
+        cast.wren.send(cast.posting("Careless"))
+        (copy cast.lee, cast.sending_back([2]), "Wren")
+      }
       :approved => (copy cast.lee, cast.approving(), "Wren")
       :lead_requested => (copy cast.wren, cast.asking_for("Rae"), "Lee")
       :made_lead => (copy cast.lee, cast.handing_to("Rae"), "Rae")

@@ -12,7 +12,8 @@ pub const max_reviewers = 12
 
 pub type ProjectRole = writer | lead | reviewer
 
-pub type Stage = writing | reviewing | approved
+// The writer has the next turn both when `writing` and when a draft has been `sent_back`.
+pub type Stage = writing | reviewing | approved | sent_back
 
 // `draft` is the latest draft's number, or 0 before the first.
 pub data Progress { draft: Size = 0, stage: Stage = :writing }
@@ -68,5 +69,6 @@ pub fn Project.check_is_reviewing(self, draft: Int) {
     fail calls.invalid("The writer has posted a newer draft since.")
   }
 
+  if @progress.stage is :sent_back { fail calls.invalid("This draft has already been sent back.") }
   fail calls.invalid("This draft's round has already been sent. It counted as one round.")
 }

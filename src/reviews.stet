@@ -8,6 +8,7 @@ import ./account
 import ./ballot { Ballot, Instruction, Pick }
 import ./left_out { LeftOut }
 import ./rounds { Outgoing }
+import ./send_backs { Returning }
 import ./state { State }
 
 pub data Place { project_id: Text, draft: Int, paragraph: Int }
@@ -43,6 +44,7 @@ pub data Review {
   invited: List<Text>,
   outgoing: Outgoing,
   left_out: List<LeftOut>,
+  returning: Returning,
 }
 
 // Gives the latest draft's review if there's no `draft`. The writer always gets none.
@@ -74,6 +76,7 @@ export query get(user: User, db: State, project_id: Text, draft: Int?) -> Review
     invited: db.invited_to(project_id),
     outgoing: rounds.outgoing(seat, number, ballots, unsent),
     left_out: unsent,
+    returning: send_backs.returning(project_id, number, ballots),
   }
 }
 

@@ -1,4 +1,4 @@
-// The two ways in which a review ends: the lead sends a round, or approves the copy.
+// The two ways in which a settled review ends: the lead sends a round, or approves the copy.
 import calls { Seen }
 import server/backend { Tx, User }
 import ./access { Seat }

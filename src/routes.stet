@@ -13,6 +13,7 @@ import ./projects
 import ./reset
 import ./reviews
 import ./rounds
+import ./send_backs
 import ./state { database }
 import ./team
 
@@ -35,6 +36,7 @@ pub fn add(edit router: backend.Router) {
   reset.add_routes(edit router)
   reviews.add_routes(edit router)
   rounds.add_routes(edit router)
+  send_backs.add_routes(edit router)
   team.add_routes(edit router)
   backend.add_sign_out(edit router, database)
   router.background(() => account_mail.send_codes(database))

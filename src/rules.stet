@@ -153,6 +153,7 @@ fn progresses_properly(before: State, after: State) -> Bool {
     is_step(was, now) and match now.stage {
       :reviewing => after.drafts.has(key) and not before.drafts.has(key)
       :writing => after.rounds.has(key) and not before.rounds.has(key)
+      :sent_back => after.send_backs.has(key) and not before.send_backs.has(key)
       :approved => true  // `approves_properly` says what this takes.
     }
   })
@@ -258,6 +259,7 @@ fn marks_leave_no_trace(before: State, after: State) -> Bool {
     ballots,
     finishes,
     rounds,
+    send_backs,
     mail: _,  // It has been queued by now. main.stet says which mutations may add any.
   } = after
 
@@ -273,6 +275,7 @@ fn marks_leave_no_trace(before: State, after: State) -> Bool {
     and additions.all_changes(before.additions, (_, _, _) => false)
     and drafts.all_changes(before.drafts, (_, _, _) => false)
     and rounds.all_changes(before.rounds, (_, _, _) => false)
+    and send_backs.all_changes(before.send_backs, (_, _, _) => false)
 }
 
 // ## Rounds and fees
@@ -387,4 +390,35 @@ fn counts_rounds(before: State, after: State) -> Bool {
     total: project => project.allowance.extra_used,
   )
   counts_included and counts_extra
+}
+
+// ## Sending back
+
+fn sends_back_once(before: State, after: State, tx: saved_state.Tx) -> Bool {
+  after.send_backs.all_changes(before.send_backs, (key, was, now) => {
+    (project_id, draft) = key
+    project = before.projects.get(project_id) else return false
+    sent = now else return false
+    was is none
+      and project.lead_id == tx.user_id
+      and sent.lead_id == tx.user_id
+      and sent.sent_at == tx.now
+      and project.progress.is_reviewing(draft)
+      and after.projects.get(project_id)?.progress.stage == :sent_back
+  })
+}
+
+fn sends_back_free(before: State, after: State) -> Bool {
+  after.send_backs.all_changes(before.send_backs, (key, _, _) => {
+    after.projects.get(key.0)?.allowance == before.projects.get(key.0)?.allowance
+      and after.rounds.all_changes(before.rounds, (_, _, _) => false)
+  })
+}
+
+fn sends_back_only_outstanding(before: State, after: State) -> Bool {
+  after.send_backs.all_changes(before.send_backs, (key, _, now) => {
+    sent = now else return true
+    outstanding = follow_up.outstanding_items(before.drafts, before.rounds, key.0, key.1)
+    not sent.items.is_empty() and sent.items.all(item => outstanding.has(item))
+  })
 }

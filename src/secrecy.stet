@@ -17,6 +17,7 @@ import ./project { ClientName, Progress, Title }
 import ./projects
 import ./reviews { Debate, Place }
 import ./rounds { Outgoing }
+import ./send_backs { Returning }
 import ./state { State }
 import ./team
 import ./terms { Currency, Terms }
@@ -104,6 +105,7 @@ spec fn look_alike(here: State, there: State) -> Bool {
     ballots: _,
     finishes: _,
     rounds: sent,
+    send_backs: returned,
     mail,
   } = here
 
@@ -115,6 +117,7 @@ spec fn look_alike(here: State, there: State) -> Bool {
     and identical(additions, there.additions)
     and identical(posted, there.drafts)
     and identical(sent, there.rounds)
+    and identical(returned, there.send_backs)
     and identical(mail, there.mail)
 }
 
@@ -289,6 +292,18 @@ pub fn approving(worlds: Worlds, user: User, seen: Seen<Outgoing>) -> ProofOnly<
   worlds.agree_on((db, tx) => rounds.approve(user, edit db, edit tx, seen))
 }
 
+pub fn sending_back(
+  worlds: Worlds,
+  user: User,
+  seen: Seen<Returning>,
+  items: List<Int>,
+) -> ProofOnly<Bool> fails nothing {
+  claim result
+
+  if is_reviewer(worlds.db, user, seen.value.project_id) { return proof_only(true) }
+  worlds.agree_on((db, tx) => send_backs.send(user, edit db, edit tx, seen, items))
+}
+
 // ## What's overruled
 // Whatever marks led to the list that the lead was shown, ending the review leaves the writer the
 // same things to see.
@@ -345,5 +360,32 @@ pub fn approving_tells_nothing(
 
   // allow(lost-edit): nothing in a proof is saved
   rounds.approve(lead, edit there, edit tx_there, seen_there) catch _ { return proof_only(true) }
+  proof_only(look_alike(here, there))
+}
+
+// Nor do any marks go with a draft that's sent back, however many the lead was told of.
+pub fn sending_back_tells_only_the_items(
+  worlds: Worlds,
+  lead: User,
+  seen_here: Seen<Returning>,
+  seen_there: Seen<Returning>,
+  items: List<Int>,
+) -> ProofOnly<Bool> fails nothing {
+  claim result
+
+  if seen_here.value.project_id != seen_there.value.project_id { return proof_only(true) }
+  var here = copy worlds.db, there = with_secrets(worlds.db, worlds.other_secrets)
+  var tx_here = copy worlds.tx, tx_there = copy worlds.tx
+
+  // allow(lost-edit): nothing in a proof is saved
+  send_backs.send(lead, edit here, edit tx_here, seen_here, items) catch _ {
+    return proof_only(true)
+  }
+
+  // allow(lost-edit): nothing in a proof is saved
+  send_backs.send(lead, edit there, edit tx_there, seen_there, items) catch _ {
+    return proof_only(true)
+  }
+
   proof_only(look_alike(here, there))
 }

@@ -49,6 +49,9 @@ pub data Round {
   sent_at: Moment,
 }
 
+// `items` are paragraph numbers in the latest round, so a send-back can hold no words of its own.
+pub data SendBack { items: List<Int>, lead_id: Text, sent_at: Moment }
+
 pub type State {
   pub names: store.Table<Text, UserName> = store.Table(),  // by user id
   pub emails: store.Table<Text, Text> = store.Table(),     // by user id
@@ -73,6 +76,9 @@ pub type State {
 
   // By project and draft, so a draft can have only one.
   pub rounds: store.Table<(Text, Int), Round> = store.Table(),
+
+  // By project and the draft that was sent back.
+  pub send_backs: store.Table<(Text, Int), SendBack> = store.Table(),
 
   // The mail that this change will send. It's empty between changes.
   pub mail: PendingMail = PendingMail(),
@@ -144,6 +150,7 @@ pub State is saved_state.Stored {
       ballots: _,
       finishes: _,
       rounds: _,
+      send_backs: _,
       mail: _,
     } = after
 
@@ -236,6 +243,21 @@ pub State is saved_state.Stored {
       tx.keeps_rule("a round asks for a change or a cut", sends_no_empty_round(before, after))
     proved require worthwhile
 
+    returned = tx.keeps_rule(
+      "the lead sends an open draft back once, and the record of that never changes",
+      sends_back_once(before, after, tx),
+    )
+    proved require returned
+
+    free = tx.keeps_rule("sending back costs no round and no fee", sends_back_free(before, after))
+    proved require free
+
+    repeated = tx.keeps_rule(
+      "sending back only repeats outstanding items, and at least one",
+      sends_back_only_outstanding(before, after),
+    )
+    proved require repeated
+
     fair = tx.keeps_rule(
       "only the writer changes the terms, and never for the worse once agreed",
       changes_terms_fairly(before, after, by),
@@ -255,7 +277,7 @@ pub State is saved_state.Stored {
     proved require undisputed
 
     onward = tx.keeps_rule(
-      "a draft opens as it's posted, and closes for good when it's sent, replaced or approved",
+      "a draft opens as it's posted, and closes for good when it's sent, sent back, replaced or approved",
       progresses_properly(before, after) and opens_posted_drafts(before, after),
     )
     proved require onward

@@ -423,10 +423,68 @@ test "only the writer changes the terms, and never for the worse once agreed" {
   expect (broken == "") == (by == "wren" and included_rounds == 3 and extra_fee == 149)
 }
 
+// ## Sending back
+
+// Round 1 cut the only paragraph. Draft 2 is open, and has this text.
+fn followed_state(text: Str = "Hello") -> State {
+  var sample = settled_state()
+  force_round(edit sample, [cut()])
+  post_draft(edit sample, 2)
+  sample.drafts.put(("p", 2), PostedDraft { ..draft_of(text), answers: [done(1)] })
+  sample
+}
+
+// Records a send-back, without any of the mutation's checks.
+fn force_send_back(edit db: State, items: List<Int>, lead_id: Str = "lee", ago: Duration = 0s) {
+  db.send_backs.put(("p", 2), SendBack { items, lead_id, sent_at: Moment.epoch() - ago })
+  set_progress(edit db, 2, :sent_back)
+}
+
+test "the lead sends an open draft back once, and the record of that never changes" {
+  rule = "the lead sends an open draft back once, and the record of that never changes"
+  open = followed_state()
+  expect broken_from(open, "lee", db => force_send_back(edit db, [1])) == ""
+  for by in ["rae", "wren"] {
+    expect broken_from(open, by, db => force_send_back(edit db, [1], by)) == rule
+    expect broken_from(open, "lee", db => force_send_back(edit db, [1], by)) == rule
+  }
+
+  expect broken_from(open, "lee", db => force_send_back(edit db, [1], ago: 1h)) == rule
+  expect broken_from(open, "lee", db => {
+    force_send_back(edit db, [1])
+    set_progress(edit db, 2, :reviewing)
+  }) == rule
+
+  var returned = followed_state(), approved = followed_state()
+  force_send_back(edit returned, [1])
+  force_approval(edit approved, "lee")
+  expect broken_from(returned, "lee", db => force_send_back(edit db, [1, 1])) == rule
+  expect broken_from(returned, "lee", db => db.send_backs.remove(("p", 2))) == rule
+  expect broken_from(approved, "lee", db => force_send_back(edit db, [1])) == rule
+  expect broken_from(returned, "lee", db => set_progress(edit db, 2, :reviewing)) == progress_rule
+  expect broken_from(open, "lee", db => set_progress(edit db, 2, :sent_back)) == progress_rule
+}
+
+test "sending back costs no round and no fee" {
+  broken = broken_from(followed_state(), "lee", db => {
+    force_send_back(edit db, [1])
+    edit_project(edit db, it => { _ = it.allowance.use_round() })
+  })
+
+  expect broken == "sending back costs no round and no fee"
+}
+
+test "sending back only repeats outstanding items, and at least one" {
+  faults: List<(Text, List<Int>)> = [("Hello", []), ("Hello", [1, 2]), ("Goodbye", [1])]
+  for (text, items) in faults {
+    expect broken_from(followed_state(text), "lee", db => force_send_back(edit db, items))
+      == "sending back only repeats outstanding items, and at least one"
+  }
+}
+
 // ## Progress
 
-const progress_rule =
-  "a draft opens as it's posted, and closes for good when it's sent, replaced or approved"
+const progress_rule = "a draft opens as it's posted, and closes for good when it's sent, sent back, replaced or approved"
 
 test "a sent or a replaced draft can't be reopened" {
   var closed = settled_state()

@@ -54,6 +54,7 @@ view HistoryTable(project: Overview, entries: List<Entry>) {
         "fate" => <Outcome entry={entry}/>
         "fee" if entry.fee is some(fee) => "{price(fee, project.currency)}"
         "fee" if entry.fate is :sent => "Included"
+        "fee" if entry.fate is :sent_back => "Free"
         else => "{@table.cell_text(entry, field)}"
       }
     }
@@ -64,6 +65,7 @@ view HistoryTable(project: Overview, entries: List<Entry>) {
 view Outcome(entry: Entry) {
   match (entry.fate, entry.round) {
     (_, some(number)) => <span class="badge">"Round {number} sent"</span>
+    (:sent_back, _) => <span class="badge warning">"Sent back"</span>
     (:approved, _) => <span class="badge success">"Approved"</span>
     (:in_review, _) => <span class="badge primary">"In review"</span>
     else => <span class="muted">"Replaced by the writer"</span>

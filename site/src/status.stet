@@ -7,10 +7,12 @@ pub view Status(project: Overview) {
 
   match project.progress.stage {
     :approved => <span class="status success">"Approved"</span>
-    :writing if @is_writer => <span class="status primary">
+    :writing | :sent_back if @is_writer => <span class="status primary">
       "Your turn to write draft {@draft + 1}"
     </span>
-    :writing => <span class="status">"{project.writer} is writing draft {@draft + 1}"</span>
+    :writing | :sent_back => <span class="status">
+      "{project.writer} is writing draft {@draft + 1}"
+    </span>
     :reviewing if project.lead is none => <span class="status">"Waiting for a lead to join"</span>
     :reviewing if @is_writer => <span class="status">
       "{project.client} is reviewing draft {@draft}"

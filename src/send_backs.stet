@@ -1,0 +1,56 @@
+// The lead can send a draft back for items that its round has already asked for. That's free, so it
+// carries no new words and no marks.
+import calls { Seen }
+import server/backend { Tx, User }
+import ./access
+import ./ballot { Ballot }
+import ./follow_up
+import ./notices
+import ./state { SendBack, State }
+
+// What the lead is told before they send a draft back.
+pub data Returning { project_id: Text, draft: Int, unsent_marks: Int }
+
+pub fn returning(project_id: Str, draft: Int, ballots: [Ballot]) -> Returning {
+  Returning { project_id, draft, unsent_marks: ballots.sum(ballot => ballot.marks.size) }
+}
+
+// `items` go by their numbers in the draft that the round was sent on. `seen` names the draft that
+// this closes, so a second screen's press is refused, even once the next draft has been posted.
+export mutation send(
+  user: User,
+  edit db: State,
+  edit tx: Tx,
+  seen: Seen<Returning>,
+  items: List<Int>,
+) {
+  seat = access.seat(db, user, seen.value.project_id, :decide)
+  draft = seen.value.draft
+  seat.project.check_is_reviewing(draft)
+  check_items(items, follow_up.outstanding_items(db.drafts, db.rounds, seat.project_id, draft))
+  seen.check_unchanged(
+    returning(seat.project_id, draft, seat.as_client().ballots(db, draft)),
+    message: "This draft's marks have changed since you saw them. Check them, and then try again.",
+  )
+
+  var project = copy seat.project
+  project.progress.stage = :sent_back
+  db.send_backs.insert((seat.project_id, draft), SendBack {
+    items,
+    lead_id: user.id,
+    sent_at: tx.now,
+  })
+
+  db.projects.put(seat.project_id, project)
+  notices.tell(edit db, seat, :sent_back, [seat.project.writer_id])
+}
+
+fn check_items(chosen: [Int], outstanding: [Int]) {
+  if chosen.is_empty() { fail calls.invalid("Choose at least one outstanding item.") }
+  for item in chosen {
+    if not outstanding.has(item) { fail calls.invalid("Item {item} isn't outstanding.") }
+    if chosen.count(other => other == item) > 1 {
+      fail calls.invalid("Item {item} is chosen twice.")
+    }
+  }
+}
