@@ -1,7 +1,9 @@
+import calls { Edit }
 import server/access_test { Customer }
 import server/scenarios { anonymous }
 import server/two_worlds
 import ./account { joined, signed_in }
+import ./answers { declined }
 import ./ballot { change, cut }
 import ./cast { bring_in, Cast, start_project }
 import ./main { play }
@@ -87,8 +89,8 @@ fn set_up_disabling(name: Str) -> Customer {
       (clerk, only_for_admins),
       (copy cast.wren, "/_calls/rounds/* /_calls/reviews/* except /_calls/reviews/get"),
       (copy cast.rae, "/_calls/rounds/* /_calls/reviews/settle /_calls/drafts/post"),
-      (copy cast.wren, "/_calls/team/make_lead"),
-      (copy cast.rae, "/_calls/lead_requests/*"),
+      (copy cast.wren, "/_calls/team/make_lead /_calls/send_backs/*"),
+      (copy cast.rae, "/_calls/lead_requests/* /_calls/send_backs/*"),
     ],
     leavers: [(leaver, admin.new_call(Server.people.set_disabled(leaver_id, true)))],
   }
@@ -110,6 +112,12 @@ fn set_up_team(name: Str) -> Cast {
   starting =
     Server.projects.start("{name} copy", name, Terms { included_rounds: 2, extra_fee: 150 }, :usd)
   id = wren.send(starting)
+  terms = wren.send(Server.projects.get(id)).terms
+  _ = wren.send(Server.projects.change_terms(id, Edit.of(terms, Terms {
+    ..terms,
+    included_rounds: 3,
+  })))
+
   bring_in(wren, id, lee, "lee-{name}")
   bring_in(lee, id, rae, "rae-{name}")
   bring_in(lee, id, sam, "sam-{name}")
@@ -117,16 +125,18 @@ fn set_up_team(name: Str) -> Cast {
   Cast { id, wren, lee, rae, sam }
 }
 
-// One round has been sent, and the next is ready to go.
+// One round has been sent, and one draft sent back. The open draft is ready for either.
 fn set_up_review(cast: Cast, name: Str) {
-  cast.wren.send(cast.posting("{name} draft"))
+  cast.wren.send(cast.posting("{name} draft\n\n{name} ending"))
   cast.mark(cast.rae, 1, change("{name} comment"))
   cast.mark(cast.sam, 1, cut("{name} objection"))
   cast.lee.send(cast.settling(1, change("{name} comment")))
   cast.lee.send(cast.sending())
-  cast.wren.send(cast.posting("{name} revision"))
+  cast.wren.send(cast.answering("{name} draft", [declined(1, "{name} reason")]))
+  cast.lee.send(cast.sending_back([1, 2]))
+  cast.wren.send(cast.answering("{name} revision", [declined(1, "{name} excuse")]))
   cast.mark(cast.rae, 1, change("{name} afterthought"))
-  cast.rae.send(Server.reviews.set_finished(cast.id, 2, true))
+  cast.rae.send(Server.reviews.set_finished(cast.id, 3, true))
 }
 
 fn set_up_approval(cast: Cast, name: Str) {

@@ -125,7 +125,7 @@ test "the writer is shown what will be outstanding, and may still post" {
     wren.click("Done: item 2")
     wren.click("Mark the rest done")
     wren.type("Copy", careless)
-    expect wren.is_visible("2 items will be outstanding. You can still post.")
+    expect wren.is_visible("2 items will be outstanding. That won't stop you posting.")
     expect shown(wren, ".forecast")
       == "¶ 3|Cut|Still there, though answered done|Free delivery.|¶ 4|Keep|Was to be kept, but is reworded or gone|Order today."
     wren.click("Post draft 2")

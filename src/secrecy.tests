@@ -5,7 +5,7 @@ import server/scenarios
 import server/two_worlds
 import ./account { signed_in }
 import ./ballot { change, cut }
-import ./cast { with_draft }
+import ./cast { careless, with_careless_draft, with_draft }
 import ./main { play }
 
 with scenarios
@@ -36,6 +36,22 @@ test "the writer can't tell from a sent round that anyone was overruled" {
     expect cast.wren.send(cast.approving()) fails e and e.kind is :forbidden
     expect cast.wren.send(Server.reviews.set_finished(cast.id, 1, true)) fails e
       and e.kind is :forbidden
+  })
+}
+
+test "the writer can't tell that a draft which was sent back had any marks" {
+  set_time_limit(5m)
+  two_worlds.run(play, worlds => {
+    cast = with_careless_draft()
+    marking = cast.marking(cast.rae, 1, cut("Dreadful"))
+    _ = worlds.secretly(owner: cast.lee, outsiders: [copy cast.wren], () => {
+      cast.mark(cast.sam, 1, change("Bolder"))
+      cast.rae.post_call(marking)
+    })
+
+    expect cast.wren.send(cast.sending_back([3, 4])) fails e and e.kind is :forbidden
+    cast.lee.send(cast.sending_back([3, 4]))
+    cast.wren.send(cast.posting(careless))
   })
 }
 

@@ -103,7 +103,7 @@ view Forecast(asked: FollowUp, paragraphs: [Text], done: [Int], declined: [Int])
       if @count == 0 {
         "Nothing will be outstanding."
       } else {
-        "{@count.with_noun("item", "items")} will be outstanding. You can still post."
+        "{@count.with_noun("item", "items")} will be outstanding. That won't stop you posting."
       }
     </b>
     for index, point in asked.points {

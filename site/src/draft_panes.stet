@@ -1,5 +1,5 @@
-// The ways of looking at one draft: the round that was sent for it, its text, how it answers the
-// round before, and what's new in it.
+// The ways of looking at one draft: what was sent to the writer for it, its text, how it answers
+// the round before, and what's new in it.
 import icons { Icon }
 import locale
 import extra/diff_view
@@ -10,17 +10,20 @@ import ../../src/drafts { SentRound, ShownDraft }
 import ../../src/follow_up { FollowUp }
 import ../../src/projects { Overview }
 import ../../src/reviews { Review }
+import ../../src/send_backs { Returning }
 import ./allowance { price }
 import ./manuscript { PlainSheet }
 import ./points { AnswersCard, count_items, outstanding_in }
 import ./review_sheet { ReviewSheet }
 import ./round_list { RoundList }
+import ./sending_back { SendBackDialog, SentBackCard }
 
-type Pane = round | text | answers | changes
+type Pane = round | sent_back | text | answers | changes
 
 fn panes_of(draft: ShownDraft) -> List<Pane> {
   Pane.all.filter(pane => match pane {
     :round => draft.round is not none
+    :sent_back => draft.send_back is not none
     :text => true
     :answers => draft.follow_up is not none
     :changes => draft.number > 1
@@ -32,11 +35,16 @@ pub view DraftPanes(project: Overview, draft: ShownDraft, review: Review?) {
   var chosen: Pane? = none
   live panes = panes_of(draft)
   live selected = @chosen else @panes[0]
+  live may_send_back =
+    draft.is_open and project.allowed.has(:decide) and review?.draft == draft.number
 
   if draft.follow_up is some(followed) {
-    <OutstandingCount followed={followed}>
-      <button class="small" on.click={@chosen = :answers}>"See which"</button>
-    </OutstandingCount>
+    <OutstandingBar
+      project={project}
+      followed={followed}
+      returning={if @may_send_back { review?.returning } else { none }}
+      on.show={@chosen = :answers}
+    />
   }
   <tabs.Tabs
     id="panes"
@@ -49,6 +57,7 @@ pub view DraftPanes(project: Overview, draft: ShownDraft, review: Review?) {
     view label(pane) {
       match pane {
         :round => "Instructions"
+        :sent_back => "Sent back"
         :text if review is none => "Full text"
         :text => "Text and marks"
         :answers => "Answers"
@@ -69,6 +78,11 @@ pub view DraftPanes(project: Overview, draft: ShownDraft, review: Review?) {
         round={round}
         paragraphs={draft.paragraphs}
       />
+      :sent_back
+        if (draft.follow_up, draft.send_back) is (some(followed), some(sent)) => <SentBackCard
+          followed={followed}
+          sent={sent}
+        />
       :answers if draft.follow_up is some(followed) => <AnswersCard
         project_id={project.id}
         followed={followed}
@@ -92,17 +106,34 @@ pub view DraftPanes(project: Overview, draft: ShownDraft, review: Review?) {
   </tabs.Panel>
 }
 
-// `children` is only drawn if something is outstanding.
-view OutstandingCount(followed: FollowUp, children: view()) {
+// `returning` is none unless this person may send the draft back.
+view OutstandingBar(project: Overview, followed: FollowUp, returning: Returning?, on.show) {
+  var is_asking = false
   live count = outstanding_in(followed).size
 
   if @count == 0 {
     <p class="status success">"Nothing is outstanding from round {followed.round}"</p>
-  } else {
-    <div class="alert warning with-buttons">
-      <b>"{count_items(@count)} from round {followed.round}"</b>
-      <div class="row end">children()</div>
+    return
+  }
+
+  <div class="alert warning with-buttons">
+    <b>"{count_items(@count)} from round {followed.round}"</b>
+    <div class="row end">
+      <button class="small" on.click={on.show()}>"See which"</button>
+      if returning is not none {
+        <button class="small" on.click={@is_asking = true}>
+          <Icon name={icons.undo_2}/>"Send back, free"
+        </button>
+      }
     </div>
+  </div>
+  if @is_asking and returning is some(shown) {
+    <SendBackDialog
+      project={project}
+      followed={followed}
+      returning={shown}
+      on.close={@is_asking = false}
+    />
   }
 }
 

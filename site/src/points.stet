@@ -89,7 +89,7 @@ pub view PointsBeside(followed: FollowUp, number: Int, text: Str) {
   }
 }
 
-view Aftermath(point: Point) {
+pub view Aftermath(point: Point) {
   if point.instruction.verdict is not :keep { <ReplyLine reply={point.reply}/> }
   if point.why is some(why) {
     <p class="status warning why">{explain(why, is_done: point.reply is :done(_))}</p>

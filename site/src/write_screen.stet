@@ -12,6 +12,7 @@ import ./draft_panes { RoundCard }
 import ./layout { Field }
 import ./manuscript { PlainSheet }
 import ./project_layout { ProjectLayout }
+import ./sending_back { SentBackCard }
 
 view WriteScreen(id: Text) at "/projects/{id}/write" in ProjectLayout {
   live project = await Server.projects.get(id)
@@ -29,6 +30,9 @@ view WriteScreen(id: Text) at "/projects/{id}/write" in ProjectLayout {
     >
       if @latest is some(latest) and latest.round is some(round) {
         <RoundCard project={@project} round={round} paragraphs={latest.paragraphs}/>
+      }
+      if (@latest?.follow_up, @latest?.send_back) is (some(followed), some(sent)) {
+        <SentBackCard followed={followed} sent={sent}/>
       }
     </Editor>
   }

@@ -1,0 +1,85 @@
+// Sending a draft back for its outstanding items, and what the writer then gets.
+import calls
+import locale
+import ../../src/drafts { ShownSendBack }
+import ../../src/follow_up { FollowUp }
+import ../../src/projects { Overview }
+import ../../src/send_backs { Returning }
+import ./ending_dialog { EndingDialog }
+import ./points { Aftermath, outstanding_in }
+import ./round_list { ItemRow, Rows }
+
+pub view SendBackDialog(project: Overview, followed: FollowUp, returning: Returning, on.close) {
+  var chosen: List<Int> = []
+  live decision = calls.deciding_on(returning)
+  live unmet = outstanding_in(followed)
+  live has_all = @chosen.size == @unmet.size
+
+  fn choose(item: Int, is_chosen: Bool) {
+    @chosen.retain(other => other != item)
+    if is_chosen { @chosen.push(item) }
+  }
+
+  <EndingDialog
+    label="Send this draft back"
+    accept="Send back to {project.writer}"
+    is_ready={not @chosen.is_empty()}
+    on.accept={await Server.send_backs.send(@decision.seen, @chosen.sorted())}
+    on.close={on.close()}
+  >
+    <hgroup>
+      <h2 tabindex="-1" autofocus>"Send draft {returning.draft} back?"</h2>
+      <p>
+        "{project.writer} gets just the items that you choose, as they were sent in round {followed.round}. This closes the draft for good."
+      </p>
+    </hgroup>
+    <div class="row">
+      <span class="muted">"{@chosen.size} of {@unmet.size} chosen"</span>
+      <button
+        type="button"
+        class="small end"
+        on.click={@chosen = if @has_all { [] } else { @unmet.map(point => point.paragraph) }}
+      >
+        if @has_all { "Choose none" } else { "Choose all" }
+      </button>
+    </div>
+    <Rows>
+      for point in @unmet {
+        <ItemRow paragraph={point.paragraph} instruction={point.instruction} text={point.text}>
+          <Aftermath point={point}/>
+          <label>
+            <input
+              type="checkbox"
+              checked={@chosen.has(point.paragraph)}
+              on.change={choose(point.paragraph, checked)}
+            />
+            "Send back item {point.paragraph}"
+          </label>
+        </ItemRow>
+      }
+    </Rows>
+    view cost() {
+      <p>
+        <b>"This uses no round, and costs nothing."</b>
+        " {returning.unsent_marks.with_noun("mark", "marks")} will go unsent, and the next draft starts unmarked."
+      </p>
+    }
+  </EndingDialog>
+}
+
+pub view SentBackCard(followed: FollowUp, sent: ShownSendBack) {
+  <article class="card stack">
+    <hgroup>
+      <h2>"Sent back for round {followed.round}"</h2>
+      <p>"Sent back by {sent.lead} on {locale.moment_date(sent.sent_at)} · Free"</p>
+    </hgroup>
+    <Rows class="sent-back">
+      for point in followed.points if sent.items.has(point.paragraph) {
+        <ItemRow paragraph={point.paragraph} instruction={point.instruction} text={point.text}/>
+      }
+    </Rows>
+    <p class="muted">
+      "Items go by their numbers in draft {followed.draft}. The next draft answers round {followed.round} again, in full."
+    </p>
+  </article>
+}
