@@ -3,47 +3,8 @@
 // about each of 200 paragraphs, in comments of 1,000 characters of up to four bytes each. Then
 // they agree about the next draft in different words, which leaves out the most comments.
 import assert from "node:assert/strict";
-import { spawn } from "node:child_process";
-import { setTimeout as sleep } from "node:timers/promises";
+import { join, server } from "./support/server.mjs";
 
-const server = spawn(process.env.PROGRAM, { env: { ...process.env, SMTP: "log" }, timeout: 300_000 });
-process.on("exit", () => server.kill());
-
-let log = "";
-for (const stream of [server.stdout, server.stderr]) stream.on("data", text => (log += text));
-
-async function logged(pattern) {
-  for (let tries = 0; tries < 600; tries++) {
-    if (pattern.test(log)) return log.match(pattern);
-    await sleep(100);
-  }
-  assert.fail(`The server never logged ${pattern}:\n${log}`);
-}
-
-// Returns a function that calls the server as that person.
-async function join(name) {
-  let cookie = "";
-  async function call(path, args = {}) {
-    const reply = await fetch(`${process.env.URL}/_calls/${path}`, {
-      method: "POST",
-      headers: { "content-type": "application/json", "idempotency-key": crypto.randomUUID(), cookie },
-      body: JSON.stringify(args),
-    });
-    const body = await reply.text();
-    assert.equal(reply.status, 200, `${path}: ${body.slice(0, 300)}`);
-    cookie = reply.headers.getSetCookie()[0]?.split(";")[0] ?? cookie;
-    return JSON.parse(body);
-  }
-
-  const account = { name, email: `${name}@example.com`, password: "a-password" };
-  log = "";
-  await call("account/join", account);
-  const [, code] = await logged(/mail: +(\w{4}-\w{4}-\w{4})/);
-  await call("account/join", { ...account, code });
-  return call;
-}
-
-await logged(/^ready/m);
 const writer = await join("writer");
 const terms = { included_rounds: 1, extra_fee: 150 };
 const project_id = await writer("projects/start", { title: "Book", client: "Acme", terms, currency: "usd" });

@@ -1,6 +1,7 @@
 // How a draft has followed its round: the writer's answers, and what's outstanding.
 import ../../share/outstanding { Why }
 import ../../src/answers { Reply }
+import ../../src/ballot { Instruction }
 import ../../src/follow_up { FollowUp, Point }
 import ./instructions { VerdictLabel }
 import ./round_list { ItemRow, Rows }
@@ -111,4 +112,17 @@ view ReplyLine(reply: Reply) {
       }
     }
   </p>
+}
+
+test "a change that an earlier release's draft never answered says so" {
+  point = Point {
+    paragraph: 2,
+    text: "Since 1949.",
+    instruction: Instruction { verdict: :change, comment: "It was 1952" },
+    reply: :unanswered,
+    why: each(none, some(Why.still_there)),
+  }
+
+  html = Text(Aftermath.html(point).text())
+  expect html.contains("Not answered") and not html.contains("answered done")
 }
