@@ -52,7 +52,7 @@ A role belongs to one project, so someone can write for one and review another.
 - One press marks every unanswered item done. A further draft on the same round starts from the last one's answers. If a newer round arrives first, the writer's unposted copy stays and its answers start afresh.
 - A draft that was posted before there were answers shows "not answered", and its outstanding items go by its text alone.
 - A paragraph of the round's draft is outstanding if it was declined, if it was to be changed or cut and the new draft has its text more times than the round kept that text, or if it was kept and the new draft has its text fewer times than that. It's listed once, as declined if it was. Paragraphs with the same text can't be told apart, so each one that fits is listed.
-- The writer sees what will be outstanding, and may still post. Everyone sees a draft's outstanding items and why, and then its other answers. The marking screen counts them, and shows an item beside the paragraph that its answer names and, if it's outstanding, beside each that still has its text.
+- The writer sees what will be outstanding, and may still post. Everyone sees a draft's outstanding items and why, and then its other answers. The marking screen counts them, and shows an item beside the paragraph that its answer names and, if it's outstanding, beside each that still has its text. Beyond five for one paragraph, the rest take a press.
 - The send and approve dialogs list the outstanding items, and say that going on drops any that aren't asked for afresh. They block neither.
 - The lead may send an open draft back with one or more of its outstanding items, however many rounds are left and whatever is unsettled. The writer gets the old text and the instruction as first sent, with no new words, and sees them while writing. The history and the draft show it, with who sent it back and when.
 - The send-back dialog says how many marks will go unsent, counting every reviewer's keeps, changes and cuts but not picks. If that number changes while it's open, the next press is stopped.

@@ -23,16 +23,16 @@ test "the writer is told which answer is at fault, and posts once they're all so
     expect items(wren).join("|")
       == "¶ 2|Change|It was 1952|Since 1949.|¶ 3|Cut|Legal|Free delivery."
     wren.type("Copy", faithful)
-    wren.click("Done: item 2")
+    wren.type("Your answer to item 2", "done")
     wren.click("Post draft 2")
     expect wren.has_text(css(".field-error"), "Item 3 needs an answer.")
 
-    wren.click("Declined: item 3")
+    wren.type("Your answer to item 3", "declined")
     wren.type("Reason for declining item 3", "   ")
     wren.click("Post draft 2")
     expect wren.has_text(css(".field-error"), "Say why item 3 is declined.")
 
-    wren.click("Done: item 3")
+    wren.type("Your answer to item 3", "done")
     wren.type("Now in paragraph (optional): item 2", "4")
     wren.click("Post draft 2")
     expect wren.has_text(css(".field-error"), "Item 2 names paragraph 4")
@@ -54,7 +54,7 @@ test "one press marks the rest done, and unposted answers are kept as the copy i
     team = with_round()
     first = open_editor(team)
     first.type("Copy", faithful)
-    first.click("Declined: item 2")
+    first.type("Your answer to item 2", "declined")
     first.type("Reason for declining item 2", "The deeds say 1949")
     expect first.is_visible("1 of 2 answered")
     first.click("Mark the rest done")
@@ -75,9 +75,10 @@ test "a further draft on the same round starts from the last one's answers" {
     team = with_round()
     team.wren.send(team.answering(faithful, [declined(2, "The deeds say 1949"), done(3, "Gone")]))
     wren = open_editor(team)
-    expect wren.is_checked("Declined: item 2") and wren.is_checked("Done: item 3")
+    expect wren.value("Your answer to item 2") == "declined"
+      and wren.value("Your answer to item 3") == "done"
     expect wren.value("Reason for declining item 2") == "The deeds say 1949"
-    wren.click("Done: item 2")
+    wren.type("Your answer to item 2", "done")
     wren.click("Post draft 3")
     expect answers_on(team, 3) == [done(2), done(3, "Gone")]
     expect answers_on(team, 2) == [declined(2, "The deeds say 1949"), done(3, "Gone")]
@@ -119,10 +120,10 @@ test "the writer is shown what will be outstanding, and may still post" {
       == "¶ 2|Change|Still there|Since 1949.|¶ 3|Cut|Still there|Free delivery."
     wren.type("Copy", faithful)
     expect wren.is_visible("Nothing will be outstanding.")
-    wren.click("Declined: item 2")
+    wren.type("Your answer to item 2", "declined")
     expect shown(wren, ".forecast") == "¶ 2|Change|The writer declined it|Since 1949."
 
-    wren.click("Done: item 2")
+    wren.type("Your answer to item 2", "done")
     wren.click("Mark the rest done")
     wren.type("Copy", careless)
     expect wren.is_visible("2 items will be outstanding. That won't stop you posting.")

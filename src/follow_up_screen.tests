@@ -2,8 +2,8 @@
 import test_tabs { BrowserTab, css }
 import server/scenarios { kill, start }
 import ./answers { declined, done, faithful }
-import ./ballot { change }
-import ./cast { with_careless_draft, with_round }
+import ./ballot { change, cut }
+import ./cast { with_careless_draft, with_round, with_team }
 import ./main { play }
 
 with scenarios, test_tabs
@@ -78,6 +78,20 @@ test "an outstanding item is beside each paragraph that has its text, and only o
     rae = team.rae.open_tab("/projects/{team.id}")
     note = "Change|It was 1952|Done, in paragraph 3|Still there, though answered done"
     expect [1, 2, 3, 4].map(it => beside(rae, it)) == [note, "", note, ""]
+  })
+}
+
+test "a paragraph with many items shows the first five, and the rest at a press" {
+  play(() => {
+    team = with_team()
+    team.wren.send(team.posting("Buy.\n\n".repeat(6)))
+    for paragraph in 1..=6 { team.mark(team.rae, paragraph, cut()) }
+    team.lee.send(team.sending())
+    team.wren.send(team.posting("Buy."))
+    rae = team.rae.open_tab("/projects/{team.id}")
+    expect rae.count(css(".beside")) == 5
+    rae.click("Show all 6 items for paragraph 1")
+    expect rae.count(css(".beside")) == 6
   })
 }
 

@@ -1,12 +1,14 @@
 // Sending a draft back, through the page.
+import calls { Seen }
 import test_tabs { BrowserTab, css }
 import server/scenarios { becomes_true, checkpoint, wait }
-import ./answers { faithful }
+import ./answers { declined, faithful }
 import ./ballot { change, cut }
-import ./cast { careless, Cast, with_careless_draft, with_round }
+import ./cast { careless, Cast, with_careless_draft, with_round, with_team }
 import ./follow_up_screen { shown }
 import ./main { play }
 import ./notices { mail_to }
+import ./reviews { Place }
 import ./sending_screen { is_in_view, windows }
 
 with scenarios, test_tabs
@@ -144,5 +146,34 @@ test "the dialogs on a draft with outstanding items keep their cost and buttons 
         lee.click("Go back")
       }
     }
+  })
+}
+
+// A scene counts CPU time too strictly for texts of full length, so test/largest_send_back.mjs has
+// those.
+test "200 declined items can be sent back, read and answered again" {
+  set_time_limit(2m)
+  play(() => {
+    team = with_team(included_rounds: 1)
+    numbers = List.filled_by(200, index => index + 1)
+    text = numbers.map(number => "Anvil {number}.").join("\n\n")
+    team.wren.send(team.posting(text))
+    for paragraph in numbers {
+      place = Place { project_id: team.id, draft: 1, paragraph }
+      team.rae.send(Server.reviews.mark(place, Seen.of(none), change("Bolder {paragraph}")))
+    }
+
+    team.lee.send(team.sending())
+    team.wren.send(team.answering(text, numbers.map(number => declined(number, "𝔫𝔬 {number}"))))
+    lee = team.lee.open_tab("/projects/{team.id}")
+    lee.click(opening)
+    lee.click("Choose all")
+    lee.click(confirming)
+    lee.close()
+
+    wren = team.wren.open_tab("/projects/{team.id}/write")
+    expect wren.texts(css(".sent-back .comment")) == numbers.map(number => "Bolder {number}")
+    wren.click("Post draft 3")
+    expect team.draft(3).follow_up == team.draft(2).follow_up
   })
 }

@@ -1,7 +1,6 @@
-.choices { gap: 1.25rem; margin-block: 0.3rem }
+select { width: auto; margin-block-start: 0.3rem }
 textarea { width: 100%; min-height: 2.25rem }
-.carrier { display: flex; align-items: center; gap: 0.75rem; font-weight: 400 }
-.carrier input { width: 4.5rem }
+input { width: 4.5rem }
 .forecast { display: grid; grid-template-columns: minmax(0, 1fr); gap: 0.6rem }
 .forecast .row { gap: 0 0.6rem }
 .excerpt { overflow: hidden; font-family: var(--font-copy); text-overflow: ellipsis; white-space: nowrap }

@@ -129,20 +129,13 @@ table plan(is_kept: Bool, is_declined: Bool) -> Plan {
 view ReplyFields(point: Point, paragraphs: [Text], edit reply: Draft<Reply>) {
   live number = point.paragraph
 
-  <div class="row choices" role="radiogroup" aria-label="Your answer to item {@number}">
-    <label>
-      <input type="radio" aria-label="Done: item {@number}" value="done" checked={edit @reply}/>
-      "Done"
-    </label>
-    <label>
-      <input
-        type="radio"
-        aria-label="Declined: item {@number}"
-        value="declined"
-        checked={edit @reply}
-      />
-      "Declined"
-    </label>
+  // These have no <label>s, which in a round of 200 items make every keystroke slow.
+  <div>
+    <select aria-label="Your answer to item {@number}" value={edit @reply}>
+      <option value="unanswered">"Not answered"</option>
+      <option value="done">"Done"</option>
+      <option value="declined">"Declined"</option>
+    </select>
   </div>
   if @reply.declined.is_on() {
     <div>
@@ -162,15 +155,13 @@ view ReplyFields(point: Point, paragraphs: [Text], edit reply: Draft<Reply>) {
       ></textarea>
     </div>
     if point.instruction.verdict is :change {
-      <div>
-        <label class="carrier">
-          "Now in paragraph (optional)"
-          <input
-            aria-label="Now in paragraph (optional): item {@number}"
-            inputmode="numeric"
-            value={edit @reply.done.carried_by}
-          />
-        </label>
+      <div class="row">
+        <span aria-hidden="true">"Now in paragraph (optional)"</span>
+        <input
+          aria-label="Now in paragraph (optional): item {@number}"
+          inputmode="numeric"
+          value={edit @reply.done.carried_by}
+        />
       </div>
       if @reply.done.carried_by.value() is some(named) and 1 <= named <= paragraphs.size {
         <p class="muted excerpt carried">{paragraphs[named - 1]}</p>

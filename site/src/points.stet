@@ -69,14 +69,18 @@ pub view PointList(points: [Point], ...Rows) {
   </Rows>
 }
 
+// 200 paragraphs with the same text could each have 200 items, which would take a minute to draw.
+const unfolded_count = 5
+
 // The items that belong beside one paragraph of the new draft.
 pub view PointsBeside(followed: FollowUp, number: Int, text: Str) {
+  var shows_all = false
   live points = followed.points.filter(point => {
     is_named = point.reply is :done(done) and done.carried_by == number
     is_named or (point.why is not none and point.text == text)
   })
 
-  for point in @points {
+  for index, point in @points if @shows_all or index < unfolded_count {
     <div class="beside" class.unmet={point.why is not none}>
       <div class="row">
         <VerdictLabel verdict={point.instruction.verdict}/>
@@ -87,6 +91,11 @@ pub view PointsBeside(followed: FollowUp, number: Int, text: Str) {
       }
       <Aftermath point={point}/>
     </div>
+  }
+  if not @shows_all and @points.size > unfolded_count {
+    <button class="ghost small" on.click={@shows_all = true}>
+      "Show all {@points.size} items for paragraph {number}"
+    </button>
   }
 }
 
