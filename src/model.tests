@@ -2,6 +2,7 @@
 // lead and the writer are told after each step. The model calls none of the server's logic.
 import calls { Edit }
 import server/scenarios { checkpoint }
+import ./answers { Answer, declined, done }
 import ./ballot { change, cut, Instruction, keep }
 import ./cast { Cast, with_team }
 import ./drafts
@@ -35,9 +36,12 @@ type Step =
   | settle(Opinion?)
   | finish(Person, is_finished: Bool)
   | send
+  | send_back
   | post
+  | revise(is_declined: Bool)
   | add_round
 
+// `post` repeats the last draft's text and `revise` rewords it, and each answers any round.
 // Approving ends everything, so it's tried once, after the steps. These are too few to add rounds
 // beyond the limit of 20.
 type Steps = List<Step> where it.size <= 19
@@ -50,7 +54,13 @@ data ModelReview {
   pick: Opinion? = none,
   is_pick_stale: Bool = false,
   sent: Opinion? = none,
+  is_declined: Bool = false,
+  is_outstanding: Bool = false,
+  is_sent_back: Bool = false,
+  is_approved: Bool = false,
 }
+
+fn ModelReview.is_open(self) -> Bool { @sent is none and not @is_sent_back and not @is_approved }
 
 fn ModelReview.outcome(self) -> Opinion? {
   said = @marking_order.filter_map(person => @marks[Int(person)])
@@ -71,12 +81,20 @@ fn ModelReview.left_out(self) -> List<(Text, Instruction)> {
   })
 }
 
-// `charges` says, for each round that was sent, whether it had a fee.
-data Model { review: ModelReview = ModelReview {}, rounds_left: Int, charges: List<Bool> = [] }
+// `charges` says, for each round that was sent, whether it had a fee. `wording` numbers the latest
+// draft's text, and `asked_about` is the wording that the latest round was sent on.
+data Model {
+  review: ModelReview = ModelReview {},
+  rounds_left: Int,
+  charges: List<Bool> = [],
+  send_backs: Int = 0,
+  wording: Int = 0,
+  asked_about: Int? = none,
+}
 
 // Returns whether the step is allowed.
 fn Model.apply(edit self, step: Step) -> Bool {
-  if @review.sent is not none and step is not :post | :add_round { return false }
+  if not @review.is_open() and step is not :post | :revise(_) | :add_round { return false }
   match step {
     :mark(person, opinion) => @review.set_mark(person, opinion)
     :unmark(person) => @review.set_mark(person, none)
@@ -85,10 +103,21 @@ fn Model.apply(edit self, step: Step) -> Bool {
     :send => {
       if (@review.outcome() else :fine).is_keep() { return false }
       @review.sent = @review.outcome()
+      @asked_about = @wording
       @charges.push(@rounds_left == 0)
       if @rounds_left > 0 { @rounds_left -= 1 }
     }
-    :post => @review = ModelReview {}
+    :send_back => {
+      if not @review.is_outstanding { return false }
+      @review.is_sent_back = true
+      @send_backs += 1
+    }
+    :post => @review = ModelReview { is_outstanding: @asked_about == @wording }
+    :revise(is_declined) => {
+      @wording += 1
+      is_refused = is_declined and @asked_about is not none
+      @review = ModelReview { is_declined: is_refused, is_outstanding: is_refused }
+    }
     :add_round => @rounds_left += 1
   }
 
@@ -103,7 +132,7 @@ fn ModelReview.set_mark(edit self, person: Person, mark: Opinion?) {
 }
 
 // Returns whether the server allowed the step. A broken rule's 500 doesn't count as a refusal.
-fn perform(team: Cast, step: Step) -> Bool {
+fn perform(team: Cast, step: Step, model: Model) -> Bool {
   people = [copy team.lee, copy team.rae, copy team.sam]
   reply = match step {
     :mark(person, opinion) =>
@@ -114,7 +143,12 @@ fn perform(team: Cast, step: Step) -> Bool {
       Server.reviews.set_finished(team.id, team.place(1).draft, is_finished)
     )
     :send => team.lee.post_call(team.sending())
-    :post => team.wren.post_call(team.posting("Anvils."))
+    :send_back => team.lee.post_call(team.sending_back([1]))
+    :post | :revise(_) => {
+      answer = if model.review.is_declined { declined(1, "No") } else { done(1) }
+      given: List<Answer> = if model.asked_about is none { [] } else { [answer] }
+      team.wren.post_call(team.answering("Anvils {model.wording}.", given))
+    }
     :add_round => {
       terms = team.wren.send(Server.projects.get(team.id)).terms
       better = Terms { ..terms, included_rounds: terms.included_rounds + 1 }
@@ -139,7 +173,12 @@ fn expect_same(team: Cast, model: Model) {
   expect review.left_out.map(it => (it.author.lower_ascii(), it.instruction))
     == model.review.left_out()
 
-  list = team.wren.send(Server.drafts.get(team.id, none))?.round?.items
+  draft = team.draft()
+  expect (draft.follow_up?.points[0].why is not none) == model.review.is_outstanding
+  expect draft.is_open == model.review.is_open()
+  expect (draft.send_back is not none) == model.review.is_sent_back
+
+  list = draft.round?.items
   if model.review.sent is some(sent) {
     expect list == [Item { paragraph: 1, instruction: sent.instruction() }]
   } else {
@@ -147,12 +186,13 @@ fn expect_same(team: Cast, model: Model) {
   }
 
   expect team.wren.send(Server.projects.list())[0].rounds_left == model.rounds_left
-  entries = team.wren.send(Server.history.get(team.id)).filter(entry => entry.fate is :sent)
-  expect entries.map(entry => entry.fee is not none) == model.charges
+  entries = team.wren.send(Server.history.get(team.id))
+  expect entries.filter(it => it.fate is :sent).map(it => it.fee is not none) == model.charges
+  expect entries.count(it => it.fate is :sent_back) == model.send_backs
 }
 
 // The marks, the picks and the finishes have no say in it.
-fn writers_mail(team: Cast, rounds_sent: Int, is_approved: Bool) -> List<List<Text>> {
+fn writers_mail(team: Cast, model: Model) -> List<List<Text>> {
   link: Text = "https://app.example/projects/{team.id}"
   sent: List<Text> = [
     "You have a round of revisions",
@@ -160,7 +200,14 @@ fn writers_mail(team: Cast, rounds_sent: Int, is_approved: Bool) -> List<List<Te
     link,
   ]
   approved: List<Text> = ["Your copy has been approved", "Lee has approved “Home page”.", link]
-  List.filled(rounds_sent, sent) + List.filled(if is_approved { 1 } else { 0 }, approved)
+  sent_back: List<Text> = [
+    "Your draft has been sent back",
+    "Lee has sent back a draft of “Home page”.",
+    link,
+  ]
+  List.filled(model.charges.size, sent)
+    + List.filled(if model.review.is_approved { 1 } else { 0 }, approved)
+    + List.filled(model.send_backs, sent_back)
 }
 
 fn play_both(steps: [Step]) {
@@ -168,17 +215,18 @@ fn play_both(steps: [Step]) {
     team = with_team(included_rounds: 1)
     var model = Model { rounds_left: 1 }
     since = checkpoint()
-    team.wren.send(team.posting("Anvils."))
+    team.wren.send(team.posting("Anvils 0."))
     for step in steps {
       is_allowed = model.apply(step)
-      expect perform(team, step) == is_allowed
+      expect perform(team, step, model) == is_allowed
       expect_same(team, model)
     }
 
-    may_approve = model.review.sent is none and model.review.outcome() is not none
+    may_approve = model.review.is_open() and model.review.outcome() is not none
     expect team.lee.post_call(team.approving()).status() == if may_approve { 200 } else { 400 }
+    model.review.is_approved = may_approve
     expect_same(team, model)
-    expect mail_to(since, "wren").sorted() == writers_mail(team, model.charges.size, may_approve)
+    expect mail_to(since, "wren").sorted() == writers_mail(team, model)
   })
 }
 
@@ -199,4 +247,13 @@ test "they agree on what's left out, as a pick is made and goes out of date" wit
   agreed: List<Step> = [:mark(:lee, :fine), :mark(:sam, :lovely), :mark(:rae, :typo)]
   picked: List<Step> = [:settle(:lovely), :mark(:lee, :lovely), :unmark(:lee), :unmark(:sam)]
   play_both(agreed + picked)
+}
+
+test "they agree on which drafts can be sent back, and on the round that follows" with scenarios {
+  round: List<Step> = [:send_back, :mark(:rae, :dull), :send, :send_back]
+  careless: List<Step> = [
+    :post, :mark(:rae, :dull), :mark(:sam, :fine), :send_back, :send_back, :send,
+  ]
+  reworded: List<Step> = [:revise(true), :send_back, :revise(false)]
+  play_both(round + careless + reworded + round + careless)
 }
