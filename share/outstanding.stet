@@ -11,6 +11,23 @@ pub data Planned { text: Text, plan: Plan }
 
 // Says, for each paragraph of the old draft, why it's outstanding, or none if it isn't.
 pub fn find(planned: [Planned], new_texts: [Text]) -> List<Why?> {
+  claim result.size == planned.size
+  claim every index in 0..planned.size {
+    result[index] == reason(planned[index], planned, new_texts)
+  }
+
+  // A text that was to stay can't vanish unnoticed, nor one remain that was only to go.
+  claim every index in 0..planned.size {
+    Planned { text, plan } = planned[index]
+    if result[index] is none {
+      if plan is :stay {
+        new_texts.has(text)
+      } else {
+        not new_texts.has(text) or planned.any(other => other.plan is :stay and other.text == text)
+      }
+    }
+  }
+
   planned.map(paragraph => {
     kept = planned.count(other => other.plan is :stay and other.text == paragraph.text)
     found = new_texts.count(text => text == paragraph.text)
@@ -23,4 +40,14 @@ table why(plan: Plan, is_in_excess: Bool, is_short: Bool) -> Why? {
   :go       | true | _    => :still_there
   :stay     | _    | true => :missing
   _         | _    | _    => none
+}
+
+spec fn reason(paragraph: Planned, planned: [Planned], new_texts: [Text]) -> Why? {
+  if paragraph.plan is :declined { return :declined }
+
+  times_kept = planned.count(other => other.plan is :stay and other.text == paragraph.text)
+  times_now = new_texts.count(text => text == paragraph.text)
+  if paragraph.plan is :go and times_now > times_kept { return :still_there }
+  if paragraph.plan is :stay and times_now < times_kept { return :missing }
+  none
 }

@@ -2,6 +2,7 @@
 import calls
 import unicode
 import ./ballot { Comment, Instruction }
+import ./state
 
 // `carried_by` is the number of the new paragraph that carries a change.
 pub data Done { note: Comment = "", carried_by: Int? = none }
@@ -19,16 +20,20 @@ pub fn reply_to(answers: [Answer], paragraph: Int) -> Reply {
 // Returns the answers as they'll be saved, or fails, naming an item at fault. `asked` has the
 // round's instruction for each paragraph, and is empty if there has been no round.
 pub fn read(typed: [Answer], asked: [Instruction], paragraph_count: Int) -> List<Answer> {
+  claim if succeeds { state.answers_in_full(result, asked, paragraph_count) }
+
   answers =
     typed.map(answer => Answer { paragraph: answer.paragraph, reply: trimmed(answer.reply) })
   for index, answer in answers {
-    number = answer.paragraph
-    if not (1 <= number <= asked.size and asked[number - 1].asks_for_work()) {
-      fail calls.invalid("Item {number} isn't a change or a cut, so it takes no answer.")
-    }
-
-    check_reply(answer, asked[number - 1], paragraph_count, "answers[{index}].reply")
+    check_answer(answer, asked, paragraph_count, "answers[{index}].reply")
   }
+
+  check_one_each(answers, asked)
+  answers
+}
+
+fn check_one_each(answers: [Answer], asked: [Instruction]) {
+  claim succeeds == state.has_one_answer_each(answers, asked)
 
   for index, instruction in asked {
     given = answers.count(answer => answer.paragraph == index + 1)
@@ -40,12 +45,16 @@ pub fn read(typed: [Answer], asked: [Instruction], paragraph_count: Int) -> List
       fail calls.invalid("Item {index + 1} needs an answer.")
     }
   }
-
-  answers
 }
 
-fn check_reply(answer: Answer, instruction: Instruction, paragraph_count: Int, field: Str) {
+fn check_answer(answer: Answer, asked: [Instruction], paragraph_count: Int, field: Str) {
+  claim succeeds == state.is_valid_answer(answer, asked, paragraph_count)
+
   number = answer.paragraph
+  if not (1 <= number <= asked.size and asked[number - 1].asks_for_work()) {
+    fail calls.invalid("Item {number} isn't a change or a cut, so it takes no answer.")
+  }
+
   match answer.reply {
     :unanswered => fail calls.invalid("Item {number} needs an answer.", field: field)
     :declined(reason) => if reason.is_blank() {
@@ -53,7 +62,7 @@ fn check_reply(answer: Answer, instruction: Instruction, paragraph_count: Int, f
     }
     :done(done) => {
       named = done.carried_by else return
-      if instruction.verdict is :cut {
+      if asked[number - 1].verdict is :cut {
         fail calls.invalid("Item {number} is a cut, so no paragraph carries it.")
       }
 

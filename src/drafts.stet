@@ -61,6 +61,12 @@ export query get(user: User, db: State, project_id: Text, number: Int?) -> Shown
     shows_round(shown.round, db.rounds.row((project_id, shown.number)))
   }
 
+  // It has its own answers, outstanding items and send-back, and no other draft's.
+  claim if succeeds and result is some(shown) {
+    shown.follow_up == follow_up.of(db.drafts, db.rounds, project_id, shown.number)
+      and shown.send_back?.items == db.send_backs.row((project_id, shown.number))?.items
+  }
+
   project = access.seat(db, user, project_id, :read).project
   if number is none and project.progress.draft == 0 { return none }
   wanted = number else project.progress.draft

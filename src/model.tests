@@ -5,7 +5,6 @@ import server/scenarios { checkpoint }
 import ./answers { Answer, declined, done }
 import ./ballot { change, cut, Instruction, keep }
 import ./cast { Cast, with_team }
-import ./drafts
 import ./history
 import ./main { play }
 import ./notices { mail_to }

@@ -104,16 +104,20 @@ fn answers_latest_round(before: State, after: State) -> Bool {
 }
 
 pub fn answers_in_full(given: [Answer], asked: [Instruction], paragraph_count: Int) -> Bool {
-  is_whole = every index in 0..asked.size {
-    count = given.count(answer => answer.paragraph == index + 1)
-    count == if asked[index].verdict is :keep { 0 } else { 1 }
-  }
-
-  is_whole and given.all(answer => is_valid_answer(answer, asked, paragraph_count))
+  has_one_answer_each(given, asked)
+    and given.all(answer => is_valid_answer(answer, asked, paragraph_count))
 }
 
-fn is_valid_answer(answer: Answer, asked: [Instruction], paragraph_count: Int) -> Bool {
+pub fn has_one_answer_each(given: [Answer], asked: [Instruction]) -> Bool {
+  every index in 0..asked.size {
+    count = given.count(answer => answer.paragraph == index + 1)
+    count == 1 or (count == 0 and asked[index].verdict is :keep)
+  }
+}
+
+pub fn is_valid_answer(answer: Answer, asked: [Instruction], paragraph_count: Int) -> Bool {
   if not (1 <= answer.paragraph <= asked.size) { return false }
+  if asked[answer.paragraph - 1].verdict is :keep { return false }
   match answer.reply {
     :unanswered => false
     :declined(reason) => not reason.is_blank()

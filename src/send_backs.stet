@@ -24,6 +24,11 @@ export mutation send(
   seen: Seen<Returning>,
   items: List<Int>,
 ) {
+  claim succeeds == may_send_back(old db, user.id, seen.value, items)
+  claim if succeeds {
+    db.send_backs.row((seen.value.project_id, seen.value.draft))?.items == items
+  }
+
   seat = access.seat(db, user, seen.value.project_id, :decide)
   draft = seen.value.draft
   seat.project.check_is_reviewing(draft)
@@ -53,4 +58,17 @@ fn check_items(chosen: [Int], outstanding: [Int]) {
       fail calls.invalid("Item {item} is chosen twice.")
     }
   }
+}
+
+// Neither the rounds that are left nor any disagreement has a say in this.
+spec fn may_send_back(db: State, user_id: Str, shown: Returning, items: [Int]) -> Bool {
+  project = db.projects.row(shown.project_id) else return false
+  outstanding = follow_up.outstanding_items(db.drafts, db.rounds, shown.project_id, shown.draft)
+  ballots = access.saved_ballots(db, shown.project_id, shown.draft)
+  project.lead_id == user_id
+    and project.reviewer_ids.has(user_id)
+    and project.progress.is_reviewing(shown.draft)
+    and shown.unsent_marks == ballots.sum(ballot => ballot.marks.size)
+    and items.size > 0
+    and items.all(item => outstanding.has(item) and items.count(other => other == item) <= 1)
 }
