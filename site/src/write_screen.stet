@@ -59,6 +59,7 @@ view Editor(project: Overview, last_text: Str, asked: FollowUp?, children: view(
       }
     >
       <h2>"Draft {@number}"</h2>
+      <kept_drafts.Autosave name="next draft"/>
       if project.progress.stage is :reviewing {
         <p class="alert warning">
           "Draft {@number - 1} is still in review. Replacing it uses no round, but the reviewers will have to mark the new one afresh."
@@ -84,7 +85,6 @@ view Editor(project: Overview, last_text: Str, asked: FollowUp?, children: view(
         </label>
       </div>
       <Field label="Feedback due (optional)" type="date" value={edit @draft.due}/>
-      <kept_drafts.Autosave name="next draft"/>
       <footer><button class="primary">"Post draft {@number}"</button></footer>
     </form>
     <div class="stack">
