@@ -1,6 +1,6 @@
 # One Voice Per Round
 
-A copywriter's approval portal. The writer posts a draft as numbered paragraphs, and the client's reviewers mark each one keep, change or cut, where the writer can't see. Their lead settles each disagreement, and then either sends one clean list, which uses a round, or approves the copy. Every screen of a project shows how many included rounds are left before extra fees begin. NOTES.md has the rules.
+A copywriter's approval portal. The writer posts a draft as numbered paragraphs, and the client's reviewers mark each one keep, change or cut, where the writer can't see. Their lead settles each disagreement, and then either sends one clean list, which uses a round, or approves the copy. The next draft answers each change and cut, the app points out what's outstanding, and the lead can send that back for free. Every screen of a project shows how many included rounds are left before extra fees begin. NOTES.md has the rules.
 
     stet run --watch    # serves it at http://127.0.0.1:8081, and prints its mail
     stet prove --thorough && stet test --thorough --scripts
@@ -9,6 +9,8 @@ Both need Node 22.15 or later. To try it, create an account with the code that's
 
 ## For clients
 **The app can't know whose an account is.** It only knows that they can read mail at its address. The writer invites the first lead, so that could be a second account of the writer's, and every reviewer can read every comment. When you become the lead, check the addresses on the team screen. Remove any reviewer, and withdraw any invitation, that you don't know.
+
+**The app only compares text.** It looks for each paragraph's exact words in the new draft, wherever they stand, and can't tell whether a change does what was asked. A paragraph that was to be changed or cut stops being outstanding once one character differs, and one that was to be kept becomes outstanding for as little. So read the changes yourself.
 
 The writer can ask for another reviewer to take over from you. You're mailed, and have 168 hours to refuse.
 
@@ -21,7 +23,9 @@ These cover any that's added later, and are also checked as each change is saved
 - Adding, changing or removing a mark puts the pick out of date, unless the new mark is the same as the pick.
 - A draft has at most one round, which only the lead sends and which never changes. It asks for a change or a cut, takes the next number, and says who sent it and when. The rounds that are counted as used are exactly those that were sent.
 - A round is free while an included one remains, and then costs the agreed fee. Once the lead has joined, the terms never get worse.
-- Only the writer posts a draft, which takes the next number and never changes. It closes only by being sent, replaced or approved, and never reopens.
+- Only the writer posts a draft, which takes the next number and never changes. It closes only by being sent, sent back, replaced or approved, and never reopens.
+- A draft after a round has exactly one answer to each of the latest round's changes and cuts, and no others, and they never change. A declined one has a reason, and only a done change names a paragraph, which the draft has.
+- Only the lead sends a draft back, and only an open one. That uses no round, costs no fee and names one or more outstanding items, with no words of its own. Its record of those, who and when never changes.
 - Nobody changes someone else's mark, or any mark on a closed draft, and only the lead picks.
 - Only the lead approves, and only an open draft whose disagreements are all settled. That's final, and so is the record of who did it and when.
 - The lead is one of the reviewers, and never the writer.
@@ -33,16 +37,18 @@ These cover any that's added later, and are also checked as each change is saved
 A new one would need claims of its own. Someone has "confirmed" whatever their page says that it showed, whether or not they read it.
 - A sent round has just the list, the number and the fee that the lead confirmed. Where a draft is shown, it comes with its saved round's list, number and fee. That list has each instruction once, in order and under its own paragraph, and leaves out only a keep without a comment.
 - A review lists each comment on a settled paragraph whose words wouldn't be sent and that no up-to-date pick has overruled, with its paragraph and author, and no others. A send or an approval is only accepted with the digest of that list. That a different list has a different digest rests on SHA-256 and JSON, and is only tested.
+- A draft is shown with the latest round before it: each old paragraph, its instruction as it was sent, and its answer. An item is outstanding exactly when NOTES.md says so, and a sent-back draft is shown with the items that the lead chose. Looking up an item's answer, which says whether it was declined, is only tested.
 - A pick is only saved if the lead confirmed every mark on the paragraph, and someone only joins on the terms that they confirmed.
 - Everyone on a project can get its overview, and nobody else can. It has the saved terms and the included rounds that are left. The history has every draft, with its round's number and fee.
-- A mark, a pick, a send or an approval is accepted whenever it's allowed and the screen is up to date. Marks and picks are saved as typed, apart from spaces at their ends.
+- A mark, a pick, a send, a send-back or an approval is accepted whenever it's allowed and the screen is up to date. Marks and picks are saved as typed, apart from spaces at their ends.
+- A send-back is only accepted with the number of marks that will go unsent.
 - The lead can always refuse the open request to replace them, which ends it.
 - Disabling an account withdraws all of its open invitations, and nobody else's. Enabling it brings none back.
 
 ### About secrets
 The secrets are the marks, the picks and who has finished.
 - They make no difference to any reply or refusal about a project, for its writer or for anyone else who isn't one of its reviewers. That covers their lists of projects and invitations, and every query and mutation but those that manage accounts. src/secrecy.stet names each one, so a new one isn't covered until it's added.
-- None of those mutations copies a secret to where the writer could see it, apart from a sent round's list. What was overruled makes no difference to what a send saves, and no mark makes any to what an approval saves.
+- None of those mutations copies a secret to where the writer could see it, apart from a sent round's list. What was overruled makes no difference to what a send saves, and no mark makes any to what an approval or a send-back saves.
 - The same goes for the mail that they queue: who it's to, what it says, and whether there is any.
 - The compiler checks that mail is only sent by way of the mutations listed in src/main.stet. So marking, picking and finishing have none of their own, and nor has a new mutation until it's listed. It also checks that the function which delivers a project's mail can't read the marks.
 - The compiler checks that what a mark says can only be read through one function, which is proved to refuse the writer and strangers. That doesn't stop new code from asking whether a paragraph has marks, or who has finished.
@@ -51,22 +57,24 @@ These proofs say nothing of the codes and links that are mailed for accounts, or
 
 ## What's only checked at run time
 - That only staff set someone else's name or address, and that nobody's address is edited.
-- That the writer isn't listed as a reviewer, and the limits on texts, fees and included rounds, which are all in their types.
+- That the writer isn't listed as a reviewer, and the limits on texts, answers, fees and included rounds, which are all in their types.
 
 ## What's only tested
 - That everything else that's allowed works. A server that refused to start a project would keep the rules above.
+- That a draft with sound answers is accepted, that they're saved as typed, and that a refusal names the item at fault.
+- That drafts from before there were answers still open and can be sent back. test/earlier_release.mjs starts on data that such a release saved.
 - That reviewers are shown the right marks, outcomes and finishes, and that the history says what became of each draft. src/model.tests compares generated reviews with a plain model.
-- That the page shows people what they confirm, and everything else on the page, including its figures, that a new draft waits to be opened, and that unsaved comments are kept.
+- That the page shows people what they confirm, and everything else on the page, including its figures, that a new draft waits to be opened, and that unsaved comments and answers are kept. The writer's forecast of what will be outstanding uses the proved comparison, but what the form gives it is only tested.
 - That the right people are mailed, including a lead whom the writer asks to replace, and that a disabled account isn't.
 - That the routes for accounts don't tell the writer about marks, and that strangers and removed reviewers get nothing else of a project.
 - The limits on paragraphs, reviewers and invitations, and that requests and hand-overs count toward the last.
 - That someone's saved address is their own, and the rest of accounts and mail.
-- Other screens that are out of date, people acting at once, lost replies, crashes, and the largest review that the limits allow.
+- Other screens that are out of date, people acting at once, lost replies, crashes, and the largest review and answers that the limits allow.
 
 ## Reading the code
-Start with src/ballot.stet, which decides what a disagreement is. src/state.stet has the saved data and names its rules, src/rules.stet spells those out, and src/access.stet says who may do what. The page is in site/src/, and starts at app.stet.
+Start with src/ballot.stet, which decides what a disagreement is, and share/outstanding.stet, which decides what's outstanding. src/state.stet has the saved data and names its rules, src/rules.stet spells those out, and src/access.stet says who may do what. The page is in site/src/, and starts at app.stet.
 
-The page uses Stet's look, dialogs, toasts, tabs, data table and diff view. It leaves out extra/sortable and extra/panes, since a draft is edited as one text and its screens scroll as a page, and the combobox, since suggesting people to invite would show who has an account.
+The page uses Stet's look, dialogs, toasts, tabs, data table and diff view. It leaves out extra/sortable and extra/panes, since a draft is edited as one text and its screens scroll as a page, and the combobox, since suggesting people to invite would show who has an account. An answer names its paragraph by number, and not from a list, since 200 answers would each list 200 paragraphs.
 
 ## Putting it online
 Stet's pages are experimental.
