@@ -10,7 +10,7 @@ Both need Node 22.15 or later. To try it, create an account with the code that's
 ## For clients
 **The app can't know whose an account is.** It only knows that they can read mail at its address. The writer invites the first lead, so that could be a second account of the writer's, and every reviewer can read every comment. When you become the lead, check the addresses on the team screen. Remove any reviewer, and withdraw any invitation, that you don't know.
 
-**The app only compares text.** It looks for each paragraph's exact words in the new draft, wherever they stand, and can't tell whether a change does what was asked. A paragraph that was to be changed or cut stops being outstanding once one character differs, and one that was to be kept becomes outstanding for as little. So read the changes yourself.
+**The app only compares text.** It looks for each paragraph's exact words in the new draft, wherever they stand, and can't tell whether a change does what was asked. A change or a cut that's answered done stops being outstanding once one character differs, and a paragraph that was to be kept becomes outstanding for as little. So read the changes yourself.
 
 The writer can ask for another reviewer to take over from you. You're mailed, and have 168 hours to refuse.
 
