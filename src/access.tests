@@ -148,7 +148,13 @@ fn set_up_approval(cast: Cast, name: Str) {
   cast.lee.send(other.approving())
 }
 
+// The request is due. One on another project is completed, since the search may not get that far.
 fn set_up_lead_request(cast: Cast, name: Str) {
+  other = Cast { ..cast, id: start_project(cast.wren) }
+  bring_in(cast.wren, other.id, cast.lee, "lee-{name}")
+  bring_in(cast.lee, other.id, cast.rae, "rae-{name}")
   cast.wren.send(cast.asking_for("rae-{name}"))
+  cast.wren.send(other.asking_for("rae-{name}"))
   scenarios.move_clock(168h)
+  cast.wren.send(other.completing())
 }
