@@ -1,7 +1,7 @@
 # Notes
 
 ## Open questions about the spec
-None.
+- **Should the writer's list tell of marks, picks and finishes?** The ticket on activity counts them, and makes no exception for the writer. But "Rae marked draft 2", or just the project moving up, would break rule 3. So the writer's lines and their order leave those out, and a writer can't tell a busy review from a silent one.
 
 ## Rules that must always hold
 A role belongs to one project, so someone can write for one and review another.
@@ -30,9 +30,16 @@ A role belongs to one project, so someone can write for one and review another.
 15. No draft after a round is posted without an answer to each of the latest round's changes and cuts.
 16. Sending back never costs a round or a fee, and only repeats outstanding items of the round already sent.
 17. Only the first of a send-back, a round, an approval or a replacement closes a draft.
+18. A project's line of activity tells of something that really happened on it, with the right person and time.
+19. A list of projects is always in the order of the times that it shows.
 
 ## Other rules that a user would notice
 - Anyone may join, and nothing is ever deleted. The daily limits below are for each account, so someone with many accounts can still fill the server.
+- Each project in someone's list has a line on the latest activity that they may see: who did what, to which draft or round, and when. It uses that person's current name, even if they've been removed, and quotes no words. Of two things at one instant, it shows the second.
+- Everyone on a project sees its start, a post, a round, a send-back and an approval as activity. Only its reviewers also see a mark being added, changed or removed, a pick being made or taken back, and a finish or its being taken back.
+- Nothing else is activity, and nor is a save that changes nothing, such as the same mark or a second finish. Renewing a pick that's out of date is a change.
+- The most recently active project comes first, below any invitations. That goes by the instant, and not by the minute that's shown. Equal times go by title, whatever its case.
+- A project from before there were lines shows its latest post, round, send-back or approval until something new happens. With none of those, it has no line, and comes last.
 - Blank lines separate paragraphs, and a line's indent is dropped. A draft has up to 200 of them, and 100,000 characters. A comment has up to 1,000.
 - A change needs a comment, and a keep or a cut doesn't. A comment that's only spaces counts as none.
 - A comment, a draft or an answer that's typed and not saved stays on that device for its author, even after they sign out.
