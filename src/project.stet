@@ -37,6 +37,7 @@ pub data Project {
   lead_id: Text? = none,
   reviewer_ids: List<Text> = [],
   lead_request: LeadRequest? = none,
+  started_at: Moment? = none,  // An earlier release didn't save this.
 } where not reviewer_ids.has(writer_id)
 
 pub fn Project.role_of(self, user_id: Str) -> ProjectRole? {

@@ -3,6 +3,7 @@ import calls { Edit }
 import server/backend { Tx, User }
 import ./access { Action, Seat }
 import ./account
+import ./activity { Activity }
 import ./daily_limits
 import ./lead_requests { ShownRequest }
 import ./project { ClientName, Progress, Project, ProjectRole, Title }
@@ -22,6 +23,7 @@ pub data Overview {
   terms: Terms,
   currency: Currency,
   rounds_left: Int,
+  activity: Activity?,
 }
 
 spec fn shows_allowance(overview: Overview, allowance: Allowance) -> Bool {
@@ -46,6 +48,7 @@ fn describe(db: State, seat: Seat) -> Overview {
     terms: project.allowance.terms,
     currency: project.currency,
     rounds_left: project.allowance.rounds_left(),
+    activity: activity.latest(db, seat),
   }
 }
 
@@ -75,7 +78,7 @@ export mutation start(
   daily_limits.count_addition(edit db, user.id, tx.now)
   id = tx.new_id()
   allowance = Allowance { terms }
-  db.projects.insert(id, Project { title, client, currency, allowance, writer_id: user.id })
+  db.projects.insert(id, Project { title, client, currency, allowance, writer_id: user.id, started_at: tx.now })
   id
 }
 

@@ -1,6 +1,8 @@
 // The first screen lists the projects that someone writes or reviews.
 import calls
 import icons { Icon }
+import locale
+import ../../src/activity { Activity, Deed }
 import ../../src/invitations { Offer }
 import ../../src/projects { Overview }
 import ./allowance { price, RoundMeter }
@@ -37,9 +39,27 @@ view ProjectCard(project: Overview) {
       <h2><a href="/projects/{project.id}">{project.title}</a></h2>
       <p>"For {project.client}, by {project.writer}"</p>
     </hgroup>
+    if project.activity is some(latest) { <ActivityLine activity={latest}/> }
     <Status project={project}/>
     <RoundMeter project={project}/>
   </article>
+}
+
+view ActivityLine(activity: Activity) {
+  <p class="activity muted">
+    "{activity.name} {wording(activity.deed)} · "
+    <time datetime="{activity.at}">{locale.date_time(activity.at)}</time>
+  </p>
+}
+
+fn wording(deed: Deed) -> Text {
+  match deed {
+    :started => "started the project"
+    :posted(draft) => "posted draft {draft}"
+    :sent(round) => "sent round {round}"
+    :sent_back(draft) => "sent back draft {draft}"
+    :approved(draft) => "approved draft {draft}"
+  }
 }
 
 view OfferCard(offer: Offer) {
