@@ -2,10 +2,11 @@ import calls { Edit }
 import test_tabs { BrowserTab, css }
 import server/scenarios { wait }
 import ./account { joined }
-import ./cast { bring_in, Cast, start_project, with_careless_draft }
+import ./cast { bring_in, Cast, start_project, with_careless_draft, with_team }
 import ./main { play }
 import ./projects
 import ./terms { Terms }
+import ./invitations
 
 with scenarios
 
@@ -27,6 +28,8 @@ fn expect_line(tabs: [BrowserTab], deed: Str, time: Str) {
   wait(2s)
   for tab in tabs { expect lines(tab) == [line(deed, time)] }
 }
+
+fn titles(tab: BrowserTab) -> List<Text> { tab.texts(css(".project h2")) }
 
 fn open_all_lists(cast: Cast) -> List<BrowserTab> {
   [cast.wren.open_tab("/"), cast.lee.open_tab("/"), cast.rae.open_tab("/"), cast.sam.open_tab("/")]
@@ -73,5 +76,23 @@ test "everyone is told of a send-back, the next post and the approval" with test
     // It's who did it, and not who leads now.
     cast.lee.send(cast.handing_to("Rae"))
     expect_line(tabs, "Lee approved draft 3", "12:00 PM")
+  })
+}
+
+test "the project that moved last comes first, below any invitation" with test_tabs {
+  play(() => {
+    cast = with_team()
+    wait_until(9, 1)
+    _ = start_project(cast.wren, title: "Catalog")
+    wren = cast.wren.open_tab("/")
+    expect titles(wren) == ["Catalog", "Home page"]
+
+    cast.lee.send(Server.invitations.invite(start_project(cast.lee), "wren@example.com"))
+    cast.wren.send(cast.posting("Anvils that last."))
+    wait(2s)
+    expect wren.texts(css("h2"))
+      == ["Lee invites you to lead the review of “Home page”", "Home page", "Catalog"]
+    expect lines(wren)
+      == [line("Wren posted draft 1", "9:01 AM"), line("Wren started the project", "9:01 AM")]
   })
 }

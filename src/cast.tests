@@ -9,6 +9,7 @@ import ./drafts { NewDraft, SentRound, ShownDraft }
 import ./history
 import ./invitations
 import ./lead_requests { ShownRequest }
+import ./project { Title }
 import ./projects
 import ./reviews { Place, ReviewedParagraph }
 import ./rounds { Outgoing }
@@ -54,9 +55,9 @@ pub fn with_careless_draft() -> Cast {
   cast
 }
 
-pub fn start_project(writer: TestClient, included_rounds: Int = 2) -> Text {
+pub fn start_project(writer: TestClient, included_rounds: Int = 2, title: Title = "Home page") -> Text {
   terms = Terms { included_rounds, extra_fee: 150 }
-  writer.send(Server.projects.start("Home page", "Acme", terms, :usd))
+  writer.send(Server.projects.start(title, "Acme", terms, :usd))
 }
 
 pub fn bring_in(inviter: TestClient, project_id: Str, newcomer: TestClient, name: Str) {

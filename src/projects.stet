@@ -1,5 +1,6 @@
 // Starting a project, and what everyone on it is told about it.
 import calls { Edit }
+import extra/text_order
 import server/backend { Tx, User }
 import ./access { Action, Seat }
 import ./account
@@ -53,7 +54,14 @@ fn describe(db: State, seat: Seat) -> Overview {
 }
 
 export query list(user: User, db: State) -> List<Overview> {
-  access.seats(db, user).map(seat => describe(db, seat))
+  by_activity(access.seats(db, user).map(seat => describe(db, seat)))
+}
+
+// This goes by just what the user is shown, so the order can't tell them anything more.
+fn by_activity(take overviews: List<Overview>) -> List<Overview> {
+  overviews.sorted_by(it => {
+    (it.activity is none, -(it.activity?.at.micros() else 0), text_order.sort_key(it.title))
+  })
 }
 
 export query get(user: User, db: State, project_id: Text) -> Overview {
@@ -78,7 +86,15 @@ export mutation start(
   daily_limits.count_addition(edit db, user.id, tx.now)
   id = tx.new_id()
   allowance = Allowance { terms }
-  db.projects.insert(id, Project { title, client, currency, allowance, writer_id: user.id, started_at: tx.now })
+  db.projects.insert(id, Project {
+    title,
+    client,
+    currency,
+    allowance,
+    writer_id: user.id,
+    started_at: tx.now,
+  })
+
   id
 }
 

@@ -91,3 +91,38 @@ test "one person can add 100 projects and drafts in a day, and no more" {
     team.wren.send(team.posting("Again"))
   })
 }
+
+// Two calls in a scene never come at one instant, so this gives the projects their times.
+fn titles_in_order(started: [(Str, Duration?)]) -> List<Text> {
+  overviews = started.map(((title, after)) => Overview {
+    id: title,
+    title,
+    client: "Acme",
+    writer: "Wren",
+    lead: none,
+    lead_request: none,
+    progress: Progress {},
+    role: :writer,
+    allowed: [],
+    terms: first_terms,
+    currency: :usd,
+    rounds_left: 2,
+    activity: after.map(time => Activity {
+      name: "Wren",
+      deed: :started,
+      at: Moment.epoch() + time,
+    }),
+  })
+
+  by_activity(overviews).map(it => it.title)
+}
+
+test "the latest project is first, equal times go by title, and those with no line come last" {
+  expect titles_in_order([("Home page", 0s), ("Brochure", 0s), ("Catalog", 1m)])
+    == ["Catalog", "Brochure", "Home page"]
+  expect titles_in_order([("Brochure", 0s), ("Home page", 1ms)]) == ["Home page", "Brochure"]
+  expect titles_in_order([("Flyer", 0s), ("Été", 0s), ("advert", 0s)]) == ["advert", "Été", "Flyer"]
+  expect titles_in_order([("B", none), ("A", none), ("D", -1h), ("C", 1_000_000h)])
+    == ["C", "D", "A", "B"]
+  expect titles_in_order([]).is_empty()
+}
