@@ -5,7 +5,7 @@ import server/backend { Tx, User }
 import server/private_rows { Reader }
 import ./ballot { Ballot }
 import ./project { Project, ProjectRole }
-import ./state { State }
+import ./state { ReviewStep, State }
 
 // To `decide` is to settle a paragraph, send a round, send a draft back or approve the copy.
 pub type Action =
@@ -140,6 +140,11 @@ pub fn ClientSide.ballots(self, db: State, draft: Int) -> List<Ballot> {
 
 pub fn ClientSide.has_finished(self, db: State, draft: Int, reviewer_id: Str) -> Bool {
   db.finishes.has((@reader.owner, draft, reviewer_id))
+}
+
+pub fn ClientSide.last_step(self, db: State, draft: Int) -> ReviewStep? {
+  stored = try db.last_steps.get((@reader.owner, draft))
+  stored.read(@reader) else panic("a step belongs to the project in its key")
 }
 
 // ## Invitations

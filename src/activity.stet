@@ -1,12 +1,16 @@
 // What last happened on a project, as far as someone on it may know.
+import server/backend { Tx }
+import server/private_rows { Private }
 import ./access { Seat }
 import ./account
-import ./state { State }
+import ./project { Progress }
+import ./state { ReviewDeed, ReviewStep, State }
 
 // It only has numbers, so a line can't quote anyone's words.
 pub type Deed =
   | started
   | posted(draft: Int)
+  | reviewed(draft: Int, how: ReviewDeed)
   | sent(round: Int)
   | sent_back(draft: Int)
   | approved(draft: Int)
@@ -17,8 +21,23 @@ pub data Activity { name: Text, deed: Deed, at: Moment }
 
 // Returns none for a project that has no draft, and was started before that was recorded.
 pub fn latest(db: State, seat: Seat) -> Activity? {
-  event = try last_milestone(db, seat)
+  event = try (last_review_step(db, seat) else last_milestone(db, seat))
   Activity { name: account.name_of(db, event.user_id), deed: event.deed, at: event.at }
+}
+
+pub fn record(edit db: State, tx: Tx, project_id: Str, draft: Int, deed: ReviewDeed) {
+  step = ReviewStep { deed, reviewer_id: tx.user_id, at: tx.now }
+  db.last_steps.put((project_id, draft), Private(project_id, step))
+}
+
+// A step comes after its draft is posted, and before it closes. The writer always gets none, since
+// even "Rae marked draft 2" would tell them that there's an unsent mark.
+fn last_review_step(db: State, seat: Seat) -> Event? {
+  Progress { draft, stage } = seat.project.progress
+  if stage is not :reviewing { return none }
+  client = try access.client_side(seat)
+  step = try client.last_step(db, draft)
+  Event { user_id: step.reviewer_id, deed: :reviewed(draft, step.deed), at: step.at }
 }
 
 // Whatever brought the project to its stage. That needs no times to be compared, so it's right for

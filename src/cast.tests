@@ -55,7 +55,11 @@ pub fn with_careless_draft() -> Cast {
   cast
 }
 
-pub fn start_project(writer: TestClient, included_rounds: Int = 2, title: Title = "Home page") -> Text {
+pub fn start_project(
+  writer: TestClient,
+  included_rounds: Int = 2,
+  title: Title = "Home page",
+) -> Text {
   terms = Terms { included_rounds, extra_fee: 150 }
   writer.send(Server.projects.start(title, "Acme", terms, :usd))
 }

@@ -92,7 +92,7 @@ test "one person can add 100 projects and drafts in a day, and no more" {
   })
 }
 
-// Two calls in a scene never come at one instant, so this gives the projects their times.
+// Each project was started that long after 1970 began, or has no line.
 fn titles_in_order(started: [(Str, Duration?)]) -> List<Text> {
   overviews = started.map(((title, after)) => Overview {
     id: title,

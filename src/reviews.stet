@@ -5,11 +5,12 @@ import server/backend { Tx, User }
 import server/private_rows { Private }
 import ./access { Action, Seat }
 import ./account
+import ./activity
 import ./ballot { Ballot, Instruction, Pick }
 import ./left_out { LeftOut }
 import ./rounds { Outgoing }
 import ./send_backs { Returning }
-import ./state { State }
+import ./state { ReviewDeed, State }
 
 pub data Place { project_id: Text, draft: Int, paragraph: Int }
 
@@ -116,6 +117,7 @@ fn debate_of(db: State, ballot: Ballot) -> Debate {
 export mutation mark(
   user: User,
   edit db: State,
+  edit tx: Tx,
   place: Place,
   seen: Seen<Instruction?>,
   instruction: Instruction?,
@@ -133,14 +135,17 @@ export mutation mark(
     ballot.marks.get(user.id),
     message: "You've changed this mark on another screen. Check it, and try again.",
   )
-  ballot.set_mark(user.id, instruction.map(trimmed))
-  save_ballot(edit db, place, ballot)
+  new_mark = instruction.map(trimmed)
+  if new_mark == ballot.marks.get(user.id) { return }
+  ballot.set_mark(user.id, new_mark)
+  save_ballot(edit db, tx, place, ballot, :marked)
 }
 
 // Sets the lead's pick, which may be someone's mark or their own words, or takes it back.
 export mutation settle(
   user: User,
   edit db: State,
+  edit tx: Tx,
   place: Place,
   seen: Seen<Debate>,
   instruction: Instruction?,
@@ -167,8 +172,10 @@ export mutation settle(
     debate_of(db, ballot),
     message: "This paragraph's marks have changed. Read them, and then choose again.",
   )
-  ballot.pick = instruction.map(chosen => Pick { instruction: trimmed(chosen) })
-  save_ballot(edit db, place, ballot)
+  pick = instruction.map(chosen => Pick { instruction: trimmed(chosen) })
+  if pick == ballot.pick { return }
+  ballot.pick = pick
+  save_ballot(edit db, tx, place, ballot, if pick is none { :unsettled } else { :settled })
 }
 
 export mutation set_finished(
@@ -181,7 +188,9 @@ export mutation set_finished(
 ) {
   access.seat(db, user, project_id, :mark).project.check_is_reviewing(draft)
   key = (project_id, draft, user.id)
+  if db.finishes.has(key) == is_finished { return }
   if is_finished { db.finishes.put(key, tx.now) } else { db.finishes.remove(key) }
+  activity.record(edit db, tx, project_id, draft, if is_finished { :finished } else { :resumed })
 }
 
 // Returns a paragraph's ballot, if the user may do `action` to it now.
@@ -195,9 +204,10 @@ fn open_ballot(db: State, user: User, place: Place, action: Action) -> Ballot {
   seat.as_client().ballot(db, place.draft, place.paragraph)
 }
 
-fn save_ballot(edit db: State, place: Place, ballot: Ballot) {
+fn save_ballot(edit db: State, tx: Tx, place: Place, ballot: Ballot, deed: ReviewDeed) {
   Place { project_id, draft, paragraph } = place
   db.ballots.put((project_id, draft, paragraph), Private(project_id, ballot))
+  activity.record(edit db, tx, project_id, draft, deed)
 }
 
 // Otherwise a stray space would make two changes disagree, or be sent in place of a real comment.

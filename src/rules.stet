@@ -262,6 +262,7 @@ fn marks_leave_no_trace(before: State, after: State) -> Bool {
     drafts,
     ballots,
     finishes,
+    last_steps,
     rounds,
     send_backs,
     mail: _,  // It has been queued by now. main.stet says which mutations may add any.
@@ -269,6 +270,7 @@ fn marks_leave_no_trace(before: State, after: State) -> Bool {
 
   keeps_secrets = ballots.all_changes(before.ballots, (_, _, _) => false)
     and finishes.all_changes(before.finishes, (_, _, _) => false)
+    and last_steps.all_changes(before.last_steps, (_, _, _) => false)
   if keeps_secrets { return true }
 
   names.all_changes(before.names, (_, _, _) => false)

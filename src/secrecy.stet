@@ -18,18 +18,24 @@ import ./projects
 import ./reviews { Debate, Place }
 import ./rounds { Outgoing }
 import ./send_backs { Returning }
-import ./state { State }
+import ./state { ReviewStep, State }
 import ./team
 import ./terms { Currency, Terms }
 
-// Any marks, picks and finishes at all, on every project.
+// Any marks, picks and finishes at all, and any record of the last one, on every project.
 pub data Secrets {
   ballots: store.Table<(Text, Int, Int), Private<Ballot>>,
   finishes: store.Table<(Text, Int, Text), Moment>,
+  last_steps: store.Table<(Text, Int), Private<ReviewStep>>,
 }
 
 fn with_secrets(db: State, secrets: Secrets) -> State {
-  State { ..copy db, ballots: copy secrets.ballots, finishes: copy secrets.finishes }
+  State {
+    ..copy db,
+    ballots: copy secrets.ballots,
+    finishes: copy secrets.finishes,
+    last_steps: copy secrets.last_steps,
+  }
 }
 
 // A Project's type says that its writer isn't one, so the proofs below cover the writer as well as
@@ -68,7 +74,6 @@ pub fn queries_hide_secrets(
 
 data Screens {
   name: Answer<Text>,
-  list: Answer<List<projects.Overview>>,
   offers: Answer<List<Offer>>,
   project: Answer<projects.Overview>,
   draft: Answer<drafts.ShownDraft?>,
@@ -80,7 +85,6 @@ data Screens {
 fn screens(db: State, user: User, id: Str, draft: Int?) -> Screens {
   Screens {
     name: answer(() => account.my_name(user, db)),
-    list: answer(() => projects.list(user, db)),
     offers: answer(() => invitations.mine(user, db)),
     project: answer(() => projects.get(user, db, id)),
     draft: answer(() => drafts.get(user, db, id, draft)),
@@ -88,6 +92,24 @@ fn screens(db: State, user: User, id: Str, draft: Int?) -> Screens {
     history: answer(() => history.get(user, db, id)),
     team: answer(() => team.get(user, db, id)),
   }
+}
+
+// Someone's list rightly tells of the last steps on the projects that they review. No other secret
+// makes a difference to its lines or their order, even if they write one project and review
+// another.
+pub fn list_hides_secrets(db: State, secrets: Secrets, user: User) -> ProofOnly<Bool>
+    fails nothing {
+  claim result
+
+  spec has_own_steps = every key: (Text, Int) {
+    if is_reviewer(db, user, key.0) {
+      identical(db.last_steps.row(key), secrets.last_steps.row(key))
+    }
+  }
+
+  here = answer(() => projects.list(user, db))
+  there = answer(() => projects.list(user, with_secrets(db, secrets)))
+  proof_only(not has_own_steps or identical(here, there))
 }
 
 // ## Comparing a mutation's two runs
@@ -104,6 +126,7 @@ spec fn look_alike(here: State, there: State) -> Bool {
     drafts: posted,
     ballots: _,
     finishes: _,
+    last_steps: _,
     rounds: sent,
     send_backs: returned,
     mail,
@@ -249,7 +272,7 @@ pub fn marking(
   claim result
 
   if is_reviewer(worlds.db, user, place.project_id) { return proof_only(true) }
-  worlds.agree_on((db, _) => reviews.mark(user, edit db, place, seen, mark))
+  worlds.agree_on((db, tx) => reviews.mark(user, edit db, edit tx, place, seen, mark))
 }
 
 pub fn settling(
@@ -262,7 +285,7 @@ pub fn settling(
   claim result
 
   if is_reviewer(worlds.db, user, place.project_id) { return proof_only(true) }
-  worlds.agree_on((db, _) => reviews.settle(user, edit db, place, seen, pick))
+  worlds.agree_on((db, tx) => reviews.settle(user, edit db, edit tx, place, seen, pick))
 }
 
 pub fn finishing(

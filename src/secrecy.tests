@@ -4,8 +4,9 @@
 import server/scenarios
 import server/two_worlds
 import ./account { signed_in }
+import ./activity { Deed }
 import ./ballot { change, cut }
-import ./cast { careless, with_careless_draft, with_draft }
+import ./cast { bring_in, careless, Cast, start_project, with_careless_draft, with_draft }
 import ./main { play }
 
 with scenarios
@@ -78,5 +79,31 @@ test "the writer can't tell that there are marks from the mutations that are the
     scenarios.move_clock(168h)
     cast.wren.send(cast.completing())
     cast.wren.send(cast.posting("Better"))
+  })
+}
+
+test "a writer who reviews another project can't tell from their list that theirs has moved" {
+  set_time_limit(5m)
+  two_worlds.run(play, worlds => {
+    cast = with_draft()
+    other = Cast {
+      ..cast,
+      id: start_project(cast.sam, title: "Brochure"),
+      wren: cast.sam,
+      lee: cast.wren,
+    }
+
+    bring_in(cast.sam, other.id, cast.wren, "Wren")
+    cast.sam.send(other.posting("Our anvils."))
+    other.mark(cast.wren, 1, cut())
+    marking = cast.marking(cast.rae, 1, cut("Dreadful"))
+    _ = worlds.secretly(owner: cast.lee, outsiders: [copy cast.wren], () => {
+      cast.lee.send(cast.settling(2, cut()))
+      cast.rae.send(Server.reviews.set_finished(cast.id, 1, true))
+      cast.rae.post_call(marking)
+    })
+
+    expect cast.wren.send(Server.projects.list()).map(it => it.activity?.deed)
+      == [some(Deed.reviewed(1, :marked)), some(Deed.posted(1))]
   })
 }

@@ -52,6 +52,9 @@ pub data Round {
 // `items` are paragraph numbers in the latest round, so a send-back can hold no words of its own.
 pub data SendBack { items: List<Int>, lead_id: Text, sent_at: Moment }
 
+pub type ReviewDeed = marked | settled | unsettled | finished | resumed
+pub data ReviewStep { deed: ReviewDeed, reviewer_id: Text, at: Moment }
+
 pub type State {
   pub names: store.Table<Text, UserName> = store.Table(),  // by user id
   pub emails: store.Table<Text, Text> = store.Table(),     // by user id
@@ -73,6 +76,9 @@ pub type State {
 
   // When each reviewer said that they had finished, by project, draft and reviewer.
   pub finishes: store.Table<(Text, Int, Text), Moment> = store.Table(),
+
+  // The last thing that a reviewer did, by project and draft. It's as secret as the ballots.
+  pub last_steps: store.Table<(Text, Int), Private<ReviewStep>> = store.Table(),
 
   // By project and draft, so a draft can have only one.
   pub rounds: store.Table<(Text, Int), Round> = store.Table(),
@@ -149,6 +155,7 @@ pub State is saved_state.Stored {
       drafts: _,
       ballots: _,
       finishes: _,
+      last_steps: _,
       rounds: _,
       send_backs: _,
       mail: _,

@@ -56,6 +56,11 @@ fn wording(deed: Deed) -> Text {
   match deed {
     :started => "started the project"
     :posted(draft) => "posted draft {draft}"
+    :reviewed(draft, :marked) => "marked draft {draft}"
+    :reviewed(draft, :settled) => "settled a paragraph of draft {draft}"
+    :reviewed(draft, :unsettled) => "took back a pick on draft {draft}"
+    :reviewed(draft, :finished) => "finished reviewing draft {draft}"
+    :reviewed(draft, :resumed) => "went back to reviewing draft {draft}"
     :sent(round) => "sent round {round}"
     :sent_back(draft) => "sent back draft {draft}"
     :approved(draft) => "approved draft {draft}"
