@@ -39,13 +39,15 @@ view ProjectCard(project: Overview) {
       <h2><a href="/projects/{project.id}">{project.title}</a></h2>
       <p>"For {project.client}, by {project.writer}"</p>
     </hgroup>
-    if project.activity is some(latest) { <ActivityLine activity={latest}/> }
+    <ActivityLine latest={project.activity}/>
     <Status project={project}/>
     <RoundMeter project={project}/>
   </article>
 }
 
-view ActivityLine(activity: Activity) {
+view ActivityLine(latest: Activity?) {
+  activity = latest else return
+
   <p class="activity muted">
     "{activity.name} {wording(activity.deed)} · "
     <time datetime="{activity.at}">{locale.date_time(activity.at)}</time>
@@ -88,4 +90,8 @@ view OfferCard(offer: Offer) {
       </button>
     </div>
   </article>
+}
+
+test "an earlier release's project that has no draft has no line" {
+  expect not Text(ActivityLine.html(none).text()).contains("<p")
 }
