@@ -1,7 +1,8 @@
 // Plays generated reviews on the server and on a plain model of NOTES.md, and compares what the
 // lead and the writer are told after each step. The model calls none of the server's logic.
 import calls { Edit }
-import server/scenarios { checkpoint }
+import server/scenarios { checkpoint, move_clock, TestClient }
+import ./activity { Deed }
 import ./answers { Answer, declined, done }
 import ./ballot { change, cut, Instruction, keep }
 import ./cast { Cast, with_team }
@@ -80,6 +81,9 @@ fn ModelReview.left_out(self) -> List<(Text, Instruction)> {
   })
 }
 
+// `minute` counts from 9:00, and each step takes one.
+data Happening { name: Text, deed: Deed, minute: Int }
+
 // `charges` says, for each round that was sent, whether it had a fee. `wording` numbers the latest
 // draft's text, and `asked_about` is the wording that the latest round was sent on.
 data Model {
@@ -89,11 +93,38 @@ data Model {
   send_backs: Int = 0,
   wording: Int = 0,
   asked_about: Int? = none,
+  draft: Int = 1,
+  minute: Int = 0,
+  diary: List<Happening> = [Happening { name: "wren", deed: :posted(1), minute: 0 }],
+}
+
+fn Model.write_down(edit self, name: Str, take deed: Deed) {
+  @diary.push(Happening { name, deed, minute: @minute })
+}
+
+// Who would be doing what, or none if that step isn't activity or would change nothing.
+fn Model.activity_of(self, step: Step) -> (Text, Deed)? {
+  match step {
+    :mark(person, opinion) if @review.marks[Int(person)] != opinion =>
+      (person.name, :reviewed(@draft, :marked))
+    :unmark(person) if @review.marks[Int(person)] is not none =>
+      (person.name, :reviewed(@draft, :marked))
+    :settle(none) if @review.pick is not none => ("lee", :reviewed(@draft, :unsettled))
+    :settle(some(pick)) if @review.pick != pick or @review.is_pick_stale =>
+      ("lee", :reviewed(@draft, :settled))
+    :finish(person, is_finished) if @review.finished[Int(person)] != is_finished =>
+      (person.name, :reviewed(@draft, if is_finished { :finished } else { :resumed }))
+    :send => ("lee", :sent(@charges.size + 1))
+    :send_back => ("lee", :sent_back(@draft))
+    :post | :revise(_) => ("wren", :posted(@draft + 1))
+    else => none
+  }
 }
 
 // Returns whether the step is allowed.
 fn Model.apply(edit self, step: Step) -> Bool {
   if not @review.is_open() and step is not :post | :revise(_) | :add_round { return false }
+  activity = @activity_of(step)
   match step {
     :mark(person, opinion) => @review.set_mark(person, opinion)
     :unmark(person) => @review.set_mark(person, none)
@@ -120,6 +151,8 @@ fn Model.apply(edit self, step: Step) -> Bool {
     :add_round => @rounds_left += 1
   }
 
+  if step is :post | :revise(_) { @draft += 1 }
+  if activity is some((name, deed)) { @write_down(name, deed) }
   true
 }
 
@@ -185,9 +218,25 @@ fn expect_same(team: Cast, model: Model) {
   }
 
   expect team.wren.send(Server.projects.list())[0].rounds_left == model.rounds_left
+  expect latest_for(team.lee) == model.diary.last()
+  expect latest_for(team.wren) == model.diary.last_where(it => it.deed is not :reviewed(_, _))
   entries = team.wren.send(Server.history.get(team.id))
   expect entries.filter(it => it.fate is :sent).map(it => it.fee is not none) == model.charges
   expect entries.count(it => it.fate is :sent_back) == model.send_backs
+}
+
+fn latest_for(person: TestClient) -> Happening? {
+  shown = try person.send(Server.projects.list())[0].activity
+  Happening {
+    name: shown.name.lower_ascii(),
+    deed: shown.deed,
+    minute: shown.at.seconds() / 60 % 60,
+  }
+}
+
+fn next_minute(edit model: Model) {
+  move_clock(Clock.now().round_down(1m) + 1m - Clock.now())
+  model.minute += 1
 }
 
 // The marks, the picks and the finishes have no say in it.
@@ -216,14 +265,17 @@ fn play_both(steps: [Step]) {
     since = checkpoint()
     team.wren.send(team.posting("Anvils 0."))
     for step in steps {
+      next_minute(edit model)
       is_allowed = model.apply(step)
       expect perform(team, step, model) == is_allowed
       expect_same(team, model)
     }
 
+    next_minute(edit model)
     may_approve = model.review.is_open() and model.review.outcome() is not none
     expect team.lee.post_call(team.approving()).status() == if may_approve { 200 } else { 400 }
     model.review.is_approved = may_approve
+    if may_approve { model.write_down("lee", :approved(model.draft)) }
     expect_same(team, model)
     expect mail_to(since, "wren").sorted() == writers_mail(team, model)
   })
@@ -246,6 +298,10 @@ test "they agree on what's left out, as a pick is made and goes out of date" wit
   agreed: List<Step> = [:mark(:lee, :fine), :mark(:sam, :lovely), :mark(:rae, :typo)]
   picked: List<Step> = [:settle(:lovely), :mark(:lee, :lovely), :unmark(:lee), :unmark(:sam)]
   play_both(agreed + picked)
+}
+
+test "they agree that renewing a pick is activity only if it was out of date" with scenarios {
+  play_both([:settle(none), :settle(:dull), :settle(:dull), :mark(:rae, :fine), :settle(:dull)])
 }
 
 test "they agree on which drafts can be sent back, and on the round that follows" with scenarios {
