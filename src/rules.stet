@@ -428,3 +428,48 @@ fn sends_back_only_outstanding(before: State, after: State) -> Bool {
     not sent.items.is_empty() and sent.items.all(item => outstanding.has(item))
   })
 }
+
+// ## Activity
+// Rounds, send-backs and approvals have their own rules for who and when.
+
+fn dates_starts_and_posts(before: State, after: State, tx: saved_state.Tx) -> Bool {
+  dates_starts = after.projects.all_changes(before.projects, (_, old_project, now) => {
+    was = old_project else return now?.started_at == tx.now
+    now?.started_at == was.started_at
+  })
+
+  dates_starts and after.drafts.all_changes(before.drafts, (_, _, now) => now?.posted_at == tx.now)
+}
+
+fn records_steps_truly(before: State, after: State, tx: saved_state.Tx) -> Bool {
+  after.last_steps.all_changes(before.last_steps, (key, _, stored) => {
+    (project_id, draft) = key
+    client = access.client_side_of_change(before, tx, project_id) else return false
+    if stored?.owner != project_id { return false }
+
+    step = client.last_step(after, draft) else return false
+    if step.reviewer_id != tx.user_id or step.at != tx.now { return false }
+
+    finish = (copy project_id, draft, copy tx.user_id)
+    match step.deed {
+      :finished => after.finishes.has(finish) and not before.finishes.has(finish)
+      :resumed => before.finishes.has(finish) and not after.finishes.has(finish)
+
+      // Some ballot of this draft has to show it.
+      :marked | :settled | :unsettled => not after.ballots.all_changes(
+        before.ballots,
+        (place, _, _) => {
+          if place.0 != project_id or place.1 != draft { return true }
+          (was, now) = (client.ballot(before, draft, place.2), client.ballot(after, draft, place.2))
+          deed_between(was, now, tx.user_id) != step.deed
+        },
+      )
+    }
+  })
+}
+
+fn deed_between(was: Ballot, now: Ballot, by: Str) -> ReviewDeed? {
+  if now.marks.get(by) != was.marks.get(by) { return :marked }
+  if now.pick == was.pick { return none }
+  if now.pick is none { :unsettled } else { :settled }
+}

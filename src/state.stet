@@ -300,6 +300,18 @@ pub State is saved_state.Stored {
       counts_additions(before, after, by, time.date(tx.now)),
     )
     proved require limited
+
+    dated = tx.keeps_rule(
+      "a project's start and each post say when they happened, and that never changes",
+      dates_starts_and_posts(before, after, tx),
+    )
+    proved require dated
+
+    witnessed = tx.keeps_rule(
+      "a review's last step is one that was really taken, and says who took it and when",
+      records_steps_truly(before, after, tx),
+    )
+    proved require witnessed
   }
 
   // This is proved too, and a new release tests it on the rows that it starts with.

@@ -38,6 +38,7 @@ fn sample_project() -> Project {
     writer_id: "wren",
     lead_id: "lee",
     reviewer_ids: ["lee", "rae"],
+    started_at: Moment.epoch(),
   }
 }
 
@@ -566,4 +567,70 @@ test "marking, settling and finishing change nothing that the writer can see" {
   })
 
   expect broken == "marking, settling and finishing change nothing that the writer can see"
+}
+
+// ## Activity
+
+test "a project's start and each post say when they happened, and that never changes" {
+  rule = "a project's start and each post say when they happened, and that never changes"
+  started_at = each(none, some(Moment.epoch() + 1h))
+  expect broken_by("wren", db => add_project(edit db, Project { ..new_project(), started_at }))
+    == rule
+  expect broken_by("wren", db => edit_project(edit db, it => { it.started_at = started_at }))
+    == rule
+  expect broken_by("wren", db => {
+    post_draft(edit db, 2)
+    _ = db.drafts.update(("p", 2), posted => { posted.posted_at -= 1h })
+  }) == rule
+}
+
+const step_rule = "a review's last step is one that was really taken, and says who took it and when"
+
+fn put_step(
+  edit db: State,
+  deed: ReviewDeed,
+  reviewer_id: Str = "lee",
+  draft: Int = 1,
+  ago: Duration = 0s,
+) {
+  db.last_steps.put(("p", draft), Private("p", ReviewStep {
+    deed,
+    reviewer_id,
+    at: Moment.epoch() - ago,
+  }))
+}
+
+test "a review's last step says what was really done" {
+  taken = each(none, some(ReviewDeed.marked), :settled, :unsettled, :finished, :resumed)
+  var start = if taken == :unsettled { settled_state() } else { sample_state() }
+  if taken == :resumed { start.finishes.put(("p", 1, "lee"), Moment.epoch()) }
+  var remarked = disputed()
+  remarked.set_mark("lee", cut())
+  for told in ReviewDeed.all {
+    broken = broken_from(start, "lee", db => {
+      match taken {
+        none => {}
+        some(:marked) => put_ballot(edit db, remarked)
+        some(:settled) =>
+          put_ballot(edit db, Ballot { ..disputed(), pick: Pick { instruction: cut() } })
+        some(:unsettled) => put_ballot(edit db, disputed())
+        some(:finished) => db.finishes.put(("p", 1, "lee"), Moment.epoch())
+        some(:resumed) => db.finishes.remove(("p", 1, "lee"))
+      }
+
+      put_step(edit db, told)
+    })
+
+    expect broken == if taken == told { "" } else { step_rule }
+  }
+}
+
+test "a review's last step has the right person, draft and time" {
+  (who, draft, ago) = (each("lee", "rae"), each(1, 2), each(0s, 1h))
+  broken = broken_by("lee", db => {
+    put_ballot(edit db, Ballot { ..disputed(), pick: Pick { instruction: cut() } })
+    put_step(edit db, :settled, who, draft, ago)
+  })
+
+  expect broken == if who == "lee" and draft == 1 and ago == 0s { "" } else { step_rule }
 }
