@@ -147,6 +147,11 @@ pub fn ClientSide.last_step(self, db: State, draft: Int) -> ReviewStep? {
   stored.read(@reader) else panic("a step belongs to the project in its key")
 }
 
+pub spec fn saved_step(db: State, project_id: Str, draft: Int) -> ReviewStep? {
+  stored = try db.last_steps.row((project_id, draft))
+  stored.read(private_rows.read_as(project_id))
+}
+
 // ## Invitations
 
 // An open invitation to the user's own address.

@@ -3,7 +3,7 @@ import server/backend { Tx }
 import server/private_rows { Private }
 import ./access { Seat }
 import ./account
-import ./project { Progress }
+import ./project { Progress, Project }
 import ./state { ReviewDeed, ReviewStep, State }
 
 // It only has numbers, so a line can't quote anyone's words.
@@ -21,12 +21,24 @@ pub data Activity { name: Text, deed: Deed, at: Moment }
 
 // Returns none for a project that has no draft, and was started before that was recorded.
 pub fn latest(db: State, seat: Seat) -> Activity? {
+  claim if result is some(shown) { is_on_record(db, seat.project_id, seat.project, shown) }
+
+  // The writer is told of no mark, pick or finish.
+  claim if seat.user_id == seat.project.writer_id { result?.deed is not some(:reviewed(_, _)) }
+
   event = try (last_review_step(db, seat) else last_milestone(db, seat))
   Activity { name: account.name_of(db, event.user_id), deed: event.deed, at: event.at }
 }
 
-pub fn record(edit db: State, tx: Tx, project_id: Str, draft: Int, deed: ReviewDeed) {
-  step = ReviewStep { deed, reviewer_id: tx.user_id, at: tx.now }
+pub fn record(
+  edit db: State,
+  tx: Tx,
+  project_id: Str,
+  draft: Int,
+  deed: ReviewDeed,
+  paragraph: Int? = none,
+) {
+  step = ReviewStep { deed, paragraph, reviewer_id: tx.user_id, at: tx.now }
   db.last_steps.put((project_id, draft), Private(project_id, step))
 }
 
@@ -70,4 +82,29 @@ fn last_milestone(db: State, seat: Seat) -> Event? {
       at: approval.at,
     })
   }
+}
+
+// The project's saved rows have this deed, by someone who now has this name, at this time.
+// `State.rules` says that those rows are true.
+pub spec fn is_on_record(db: State, project_id: Str, project: Project, shown: Activity) -> Bool {
+  match shown.deed {
+    :started => project.started_at is some(at) and tells_of(db, shown, project.writer_id, at)
+    :posted(draft) => db.drafts.row((project_id, draft)) is some(posted)
+      and tells_of(db, shown, project.writer_id, posted.posted_at)
+    :reviewed(draft, how) => access.saved_step(db, project_id, draft) is some(step)
+      and step.deed == how
+      and tells_of(db, shown, step.reviewer_id, step.at)
+    :sent(number) => db.rounds.row((project_id, project.progress.draft)) is some(round)
+      and round.number == number
+      and tells_of(db, shown, round.lead_id, round.sent_at)
+    :sent_back(draft) => db.send_backs.row((project_id, draft)) is some(sent)
+      and tells_of(db, shown, sent.lead_id, sent.sent_at)
+    :approved(draft) => project.approval is some(approval)
+      and draft == project.progress.draft
+      and tells_of(db, shown, approval.lead_id, approval.at)
+  }
+}
+
+spec fn tells_of(db: State, shown: Activity, user_id: Str, at: Moment) -> Bool {
+  shown.name == (db.names.row(user_id) else "") and shown.at == at
 }

@@ -54,14 +54,39 @@ fn describe(db: State, seat: Seat) -> Overview {
 }
 
 export query list(user: User, db: State) -> List<Overview> {
+  // Each line tells of something that happened on its own project.
+  claim succeeds and every overview in result {
+    if overview.activity is some(shown) {
+      db.projects.row(overview.id) is some(saved)
+        and activity.is_on_record(db, overview.id, saved, shown)
+    }
+  }
+
+  claim succeeds and is_latest_first(result)
+
   by_activity(access.seats(db, user).map(seat => describe(db, seat)))
 }
 
 // This goes by just what the user is shown, so the order can't tell them anything more.
 fn by_activity(take overviews: List<Overview>) -> List<Overview> {
+  claim is_permutation(result, old overviews) and is_latest_first(result)
+
   overviews.sorted_by(it => {
     (it.activity is none, -(it.activity?.at.micros() else 0), text_order.sort_key(it.title))
   })
+}
+
+// A line only follows one whose time is later, or the same with a title that's no further on.
+spec fn is_latest_first(overviews: [Overview]) -> Bool {
+  every index in 1..overviews.size {
+    (above, below) = (overviews[index - 1], overviews[index])
+    if below.activity is some(lower) {
+      above.activity is some(upper)
+        and (upper.at > lower.at
+          or (upper.at == lower.at
+            and text_order.sort_key(above.title) <= text_order.sort_key(below.title)))
+    }
+  }
 }
 
 export query get(user: User, db: State, project_id: Text) -> Overview {

@@ -10,7 +10,7 @@ import ./ballot { Ballot, Instruction, Pick }
 import ./left_out { LeftOut }
 import ./rounds { Outgoing }
 import ./send_backs { Returning }
-import ./state { ReviewDeed, State }
+import ./state { ReviewDeed, ReviewStep, State }
 
 pub data Place { project_id: Text, draft: Int, paragraph: Int }
 
@@ -130,6 +130,15 @@ export mutation mark(
     is_as_typed(ballot_at(db, place).marks.get(user.id), instruction)
   }
 
+  // It's activity just when their mark changes.
+  claim if succeeds {
+    if ballot_at(db, place).marks.get(user.id) == seen.value {
+      identical(db.last_steps, (old db).last_steps)
+    } else {
+      is_last_step(db, tx, place, :marked)
+    }
+  }
+
   var ballot = open_ballot(db, user, place, :mark)
   seen.check_unchanged(
     ballot.marks.get(user.id),
@@ -165,6 +174,19 @@ export mutation settle(
     every id, said in was.marks {
       any shown in seen.value.marks { shown.reviewer_id == id and shown.instruction == said }
     }
+  }
+
+  // It's activity just when the pick changes, and the rule about last steps needs it to change no
+  // mark.
+  claim if succeeds {
+    now = ballot_at(db, place)
+    deed: ReviewDeed = if now.pick is none { :unsettled } else { :settled }
+    identical(now.marks, was.marks)
+      and if now.pick == was.pick {
+        identical(db.last_steps, (old db).last_steps)
+      } else {
+        is_last_step(db, tx, place, deed)
+      }
   }
 
   var ballot = open_ballot(db, user, place, :decide)
@@ -207,7 +229,7 @@ fn open_ballot(db: State, user: User, place: Place, action: Action) -> Ballot {
 fn save_ballot(edit db: State, tx: Tx, place: Place, ballot: Ballot, deed: ReviewDeed) {
   Place { project_id, draft, paragraph } = place
   db.ballots.put((project_id, draft, paragraph), Private(project_id, ballot))
-  activity.record(edit db, tx, project_id, draft, deed)
+  activity.record(edit db, tx, project_id, draft, deed, paragraph)
 }
 
 // Otherwise a stray space would make two changes disagree, or be sent in place of a real comment.
@@ -220,6 +242,11 @@ fn trimmed(instruction: Instruction) -> Instruction {
 
 spec fn ballot_at(db: State, place: Place) -> Ballot {
   access.saved_ballot(db, place.project_id, place.draft, place.paragraph)
+}
+
+spec fn is_last_step(db: State, tx: Tx, place: Place, deed: ReviewDeed) -> Bool {
+  access.saved_step(db, place.project_id, place.draft)
+    == ReviewStep { deed, paragraph: place.paragraph, reviewer_id: tx.user_id, at: tx.now }
 }
 
 spec fn may_mark(db: State, user_id: Str, place: Place) -> Bool {

@@ -454,16 +454,12 @@ fn records_steps_truly(before: State, after: State, tx: saved_state.Tx) -> Bool 
     match step.deed {
       :finished => after.finishes.has(finish) and not before.finishes.has(finish)
       :resumed => before.finishes.has(finish) and not after.finishes.has(finish)
-
-      // Some ballot of this draft has to show it.
-      :marked | :settled | :unsettled => not after.ballots.all_changes(
-        before.ballots,
-        (place, _, _) => {
-          if place.0 != project_id or place.1 != draft { return true }
-          (was, now) = (client.ballot(before, draft, place.2), client.ballot(after, draft, place.2))
-          deed_between(was, now, tx.user_id) != step.deed
-        },
-      )
+      :marked | :settled | :unsettled => {
+        paragraph = step.paragraph else return false
+        (was, now) =
+          (client.ballot(before, draft, paragraph), client.ballot(after, draft, paragraph))
+        deed_between(was, now, tx.user_id) == step.deed
+      }
     }
   })
 }

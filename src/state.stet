@@ -53,7 +53,9 @@ pub data Round {
 pub data SendBack { items: List<Int>, lead_id: Text, sent_at: Moment }
 
 pub type ReviewDeed = marked | settled | unsettled | finished | resumed
-pub data ReviewStep { deed: ReviewDeed, reviewer_id: Text, at: Moment }
+
+// `paragraph` is the one that was marked or settled, which is where the rules look for that.
+pub data ReviewStep { deed: ReviewDeed, paragraph: Int?, reviewer_id: Text, at: Moment }
 
 pub type State {
   pub names: store.Table<Text, UserName> = store.Table(),  // by user id

@@ -595,6 +595,7 @@ fn put_step(
 ) {
   db.last_steps.put(("p", draft), Private("p", ReviewStep {
     deed,
+    paragraph: 1,
     reviewer_id,
     at: Moment.epoch() - ago,
   }))
