@@ -1,6 +1,6 @@
 # One Voice Per Round
 
-A copywriter's approval portal. The writer posts a draft as numbered paragraphs, and the client's reviewers mark each one keep, change or cut, where the writer can't see. Their lead settles each disagreement, and then either sends one clean list, which uses a round, or approves the copy. The next draft answers each change and cut, the app points out what's outstanding, and the lead can send that back for free. Every screen of a project shows how many included rounds are left before extra fees begin. NOTES.md has the rules.
+A copywriter's approval portal. The writer posts a draft as numbered paragraphs, and the client's reviewers mark each one keep, change or cut, where the writer can't see. Their lead settles each disagreement, and then either sends one clean list, which uses a round, or approves the copy. The next draft answers each change and cut, the app points out what's outstanding, and the lead can send that back for free. Every screen of a project shows how many included rounds are left before extra fees begin. The first screen says what last happened on each project, with the latest first, though it never tells the writer of a mark, a pick or a finish. NOTES.md has the rules.
 
     stet run --watch    # serves it at http://127.0.0.1:8081, and prints its mail
     stet prove --thorough && stet test --thorough --scripts
@@ -30,6 +30,7 @@ These cover any that's added later, and are also checked as each change is saved
 - Only the lead approves, and only an open draft whose disagreements are all settled. That's final, and so is the record of who did it and when.
 - The lead is one of the reviewers, and never the writer.
 - A lead only loses their place by handing over, or when the writer completes a request for that reviewer which has been open for 168 hours. Only the writer makes one, and it can't be backdated. It ends if the lead changes or that reviewer is removed.
+- A project's start and each post are saved with their true time, which never changes. What's saved as a review's last step is a mark, a pick or a finish that really changed on that draft, with who changed it and when.
 - Each new project or draft is counted, and nobody's count for the day passes 100.
 - Nobody becomes a reviewer without an invitation to their saved address. Once there's a lead, only the lead invites, and no invitation from the writer or from someone who has been removed lets anyone in.
 
@@ -40,18 +41,20 @@ A new one would need claims of its own. Someone has "confirmed" whatever their p
 - A draft is shown with the latest round before it: each old paragraph, its instruction as it was sent, and its answer. An item is outstanding exactly when NOTES.md says so, and a sent-back draft is shown with the items that the lead chose. Looking up an item's answer, which says whether it was declined, is only tested.
 - A pick is only saved if the lead confirmed every mark on the paragraph, and someone only joins on the terms that they confirmed.
 - Everyone on a project can get its overview, and nobody else can. It has the saved terms and the included rounds that are left. The history has every draft, with its round's number and fee.
+- Each line in a list of projects matches a start, a post, a step of a review, a round, a send-back or an approval that's saved for that project, with its time and that person's current name. The list has the latest time first, equal times by title, and projects with no line last. That a line is the latest, and that no line or project is missing, is only tested.
+- A mark or a pick becomes the review's last step just when it changes something. For a finish, that's only tested.
 - A mark, a pick, a send, a send-back or an approval is accepted whenever it's allowed and the screen is up to date. Marks and picks are saved as typed, apart from spaces at their ends.
 - A send-back is only accepted with the number of marks that will go unsent.
 - The lead can always refuse the open request to replace them, which ends it.
 - Disabling an account withdraws all of its open invitations, and nobody else's. Enabling it brings none back.
 
 ### About secrets
-The secrets are the marks, the picks and who has finished.
-- They make no difference to any reply or refusal about a project, for its writer or for anyone else who isn't one of its reviewers. That covers their lists of projects and invitations, and every query and mutation but those that manage accounts. src/secrecy.stet names each one, so a new one isn't covered until it's added.
+The secrets are the marks, the picks, who has finished, and each review's last step.
+- They make no difference to any reply or refusal about a project, for its writer or for anyone else who isn't one of its reviewers. That covers their invitations, their list of projects with its lines and order, even if they review other projects, and every query and mutation but those that manage accounts. src/secrecy.stet names each one, so a new one isn't covered until it's added.
 - None of those mutations copies a secret to where the writer could see it, apart from a sent round's list. What was overruled makes no difference to what a send saves, and no mark makes any to what an approval or a send-back saves.
 - The same goes for the mail that they queue: who it's to, what it says, and whether there is any.
 - The compiler checks that mail is only sent by way of the mutations listed in src/main.stet. So marking, picking and finishing have none of their own, and nor has a new mutation until it's listed. It also checks that the function which delivers a project's mail can't read the marks.
-- The compiler checks that what a mark says can only be read through one function, which is proved to refuse the writer and strangers. That doesn't stop new code from asking whether a paragraph has marks, or who has finished.
+- The compiler checks that what a mark or a last step says can only be read through one function, which is proved to refuse the writer and strangers. That doesn't stop new code from asking whether a paragraph has marks, whether a review has a last step, or who has finished.
 
 These proofs say nothing of the codes and links that are mailed for accounts, or of how long a reply or a mail takes.
 
@@ -63,7 +66,8 @@ These proofs say nothing of the codes and links that are mailed for accounts, or
 - That everything else that's allowed works. A server that refused to start a project would keep the rules above.
 - That a draft with sound answers is accepted, that they're saved as typed, and that a refusal names the item at fault.
 - That drafts from before there were answers still open and can be sent back. test/earlier_release.mjs starts on data that such a release saved.
-- That reviewers are shown the right marks, outcomes and finishes, and that the history says what became of each draft. src/model.tests compares generated reviews with a plain model.
+- That projects from before there were lines of activity show their latest post, round, send-back or approval. test/earlier_activity.mjs starts on data that such a release saved.
+- That reviewers are shown the right marks, outcomes and finishes, that each person's line is the latest that they may see, and that the history says what became of each draft. src/model.tests compares generated reviews with a plain model.
 - That the page shows people what they confirm, and everything else on the page, including its figures, that a new draft waits to be opened, and that unsaved comments and answers are kept. The writer's forecast of what will be outstanding uses the proved comparison, but what the form gives it is only tested.
 - That the right people are mailed, including a lead whom the writer asks to replace, and that a disabled account isn't.
 - That the routes for accounts don't tell the writer about marks, and that strangers and removed reviewers get nothing else of a project.
@@ -72,7 +76,7 @@ These proofs say nothing of the codes and links that are mailed for accounts, or
 - Other screens that are out of date, people acting at once, lost replies, crashes, and the largest review and answers that the limits allow.
 
 ## Reading the code
-Start with src/ballot.stet, which decides what a disagreement is, and share/outstanding.stet, which decides what's outstanding. src/state.stet has the saved data and names its rules, src/rules.stet spells those out, and src/access.stet says who may do what. The page is in site/src/, and starts at app.stet.
+Start with src/ballot.stet, which decides what a disagreement is, and share/outstanding.stet, which decides what's outstanding. src/state.stet has the saved data and names its rules, src/rules.stet spells those out, and src/access.stet says who may do what. src/activity.stet finds each person's line for a project. The page is in site/src/, and starts at app.stet.
 
 The page uses Stet's look, dialogs, toasts, tabs, data table and diff view. It leaves out extra/sortable and extra/panes, since a draft is edited as one text and its screens scroll as a page, and the combobox, since suggesting people to invite would show who has an account. An answer names its paragraph by number, and not from a list, since 200 answers would each list 200 paragraphs.
 
