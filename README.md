@@ -15,44 +15,46 @@ Both need Node 22.15 or later. To try it, create an account with the code that's
 The writer can ask for another reviewer to take over from you. You're mailed, and have 168 hours to refuse.
 
 ## What's proved
-The proofs assume that Stet's store works as it says, and don't cover a call that panics. They're about accounts, and can't tell that two belong to one person.
+The proofs are about the server, and not the page. They assume that Stet's store works as it says, and don't cover a call that panics. They're about accounts, and can't tell that two belong to one person.
+
+A *query* is a call that reads, and a *mutation* is one that saves. A *pick* is the instruction that the lead has chosen for a paragraph. A review's *last step* is the mark, pick or finish that its reviewers see in their list of projects.
 
 ### For every mutation
-These cover any that's added later, and are also checked as each change is saved. Of the rows that an earlier release saved, only the counts of rounds and who leads are checked, when a new release starts.
-- A round is only sent when every paragraph has one instruction: what its marks agree on, or the lead's pick. Marks that conflict have none without an up-to-date pick, and while there's a pick, nothing else can go out in its place.
+These also cover any mutation that's added later, and are checked again as each change is saved. In data from an earlier release, only the counts of rounds and who leads are checked, when the server starts.
+- A round is only sent when every paragraph has one instruction: what its marks agree on, or the lead's pick. Marks that disagree need an up-to-date pick. While there's a pick, nothing else can be sent for that paragraph.
 - Adding, changing or removing a mark puts the pick out of date, unless the new mark is the same as the pick.
 - A draft has at most one round, which only the lead sends and which never changes. It asks for a change or a cut, takes the next number, and says who sent it and when. The rounds that are counted as used are exactly those that were sent.
 - A round is free while an included one remains, and then costs the agreed fee. Once the lead has joined, the terms never get worse.
 - Only the writer posts a draft, which takes the next number and never changes. It closes only by being sent, sent back, replaced or approved, and never reopens.
 - A draft after a round has exactly one answer to each of the latest round's changes and cuts, and no others, and they never change. A declined one has a reason, and only a done change names a paragraph, which the draft has.
-- Only the lead sends a draft back, and only an open one. That uses no round, costs no fee and names one or more outstanding items, with no words of its own. Its record of those, who and when never changes.
+- Only the lead sends a draft back, and only an open one. That uses no round, costs no fee and names one or more outstanding items, with no words of its own. The record of those items, who sent them back and when never changes.
 - Nobody changes someone else's mark, or any mark on a closed draft, and only the lead picks.
 - Only the lead approves, and only an open draft whose disagreements are all settled. That's final, and so is the record of who did it and when.
 - The lead is one of the reviewers, and never the writer.
-- A lead only loses their place by handing over, or when the writer completes a request for that reviewer which has been open for 168 hours. Only the writer makes one, and it can't be backdated. It ends if the lead changes or that reviewer is removed.
-- A project's start and each post are saved with their true time, which never changes. What's saved as a review's last step is a mark, a pick or a finish that really changed on that draft, with who changed it and when.
-- Each new project or draft is counted, and nobody's count for the day passes 100.
-- Nobody becomes a reviewer without an invitation to their saved address. Once there's a lead, only the lead invites, and no invitation from the writer or from someone who has been removed lets anyone in.
+- A lead only loses their place by handing over, or when the writer completes a request for a named reviewer to take over. The request has to have been open for 168 hours. Only the writer makes one, and it can't be backdated. It ends if the lead changes or the named reviewer is removed.
+- A project's start and each post are saved with their true time, which never changes. A review's last step really happened on that draft, and is saved with who took it and when.
+- Nobody adds more than 100 projects and drafts in a day, by UTC.
+- Nobody becomes a reviewer without an invitation to their saved address. Once there's a lead, only the lead invites, and no invitation from the writer or from someone who has been removed lets anyone in. One that a former lead sent before handing over still does.
 
 ### For today's queries and mutations
-A new one would need claims of its own. Someone has "confirmed" whatever their page says that it showed, whether or not they read it.
-- A sent round has just the list, the number and the fee that the lead confirmed. Where a draft is shown, it comes with its saved round's list, number and fee. That list has each instruction once, in order and under its own paragraph, and leaves out only a keep without a comment.
-- A review lists each comment on a settled paragraph whose words wouldn't be sent and that no up-to-date pick has overruled, with its paragraph and author, and no others. A send or an approval is only accepted with the digest of that list. That a different list has a different digest rests on SHA-256 and JSON, and is only tested.
-- A draft is shown with the latest round before it: each old paragraph, its instruction as it was sent, and its answer. An item is outstanding exactly when NOTES.md says so, and a sent-back draft is shown with the items that the lead chose. Looking up an item's answer, which says whether it was declined, is only tested.
+A new one would need claims of its own. "Confirmed" means that the person's page told the server that it had shown this. They may not have read it.
+- A sent round has just the list, the number and the fee that the lead confirmed. Everyone is later shown that same list, number and fee with the draft. That list has each instruction once, in order and under its own paragraph, and leaves out only a keep without a comment.
+- Where marks agree but their comments differ, the lead is given a list of just the comments that won't be sent, each with its paragraph and author. It skips any paragraph that has an up-to-date pick, even if a comment there is on the pick's side. A send or an approval has to confirm that list by its SHA-256 digest. That a changed list has a different digest is only tested.
+- A draft is shown with the latest round before it: each old paragraph, its instruction as it was sent, and its answer. An item is outstanding exactly when NOTES.md says so, going by the paragraphs as they were saved. A sent-back draft is shown with the items that the lead chose. Turning the writer's text into those paragraphs is only tested, and so is looking up an item's answer, which says whether it was declined.
 - A pick is only saved if the lead confirmed every mark on the paragraph, and someone only joins on the terms that they confirmed.
 - Everyone on a project can get its overview, and nobody else can. It has the saved terms and the included rounds that are left. The history has every draft, with its round's number and fee.
-- Each line in a list of projects matches a start, a post, a step of a review, a round, a send-back or an approval that's saved for that project, with its time and that person's current name. The list has the latest time first, equal times by title, and projects with no line last. That a line is the latest, and that no line or project is missing, is only tested.
-- A mark or a pick becomes the review's last step just when it changes something. For a finish, that's only tested.
+- Each line in a list of projects matches a start, a post, a step of a review, a round, a send-back or an approval that's saved for that project, with its time and that person's current name. The list has the latest instant first, equal instants by title, and projects with no line last. That a line is the latest, that no line or project is missing, and the local times that the page shows are only tested.
+- Saving a mark or a pick makes it the review's last step if it changes something, and not otherwise. For a finish, that's only tested.
 - A mark, a pick, a send, a send-back or an approval is accepted whenever it's allowed and the screen is up to date. Marks and picks are saved as typed, apart from spaces at their ends.
-- A send-back is only accepted with the number of marks that will go unsent.
-- The lead can always refuse the open request to replace them, which ends it.
+- A send-back is only accepted if the lead confirmed how many marks will go unsent.
+- A lead who is signed in can always refuse the open request to replace them, which ends it. A disabled lead can't sign in, and the 168 hours run anyway.
 - Disabling an account withdraws all of its open invitations, and nobody else's. Enabling it brings none back.
 
 ### About secrets
 The secrets are the marks, the picks, who has finished, and each review's last step.
-- They make no difference to any reply or refusal about a project, for its writer or for anyone else who isn't one of its reviewers. That covers their invitations, their list of projects with its lines and order, even if they review other projects, and every query and mutation but those that manage accounts. src/secrecy.stet names each one, so a new one isn't covered until it's added.
-- None of those mutations copies a secret to where the writer could see it, apart from a sent round's list. What was overruled makes no difference to what a send saves, and no mark makes any to what an approval or a send-back saves.
-- The same goes for the mail that they queue: who it's to, what it says, and whether there is any.
+- A project's writer, or anyone else who isn't one of its reviewers, gets the same replies and refusals about it whatever its secrets are. That includes their invitations, and the lines and order of their list of projects, even if they review other projects. It covers every query and mutation but those that manage accounts. src/secrecy.stet names each one, so a new one isn't covered until it's added.
+- None of those mutations copies a secret to where the writer could see it, apart from a sent round's list. That isn't proved for a reviewer's mark or a lead's pick that changes nothing, which in today's code saves nothing. What was overruled makes no difference to what a send saves, and no mark makes any to what an approval or a send-back saves.
+- The secrets make no difference to the mail that those mutations queue: who it's to, what it says, and whether there is any.
 - The compiler checks that mail is only sent by way of the mutations listed in src/main.stet. So marking, picking and finishing have none of their own, and nor has a new mutation until it's listed. It also checks that the function which delivers a project's mail can't read the marks.
 - The compiler checks that what a mark or a last step says can only be read through one function, which is proved to refuse the writer and strangers. That doesn't stop new code from asking whether a paragraph has marks, whether a review has a last step, or who has finished.
 
