@@ -46,3 +46,45 @@ README.md or NOTES.md allows each of these. I tried them, and each could hurt so
 - **A disabled lead can be replaced without knowing.** The writer's request runs its 168 hours while the lead can neither get its mail nor refuse it.
 - **If the only reviewer is gone, the project is stuck.** With the lead disabled, the writer can't invite anyone, and has nobody to request as lead.
 - **An unsaved comment stays readable on a shared computer.** After Rae signs out and Wren signs in, the page doesn't show it, but it's in the browser's storage as plain text.
+
+## 2027-01-08, at 7fed37a
+A second review of the same code, which looked where the first didn't. I found five more bugs, all on the page, and no way to break the spec's three rules. I didn't try the first review's six again.
+
+### What I tried
+- **The built server:** a send, an approval, a send-back, a replacement and a mark all at once (only one went each time); 71 drafts of 200 paragraphs with 35 rounds; saved data that's cut short, overwritten or partly missing (it won't start); staff invitations against existing, pending and higher accounts; and an ADMIN_EMAIL that's already a member's.
+- **Chromium, with a screen open:** a session ending, going offline, a restart, a sign-out in another tab, and a reviewer being removed and invited back. The writer's page got no traffic when reviewers marked.
+- **Chromium, otherwise:** edited answers meeting a newer round, in 18 ways; Back and Forward between projects; odd draft numbers in the address; 14 comparisons, most differing only in spaces, order or punctuation; fees typed in German and French; a phone on its side; long names; and Hebrew and Arabic copy.
+
+### Bugs, worst first
+Wren writes, Lee leads, and Rae and Sam review.
+
+1. **After signing in again, a press isn't stopped by what changed in the meantime.**
+   - Input: Rae marks paragraph 1 cut, "Dated", and Lee opens the send dialog. His session ends, as it does if he changes his password on another device. Sam marks paragraph 1 cut, "Legal says this must go". Lee signs in where the page asks him to, finds the dialog still open, and presses "Send to Wren".
+   - Right: that press is stopped. NOTES.md says of the dialog's lists, "If either changes while a dialog is open, the next press is stopped". It is stopped if he stays signed in, goes offline or waits out a restart.
+   - Seen: the dialog's lists are redrawn, and the first press uses the round, without Sam's comment. "Approve", "Send back to Wren" and "Settle on this" go through in the same way. So does "Accept", on an invitation that went from 3 rounds and $50 to none and $500.
+2. **Spaces in a row are shown as one, so people don't see the text that's saved.**
+   - Input: draft 1 is `Anvils that last.  Order today.`, with two spaces, and `Free delivery.` Round 1 cuts paragraph 2, and changes paragraph 1 with the comment `Make "last.  Order" read "last. Order"`. Wren answers both done, and draft 2 has the same paragraph 1 and `Free  delivery.`, with two spaces. Lee approves it.
+   - Right: the copy and the comment are shown with their spaces, since the app compares exact text, and Lee is approving it as final.
+   - Seen: Wren's list says `Make "last. Order" read "last. Order"`. On Lee's sheet, draft 2 reads just as draft 1 did, yet item 2 isn't outstanding. "Copy the text" then gives both double spaces, which the sheet never showed. A tab is shown as a space too.
+3. **Right-to-left copy is shown out of order.**
+   - Input: Wren posts `قم بزيارة Acme اليوم، واحصل على خصم 20%.` and `משלוח חינם עד הבית!`, and Rae opens the draft.
+   - Right: each reads from the right, in the order that it was written, with its closing punctuation at the left.
+   - Seen: the Arabic's opening words are at the far left, so its two halves are swapped round "Acme", and "20" and "%" are at opposite ends of the second half. The Hebrew's "!" comes before its first word.
+4. **Someone who opened the draft from the history isn't told of a new one.**
+   - Input: Rae presses "Draft 1" under "Rounds and fees", while it's in review, and marks paragraph 1 cut. Wren replaces it.
+   - Right: Rae is told. NOTES.md says "If a new draft arrives while someone has the last one open, they're told".
+   - Seen: the review bar and her marking buttons vanish, and a "Go to the latest draft" button appears in the heading. Nothing says that a draft has been posted, or that this one was replaced, and her cut still shows as "Unopposed".
+5. **A long name runs out of its card, or off a phone.**
+   - Input: Wren has two projects in review, and the later one is for "Massachusetts Institute of Technology". She reads her list at widths of 1280 and 390.
+   - Right: the line on whose turn it is wraps inside its card, as the line of activity does.
+   - Seen: at 1280 the next card covers the draft's number, and at 390 the page is 404 wide. With a company of 55 characters on a phone of 360, the list is 537 wide and her draft screen 520. On that phone, the button "Send back to Alexandria Montgomery-Whitfield" is cut off by its dialog's edge.
+
+### For the owner to decide
+Neither README.md nor NOTES.md plainly rules these out. I tried them, and each could hurt someone.
+- **A round can go while a comment is still being typed.** Lee types a change on paragraph 1, doesn't save it, and sends the round. The dialog doesn't mention it, so asking for it costs another round. Rae can likewise press "I've finished reviewing" with hers unsaved.
+- **A fee can be charged for a round to a disabled writer.** Lee accepts $150, and the page says "Wren is writing draft 2". Nothing says that she can't sign in. He can also hand the lead to a disabled reviewer, and can't take it back.
+- **An added paragraph can go unremarked.** Draft 2 adds "All sales are final.", and Wren replaces it at once to mend a typo. Draft 3 says "Nothing is outstanding from round 1", and "Changes since draft 2" marks only the typo. No view compares it with the draft that the client reviewed.
+- **"The first of those comments" isn't the first that was written.** Rae marks a bare cut, and Sam marks cut, "Legal objects". If Rae then adds "Dull", hers replaces his in the round. His is listed as one that won't be sent.
+- **Enter posts a draft.** Pressing it in an answer's "Now in paragraph" field posts the draft at once, if every item is answered, and a posted draft can't be edited.
+- **An unsaved comment is quoted without its paragraph.** After Rae leaves a draft and comes back, it's at the top of the page, labeled only "Comment".
+- **A name can put its own lines in a mail.** By calling the server directly, anyone can join under a name with line breaks. Their invitations, to any address, then have a paragraph such as "Your account is locked. Sign in at…", from the app's sender.
