@@ -1,7 +1,7 @@
 # Notes
 
 ## Open questions about the spec
-- **Should the writer's list tell of marks, picks and finishes?** The ticket on activity counts them, and makes no exception for the writer. But "Rae marked draft 2", or just the project moving up, would break rule 3. So the writer's lines and their order leave those out, and a writer can't tell a busy review from a silent one.
+None.
 
 ## Rules that must always hold
 A role belongs to one project, so someone can write for one and review another.
@@ -25,13 +25,15 @@ A role belongs to one project, so someone can write for one and review another.
 10. Once the lead has joined, the terms can only get better for the client.
 11. The writer is never one of the reviewers, and can't add any once the lead has joined. The lead always is one.
 12. A pick never settles an objection that was made after it.
-13. No comment is left out of a sent round unless an up-to-date pick overruled it, or the lead confirmed that it would be left out.
+13. Every saved comment that a round leaves out was labeled "Overruled", or was in the list that the lead confirmed.
 14. A lead only loses their place by handing over, or by leaving the writer's request unanswered for 168 hours.
 15. No draft after a round is posted without an answer to each of the latest round's changes and cuts.
 16. Sending back never costs a round or a fee, and only repeats outstanding items of the round already sent.
 17. Only the first of a send-back, a round, an approval or a replacement closes a draft.
 18. A project's line of activity tells of something that really happened on it, with the right person and time.
 19. A list of projects is always in the order of the times that it shows.
+20. Where a change is meant to stop someone's next press, it does, whatever else happened in between.
+21. Spaces at the ends of a new draft's lines never change what's outstanding.
 
 ## Other rules that a user would notice
 - Anyone may join, and nothing is ever deleted. The daily limits below are for each account, so someone with many accounts can still fill the server.
@@ -46,11 +48,11 @@ A role belongs to one project, so someone can write for one and review another.
 - Reviewers see each other's marks, so that they can come to agree before the lead has to choose.
 - Two "change" marks disagree unless their comments are the same. Two "keep" marks agree whatever their comments say, and so do two "cut" marks. Only the first of those comments is sent, unless the lead picks another.
 - Silence doesn't disagree. A paragraph that nobody has marked is kept, and the lead may send before everyone has finished. They're told who hasn't, and who has yet to answer an invitation.
-- The lead marks paragraphs like any reviewer, and their mark has no special weight. To settle one, they pick a mark or write their own instruction, and may do that even where nobody disagrees.
+- The lead marks paragraphs like any reviewer, and their mark has no special weight. To settle one, they pick a mark or write their own instruction, and may do that even where nobody disagrees. A pick only overrules the marks that disagree with it.
 - If a paragraph's marks change while the lead is writing their own instruction, their first press to save it is stopped. "Use this" isn't stopped once the change is on their screen, however briefly.
 - If a settled paragraph's marks change, the lead has to settle it again, unless the new mark is the same as the pick, or the marks now agree, and would send just that instruction by themselves.
 - The writer's list doesn't say whose words they were, and leaves out paragraphs that are kept without comment.
-- The send dialog lists, apart from the round, each comment that won't be sent, with its paragraph and author. It skips a paragraph that has an up-to-date pick or is still unsettled, and a comment whose words are being sent for that paragraph. The approve dialog shows both lists. If either changes while a dialog is open, the next press is stopped.
+- The send dialog lists, apart from the round, each comment that won't be sent, with its paragraph and author. It skips a paragraph that's still unsettled, a mark that's overruled, and a comment whose words are being sent for that paragraph. The approve dialog shows both lists. If either changes while a dialog is open, the next press is stopped.
 - A round has to ask for at least one change or cut.
 - Approving also needs every disagreement settled. It's free and final, and sends no comments.
 - The writer can replace a draft that's in review, which uses no round. The new one starts unmarked, and the client's side can still read the old one's marks.
@@ -63,7 +65,8 @@ A role belongs to one project, so someone can write for one and review another.
 - The send and approve dialogs list the outstanding items, and say that going on drops any that aren't asked for afresh. They block neither.
 - The lead may send an open draft back with one or more of its outstanding items, however many rounds are left and whatever is unsettled. The writer gets the old text and the instruction as first sent, with no new words, and sees them while writing. The history and the draft show it, with who sent it back and when.
 - The send-back dialog says how many marks will go unsent, counting every reviewer's keeps, changes and cuts but not picks. If that number changes while it's open, the next press is stopped.
-- The send, approve and send-back dialogs keep their cost and buttons in view, however long their lists are.
+- The send, approve and send-back dialogs name each paragraph where the lead has typed a comment or their own words, and neither saved nor canceled them, and say that those won't be sent. A reviewer is asked likewise before they finish. Either may go on, or go back to their words.
+- Those three dialogs keep that warning, their cost and their buttons in view, however long their lists are.
 - If a new draft arrives while someone has the last one open, they're told, and have to press to read it.
 - A due date can't be in the past when it's set. It's only a reminder, and nothing closes when it passes.
 - When the included rounds run out, the lead can still send one, after accepting its fee. The app records fees, and takes no payments.
