@@ -1,10 +1,10 @@
 // A change to what someone is deciding on stops their next press, once.
 import calls { Edit }
 import test_tabs { BrowserTab, css }
-import server/scenarios { becomes_true, TestClient, wait }
+import server/scenarios { becomes_true, kill, start, TestClient, wait }
 import ./account { joined, sign_in_by_form, signed_in }
 import ./ballot { cut }
-import ./cast { with_draft }
+import ./cast { careless, Cast, with_careless_draft, with_draft }
 import ./invitations
 import ./main { play }
 import ./projects
@@ -71,5 +71,263 @@ test "terms that get worse while an invitee is signed out stop their next press,
     expect lee.is_visible("Acme has 0 revision rounds included, then pays $500.00 a round.")
     lee.click("Accept")
     expect phone.send(Server.projects.get(id)).role == :lead
+  })
+}
+
+// ## Whatever happens in between
+
+// Each button that a change is meant to stop.
+table Press      | who: Str | button: Str {
+  send           | "Lee"    | "Send to Wren"
+  approve        | "Lee"    | "Approve"
+  send_back      | "Lee"    | "Send back to Wren"
+  settle         | "Lee"    | "Settle on this"
+  save_mark      | "Lee"    | "Save my mark"
+  refuse_request | "Lee"    | "Refuse the request"
+  accept         | "Kit"    | "Accept"
+  post           | "Wren"   | "Post draft"
+}
+
+// `save_elsewhere` is a slow save about something else, and `come_back_later` is one after a pause.
+type Interlude =
+  | nothing
+  | sign_out
+  | outage
+  | restart
+  | other_tab
+  | save_elsewhere
+  | come_back_later
+
+type Timing = before | during
+
+data Step { interlude: Interlude, change: Timing?, then_press: Bool }
+
+type Steps = List<Step> where it.size <= 5
+
+// `tab` is ready for the press. The clients are its person's other devices, and everyone else's.
+data Scene { press: Press, team: Cast, kit: TestClient, tab: BrowserTab, changes: Int = 0 }
+
+fn set_up(press: Press) -> Scene {
+  (team, kit) = (with_careless_draft(), joined("Kit"))
+  team.mark(team.rae, 1, cut("Dated"))
+  team.lee.send(Server.invitations.invite(team.id, "kit@example.com"))
+  team.wren.send(team.asking_for("Rae"))
+  address: Text = match press {
+    :accept => "/"
+    :post => "/projects/{team.id}/write"
+    else => "/projects/{team.id}"
+  }
+
+  tab = signed_in(press.who).open_tab(address, browser: "laptop")
+  clicks: List<Text> = match press {
+    :send => ["Send round 2", "I accept the $150.00 fee for this extra round"]
+    :approve => ["Approve as it is"]
+    :send_back => ["Send back, free", "Choose all"]
+    :settle => ["Use my own words for paragraph 1"]
+    :save_mark => ["Change paragraph 1"]
+    else => []
+  }
+
+  for button in clicks { tab.click(button) }
+  if press is :settle | :save_mark { tab.type("Comment", "My words") }
+  if press is :post { tab.type("Copy", "My words") }
+  Scene { press, team, kit, tab }
+}
+
+// Where it can, each change undoes the last, which is as easy to miss as any other.
+fn Scene.change(edit self) {
+  @changes += 1
+  mark = if @changes % 2 == 1 { some(cut("Legal says this must go")) } else { none }
+  match @press {
+    :send | :approve | :send_back | :settle => @team.mark(@team.sam, 1, mark)
+    :save_mark => @team.mark(@team.lee, 1, mark)
+    :refuse_request => @team.wren.send(@team.asking_for("Sam"))
+    :post => @team.wren.send(@team.posting(careless))
+    :accept => {
+      terms = @kit.send(Server.invitations.mine())[0].terms
+      cheaper = Terms { ..terms, extra_fee: terms.extra_fee - 1 }
+      _ = @team.wren.send(Server.projects.change_terms(@team.id, Edit.of(terms, cheaper)))
+    }
+  }
+}
+
+fn Scene.begin(edit self, interlude: Interlude) {
+  match interlude {
+    :sign_out if @press is :accept => end_session(@tab, edit @kit)
+    :sign_out if @press is :post => end_session(@tab, edit @team.wren)
+    :sign_out => end_session(@tab, edit @team.lee)
+    :outage => @tab.set_network(:offline)
+    :other_tab => @tab.hide()
+    :save_elsewhere => @save_elsewhere()
+    :nothing | :restart | :come_back_later => {}
+  }
+}
+
+fn Scene.end(self, interlude: Interlude) {
+  match interlude {
+    :sign_out => sign_in_again(@tab, @press.who)
+    :restart => {
+      kill()
+      start([])
+    }
+    :other_tab => @tab.show()
+    :come_back_later => {
+      wait(11m)
+      @save_elsewhere()
+    }
+    :nothing | :outage | :save_elsewhere => {}
+  }
+
+  @tab.set_network(:ok)
+  wait(45s)
+}
+
+// The other screens have a dialog in the way, or nothing else to save.
+fn Scene.save_elsewhere(self) {
+  if @press is not :settle | :save_mark | :refuse_request { return }
+  @tab.set_network(:late_reply(1s))
+  @tab.click("Keep paragraph 4")
+}
+
+// Returns whether the press took effect.
+fn Scene.try_press(self) -> Bool {
+  number = @team.draft().number
+  @tab.click(if @press is :post { Text("Post draft {number + 1}") } else { Text(@press.button) })
+  wait(5s)
+  match @press {
+    :send | :approve | :send_back => not @team.draft().is_open
+    :settle => @team.paragraph(1).debate.pick?.comment == "My words"
+    :save_mark => @team.paragraph(1).my_mark?.comment == "My words"
+    :refuse_request => @team.lead_request() is none
+    :accept => @kit.send(Server.invitations.mine()).is_empty()
+    :post => @team.draft().paragraphs == ["My words"]
+  }
+}
+
+fn expect_stops(press: Press, steps: [Step]) {
+  play(() => {
+    var scene = set_up(press), is_unread = false
+    for index, step in steps {
+      if step.change == :before {
+        scene.change()
+        wait(5s)
+      }
+
+      scene.begin(step.interlude)
+      if step.change == :during { scene.change() }
+      scene.end(step.interlude)
+      is_unread = is_unread or step.change is not none
+      if is_unread and (step.then_press or index == steps.size - 1) {
+        expect not scene.try_press() and scene.tab.has_text(css("body"), why)
+        is_unread = false
+      }
+    }
+
+    expect scene.try_press()
+  })
+}
+
+test "each press is stopped once by a change before or during each interlude" {
+  set_time_limit(5m)
+  timing = each(Timing.before, Timing.during)
+  steps = Interlude.all.map(interlude => Step { interlude, change: timing, then_press: true })
+  expect_stops(Press.all[each(0..Press.all.size)], steps)
+}
+
+test "no interlude stops a press by itself" {
+  set_time_limit(5m)
+  steps = Interlude.all.map(interlude => Step { interlude, change: none, then_press: false })
+  expect_stops(Press.all[each(0..Press.all.size)], steps)
+}
+
+test "a press is stopped just when there has been a change since the last" (
+  press: Press,
+  steps: Steps,
+) {
+  set_time_limit(5m)
+  expect_stops(press, steps)
+}
+
+test "a double press doesn't get past the stop" {
+  play(() => {
+    var scene = set_up(:approve)
+    scene.change()
+    wait(5s)
+    if each(true, false) {
+      scene.tab.double_click("Approve")
+    } else {
+      scene.tab.press_in("Approve", "enter")
+      scene.tab.press("enter")
+    }
+
+    wait(5s)
+    expect scene.team.draft().is_open and scene.tab.has_text(css("dialog"), why)
+    scene.tab.press_in("Approve", "enter")
+    expect not scene.team.draft().is_open
+  })
+}
+
+test "a press that's made before the page has heard of a change is only stopped once" {
+  set_time_limit(2m)
+  play(() => {
+    var scene = set_up(each(Press.send, Press.settle, Press.save_mark, Press.accept, Press.post))
+    button = if scene.press is :post { "Post draft 3" } else { scene.press.button }
+    scene.tab.set_network(:late_request(1s))
+    scene.tab.click(button)
+    scene.change()
+    wait(5s)
+    expect scene.try_press()
+  })
+}
+
+// ## Someone's own changes
+
+test "the lead's own pick on this screen doesn't stop their words, or excuse a change of marks" {
+  play(() => {
+    var scene = set_up(:settle)
+    scene.team.mark(scene.team.lee, 1, cut("Dull"))
+    wait(5s)
+    expect not scene.try_press()
+    news = each("none", "before", "with the answer", "a pick on another screen")
+    if news == "before" { scene.change() }
+    wait(5s)
+    scene.tab.set_network(:late_reply(1s))
+    scene.tab.click("Use this: Lee on paragraph 1")
+    if news == "with the answer" { scene.change() }
+    wait(5s)
+    if news == "a pick on another screen" { scene.team.lee.send(scene.team.settling(1, cut())) }
+    wait(5s)
+    expect scene.try_press() == (news == "none")
+  })
+}
+
+test "agreeing with a colleague doesn't stop a reviewer's own mark" {
+  play(() => {
+    team = with_draft()
+    team.mark(team.rae, 1, cut("Dated"))
+    sam = team.sam.open_tab("/projects/{team.id}")
+    sam.click("Agree with Rae on paragraph 1")
+    wait(5s)
+    sam.click("Unmark paragraph 1")
+    expect team.paragraph(1).debate.marks.size == 1
+  })
+}
+
+test "the writer's new request doesn't stop them withdrawing it, unless it's from another screen" {
+  play(() => {
+    team = with_draft()
+    team.wren.send(team.asking_for("Rae"))
+    wren = team.wren.open_tab("/projects/{team.id}/team")
+    is_here = each(true, false)
+    if is_here {
+      wren.click("Request as lead: Sam")
+      wren.click("Send the request")
+    } else {
+      team.wren.send(team.asking_for("Sam"))
+    }
+
+    wait(5s)
+    wren.click("Withdraw the request")
+    expect (team.lead_request() is none) == is_here
   })
 }

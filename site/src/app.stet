@@ -14,6 +14,9 @@ import ./team_screen
 import ./welcome { Welcome }
 import ./write_screen
 
+// This forgets a change that comes with the answer to any save, or that's ten minutes old.
+claim never uses calls.deciding_on
+
 // The page's settings, which an ordinary app leaves as they are.
 const config = site.Config {}
 
