@@ -178,8 +178,9 @@ fn Scene.end(self, interlude: Interlude) {
     :nothing | :outage | :save_elsewhere => {}
   }
 
+  wait(5s)
   @tab.set_network(:ok)
-  wait(45s)
+  wait(if interlude is :outage | :restart { 45s } else { 1s })
 }
 
 // The other screens have a dialog in the way, or nothing else to save.
@@ -310,6 +311,22 @@ test "agreeing with a colleague doesn't stop a reviewer's own mark" {
     wait(5s)
     sam.click("Unmark paragraph 1")
     expect team.paragraph(1).debate.marks.size == 1
+  })
+}
+
+test "a reviewer's own save doesn't stop their next, or excuse a change on another screen" {
+  play(() => {
+    team = with_draft()
+    rae = team.rae.open_tab("/projects/{team.id}")
+    rae.click("Change paragraph 1")
+    rae.type("Comment", " Warmer\n")
+    rae.set_network(:late_reply(1s))
+    rae.click("Save my mark")
+    is_changed_elsewhere = each(true, false)
+    if is_changed_elsewhere { team.mark(team.rae, 1, cut("Dated")) }
+    wait(5s)
+    rae.click("Unmark paragraph 1")
+    expect team.paragraph(1).debate.marks.size == if is_changed_elsewhere { 1 } else { 0 }
   })
 }
 

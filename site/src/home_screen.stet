@@ -1,11 +1,11 @@
 // The first screen lists the projects that someone writes or reviews.
-import calls
 import icons { Icon }
 import locale
 import ../../src/activity { Activity, Deed }
 import ../../src/invitations { Offer }
 import ../../src/projects { Overview }
 import ./allowance { price, RoundMeter }
+import ./decisions { deciding_on, never_own }
 import ./layout { Shell }
 import ./status { Status }
 
@@ -70,7 +70,7 @@ fn wording(deed: Deed) -> Text {
 }
 
 view OfferCard(offer: Offer) {
-  live decision = calls.deciding_on(offer)
+  live decision = deciding_on(offer, never_own)
   live task_name = if offer.is_to_lead { "lead the review of" } else { "review" }
   live rounds = offer.terms.included_rounds.with_noun("revision round", "revision rounds")
 
@@ -85,7 +85,10 @@ view OfferCard(offer: Offer) {
       <button class="ghost" on.click={await Server.invitations.decline(offer.project_id)}>
         "Decline"
       </button>
-      <button class="primary" on.click={await Server.invitations.accept(@decision.seen)}>
+      <button
+        class="primary"
+        on.click={await @decision.press(seen => await Server.invitations.accept(seen))}
+      >
         "Accept"
       </button>
     </div>

@@ -5,6 +5,7 @@ import icons { Icon }
 import widgets/dialog
 import widgets/toasts
 import ../../src/account
+import ./decisions
 import ./sign_in { SignInAgain }
 
 // Goes around every screen.
@@ -13,7 +14,9 @@ pub view Layout(children: view()) {
   if Server.session_ended { <SignInAgain/> }
 
   // An invisible screen keeps its typing and its scroll position.
-  <div class.signed-out={Server.session_ended}>children()</div>
+  <div class.signed-out={Server.session_ended} on.mousedown={decisions.hear_mouse_down(event)}>
+    children()
+  </div>
   <dialog.ConfirmDialog/>
   <toasts.ToastList/>
 

@@ -1,12 +1,20 @@
 // The writer's open request for a new lead, with the answers that this person can give.
-import calls
 import locale
 import widgets/dialog
 import ../../src/lead_requests { ShownRequest }
 import ../../src/projects { Overview }
+import ./decisions { deciding_on }
+
+// The reviewer that the writer last asked for on this screen.
+var asked_for: Text? = none
+
+pub fn ask(project_id: Str, reviewer_id: Str) {
+  @asked_for = reviewer_id
+  await Server.lead_requests.ask(project_id, reviewer_id)
+}
 
 pub view LeadRequestNotice(project: Overview, request: ShownRequest) {
-  live decision = calls.deciding_on(request)
+  live decision = deciding_on(request, (_, newer) => newer.reviewer_id == @asked_for)
   live is_lead = project.role is :lead
   var now = Clock.now()
   live is_waiting = @now < request.wait_ends
@@ -29,7 +37,7 @@ pub view LeadRequestNotice(project: Overview, request: ShownRequest) {
       detail,
       accept: "Change the lead",
     ) {
-      await Server.lead_requests.complete(@decision.seen)
+      await @decision.press(seen => await Server.lead_requests.complete(seen))
     }
   }
 
@@ -41,7 +49,10 @@ pub view LeadRequestNotice(project: Overview, request: ShownRequest) {
     </p>
     <div class="row end">
       if project.allowed.has(:cancel_lead_request) {
-        <button class="small" on.click={await Server.lead_requests.cancel(@decision.seen)}>
+        <button
+          class="small"
+          on.click={await @decision.press(seen => await Server.lead_requests.cancel(seen))}
+        >
           if @is_lead { "Refuse the request" } else { "Withdraw the request" }
         </button>
       }

@@ -2,7 +2,8 @@
 import calls
 import widgets/dialog
 import ../../src/ballot { Instruction }
-import ../../src/reviews { Place, ReviewedParagraph }
+import ../../src/reviews { Debate, Place, ReviewedParagraph }
+import ./decisions { deciding_on }
 import ./instructions { InstructionForm, VerdictLabel }
 import ./my_mark { MyMark }
 
@@ -12,9 +13,13 @@ pub type Mode = reading | marking | leading
 pub view Margin(place: Place, paragraph: ReviewedParagraph, my_id: Str, mode: Mode) {
   live debate = paragraph.debate
   var is_wording = false
+  var asked_pick: Instruction?? = none
+  var asked_mark: Instruction?? = none
   live shows_own_words = mode is :leading and @is_wording
 
   fn settle(instruction: Instruction?) {
+    @asked_pick = some(instruction)
+
     // allow(unchecked-edit): Marks are meant to keep arriving beside these buttons.
     await Server.reviews.settle(place, calls.Seen.of(@debate), instruction)
   }
@@ -64,7 +69,10 @@ pub view Margin(place: Place, paragraph: ReviewedParagraph, my_id: Str, mode: Mo
         <button
           class="ghost small"
           aria-label="Agree with {mark.reviewer} on paragraph {paragraph.number}"
-          on.click={await agree(place, paragraph.my_mark, mark.instruction)}
+          on.click={
+            @asked_mark = some(mark.instruction)
+            await agree(place, paragraph.my_mark, mark.instruction)
+          }
         >
           "Agree"
         </button>
@@ -87,28 +95,44 @@ pub view Margin(place: Place, paragraph: ReviewedParagraph, my_id: Str, mode: Mo
   }
 
   if @shows_own_words {
-    <OwnWords place={place} paragraph={paragraph} on.close={@is_wording = false}/>
+    <OwnWords
+      place={place}
+      paragraph={paragraph}
+      asked={@asked_pick}
+      on.close={@is_wording = false}
+    />
   }
 
   // This is hidden and not removed, since it may hold a comment that's being typed.
   if mode is not :reading {
-    <div hidden={@shows_own_words}><MyMark place={place} mine={paragraph.my_mark}/></div>
+    <div hidden={@shows_own_words}>
+      <MyMark place={place} mine={paragraph.my_mark} asked={edit @asked_mark}/>
+    </div>
   }
 }
 
 // Marks may change while the lead types. That stops their next press, and leaves the form alone.
-view OwnWords(place: Place, paragraph: ReviewedParagraph, on.close) {
+// `asked` is the pick that they last asked for with the buttons beside it, where some(none) is an
+// Undo.
+view OwnWords(place: Place, paragraph: ReviewedParagraph, asked: Instruction??, on.close) {
   var start = paragraph.outcome
-  live decision = calls.deciding_on(paragraph.debate)
+  live decision = deciding_on(
+    paragraph.debate,
+    (was, now) => asked == some(now.pick) and opinions(was) == opinions(now),
+  )
 
   <InstructionForm
     name="pick on draft {place.draft}, paragraph {place.paragraph}"
     verdict={@start?.verdict else :change}
     comment={@start?.comment else ""}
     save_label="Settle on this"
-    on.save={await Server.reviews.settle(place, @decision.seen, value)}
+    on.save={await @decision.press(seen => await Server.reviews.settle(place, seen, value))}
     on.close={on.close()}
   />
+}
+
+fn opinions(debate: Debate) -> List<(Text, Instruction)> {
+  debate.marks.map(mark => (mark.reviewer_id, mark.instruction))
 }
 
 // Makes a colleague's mark this reviewer's too.

@@ -1,20 +1,27 @@
 // The buttons with which a reviewer marks one paragraph.
-import calls
+import unicode
 import ../../src/ballot { Instruction, Verdict }
 import ../../src/reviews { Place }
+import ./decisions { deciding_on }
 import ./instructions { InstructionForm, verdict_title, VerdictIcon }
 
-pub view MyMark(place: Place, mine: Instruction?) {
+// `asked` is the mark that they last asked for on this screen, where some(none) is an Unmark.
+pub view MyMark(place: Place, mine: Instruction?, edit asked: Instruction??) {
   var writing: Verdict? = none
-  live decision = calls.deciding_on(mine)
+  live decision = deciding_on(mine, (_, now) => @asked == some(now))
   live comment = Text(mine?.comment else "")
+
+  fn save(mark: Instruction?) {
+    @asked = some(mark.map(typed => Instruction { ..typed, comment: unicode.trim(typed.comment) }))
+    await @decision.press(seen => await Server.reviews.mark(place, seen, mark))
+  }
 
   // A keep or a cut takes one press, unless it would replace a comment.
   fn choose(verdict: Verdict) {
     if verdict is :change or not @comment.is_empty() {
       @writing = verdict
     } else {
-      await Server.reviews.mark(place, @decision.seen, Instruction { verdict })
+      await save(Instruction { verdict })
     }
   }
 
@@ -24,7 +31,7 @@ pub view MyMark(place: Place, mine: Instruction?) {
       verdict={verdict}
       comment={@comment}
       save_label="Save my mark"
-      on.save={await Server.reviews.mark(place, @decision.seen, value)}
+      on.save={await save(value)}
       on.close={@writing = none}
     />
     return
@@ -56,7 +63,7 @@ pub view MyMark(place: Place, mine: Instruction?) {
       <button
         class="ghost small"
         aria-label="Unmark paragraph {place.paragraph}"
-        on.click={await Server.reviews.mark(place, @decision.seen, none)}
+        on.click={await save(none)}
       >
         "Unmark"
       </button>

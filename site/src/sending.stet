@@ -1,5 +1,4 @@
 // The lead's two ways of ending a review. Each shows them what will happen before it does.
-import calls
 import icons { Icon }
 import locale
 import ../../src/drafts { ShownDraft }
@@ -7,6 +6,7 @@ import ../../src/projects { Overview }
 import ../../src/reviews { Review }
 import ../../src/rounds
 import ./allowance { price }
+import ./decisions { deciding_on, never_own }
 import ./ending_dialog { EndingDialog }
 import ./points { count_items, DroppedList, outstanding_in }
 import ./round_list { ItemList, LeftOutList, RoundList }
@@ -57,13 +57,13 @@ fn request_count(review: Review) -> Int {
 
 view SendDialog(project: Overview, draft: ShownDraft, review: Review, is_settled: Bool, on.close) {
   live outgoing = review.outgoing
-  live decision = calls.deciding_on(review.outgoing)
+  live decision = deciding_on(review.outgoing, never_own)
 
   <EndingDialog
     label="Check this round"
     accept="Send to {project.writer}"
     is_ready={is_settled}
-    on.accept={await Server.rounds.send(@decision.seen)}
+    on.accept={await @decision.press(seen => await Server.rounds.send(seen))}
     on.close={on.close()}
   >
     <hgroup>
@@ -93,13 +93,13 @@ view SendDialog(project: Overview, draft: ShownDraft, review: Review, is_settled
 }
 
 view ApproveDialog(project: Overview, draft: ShownDraft, review: Review, on.close) {
-  live decision = calls.deciding_on(review.outgoing)
+  live decision = deciding_on(review.outgoing, never_own)
   live requests = request_count(review)
 
   <EndingDialog
     label="Approve this draft"
     accept="Approve"
-    on.accept={await Server.rounds.approve(@decision.seen)}
+    on.accept={await @decision.press(seen => await Server.rounds.approve(seen))}
     on.close={on.close()}
   >
     <hgroup>

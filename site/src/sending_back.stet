@@ -1,17 +1,17 @@
 // Sending a draft back for its outstanding items, and what the writer then gets.
-import calls
 import locale
 import ../../src/drafts { ShownSendBack }
 import ../../src/follow_up { FollowUp }
 import ../../src/projects { Overview }
 import ../../src/send_backs { Returning }
+import ./decisions { deciding_on, never_own }
 import ./ending_dialog { EndingDialog }
 import ./points { Aftermath, outstanding_in }
 import ./round_list { ItemRow, Rows }
 
 pub view SendBackDialog(project: Overview, followed: FollowUp, returning: Returning, on.close) {
   var chosen: List<Int> = []
-  live decision = calls.deciding_on(returning)
+  live decision = deciding_on(returning, never_own)
   live unmet = outstanding_in(followed)
   live has_all = @chosen.size == @unmet.size
 
@@ -24,7 +24,7 @@ pub view SendBackDialog(project: Overview, followed: FollowUp, returning: Return
     label="Send this draft back"
     accept="Send back to {project.writer}"
     is_ready={not @chosen.is_empty()}
-    on.accept={await Server.send_backs.send(@decision.seen, @chosen.sorted())}
+    on.accept={await @decision.press(seen => await Server.send_backs.send(seen, @chosen.sorted()))}
     on.close={on.close()}
   >
     <hgroup>

@@ -1,5 +1,4 @@
 // Where the writer pastes or revises a draft, and sees how it will be numbered.
-import calls
 import drafts as kept_drafts
 import editing { Draft }
 import router
@@ -8,6 +7,7 @@ import ../../src/drafts { NewDraft }
 import ../../src/follow_up { FollowUp }
 import ../../src/projects { Overview }
 import ./answer_fields { AnswerFields, start_answers, to_answer }
+import ./decisions { deciding_on, never_own }
 import ./draft_panes { RoundCard }
 import ./layout { Field }
 import ./manuscript { PlainSheet }
@@ -45,7 +45,7 @@ view Editor(project: Overview, last_text: Str, asked: FollowUp?, children: view(
     if asked is some(round) { start_answers(edit new, round) }
   })
 
-  live decision = calls.deciding_on(project.progress)
+  live decision = deciding_on(project.progress, never_own)
   live number = project.progress.draft + 1
   live preview = paragraphs.split(@draft.text.text())
 
@@ -54,7 +54,10 @@ view Editor(project: Overview, last_text: Str, asked: FollowUp?, children: view(
       edits={edit @draft}
       key={project.id}
       on.submit={
-        await Server.drafts.post(project.id, @decision.seen, form)
+        await Server.drafts.post(project.id, @decision.seen_or_stop(), form) catch error {
+          await @decision.refuse(error)
+        }
+
         router.push("/projects/{project.id}")
       }
     >
