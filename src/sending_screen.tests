@@ -188,6 +188,62 @@ test "both dialogs show the comment that would be left out, and who hasn't joine
   })
 }
 
+test "a pick only overrules the marks that disagree, and both dialogs list the other comments" {
+  play(() => {
+    team = with_draft()
+    team.mark(team.rae, 1, keep("Legal needs these exact words"))
+    team.mark(team.sam, 1, cut("Dull"))
+    team.mark(team.lee, 1, keep())
+    team.mark(team.rae, 3, cut())
+    lee = team.lee.open_tab("/projects/{team.id}")
+    picked = each("Lee", "Rae")
+    lee.click("Use this: {picked} on paragraph 1")
+    expect lee.texts(css(".overruled .who")) == ["Sam"]
+      and lee.count(css(".badge", text: "Overruled")) == 1
+    for button in ["Approve as it is", "Send round 1"] {
+      lee.click(button)
+      expect left_out(lee).join("|")
+        == if picked == "Lee" { "¶ 1|Rae|Legal needs these exact words" } else { "" }
+      lee.click("Go back")
+    }
+
+    lee.click("Send round 1")
+    lee.click("Send to Wren")
+    wren = team.wren.open_tab("/projects/{team.id}")
+    kept = if picked == "Lee" {
+      ""
+    } else {
+      "¶ 1|Keep|Legal needs these exact words|Anvils that last.|"
+    }
+
+    expect listed(wren).join("|") == "{kept}¶ 3|Cut|Free delivery."
+    expect wren.received_text().contains("Legal needs") == (picked == "Rae")
+    expect not wren.received_text().contains("Dull")
+  })
+}
+
+test "a comment on the pick's side is listed until the lead's own words overrule it" {
+  play(() => {
+    team = with_draft()
+    team.mark(team.rae, 2, cut("Dated"))
+    team.mark(team.sam, 2, cut("Legal objects"))
+    lee = team.lee.open_tab("/projects/{team.id}")
+    lee.click("Use this: Sam on paragraph 2")
+    lee.click("Send round 1")
+    expect left_out(lee) == ["¶ 2", "Rae", "Dated"]
+    lee.click("Go back")
+
+    lee.click("Use my own words for paragraph 2")
+    lee.click(css("input[value=change]"))
+    lee.type("Comment", "Say 1952")
+    lee.click("Settle on this")
+    expect lee.texts(css(".overruled .who")) == ["Rae", "Sam"]
+      and lee.count(css(".badge", text: "Overruled")) == 2
+    lee.click("Send round 1")
+    expect left_out(lee).is_empty() and listed(lee) == ["¶ 2", "Change", "Say 1952", "Since 1949."]
+  })
+}
+
 test "a comment that's left out while a dialog is open stops the lead's press, once" {
   play(() => {
     (opening, confirming, outcome) = each(
