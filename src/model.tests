@@ -71,12 +71,16 @@ fn ModelReview.outcome(self) -> Opinion? {
   if @is_pick_stale and agreed != @pick { none } else { @pick }
 }
 
+fn ModelReview.is_overruled(self, opinion: Opinion) -> Bool {
+  sent = @outcome() else return false
+  opinion != sent and not (opinion.is_keep() and sent.is_keep())
+}
+
 fn ModelReview.left_out(self) -> List<(Text, Instruction)> {
   sent = @outcome() else return []
-  if @pick is not none and not @is_pick_stale { return [] }
   @marking_order.filter_map(person => {
     opinion = try @marks[Int(person)]
-    if opinion is :fine or opinion == sent { return none }
+    if opinion is :fine or opinion == sent or @is_overruled(opinion) { return none }
     (Text(person.name), opinion.instruction())
   })
 }
@@ -199,6 +203,7 @@ fn expect_same(team: Cast, model: Model) {
   for index, name in ["Lee", "Rae", "Sam"] {
     shown = paragraph.debate.marks.first_where(mark => mark.reviewer == name)
     expect shown?.instruction == model.review.marks[index].map(it => it.instruction())
+    expect shown?.is_overruled == model.review.marks[index].map(it => model.review.is_overruled(it))
   }
 
   expect review.reviewers.map(it => it.is_finished) == model.review.finished[1..]
