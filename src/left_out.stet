@@ -1,5 +1,5 @@
-// Marks can agree though their comments differ, and a round then carries only one of those
-// comments. The lead is shown the rest before they end a review.
+// Marks can agree with each other, or with the lead's pick, though their comments differ. A round
+// has one instruction for each paragraph, so the lead is shown the rest before they end a review.
 import codec
 import json { Json }
 import sha256
@@ -17,10 +17,10 @@ pub fn find(db: State, ballots: [Ballot]) -> List<LeftOut> {
 
   var comments = List<LeftOut>()
   for index, ballot in ballots {
-    if ballot.pick is some(pick) and pick.is_current { continue }
     sent = ballot.outcome() else continue
     for id, instruction in ballot.marks {
       if instruction.comment.is_empty() or instruction.comment == sent.comment { continue }
+      if not instruction.agrees_with(sent) { continue }  // It's labeled as overruled.
       comments.push(LeftOut { paragraph: index + 1, author: account.name_of(db, id), instruction })
     }
   }
@@ -56,10 +56,12 @@ pub spec fn lists_all(comments: [LeftOut], db: State, ballots: [Ballot]) -> Bool
   is_whole and is_true
 }
 
-// Other words would be sent in its place, and no up-to-date pick has overruled it.
+// A keep or a cut would be sent with other words than its own. A change is its words, so one that
+// isn't sent has been overruled, as has any mark with another verdict.
 spec fn would_be_lost(mark: Instruction, ballot: Ballot) -> Bool {
   mark.comment != ""
-    and ballot.pick?.is_current != true
+    and mark.verdict is not :change
     and ballot.outcome() is some(sent)
+    and sent.verdict == mark.verdict
     and sent.comment != mark.comment
 }

@@ -48,7 +48,7 @@ pub view LeftOutList(comments: [LeftOut]) {
   <div class="card stack left-out">
     <hgroup>
       <h3>"{comments.size.with_noun("other comment", "other comments")} won't be sent"</h3>
-      <p>"Where marks agree, the list has only one of their comments."</p>
+      <p>"These weren't overruled, but the list has only one instruction for each paragraph."</p>
     </hgroup>
     <ol>
       for index, comment in comments key index {
