@@ -2,8 +2,8 @@
 import test_tabs { BrowserTab, css }
 import server/scenarios { wait }
 import ./answers { answers_on, declined, done, faithful }
-import ./ballot { change }
-import ./cast { careless, Cast, with_draft, with_round }
+import ./ballot { change, cut }
+import ./cast { careless, Cast, with_draft, with_round, with_team }
 import ./follow_up { outstanding_in }
 import ./follow_up_screen { shown }
 import ./main { play }
@@ -131,5 +131,25 @@ test "the writer is shown what will be outstanding, and may still post" {
       == "¶ 3|Cut|Still there, though answered done|Free delivery.|¶ 4|Keep|Was to be kept, but is reworded or gone|Order today."
     wren.click("Post draft 2")
     expect outstanding_in(team.draft(2).follow_up) == [(3, :still_there), (4, :missing)]
+  })
+}
+
+test "pasted spaces at the ends of lines change neither the forecast nor what's outstanding" {
+  play(() => {
+    team = with_team()
+    team.wren.send(team.posting("A.\n\nB.\n\nC."))
+    team.mark(team.rae, 3, cut())
+    team.lee.send(team.sending())
+    wren = open_editor(team)
+    wren.type("Copy", "\u{a0}\u{a0}A.\n\nB.\u{3000}\n\n\u{a0}\u{a0}C.")
+    wren.click("Mark the rest done")
+    expect shown(wren, ".forecast") == "¶ 3|Cut|Still there, though answered done|C."
+    wren.click("Post draft 2")
+    expect team.draft().paragraphs == ["A.", "B.", "C."]
+    expect outstanding_in(team.draft().follow_up) == [(3, :still_there)]
+    team.lee.send(team.sending_back([3]))
+
+    team.wren.send(team.posting("20\u{a0}kg"))
+    expect team.draft().paragraphs == ["20\u{a0}kg"]
   })
 }
