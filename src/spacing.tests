@@ -2,8 +2,10 @@
 // how much room the words take on a phone.
 import test_tabs { BoundingBox, BrowserTab, css }
 import server/scenarios { wait }
-import ./ballot { change }
-import ./cast { with_team }
+import ./answers { declined, done }
+import ./ballot { change, cut }
+import ./cast { bring_in, Cast, start_project, with_team }
+import ./drafts { NewDraft }
 import ./main { play }
 
 with scenarios, test_tabs
@@ -41,4 +43,80 @@ fn is_first_taller(tab: BrowserTab, selector: Str) -> Bool {
   expect not tab.overflows_horizontally(css("html, .details"))
   [first, second] = tab.bounding_boxes(css(selector)) else panic("there are two")
   first.height > second.height
+}
+
+// Each innermost element that shows the words, whatever its tag or class.
+fn look(edit found: List<(Text, BoundingBox)>, tab: BrowserTab, place: Str, within: Str = "body") {
+  expect not tab.overflows_horizontally(css("html, .details"))
+  for box in tab.bounding_boxes(css("{within} :not(:has(:not(b)))", showing: "Mind")) {
+    found.push((place, box))
+  }
+}
+
+// Takes a project through every screen, with `gap` in all of its copy, comments, answers and notes.
+fn tour(people: Cast, gap: Str) -> List<(Text, BoundingBox)> {
+  team = Cast { ..people, id: start_project(people.wren) }
+  bring_in(team.wren, team.id, team.lee, "Lee")
+  bring_in(team.lee, team.id, team.rae, "Rae")
+  words: Text = "Mind{gap}that"
+  text: Text = "{words} one\n\n{words} two"
+  team.wren.send(team.posting_draft(NewDraft { text, note: words, due: none }))
+  team.mark(team.lee, 2, cut(words))
+  team.mark(team.rae, 2, cut("{words} too"))
+  team.lee.send(team.settling(1, change(words)))
+  var found = List<(Text, BoundingBox)>()
+
+  rae = on_phone(team.rae.open_tab("/projects/{team.id}"))
+  look(edit found, rae, "the marks")
+  rae.click("Agree with Lee on paragraph 2")
+  look(edit found, rae, "the comment to replace", within: "dialog")
+  rae.press("escape")
+  rae.click("Change paragraph 1")
+  rae.paste("Comment", words)
+  wait(5s)
+  rae.reload()
+  look(edit found, rae, "an unsaved comment")
+  rae.close()
+
+  lee = on_phone(team.lee.open_tab("/projects/{team.id}"))
+  for button in ["Approve as it is", "Send round 1"] {
+    lee.click(button)
+    look(edit found, lee, button, within: "dialog")
+    lee.click("Go back")
+  }
+
+  team.lee.send(team.sending())
+  team.wren.send(team.answering("{text}\n\n{words} three", [done(1, words, 1), declined(2, words)]))
+  lee.reload()
+  for pane in ["Text and marks", "Answers", "Changes since draft 1"] {
+    lee.click(pane)
+    look(edit found, lee, pane)
+  }
+
+  lee.click("Send back, free")
+  look(edit found, lee, "the send-back dialog", within: "dialog")
+  lee.close()
+
+  team.lee.send(team.sending_back([1]))
+  wren = on_phone(team.wren.open_tab("/projects/{team.id}/write"))
+  look(edit found, wren, "the writer's form")
+  wren.close()
+  found
+}
+
+test "wherever copy, a comment, an answer or a note is shown, a wider gap takes more room" {
+  set_time_limit(5m)
+  play(() => {
+    people = with_team()
+    narrow = tour(people, " ")
+    wide = tour(people, each(" ".repeat(120), "\t".repeat(20)))
+    expect wide.map(it => it.0) == narrow.map(it => it.0)
+    var collapsed = List<Text>()
+    for index, (place, box) in wide {
+      was = narrow[index].1
+      if box.width * box.height <= was.width * was.height { collapsed.push(place) }
+    }
+
+    expect collapsed == []
+  })
 }
