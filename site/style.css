@@ -17,11 +17,13 @@ h2 { font-family: var(--font-heading); font-size: 1.4rem; outline: none }
 p { margin-block: 0 }
 .alert { max-width: none }
 .columns.top { align-items: start }
-.comment { white-space: pre-line }
 .changes, .copy-field { font: 1.15rem/1.6 var(--font-copy) }
 .copy-field { min-height: 18rem; max-height: none }
 .approval, .with-buttons { flex-wrap: wrap; align-items: center }
 .short-form { max-width: 38rem }
+
+/* What people write is shown with its spaces. The last two are Stet's questions and unsaved drafts. */
+.copy, .quoted, .excerpt, .comment, .confirm p, .draft dd { white-space: break-spaces }
 
 .sign-in { width: 100%; max-width: 24rem; margin-inline: auto }
 .signed-out { visibility: hidden }

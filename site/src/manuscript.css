@@ -11,7 +11,7 @@ li {
 
 li + li { border-block-start: 1px solid var(--border) }
 .numeral { color: var(--muted-foreground); font: 600 0.9rem/1.85rem var(--font-sans); text-align: center }
-.copy { max-width: 42rem; padding-inline-end: 1rem; font: 1.2rem/1.85rem var(--font-copy); white-space: pre-line }
+.copy { max-width: 42rem; padding-inline-end: 1rem; font: 1.2rem/1.85rem var(--font-copy) }
 .margin { display: grid; gap: 0.6rem; align-content: start }
 .struck .copy { color: var(--muted-foreground); text-decoration: line-through 1px var(--cut) }
 .unsettled { background: light-dark(#fff8e8, #2b2416); box-shadow: inset 3px 0 var(--change) }

@@ -10,7 +10,6 @@ li > div { display: grid; gap: 0.3rem; max-width: 46rem }
   border-inline-start: 2px solid var(--border);
   color: var(--muted-foreground);
   font: 1rem/1.5 var(--font-copy);
-  white-space: pre-line;
 }
 
 .left-out { border-color: var(--change) }
