@@ -2,8 +2,9 @@
 import test_tabs { BrowserTab, css }
 import server/scenarios { wait }
 import ./ballot { change, cut }
-import ./cast { Cast, with_draft }
+import ./cast { careless, Cast, with_careless_draft, with_draft, with_round }
 import ./main { play }
+import ./sending_screen { is_in_view, windows }
 
 with scenarios, test_tabs
 
@@ -58,5 +59,154 @@ test "a reviewer is warned of an unsaved comment before they finish, and not onc
     wait(1s)
     rae.click("I have more to add")
     expect not has_rae_finished(team)
+  })
+}
+
+// What the lead does with one form.
+table Typing    | is_unsaved: Bool {
+  nothing       | false
+  opens         | false
+  types         | true
+  erases        | false
+  types_spaces  | false
+  changes_radio | false
+  saves         | false
+  cancels       | false
+  is_refused    | true
+}
+
+// Somewhere to look before pressing, none of which is a reload.
+type Detour = stays | other_pane | other_screen | earlier_draft
+
+data Plan { marks: (Typing, Typing), own_words: Typing, detour: Detour }
+
+fn act(tab: BrowserTab, paragraph: Int, is_own_words: Bool, typing: Typing) {
+  if typing is :nothing { return }
+  opening = if is_own_words { "Use my own words for" } else { "Change" }
+  form: Text =
+    "#paragraph-{paragraph} {if is_own_words { ".margin > form" } else { ".margin > div form" }}"
+  field = css("{form} textarea")
+  tab.click("{opening} paragraph {paragraph}")
+  saved = tab.value(field)
+  if typing is :types | :erases | :cancels | :is_refused { tab.type(field, "My words") }
+  match typing {
+    :erases => tab.type(field, saved)
+    :types_spaces => tab.type(field, "{saved} \n")
+    :changes_radio => tab.click(css("{form} input[value=cut]"))
+    :saves => {
+      tab.type(field, "Warmer")
+      tab.click(css("{form} button.primary"))
+    }
+    :cancels => tab.click(css("{form} button", text: "Cancel"))
+    :is_refused => {
+      tab.paste(field, "x".repeat(1_001))
+      tab.click(css("{form} button.primary"))
+    }
+    else => {}
+  }
+
+  wait(1s)
+}
+
+// The lead has saved a comment on paragraph 1, and none on paragraph 2, where they may also word a
+// pick. Rae's mark there is the one that they'd save, so it stays settled.
+fn expect_warnings(plan: Plan) {
+  play(() => {
+    team = with_careless_draft()
+    team.mark(team.lee, 1, change("Bolder"))
+    team.mark(team.rae, 2, change("Warmer"))
+    lee = team.lee.open_tab("/projects/{team.id}")
+    act(lee, 1, false, plan.marks.0)
+    act(lee, 2, false, plan.marks.1)
+    act(lee, 2, true, plan.own_words)
+    clicks: List<Text> = match plan.detour {
+      :stays => []
+      :other_pane => ["Answers", "Text and marks"]
+      :other_screen => ["Team", "Draft"]
+      :earlier_draft => ["Changes since draft 1", "Look back at draft 1", "Go to the latest draft"]
+    }
+
+    for link in clicks { lee.click(link) }
+    expected: List<Text> = match (
+      plan.marks.0.is_unsaved,
+      plan.marks.1.is_unsaved or plan.own_words.is_unsaved,
+    ) {
+      (true, true) => [warning("paragraphs 1 and 2")]
+      (true, false) => [warning("paragraph 1")]
+      (false, true) => [warning("paragraph 2")]
+      (false, false) => []
+    }
+
+    for button in ["Send round 2", "Approve as it is", "Send back, free"] {
+      lee.click(button)
+      expect lee.texts(css("dialog p", showing: "unsaved")) == expected
+      lee.click("Go back")
+    }
+  })
+}
+
+test "each dialog names just the paragraphs with words that are neither saved nor canceled" (
+  plan: Plan,
+) {
+  set_time_limit(5m)
+  expect_warnings(plan)
+}
+
+test "that holds for each way of leaving each form" {
+  set_time_limit(5m)
+  (typing, detour) = (Typing.all[each(0..Typing.all.size)], each(Detour.stays, Detour.other_screen))
+  expect_warnings(Plan { marks: (typing, :nothing), own_words: typing, detour })
+}
+
+test "words that were discarded, or were for an earlier draft, bring no warning" {
+  play(() => {
+    team = with_draft()
+    rae = team.rae.open_tab("/projects/{team.id}")
+    rae.click("Change paragraph 2")
+    rae.type("Comment", "It was 1952")
+    if each(true, false) {
+      for button in ["Team", "Draft", "Discard"] { rae.click(button) }
+    } else {
+      team.wren.send(team.posting(careless))
+      wait(5s)
+      rae.click("Read draft 2")
+    }
+
+    wait(5s)
+    rae.click(finishing)
+    expect has_rae_finished(team)
+  })
+}
+
+test "the warning stays in view with the cost and the buttons, however many paragraphs it names" {
+  set_time_limit(5m)
+  play(() => {
+    team = with_round()
+    count = each(1, 40)
+    team.wren.send(team.posting("Free delivery.\n\n".repeat(40)))
+    team.mark(team.rae, 1, cut("Dated"))
+    team.mark(team.sam, 1, cut("Dull"))
+    lee = team.lee.open_tab("/projects/{team.id}")
+    for paragraph in 1..=count {
+      lee.click("Change paragraph {paragraph}")
+      lee.paste(css("#paragraph-{paragraph} textarea"), "Bolder")
+    }
+
+    dialogs = [
+      ("Send back, free", "Send back to Wren"),
+      ("Send round 2", "Send to Wren"),
+      ("Approve as it is", "Approve"),
+    ]
+    for window in windows + [(390, 700)] {
+      lee.resize(window.0, window.1)
+      for (opening, accept) in dialogs {
+        lee.click(opening)
+        for target in [css("dialog p", showing: "unsaved"), css(".cost"), accept, "Go back"] {
+          expect is_in_view(lee, target, window)
+        }
+
+        lee.click("Go back")
+      }
+    }
   })
 }
