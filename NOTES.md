@@ -68,7 +68,7 @@ A role belongs to one project, so someone can write for one and review another.
 - The send and approve dialogs list the outstanding items, and say that going on drops any that aren't asked for afresh. They block neither.
 - The lead may send an open draft back with one or more of its outstanding items, however many rounds are left and whatever is unsettled. The writer gets the old text and the instruction as first sent, with no new words, and sees them while writing. The history and the draft show it, with who sent it back and when.
 - The send-back dialog says how many marks will go unsent, counting every reviewer's keeps, changes and cuts but not picks. If that number changes while it's open, the next press is stopped.
-- The send, approve and send-back dialogs name each paragraph where the lead has typed a comment or their own words, and neither saved nor canceled them, and say that those won't be sent. A reviewer is asked likewise before they finish. Either may go on, or go back to their words.
+- The send, approve and send-back dialogs name each paragraph where the lead has typed a comment or their own words, and neither saved nor canceled them, and say that those won't be sent. A reviewer is asked likewise before they finish. Either may go on, or go back to their words. A form that's only been opened, switched between keep, change and cut, or given spaces at its ends has no unsaved words.
 - Those three dialogs keep that warning, their cost and their buttons in view, however long their lists are.
 - If a new draft arrives while someone has the last one open, they're told, and have to press to read it.
 - A due date can't be in the past when it's set. It's only a reminder, and nothing closes when it passes.

@@ -10,7 +10,6 @@ import ../../src/drafts { SentRound, ShownDraft }
 import ../../src/follow_up { FollowUp }
 import ../../src/projects { Overview }
 import ../../src/reviews { Review }
-import ../../src/send_backs { Returning }
 import ./allowance { price }
 import ./manuscript { PlainSheet }
 import ./points { AnswersCard, count_items, outstanding_in }
@@ -42,7 +41,7 @@ pub view DraftPanes(project: Overview, draft: ShownDraft, review: Review?) {
     <OutstandingBar
       project={project}
       followed={followed}
-      returning={if @may_send_back { review?.returning } else { none }}
+      review={if @may_send_back { review } else { none }}
       on.show={@chosen = :answers}
     />
   }
@@ -106,8 +105,8 @@ pub view DraftPanes(project: Overview, draft: ShownDraft, review: Review?) {
   </tabs.Panel>
 }
 
-// `returning` is none unless this person may send the draft back.
-view OutstandingBar(project: Overview, followed: FollowUp, returning: Returning?, on.show) {
+// `review` is none unless this person may send the draft back.
+view OutstandingBar(project: Overview, followed: FollowUp, review: Review?, on.show) {
   var is_asking = false
   live count = outstanding_in(followed).size
 
@@ -120,18 +119,18 @@ view OutstandingBar(project: Overview, followed: FollowUp, returning: Returning?
     <b>"{count_items(@count)} from round {followed.round}"</b>
     <div class="row end">
       <button class="small" on.click={on.show()}>"See which"</button>
-      if returning is not none {
+      if review is not none {
         <button class="small" on.click={@is_asking = true}>
           <Icon name={icons.undo_2}/>"Send back, free"
         </button>
       }
     </div>
   </div>
-  if @is_asking and returning is some(shown) {
+  if @is_asking and review is some(shown) {
     <SendBackDialog
       project={project}
       followed={followed}
-      returning={shown}
+      review={shown}
       on.close={@is_asking = false}
     />
   }

@@ -1,8 +1,10 @@
 .ending { width: 42rem }
+.unsaved { font-weight: 600 }
 
 @media screen {
   .ending[open], form { display: flex; flex-direction: column; min-height: 0 }
   form, .cost { gap: 0.75rem }
+  .unsaved { flex: none; max-height: 30dvh; overflow-y: auto }
   footer { padding: 0; border: 0 }
 
   /* The padding leaves room for focus rings, which a box that scrolls would clip. */

@@ -4,6 +4,7 @@ import drafts
 import editing { Draft }
 import icons { Icon }
 import ../../src/ballot { Comment, Instruction, Verdict }
+import ./unsaved_words { NewWords }
 
 pub table verdict_title(verdict: Verdict) -> Str {
   :keep   => "Keep"
@@ -67,13 +68,14 @@ pub view InstructionForm(
     </div>
     <div>
       <textarea
-        aria-label="Comment"
+        aria-label={unsaved_words.field_label}
         placeholder="What should the writer know?"
         value={edit @draft.comment}
         autofocus
       ></textarea>
     </div>
     <drafts.Autosave name={name}/>
+    if unsaved_words.are_new(@draft.comment.text(), comment) { <NewWords form_name={name}/> }
     <div class="row">
       <button class="primary small">{save_label}</button>
       <button

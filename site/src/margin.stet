@@ -6,6 +6,7 @@ import ../../src/reviews { Debate, Place, ReviewedParagraph }
 import ./decisions { deciding_on }
 import ./instructions { InstructionForm, VerdictLabel }
 import ./my_mark { MyMark }
+import ./unsaved_words
 
 // What this person can do to the draft that's shown.
 pub type Mode = reading | marking | leading
@@ -122,7 +123,7 @@ view OwnWords(place: Place, paragraph: ReviewedParagraph, asked: Instruction??, 
   )
 
   <InstructionForm
-    name="pick on draft {place.draft}, paragraph {place.paragraph}"
+    name={unsaved_words.pick_form(place)}
     verdict={@start?.verdict else :change}
     comment={@start?.comment else ""}
     save_label="Settle on this"

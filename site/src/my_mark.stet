@@ -4,6 +4,7 @@ import ../../src/ballot { Instruction, Verdict }
 import ../../src/reviews { Place }
 import ./decisions { deciding_on }
 import ./instructions { InstructionForm, verdict_title, VerdictIcon }
+import ./unsaved_words
 
 // `asked` is the mark that they last asked for on this screen, where some(none) is an Unmark.
 pub view MyMark(place: Place, mine: Instruction?, edit asked: Instruction??) {
@@ -27,7 +28,7 @@ pub view MyMark(place: Place, mine: Instruction?, edit asked: Instruction??) {
 
   if @writing is some(verdict) {
     <InstructionForm
-      name="mark on draft {place.draft}, paragraph {place.paragraph}"
+      name={unsaved_words.mark_form(place)}
       verdict={verdict}
       comment={@comment}
       save_label="Save my mark"

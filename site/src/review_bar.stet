@@ -1,13 +1,31 @@
 // Stays in view above a draft that's open, and says what stands between it and the writer.
 import icons { Icon }
+import widgets/dialog
 import ../../src/drafts { ShownDraft }
 import ../../src/projects { Overview }
 import ../../src/reviews { Review }
 import ./sending { EndingButtons }
+import ./unsaved_words
 
 pub view ReviewBar(project: Overview, draft: ShownDraft, review: Review) {
   live unsettled = review.paragraphs.filter(it => it.outcome is none).map(it => it.number)
   live is_finished = review.reviewers.any(it => it.id == review.my_id and it.is_finished)
+
+  fn set_finished(is_finishing: Bool) {
+    unsaved = unsaved_words.paragraphs(project.id, review)
+    if is_finishing and not unsaved.is_empty() {
+      if not await dialog.confirm(
+        "Finish reviewing?",
+        unsaved_words.warning(unsaved),
+        accept: "Finish anyway",
+        decline: "Go back",
+      ) {
+        return
+      }
+    }
+
+    await Server.reviews.set_finished(project.id, draft.number, is_finishing)
+  }
 
   <div class="card row review-bar">
     if @unsettled.is_empty() {
@@ -30,7 +48,7 @@ pub view ReviewBar(project: Overview, draft: ShownDraft, review: Review) {
       } else {
         <button
           class.primary={not @is_finished}
-          on.click={await Server.reviews.set_finished(project.id, draft.number, not @is_finished)}
+          on.click={await set_finished(not @is_finished)}
         >
           if @is_finished { "I have more to add" } else { "I've finished reviewing" }
         </button>

@@ -10,6 +10,7 @@ import ./decisions { deciding_on, never_own }
 import ./ending_dialog { EndingDialog }
 import ./points { count_items, DroppedList, outstanding_in }
 import ./round_list { ItemList, LeftOutList, RoundList }
+import ./unsaved_words
 
 type Ending = sending | approving
 
@@ -62,6 +63,7 @@ view SendDialog(project: Overview, draft: ShownDraft, review: Review, is_settled
   <EndingDialog
     label="Check this round"
     accept="Send to {project.writer}"
+    unsaved={unsaved_words.paragraphs(project.id, review)}
     is_ready={is_settled}
     on.accept={await @decision.press(seen => await Server.rounds.send(seen))}
     on.close={on.close()}
@@ -99,6 +101,7 @@ view ApproveDialog(project: Overview, draft: ShownDraft, review: Review, on.clos
   <EndingDialog
     label="Approve this draft"
     accept="Approve"
+    unsaved={unsaved_words.paragraphs(project.id, review)}
     on.accept={await @decision.press(seen => await Server.rounds.approve(seen))}
     on.close={on.close()}
   >

@@ -3,15 +3,18 @@ import locale
 import ../../src/drafts { ShownSendBack }
 import ../../src/follow_up { FollowUp }
 import ../../src/projects { Overview }
-import ../../src/send_backs { Returning }
+import ../../src/reviews { Review }
+import ../../src/send_backs
 import ./decisions { deciding_on, never_own }
 import ./ending_dialog { EndingDialog }
 import ./points { Aftermath, outstanding_in }
 import ./round_list { ItemRow, Rows }
+import ./unsaved_words
 
-pub view SendBackDialog(project: Overview, followed: FollowUp, returning: Returning, on.close) {
+pub view SendBackDialog(project: Overview, followed: FollowUp, review: Review, on.close) {
+  live returning = review.returning
   var chosen: List<Int> = []
-  live decision = deciding_on(returning, never_own)
+  live decision = deciding_on(@returning, never_own)
   live unmet = outstanding_in(followed)
   live has_all = @chosen.size == @unmet.size
 
@@ -23,12 +26,13 @@ pub view SendBackDialog(project: Overview, followed: FollowUp, returning: Return
   <EndingDialog
     label="Send this draft back"
     accept="Send back to {project.writer}"
+    unsaved={unsaved_words.paragraphs(project.id, review)}
     is_ready={not @chosen.is_empty()}
     on.accept={await @decision.press(seen => await Server.send_backs.send(seen, @chosen.sorted()))}
     on.close={on.close()}
   >
     <hgroup>
-      <h2 tabindex="-1" autofocus>"Send draft {returning.draft} back?"</h2>
+      <h2 tabindex="-1" autofocus>"Send draft {@returning.draft} back?"</h2>
       <p>
         "{project.writer} gets just the items that you choose, as they were sent in round {followed.round}. This closes the draft for good."
       </p>
@@ -61,7 +65,7 @@ pub view SendBackDialog(project: Overview, followed: FollowUp, returning: Return
     view cost() {
       <p>
         <b>"This uses no round, and costs nothing."</b>
-        " {returning.unsent_marks.with_noun("mark", "marks")} will go unsent, and the next draft starts unmarked."
+        " {@returning.unsent_marks.with_noun("mark", "marks")} will go unsent, and the next draft starts unmarked."
       </p>
     }
   </EndingDialog>
