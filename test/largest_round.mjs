@@ -1,7 +1,8 @@
 #!/usr/bin/env node
 // Takes the largest review that the limits allow through the built server: 12 reviewers disagree
 // about each of 200 paragraphs, in comments of 1,000 characters of up to four bytes each. Then
-// they agree about the next draft in different words, which leaves out the most comments.
+// they agree about the next draft in different words, and the lead picks none of those, which
+// leaves out the most comments.
 import assert from "node:assert/strict";
 import { join, server } from "./support/server.mjs";
 
@@ -45,8 +46,13 @@ for (const item of round.items) assert.deepEqual(item.instruction, markBy(item.p
 
 const done = round.items.map(({ paragraph }) => ({ paragraph, reply: { done: {} } }));
 await postAndMark(2, "cut", { round: 1, answers: done });
+const agreed = await lead("reviews/get", { project_id });
+assert.equal(agreed.left_out.length, 11 * 200);
+for (const { number, debate } of agreed.paragraphs) {
+  await lead("reviews/settle", { place: place(2, number), seen: debate, instruction: { verdict: "cut", comment: "" } });
+}
 const { left_out, outgoing } = await lead("reviews/get", { project_id });
-assert.equal(left_out.length, 11 * 200);
+assert.equal(left_out.length, 12 * 200);
 await lead("rounds/send", { seen: outgoing });
 assert.deepEqual((await writer("drafts/get", { project_id })).round.items, outgoing.items);
 server.kill();
