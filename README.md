@@ -10,7 +10,9 @@ Both need Node 22.15 or later. To try it, create an account with the code that's
 ## For clients
 **The app can't know whose an account is.** It only knows that they can read mail at its address. The writer invites the first lead, so that could be a second account of the writer's, and every reviewer can read every comment. When you become the lead, check the addresses on the team screen. Remove any reviewer, and withdraw any invitation, that you don't know.
 
-**The app only compares text.** It looks for each paragraph's exact words in the new draft, wherever they stand, and can't tell whether a change does what was asked. A change or a cut that's answered done stops being outstanding once one character differs, and a paragraph that was to be kept becomes outstanding for as little. So read the changes yourself.
+**The app only compares text.** It looks for each paragraph's exact words in the new draft, wherever they stand, and can't tell whether a change does what was asked. A change or a cut that's answered done stops being outstanding once one character differs, and a paragraph that was to be kept becomes outstanding for as little. So read the changes yourself. Spaces at the ends of a line are dropped when a draft is posted. But a draft that an earlier release saved can still have no-break or wide spaces there. It stays as saved and is compared as saved, so its paragraph won't match the same words in a later draft.
+
+**Save a comment before you go on.** Sending, approving, sending back and finishing each warn you of words that you've typed on that screen and haven't saved. They may miss words from before a reload, or on another screen.
 
 The writer can ask for another reviewer to take over from you. You're mailed, and have 168 hours to refuse.
 
@@ -39,8 +41,8 @@ These also cover any mutation that's added later, and are checked again as each 
 ### For today's queries and mutations
 A new one would need claims of its own. "Confirmed" means that the person's page told the server that it had shown this. They may not have read it.
 - A sent round has just the list, the number and the fee that the lead confirmed. Everyone is later shown that same list, number and fee with the draft. That list has each instruction once, in order and under its own paragraph, and leaves out only a keep without a comment.
-- Where marks agree but their comments differ, the lead is given a list of just the comments that won't be sent, each with its paragraph and author. It skips any paragraph that has an up-to-date pick, even if a comment there is on the pick's side. A send or an approval has to confirm that list by its SHA-256 digest. That a changed list has a different digest is only tested.
-- A draft is shown with the latest round before it: each old paragraph, its instruction as it was sent, and its answer. An item is outstanding exactly when NOTES.md says so, going by the paragraphs as they were saved. A sent-back draft is shown with the items that the lead chose. Turning the writer's text into those paragraphs is only tested, and so is looking up an item's answer, which says whether it was declined.
+- On a paragraph that's agreed or settled, each saved comment has its words sent, is given to the page as overruled, or is in a list of comments that won't be sent. That list has just the keeps and cuts that agree with the paragraph's instruction but have other words, each with its paragraph and author, whether or not there's a pick. That a mark is only called overruled if it disagrees is only tested. A send or an approval has to confirm that list by its SHA-256 digest. That a changed list has a different digest is only tested.
+- A draft is shown with the latest round before it: each old paragraph, its instruction as it was sent, and its answer. An item is outstanding exactly when NOTES.md says so, going by the paragraphs as they were saved. A sent-back draft is shown with the items that the lead chose. Turning the writer's text into those paragraphs, which drops the spaces at the ends of its lines, is only tested, and so is looking up an item's answer, which says whether it was declined.
 - A pick is only saved if the lead confirmed every mark on the paragraph, and someone only joins on the terms that they confirmed.
 - Everyone on a project can get its overview, and nobody else can. It has the saved terms and the included rounds that are left. The history has every draft, with its round's number and fee.
 - Each line in a list of projects matches a start, a post, a step of a review, a round, a send-back or an approval that's saved for that project, with its time and that person's current name. The list has the latest instant first, equal instants by title, and projects with no line last. That a line is the latest, that no line or project is missing, and the local times that the page shows are only tested.
@@ -71,6 +73,9 @@ These proofs say nothing of the codes and links that are mailed for accounts, or
 - That projects from before there were lines of activity show their latest post, round, send-back or approval. test/earlier_activity.mjs starts on data that such a release saved.
 - That reviewers are shown the right marks, outcomes and finishes, that each person's line is the latest that they may see, and that the history says what became of each draft. src/model.tests compares generated reviews with a plain model.
 - That the page shows people what they confirm, and everything else on the page, including its figures, that a new draft waits to be opened, and that unsaved comments and answers are kept. The writer's forecast of what will be outstanding uses the proved comparison, but what the form gives it is only tested.
+- That a change which the page has shown stops the next press, once. src/stopped_presses.tests puts a sign-in, an outage, a restart, another save or a long pause in between.
+- That the warning names just the paragraphs with unsaved words, and stays in view on a phone.
+- That copy, comments, answers and notes are shown with their spaces and tabs. src/spacing.tests measures them in Chromium.
 - That the right people are mailed, including a lead whom the writer asks to replace, and that a disabled account isn't.
 - That the routes for accounts don't tell the writer about marks, and that strangers and removed reviewers get nothing else of a project.
 - The limits on paragraphs, reviewers and invitations, and that requests and hand-overs count toward the last.
@@ -80,7 +85,7 @@ These proofs say nothing of the codes and links that are mailed for accounts, or
 ## Reading the code
 Start with src/ballot.stet, which decides what a disagreement is, and share/outstanding.stet, which decides what's outstanding. src/state.stet has the saved data and names its rules, src/rules.stet spells those out, and src/access.stet says who may do what. src/activity.stet finds each person's line for a project. The page is in site/src/, and starts at app.stet.
 
-The page uses Stet's look, dialogs, toasts, tabs, data table and diff view. It leaves out extra/sortable and extra/panes, since a draft is edited as one text and its screens scroll as a page, and the combobox, since suggesting people to invite would show who has an account. An answer names its paragraph by number, and not from a list, since 200 answers would each list 200 paragraphs.
+The page uses Stet's look, dialogs, toasts, tabs, data table and diff view. It leaves out extra/sortable and extra/panes, since a draft is edited as one text and its screens scroll as a page, and the combobox, since suggesting people to invite would show who has an account. It has its own `deciding_on`, in site/src/decisions.stet, since Stet's forgets a change that arrives with a sign-in or another save, or that's ten minutes old. An answer names its paragraph by number, and not from a list, since 200 answers would each list 200 paragraphs.
 
 ## Putting it online
 Stet's pages are experimental.
