@@ -18,7 +18,7 @@ const why = "has changed since you opened it"
 fn end_session(tab: BrowserTab, edit device: TestClient) {
   changing = Server.account.change_password("a-password", "a-password")
   device = device.with_login(device.post_call(changing))
-  expect becomes_true(1m, () => tab.is_visible("Your session has ended."))
+  expect becomes_true(1m, () => tab.is_visible("Forgot your password?"))
 }
 
 fn sign_in_again(tab: BrowserTab, name: Str) {
@@ -62,13 +62,23 @@ test "terms that get worse while an invitee is signed out stop their next press,
     lee = signed_in("Lee").open_tab("/", browser: "laptop")
     expect lee.is_visible("Acme has 3 revision rounds included, then pays $50.00 a round.")
     end_session(lee, edit phone)
-    worse = Terms { included_rounds: 0, extra_fee: 500 }
-    _ = wren.send(Server.projects.change_terms(id, Edit.of(terms, worse)))
-    sign_in_again(lee, "Lee")
 
-    lee.click("Accept")
-    expect phone.send(Server.projects.list()).is_empty() and lee.has_text(css("body"), why)
-    expect lee.is_visible("Acme has 0 revision rounds included, then pays $500.00 a round.")
+    // A list that the server drew, and that nobody has touched, reloads by itself at this point.
+    if each(false, true) { lee.reload() }
+    worse = Terms { included_rounds: 0, extra_fee: 500 }
+    is_worse = each(true, false)
+    if is_worse {
+      _ = wren.send(Server.projects.change_terms(id, Edit.of(terms, worse)))
+    }
+
+    sign_in_again(lee, "Lee")
+    if is_worse {
+      lee.click("Accept")
+      expect phone.send(Server.projects.list()).is_empty() and lee.has_text(css("body"), why)
+      expect lee.is_visible("Acme has 0 revision rounds included, then pays $500.00 a round.")
+      if each(false, true) { lee.reload() }
+    }
+
     lee.click("Accept")
     expect phone.send(Server.projects.get(id)).role == :lead
   })
