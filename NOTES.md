@@ -52,7 +52,7 @@ A role belongs to one project, so someone can write for one and review another.
 - The lead marks paragraphs like any reviewer, and their mark has no special weight. To settle one, they pick a mark or write their own instruction, and may do that even where nobody disagrees. A pick only overrules the marks that disagree with it.
 - If a paragraph's marks change while the lead is writing their own instruction, their first press to save it is stopped. "Use this" isn't stopped once the change is on their screen, however briefly.
 - A press is also stopped by a change to the invitation or the request for a new lead that's shown, to the reviewer's own mark on another screen, or to the project's stage while the writer is writing.
-- A stop comes once, and says why. It comes even if the change was undone, unless the page never showed it. Opening a screen, a dialog or the lead's form again starts afresh, and so does an invitation that leaves the list and comes back.
+- A stop comes once, and says why. It comes even if the change was undone, unless the page never showed it. Opening a screen, a dialog or the lead's form again starts afresh. But a tab remembers an invitation's terms, even through a reload or its being withdrawn and sent again.
 - If a settled paragraph's marks change, the lead has to settle it again, unless the new mark is the same as the pick, or the marks now agree, and would send just that instruction by themselves.
 - The writer's list doesn't say whose words they were, and leaves out paragraphs that are kept without comment.
 - The send dialog lists, apart from the round, each comment that won't be sent, with its paragraph and author. It skips a paragraph that's still unsettled, a mark that's overruled, and a comment whose words are being sent for that paragraph. The approve dialog shows both lists. If either changes while a dialog is open, the next press is stopped.

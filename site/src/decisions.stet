@@ -18,6 +18,9 @@ pub helper deciding_on<T: Owned + Copy + Equal>(shown: T, is_own: fn(T, T) -> Bo
     @latest = shown
   }
 
+  // For a change from before the view appeared.
+  pub fn stop_next_press() { @is_unread = true }
+
   pub fn press(save: fn(Seen<T>) fails CallError) {
     await save(seen_or_stop()) catch error { await refuse(error) }
   }

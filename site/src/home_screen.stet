@@ -73,6 +73,24 @@ view OfferCard(offer: Offer) {
   live decision = deciding_on(offer, never_own)
   live task_name = if offer.is_to_lead { "lead the review of" } else { "review" }
   live rounds = offer.terms.included_rounds.with_noun("revision round", "revision rounds")
+  live storage_key = "offer {offer.project_id}"
+  live deal = "{offer.is_to_lead} {offer.terms.included_rounds} {offer.terms.extra_fee}"
+
+  // A list that nobody has touched reloads when its session ends. So the tab keeps the deal as it
+  // was first shown, or as it was at the last press.
+  task recall {
+    match Storage.get(:session, @storage_key) {
+      some(shown) => if shown != @deal { @decision.stop_next_press() }
+      none => remember()
+    }
+  }
+
+  fn remember() { _ = Storage.set(:session, @storage_key, @deal) }
+
+  fn accept() {
+    remember()
+    await @decision.press(seen => await Server.invitations.accept(seen))
+  }
 
   <article class="card row offer">
     <hgroup>
@@ -85,12 +103,7 @@ view OfferCard(offer: Offer) {
       <button class="ghost" on.click={await Server.invitations.decline(offer.project_id)}>
         "Decline"
       </button>
-      <button
-        class="primary"
-        on.click={await @decision.press(seen => await Server.invitations.accept(seen))}
-      >
-        "Accept"
-      </button>
+      <button class="primary" on.click={await accept()}>"Accept"</button>
     </div>
   </article>
 }
