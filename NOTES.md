@@ -42,7 +42,7 @@ A role belongs to one project, so someone can write for one and review another.
 - Nothing else is activity, and nor is a save that changes nothing, such as the same mark or a second finish. Renewing a pick that's out of date is a change.
 - The most recently active project comes first, below any invitations. That goes by the instant, and not by the minute that's shown. Equal times go by title, whatever its case.
 - A project from before there were lines shows its latest post, round, send-back or approval until something new happens. With none of those, it has no line, and comes last.
-- Blank lines separate paragraphs, and every kind of space is dropped from both ends of each line, even one that has no width. Those inside a line stay. A draft has up to 200 of them, and 100,000 characters. A comment has up to 1,000.
+- Blank lines separate paragraphs, and every kind of space is dropped from both ends of each line, even one that has no width. Those inside a line stay. A draft has up to 200 paragraphs, and 100,000 characters. A comment has up to 1,000.
 - Wherever copy, a comment, an answer or a note is shown, its spaces and tabs are as saved, and long lines wrap. The writer's form quotes only as much of a paragraph as fits on one line in its forecast, and under "Now in paragraph".
 - A change needs a comment, and a keep or a cut doesn't. A comment that's only spaces counts as none.
 - A comment, a draft or an answer that's typed and not saved stays on that device for its author, even after they sign out.

@@ -248,23 +248,22 @@ fn trimmed(instruction: Instruction) -> Instruction {
 // Where a paragraph is settled, each saved comment's words would be sent, or its mark is labeled as
 // overruled, or it's in the list that the lead confirms.
 spec fn accounts_for_all(review: Review, db: State, ballots: [Ballot]) -> Bool {
-  review.paragraphs.size == ballots.size
-    and every index in 0..ballots.size {
-      every id, mark in ballots[index].marks {
-        is_lost = ballots[index].outcome() is some(sent) and sent.comment != mark.comment
-        is_labeled = any shown in review.paragraphs[index].debate.marks {
-          shown.reviewer_id == id and shown.instruction == mark and shown.is_overruled
-        }
-
-        is_listed = any listed in review.left_out {
-          listed.paragraph == index + 1
-            and listed.author == account.name_of(db, id)
-            and listed.instruction == mark
-        }
-
-        if mark.comment != "" and is_lost { is_labeled or is_listed }
+  review.paragraphs.size == ballots.size and every index in 0..ballots.size {
+    every id, mark in ballots[index].marks {
+      is_lost = ballots[index].outcome() is some(sent) and sent.comment != mark.comment
+      is_labeled = any shown in review.paragraphs[index].debate.marks {
+        shown.reviewer_id == id and shown.instruction == mark and shown.is_overruled
       }
+
+      is_listed = any listed in review.left_out {
+        listed.paragraph == index + 1
+          and listed.author == account.name_of(db, id)
+          and listed.instruction == mark
+      }
+
+      if mark.comment != "" and is_lost { is_labeled or is_listed }
     }
+  }
 }
 
 spec fn ballot_at(db: State, place: Place) -> Ballot {

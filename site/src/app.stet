@@ -14,7 +14,8 @@ import ./team_screen
 import ./welcome { Welcome }
 import ./write_screen
 
-// This forgets a change that comes with the answer to any save, or that's ten minutes old.
+// Stet's helper forgets a change that comes with the answer to any save, or that's ten minutes old.
+// decisions.stet has one that doesn't.
 claim never uses calls.deciding_on
 
 // The page's settings, which an ordinary app leaves as they are.

@@ -17,7 +17,9 @@ pub view EndingDialog(
   <dialog.Dialog class="ending" aria-label={label} on.close={on.close()}>
     <form on.submit={await on.accept()}>
       <div class="stack details">children()</div>
-      if not unsaved.is_empty() { <p class="warning unsaved">{unsaved_words.warning(unsaved)}</p> }
+      if not unsaved.is_empty() {
+        <p class="warning unsaved">{unsaved_words.warning(unsaved)}</p>
+      }
       <div class="stack cost">cost()</div>
       <footer>
         <button type="button" class="ghost" on.click={on.close()}>"Go back"</button>

@@ -46,10 +46,7 @@ pub view ReviewBar(project: Overview, draft: ShownDraft, review: Review) {
       if project.allowed.has(:decide) {
         <EndingButtons project={project} draft={draft} review={review}/>
       } else {
-        <button
-          class.primary={not @is_finished}
-          on.click={await set_finished(not @is_finished)}
-        >
+        <button class.primary={not @is_finished} on.click={await set_finished(not @is_finished)}>
           if @is_finished { "I have more to add" } else { "I've finished reviewing" }
         </button>
       }

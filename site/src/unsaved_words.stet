@@ -7,8 +7,13 @@ import ../../src/reviews { Place, Review }
 pub const field_label = "Comment"
 
 // The names of a paragraph's two forms, under which the device keeps what's typed in them.
-pub fn mark_form(place: Place) -> Text { "mark on draft {place.draft}, paragraph {place.paragraph}" }
-pub fn pick_form(place: Place) -> Text { "pick on draft {place.draft}, paragraph {place.paragraph}" }
+pub fn mark_form(place: Place) -> Text {
+  "mark on draft {place.draft}, paragraph {place.paragraph}"
+}
+
+pub fn pick_form(place: Place) -> Text {
+  "pick on draft {place.draft}, paragraph {place.paragraph}"
+}
 
 // The open forms that have new words. `drafts.all` only has the words that no form is showing.
 var typed_in = Set<Text>()
@@ -35,12 +40,11 @@ pub fn paragraphs(project_id: Str, review: Review) -> List<Int> {
 }
 
 fn has_new_words(project_id: Str, form_name: Str, saved: Str) -> Bool {
-  @typed_in.has(form_name)
-    or drafts.all.any(kept => {
-      kept.path == "/projects/{project_id}"
-        and kept.place.ends_with(form_name)
-        and kept.unshown.any(field => field.label == field_label and are_new(field.text, saved))
-    })
+  @typed_in.has(form_name) or drafts.all.any(kept => {
+    kept.path == "/projects/{project_id}"
+      and kept.place.ends_with(form_name)
+      and kept.unshown.any(field => field.label == field_label and are_new(field.text, saved))
+  })
 }
 
 pub fn warning(numbers: [Int]) -> Text {
