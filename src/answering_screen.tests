@@ -10,7 +10,7 @@ import ./main { play }
 
 with scenarios, test_tabs
 
-fn open_editor(team: Cast) -> BrowserTab { team.wren.open_tab("/projects/{team.id}/write") }
+fn open_editor(cast: Cast) -> BrowserTab { cast.wren.open_tab("/projects/{cast.id}/write") }
 
 fn items(tab: BrowserTab) -> List<Text> {
   tab.texts(css(".answer-fields :is(.numeral, .verdict, .comment, .quoted)"))
@@ -18,8 +18,8 @@ fn items(tab: BrowserTab) -> List<Text> {
 
 test "the writer is told which answer is at fault, and posts once they're all sound" {
   play(() => {
-    team = with_round()
-    wren = open_editor(team)
+    cast = with_round()
+    wren = open_editor(cast)
     expect items(wren).join("|")
       == "¶ 2|Change|It was 1952|Since 1949.|¶ 3|Cut|Legal|Free delivery."
     wren.type("Copy", faithful)
@@ -45,14 +45,14 @@ test "the writer is told which answer is at fault, and posts once they're all so
 
     wren.type("Note on item 3", "Gone")
     wren.click("Post draft 2")
-    expect answers_on(team, 2) == [done(2, carried_by: 2), done(3, "Gone")]
+    expect answers_on(cast, 2) == [done(2, carried_by: 2), done(3, "Gone")]
   })
 }
 
 test "one press marks the rest done, and unposted answers are kept as the copy is" {
   play(() => {
-    team = with_round()
-    first = open_editor(team)
+    cast = with_round()
+    first = open_editor(cast)
     first.type("Copy", faithful)
     first.type("Your answer to item 2", "declined")
     first.type("Reason for declining item 2", "The deeds say 1949")
@@ -61,44 +61,44 @@ test "one press marks the rest done, and unposted answers are kept as the copy i
     wait(5s)
     first.close()
 
-    wren = open_editor(team)
+    wren = open_editor(cast)
     wren.reload()
     expect wren.is_visible("2 of 2 answered") and wren.is_disabled("Mark the rest done")
     wren.click("Post draft 2")
-    expect answers_on(team, 2) == [declined(2, "The deeds say 1949"), done(3)]
-    expect team.draft().paragraphs.join("\n\n") == faithful
+    expect answers_on(cast, 2) == [declined(2, "The deeds say 1949"), done(3)]
+    expect cast.draft().paragraphs.join("\n\n") == faithful
   })
 }
 
 test "a further draft on the same round starts from the last one's answers" {
   play(() => {
-    team = with_round()
-    team.wren.send(team.answering(faithful, [declined(2, "The deeds say 1949"), done(3, "Gone")]))
-    wren = open_editor(team)
+    cast = with_round()
+    cast.wren.send(cast.answering(faithful, [declined(2, "The deeds say 1949"), done(3, "Gone")]))
+    wren = open_editor(cast)
     expect wren.value("Your answer to item 2") == "declined"
       and wren.value("Your answer to item 3") == "done"
     expect wren.value("Reason for declining item 2") == "The deeds say 1949"
     wren.type("Your answer to item 2", "done")
     wren.click("Post draft 3")
-    expect answers_on(team, 3) == [done(2), done(3, "Gone")]
-    expect answers_on(team, 2) == [declined(2, "The deeds say 1949"), done(3, "Gone")]
+    expect answers_on(cast, 3) == [done(2), done(3, "Gone")]
+    expect answers_on(cast, 2) == [declined(2, "The deeds say 1949"), done(3, "Gone")]
   })
 }
 
 test "if a newer round comes while the writer types, their copy stays and their answers don't" {
   play(() => {
-    team = if each(true, false) { with_draft() } else { with_round() }
-    team.wren.send(team.posting(faithful))
-    wren = open_editor(team)
+    cast = if each(true, false) { with_draft() } else { with_round() }
+    cast.wren.send(cast.posting(faithful))
+    wren = open_editor(cast)
     wren.type("Copy", "Unposted.")
     wait(5s)
     is_away = each(false, true)
     if is_away { wren.visit("/") }
 
-    for paragraph in [2, 3] { team.mark(team.rae, paragraph, change("Bolder")) }
-    team.lee.send(team.sending())
+    for paragraph in [2, 3] { cast.mark(cast.rae, paragraph, change("Bolder")) }
+    cast.lee.send(cast.sending())
     if is_away {
-      wren.visit("/projects/{team.id}/write")
+      wren.visit("/projects/{cast.id}/write")
       wren.click("Continue here")
     }
 
@@ -108,14 +108,14 @@ test "if a newer round comes while the writer types, their copy stays and their 
     wren.click("Mark the rest done")
     wren.click("Post draft 3")
     if not is_away { wren.click("Post draft 3") }  // The first press is stopped by the news.
-    expect answers_on(team, 3) == [done(2), done(3)]
+    expect answers_on(cast, 3) == [done(2), done(3)]
   })
 }
 
 test "the writer is shown what will be outstanding, and may still post" {
   play(() => {
-    team = with_round()
-    wren = open_editor(team)
+    cast = with_round()
+    wren = open_editor(cast)
     expect shown(wren, ".forecast")
       == "¶ 2|Change|Still there|Since 1949.|¶ 3|Cut|Still there|Free delivery."
     wren.type("Copy", faithful)
@@ -130,26 +130,26 @@ test "the writer is shown what will be outstanding, and may still post" {
     expect shown(wren, ".forecast")
       == "¶ 3|Cut|Still there, though answered done|Free delivery.|¶ 4|Keep|Was to be kept, but is reworded or gone|Order today."
     wren.click("Post draft 2")
-    expect outstanding_in(team.draft(2).follow_up) == [(3, :still_there), (4, :missing)]
+    expect outstanding_in(cast.draft(2).follow_up) == [(3, :still_there), (4, :missing)]
   })
 }
 
 test "pasted spaces at the ends of lines change neither the forecast nor what's outstanding" {
   play(() => {
-    team = with_team()
-    team.wren.send(team.posting("A.\n\nB.\n\nC."))
-    team.mark(team.rae, 3, cut())
-    team.lee.send(team.sending())
-    wren = open_editor(team)
+    cast = with_team()
+    cast.wren.send(cast.posting("A.\n\nB.\n\nC."))
+    cast.mark(cast.rae, 3, cut())
+    cast.lee.send(cast.sending())
+    wren = open_editor(cast)
     wren.type("Copy", "\u{a0}\u{a0}A.\n\nB.\u{3000}\n\n\u{a0}\u{a0}C.")
     wren.click("Mark the rest done")
     expect shown(wren, ".forecast") == "¶ 3|Cut|Still there, though answered done|C."
     wren.click("Post draft 2")
-    expect team.draft().paragraphs == ["A.", "B.", "C."]
-    expect outstanding_in(team.draft().follow_up) == [(3, :still_there)]
-    team.lee.send(team.sending_back([3]))
+    expect cast.draft().paragraphs == ["A.", "B.", "C."]
+    expect outstanding_in(cast.draft().follow_up) == [(3, :still_there)]
+    cast.lee.send(cast.sending_back([3]))
 
-    team.wren.send(team.posting("20\u{a0}kg"))
-    expect team.draft().paragraphs == ["20\u{a0}kg"]
+    cast.wren.send(cast.posting("20\u{a0}kg"))
+    expect cast.draft().paragraphs == ["20\u{a0}kg"]
   })
 }

@@ -17,14 +17,14 @@ pub fn declined(paragraph: Int, reason: Str) -> Answer {
 
 pub const faithful = "Anvils that last.\n\nSince 1952.\n\nOrder today."
 
-pub fn answers_on(team: Cast, draft: Int) -> List<Answer> {
-  points = (team.draft(draft).follow_up?.points else []).filter(it => it.reply is not :unanswered)
+pub fn answers_on(cast: Cast, draft: Int) -> List<Answer> {
+  points = (cast.draft(draft).follow_up?.points else []).filter(it => it.reply is not :unanswered)
   points.map(point => Answer { paragraph: point.paragraph, reply: point.reply })
 }
 
 test "a post with a missing, extra or invalid answer is refused, saying which, and mails nobody" {
   play(() => {
-    team = with_round()
+    cast = with_round()
     wait(1m)
     since = checkpoint()
     faults: List<(List<Answer>, Text)> = [
@@ -47,56 +47,56 @@ test "a post with a missing, extra or invalid answer is refused, saying which, a
       ([done(2), done(3, carried_by: 1)], "Item 3 is a cut, so no paragraph carries it."),
     ]
     for (given, message) in faults {
-      expect team.wren.send(team.answering(faithful, given)) fails e and e.message == message
+      expect cast.wren.send(cast.answering(faithful, given)) fails e and e.message == message
     }
 
-    expect team.draft().number == 1
+    expect cast.draft().number == 1
     for name in ["Lee", "Rae", "Sam"] { expect mail_to(since, name).is_empty() }
   })
 }
 
 test "answers are trimmed as comments are, in any order, and outlast a restart" {
   play(() => {
-    team = with_round()
-    team.wren.send(team.answering(faithful, [
+    cast = with_round()
+    cast.wren.send(cast.answering(faithful, [
       declined(3, " It's true\n"),
       done(2, " ", carried_by: 3),
     ]))
     kill()
     start([])
-    expect answers_on(team, 2) == [done(2, carried_by: 3), declined(3, "It's true")]
+    expect answers_on(cast, 2) == [done(2, carried_by: 3), declined(3, "It's true")]
   })
 }
 
 test "a draft before any round has nothing to answer" {
   play(() => {
-    team = with_draft()
-    expect team.wren.send(team.answering("Two", [done(1)])) fails e
+    cast = with_draft()
+    expect cast.wren.send(cast.answering("Two", [done(1)])) fails e
       and e.message == "Item 1 isn't a change or a cut, so it takes no answer."
-    team.wren.send(team.answering("Two", []))
-    expect team.draft(1).follow_up is none and team.draft(2).follow_up is none
+    cast.wren.send(cast.answering("Two", []))
+    expect cast.draft(1).follow_up is none and cast.draft(2).follow_up is none
   })
 }
 
 test "a replacement answers the same round, and then only the newer round is answered" {
   play(() => {
-    team = with_round()
-    team.wren.send(team.answering(faithful, [declined(2, "No"), done(3)]))
-    expect team.wren.send(team.answering(faithful, [])) fails e
+    cast = with_round()
+    cast.wren.send(cast.answering(faithful, [declined(2, "No"), done(3)]))
+    expect cast.wren.send(cast.answering(faithful, [])) fails e
       and e.message == "Item 2 needs an answer."
-    team.wren.send(team.answering(faithful, [done(2), done(3)]))
+    cast.wren.send(cast.answering(faithful, [done(2), done(3)]))
 
-    team.mark(team.rae, 2, change("Bolder"))
-    team.lee.send(team.sending())
-    expect team.wren.send(team.answering(faithful, [done(2), done(3)])) fails e
+    cast.mark(cast.rae, 2, change("Bolder"))
+    cast.lee.send(cast.sending())
+    expect cast.wren.send(cast.answering(faithful, [done(2), done(3)])) fails e
       and e.message.contains("Item 3 isn't a change")
     stale = NewDraft { text: faithful, note: "", due: none, round: 1, answers: [done(2)] }
-    expect team.wren.send(team.posting_draft(stale)) fails e
+    expect cast.wren.send(cast.posting_draft(stale)) fails e
       and e.message == "Those answers aren't for round 2, which is the latest."
 
-    team.wren.send(team.answering(faithful, [done(2, "In capitals")]))
-    expect answers_on(team, 2) == [declined(2, "No"), done(3)]
-    expect answers_on(team, 4) == [done(2, "In capitals")]
-    expect [2, 3, 4].map(number => team.draft(number).follow_up?.round else 0) == [1, 1, 2]
+    cast.wren.send(cast.answering(faithful, [done(2, "In capitals")]))
+    expect answers_on(cast, 2) == [declined(2, "No"), done(3)]
+    expect answers_on(cast, 4) == [done(2, "In capitals")]
+    expect [2, 3, 4].map(number => cast.draft(number).follow_up?.round else 0) == [1, 1, 2]
   })
 }

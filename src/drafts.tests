@@ -8,40 +8,40 @@ with scenarios
 
 test "only the writer posts a draft, and the whole team can read it" {
   play(() => {
-    team = with_team()
-    expect team.rae.send(Server.drafts.get(team.id, none)) is none
-    expect team.lee.send(team.posting("Mine")) fails e
+    cast = with_team()
+    expect cast.rae.send(Server.drafts.get(cast.id, none)) is none
+    expect cast.lee.send(cast.posting("Mine")) fails e
       and e.message == "Only the writer can do that."
-    team.wren.send(team.posting("One\n\nTwo"))
-    expect team.rae.send(Server.drafts.get(team.id, none))?.paragraphs == ["One", "Two"]
-    expect team.rae.send(Server.drafts.get(team.id, each(0, 2, Int.min_value()))) fails e
+    cast.wren.send(cast.posting("One\n\nTwo"))
+    expect cast.rae.send(Server.drafts.get(cast.id, none))?.paragraphs == ["One", "Two"]
+    expect cast.rae.send(Server.drafts.get(cast.id, each(0, 2, Int.min_value()))) fails e
       and e.kind is :not_found
   })
 }
 
 test "an empty or endless draft is refused, and so is a date that has passed" {
   play(() => {
-    team = with_team()
+    cast = with_team()
     for text in [Text(" \n"), "Word\n\n".repeat(201)] {
-      expect team.wren.send(team.posting(text)) fails e
+      expect cast.wren.send(cast.posting(text)) fails e
         and e.message == "A draft needs from 1 to 200 paragraphs."
     }
 
     // It's 09:00 on March 1 in UTC, so it's still February 28 in Hawaii.
-    expect team.wren.send(team.posting("One", due: time.Date.parse("2027-02-27"))) fails e
+    expect cast.wren.send(cast.posting("One", due: time.Date.parse("2027-02-27"))) fails e
       and e.message == "That date has already passed."
-    team.wren.send(team.posting("One", due: time.Date.parse("2027-02-28")))
+    cast.wren.send(cast.posting("One", due: time.Date.parse("2027-02-28")))
   })
 }
 
 test "a draft isn't replaced from a screen that's behind, and a replaced one can still be read" {
   play(() => {
-    team = with_draft()
-    replacing = team.posting("Better")
-    team.wren.send(replacing)
-    expect team.wren.send(replacing) fails e and e.message.contains("has moved on")
-    first = team.rae.send(Server.drafts.get(team.id, 1)) else never
-    latest = team.rae.send(Server.drafts.get(team.id, none)) else never
+    cast = with_draft()
+    replacing = cast.posting("Better")
+    cast.wren.send(replacing)
+    expect cast.wren.send(replacing) fails e and e.message.contains("has moved on")
+    first = cast.rae.send(Server.drafts.get(cast.id, 1)) else never
+    latest = cast.rae.send(Server.drafts.get(cast.id, none)) else never
     expect not first.is_open and latest.is_open
     expect latest.number == 2 and latest.previous == first.paragraphs
   })
@@ -52,8 +52,8 @@ test "a draft isn't replaced from a screen that's behind, and a replaced one can
 test "the writer previews and posts a draft, and its reviewers see when it's overdue"
     with test_tabs {
   play(() => {
-    team = with_team()
-    wren = team.wren.open_tab("/projects/{team.id}")
+    cast = with_team()
+    wren = cast.wren.open_tab("/projects/{cast.id}")
     wren.click("Write draft 1")
     wren.type("Copy", "Anvils.\n\n\nOrder today.")
     wren.type("Feedback due (optional)", "2027-03-02")
@@ -65,19 +65,19 @@ test "the writer previews and posts a draft, and its reviewers see when it's ove
     wren.close()
 
     wait(24h)
-    rae = team.rae.open_tab("/projects/{team.id}")
+    rae = cast.rae.open_tab("/projects/{cast.id}")
     expect rae.texts(css(".numeral")) == ["1", "2"]
     expect rae.is_visible("Feedback due Mar 2, 2027") and not rae.is_visible("Replace this draft")
     rae.close()
     wait(24h)
-    expect team.rae.open_tab("/projects/{team.id}").is_visible("Feedback was due Mar 2, 2027")
+    expect cast.rae.open_tab("/projects/{cast.id}").is_visible("Feedback was due Mar 2, 2027")
   })
 }
 
 test "a new draft starts from the last one, and shows what changed" with test_tabs {
   play(() => {
-    team = with_draft()
-    wren = team.wren.open_tab("/projects/{team.id}")
+    cast = with_draft()
+    wren = cast.wren.open_tab("/projects/{cast.id}")
     wren.click("Replace this draft")
     wren.type("Copy", wren.value("Copy").replace("1949", "1952"))
     wren.type("Note to the reviewers (optional)", "Wrong year.")
@@ -92,21 +92,21 @@ test "a new draft starts from the last one, and shows what changed" with test_ta
 test "nobody can act on a draft that reaches their open screen until they ask for it"
     with test_tabs {
   play(() => {
-    team = with_draft()
-    team.mark(team.sam, 1, cut())
-    reader = if each("lead", "reviewer") == "lead" { copy team.lee } else { copy team.rae }
-    tab = reader.open_tab("/projects/{team.id}")
+    cast = with_draft()
+    cast.mark(cast.sam, 1, cut())
+    reader = if each("lead", "reviewer") == "lead" { copy cast.lee } else { copy cast.rae }
+    tab = reader.open_tab("/projects/{cast.id}")
     tab.set_network(each(:ok, :offline))
     match each("replaced", "replaced twice", "sent") {
-      "replaced twice" => team.wren.send(team.posting("Passing."))
-      "sent" => team.lee.send(team.sending())
+      "replaced twice" => cast.wren.send(cast.posting("Passing."))
+      "sent" => cast.lee.send(cast.sending())
       else => {}
     }
 
-    team.wren.send(team.posting("Unread."))
+    cast.wren.send(cast.posting("Unread."))
     tab.set_network(:ok)
     wait(1m)
-    reading: Text = "Read draft {team.place(1).draft}"
+    reading: Text = "Read draft {cast.place(1).draft}"
     expect tab.texts(css("main button")) == [copy reading]
     tab.click(reading)
     expect tab.texts(css(".copy")) == ["Unread."] and tab.is_visible("Cut paragraph 1")
@@ -115,14 +115,14 @@ test "nobody can act on a draft that reaches their open screen until they ask fo
 
 test "a first draft shows at once, and so does one that's reached by a link" with test_tabs {
   play(() => {
-    team = with_team()
-    rae = team.rae.open_tab("/projects/{team.id}")
-    team.wren.send(team.posting("First."))
+    cast = with_team()
+    rae = cast.rae.open_tab("/projects/{cast.id}")
+    cast.wren.send(cast.posting("First."))
     wait(5s)
     expect rae.texts(css(".copy")) == ["First."]
 
-    rae.visit("/projects/{team.id}?draft=1")
-    team.wren.send(team.posting("Second."))
+    rae.visit("/projects/{cast.id}?draft=1")
+    cast.wren.send(cast.posting("Second."))
     wait(5s)
     expect rae.texts(css(".copy")) == ["First."]
     rae.click("Go to the latest draft")
@@ -135,10 +135,10 @@ test "a first draft shows at once, and so does one that's reached by a link" wit
 
 test "joining two paragraphs, or splitting one at a line break, shows as a change" with test_tabs {
   play(() => {
-    team = with_team()
+    cast = with_team()
     (joined, apart) = ("Anvils that last.\nSince 1949.", "Anvils that last.\n\nSince 1949.")
-    for text in each([apart, joined], [joined, apart]) { team.wren.send(team.posting(text)) }
-    lee = team.lee.open_tab("/projects/{team.id}")
+    for text in each([apart, joined], [joined, apart]) { cast.wren.send(cast.posting(text)) }
+    lee = cast.lee.open_tab("/projects/{cast.id}")
     lee.click("Changes since draft 1")
     expect lee.has_text(css(".changes"), "changed")
   })

@@ -9,16 +9,16 @@ pub fn outstanding_in(followed: FollowUp?) -> List<(Int, Why)> {
   (followed?.points else []).filter_map(point => (point.paragraph, try point.why))
 }
 
-fn outstanding_on(team: Cast, draft: Int) -> List<(Int, Why)> {
-  outstanding_in(team.draft(draft).follow_up)
+fn outstanding_on(cast: Cast, draft: Int) -> List<(Int, Why)> {
+  outstanding_in(cast.draft(draft).follow_up)
 }
 
 test "a draft that does as the round asked has nothing outstanding, in any order" with scenarios {
   play(() => {
-    team = with_round()
+    cast = with_round()
     text = each(faithful, "Order today.\n\nNew.\n\nAnvils that last.\n\nOrder today.")
-    team.wren.send(team.posting(text))
-    expect team.draft().follow_up?.points.size == 4 and outstanding_on(team, 2).is_empty()
+    cast.wren.send(cast.posting(text))
+    expect cast.draft().follow_up?.points.size == 4 and outstanding_on(cast, 2).is_empty()
   })
 }
 
@@ -31,30 +31,30 @@ test "a cut that's still there is outstanding, and so is a reworded keep" with s
 test "a declined item is listed once, and a replacement is compared with the round's own draft"
     with scenarios {
   play(() => {
-    team = with_round()
+    cast = with_round()
     unchanged = "Anvils that last.\n\nSince 1949.\n\nOrder today."
-    team.wren.send(team.answering(unchanged, [declined(2, "The deeds say 1949"), done(3)]))
-    team.wren.send(
-      team.posting("Anvils that last.\n\nSince 1952.\n\nFree delivery.\n\nOrder today.")
+    cast.wren.send(cast.answering(unchanged, [declined(2, "The deeds say 1949"), done(3)]))
+    cast.wren.send(
+      cast.posting("Anvils that last.\n\nSince 1952.\n\nFree delivery.\n\nOrder today.")
     )
-    expect outstanding_on(team, 2) == [(2, :declined)]
-    expect outstanding_on(team, 3) == [(3, :still_there)]
+    expect outstanding_on(cast, 2) == [(2, :declined)]
+    expect outstanding_on(cast, 3) == [(3, :still_there)]
   })
 }
 
 test "paragraphs with the same text are counted" with scenarios {
   play(() => {
-    team = with_team()
-    team.wren.send(team.posting("Buy.\n\nAnvils.\n\nBuy."))
-    team.mark(team.rae, 3, cut())
-    team.lee.send(team.sending())
+    cast = with_team()
+    cast.wren.send(cast.posting("Buy.\n\nAnvils.\n\nBuy."))
+    cast.mark(cast.rae, 3, cut())
+    cast.lee.send(cast.sending())
     for text in ["Anvils.\n\nBuy.", "Buy.\n\nBuy.\n\nAnvils.", "Anvils."] {
-      team.wren.send(team.answering(text, [done(3)]))
+      cast.wren.send(cast.answering(text, [done(3)]))
     }
 
-    expect outstanding_on(team, 2).is_empty()
-    expect outstanding_on(team, 3) == [(3, :still_there)]
-    expect outstanding_on(team, 4) == [(1, :missing)]
+    expect outstanding_on(cast, 2).is_empty()
+    expect outstanding_on(cast, 3) == [(3, :still_there)]
+    expect outstanding_on(cast, 4) == [(1, :missing)]
   })
 }
 

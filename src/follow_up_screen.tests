@@ -22,11 +22,11 @@ pub const careless_items: List<Text> = [
 
 test "after a restart, an instruction and its answer are beside the paragraph that it names" {
   play(() => {
-    team = with_round()
-    team.wren.send(team.answering(faithful, [done(2, carried_by: 2), done(3, "Agreed")]))
+    cast = with_round()
+    cast.wren.send(cast.answering(faithful, [done(2, carried_by: 2), done(3, "Agreed")]))
     kill()
     start([])
-    rae = team.rae.open_tab("/projects/{team.id}")
+    rae = cast.rae.open_tab("/projects/{cast.id}")
     expect rae.is_visible("Nothing is outstanding from round 1")
     expect [1, 2, 3].map(it => beside(rae, it))
       == ["", "Change|It was 1952|Done, in paragraph 2", ""]
@@ -39,9 +39,9 @@ test "after a restart, an instruction and its answer are beside the paragraph th
 
 test "everyone sees the outstanding items and why, before the other answers" {
   play(() => {
-    team = with_careless_draft()
-    for person in [copy team.wren, copy team.lee, copy team.rae, copy team.sam] {
-      tab = person.open_tab("/projects/{team.id}")
+    cast = with_careless_draft()
+    for person in [copy cast.wren, copy cast.lee, copy cast.rae, copy cast.sam] {
+      tab = person.open_tab("/projects/{cast.id}")
       expect tab.is_visible("2 outstanding items from round 1")
       tab.click("See which")
       expect shown(tab, ".outstanding") == careless_items.join("|")
@@ -49,7 +49,7 @@ test "everyone sees the outstanding items and why, before the other answers" {
       expect tab.texts(css("article .numeral")) == ["¶ 3", "¶ 4", "¶ 2"]
     }
 
-    rae = team.rae.open_tab("/projects/{team.id}")
+    rae = cast.rae.open_tab("/projects/{cast.id}")
     expect [1, 2, 3, 4].map(it => beside(rae, it))
       == ["", "", "Cut|Legal|Done|Still there, though answered done", ""]
   })
@@ -57,11 +57,11 @@ test "everyone sees the outstanding items and why, before the other answers" {
 
 test "a replaced draft still shows what it declined, once and with the reason" {
   play(() => {
-    team = with_round()
+    cast = with_round()
     unchanged = "Anvils that last.\n\nSince 1949.\n\nOrder today."
-    team.wren.send(team.answering(unchanged, [declined(2, "The deeds say 1949"), done(3)]))
-    team.wren.send(team.posting(faithful))
-    sam = team.sam.open_tab("/projects/{team.id}?draft=2")
+    cast.wren.send(cast.answering(unchanged, [declined(2, "The deeds say 1949"), done(3)]))
+    cast.wren.send(cast.posting(faithful))
+    sam = cast.sam.open_tab("/projects/{cast.id}?draft=2")
     expect sam.is_visible("1 outstanding item from round 1")
     aftermath = "Declined: The deeds say 1949|The writer declined it"
     expect beside(sam, 2) == "Change|It was 1952|{aftermath}"
@@ -72,10 +72,10 @@ test "a replaced draft still shows what it declined, once and with the reason" {
 
 test "an outstanding item is beside each paragraph that has its text, and only once" {
   play(() => {
-    team = with_round()
+    cast = with_round()
     text = "Since 1949.\n\nAnvils that last.\n\nSince 1949.\n\nOrder today."
-    team.wren.send(team.answering(text, [done(2, carried_by: 3), done(3)]))
-    rae = team.rae.open_tab("/projects/{team.id}")
+    cast.wren.send(cast.answering(text, [done(2, carried_by: 3), done(3)]))
+    rae = cast.rae.open_tab("/projects/{cast.id}")
     note = "Change|It was 1952|Done, in paragraph 3|Still there, though answered done"
     expect [1, 2, 3, 4].map(it => beside(rae, it)) == [note, "", note, ""]
   })
@@ -83,12 +83,12 @@ test "an outstanding item is beside each paragraph that has its text, and only o
 
 test "a paragraph with many items shows the first five, and the rest at a press" {
   play(() => {
-    team = with_team()
-    team.wren.send(team.posting("Buy.\n\n".repeat(6)))
-    for paragraph in 1..=6 { team.mark(team.rae, paragraph, cut()) }
-    team.lee.send(team.sending())
-    team.wren.send(team.posting("Buy."))
-    rae = team.rae.open_tab("/projects/{team.id}")
+    cast = with_team()
+    cast.wren.send(cast.posting("Buy.\n\n".repeat(6)))
+    for paragraph in 1..=6 { cast.mark(cast.rae, paragraph, cut()) }
+    cast.lee.send(cast.sending())
+    cast.wren.send(cast.posting("Buy."))
+    rae = cast.rae.open_tab("/projects/{cast.id}")
     expect rae.count(css(".beside")) == 5
     rae.click("Show all 6 items for paragraph 1")
     expect rae.count(css(".beside")) == 6
@@ -101,9 +101,9 @@ test "the send and approve dialogs list the outstanding items, and block neither
       ("Send round 2", "Send to Wren", "Sent by Lee on Mar 1, 2027 · Extra, $150.00"),
       ("Approve as it is", "Approve", "Approved"),
     )
-    team = with_careless_draft()
-    team.mark(team.rae, 1, change("Bolder"))
-    lee = team.lee.open_tab("/projects/{team.id}")
+    cast = with_careless_draft()
+    cast.mark(cast.rae, 1, change("Bolder"))
+    lee = cast.lee.open_tab("/projects/{cast.id}")
     lee.click(opening)
     expect shown(lee, ".dropped ol") == careless_items.join("|")
     expect lee.has_text(css(".dropped"), "Going on drops any that aren't asked for afresh.")

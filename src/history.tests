@@ -7,16 +7,16 @@ import ./main { play }
 with scenarios, test_tabs
 
 // Sends a round that cuts the first paragraph, and posts the next draft.
-fn go_round(team: Cast) {
-  team.mark(team.rae, 1, cut())
-  team.lee.send(team.sending())
-  team.wren.send(team.posting("Again"))
+fn go_round(cast: Cast) {
+  cast.mark(cast.rae, 1, cut())
+  cast.lee.send(cast.sending())
+  cast.wren.send(cast.posting("Again"))
 }
 
 test "a new project has nothing to account for" {
   play(() => {
-    team = with_team()
-    rae = team.rae.open_tab("/projects/{team.id}/rounds")
+    cast = with_team()
+    rae = cast.rae.open_tab("/projects/{cast.id}/rounds")
     expect rae.texts(css(".stats dd")) == ["0", "2", "0", "$0.00"]
     expect rae.is_visible("No drafts have been posted yet.") and not rae.is_visible("Save terms")
   })
@@ -24,23 +24,23 @@ test "a new project has nothing to account for" {
 
 test "each round keeps the fee that it was sent at, and a round that's added later is free" {
   play(() => {
-    team = with_draft(included_rounds: 1)
-    team.mark(team.rae, 2, change("Say 1952"))
-    team.mark(team.sam, 3, change("Say where"))
-    go_round(team)
-    go_round(team)
-    team.wren.send(team.posting("Without the typo"))
+    cast = with_draft(included_rounds: 1)
+    cast.mark(cast.rae, 2, change("Say 1952"))
+    cast.mark(cast.sam, 3, change("Say where"))
+    go_round(cast)
+    go_round(cast)
+    cast.wren.send(cast.posting("Without the typo"))
 
-    wren = team.wren.open_tab("/projects/{team.id}/rounds")
+    wren = cast.wren.open_tab("/projects/{cast.id}/rounds")
     wren.type("Included rounds", "2")
     wren.type("Fee per extra round", "99.50")
     wren.click("Save terms")
     expect wren.is_visible("1 of 2 included rounds left")
-    go_round(team)
-    go_round(team)
-    team.lee.send(team.approving())
+    go_round(cast)
+    go_round(cast)
+    cast.lee.send(cast.approving())
 
-    sam = team.sam.open_tab("/projects/{team.id}/rounds")
+    sam = cast.sam.open_tab("/projects/{cast.id}/rounds")
     expect sam.texts(css(".stats dd")) == ["4", "0", "2", "$249.50"]
     rows = sam.texts(css("tbody td")).filter(cell => not cell.is_empty()).join(", ")
     expect rows.replace(" Mar 1, 2027,", "").split_text(", Draft ").list() == [

@@ -41,38 +41,38 @@ test "an invitation ends if it's replaced, withdrawn or declined" {
 
 test "once there's a lead, nobody else can invite, and the writer can't be invited" {
   play(() => {
-    team = with_team()
-    for other in [copy team.wren, copy team.rae] {
-      expect other.send(Server.invitations.invite(team.id, "mal@example.com")) fails e
+    cast = with_team()
+    for other in [copy cast.wren, copy cast.rae] {
+      expect other.send(Server.invitations.invite(cast.id, "mal@example.com")) fails e
         and e.message == "Only the lead reviewer chooses who reviews."
     }
 
-    expect team.lee.send(Server.invitations.invite(team.id, "WREN@example.com")) fails e
+    expect cast.lee.send(Server.invitations.invite(cast.id, "WREN@example.com")) fails e
       and e.message == "They're already on this project."
-    expect team.lee.send(Server.invitations.invite(team.id, "wren")) fails e and e.kind is :invalid
+    expect cast.lee.send(Server.invitations.invite(cast.id, "wren")) fails e and e.kind is :invalid
   })
 }
 
 test "an invitation still works after its sender has handed over the lead" {
   play(() => {
-    (team, kit) = (with_team(), joined("Kit"))
-    team.lee.send(Server.invitations.invite(team.id, "kit@example.com"))
-    team.lee.send(Server.team.make_lead(team.id, team.id_of("Rae")))
+    (cast, kit) = (with_team(), joined("Kit"))
+    cast.lee.send(Server.invitations.invite(cast.id, "kit@example.com"))
+    cast.lee.send(Server.team.make_lead(cast.id, cast.id_of("Rae")))
     kit.send(Server.invitations.accept(Seen.of(kit.send(Server.invitations.mine())[0])))
-    expect kit.send(Server.projects.get(team.id)).role == :reviewer
+    expect kit.send(Server.projects.get(cast.id)).role == :reviewer
   })
 }
 
 test "open invitations count toward the limit on reviewers" {
   play(() => {
-    team = with_team()
+    cast = with_team()
     for n in 4..=12 {
-      team.lee.send(Server.invitations.invite(team.id, "{n}@example.com"))
+      cast.lee.send(Server.invitations.invite(cast.id, "{n}@example.com"))
     }
 
-    expect team.lee.send(Server.invitations.invite(team.id, "13@example.com")) fails e
+    expect cast.lee.send(Server.invitations.invite(cast.id, "13@example.com")) fails e
       and e.message == "A project can have up to 12 reviewers."
-    expect team.lee.send(Server.team.get(team.id)).invited.size == 9
+    expect cast.lee.send(Server.team.get(cast.id)).invited.size == 9
   })
 }
 

@@ -168,27 +168,27 @@ fn ModelReview.set_mark(edit self, person: Person, mark: Opinion?) {
 }
 
 // Returns whether the server allowed the step. A broken rule's 500 doesn't count as a refusal.
-fn perform(team: Cast, step: Step, model: Model) -> Bool {
-  people = [copy team.lee, copy team.rae, copy team.sam]
+fn perform(cast: Cast, step: Step, model: Model) -> Bool {
+  people = [copy cast.lee, copy cast.rae, copy cast.sam]
   reply = match step {
     :mark(person, opinion) =>
-      people[Int(person)].post_call(team.marking(people[Int(person)], 1, opinion.instruction()))
-    :unmark(person) => people[Int(person)].post_call(team.marking(people[Int(person)], 1, none))
-    :settle(pick) => team.lee.post_call(team.settling(1, pick.map(it => it.instruction())))
+      people[Int(person)].post_call(cast.marking(people[Int(person)], 1, opinion.instruction()))
+    :unmark(person) => people[Int(person)].post_call(cast.marking(people[Int(person)], 1, none))
+    :settle(pick) => cast.lee.post_call(cast.settling(1, pick.map(it => it.instruction())))
     :finish(person, is_finished) => people[Int(person)].post_call(
-      Server.reviews.set_finished(team.id, team.place(1).draft, is_finished)
+      Server.reviews.set_finished(cast.id, cast.place(1).draft, is_finished)
     )
-    :send => team.lee.post_call(team.sending())
-    :send_back => team.lee.post_call(team.sending_back([1]))
+    :send => cast.lee.post_call(cast.sending())
+    :send_back => cast.lee.post_call(cast.sending_back([1]))
     :post | :revise(_) => {
       answer = if model.review.is_declined { declined(1, "No") } else { done(1) }
       given: List<Answer> = if model.asked_about is none { [] } else { [answer] }
-      team.wren.post_call(team.answering("Anvils {model.wording}.", given))
+      cast.wren.post_call(cast.answering("Anvils {model.wording}.", given))
     }
     :add_round => {
-      terms = team.wren.send(Server.projects.get(team.id)).terms
+      terms = cast.wren.send(Server.projects.get(cast.id)).terms
       better = Terms { ..terms, included_rounds: terms.included_rounds + 1 }
-      team.wren.post_call(Server.projects.change_terms(team.id, Edit.of(terms, better)))
+      cast.wren.post_call(Server.projects.change_terms(cast.id, Edit.of(terms, better)))
     }
   }
 
@@ -196,8 +196,8 @@ fn perform(team: Cast, step: Step, model: Model) -> Bool {
   reply.status() == 200
 }
 
-fn expect_same(team: Cast, model: Model) {
-  review = team.lee.send(Server.reviews.get(team.id, none)) else panic("Lee is a reviewer")
+fn expect_same(cast: Cast, model: Model) {
+  review = cast.lee.send(Server.reviews.get(cast.id, none)) else panic("Lee is a reviewer")
   paragraph = review.paragraphs[0]
   expect paragraph.outcome == model.review.outcome().map(it => it.instruction())
   for index, name in ["Lee", "Rae", "Sam"] {
@@ -210,7 +210,7 @@ fn expect_same(team: Cast, model: Model) {
   expect review.left_out.map(it => (it.author.lower_ascii(), it.instruction))
     == model.review.left_out()
 
-  draft = team.draft()
+  draft = cast.draft()
   expect (draft.follow_up?.points[0].why is not none) == model.review.is_outstanding
   expect draft.is_open == model.review.is_open()
   expect (draft.send_back is not none) == model.review.is_sent_back
@@ -222,10 +222,10 @@ fn expect_same(team: Cast, model: Model) {
     expect list is none
   }
 
-  expect team.wren.send(Server.projects.list())[0].rounds_left == model.rounds_left
-  expect latest_for(team.lee) == model.diary.last()
-  expect latest_for(team.wren) == model.diary.last_where(it => it.deed is not :reviewed(_, _))
-  entries = team.wren.send(Server.history.get(team.id))
+  expect cast.wren.send(Server.projects.list())[0].rounds_left == model.rounds_left
+  expect latest_for(cast.lee) == model.diary.last()
+  expect latest_for(cast.wren) == model.diary.last_where(it => it.deed is not :reviewed(_, _))
+  entries = cast.wren.send(Server.history.get(cast.id))
   expect entries.filter(it => it.fate is :sent).map(it => it.fee is not none) == model.charges
   expect entries.count(it => it.fate is :sent_back) == model.send_backs
 }
@@ -245,8 +245,8 @@ fn next_minute(edit model: Model) {
 }
 
 // The marks, the picks and the finishes have no say in it.
-fn writers_mail(team: Cast, model: Model) -> List<List<Text>> {
-  link: Text = "https://app.example/projects/{team.id}"
+fn writers_mail(cast: Cast, model: Model) -> List<List<Text>> {
+  link: Text = "https://app.example/projects/{cast.id}"
   sent: List<Text> = [
     "You have a round of revisions",
     "Lee has sent a round of revisions for “Home page”.",
@@ -265,24 +265,24 @@ fn writers_mail(team: Cast, model: Model) -> List<List<Text>> {
 
 fn play_both(steps: [Step]) {
   play(() => {
-    team = with_team(included_rounds: 1)
+    cast = with_team(included_rounds: 1)
     var model = Model { rounds_left: 1 }
     since = checkpoint()
-    team.wren.send(team.posting("Anvils 0."))
+    cast.wren.send(cast.posting("Anvils 0."))
     for step in steps {
       next_minute(edit model)
       is_allowed = model.apply(step)
-      expect perform(team, step, model) == is_allowed
-      expect_same(team, model)
+      expect perform(cast, step, model) == is_allowed
+      expect_same(cast, model)
     }
 
     next_minute(edit model)
     may_approve = model.review.is_open() and model.review.outcome() is not none
-    expect team.lee.post_call(team.approving()).status() == if may_approve { 200 } else { 400 }
+    expect cast.lee.post_call(cast.approving()).status() == if may_approve { 200 } else { 400 }
     model.review.is_approved = may_approve
     if may_approve { model.write_down("lee", :approved(model.draft)) }
-    expect_same(team, model)
-    expect mail_to(since, "wren").sorted() == writers_mail(team, model)
+    expect_same(cast, model)
+    expect mail_to(since, "wren").sorted() == writers_mail(cast, model)
   })
 }
 

@@ -28,23 +28,23 @@ pub fn mail_to(since: Checkpoint, name: Str) -> List<List<Text>> {
 
 test "the writer is mailed once for a round and never for a mark, and reviewers for a draft" {
   play(() => {
-    team = with_draft()
+    cast = with_draft()
     wait(1m)
     since = checkpoint()
-    team.mark(team.rae, 1, change("Warmer"))
+    cast.mark(cast.rae, 1, change("Warmer"))
     expect mail_count(since, "wren") == 0
 
-    sending = team.sending()
-    for _ in 0..2 { _ = team.lee.post_call(sending) }
+    sending = cast.sending()
+    for _ in 0..2 { _ = cast.lee.post_call(sending) }
     expect mail_count(since, "wren") == 1 and mail_count(since, "rae") == 0
     expect last_mail(since, "wren") == [
       "Lee has sent a round of revisions for “Home page”.",
-      "https://app.example/projects/{team.id}",
+      "https://app.example/projects/{cast.id}",
     ]
 
-    team.wren.send(team.posting("Better"))
+    cast.wren.send(cast.posting("Better"))
     for name in ["lee", "rae", "sam"] { expect mail_count(since, name) == 1 }
-    team.lee.send(team.approving())
+    cast.lee.send(cast.approving())
     expect mail_count(since, "wren") == 2
     expect last_mail(since, "wren")[0] == "Lee has approved “Home page”."
   })
@@ -52,34 +52,34 @@ test "the writer is mailed once for a round and never for a mark, and reviewers 
 
 test "an invitation is mailed, but nobody can send more than 50 in a day" {
   play(() => {
-    (team, since) = (with_draft(), checkpoint())
-    inviting = Server.invitations.invite(team.id, "kit@example.com")
-    for _ in 3..=50 { team.lee.send(inviting) }
-    expect team.lee.send(inviting) fails e and e.message.contains("50 invitations a day")
+    (cast, since) = (with_draft(), checkpoint())
+    inviting = Server.invitations.invite(cast.id, "kit@example.com")
+    for _ in 3..=50 { cast.lee.send(inviting) }
+    expect cast.lee.send(inviting) fails e and e.message.contains("50 invitations a day")
     expect mail_count(since, "kit") == 48
     expect last_mail(since, "kit")[0] == "Lee has invited you to review “Home page”."
     wait(24h)
-    team.lee.send(inviting)
+    cast.lee.send(inviting)
   })
 }
 
 test "the writer's mail is the same whether or not anyone was overruled, or had finished" {
   play(() => {
-    (since, team) = (checkpoint(), with_draft())
+    (since, cast) = (checkpoint(), with_draft())
     is_disputed = each(false, true)
     if is_disputed {
-      team.mark(team.sam, 1, cut("Dreadful"))
-      team.sam.send(Server.reviews.set_finished(team.id, 1, true))
+      cast.mark(cast.sam, 1, cut("Dreadful"))
+      cast.sam.send(Server.reviews.set_finished(cast.id, 1, true))
     }
 
-    team.mark(team.rae, 1, change("Warmer"))
-    if is_disputed { team.lee.send(team.settling(1, change("Warmer"))) }
-    team.lee.send(team.sending())
+    cast.mark(cast.rae, 1, change("Warmer"))
+    if is_disputed { cast.lee.send(cast.settling(1, change("Warmer"))) }
+    cast.lee.send(cast.sending())
     mail = mail_to(since, "wren")
     expect mail.map(lines => lines[0]) == ["Your code to join", "You have a round of revisions"]
     expect mail[1][1..] == [
       "Lee has sent a round of revisions for “Home page”.",
-      "https://app.example/projects/{team.id}",
+      "https://app.example/projects/{cast.id}",
     ]
   })
 }

@@ -45,17 +45,17 @@ const first_terms = Terms { included_rounds: 2, extra_fee: 150 }
 
 test "agreed terms can't get worse, and the client can't improve them for themselves" {
   play(() => {
-    team = with_team()
+    cast = with_team()
     for worse in [
       Terms { ..first_terms, included_rounds: 1 },
       Terms { included_rounds: 9, extra_fee: 150.01 },
     ] {
-      changing = Server.projects.change_terms(team.id, Edit.of(first_terms, worse))
-      expect team.wren.send(changing) fails e and e.message.contains("can only add rounds")
+      changing = Server.projects.change_terms(cast.id, Edit.of(first_terms, worse))
+      expect cast.wren.send(changing) fails e and e.message.contains("can only add rounds")
     }
 
     better = Edit.of(first_terms, Terms { ..first_terms, included_rounds: 9 })
-    expect team.lee.send(Server.projects.change_terms(team.id, better)) fails e
+    expect cast.lee.send(Server.projects.change_terms(cast.id, better)) fails e
       and e.kind is :forbidden
   })
 }
@@ -77,18 +77,18 @@ test "a lead can't be signed up to terms that changed after they looked" {
 
 test "one person can add 100 projects and drafts in a day, and no more" {
   play(() => {
-    team = with_team()
-    for _ in 1..40 { _ = start_project(team.wren) }
-    for _ in 0..60 { team.wren.send(team.posting("Again")) }
+    cast = with_team()
+    for _ in 1..40 { _ = start_project(cast.wren) }
+    for _ in 0..60 { cast.wren.send(cast.posting("Again")) }
     kill()
     scenarios.start([])
 
     refusal = "You can add 100 projects and drafts a day. Try again tomorrow."
-    expect start_project(team.wren) fails e and e.message == refusal
-    expect team.wren.send(team.posting("Again")) fails e and e.message == refusal
-    _ = start_project(team.lee)
+    expect start_project(cast.wren) fails e and e.message == refusal
+    expect cast.wren.send(cast.posting("Again")) fails e and e.message == refusal
+    _ = start_project(cast.lee)
     wait(24h)
-    team.wren.send(team.posting("Again"))
+    cast.wren.send(cast.posting("Again"))
   })
 }
 

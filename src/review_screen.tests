@@ -9,8 +9,8 @@ with scenarios, test_tabs
 
 test "a reviewer marks, comments and unmarks, and a change has to say what to change" {
   play(() => {
-    team = with_draft()
-    rae = team.rae.open_tab("/projects/{team.id}")
+    cast = with_draft()
+    rae = cast.rae.open_tab("/projects/{cast.id}")
     rae.click("Keep paragraph 1")
     rae.click("Change paragraph 2")
     rae.click("Save my mark")
@@ -27,16 +27,16 @@ test "a reviewer marks, comments and unmarks, and a change has to say what to ch
     expect rae.texts(css(".voice .verdict")) == ["Keep", "Change", "Cut"]
     expect rae.texts(css(".voice .comment")) == ["It was 1952", "We charge now"]
     expect rae.texts(css(".struck .copy")) == ["Free delivery."]
-    expect team.paragraph(3).outcome == cut("We charge now")
+    expect cast.paragraph(3).outcome == cut("We charge now")
   })
 }
 
 test "a reviewer ends a disagreement by agreeing with a colleague" {
   play(() => {
-    team = with_draft()
-    team.mark(team.rae, 2, change("Say 1952"))
-    team.mark(team.sam, 2, change("Say 75 years"))
-    sam = team.sam.open_tab("/projects/{team.id}")
+    cast = with_draft()
+    cast.mark(cast.rae, 2, change("Say 1952"))
+    cast.mark(cast.sam, 2, change("Say 75 years"))
+    sam = cast.sam.open_tab("/projects/{cast.id}")
     expect sam.texts(css(".who")) == ["Rae", "You"] and not sam.is_visible("Use this")
     expect sam.texts(css(".unsettled .copy")) == ["Since 1949."]
     expect not sam.is_visible("In this round")
@@ -49,10 +49,10 @@ test "a reviewer ends a disagreement by agreeing with a colleague" {
 
 test "the lead picks a mark or words their own, and a new objection reopens the paragraph" {
   play(() => {
-    team = with_draft()
-    team.mark(team.rae, 1, change("Warmer"))
-    team.mark(team.sam, 1, keep())
-    lee = team.lee.open_tab("/projects/{team.id}")
+    cast = with_draft()
+    cast.mark(cast.rae, 1, change("Warmer"))
+    cast.mark(cast.sam, 1, keep())
+    lee = cast.lee.open_tab("/projects/{cast.id}")
     lee.click("Use this: Rae on paragraph 1")
     expect lee.texts(css(".chosen .who")) == ["Rae"]
       and lee.texts(css(".overruled .who")) == ["Sam"]
@@ -62,9 +62,9 @@ test "the lead picks a mark or words their own, and a new objection reopens the 
     lee.click("Use my own words for paragraph 1")
     lee.type("Comment", "A little warmer")
     lee.click("Settle on this")
-    expect team.paragraph(1).outcome == change("A little warmer")
+    expect cast.paragraph(1).outcome == change("A little warmer")
 
-    team.mark(team.sam, 1, cut("Legal objects"))
+    cast.mark(cast.sam, 1, cut("Legal objects"))
     expect becomes_true(5s, () => lee.is_visible("Marks changed since it was settled"))
     wait(1s)
     lee.click("Use this: the earlier pick for paragraph 1")
@@ -74,8 +74,8 @@ test "the lead picks a mark or words their own, and a new objection reopens the 
 
 test "a reviewer says that they've finished, and can take that back" {
   play(() => {
-    team = with_draft()
-    sam = team.sam.open_tab("/projects/{team.id}")
+    cast = with_draft()
+    sam = cast.sam.open_tab("/projects/{cast.id}")
     sam.click("I've finished reviewing")
     expect sam.texts(css(".reviewers .badge")) == ["Rae is reviewing", "Sam has finished"]
     wait(1s)
@@ -86,13 +86,13 @@ test "a reviewer says that they've finished, and can take that back" {
 
 test "the lead's change doesn't turn into a cut because the reviewers agree while they type" {
   play(() => {
-    team = with_draft()
-    team.mark(team.rae, 1, cut())
-    team.mark(team.sam, 1, keep())
-    lee = team.lee.open_tab("/projects/{team.id}")
+    cast = with_draft()
+    cast.mark(cast.rae, 1, cut())
+    cast.mark(cast.sam, 1, keep())
+    lee = cast.lee.open_tab("/projects/{cast.id}")
     lee.click("Use my own words for paragraph 1")
     lee.type("Comment", "Make it warmer")
-    team.mark(team.sam, 1, cut())
+    cast.mark(cast.sam, 1, cut())
     wait(5s)
     expect lee.is_checked(css("input[value=change]"))
   })
@@ -100,52 +100,52 @@ test "the lead's change doesn't turn into a cut because the reviewers agree whil
 
 test "the lead's own words don't overrule an objection that came in while they typed" {
   play(() => {
-    team = with_draft()
-    team.mark(team.rae, 1, cut())
-    team.mark(team.sam, 1, keep())
-    lee = team.lee.open_tab("/projects/{team.id}")
+    cast = with_draft()
+    cast.mark(cast.rae, 1, cut())
+    cast.mark(cast.sam, 1, keep())
+    lee = cast.lee.open_tab("/projects/{cast.id}")
     lee.click("Use my own words for paragraph 1")
     lee.type("Comment", "Make it warmer")
-    team.mark(team.sam, 1, keep("Legal needs these exact words"))
+    cast.mark(cast.sam, 1, keep("Legal needs these exact words"))
     wait(5s)
     lee.click("Settle on this")
-    expect team.paragraph(1).standing == :disputed
+    expect cast.paragraph(1).standing == :disputed
   })
 }
 
 test "however a mark changes while the lead words a pick, they're told, and their form stands" {
   play(() => {
-    team = with_draft()
+    cast = with_draft()
     opinions: List<Instruction?> = [none, keep("Fine"), change("Shorter"), cut("Dated")]
     (before, after) = (opinions[each(0..4)], opinions[each(0..4)])
-    team.mark(team.rae, 1, cut())
-    team.mark(team.sam, 1, before)
-    lee = team.lee.open_tab("/projects/{team.id}")
+    cast.mark(cast.rae, 1, cut())
+    cast.mark(cast.sam, 1, before)
+    lee = cast.lee.open_tab("/projects/{cast.id}")
     lee.click("Use my own words for paragraph 1")
     verdict = Verdict.all.first_where(it => lee.is_checked(css("input[value={it.name}]")))
       else panic("one is chosen from the start")
     if verdict is :change or each(true, false) { lee.type("Comment", "My words") }
     meant = Instruction { verdict, comment: lee.value("Comment") }
 
-    team.mark(team.sam, 1, after)
+    cast.mark(cast.sam, 1, after)
     wait(5s)
     if after != before {
       lee.click("Settle on this")
-      expect team.paragraph(1).debate.pick is none
+      expect cast.paragraph(1).debate.pick is none
       expect lee.has_text(css("form"), "has changed")
       wait(1s)
     }
 
     lee.click("Settle on this")
-    expect team.paragraph(1).outcome == meant
+    expect cast.paragraph(1).outcome == meant
   })
 }
 
 test "a comment that's half written outlasts a look at what has changed" {
   play(() => {
-    team = with_draft()
-    team.wren.send(team.posting("Better."))
-    rae = team.rae.open_tab("/projects/{team.id}")
+    cast = with_draft()
+    cast.wren.send(cast.posting("Better."))
+    rae = cast.rae.open_tab("/projects/{cast.id}")
     rae.click("Change paragraph 1")
     rae.type("Comment", "Go back to")
     rae.click("Changes since draft 1")
@@ -156,11 +156,11 @@ test "a comment that's half written outlasts a look at what has changed" {
 
 test "nothing else that the lead does on the screen loses the mark that they're writing" {
   play(() => {
-    team = with_draft()
-    team.wren.send(team.posting("Better.\n\nShorter."))
-    team.mark(team.rae, 1, cut("Dated"))
-    team.mark(team.sam, 1, cut("Dull"))
-    lee = team.lee.open_tab("/projects/{team.id}")
+    cast = with_draft()
+    cast.wren.send(cast.posting("Better.\n\nShorter."))
+    cast.mark(cast.rae, 1, cut("Dated"))
+    cast.mark(cast.sam, 1, cut("Dull"))
+    lee = cast.lee.open_tab("/projects/{cast.id}")
     lee.click("Change paragraph 1")
     lee.type("Comment", "Warmer")
     detour = each(
@@ -178,7 +178,7 @@ test "nothing else that the lead does on the screen loses the mark that they're 
     }
 
     lee.click("Save my mark")
-    expect team.paragraph(1).my_mark == change("Warmer")
+    expect cast.paragraph(1).my_mark == change("Warmer")
   })
 }
 
@@ -186,17 +186,17 @@ const unsaved = "You typed this earlier, and it hasn't been saved."
 
 test "an unsaved comment is quoted if the review ends, whichever view is showing" {
   play(() => {
-    team = with_draft()
-    team.wren.send(team.posting("Better."))
-    team.mark(team.sam, 1, cut())
-    rae = team.rae.open_tab("/projects/{team.id}")
+    cast = with_draft()
+    cast.wren.send(cast.posting("Better."))
+    cast.mark(cast.sam, 1, cut())
+    rae = cast.rae.open_tab("/projects/{cast.id}")
     rae.click("Change paragraph 1")
     rae.type("Comment", "Go back to")
     rae.click(each("Text and marks", "Changes since draft 1"))
     match each("sent", "approved", "replaced") {
-      "sent" => team.lee.send(team.sending())
-      "approved" => team.lee.send(team.approving())
-      else => team.wren.send(team.posting("Best."))
+      "sent" => cast.lee.send(cast.sending())
+      "approved" => cast.lee.send(cast.approving())
+      else => cast.wren.send(cast.posting("Best."))
     }
 
     wait(5s)
@@ -206,9 +206,9 @@ test "an unsaved comment is quoted if the review ends, whichever view is showing
 
 test "an unsaved comment is quoted after a look back at the draft before" {
   play(() => {
-    team = with_draft()
-    team.wren.send(team.posting("Better."))
-    rae = team.rae.open_tab("/projects/{team.id}")
+    cast = with_draft()
+    cast.wren.send(cast.posting("Better."))
+    rae = cast.rae.open_tab("/projects/{cast.id}")
     rae.click("Change paragraph 1")
     rae.type("Comment", "Go back to")
     rae.click("Changes since draft 1")
@@ -220,8 +220,8 @@ test "an unsaved comment is quoted after a look back at the draft before" {
 
 test "a comment comes back after a reload, but not once it's been saved or canceled" {
   play(() => {
-    team = with_draft()
-    rae = team.rae.open_tab("/projects/{team.id}")
+    cast = with_draft()
+    rae = cast.rae.open_tab("/projects/{cast.id}")
     rae.click("Change paragraph 1")
     rae.type("Comment", "Warmer")
     wait(5s)
@@ -235,6 +235,6 @@ test "a comment comes back after a reload, but not once it's been saved or cance
     wait(45s)
     rae.reload()
     expect not rae.is_visible(unsaved)
-    expect team.paragraph(1).outcome == if ending == "Cancel" { keep() } else { change("Warmer") }
+    expect cast.paragraph(1).outcome == if ending == "Cancel" { keep() } else { change("Warmer") }
   })
 }

@@ -16,8 +16,8 @@ with scenarios, test_tabs
 const opening = "Send back, free"
 const confirming = "Send back to Wren"
 
-fn choose_item_3(team: Cast, browser: Str) -> BrowserTab {
-  tab = team.lee.open_tab("/projects/{team.id}", browser: browser)
+fn choose_item_3(cast: Cast, browser: Str) -> BrowserTab {
+  tab = cast.lee.open_tab("/projects/{cast.id}", browser: browser)
   tab.click(opening)
   tab.click("Send back item 3")
   tab
@@ -25,26 +25,26 @@ fn choose_item_3(team: Cast, browser: Str) -> BrowserTab {
 
 test "only the lead is offered a send-back, and only while something is outstanding" {
   play(() => {
-    team = with_careless_draft()
-    for other in [copy team.wren, copy team.rae] {
-      expect not other.open_tab("/projects/{team.id}").is_visible(opening)
+    cast = with_careless_draft()
+    for other in [copy cast.wren, copy cast.rae] {
+      expect not other.open_tab("/projects/{cast.id}").is_visible(opening)
     }
 
-    expect team.lee.open_tab("/projects/{team.id}").is_visible(opening)
-    team.wren.send(team.posting(faithful))
+    expect cast.lee.open_tab("/projects/{cast.id}").is_visible(opening)
+    cast.wren.send(cast.posting(faithful))
     for draft in 1..=3 {
-      expect not team.lee.open_tab("/projects/{team.id}?draft={draft}").is_visible(opening)
+      expect not cast.lee.open_tab("/projects/{cast.id}?draft={draft}").is_visible(opening)
     }
   })
 }
 
 test "the lead sends back a disputed draft, and the writer gets just the items" {
   play(() => {
-    team = with_careless_draft()
-    team.mark(team.rae, 1, cut("Dreadful"))
-    team.mark(team.sam, 1, change("Bolder"))
-    wren = team.wren.open_tab("/projects/{team.id}")
-    lee = team.lee.open_tab("/projects/{team.id}")
+    cast = with_careless_draft()
+    cast.mark(cast.rae, 1, cut("Dreadful"))
+    cast.mark(cast.sam, 1, change("Bolder"))
+    wren = cast.wren.open_tab("/projects/{cast.id}")
+    lee = cast.lee.open_tab("/projects/{cast.id}")
     lee.click(opening)
     expect lee.is_disabled(confirming) and lee.count(css("dialog textarea")) == 0
     expect lee.texts(css(".cost")) == [
@@ -81,12 +81,12 @@ test "the lead sends back a disputed draft, and the writer gets just the items" 
 
 test "of two send-backs and a send from three screens, only the first goes" {
   play(() => {
-    team = with_careless_draft()
-    team.mark(team.rae, 1, change("Bolder"))
+    cast = with_careless_draft()
+    cast.mark(cast.rae, 1, change("Bolder"))
     wait(1m)
     since = checkpoint()
-    (laptop, phone) = (choose_item_3(team, "laptop"), choose_item_3(team, "phone"))
-    tablet = team.lee.open_tab("/projects/{team.id}", browser: "tablet")
+    (laptop, phone) = (choose_item_3(cast, "laptop"), choose_item_3(cast, "phone"))
+    tablet = cast.lee.open_tab("/projects/{cast.id}", browser: "tablet")
     tablet.click("Send round 2")
     tablet.click("I accept the $150.00 fee for this extra round")
     for (tab, button) in [(copy phone, confirming), (copy tablet, "Send to Wren")] {
@@ -96,42 +96,42 @@ test "of two send-backs and a send from three screens, only the first goes" {
 
     laptop.click(confirming)
     is_reposted = each(false, true)
-    if is_reposted { team.wren.send(team.posting(careless)) }
+    if is_reposted { cast.wren.send(cast.posting(careless)) }
     refusal = if is_reposted { "posted a newer draft since" } else { "already been sent back" }
     for tab in [phone, tablet] {
       expect becomes_true(10s, () => tab.has_text(css("body"), refusal))
     }
 
     expect mail_to(since, "Wren").size == 1
-    expect shown(team.wren.open_tab("/projects/{team.id}?draft=2"), ".sent-back")
+    expect shown(cast.wren.open_tab("/projects/{cast.id}?draft=2"), ".sent-back")
       == "¶ 3|Cut|Legal|Free delivery."
-    expect team.wren.open_tab("/projects/{team.id}/rounds").texts(css(".stats dd"))
+    expect cast.wren.open_tab("/projects/{cast.id}/rounds").texts(css(".stats dd"))
       == ["1", "0", "0", "$0.00"]
   })
 }
 
 test "a mark that comes while the dialog is open stops the lead's press, once" {
   play(() => {
-    team = with_careless_draft()
-    lee = choose_item_3(team, "laptop")
-    team.mark(team.rae, 1, cut())
+    cast = with_careless_draft()
+    lee = choose_item_3(cast, "laptop")
+    cast.mark(cast.rae, 1, cut())
     wait(each(0s, 5s))  // The press may come before the page has heard, or after.
     lee.click(confirming)
     wait(5s)
-    expect team.draft().is_open and lee.has_text(css(".cost"), "1 mark will go unsent")
+    expect cast.draft().is_open and lee.has_text(css(".cost"), "1 mark will go unsent")
     lee.click(confirming)
-    expect team.draft().send_back?.items == [3]
+    expect cast.draft().send_back?.items == [3]
   })
 }
 
 test "the dialogs on a draft with outstanding items keep their cost and buttons in view" {
   set_time_limit(2m)
   play(() => {
-    team = with_round()
-    team.wren.send(team.posting("Since 1949.\n\nFree delivery."))
-    team.mark(team.rae, 1, cut("Dated"))
-    team.mark(team.sam, 1, cut("Dull"))
-    lee = team.lee.open_tab("/projects/{team.id}")
+    cast = with_round()
+    cast.wren.send(cast.posting("Since 1949.\n\nFree delivery."))
+    cast.mark(cast.rae, 1, cut("Dated"))
+    cast.mark(cast.sam, 1, cut("Dull"))
+    lee = cast.lee.open_tab("/projects/{cast.id}")
     dialogs = [
       (opening, confirming),
       ("Send round 2", "Send to Wren"),
@@ -154,26 +154,26 @@ test "the dialogs on a draft with outstanding items keep their cost and buttons 
 test "200 declined items can be sent back, read and answered again" {
   set_time_limit(2m)
   play(() => {
-    team = with_team(included_rounds: 1)
+    cast = with_team(included_rounds: 1)
     numbers = List.filled_by(200, index => index + 1)
     text = numbers.map(number => "Anvil {number}.").join("\n\n")
-    team.wren.send(team.posting(text))
+    cast.wren.send(cast.posting(text))
     for paragraph in numbers {
-      place = Place { project_id: team.id, draft: 1, paragraph }
-      team.rae.send(Server.reviews.mark(place, Seen.of(none), change("Bolder {paragraph}")))
+      place = Place { project_id: cast.id, draft: 1, paragraph }
+      cast.rae.send(Server.reviews.mark(place, Seen.of(none), change("Bolder {paragraph}")))
     }
 
-    team.lee.send(team.sending())
-    team.wren.send(team.answering(text, numbers.map(number => declined(number, "𝔫𝔬 {number}"))))
-    lee = team.lee.open_tab("/projects/{team.id}")
+    cast.lee.send(cast.sending())
+    cast.wren.send(cast.answering(text, numbers.map(number => declined(number, "𝔫𝔬 {number}"))))
+    lee = cast.lee.open_tab("/projects/{cast.id}")
     lee.click(opening)
     lee.click("Choose all")
     lee.click(confirming)
     lee.close()
 
-    wren = team.wren.open_tab("/projects/{team.id}/write")
+    wren = cast.wren.open_tab("/projects/{cast.id}/write")
     expect wren.texts(css(".sent-back .comment")) == numbers.map(number => "Bolder {number}")
     wren.click("Post draft 3")
-    expect team.draft(3).follow_up == team.draft(2).follow_up
+    expect cast.draft(3).follow_up == cast.draft(2).follow_up
   })
 }

@@ -18,14 +18,14 @@ fn left_out(tab: BrowserTab) -> List<Text> {
 
 test "the lead settles and sends, and the writer's open screen gets just the clean list" {
   play(() => {
-    team = with_draft(included_rounds: 3)
-    team.mark(team.rae, 2, change("Say 1952"))
-    team.mark(team.sam, 2, change("Say 75 years"))
-    team.mark(team.rae, 4, keep("Punchy"))
-    team.mark(team.sam, 4, cut())
-    team.rae.open_tab("/projects/{team.id}").click("I've finished reviewing")
-    wren = team.wren.open_tab("/projects/{team.id}")
-    lee = team.lee.open_tab("/projects/{team.id}")
+    cast = with_draft(included_rounds: 3)
+    cast.mark(cast.rae, 2, change("Say 1952"))
+    cast.mark(cast.sam, 2, change("Say 75 years"))
+    cast.mark(cast.rae, 4, keep("Punchy"))
+    cast.mark(cast.sam, 4, cut())
+    cast.rae.open_tab("/projects/{cast.id}").click("I've finished reviewing")
+    wren = cast.wren.open_tab("/projects/{cast.id}")
+    lee = cast.lee.open_tab("/projects/{cast.id}")
     expect lee.is_visible("2 disagreements to settle")
       and lee.texts(css(".jumps a")) == ["¶ 2", "¶ 4"]
     expect lee.texts(css(".reviewers .badge")) == ["Rae has finished", "Sam is reviewing"]
@@ -54,10 +54,10 @@ test "the lead settles and sends, and the writer's open screen gets just the cle
 
 test "of two screens that send the same round, the slower is told that it has gone" {
   play(() => {
-    team = with_draft()
-    team.mark(team.rae, 1, cut())
-    laptop = team.lee.open_tab("/projects/{team.id}")
-    phone = team.lee.open_tab("/projects/{team.id}", browser: "phone")
+    cast = with_draft()
+    cast.mark(cast.rae, 1, cut())
+    laptop = cast.lee.open_tab("/projects/{cast.id}")
+    phone = cast.lee.open_tab("/projects/{cast.id}", browser: "phone")
     laptop.click("Send round 1")
     phone.click("Send round 1")
     phone.set_network(:late_request(2s))
@@ -70,14 +70,14 @@ test "of two screens that send the same round, the slower is told that it has go
 
 test "what comes in while the lead is checking a round isn't sent unread" {
   play(() => {
-    team = with_draft()
-    team.mark(team.rae, 1, cut())
-    lee = team.lee.open_tab("/projects/{team.id}")
+    cast = with_draft()
+    cast.mark(cast.rae, 1, cut())
+    lee = cast.lee.open_tab("/projects/{cast.id}")
     lee.click("Send round 1")
-    team.mark(team.sam, 1, keep())
+    cast.mark(cast.sam, 1, keep())
     expect becomes_true(5s, () => lee.is_disabled("Send to Wren"))
 
-    team.mark(team.sam, 1, cut("Who wrote this?"))
+    cast.mark(cast.sam, 1, cut("Who wrote this?"))
     wait(5s)
     lee.click("Send to Wren")
     expect lee.has_text(css("dialog"), "has changed since")
@@ -87,9 +87,9 @@ test "what comes in while the lead is checking a round isn't sent unread" {
 
 test "a round is used once, whatever the network does" {
   play(() => {
-    team = with_draft()
-    team.mark(team.rae, 1, cut())
-    lee = team.lee.open_tab("/projects/{team.id}")
+    cast = with_draft()
+    cast.mark(cast.rae, 1, cut())
+    lee = cast.lee.open_tab("/projects/{cast.id}")
     lee.click("Send round 1")
     lee.set_network(each(:lost_request(1), :lost_reply(1), :repeat(5s)))
     lee.click("Send to Wren")
@@ -100,9 +100,9 @@ test "a round is used once, whatever the network does" {
 
 test "an extra round isn't sent until the lead accepts its fee" {
   play(() => {
-    team = with_draft(included_rounds: 0)
-    team.mark(team.rae, 1, cut())
-    lee = team.lee.open_tab("/projects/{team.id}")
+    cast = with_draft(included_rounds: 0)
+    cast.mark(cast.rae, 1, cut())
+    lee = cast.lee.open_tab("/projects/{cast.id}")
     expect lee.is_visible("No included rounds left")
       and lee.is_visible("Each further round costs $150.00")
     lee.click("Send round 1")
@@ -112,7 +112,7 @@ test "an extra round isn't sent until the lead accepts its fee" {
     lee.click("Send to Wren")
     expect lee.is_visible("Sent by Lee on Mar 1, 2027 · Extra, $150.00")
 
-    team.wren.send(team.posting("Better.\n\nShorter."))
+    cast.wren.send(cast.posting("Better.\n\nShorter."))
     lee.reload()
     expect lee.is_visible("Your team is reviewing draft 2") and lee.is_disabled("Send round 2")
     lee.click("Cut paragraph 2")
@@ -124,17 +124,17 @@ test "an extra round isn't sent until the lead accepts its fee" {
 
 test "the lead can approve in place of paying for a change, which the writer then never sees" {
   play(() => {
-    team = with_draft()
-    team.mark(team.rae, 1, change("A quibble"))
-    team.mark(team.rae, 2, keep("Good"))
-    wren = team.wren.open_tab("/")
+    cast = with_draft()
+    cast.mark(cast.rae, 1, change("A quibble"))
+    cast.mark(cast.rae, 2, keep("Good"))
+    wren = cast.wren.open_tab("/")
     expect wren.is_visible("Acme is reviewing draft 1")
-    lee = team.lee.open_tab("/projects/{team.id}")
+    lee = cast.lee.open_tab("/projects/{cast.id}")
     lee.click("Approve as it is")
     expect lee.is_visible("Wren will never see your team's 1 request to change or cut.")
     lee.click("Approve")
     expect becomes_true(5s, () => wren.is_visible("Approved"))
-    wren.visit("/projects/{team.id}")
+    wren.visit("/projects/{cast.id}")
     expect wren.is_visible("Lee approved this as the final copy on Mar 1, 2027.")
     expect not wren.screen().contains("quibble") and not wren.is_visible("Write draft 2")
   })
@@ -142,9 +142,9 @@ test "the lead can approve in place of paying for a change, which the writer the
 
 test "the lead isn't offered to approve a draft that has replaced the one that they read" {
   play(() => {
-    team = with_draft()
-    lee = team.lee.open_tab("/projects/{team.id}")
-    team.wren.send(team.posting("Anvils that rust."))
+    cast = with_draft()
+    lee = cast.lee.open_tab("/projects/{cast.id}")
+    cast.wren.send(cast.posting("Anvils that rust."))
     wait(5s)
     expect not lee.is_visible("Approve as it is")
 
@@ -158,19 +158,19 @@ test "the lead isn't offered to approve a draft that has replaced the one that t
 
 test "both dialogs show the comment that would be left out, and who hasn't joined" {
   play(() => {
-    team = with_team()
-    team.wren.send(team.posting("One.\n\nTwo.\n\nThree."))
-    team.mark(team.rae, 1, keep("Lovely"))
-    team.mark(team.sam, 1, keep("But fix the typo"))
-    team.mark(team.rae, 2, cut("Too long"))
-    team.mark(team.sam, 2, cut("Too long"))
-    team.mark(team.rae, 3, change("Warmer"))
-    team.mark(team.sam, 3, cut("Dull"))
-    team.lee.send(team.settling(3, change("Warmer")))
-    team.lee.send(Server.invitations.invite(team.id, "kit@example.com"))
+    cast = with_team()
+    cast.wren.send(cast.posting("One.\n\nTwo.\n\nThree."))
+    cast.mark(cast.rae, 1, keep("Lovely"))
+    cast.mark(cast.sam, 1, keep("But fix the typo"))
+    cast.mark(cast.rae, 2, cut("Too long"))
+    cast.mark(cast.sam, 2, cut("Too long"))
+    cast.mark(cast.rae, 3, change("Warmer"))
+    cast.mark(cast.sam, 3, cut("Dull"))
+    cast.lee.send(cast.settling(3, change("Warmer")))
+    cast.lee.send(Server.invitations.invite(cast.id, "kit@example.com"))
 
     list = "¶ 1|Keep|Lovely|One.|¶ 2|Cut|Too long|Two.|¶ 3|Change|Warmer|Three."
-    lee = team.lee.open_tab("/projects/{team.id}")
+    lee = cast.lee.open_tab("/projects/{cast.id}")
     for button in ["Approve as it is", "Send round 1"] {
       lee.click(button)
       expect left_out(lee) == ["¶ 1", "Sam", "But fix the typo"]
@@ -182,7 +182,7 @@ test "both dialogs show the comment that would be left out, and who hasn't joine
 
     lee.click("Send round 1")
     lee.click("Send to Wren")
-    wren = team.wren.open_tab("/projects/{team.id}")
+    wren = cast.wren.open_tab("/projects/{cast.id}")
     expect listed(wren).join("|") == list
     expect wren.texts(css(".comment")) == ["Lovely", "Too long", "Warmer"]
   })
@@ -190,12 +190,12 @@ test "both dialogs show the comment that would be left out, and who hasn't joine
 
 test "a pick only overrules the marks that disagree, and both dialogs list the other comments" {
   play(() => {
-    team = with_draft()
-    team.mark(team.rae, 1, keep("Legal needs these exact words"))
-    team.mark(team.sam, 1, cut("Dull"))
-    team.mark(team.lee, 1, keep())
-    team.mark(team.rae, 3, cut())
-    lee = team.lee.open_tab("/projects/{team.id}")
+    cast = with_draft()
+    cast.mark(cast.rae, 1, keep("Legal needs these exact words"))
+    cast.mark(cast.sam, 1, cut("Dull"))
+    cast.mark(cast.lee, 1, keep())
+    cast.mark(cast.rae, 3, cut())
+    lee = cast.lee.open_tab("/projects/{cast.id}")
     picked = each("Lee", "Rae")
     lee.click("Use this: {picked} on paragraph 1")
     expect lee.texts(css(".overruled .who")) == ["Sam"]
@@ -209,7 +209,7 @@ test "a pick only overrules the marks that disagree, and both dialogs list the o
 
     lee.click("Send round 1")
     lee.click("Send to Wren")
-    wren = team.wren.open_tab("/projects/{team.id}")
+    wren = cast.wren.open_tab("/projects/{cast.id}")
     kept = if picked == "Lee" {
       ""
     } else {
@@ -224,10 +224,10 @@ test "a pick only overrules the marks that disagree, and both dialogs list the o
 
 test "a comment on the pick's side is listed until the lead's own words overrule it" {
   play(() => {
-    team = with_draft()
-    team.mark(team.rae, 2, cut("Dated"))
-    team.mark(team.sam, 2, cut("Legal objects"))
-    lee = team.lee.open_tab("/projects/{team.id}")
+    cast = with_draft()
+    cast.mark(cast.rae, 2, cut("Dated"))
+    cast.mark(cast.sam, 2, cut("Legal objects"))
+    lee = cast.lee.open_tab("/projects/{cast.id}")
     lee.click("Use this: Sam on paragraph 2")
     lee.click("Send round 1")
     expect left_out(lee) == ["¶ 2", "Rae", "Dated"]
@@ -250,15 +250,15 @@ test "a comment that's left out while a dialog is open stops the lead's press, o
       ("Send round 1", "Send to Wren", "1 of 2 included rounds left"),
       ("Approve as it is", "Approve", "Approved"),
     )
-    team = with_draft()
-    team.mark(team.rae, 2, cut())
-    team.mark(team.rae, 1, keep("Lovely"))
-    team.lee.send(team.settling(1, keep("Lovely")))
-    lee = team.lee.open_tab("/projects/{team.id}")
+    cast = with_draft()
+    cast.mark(cast.rae, 2, cut())
+    cast.mark(cast.rae, 1, keep("Lovely"))
+    cast.lee.send(cast.settling(1, keep("Lovely")))
+    lee = cast.lee.open_tab("/projects/{cast.id}")
     lee.click(opening)
     expect lee.count(css(".left-out")) == 0 and not lee.has_text(css("dialog"), "Invited")
 
-    team.mark(team.sam, 1, keep("But fix the typo"))
+    cast.mark(cast.sam, 1, keep("But fix the typo"))
     wait(each(0s, 5s))  // The press may come before the page has heard, or after.
     lee.click(confirming)
     wait(5s)
@@ -287,12 +287,12 @@ test "a long list leaves each dialog's cost and buttons in view" {
       (0, "I accept the $150.00 fee for this extra round"),
       (1, "This uses an included round, which leaves 0."),
     )
-    team = with_draft(included_rounds)
+    cast = with_draft(included_rounds)
     for paragraph in 1..=3 {
-      team.mark(team.rae, paragraph, change("Say more. ".repeat(60)))
+      cast.mark(cast.rae, paragraph, change("Say more. ".repeat(60)))
     }
 
-    lee = team.lee.open_tab("/projects/{team.id}")
+    lee = cast.lee.open_tab("/projects/{cast.id}")
     dialogs = [
       ("Send round 1", cost, "Send to Wren"),
       ("Approve as it is", "This uses no round.", "Approve"),

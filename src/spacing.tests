@@ -18,19 +18,19 @@ fn on_phone(tab: BrowserTab) -> BrowserTab {
 test "two spaces in a row take more room than one, in copy and in a comment, and still wrap" {
   set_time_limit(2m)
   play(() => {
-    team = with_team()
+    cast = with_team()
     (double, single) = ("i.  ".repeat(99) + "End.", "i. ".repeat(99) + "End.")
-    wren = on_phone(team.wren.open_tab("/projects/{team.id}/write"))
+    wren = on_phone(cast.wren.open_tab("/projects/{cast.id}/write"))
     wren.paste("Copy", "{double}\n\n{single}")
     expect is_first_taller(wren, ".copy")
     wren.click("Post draft 1")
 
-    team.mark(team.rae, 1, change(double))
-    team.mark(team.rae, 2, change(single))
-    rae = on_phone(team.rae.open_tab("/projects/{team.id}"))
+    cast.mark(cast.rae, 1, change(double))
+    cast.mark(cast.rae, 2, change(single))
+    rae = on_phone(cast.rae.open_tab("/projects/{cast.id}"))
     expect is_first_taller(rae, ".copy") and is_first_taller(rae, ".comment")
 
-    lee = on_phone(team.lee.open_tab("/projects/{team.id}"))
+    lee = on_phone(cast.lee.open_tab("/projects/{cast.id}"))
     lee.click("Send round 1")
     expect is_first_taller(lee, "dialog .quoted") and is_first_taller(lee, "dialog .comment")
     lee.click("Send to Wren")
@@ -55,18 +55,18 @@ fn look(edit found: List<(Text, BoundingBox)>, tab: BrowserTab, place: Str, with
 
 // Takes a project through every screen, with `gap` in all of its copy, comments, answers and notes.
 fn tour(people: Cast, gap: Str) -> List<(Text, BoundingBox)> {
-  team = Cast { ..people, id: start_project(people.wren) }
-  bring_in(team.wren, team.id, team.lee, "Lee")
-  bring_in(team.lee, team.id, team.rae, "Rae")
+  cast = Cast { ..people, id: start_project(people.wren) }
+  bring_in(cast.wren, cast.id, cast.lee, "Lee")
+  bring_in(cast.lee, cast.id, cast.rae, "Rae")
   words: Text = "Mind{gap}that"
   text: Text = "{words} one\n\n{words} two"
-  team.wren.send(team.posting_draft(NewDraft { text, note: words, due: none }))
-  team.mark(team.lee, 2, cut(words))
-  team.mark(team.rae, 2, cut("{words} too"))
-  team.lee.send(team.settling(1, change(words)))
+  cast.wren.send(cast.posting_draft(NewDraft { text, note: words, due: none }))
+  cast.mark(cast.lee, 2, cut(words))
+  cast.mark(cast.rae, 2, cut("{words} too"))
+  cast.lee.send(cast.settling(1, change(words)))
   var found = List<(Text, BoundingBox)>()
 
-  rae = on_phone(team.rae.open_tab("/projects/{team.id}"))
+  rae = on_phone(cast.rae.open_tab("/projects/{cast.id}"))
   look(edit found, rae, "the marks")
   rae.click("Agree with Lee on paragraph 2")
   look(edit found, rae, "the comment to replace", within: "dialog")
@@ -78,15 +78,15 @@ fn tour(people: Cast, gap: Str) -> List<(Text, BoundingBox)> {
   look(edit found, rae, "an unsaved comment")
   rae.close()
 
-  lee = on_phone(team.lee.open_tab("/projects/{team.id}"))
+  lee = on_phone(cast.lee.open_tab("/projects/{cast.id}"))
   for button in ["Approve as it is", "Send round 1"] {
     lee.click(button)
     look(edit found, lee, button, within: "dialog")
     lee.click("Go back")
   }
 
-  team.lee.send(team.sending())
-  team.wren.send(team.answering("{text}\n\n{words} three", [done(1, words, 1), declined(2, words)]))
+  cast.lee.send(cast.sending())
+  cast.wren.send(cast.answering("{text}\n\n{words} three", [done(1, words, 1), declined(2, words)]))
   lee.reload()
   for pane in ["Text and marks", "Answers", "Changes since draft 1"] {
     lee.click(pane)
@@ -97,8 +97,8 @@ fn tour(people: Cast, gap: Str) -> List<(Text, BoundingBox)> {
   look(edit found, lee, "the send-back dialog", within: "dialog")
   lee.close()
 
-  team.lee.send(team.sending_back([1]))
-  wren = on_phone(team.wren.open_tab("/projects/{team.id}/write"))
+  cast.lee.send(cast.sending_back([1]))
+  wren = on_phone(cast.wren.open_tab("/projects/{cast.id}/write"))
   look(edit found, wren, "the writer's form")
   wren.close()
   found

@@ -32,17 +32,17 @@ test "a comment that comes while the lead is signed out stops their next press, 
       ("Send round 1", "Send to Wren", "1 of 2 included rounds left"),
       ("Approve as it is", "Approve", "Approved"),
     )
-    var team = with_draft()
-    team.mark(team.rae, 1, cut("Dated"))
-    lee = signed_in("Lee").open_tab("/projects/{team.id}", browser: "laptop")
+    var cast = with_draft()
+    cast.mark(cast.rae, 1, cut("Dated"))
+    lee = signed_in("Lee").open_tab("/projects/{cast.id}", browser: "laptop")
     lee.click(opening)
-    end_session(lee, edit team.lee)
+    end_session(lee, edit cast.lee)
     has_comment = each(true, false)
-    if has_comment { team.mark(team.sam, 1, cut("Legal says this must go")) }
+    if has_comment { cast.mark(cast.sam, 1, cut("Legal says this must go")) }
     sign_in_again(lee, "Lee")
     if has_comment {
       lee.click(confirming)
-      expect team.draft().is_open and lee.is_visible("2 of 2 included rounds left")
+      expect cast.draft().is_open and lee.is_visible("2 of 2 included rounds left")
       expect lee.has_text(css("dialog"), why)
       expect lee.texts(css(".left-out .comment")) == ["Legal says this must go"]
     }
@@ -115,17 +115,17 @@ data Step { interlude: Interlude, change: Timing?, then_press: Bool }
 type Steps = List<Step> where it.size <= 5
 
 // `tab` is ready for the press. The clients are its person's other devices, and everyone else's.
-data Scene { press: Press, team: Cast, kit: TestClient, tab: BrowserTab, changes: Int = 0 }
+data Scene { press: Press, cast: Cast, kit: TestClient, tab: BrowserTab, changes: Int = 0 }
 
 fn set_up(press: Press) -> Scene {
-  (team, kit) = (with_careless_draft(), joined("Kit"))
-  team.mark(team.rae, 1, cut("Dated"))
-  team.lee.send(Server.invitations.invite(team.id, "kit@example.com"))
-  team.wren.send(team.asking_for("Rae"))
+  (cast, kit) = (with_careless_draft(), joined("Kit"))
+  cast.mark(cast.rae, 1, cut("Dated"))
+  cast.lee.send(Server.invitations.invite(cast.id, "kit@example.com"))
+  cast.wren.send(cast.asking_for("Rae"))
   address: Text = match press {
     :accept => "/"
-    :post => "/projects/{team.id}/write"
-    else => "/projects/{team.id}"
+    :post => "/projects/{cast.id}/write"
+    else => "/projects/{cast.id}"
   }
 
   tab = signed_in(press.who).open_tab(address, browser: "laptop")
@@ -141,7 +141,7 @@ fn set_up(press: Press) -> Scene {
   for button in clicks { tab.click(button) }
   if press is :settle | :save_mark { tab.type("Comment", "My words") }
   if press is :post { tab.type("Copy", "My words") }
-  Scene { press, team, kit, tab }
+  Scene { press, cast, kit, tab }
 }
 
 // Where it can, each change undoes the last, which is as easy to miss as any other.
@@ -149,14 +149,14 @@ fn Scene.change(edit self) {
   @changes += 1
   mark = if @changes % 2 == 1 { some(cut("Legal says this must go")) } else { none }
   match @press {
-    :send | :approve | :send_back | :settle => @team.mark(@team.sam, 1, mark)
-    :save_mark => @team.mark(@team.lee, 1, mark)
-    :refuse_request => @team.wren.send(@team.asking_for("Sam"))
-    :post => @team.wren.send(@team.posting(careless))
+    :send | :approve | :send_back | :settle => @cast.mark(@cast.sam, 1, mark)
+    :save_mark => @cast.mark(@cast.lee, 1, mark)
+    :refuse_request => @cast.wren.send(@cast.asking_for("Sam"))
+    :post => @cast.wren.send(@cast.posting(careless))
     :accept => {
       terms = @kit.send(Server.invitations.mine())[0].terms
       cheaper = Terms { ..terms, extra_fee: terms.extra_fee - 1 }
-      _ = @team.wren.send(Server.projects.change_terms(@team.id, Edit.of(terms, cheaper)))
+      _ = @cast.wren.send(Server.projects.change_terms(@cast.id, Edit.of(terms, cheaper)))
     }
   }
 }
@@ -164,8 +164,8 @@ fn Scene.change(edit self) {
 fn Scene.begin(edit self, interlude: Interlude) {
   match interlude {
     :sign_out if @press is :accept => end_session(@tab, edit @kit)
-    :sign_out if @press is :post => end_session(@tab, edit @team.wren)
-    :sign_out => end_session(@tab, edit @team.lee)
+    :sign_out if @press is :post => end_session(@tab, edit @cast.wren)
+    :sign_out => end_session(@tab, edit @cast.lee)
     :outage => @tab.set_network(:offline)
     :other_tab => @tab.hide()
     :save_elsewhere => @save_elsewhere()
@@ -202,16 +202,16 @@ fn Scene.save_elsewhere(self) {
 
 // Returns whether the press took effect.
 fn Scene.try_press(self) -> Bool {
-  number = @team.draft().number
+  number = @cast.draft().number
   @tab.click(if @press is :post { Text("Post draft {number + 1}") } else { Text(@press.button) })
   wait(5s)
   match @press {
-    :send | :approve | :send_back => not @team.draft().is_open
-    :settle => @team.paragraph(1).debate.pick?.comment == "My words"
-    :save_mark => @team.paragraph(1).my_mark?.comment == "My words"
-    :refuse_request => @team.lead_request() is none
+    :send | :approve | :send_back => not @cast.draft().is_open
+    :settle => @cast.paragraph(1).debate.pick?.comment == "My words"
+    :save_mark => @cast.paragraph(1).my_mark?.comment == "My words"
+    :refuse_request => @cast.lead_request() is none
     :accept => @kit.send(Server.invitations.mine()).is_empty()
-    :post => @team.draft().paragraphs == ["My words"]
+    :post => @cast.draft().paragraphs == ["My words"]
   }
 }
 
@@ -272,9 +272,9 @@ test "a double press doesn't get past the stop" {
     }
 
     wait(5s)
-    expect scene.team.draft().is_open and scene.tab.has_text(css("dialog"), why)
+    expect scene.cast.draft().is_open and scene.tab.has_text(css("dialog"), why)
     scene.tab.press_in("Approve", "enter")
-    expect not scene.team.draft().is_open
+    expect not scene.cast.draft().is_open
   })
 }
 
@@ -296,7 +296,7 @@ test "a press that's made before the page has heard of a change is only stopped 
 test "the lead's own pick on this screen doesn't stop their words, or excuse a change of marks" {
   play(() => {
     var scene = set_up(:settle)
-    scene.team.mark(scene.team.lee, 1, cut("Dull"))
+    scene.cast.mark(scene.cast.lee, 1, cut("Dull"))
     wait(5s)
     expect not scene.try_press()
     news = each("none", "before", "with the answer", "a pick on another screen")
@@ -306,7 +306,7 @@ test "the lead's own pick on this screen doesn't stop their words, or excuse a c
     scene.tab.click("Use this: Lee on paragraph 1")
     if news == "with the answer" { scene.change() }
     wait(5s)
-    if news == "a pick on another screen" { scene.team.lee.send(scene.team.settling(1, cut())) }
+    if news == "a pick on another screen" { scene.cast.lee.send(scene.cast.settling(1, cut())) }
     wait(5s)
     expect scene.try_press() == (news == "none")
   })
@@ -314,47 +314,47 @@ test "the lead's own pick on this screen doesn't stop their words, or excuse a c
 
 test "agreeing with a colleague doesn't stop a reviewer's own mark" {
   play(() => {
-    team = with_draft()
-    team.mark(team.rae, 1, cut("Dated"))
-    sam = team.sam.open_tab("/projects/{team.id}")
+    cast = with_draft()
+    cast.mark(cast.rae, 1, cut("Dated"))
+    sam = cast.sam.open_tab("/projects/{cast.id}")
     sam.click("Agree with Rae on paragraph 1")
     wait(5s)
     sam.click("Unmark paragraph 1")
-    expect team.paragraph(1).debate.marks.size == 1
+    expect cast.paragraph(1).debate.marks.size == 1
   })
 }
 
 test "a reviewer's own save doesn't stop their next, or excuse a change on another screen" {
   play(() => {
-    team = with_draft()
-    rae = team.rae.open_tab("/projects/{team.id}")
+    cast = with_draft()
+    rae = cast.rae.open_tab("/projects/{cast.id}")
     rae.click("Change paragraph 1")
     rae.type("Comment", " Warmer\n")
     rae.set_network(:late_reply(1s))
     rae.click("Save my mark")
     is_changed_elsewhere = each(true, false)
-    if is_changed_elsewhere { team.mark(team.rae, 1, cut("Dated")) }
+    if is_changed_elsewhere { cast.mark(cast.rae, 1, cut("Dated")) }
     wait(5s)
     rae.click("Unmark paragraph 1")
-    expect team.paragraph(1).debate.marks.size == if is_changed_elsewhere { 1 } else { 0 }
+    expect cast.paragraph(1).debate.marks.size == if is_changed_elsewhere { 1 } else { 0 }
   })
 }
 
 test "the writer's new request doesn't stop them withdrawing it, unless it's from another screen" {
   play(() => {
-    team = with_draft()
-    team.wren.send(team.asking_for("Rae"))
-    wren = team.wren.open_tab("/projects/{team.id}/team")
+    cast = with_draft()
+    cast.wren.send(cast.asking_for("Rae"))
+    wren = cast.wren.open_tab("/projects/{cast.id}/team")
     is_here = each(true, false)
     if is_here {
       wren.click("Request as lead: Sam")
       wren.click("Send the request")
     } else {
-      team.wren.send(team.asking_for("Sam"))
+      cast.wren.send(cast.asking_for("Sam"))
     }
 
     wait(5s)
     wren.click("Withdraw the request")
-    expect (team.lead_request() is none) == is_here
+    expect (cast.lead_request() is none) == is_here
   })
 }

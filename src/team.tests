@@ -10,14 +10,14 @@ with scenarios
 
 test "only a reviewer can be made the lead, and only by the lead" {
   play(() => {
-    team = with_team()
-    promoting = Server.team.make_lead(team.id, team.id_of("Rae"))
-    expect team.rae.send(promoting) fails e and e.kind is :forbidden
-    expect team.wren.send(promoting) fails e and e.kind is :forbidden
-    expect team.lee.send(Server.team.make_lead(team.id, team.id_of("Wren"))) fails e
+    cast = with_team()
+    promoting = Server.team.make_lead(cast.id, cast.id_of("Rae"))
+    expect cast.rae.send(promoting) fails e and e.kind is :forbidden
+    expect cast.wren.send(promoting) fails e and e.kind is :forbidden
+    expect cast.lee.send(Server.team.make_lead(cast.id, cast.id_of("Wren"))) fails e
       and e.message == "They aren't a reviewer on this project."
-    team.lee.send(promoting)
-    roles = team.lee.send(Server.team.get(team.id)).members.map(member => member.role)
+    cast.lee.send(promoting)
+    roles = cast.lee.send(Server.team.get(cast.id)).members.map(member => member.role)
     expect roles == [:writer, :reviewer, :lead, :reviewer]
   })
 }
@@ -37,10 +37,10 @@ test "the writer can't take the lead's place back for a second account of their 
 
 test "a hand-over mails the new lead and the writer, unless it changes nothing" {
   play(() => {
-    team = with_team()
+    cast = with_team()
     wait(1m)
     since = checkpoint()
-    for name in ["Lee", "Sam"] { team.lee.send(team.handing_to(name)) }
+    for name in ["Lee", "Sam"] { cast.lee.send(cast.handing_to(name)) }
     expect ["wren", "lee", "rae", "sam"].map(name => mail_to(since, name).size) == [1, 0, 0, 1]
     expect mail_to(since, "wren")[0][1]
       == "Lee has changed the lead reviewer of “Home page”. The lead is now Sam (sam@example.com)."
@@ -54,35 +54,35 @@ test "a hand-over mails the new lead and the writer, unless it changes nothing" 
 
 test "a hand-over counts as one of the lead's 50 invitations for the day" {
   play(() => {
-    team = with_team()
+    cast = with_team()
     for _ in 3..=50 {
-      team.lee.send(team.handing_to("Rae"))
-      team.rae.send(team.handing_to("Lee"))
+      cast.lee.send(cast.handing_to("Rae"))
+      cast.rae.send(cast.handing_to("Lee"))
     }
 
     wait(1m)
     since = checkpoint()
-    expect team.lee.send(team.handing_to("Rae")) fails e
+    expect cast.lee.send(cast.handing_to("Rae")) fails e
       and e.message.contains("50 invitations a day")
     wait(24h)
-    team.lee.send(team.handing_to("Rae"))
+    cast.lee.send(cast.handing_to("Rae"))
     expect mail_to(since, "rae").size == 1  // The refused one left no mail behind.
   })
 }
 
 test "a former lead who is removed loses the project, and the invitations that they sent" {
   play(() => {
-    team = with_team()
-    team.lee.send(Server.invitations.invite(team.id, "lee-at-home@example.com"))
-    removing = Server.team.remove(team.id, team.id_of("Lee"))
-    expect team.lee.send(removing) fails e and e.message == "Make someone else the lead first."
-    team.lee.send(Server.team.make_lead(team.id, team.id_of("Rae")))
-    team.rae.send(Server.invitations.invite(team.id, "kit@example.com"))
-    expect team.wren.send(removing) fails e and e.kind is :forbidden
-    expect team.sam.send(removing) fails e and e.kind is :forbidden
-    team.rae.send(removing)
-    expect team.lee.send(Server.team.get(team.id)) fails e and e.kind is :not_found
-    expect team.rae.send(Server.team.get(team.id)).invited == ["kit@example.com"]
+    cast = with_team()
+    cast.lee.send(Server.invitations.invite(cast.id, "lee-at-home@example.com"))
+    removing = Server.team.remove(cast.id, cast.id_of("Lee"))
+    expect cast.lee.send(removing) fails e and e.message == "Make someone else the lead first."
+    cast.lee.send(Server.team.make_lead(cast.id, cast.id_of("Rae")))
+    cast.rae.send(Server.invitations.invite(cast.id, "kit@example.com"))
+    expect cast.wren.send(removing) fails e and e.kind is :forbidden
+    expect cast.sam.send(removing) fails e and e.kind is :forbidden
+    cast.rae.send(removing)
+    expect cast.lee.send(Server.team.get(cast.id)) fails e and e.kind is :not_found
+    expect cast.rae.send(Server.team.get(cast.id)).invited == ["kit@example.com"]
   })
 }
 
@@ -108,8 +108,8 @@ test "the writer invites a lead, who sees the terms and takes over the inviting"
 
 test "the lead withdraws an invitation, removes a reviewer and hands over" with test_tabs {
   play(() => {
-    team = with_team()
-    lee = team.lee.open_tab("/projects/{team.id}/team")
+    cast = with_team()
+    lee = cast.lee.open_tab("/projects/{cast.id}/team")
     lee.type("Their email", "kit@example.com")
     lee.click("Invite")
     lee.click("Withdraw the invitation to kit@example.com")

@@ -12,15 +12,15 @@ const finishing = "I've finished reviewing"
 
 fn warning(paragraphs: Str) -> Text { "Your unsaved words on {paragraphs} won't be sent." }
 
-fn has_rae_finished(team: Cast) -> Bool {
-  team.lee.open_tab("/projects/{team.id}").is_visible("Rae has finished")
+fn has_rae_finished(cast: Cast) -> Bool {
+  cast.lee.open_tab("/projects/{cast.id}").is_visible("Rae has finished")
 }
 
 test "the lead is warned of an unsaved comment, and may go back and save it or go on" {
   play(() => {
-    team = with_draft()
-    team.mark(team.rae, 3, cut())
-    lee = team.lee.open_tab("/projects/{team.id}")
+    cast = with_draft()
+    cast.mark(cast.rae, 3, cut())
+    lee = cast.lee.open_tab("/projects/{cast.id}")
     lee.click("Change paragraph 1")
     lee.type("Comment", "Say forged in Ohio")
     for button in ["Send round 1", "Approve as it is"] {
@@ -34,31 +34,31 @@ test "the lead is warned of an unsaved comment, and may go back and save it or g
     lee.click("Send round 1")
     expect lee.has_text(css("dialog"), "unsaved") != is_saved
     lee.click("Send to Wren")
-    expect (team.draft().round?.items else []).map(it => (it.paragraph, it.instruction))
+    expect (cast.draft().round?.items else []).map(it => (it.paragraph, it.instruction))
       == if is_saved { [(1, change("Say forged in Ohio")), (3, cut())] } else { [(3, cut())] }
   })
 }
 
 test "a reviewer is warned of an unsaved comment before they finish, and not once it's canceled" {
   play(() => {
-    team = with_draft()
-    rae = team.rae.open_tab("/projects/{team.id}")
+    cast = with_draft()
+    rae = cast.rae.open_tab("/projects/{cast.id}")
     rae.click("Change paragraph 2")
     rae.type("Comment", "It was 1952")
     rae.click(finishing)
     expect rae.has_text(css("dialog"), warning("paragraph 2"))
     rae.click("Go back")
-    expect rae.value("Comment") == "It was 1952" and not has_rae_finished(team)
+    expect rae.value("Comment") == "It was 1952" and not has_rae_finished(cast)
 
     is_canceled = each(true, false)
     if is_canceled { rae.click("Cancel") }
     rae.click(finishing)
     if not is_canceled { rae.click("Finish anyway") }
-    expect has_rae_finished(team)
+    expect has_rae_finished(cast)
 
     wait(1s)
     rae.click("I have more to add")
-    expect not has_rae_finished(team)
+    expect not has_rae_finished(cast)
   })
 }
 
@@ -112,10 +112,10 @@ fn act(tab: BrowserTab, paragraph: Int, is_own_words: Bool, typing: Typing) {
 // pick. Rae's mark there is the one that they'd save, so it stays settled.
 fn expect_warnings(plan: Plan) {
   play(() => {
-    team = with_careless_draft()
-    team.mark(team.lee, 1, change("Bolder"))
-    team.mark(team.rae, 2, change("Warmer"))
-    lee = team.lee.open_tab("/projects/{team.id}")
+    cast = with_careless_draft()
+    cast.mark(cast.lee, 1, change("Bolder"))
+    cast.mark(cast.rae, 2, change("Warmer"))
+    lee = cast.lee.open_tab("/projects/{cast.id}")
     act(lee, 1, false, plan.marks.0)
     act(lee, 2, false, plan.marks.1)
     act(lee, 2, true, plan.own_words)
@@ -160,33 +160,33 @@ test "that holds for each way of leaving each form" {
 
 test "words that were discarded, or were for an earlier draft, bring no warning" {
   play(() => {
-    team = with_draft()
-    rae = team.rae.open_tab("/projects/{team.id}")
+    cast = with_draft()
+    rae = cast.rae.open_tab("/projects/{cast.id}")
     rae.click("Change paragraph 2")
     rae.type("Comment", "It was 1952")
     if each(true, false) {
       for button in ["Team", "Draft", "Discard"] { rae.click(button) }
     } else {
-      team.wren.send(team.posting(careless))
+      cast.wren.send(cast.posting(careless))
       wait(5s)
       rae.click("Read draft 2")
     }
 
     wait(5s)
     rae.click(finishing)
-    expect has_rae_finished(team)
+    expect has_rae_finished(cast)
   })
 }
 
 test "the warning stays in view with the cost and the buttons, however many paragraphs it names" {
   set_time_limit(5m)
   play(() => {
-    team = with_round()
+    cast = with_round()
     count = each(1, 40)
-    team.wren.send(team.posting("Free delivery.\n\n".repeat(40)))
-    team.mark(team.rae, 1, cut("Dated"))
-    team.mark(team.sam, 1, cut("Dull"))
-    lee = team.lee.open_tab("/projects/{team.id}")
+    cast.wren.send(cast.posting("Free delivery.\n\n".repeat(40)))
+    cast.mark(cast.rae, 1, cut("Dated"))
+    cast.mark(cast.sam, 1, cut("Dull"))
+    lee = cast.lee.open_tab("/projects/{cast.id}")
     for paragraph in 1..=count {
       lee.click("Change paragraph {paragraph}")
       lee.paste(css("#paragraph-{paragraph} textarea"), "Bolder")
