@@ -5,8 +5,8 @@ import ./answers { answers_on, declined, done, faithful }
 import ./ballot { change, cut }
 import ./cast { careless, Cast, with_draft, with_round, with_team }
 import ./follow_up { outstanding_in }
-import ./follow_up_screen { shown }
 import ./main { play }
+import ./screens { shown }
 
 with scenarios, test_tabs
 

@@ -5,17 +5,13 @@ import ./answers { declined, done, faithful }
 import ./ballot { change, cut }
 import ./cast { with_careless_draft, with_round, with_team }
 import ./main { play }
+import ./screens { shown }
 
 with scenarios, test_tabs
 
-// All that's shown of each item in the elements that `within` selects.
-pub fn shown(tab: BrowserTab, within: Str) -> Text {
-  tab.texts(css("{within} :is(.numeral, .verdict, p)")).join("|")
-}
-
 fn beside(tab: BrowserTab, paragraph: Int) -> Text { shown(tab, "#paragraph-{paragraph} .beside") }
 
-pub const careless_items: List<Text> = [
+const careless_items: List<Text> = [
   "¶ 3|Cut|Legal|Free delivery.|Done|Still there, though answered done",
   "¶ 4|Keep|Order today.|Was to be kept, but is reworded or gone",
 ]

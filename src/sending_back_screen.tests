@@ -5,11 +5,10 @@ import server/scenarios { becomes_true, checkpoint, wait }
 import ./answers { declined, faithful }
 import ./ballot { change, cut }
 import ./cast { careless, Cast, with_careless_draft, with_round, with_team }
-import ./follow_up_screen { shown }
 import ./main { play }
 import ./notices { mail_to }
 import ./reviews { Place }
-import ./sending_screen { is_in_view, windows }
+import ./screens { expect_in_view, LeadDialog, shown }
 
 with scenarios, test_tabs
 
@@ -131,21 +130,11 @@ test "the dialogs on a draft with outstanding items keep their cost and buttons 
     cast.wren.send(cast.posting("Since 1949.\n\nFree delivery."))
     cast.mark(cast.rae, 1, cut("Dated"))
     cast.mark(cast.sam, 1, cut("Dull"))
-    lee = cast.lee.open_tab("/projects/{cast.id}")
-    dialogs = [
-      (opening, confirming),
-      ("Send round 2", "Send to Wren"),
-      ("Approve as it is", "Approve"),
-    ]
-    for window in windows {
-      lee.resize(window.0, window.1)
-      expect not lee.overflows_horizontally(css("html"))
-      for (button, accept) in dialogs {
-        lee.click(button)
-        for target in [css(".cost"), accept, "Go back"] { expect is_in_view(lee, target, window) }
-        lee.click("Go back")
-      }
-    }
+    expect_in_view(cast.lee.open_tab("/projects/{cast.id}"), [
+      LeadDialog { opening, accepting: confirming },
+      LeadDialog { opening: "Send round 2", accepting: "Send to Wren" },
+      LeadDialog { opening: "Approve as it is", accepting: "Approve" },
+    ])
   })
 }
 

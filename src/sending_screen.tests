@@ -5,6 +5,7 @@ import ./ballot { change, cut, keep }
 import ./cast { with_draft, with_team }
 import ./invitations
 import ./main { play }
+import ./screens { expect_in_view, LeadDialog }
 
 with scenarios, test_tabs
 
@@ -271,15 +272,6 @@ test "a comment that's left out while a dialog is open stops the lead's press, o
   })
 }
 
-// A laptop, a phone, a small phone and a phone on its side.
-pub const windows: List<(Int, Int)> = [(1280, 720), (390, 800), (320, 568), (740, 360)]
-
-pub fn is_in_view(tab: BrowserTab, target: Str, window: (Int, Int)) -> Bool {
-  (box, frame) = (tab.bounding_box(target), tab.bounding_box(css("dialog")))
-  bottom = min(frame.y + frame.height, F64(window.1))
-  0.0 <= box.y and box.y + box.height <= bottom and 0.0 <= box.x <= F64(window.0) - box.width
-}
-
 test "a long list leaves each dialog's cost and buttons in view" {
   set_time_limit(2m)
   play(() => {
@@ -292,19 +284,9 @@ test "a long list leaves each dialog's cost and buttons in view" {
       cast.mark(cast.rae, paragraph, change("Say more. ".repeat(60)))
     }
 
-    lee = cast.lee.open_tab("/projects/{cast.id}")
-    dialogs = [
-      ("Send round 1", cost, "Send to Wren"),
-      ("Approve as it is", "This uses no round.", "Approve"),
-    ]
-    for window in windows {
-      lee.resize(window.0, window.1)
-      for (opening, price, accept) in dialogs {
-        lee.click(opening)
-        expect lee.texts(css(".cost")) == [price]
-        for target in [css(".cost"), accept, "Go back"] { expect is_in_view(lee, target, window) }
-        lee.click("Go back")
-      }
-    }
+    expect_in_view(cast.lee.open_tab("/projects/{cast.id}"), [
+      LeadDialog { opening: "Send round 1", accepting: "Send to Wren", cost },
+      LeadDialog { opening: "Approve as it is", accepting: "Approve", cost: "This uses no round." },
+    ])
   })
 }

@@ -4,7 +4,7 @@ import server/scenarios { wait }
 import ./ballot { change, cut }
 import ./cast { careless, Cast, with_careless_draft, with_draft, with_round }
 import ./main { play }
-import ./sending_screen { is_in_view, windows }
+import ./screens { expect_in_view, LeadDialog }
 
 with scenarios, test_tabs
 
@@ -193,20 +193,10 @@ test "the warning stays in view with the cost and the buttons, however many para
     }
 
     dialogs = [
-      ("Send back, free", "Send back to Wren"),
-      ("Send round 2", "Send to Wren"),
-      ("Approve as it is", "Approve"),
+      LeadDialog { opening: "Send back, free", accepting: "Send back to Wren" },
+      LeadDialog { opening: "Send round 2", accepting: "Send to Wren" },
+      LeadDialog { opening: "Approve as it is", accepting: "Approve" },
     ]
-    for window in windows + [(390, 700)] {
-      lee.resize(window.0, window.1)
-      for (opening, accept) in dialogs {
-        lee.click(opening)
-        for target in [css("dialog p", showing: "unsaved"), css(".cost"), accept, "Go back"] {
-          expect is_in_view(lee, target, window)
-        }
-
-        lee.click("Go back")
-      }
-    }
+    expect_in_view(lee, dialogs, also: [css("dialog p", showing: "unsaved")])
   })
 }
