@@ -5,7 +5,7 @@ import server/two_worlds
 import ./account { joined, signed_in }
 import ./answers { declined }
 import ./ballot { change, cut }
-import ./cast { bring_in, Cast, start_project }
+import ./cast { bring_in, Cast }
 import ./main { play }
 import ./people { invited }
 import ./terms { Terms }
@@ -76,7 +76,7 @@ fn set_up_disabling(name: Str) -> Customer {
   ((clerk, _), (leaver, leaver_id)) =
     (invited("clerk-{name}", :staff), invited("left-{name}", :staff))
   cast = set_up_team(name)
-  bring_in(cast.lee, cast.id, leaver, "left-{name}")
+  bring_in(cast.lee, cast.id, leaver)
   set_up_review(cast, name)
   set_up_lead_request(cast, name)
   set_up_approval(cast, name)
@@ -118,9 +118,9 @@ fn set_up_team(name: Str) -> Cast {
     included_rounds: 3,
   })))
 
-  bring_in(wren, id, lee, "lee-{name}")
-  bring_in(lee, id, rae, "rae-{name}")
-  bring_in(lee, id, sam, "sam-{name}")
+  bring_in(wren, id, lee)
+  bring_in(lee, id, rae)
+  bring_in(lee, id, sam)
   wren.send(Server.invitations.invite(wren.send(starting), "lee-{name}@example.com"))
   Cast { id, wren, lee, rae, sam }
 }
@@ -140,8 +140,7 @@ fn set_up_review(cast: Cast, name: Str) {
 }
 
 fn set_up_approval(cast: Cast, name: Str) {
-  other = Cast { ..cast, id: start_project(cast.wren) }
-  bring_in(cast.wren, other.id, cast.lee, "lee-{name}")
+  other = cast.second_project()
   cast.lee.send(Server.invitations.invite(other.id, "kit-{name}@example.com"))
   cast.lee.send(Server.invitations.withdraw(other.id, "kit-{name}@example.com"))
   cast.wren.send(other.posting("{name} slogan"))
@@ -150,9 +149,7 @@ fn set_up_approval(cast: Cast, name: Str) {
 
 // The request is due. One on another project is completed, since the search may not get that far.
 fn set_up_lead_request(cast: Cast, name: Str) {
-  other = Cast { ..cast, id: start_project(cast.wren) }
-  bring_in(cast.wren, other.id, cast.lee, "lee-{name}")
-  bring_in(cast.lee, other.id, cast.rae, "rae-{name}")
+  other = cast.second_project(reviewers: [copy cast.rae])
   cast.wren.send(cast.asking_for("rae-{name}"))
   cast.wren.send(other.asking_for("rae-{name}"))
   scenarios.move_clock(168h)

@@ -4,7 +4,7 @@ import test_tabs { BrowserTab, css }
 import server/scenarios { kill, move_clock, start, TestClient, wait }
 import ./account { joined }
 import ./ballot { change, cut, keep }
-import ./cast { with_draft, bring_in, Cast, start_project, with_careless_draft, with_team }
+import ./cast { bring_in, Cast, start_project, with_careless_draft, with_draft, with_team }
 import ./main { play }
 import ./project { Title }
 import ./projects
@@ -48,7 +48,7 @@ test "a start and a post are activity, and a change to the team or the terms isn
     expect_line(tabs[..1], "Wren started the project", "9:00 AM")
 
     set_clock(9, 10)
-    bring_in(wren, id, lee, "Lee")
+    bring_in(wren, id, lee)
     set_clock(9, 20)
     terms = wren.send(Server.projects.get(id)).terms
     better = Edit.of(terms, Terms { ..terms, included_rounds: 3 })
@@ -105,10 +105,7 @@ test "the project that moved last comes first, below any invitation" with test_t
 // The first drafts of "Home page" and "Brochure" were posted at 9:00 and 9:30.
 fn with_two_drafts() -> Cast {
   cast = with_draft()
-  brochure = Cast { ..cast, id: start_project(cast.wren, title: "Brochure") }
-  bring_in(cast.wren, brochure.id, cast.lee, "Lee")
-  bring_in(cast.lee, brochure.id, cast.rae, "Rae")
-  bring_in(cast.lee, brochure.id, cast.sam, "Sam")
+  brochure = cast.second_project(reviewers: [copy cast.rae, copy cast.sam])
   set_clock(9, 30)
   cast.wren.send(brochure.posting("Our anvils."))
   cast
@@ -283,7 +280,7 @@ test "a line with a long name fits on a phone" with test_tabs {
     cast = with_draft()
     name = "W".repeat(60)
     newcomer = joined(name)
-    bring_in(cast.lee, cast.id, newcomer, name)
+    bring_in(cast.lee, cast.id, newcomer)
     newcomer.send(Server.reviews.set_finished(cast.id, 1, true))
     lee = cast.lee.open_tab("/")
     lee.resize(320, 568)

@@ -1,10 +1,9 @@
 // Answering a round, through the writer's page.
 import test_tabs { BrowserTab, css }
 import server/scenarios { wait }
-import ./answers { answers_on, declined, done, faithful }
+import ./answers { declined, done }
 import ./ballot { change, cut }
-import ./cast { careless, Cast, with_draft, with_round, with_team }
-import ./follow_up { outstanding_in }
+import ./cast { careless, Cast, faithful, with_draft, with_round, with_team }
 import ./main { play }
 import ./screens { shown }
 
@@ -45,7 +44,7 @@ test "the writer is told which answer is at fault, and posts once they're all so
 
     wren.type("Note on item 3", "Gone")
     wren.click("Post draft 2")
-    expect answers_on(cast, 2) == [done(2, carried_by: 2), done(3, "Gone")]
+    expect cast.answers_on(2) == [done(2, carried_by: 2), done(3, "Gone")]
   })
 }
 
@@ -65,7 +64,7 @@ test "one press marks the rest done, and unposted answers are kept as the copy i
     wren.reload()
     expect wren.is_visible("2 of 2 answered") and wren.is_disabled("Mark the rest done")
     wren.click("Post draft 2")
-    expect answers_on(cast, 2) == [declined(2, "The deeds say 1949"), done(3)]
+    expect cast.answers_on(2) == [declined(2, "The deeds say 1949"), done(3)]
     expect cast.draft().paragraphs.join("\n\n") == faithful
   })
 }
@@ -80,8 +79,8 @@ test "a further draft on the same round starts from the last one's answers" {
     expect wren.value("Reason for declining item 2") == "The deeds say 1949"
     wren.type("Your answer to item 2", "done")
     wren.click("Post draft 3")
-    expect answers_on(cast, 3) == [done(2), done(3, "Gone")]
-    expect answers_on(cast, 2) == [declined(2, "The deeds say 1949"), done(3, "Gone")]
+    expect cast.answers_on(3) == [done(2), done(3, "Gone")]
+    expect cast.answers_on(2) == [declined(2, "The deeds say 1949"), done(3, "Gone")]
   })
 }
 
@@ -108,7 +107,7 @@ test "if a newer round comes while the writer types, their copy stays and their 
     wren.click("Mark the rest done")
     wren.click("Post draft 3")
     if not is_away { wren.click("Post draft 3") }  // The first press is stopped by the news.
-    expect answers_on(cast, 3) == [done(2), done(3)]
+    expect cast.answers_on(3) == [done(2), done(3)]
   })
 }
 
@@ -130,7 +129,7 @@ test "the writer is shown what will be outstanding, and may still post" {
     expect shown(wren, ".forecast")
       == "¶ 3|Cut|Still there, though answered done|Free delivery.|¶ 4|Keep|Was to be kept, but is reworded or gone|Order today."
     wren.click("Post draft 2")
-    expect outstanding_in(cast.draft(2).follow_up) == [(3, :still_there), (4, :missing)]
+    expect cast.outstanding_on(2) == [(3, :still_there), (4, :missing)]
   })
 }
 
@@ -146,7 +145,7 @@ test "pasted spaces at the ends of lines change neither the forecast nor what's 
     expect shown(wren, ".forecast") == "¶ 3|Cut|Still there, though answered done|C."
     wren.click("Post draft 2")
     expect cast.draft().paragraphs == ["A.", "B.", "C."]
-    expect outstanding_in(cast.draft().follow_up) == [(3, :still_there)]
+    expect cast.outstanding_on(2) == [(3, :still_there)]
     cast.lee.send(cast.sending_back([3]))
 
     cast.wren.send(cast.posting("20\u{a0}kg"))

@@ -1,9 +1,8 @@
 import server/scenarios { checkpoint, kill, start, wait }
 import ./ballot { change }
-import ./cast { Cast, with_draft, with_round }
+import ./cast { faithful, mail_to, with_draft, with_round }
 import ./drafts { NewDraft }
 import ./main { play }
-import ./notices { mail_to }
 
 with scenarios
 
@@ -13,13 +12,6 @@ pub fn done(paragraph: Int, note: Str = "", carried_by: Int? = none) -> Answer {
 
 pub fn declined(paragraph: Int, reason: Str) -> Answer {
   Answer { paragraph, reply: :declined(reason) }
-}
-
-pub const faithful = "Anvils that last.\n\nSince 1952.\n\nOrder today."
-
-pub fn answers_on(cast: Cast, draft: Int) -> List<Answer> {
-  points = (cast.draft(draft).follow_up?.points else []).filter(it => it.reply is not :unanswered)
-  points.map(point => Answer { paragraph: point.paragraph, reply: point.reply })
 }
 
 test "a post with a missing, extra or invalid answer is refused, saying which, and mails nobody" {
@@ -64,7 +56,7 @@ test "answers are trimmed as comments are, in any order, and outlast a restart" 
     ]))
     kill()
     start([])
-    expect answers_on(cast, 2) == [done(2, carried_by: 3), declined(3, "It's true")]
+    expect cast.answers_on(2) == [done(2, carried_by: 3), declined(3, "It's true")]
   })
 }
 
@@ -95,8 +87,8 @@ test "a replacement answers the same round, and then only the newer round is ans
       and e.message == "Those answers aren't for round 2, which is the latest."
 
     cast.wren.send(cast.answering(faithful, [done(2, "In capitals")]))
-    expect answers_on(cast, 2) == [declined(2, "No"), done(3)]
-    expect answers_on(cast, 4) == [done(2, "In capitals")]
+    expect cast.answers_on(2) == [declined(2, "No"), done(3)]
+    expect cast.answers_on(4) == [done(2, "In capitals")]
     expect [2, 3, 4].map(number => cast.draft(number).follow_up?.round else 0) == [1, 1, 2]
   })
 }

@@ -1,11 +1,14 @@
-// The people and the project that most scenes start from.
+// The people and the project that most scenes start from, what they're shown and mailed, and the
+// calls that they make. screens.tests has the helpers for reading a page.
 import calls { ExportCall, Seen }
 import time
-import server/scenarios { TestClient }
+import server/scenarios { Checkpoint, TestClient, wait }
+import ../share/outstanding { Why }
 import ./account { joined }
 import ./answers { Answer, done }
 import ./ballot { change, cut, Instruction, keep }
 import ./drafts { NewDraft, SentRound, ShownDraft }
+import ./follow_up { FollowUp }
 import ./history
 import ./invitations
 import ./lead_requests { ShownRequest }
@@ -23,9 +26,9 @@ pub data Cast { id: Text, wren: TestClient, lee: TestClient, rae: TestClient, sa
 pub fn with_team(included_rounds: Int = 2) -> Cast {
   (wren, lee, rae, sam) = (joined("Wren"), joined("Lee"), joined("Rae"), joined("Sam"))
   id = start_project(wren, included_rounds)
-  bring_in(wren, id, lee, "Lee")
-  bring_in(lee, id, rae, "Rae")
-  bring_in(lee, id, sam, "Sam")
+  bring_in(wren, id, lee)
+  bring_in(lee, id, rae)
+  bring_in(lee, id, sam)
   Cast { id, wren, lee, rae, sam }
 }
 
@@ -46,6 +49,8 @@ pub fn with_round() -> Cast {
   cast
 }
 
+// Two ways to follow that round: one does as it asked, and one doesn't.
+pub const faithful = "Anvils that last.\n\nSince 1952.\n\nOrder today."
 pub const careless = "Anvils that last.\n\nSince 1952.\n\nFree delivery.\n\nOrder now."
 
 // Draft 2 answers both items as done, but still has paragraph 3, and has reworded paragraph 4.
@@ -64,12 +69,23 @@ pub fn start_project(
   writer.send(Server.projects.start(title, "Acme", terms, :usd))
 }
 
-pub fn bring_in(inviter: TestClient, project_id: Str, newcomer: TestClient, name: Str) {
+pub fn bring_in(inviter: TestClient, project_id: Str, newcomer: TestClient) {
+  name = newcomer.send(Server.account.my_name())
   inviter.send(Server.invitations.invite(project_id, "{name}@example.com"))
   offers = newcomer.send(Server.invitations.mine())
   offer = offers.first_where(it => it.project_id == project_id) else panic("they were just invited")
   newcomer.send(Server.invitations.accept(Seen.of(offer)))
 }
+
+// Wren starts "Brochure", which has no draft yet. Lee leads it, and brings in `reviewers`.
+pub fn Cast.second_project(self, reviewers: [TestClient] = []) -> Cast {
+  id = start_project(@wren, title: "Brochure")
+  bring_in(@wren, id, @lee)
+  for reviewer in reviewers { bring_in(@lee, id, reviewer) }
+  Cast { ..self, id }
+}
+
+// ## What they're shown and mailed
 
 pub fn Cast.id_of(self, name: Str) -> Text {
   members = @wren.send(Server.team.get(@id)).members
@@ -93,6 +109,20 @@ pub fn Cast.draft(self, number: Int? = none) -> ShownDraft {
   @wren.send(Server.drafts.get(@id, number)) else panic("a draft has been posted")
 }
 
+pub fn Cast.answers_on(self, draft: Int) -> List<Answer> {
+  items = (@draft(draft).follow_up?.points else []).filter(it => it.reply is not :unanswered)
+  items.map(item => Answer { paragraph: item.paragraph, reply: item.reply })
+}
+
+pub fn Cast.outstanding_on(self, draft: Int) -> List<(Int, Why)> {
+  whys_in(@draft(draft).follow_up)
+}
+
+// The number of each outstanding item, and why it is.
+pub fn whys_in(follow_up: FollowUp?) -> List<(Int, Why)> {
+  (follow_up?.points else []).filter_map(item => (item.paragraph, try item.why))
+}
+
 fn Cast.latest_round(self) -> SentRound? {
   sent = try @wren.send(Server.history.get(@id)).last_where(entry => entry.round is not none)
   @draft(sent.draft).round
@@ -106,11 +136,20 @@ pub fn Cast.lead_request(self) -> ShownRequest? {
   @wren.send(Server.projects.get(@id)).lead_request
 }
 
-pub fn Cast.mark(self, reviewer: TestClient, paragraph: Int, instruction: Instruction?) {
-  reviewer.send(@marking(reviewer, paragraph, instruction))
+// The subject and the lines of each mail that they've been sent.
+pub fn mail_to(since: Checkpoint, name: Str) -> List<List<Text>> {
+  wait(1m)
+  since.outgoing_calls("MAIL {name.lower_ascii()}@example.com").map(sent => {
+    lines = sent.body.lines().filter(line => not line.is_empty()).map(line => Text(line))
+    [sent.header("subject")] + lines
+  })
 }
 
 // ## Calls, as a screen that's up to date would make them
+
+pub fn Cast.mark(self, reviewer: TestClient, paragraph: Int, instruction: Instruction?) {
+  reviewer.send(@marking(reviewer, paragraph, instruction))
+}
 
 // This answers each change and cut of the latest round as done.
 pub fn Cast.posting(self, text: Str, due: time.Date? = none) -> ExportCall<()> {

@@ -1,30 +1,22 @@
 import server/scenarios
-import ./answers { declined, done, faithful }
+import ./answers { declined, done }
 import ./ballot { change, cut, keep }
-import ./cast { Cast, with_careless_draft, with_round, with_team }
+import ./cast { faithful, whys_in, with_careless_draft, with_round, with_team }
 import ./main { play }
 import ./state { State }
-
-pub fn outstanding_in(followed: FollowUp?) -> List<(Int, Why)> {
-  (followed?.points else []).filter_map(point => (point.paragraph, try point.why))
-}
-
-fn outstanding_on(cast: Cast, draft: Int) -> List<(Int, Why)> {
-  outstanding_in(cast.draft(draft).follow_up)
-}
 
 test "a draft that does as the round asked has nothing outstanding, in any order" with scenarios {
   play(() => {
     cast = with_round()
     text = each(faithful, "Order today.\n\nNew.\n\nAnvils that last.\n\nOrder today.")
     cast.wren.send(cast.posting(text))
-    expect cast.draft().follow_up?.points.size == 4 and outstanding_on(cast, 2).is_empty()
+    expect cast.draft().follow_up?.points.size == 4 and cast.outstanding_on(2).is_empty()
   })
 }
 
 test "a cut that's still there is outstanding, and so is a reworded keep" with scenarios {
   play(() => {
-    expect outstanding_on(with_careless_draft(), 2) == [(3, :still_there), (4, :missing)]
+    expect with_careless_draft().outstanding_on(2) == [(3, :still_there), (4, :missing)]
   })
 }
 
@@ -37,8 +29,8 @@ test "a declined item is listed once, and a replacement is compared with the rou
     cast.wren.send(
       cast.posting("Anvils that last.\n\nSince 1952.\n\nFree delivery.\n\nOrder today.")
     )
-    expect outstanding_on(cast, 2) == [(2, :declined)]
-    expect outstanding_on(cast, 3) == [(3, :still_there)]
+    expect cast.outstanding_on(2) == [(2, :declined)]
+    expect cast.outstanding_on(3) == [(3, :still_there)]
   })
 }
 
@@ -52,9 +44,9 @@ test "paragraphs with the same text are counted" with scenarios {
       cast.wren.send(cast.answering(text, [done(3)]))
     }
 
-    expect outstanding_on(cast, 2).is_empty()
-    expect outstanding_on(cast, 3) == [(3, :still_there)]
-    expect outstanding_on(cast, 4) == [(1, :missing)]
+    expect cast.outstanding_on(2).is_empty()
+    expect cast.outstanding_on(3) == [(3, :still_there)]
+    expect cast.outstanding_on(4) == [(1, :missing)]
   })
 }
 
@@ -128,5 +120,5 @@ test "what's outstanding agrees with a plain model" (
     sent_at: now,
   })
 
-  expect outstanding_in(of(db.drafts, db.rounds, "p", 2)) == modeled(old_draft, new_draft)
+  expect whys_in(of(db.drafts, db.rounds, "p", 2)) == modeled(old_draft, new_draft)
 }

@@ -1,9 +1,9 @@
 // Reading a draft's answers and outstanding items, through the page.
 import test_tabs { BrowserTab, css }
 import server/scenarios { kill, start }
-import ./answers { declined, done, faithful }
+import ./answers { declined, done }
 import ./ballot { change, cut }
-import ./cast { with_careless_draft, with_round, with_team }
+import ./cast { faithful, with_careless_draft, with_round, with_team }
 import ./main { play }
 import ./screens { shown }
 

@@ -1,10 +1,9 @@
 import tasks
 import test_tabs { BrowserTab, css }
 import server/scenarios { checkpoint, kill, start, wait }
-import ./cast { bring_in, Cast, with_team }
+import ./cast { bring_in, Cast, mail_to, with_team }
 import ./invitations
 import ./main { play }
-import ./notices { mail_to }
 import ./projects
 
 with scenarios
@@ -100,7 +99,7 @@ test "a new request restarts the wait, and ends for good if its reviewer is remo
     cast.lee.send(Server.team.remove(cast.id, cast.id_of("Rae")))
     expect cast.lead_request()?.reviewer == "Sam (sam@example.com)"
     cast.lee.send(Server.team.remove(cast.id, cast.id_of("Sam")))
-    bring_in(cast.lee, cast.id, cast.sam, "Sam")
+    bring_in(cast.lee, cast.id, cast.sam)
     expect cast.lead_request() is none
     wait(day * 7)
     expect cast.wren.send(for_sam) fails e and e.message == "That request is no longer open."

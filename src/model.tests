@@ -5,10 +5,9 @@ import server/scenarios { checkpoint, move_clock, TestClient }
 import ./activity { Deed }
 import ./answers { Answer, declined, done }
 import ./ballot { change, cut, Instruction, keep }
-import ./cast { Cast, with_team }
+import ./cast { Cast, mail_to, with_team }
 import ./history
 import ./main { play }
-import ./notices { mail_to }
 import ./projects
 import ./reviews
 import ./rounds { Item }

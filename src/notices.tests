@@ -1,30 +1,11 @@
-import server/scenarios { Checkpoint, checkpoint, last_as_reply, wait }
+import server/scenarios { checkpoint, wait }
 import ./ballot { change, cut }
-import ./cast { with_draft }
+import ./cast { mail_to, with_draft }
 import ./main { play }
 import ./invitations
 import ./reviews
 
 with scenarios
-
-fn mail_count(since: Checkpoint, name: Str) -> Int {
-  wait(1m)
-  since.outgoing_calls("MAIL {name}@example.com").size
-}
-
-fn last_mail(since: Checkpoint, name: Str) -> List<Text> {
-  body = last_as_reply(since.outgoing_calls("MAIL {name}@example.com")).body
-  body.lines().filter(line => not line.is_empty()).map(line => Text(line))
-}
-
-// The subject and the lines of each mail that they've been sent.
-pub fn mail_to(since: Checkpoint, name: Str) -> List<List<Text>> {
-  wait(1m)
-  since.outgoing_calls("MAIL {name.lower_ascii()}@example.com").map(sent => {
-    lines = sent.body.lines().filter(line => not line.is_empty()).map(line => Text(line))
-    [sent.header("subject")] + lines
-  })
-}
 
 test "the writer is mailed once for a round and never for a mark, and reviewers for a draft" {
   play(() => {
@@ -32,21 +13,21 @@ test "the writer is mailed once for a round and never for a mark, and reviewers 
     wait(1m)
     since = checkpoint()
     cast.mark(cast.rae, 1, change("Warmer"))
-    expect mail_count(since, "wren") == 0
+    expect mail_to(since, "wren").size == 0
 
     sending = cast.sending()
     for _ in 0..2 { _ = cast.lee.post_call(sending) }
-    expect mail_count(since, "wren") == 1 and mail_count(since, "rae") == 0
-    expect last_mail(since, "wren") == [
+    expect mail_to(since, "wren").size == 1 and mail_to(since, "rae").size == 0
+    expect mail_to(since, "wren")[0][1..] == [
       "Lee has sent a round of revisions for “Home page”.",
       "https://app.example/projects/{cast.id}",
     ]
 
     cast.wren.send(cast.posting("Better"))
-    for name in ["lee", "rae", "sam"] { expect mail_count(since, name) == 1 }
+    for name in ["lee", "rae", "sam"] { expect mail_to(since, name).size == 1 }
     cast.lee.send(cast.approving())
-    expect mail_count(since, "wren") == 2
-    expect last_mail(since, "wren")[0] == "Lee has approved “Home page”."
+    expect mail_to(since, "wren").size == 2
+    expect mail_to(since, "wren")[1][1] == "Lee has approved “Home page”."
   })
 }
 
@@ -56,8 +37,8 @@ test "an invitation is mailed, but nobody can send more than 50 in a day" {
     inviting = Server.invitations.invite(cast.id, "kit@example.com")
     for _ in 3..=50 { cast.lee.send(inviting) }
     expect cast.lee.send(inviting) fails e and e.message.contains("50 invitations a day")
-    expect mail_count(since, "kit") == 48
-    expect last_mail(since, "kit")[0] == "Lee has invited you to review “Home page”."
+    expect mail_to(since, "kit").size == 48
+    expect mail_to(since, "kit")[47][1] == "Lee has invited you to review “Home page”."
     wait(24h)
     cast.lee.send(inviting)
   })

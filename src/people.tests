@@ -4,16 +4,16 @@ import test_tabs { open_tab }
 import server/scenarios { TestClient, anonymous, checkpoint, set_peer, wait }
 import ./account { joined, mailed_code, signed_in }
 import ./ballot { cut }
-import ./cast { start_project, with_draft }
+import ./cast { mail_to, start_project, with_draft }
 import ./invitations
 import ./main { play }
-import ./notices { mail_to }
 import ./people
 import ./projects
 import ./reset
 import ./roles { Role }
 import ./team
 import ./reviews
+import ./notices
 
 // Returns someone whom the admin has invited, and their account's id.
 pub fn invited(name: Str, role: Role = :member) -> (TestClient, Text) {

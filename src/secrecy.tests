@@ -6,7 +6,7 @@ import server/two_worlds
 import ./account { signed_in }
 import ./activity { Deed }
 import ./ballot { change, cut }
-import ./cast { bring_in, careless, Cast, start_project, with_careless_draft, with_draft }
+import ./cast { careless, Cast, with_careless_draft, with_draft }
 import ./main { play }
 
 with scenarios
@@ -86,14 +86,9 @@ test "a writer who reviews another project can't tell from their list that their
   set_time_limit(5m)
   two_worlds.run(play, worlds => {
     cast = with_draft()
-    other = Cast {
-      ..cast,
-      id: start_project(cast.sam, title: "Brochure"),
-      wren: cast.sam,
-      lee: cast.wren,
-    }
 
-    bring_in(cast.sam, other.id, cast.wren, "Wren")
+    // Sam writes this one, and Wren leads it.
+    other = Cast { ..cast, wren: cast.sam, lee: cast.wren }.second_project()
     cast.sam.send(other.posting("Our anvils."))
     other.mark(cast.wren, 1, cut())
     marking = cast.marking(cast.rae, 1, cut("Dreadful"))

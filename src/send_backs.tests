@@ -1,11 +1,10 @@
 import tasks
 import server/scenarios { checkpoint, kill, start, wait }
-import ./answers { done, faithful }
+import ./answers { done }
 import ./ballot { change, cut }
-import ./cast { careless, Cast, with_careless_draft, with_draft, with_round }
+import ./cast { careless, Cast, faithful, mail_to, with_careless_draft, with_draft, with_round }
 import ./history { Fate }
 import ./main { play }
-import ./notices { mail_to }
 import ./reviews
 
 with scenarios

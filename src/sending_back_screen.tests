@@ -2,11 +2,10 @@
 import calls { Seen }
 import test_tabs { BrowserTab, css }
 import server/scenarios { becomes_true, checkpoint, wait }
-import ./answers { declined, faithful }
+import ./answers { declined }
 import ./ballot { change, cut }
-import ./cast { careless, Cast, with_careless_draft, with_round, with_team }
+import ./cast { careless, Cast, faithful, mail_to, with_careless_draft, with_round, with_team }
 import ./main { play }
-import ./notices { mail_to }
 import ./reviews { Place }
 import ./screens { expect_in_view, LeadDialog, shown }
 

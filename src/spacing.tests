@@ -4,7 +4,7 @@ import test_tabs { BoundingBox, BrowserTab, css }
 import server/scenarios { wait }
 import ./answers { declined, done }
 import ./ballot { change, cut }
-import ./cast { bring_in, Cast, start_project, with_team }
+import ./cast { Cast, with_team }
 import ./drafts { NewDraft }
 import ./main { play }
 
@@ -54,10 +54,8 @@ fn look(edit found: List<(Text, BoundingBox)>, tab: BrowserTab, place: Str, with
 }
 
 // Takes a project through every screen, with `gap` in all of its copy, comments, answers and notes.
-fn tour(people: Cast, gap: Str) -> List<(Text, BoundingBox)> {
-  cast = Cast { ..people, id: start_project(people.wren) }
-  bring_in(cast.wren, cast.id, cast.lee, "Lee")
-  bring_in(cast.lee, cast.id, cast.rae, "Rae")
+fn tour(first: Cast, gap: Str) -> List<(Text, BoundingBox)> {
+  cast = first.second_project(reviewers: [copy first.rae])
   words: Text = "Mind{gap}that"
   text: Text = "{words} one\n\n{words} two"
   cast.wren.send(cast.posting_draft(NewDraft { text, note: words, due: none }))
@@ -107,9 +105,9 @@ fn tour(people: Cast, gap: Str) -> List<(Text, BoundingBox)> {
 test "wherever copy, a comment, an answer or a note is shown, a wider gap takes more room" {
   set_time_limit(5m)
   play(() => {
-    people = with_team()
-    narrow = tour(people, " ")
-    wide = tour(people, each(" ".repeat(120), "\t".repeat(20)))
+    cast = with_team()
+    narrow = tour(cast, " ")
+    wide = tour(cast, each(" ".repeat(120), "\t".repeat(20)))
     expect wide.map(it => it.0) == narrow.map(it => it.0)
     var collapsed = List<Text>()
     for index, (place, box) in wide {

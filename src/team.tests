@@ -1,9 +1,8 @@
 import test_tabs { css }
 import server/scenarios { becomes_true, checkpoint, wait }
 import ./account { joined }
-import ./cast { bring_in, start_project, with_team }
+import ./cast { bring_in, mail_to, start_project, with_team }
 import ./main { play }
-import ./notices { mail_to }
 import ./projects
 
 with scenarios
@@ -26,8 +25,8 @@ test "the writer can't take the lead's place back for a second account of their 
   play(() => {
     (wren, twin, lee) = (joined("Wren"), joined("Twin"), joined("Lee"))
     id = start_project(wren)
-    bring_in(wren, id, twin, "Twin")
-    bring_in(twin, id, lee, "Lee")
+    bring_in(wren, id, twin)
+    bring_in(twin, id, lee)
     [_, twin_id, lee_id] = wren.send(Server.team.get(id)).members.map(it => it.id) else never
     twin.send(Server.team.make_lead(id, lee_id))
     expect wren.send(Server.team.make_lead(id, twin_id)) fails e and e.kind is :forbidden
