@@ -1,5 +1,6 @@
 import test_tabs { css, wait }
 import server/scenarios
+import ./account { joined }
 import ./ballot { cut }
 import ./cast { with_draft, with_team }
 import ./main { play }
@@ -141,5 +142,19 @@ test "joining two paragraphs, or splitting one at a line break, shows as a chang
     lee = cast.lee.open_tab("/projects/{cast.id}")
     lee.click("Changes since draft 1")
     expect lee.has_text(css(".changes"), "changed")
+  })
+}
+
+test "only the writer gets the form, and only until the copy is approved" with test_tabs {
+  play(() => {
+    cast = with_draft()
+    form: Text = "/projects/{cast.id}/write"
+    expect cast.rae.open_tab(form).is_visible("Only Wren can post a draft.")
+    kit = joined("Kit").open_tab(each(form, "/projects/{cast.id}"))
+    expect kit.is_visible("That project doesn't exist, or you aren't on it.")
+
+    cast.lee.send(cast.approving())
+    wren = cast.wren.open_tab(form)
+    expect wren.is_visible("This copy has been approved, so it takes no more drafts.")
   })
 }

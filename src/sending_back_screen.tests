@@ -77,6 +77,20 @@ test "the lead sends back a disputed draft, and the writer gets just the items" 
   })
 }
 
+test "the lead chooses all, none or some of the items, which are saved in their own order" {
+  play(() => {
+    cast = with_careless_draft()
+    lee = cast.lee.open_tab("/projects/{cast.id}")
+    lee.click(opening)
+    lee.click("Choose all")
+    expect lee.is_visible("2 of 2 chosen")
+    lee.click("Choose none")
+    expect lee.is_visible("0 of 2 chosen") and lee.is_disabled(confirming)
+    for button in ["Send back item 4", "Send back item 3", confirming] { lee.click(button) }
+    expect cast.draft().send_back?.items == [3, 4]
+  })
+}
+
 test "of two send-backs and a send from three screens, only the first goes" {
   play(() => {
     cast = with_careless_draft()

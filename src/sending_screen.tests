@@ -2,7 +2,7 @@
 import test_tabs { BrowserTab, css }
 import server/scenarios { becomes_true, wait }
 import ./ballot { change, cut, keep }
-import ./cast { with_draft, with_team }
+import ./cast { with_draft, with_round, with_team }
 import ./invitations
 import ./main { play }
 import ./screens { expect_in_view, LeadDialog }
@@ -288,5 +288,20 @@ test "a long list leaves each dialog's cost and buttons in view" {
       LeadDialog { opening: "Send round 1", accepting: "Send to Wren", cost },
       LeadDialog { opening: "Approve as it is", accepting: "Approve", cost: "This uses no round." },
     ])
+  })
+}
+
+test "the writer can copy the round's list, and a reviewer the approved text" {
+  play(() => {
+    cast = with_round()
+    wren = cast.wren.open_tab("/projects/{cast.id}")
+    wren.click("Copy the list")
+    expect wren.copied() == "¶ 1 Keep: Love it\n¶ 2 Change: It was 1952\n¶ 3 Cut: Legal"
+
+    cast.wren.send(cast.posting("Anvils that last.\n\n\nSince 1952.\nIn Ohio.\n\nOrder today."))
+    cast.lee.send(cast.approving())
+    rae = cast.rae.open_tab("/projects/{cast.id}")
+    rae.click("Copy the text")
+    expect rae.copied() == "Anvils that last.\n\nSince 1952.\nIn Ohio.\n\nOrder today."
   })
 }

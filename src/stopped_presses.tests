@@ -3,8 +3,8 @@ import calls { Edit }
 import test_tabs { BrowserTab, css }
 import server/scenarios { becomes_true, kill, start, TestClient, wait }
 import ./account { joined, sign_in_by_form, signed_in }
-import ./ballot { cut }
-import ./cast { careless, Cast, with_careless_draft, with_draft }
+import ./ballot { cut, keep }
+import ./cast { careless, Cast, start_project, with_careless_draft, with_draft }
 import ./invitations
 import ./main { play }
 import ./projects
@@ -81,6 +81,36 @@ test "terms that get worse while an invitee is signed out stop their next press,
 
     lee.click("Accept")
     expect phone.send(Server.projects.get(id)).role == :lead
+  })
+}
+
+test "an invitation that's sent again at a higher fee stops its own Accept, and no other" {
+  play(() => {
+    (wren, lead) = (joined("Wren"), joined("Lee"))
+    (home_page, brochure) = (start_project(wren), start_project(wren, title: "Brochure"))
+    for id in [copy home_page, copy brochure] {
+      wren.send(Server.invitations.invite(id, "lee@example.com"))
+    }
+
+    lee = lead.open_tab("/")
+    expect lee.count(css(".offer")) == 2
+    wren.send(Server.invitations.withdraw(home_page, "lee@example.com"))
+    wait(each(0s, 5s))  // The page may or may not show that it was withdrawn.
+    terms = wren.send(Server.projects.get(home_page)).terms
+    dearer = Edit.of(terms, Terms { ..terms, extra_fee: 500 })
+    _ = wren.send(Server.projects.change_terms(home_page, dearer))
+    wren.send(Server.invitations.invite(home_page, "lee@example.com"))
+    wait(5s)
+
+    // They're listed in the order that their projects were started.
+    expect lee.has_text(css(".offer:last-of-type"), "Brochure")
+    lee.click(css(".offer:last-of-type button", text: "Accept"))
+    expect lead.send(Server.projects.list()).map(it => it.title) == ["Brochure"]
+    wait(1s)
+    lee.click("Accept")
+    expect lead.send(Server.projects.list()).size == 1 and lee.has_text(css("body"), why)
+    lee.click("Accept")
+    expect lead.send(Server.projects.get(home_page)).terms.extra_fee == 500
   })
 }
 
@@ -309,6 +339,30 @@ test "the lead's own pick on this screen doesn't stop their words, or excuse a c
     if news == "a pick on another screen" { scene.cast.lee.send(scene.cast.settling(1, cut())) }
     wait(5s)
     expect scene.try_press() == (news == "none")
+  })
+}
+
+test "the lead's Undo doesn't stop their words, unless it's from another screen" {
+  play(() => {
+    cast = with_draft()
+    cast.mark(cast.rae, 1, cut("Dated"))
+    cast.mark(cast.sam, 1, keep())
+    cast.lee.send(cast.settling(1, cut("Dated")))
+    lee = cast.lee.open_tab("/projects/{cast.id}")
+    lee.click("Use my own words for paragraph 1")
+    lee.type("Comment", "Too old")
+    if each(true, false) {
+      lee.click("Undo the pick for paragraph 1")
+      wait(5s)
+    } else {
+      cast.lee.send(cast.settling(1, none))
+      wait(5s)
+      lee.click("Settle on this")
+      expect cast.paragraph(1).outcome is none and lee.has_text(css("form"), why)
+    }
+
+    lee.click("Settle on this")
+    expect cast.paragraph(1).outcome == cut("Too old")
   })
 }
 

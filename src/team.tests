@@ -124,3 +124,28 @@ test "the lead withdraws an invitation, removes a reviewer and hands over" with 
     expect lee.count(css("main button")) == 0
   })
 }
+
+test "a draft waits for a lead, who declines and then accepts a second invitation" with test_tabs {
+  play(() => {
+    (writer, lead) = (joined("Wren"), joined("Lee"))
+    id = start_project(writer)
+    wren = writer.open_tab("/projects/{id}/write")
+    wren.type("Copy", "Anvils that last.")
+    wren.click("Post draft 1")
+    warning = "Nobody at Acme has joined yet."
+    expect wren.is_visible("Waiting for a lead to join") and wren.has_text(css("main"), warning)
+
+    inviting = Server.invitations.invite(id, "lee@example.com")
+    writer.send(inviting)
+    lee = lead.open_tab("/")
+    lee.click("Decline")
+    expect lee.is_visible("No projects yet") and writer.send(Server.team.get(id)).invited.is_empty()
+
+    writer.send(inviting)
+    wait(5s)
+    lee.click("Accept")
+    wait(5s)
+    expect lee.is_visible("Your team is reviewing draft 1")
+    expect wren.is_visible("Acme is reviewing draft 1") and not wren.has_text(css("main"), warning)
+  })
+}

@@ -2,7 +2,7 @@
 import test_tabs { BrowserTab, css }
 import server/scenarios { wait }
 import ./ballot { change, cut }
-import ./cast { careless, Cast, with_careless_draft, with_draft, with_round }
+import ./cast { careless, Cast, with_careless_draft, with_draft, with_round, with_team }
 import ./main { play }
 import ./screens { expect_in_view, LeadDialog }
 
@@ -175,6 +175,30 @@ test "words that were discarded, or were for an earlier draft, bring no warning"
     wait(5s)
     rae.click(finishing)
     expect has_rae_finished(cast)
+  })
+}
+
+test "words on paragraph 12 aren't taken for paragraph 1's or 2's, or for another project's" {
+  play(() => {
+    cast = with_team()
+    for project in [copy cast, cast.second_project()] {
+      cast.wren.send(project.posting("Buy.\n\n".repeat(12)))
+    }
+
+    lee = cast.lee.open_tab("/projects/{cast.id}")
+    lee.click("Change paragraph 12")
+    lee.type("Comment", "Bolder")
+
+    // After a look at another screen, only the device has the words.
+    if each(false, true) {
+      for link in ["Team", "Draft"] { lee.click(link) }
+    }
+
+    lee.click("Approve as it is")
+    expect lee.texts(css("dialog p", showing: "unsaved")) == [warning("paragraph 12")]
+    for button in ["Go back", "Projects", "Brochure", "Approve as it is"] { lee.click(button) }
+    expect lee.is_visible("Approve draft 1 as final?")
+      and not lee.has_text(css("dialog"), "unsaved")
   })
 }
 
