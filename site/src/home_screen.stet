@@ -5,7 +5,7 @@ import ../../src/activity { Activity, Deed }
 import ../../src/invitations { Offer }
 import ../../src/projects { Overview }
 import ./allowance { price, RoundMeter }
-import ./decisions { deciding_on, never_own }
+import ./decisions { deciding_on_offer }
 import ./layout { Shell }
 import ./status { Status }
 
@@ -70,25 +70,11 @@ fn wording(deed: Deed) -> Text {
 }
 
 view OfferCard(offer: Offer) {
-  live decision = deciding_on(offer, never_own)
+  live decision = deciding_on_offer(offer)
   live task_name = if offer.is_to_lead { "lead the review of" } else { "review" }
   live rounds = offer.terms.included_rounds.with_noun("revision round", "revision rounds")
-  live storage_key = "offer {offer.project_id}"
-  live deal = "{offer.is_to_lead} {offer.terms.included_rounds} {offer.terms.extra_fee}"
-
-  // A list that nobody has touched reloads when its session ends. So the tab keeps the deal as it
-  // was first shown, or as it was at the last press.
-  task recall {
-    match Storage.get(:session, @storage_key) {
-      some(shown) => if shown != @deal { @decision.stop_next_press() }
-      none => remember()
-    }
-  }
-
-  fn remember() { _ = Storage.set(:session, @storage_key, @deal) }
 
   fn accept() {
-    remember()
     await @decision.press(seen => await Server.invitations.accept(seen))
   }
 

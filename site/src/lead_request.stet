@@ -3,18 +3,10 @@ import locale
 import widgets/dialog
 import ../../src/lead_requests { ShownRequest }
 import ../../src/projects { Overview }
-import ./decisions { deciding_on }
-
-// The reviewer that the writer last asked for on this screen.
-var asked_for: Text? = none
-
-pub fn ask(project_id: Str, reviewer_id: Str) {
-  @asked_for = reviewer_id
-  await Server.lead_requests.ask(project_id, reviewer_id)
-}
+import ./decisions { deciding_on_lead_request }
 
 pub view LeadRequestNotice(project: Overview, request: ShownRequest) {
-  live decision = deciding_on(request, (_, newer) => newer.reviewer_id == @asked_for)
+  live decision = deciding_on_lead_request(request)
   live is_lead = project.role is :lead
   var now = Clock.now()
   live is_waiting = @now < request.wait_ends

@@ -2,8 +2,8 @@
 import calls
 import widgets/dialog
 import ../../src/ballot { Instruction }
-import ../../src/reviews { Debate, Place, ReviewedParagraph }
-import ./decisions { deciding_on }
+import ../../src/reviews { Place, ReviewedParagraph }
+import ./decisions { deciding_on_debate, own_change }
 import ./instructions { InstructionForm, VerdictLabel }
 import ./my_mark { MyMark }
 import ./unsaved_words
@@ -14,12 +14,12 @@ pub type Mode = reading | marking | leading
 pub view Margin(place: Place, paragraph: ReviewedParagraph, my_id: Str, mode: Mode) {
   live debate = paragraph.debate
   var is_wording = false
-  var asked_pick: Instruction?? = none
-  var asked_mark: Instruction?? = none
+  live own_pick = own_change<Instruction?>()
+  live own_mark = own_change<Instruction?>()
   live shows_own_words = mode is :leading and @is_wording
 
   fn settle(instruction: Instruction?) {
-    @asked_pick = some(instruction)
+    @own_pick.ask_for(instruction)
 
     // allow(unchecked-edit): Marks are meant to keep arriving beside these buttons.
     await Server.reviews.settle(place, calls.Seen.of(@debate), instruction)
@@ -71,7 +71,7 @@ pub view Margin(place: Place, paragraph: ReviewedParagraph, my_id: Str, mode: Mo
           class="ghost small"
           aria-label="Agree with {mark.reviewer} on paragraph {paragraph.number}"
           on.click={
-            @asked_mark = some(mark.instruction)
+            @own_mark.ask_for(mark.instruction)
             await agree(place, paragraph.my_mark, mark.instruction)
           }
         >
@@ -99,7 +99,7 @@ pub view Margin(place: Place, paragraph: ReviewedParagraph, my_id: Str, mode: Mo
     <OwnWords
       place={place}
       paragraph={paragraph}
-      asked={@asked_pick}
+      own_pick={@own_pick}
       on.close={@is_wording = false}
     />
   }
@@ -107,20 +107,20 @@ pub view Margin(place: Place, paragraph: ReviewedParagraph, my_id: Str, mode: Mo
   // This is hidden and not removed, since it may hold a comment that's being typed.
   if mode is not :reading {
     <div hidden={@shows_own_words}>
-      <MyMark place={place} mine={paragraph.my_mark} asked={edit @asked_mark}/>
+      <MyMark place={place} mine={paragraph.my_mark} own_mark={@own_mark}/>
     </div>
   }
 }
 
 // Marks may change while the lead types. That stops their next press, and leaves the form alone.
-// `asked` is the pick that they last asked for with the buttons beside it, where some(none) is an
-// Undo.
-view OwnWords(place: Place, paragraph: ReviewedParagraph, asked: Instruction??, on.close) {
+view OwnWords(
+  place: Place,
+  paragraph: ReviewedParagraph,
+  own_pick: own_change<Instruction?>,
+  on.close,
+) {
   var start = paragraph.outcome
-  live decision = deciding_on(
-    paragraph.debate,
-    (was, now) => asked == some(now.pick) and opinions(was) == opinions(now),
-  )
+  live decision = deciding_on_debate(paragraph.debate, own_pick)
 
   <InstructionForm
     name={unsaved_words.pick_form(place)}
@@ -130,10 +130,6 @@ view OwnWords(place: Place, paragraph: ReviewedParagraph, asked: Instruction??, 
     on.save={await @decision.press(seen => await Server.reviews.settle(place, seen, value))}
     on.close={on.close()}
   />
-}
-
-fn opinions(debate: Debate) -> List<(Text, Instruction)> {
-  debate.marks.map(mark => (mark.reviewer_id, mark.instruction))
 }
 
 // Makes a colleague's mark this reviewer's too.

@@ -2,18 +2,18 @@
 import unicode
 import ../../src/ballot { Instruction, Verdict }
 import ../../src/reviews { Place }
-import ./decisions { deciding_on }
+import ./decisions { deciding_on_mark, own_change }
 import ./instructions { InstructionForm, verdict_title, VerdictIcon }
 import ./unsaved_words
 
-// `asked` is the mark that they last asked for on this screen, where some(none) is an Unmark.
-pub view MyMark(place: Place, mine: Instruction?, edit asked: Instruction??) {
+pub view MyMark(place: Place, mine: Instruction?, own_mark: own_change<Instruction?>) {
   var writing: Verdict? = none
-  live decision = deciding_on(mine, (_, now) => @asked == some(now))
+  live decision = deciding_on_mark(mine, own_mark)
   live comment = Text(mine?.comment else "")
 
   fn save(mark: Instruction?) {
-    @asked = some(mark.map(typed => Instruction { ..typed, comment: unicode.trim(typed.comment) }))
+    // It will come back as the server saves it.
+    own_mark.ask_for(mark.map(it => Instruction { ..it, comment: unicode.trim(it.comment) }))
     await @decision.press(seen => await Server.reviews.mark(place, seen, mark))
   }
 

@@ -6,7 +6,7 @@ import ../../src/projects { Overview }
 import ../../src/reviews { Review }
 import ../../src/rounds
 import ./allowance { price }
-import ./decisions { deciding_on, never_own }
+import ./decisions { deciding_on }
 import ./ending_dialog { EndingDialog }
 import ./points { count_items, DroppedList, outstanding_in }
 import ./round_list { ItemList, LeftOutList, RoundList }
@@ -58,7 +58,7 @@ fn request_count(review: Review) -> Int {
 
 view SendDialog(project: Overview, draft: ShownDraft, review: Review, is_settled: Bool, on.close) {
   live outgoing = review.outgoing
-  live decision = deciding_on(review.outgoing, never_own)
+  live decision = deciding_on(review.outgoing)
 
   <EndingDialog
     label="Check this round"
@@ -95,7 +95,7 @@ view SendDialog(project: Overview, draft: ShownDraft, review: Review, is_settled
 }
 
 view ApproveDialog(project: Overview, draft: ShownDraft, review: Review, on.close) {
-  live decision = deciding_on(review.outgoing, never_own)
+  live decision = deciding_on(review.outgoing)
   live requests = request_count(review)
 
   <EndingDialog

@@ -5,7 +5,7 @@ import ../../src/follow_up { FollowUp }
 import ../../src/projects { Overview }
 import ../../src/reviews { Review }
 import ../../src/send_backs
-import ./decisions { deciding_on, never_own }
+import ./decisions { deciding_on }
 import ./ending_dialog { EndingDialog }
 import ./points { Aftermath, outstanding_in }
 import ./round_list { ItemRow, Rows }
@@ -14,7 +14,7 @@ import ./unsaved_words
 pub view SendBackDialog(project: Overview, followed: FollowUp, review: Review, on.close) {
   live returning = review.returning
   var chosen: List<Int> = []
-  live decision = deciding_on(@returning, never_own)
+  live decision = deciding_on(@returning)
   live unmet = outstanding_in(followed)
   live has_all = @chosen.size == @unmet.size
 

@@ -2,10 +2,11 @@
 import avatar { Avatar }
 import widgets/dialog
 import ../../src/invitations
+import ../../src/lead_requests
 import ../../src/projects { Overview }
 import ../../src/team { Teammate }
+import ./decisions
 import ./layout { Field }
-import ./lead_request
 import ./project_layout { ProjectLayout, role_title }
 
 view TeamScreen(id: Text) at "/projects/{id}/team" in ProjectLayout {
@@ -53,7 +54,8 @@ view MemberRow(project: Overview, member: Teammate) {
   fn ask_for_lead() {
     detail = "The lead will be mailed. If they haven't refused in a week, you can complete the change. This replaces any open request."
     if await dialog.confirm("Ask for {member.name} to lead?", detail, accept: "Send the request") {
-      await lead_request.ask(project.id, member.id)
+      decisions.own_lead_request.ask_for(member.id)
+      await Server.lead_requests.ask(project.id, member.id)
     }
   }
 

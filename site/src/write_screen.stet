@@ -7,7 +7,7 @@ import ../../src/drafts { NewDraft }
 import ../../src/follow_up { FollowUp }
 import ../../src/projects { Overview }
 import ./answer_fields { AnswerFields, start_answers, to_answer }
-import ./decisions { deciding_on, never_own }
+import ./decisions { deciding_on }
 import ./draft_panes { RoundCard }
 import ./layout { Field }
 import ./manuscript { PlainSheet }
@@ -45,7 +45,7 @@ view Editor(project: Overview, last_text: Str, asked: FollowUp?, children: view(
     if asked is some(round) { start_answers(edit new, round) }
   })
 
-  live decision = deciding_on(project.progress, never_own)
+  live decision = deciding_on(project.progress)
   live number = project.progress.draft + 1
   live preview = paragraphs.split(@draft.text.text())
 
