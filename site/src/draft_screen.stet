@@ -5,14 +5,19 @@ import time
 import ../../src/drafts { ShownDraft }
 import ../../src/projects { Overview }
 import ../../src/reviews { Review }
-import ./draft_panes { CopyButton, DraftPanes }
+import ./copy_button { CopyButton }
+import ./draft_panes { DraftPanes }
 import ./project_layout { ProjectLayout }
 import ./status { Status }
 
 view DraftScreen(id: Text, draft: Int? = none) at "/projects/{id}" in ProjectLayout {
   live project = await Server.projects.get(id)
   live shown = await Server.drafts.get(id, draft)
-  live review = await Server.reviews.get(id, draft)
+  live fetched_review = await Server.reviews.get(id, draft)
+
+  // These are two queries, so if a draft is posted between them, one's marks would be drawn beside
+  // another's paragraphs. The writer is never given a review.
+  live review = if @fetched_review?.draft == @shown?.number { @fetched_review } else { none }
 
   if @project.lead is none {
     <p class="alert warning">

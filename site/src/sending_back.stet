@@ -1,6 +1,4 @@
-// Sending a draft back for its outstanding items, and what the writer then gets.
-import locale
-import ../../src/drafts { ShownSendBack }
+// The dialog in which the lead sends a draft back for its outstanding items.
 import ../../src/follow_up { FollowUp }
 import ../../src/projects { Overview }
 import ../../src/reviews { Review }
@@ -69,21 +67,4 @@ pub view SendBackDialog(project: Overview, followed: FollowUp, review: Review, o
       </p>
     }
   </EndingDialog>
-}
-
-pub view SentBackCard(followed: FollowUp, sent: ShownSendBack) {
-  <article class="card stack">
-    <hgroup>
-      <h2>"Sent back for round {followed.round}"</h2>
-      <p>"Sent back by {sent.lead} on {locale.moment_date(sent.sent_at)} · Free"</p>
-    </hgroup>
-    <Rows class="sent-back">
-      for point in followed.points if sent.items.has(point.paragraph) {
-        <ItemRow paragraph={point.paragraph} instruction={point.instruction} text={point.text}/>
-      }
-    </Rows>
-    <p class="muted">
-      "Items go by their numbers in draft {followed.draft}. The next draft answers round {followed.round} again, in full."
-    </p>
-  </article>
 }

@@ -8,11 +8,10 @@ import ../../src/follow_up { FollowUp }
 import ../../src/projects { Overview }
 import ./answer_fields { AnswerFields, start_answers, to_answer }
 import ./decisions { deciding_on }
-import ./draft_panes { RoundCard }
 import ./layout { Field }
 import ./manuscript { PlainSheet }
 import ./project_layout { ProjectLayout }
-import ./sending_back { SentBackCard }
+import ./sent_cards { RoundCard, SentBackCard }
 
 view WriteScreen(id: Text) at "/projects/{id}/write" in ProjectLayout {
   live project = await Server.projects.get(id)
