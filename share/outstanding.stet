@@ -7,10 +7,10 @@ pub type Why = declined | still_there | missing
 // `declined` that.
 pub type Plan = stay | go | declined
 
-pub data Planned { text: Text, plan: Plan }
+pub data PlannedItem { text: Text, plan: Plan }
 
 // Says, for each paragraph of the old draft, why it's outstanding, or none if it isn't.
-pub fn find(planned: [Planned], new_texts: [Text]) -> List<Why?> {
+pub fn find(planned: [PlannedItem], new_texts: [Text]) -> List<Why?> {
   claim result.size == planned.size
   claim every index in 0..planned.size {
     result[index] == reason(planned[index], planned, new_texts)
@@ -18,7 +18,7 @@ pub fn find(planned: [Planned], new_texts: [Text]) -> List<Why?> {
 
   // A text that was to stay can't vanish unnoticed, nor one remain that was only to go.
   claim every index in 0..planned.size {
-    Planned { text, plan } = planned[index]
+    PlannedItem { text, plan } = planned[index]
     if result[index] is none {
       if plan is :stay {
         new_texts.has(text)
@@ -42,7 +42,7 @@ table why(plan: Plan, is_in_excess: Bool, is_short: Bool) -> Why? {
   _         | _    | _    => none
 }
 
-spec fn reason(paragraph: Planned, planned: [Planned], new_texts: [Text]) -> Why? {
+spec fn reason(paragraph: PlannedItem, planned: [PlannedItem], new_texts: [Text]) -> Why? {
   if paragraph.plan is :declined { return :declined }
 
   times_kept = planned.count(other => other.plan is :stay and other.text == paragraph.text)

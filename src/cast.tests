@@ -110,7 +110,7 @@ pub fn Cast.draft(self, number: Int? = none) -> ShownDraft {
 }
 
 pub fn Cast.answers_on(self, draft: Int) -> List<Answer> {
-  items = (@draft(draft).follow_up?.points else []).filter(it => it.reply is not :unanswered)
+  items = (@draft(draft).follow_up?.items else []).filter(it => it.reply is not :unanswered)
   items.map(item => Answer { paragraph: item.paragraph, reply: item.reply })
 }
 
@@ -120,7 +120,7 @@ pub fn Cast.outstanding_on(self, draft: Int) -> List<(Int, Why)> {
 
 // The number of each outstanding item, and why it is.
 pub fn whys_in(follow_up: FollowUp?) -> List<(Int, Why)> {
-  (follow_up?.points else []).filter_map(item => (item.paragraph, try item.why))
+  (follow_up?.items else []).filter_map(item => (item.paragraph, try item.why))
 }
 
 fn Cast.latest_round(self) -> SentRound? {
@@ -186,7 +186,7 @@ pub fn Cast.approving(self) -> ExportCall<()> { Server.rounds.approve(Seen.of(@o
 
 pub fn Cast.sending_back(self, items: List<Int>) -> ExportCall<()> {
   review = @lee.send(Server.reviews.get(@id, none)) else panic("Lee is a reviewer")
-  Server.send_backs.send(Seen.of(review.returning), items)
+  Server.send_backs.send(Seen.of(review.send_back_summary), items)
 }
 
 pub fn Cast.handing_to(self, name: Str) -> ExportCall<()> {

@@ -1,7 +1,8 @@
 // Follows a round into the drafts that come after it. Nothing here is handed the State, so none of
 // it can depend on the marks.
+import json { Json }
 import server/store
-import ../share/outstanding { Plan, Planned, Why }
+import ../share/outstanding { Plan, PlannedItem, Why }
 import ./answers { Reply }
 import ./ballot { Instruction, Verdict }
 import ./state { PostedDraft, Round }
@@ -9,12 +10,22 @@ import ./state { PostedDraft, Round }
 type Drafts = store.Table<(Text, Int), PostedDraft>
 type Rounds = store.Table<(Text, Int), Round>
 
-// One paragraph of the draft that the round was sent on, and what has become of it. `why` is
-// none unless it's outstanding.
-pub data Point { key paragraph: Int, text: Text, instruction: Instruction, reply: Reply, why: Why? }
+// One item of a round, with its paragraph's old text and what a later draft has made of it. `why`
+// is none unless it's outstanding.
+pub data FollowedItem {
+  key paragraph: Int,
+  text: Text,
+  instruction: Instruction,
+  reply: Reply,
+  why: Why?,
+}
 
-// `draft` is the one that the round was sent on. There's a point for each of its paragraphs.
-pub data FollowUp { round: Int, draft: Int, points: List<Point> }
+// `draft` is the one that the round was sent on. There's an item for each of its paragraphs, even
+// one that was kept without comment and so isn't in the writer's list.
+pub data FollowUp { round: Int, draft: Int, items: List<FollowedItem> }
+
+// A tab that's left open through a release expects the old name.
+pub FollowUp is Json { items as "points" }
 
 // The latest round before this draft, with the number of the draft that it was sent on.
 pub fn round_before(rounds: Rounds, project_id: Str, draft: Int) -> (Int, Round)? {
@@ -36,26 +47,26 @@ pub fn of(drafts: Drafts, rounds: Rounds, project_id: Str, draft: Int) -> Follow
   claim (result is none)
     == (drafts.row((project_id, draft)) is none or round_before(rounds, project_id, draft) is none)
 
-  // Each point has its paragraph's old text, its instruction as it was sent, and its answer.
-  claim if result is some(followed) {
+  // Each item has its paragraph's old text, its instruction as it was sent, and its answer.
+  claim if result is some(follow_up) {
     round_before(rounds, project_id, draft) is some((sent_on, round))
       and drafts.row((project_id, sent_on)) is some(old_draft)
       and drafts.row((project_id, draft)) is some(new_draft)
-      and followed.round == round.number
-      and followed.draft == sent_on
-      and followed.points.size == old_draft.paragraphs.size
-      and every index in 0..followed.points.size {
-        point = followed.points[index]
-        point.paragraph == index + 1
-          and point.text == old_draft.paragraphs[index]
-          and round.instructions.get(index) == point.instruction
-          and point.reply == answers.reply_to(new_draft.answers, index + 1)
+      and follow_up.round == round.number
+      and follow_up.draft == sent_on
+      and follow_up.items.size == old_draft.paragraphs.size
+      and every index in 0..follow_up.items.size {
+        item = follow_up.items[index]
+        item.paragraph == index + 1
+          and item.text == old_draft.paragraphs[index]
+          and round.instructions.get(index) == item.instruction
+          and item.reply == answers.reply_to(new_draft.answers, index + 1)
       }
   }
 
-  claim if result is some(followed) and drafts.row((project_id, draft)) is some(new_draft) {
-    every point in followed.points {
-      (point.why is not none) == is_outstanding(point, followed.points, new_draft.paragraphs)
+  claim if result is some(follow_up) and drafts.row((project_id, draft)) is some(new_draft) {
+    every item in follow_up.items {
+      (item.why is not none) == is_outstanding(item, follow_up.items, new_draft.paragraphs)
     }
   }
 
@@ -63,13 +74,13 @@ pub fn of(drafts: Drafts, rounds: Rounds, project_id: Str, draft: Int) -> Follow
   (sent_on, round) = try round_before(rounds, project_id, draft)
   old_texts = drafts.get((project_id, sent_on))?.paragraphs else panic("a round's draft is saved")
   replies = List.filled_by(old_texts.size, index => answers.reply_to(posted.answers, index + 1))
-  planned = List.filled_by(old_texts.size, index => Planned {
+  planned = List.filled_by(old_texts.size, index => PlannedItem {
     text: old_texts[index],
     plan: plan(round.instructions[index].verdict, replies[index]),
   })
 
   whys = outstanding.find(planned, posted.paragraphs)
-  points = List.filled_by(old_texts.size, index => Point {
+  items = List.filled_by(old_texts.size, index => FollowedItem {
     paragraph: index + 1,
     text: old_texts[index],
     instruction: round.instructions[index],
@@ -77,19 +88,19 @@ pub fn of(drafts: Drafts, rounds: Rounds, project_id: Str, draft: Int) -> Follow
     why: whys[index],
   })
 
-  FollowUp { round: round.number, draft: sent_on, points }
+  FollowUp { round: round.number, draft: sent_on, items }
 }
 
 pub fn outstanding_items(drafts: Drafts, rounds: Rounds, project_id: Str, draft: Int) -> List<Int> {
-  spec points = of(drafts, rounds, project_id, draft)?.points else []
-  claim every item in result {
-    1 <= item <= points.size and points[item - 1].why is not none
+  spec items = of(drafts, rounds, project_id, draft)?.items else []
+  claim every number in result {
+    1 <= number <= items.size and items[number - 1].why is not none
   }
 
-  claim every point in points { point.why is none or result.has(point.paragraph) }
+  claim every item in items { item.why is none or result.has(item.paragraph) }
 
-  followed = of(drafts, rounds, project_id, draft) else return []
-  followed.points.filter(point => point.why is not none).map(point => point.paragraph)
+  follow_up = of(drafts, rounds, project_id, draft) else return []
+  follow_up.items.filter(item => item.why is not none).map(item => item.paragraph)
 }
 
 table plan(verdict: Verdict, reply: Reply) -> Plan {
@@ -98,10 +109,9 @@ table plan(verdict: Verdict, reply: Reply) -> Plan {
   _     | _            => :go
 }
 
-spec fn is_outstanding(point: Point, points: [Point], new_texts: [Text]) -> Bool {
-  times_kept =
-    points.count(other => other.instruction.verdict is :keep and other.text == point.text)
-  times_now = new_texts.count(text => text == point.text)
-  if point.instruction.verdict is :keep { return times_now < times_kept }
-  point.reply is :declined(_) or times_now > times_kept
+spec fn is_outstanding(item: FollowedItem, items: [FollowedItem], new_texts: [Text]) -> Bool {
+  times_kept = items.count(other => other.instruction.verdict is :keep and other.text == item.text)
+  times_now = new_texts.count(text => text == item.text)
+  if item.instruction.verdict is :keep { return times_now < times_kept }
+  item.reply is :declined(_) or times_now > times_kept
 }

@@ -10,7 +10,7 @@ test "a draft that does as the round asked has nothing outstanding, in any order
     cast = with_round()
     text = each(faithful, "Order today.\n\nNew.\n\nAnvils that last.\n\nOrder today.")
     cast.wren.send(cast.posting(text))
-    expect cast.draft().follow_up?.points.size == 4 and cast.outstanding_on(2).is_empty()
+    expect cast.draft().follow_up?.items.size == 4 and cast.outstanding_on(2).is_empty()
   })
 }
 

@@ -59,10 +59,10 @@ test "a replaced draft still shows what it declined, once and with the reason" {
     cast.wren.send(cast.posting(faithful))
     sam = cast.sam.open_tab("/projects/{cast.id}?draft=2")
     expect sam.is_visible("1 outstanding item from round 1")
-    aftermath = "Declined: The deeds say 1949|The writer declined it"
-    expect beside(sam, 2) == "Change|It was 1952|{aftermath}"
+    answer_and_status = "Declined: The deeds say 1949|The writer declined it"
+    expect beside(sam, 2) == "Change|It was 1952|{answer_and_status}"
     sam.click("Answers")
-    expect shown(sam, ".outstanding") == "¶ 2|Change|It was 1952|Since 1949.|{aftermath}"
+    expect shown(sam, ".outstanding") == "¶ 2|Change|It was 1952|Since 1949.|{answer_and_status}"
   })
 }
 

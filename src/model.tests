@@ -210,7 +210,7 @@ fn expect_same(cast: Cast, model: Model) {
     == model.review.left_out()
 
   draft = cast.draft()
-  expect (draft.follow_up?.points[0].why is not none) == model.review.is_outstanding
+  expect (draft.follow_up?.items[0].why is not none) == model.review.is_outstanding
   expect draft.is_open == model.review.is_open()
   expect (draft.send_back is not none) == model.review.is_sent_back
 

@@ -1,5 +1,6 @@
 // The client's side of a draft: marking its paragraphs, and settling where the marks disagree.
 import calls { Seen }
+import json { Json }
 import unicode
 import server/backend { Tx, User }
 import server/private_rows { Private }
@@ -9,7 +10,7 @@ import ./activity
 import ./ballot { Ballot, Instruction, Pick }
 import ./left_out { LeftOut }
 import ./rounds { Outgoing }
-import ./send_backs { Returning }
+import ./send_backs { SendBackSummary }
 import ./state { ReviewDeed, ReviewStep, State }
 
 pub data Place { project_id: Text, draft: Int, paragraph: Int }
@@ -45,8 +46,11 @@ pub data Review {
   invited: List<Text>,
   outgoing: Outgoing,
   left_out: List<LeftOut>,
-  returning: Returning,
+  send_back_summary: SendBackSummary,
 }
+
+// A tab that's left open through a release expects the old name.
+pub Review is Json { send_back_summary as "returning" }
 
 // Gives the latest draft's review if there's no `draft`. The writer always gets none.
 export query get(user: User, db: State, project_id: Text, draft: Int?) -> Review? {
@@ -82,7 +86,7 @@ export query get(user: User, db: State, project_id: Text, draft: Int?) -> Review
     invited: db.invited_to(project_id),
     outgoing: rounds.outgoing(seat, number, ballots, unsent),
     left_out: unsent,
-    returning: send_backs.returning(project_id, number, ballots),
+    send_back_summary: send_backs.summary(project_id, number, ballots),
   }
 }
 

@@ -17,7 +17,7 @@ import ./project { ClientName, Progress, Title }
 import ./projects
 import ./reviews { Debate, Place }
 import ./rounds { Outgoing }
-import ./send_backs { Returning }
+import ./send_backs { SendBackSummary }
 import ./state { ReviewStep, State }
 import ./team
 import ./terms { Currency, Terms }
@@ -318,7 +318,7 @@ pub fn approving(worlds: Worlds, user: User, seen: Seen<Outgoing>) -> ProofOnly<
 pub fn sending_back(
   worlds: Worlds,
   user: User,
-  seen: Seen<Returning>,
+  seen: Seen<SendBackSummary>,
   items: List<Int>,
 ) -> ProofOnly<Bool> fails nothing {
   claim result
@@ -390,8 +390,8 @@ pub fn approving_tells_nothing(
 pub fn sending_back_tells_only_the_items(
   worlds: Worlds,
   lead: User,
-  seen_here: Seen<Returning>,
-  seen_there: Seen<Returning>,
+  seen_here: Seen<SendBackSummary>,
+  seen_there: Seen<SendBackSummary>,
   items: List<Int>,
 ) -> ProofOnly<Bool> fails nothing {
   claim result

@@ -9,10 +9,10 @@ import ./notices
 import ./state { SendBack, State }
 
 // What the lead is told before they send a draft back.
-pub data Returning { project_id: Text, draft: Int, unsent_marks: Int }
+pub data SendBackSummary { project_id: Text, draft: Int, unsent_marks: Int }
 
-pub fn returning(project_id: Str, draft: Int, ballots: [Ballot]) -> Returning {
-  Returning { project_id, draft, unsent_marks: ballots.sum(ballot => ballot.marks.size) }
+pub fn summary(project_id: Str, draft: Int, ballots: [Ballot]) -> SendBackSummary {
+  SendBackSummary { project_id, draft, unsent_marks: ballots.sum(ballot => ballot.marks.size) }
 }
 
 // `items` go by their numbers in the draft that the round was sent on. `seen` names the draft that
@@ -21,7 +21,7 @@ export mutation send(
   user: User,
   edit db: State,
   edit tx: Tx,
-  seen: Seen<Returning>,
+  seen: Seen<SendBackSummary>,
   items: List<Int>,
 ) {
   claim succeeds == may_send_back(old db, user.id, seen.value, items)
@@ -34,7 +34,7 @@ export mutation send(
   seat.project.check_is_reviewing(draft)
   check_items(items, follow_up.outstanding_items(db.drafts, db.rounds, seat.project_id, draft))
   seen.check_unchanged(
-    returning(seat.project_id, draft, seat.as_client().ballots(db, draft)),
+    summary(seat.project_id, draft, seat.as_client().ballots(db, draft)),
     message: "This draft's marks have changed since you saw them. Check them, and then try again.",
   )
 
@@ -61,7 +61,7 @@ fn check_items(chosen: [Int], outstanding: [Int]) {
 }
 
 // Neither the rounds that are left nor any disagreement has a say in this.
-spec fn may_send_back(db: State, user_id: Str, shown: Returning, items: [Int]) -> Bool {
+spec fn may_send_back(db: State, user_id: Str, shown: SendBackSummary, items: [Int]) -> Bool {
   project = db.projects.row(shown.project_id) else return false
   outstanding = follow_up.outstanding_items(db.drafts, db.rounds, shown.project_id, shown.draft)
   ballots = access.saved_ballots(db, shown.project_id, shown.draft)

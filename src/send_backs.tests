@@ -93,17 +93,17 @@ test "after a send-back, other screens' presses are refused, even once the same 
   play(() => {
     cast = with_careless_draft()
     cast.mark(cast.rae, 1, change("Bolder"))
-    (returning, sending) = (cast.sending_back([3]), cast.sending())
+    (sending_back, sending) = (cast.sending_back([3]), cast.sending())
     wait(1m)
     since = checkpoint()
-    cast.lee.send(returning)
-    for late in [copy returning, copy sending] {
+    cast.lee.send(sending_back)
+    for late in [copy sending_back, copy sending] {
       expect cast.lee.send(late) fails e and e.message == "This draft has already been sent back."
     }
 
     cast.wren.send(cast.posting(careless))
     cast.mark(cast.rae, 1, change("Bolder"))
-    for late in [returning, sending] {
+    for late in [sending_back, sending] {
       expect cast.lee.send(late) fails e
         and e.message == "The writer has posted a newer draft since."
     }
@@ -118,11 +118,11 @@ test "after a send, a send-back is refused, and the next draft answers only the 
   play(() => {
     cast = with_careless_draft()
     cast.mark(cast.rae, 1, change("Bolder"))
-    returning = cast.sending_back([3])
+    sending_back = cast.sending_back([3])
     cast.lee.send(cast.sending())
     expect cast.draft().round?.number == 2 and cast.draft().round?.fee == 150
     for _ in 0..2 {
-      expect cast.lee.send(returning) fails e
+      expect cast.lee.send(sending_back) fails e
         and e.message.contains("already been sent. It counted")
     }
 
@@ -167,9 +167,9 @@ test "a draft is sent back once, even if the server crashes or its disk fails" {
   set_time_limit(2m)
   play(() => {
     cast = with_careless_draft()
-    returning = cast.sending_back([3])
-    _ = simulate(() => cast.lee.post_call(returning))
-    _ = cast.lee.post_call(returning)
+    sending_back = cast.sending_back([3])
+    _ = simulate(() => cast.lee.post_call(sending_back))
+    _ = cast.lee.post_call(sending_back)
     kill()
     start([])
     expect account_of(cast) == [(:sent, 1, false), (:sent_back, none, false)]

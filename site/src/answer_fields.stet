@@ -1,19 +1,19 @@
 // The part of the writer's form that answers the latest round.
 import editing { Draft }
-import ../../share/outstanding { Plan, Planned }
+import ../../share/outstanding { Plan, PlannedItem }
 import ../../src/answers { Answer, Done, Reply }
 import ../../src/ballot { Instruction }
 import ../../src/drafts { NewDraft, ShownDraft }
-import ../../src/follow_up { FollowUp, Point }
+import ../../src/follow_up { FollowedItem, FollowUp }
 import ./instructions { VerdictLabel }
-import ./points { explain }
+import ./followed_items { explain }
 import ./round_list { ItemRow, Rows }
 
 // The round that the next draft answers, with any answers that the latest draft gave it.
 pub fn to_answer(shown: ShownDraft?) -> FollowUp? {
   latest = try shown
   round = latest.round else return latest.follow_up
-  points = List.filled_by(latest.paragraphs.size, index => Point {
+  items = List.filled_by(latest.paragraphs.size, index => FollowedItem {
     paragraph: index + 1,
     text: latest.paragraphs[index],
     instruction: round.items.first_where(item => item.paragraph == index + 1)?.instruction
@@ -22,11 +22,11 @@ pub fn to_answer(shown: ShownDraft?) -> FollowUp? {
     why: none,
   })
 
-  FollowUp { round: round.number, draft: latest.number, points }
+  FollowUp { round: round.number, draft: latest.number, items }
 }
 
-fn requests(asked: FollowUp) -> List<Point> {
-  asked.points.filter(point => point.instruction.verdict is not :keep)
+fn requests(asked: FollowUp) -> List<FollowedItem> {
+  asked.items.filter(item => item.instruction.verdict is not :keep)
 }
 
 pub fn start_answers(edit draft: Draft<NewDraft>, asked: FollowUp) {
@@ -36,8 +36,8 @@ pub fn start_answers(edit draft: Draft<NewDraft>, asked: FollowUp) {
 
 // `paragraphs` are the new draft's, as it's typed.
 pub view AnswerFields(asked: FollowUp, paragraphs: [Text], edit draft: Draft<NewDraft>) {
-  live points = requests(asked)
-  live is_current = @draft.round.value() == asked.round and @draft.answers.size == @points.size
+  live items = requests(asked)
+  live is_current = @draft.round.value() == asked.round and @draft.answers.size == @items.size
   live unanswered = chosen(@draft, "unanswered").size
 
   // What was typed may date from before this round. Its copy stays, but its answers can't.
@@ -59,20 +59,16 @@ pub view AnswerFields(asked: FollowUp, paragraphs: [Text], edit draft: Draft<New
   <div class="row">
     <hgroup>
       <h3>"Your answers to round {asked.round}"</h3>
-      <p>"{@points.size - @unanswered} of {@points.size} answered"</p>
+      <p>"{@items.size - @unanswered} of {@items.size} answered"</p>
     </hgroup>
     <button type="button" class="small end" disabled={@unanswered == 0} on.click={mark_rest_done()}>
       "Mark the rest done"
     </button>
   </div>
   <Rows class="answer-fields">
-    for index, point in @points {
-      <ItemRow paragraph={point.paragraph} instruction={point.instruction} text={point.text}>
-        <ReplyFields
-          point={point}
-          paragraphs={paragraphs}
-          reply={edit @draft.answers[index].reply}
-        />
+    for index, item in @items {
+      <ItemRow paragraph={item.paragraph} instruction={item.instruction} text={item.text}>
+        <ReplyFields item={item} paragraphs={paragraphs} reply={edit @draft.answers[index].reply}/>
       </ItemRow>
     }
   </Rows>
@@ -90,9 +86,9 @@ fn chosen(draft: Draft<NewDraft>, name: Str) -> List<Int> {
 }
 
 view Forecast(asked: FollowUp, paragraphs: [Text], done: [Int], declined: [Int]) {
-  live planned = asked.points.map(point => Planned {
-    text: point.text,
-    plan: plan(point.instruction.verdict is :keep, declined.has(point.paragraph)),
+  live planned = asked.items.map(item => PlannedItem {
+    text: item.text,
+    plan: plan(item.instruction.verdict is :keep, declined.has(item.paragraph)),
   })
 
   live whys = outstanding.find(@planned, paragraphs)
@@ -106,15 +102,15 @@ view Forecast(asked: FollowUp, paragraphs: [Text], done: [Int], declined: [Int])
         "{@count.with_noun("item", "items")} will be outstanding. That won't stop you posting."
       }
     </b>
-    for index, point in asked.points {
+    for index, item in asked.items {
       why = @whys[index] else continue
       <div>
         <div class="row">
-          <b class="numeral">"¶ {point.paragraph}"</b>
-          <VerdictLabel verdict={point.instruction.verdict}/>
-          <p>{explain(why, is_done: done.has(point.paragraph))}</p>
+          <b class="numeral">"¶ {item.paragraph}"</b>
+          <VerdictLabel verdict={item.instruction.verdict}/>
+          <p>{explain(why, is_done: done.has(item.paragraph))}</p>
         </div>
-        <p class="excerpt">{point.text}</p>
+        <p class="excerpt">{item.text}</p>
       </div>
     }
   </div>
@@ -126,8 +122,8 @@ table plan(is_kept: Bool, is_declined: Bool) -> Plan {
   false | false => :go
 }
 
-view ReplyFields(point: Point, paragraphs: [Text], edit reply: Draft<Reply>) {
-  live number = point.paragraph
+view ReplyFields(item: FollowedItem, paragraphs: [Text], edit reply: Draft<Reply>) {
+  live number = item.paragraph
 
   // These have no <label>s, which in a round of 200 items make every keystroke slow.
   <div>
@@ -154,7 +150,7 @@ view ReplyFields(point: Point, paragraphs: [Text], edit reply: Draft<Reply>) {
         value={edit @reply.done.note}
       ></textarea>
     </div>
-    if point.instruction.verdict is :change {
+    if item.instruction.verdict is :change {
       <div class="row">
         <span aria-hidden="true">"Now in paragraph (optional)"</span>
         <input

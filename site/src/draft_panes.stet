@@ -8,7 +8,7 @@ import ../../src/projects { Overview }
 import ../../src/reviews { Review }
 import ./manuscript { PlainSheet }
 import ./outstanding_bar { OutstandingBar }
-import ./points { AnswersCard }
+import ./followed_items { AnswersCard }
 import ./review_sheet { ReviewSheet }
 import ./sent_cards { RoundCard, SentBackCard }
 
@@ -62,11 +62,13 @@ pub view DraftPanes(project: Overview, draft: ShownDraft, review: Review?) {
     if @selected is :round and draft.round is some(round) {
       <RoundCard project={project} round={round} paragraphs={draft.paragraphs}/>
     }
-    if draft.follow_up is some(followed) {
+    if draft.follow_up is some(follow_up) {
       if @selected is :sent_back and draft.send_back is some(sent) {
-        <SentBackCard followed={followed} sent={sent}/>
+        <SentBackCard follow_up={follow_up} sent={sent}/>
       }
-      if @selected is :answers { <AnswersCard project_id={project.id} followed={followed}/> }
+      if @selected is :answers {
+        <AnswersCard project_id={project.id} follow_up={follow_up}/>
+      }
     }
     if @selected is :changes { <Changes project_id={project.id} draft={draft}/> }
   </tabs.Panel>

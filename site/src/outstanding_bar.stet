@@ -1,9 +1,9 @@
-// Says how many of the last round's items a draft leaves outstanding, and lets the lead send it back.
+// Counts a draft's outstanding items, and lets the lead send it back for them.
 import icons { Icon }
 import ../../src/drafts { ShownDraft }
 import ../../src/projects { Overview }
 import ../../src/reviews { Review }
-import ./points { count_items, outstanding_in }
+import ./followed_items { count_items, outstanding_in }
 import ./sending_back { SendBackDialog }
 
 // `review` is this draft's, if there's one to show.
@@ -13,6 +13,7 @@ pub view OutstandingBar(project: Overview, draft: ShownDraft, review: Review?, o
   live count = draft.follow_up.map(follow_up => outstanding_in(follow_up).size) else 0
 
   follow_up = draft.follow_up else return
+
   if @count == 0 {
     <p class="status success">"Nothing is outstanding from round {follow_up.round}"</p>
     return
@@ -32,7 +33,7 @@ pub view OutstandingBar(project: Overview, draft: ShownDraft, review: Review?, o
   if @is_asking and @may_send_back and review is some(shown) {
     <SendBackDialog
       project={project}
-      followed={follow_up}
+      follow_up={follow_up}
       review={shown}
       on.close={@is_asking = false}
     />

@@ -4,7 +4,7 @@ import ../../src/projects { Overview }
 import ../../src/reviews { Place, Review }
 import ./manuscript { Paragraph, Sheet }
 import ./margin { Margin, Mode }
-import ./points { PointsBeside }
+import ./followed_items { ItemsBeside }
 import ./review_bar { ReviewBar }
 
 pub view ReviewSheet(project: Overview, draft: ShownDraft, review: Review) {
@@ -19,9 +19,9 @@ pub view ReviewSheet(project: Overview, draft: ShownDraft, review: Review) {
         class.unsettled={paragraph.outcome is none}
         class.struck={paragraph.outcome?.verdict == :cut and draft.approval is none}
       >
-        if draft.follow_up is some(followed) {
-          <PointsBeside
-            followed={followed}
+        if draft.follow_up is some(follow_up) {
+          <ItemsBeside
+            follow_up={follow_up}
             number={paragraph.number}
             text={draft.paragraphs[paragraph.number - 1]}
           />

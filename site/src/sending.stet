@@ -8,7 +8,7 @@ import ../../src/rounds
 import ./allowance { price }
 import ./decisions { deciding_on }
 import ./ending_dialog { EndingDialog }
-import ./points { count_items, DroppedList, outstanding_in }
+import ./followed_items { count_items, DroppedList, outstanding_in }
 import ./round_list { ItemList, LeftOutList, RoundList }
 import ./unsaved_words
 
@@ -75,7 +75,7 @@ view SendDialog(project: Overview, draft: ShownDraft, review: Review, is_settled
     </hgroup>
     <RoundList items={@outgoing.items} paragraphs={draft.paragraphs}/>
     <LeftOutList comments={review.left_out}/>
-    if draft.follow_up is some(followed) { <DroppedList followed={followed}/> }
+    if draft.follow_up is some(follow_up) { <DroppedList follow_up={follow_up}/> }
     <StillReviewing review={review}/>
     view cost() {
       <AlsoListed draft={draft} review={review}/>
@@ -119,7 +119,7 @@ view ApproveDialog(project: Overview, draft: ShownDraft, review: Review, on.clos
       <ItemList items={review.outgoing.items} paragraphs={draft.paragraphs}/>
     }
     <LeftOutList comments={review.left_out}/>
-    if draft.follow_up is some(followed) { <DroppedList followed={followed}/> }
+    if draft.follow_up is some(follow_up) { <DroppedList follow_up={follow_up}/> }
     <StillReviewing review={review}/>
     view cost() {
       <AlsoListed draft={draft} review={review}/>
@@ -131,7 +131,7 @@ view ApproveDialog(project: Overview, draft: ShownDraft, review: Review, on.clos
 // The buttons can be pressed without scrolling, so this points out what may be out of sight.
 view AlsoListed(draft: ShownDraft, review: Review) {
   live unsent = review.left_out.size
-  live dropped = draft.follow_up.map(followed => outstanding_in(followed).size) else 0
+  live dropped = draft.follow_up.map(follow_up => outstanding_in(follow_up).size) else 0
   live counts = [
     (@unsent, @unsent.with_noun("comment that won't be sent", "comments that won't be sent")),
     (@dropped, count_items(@dropped)),

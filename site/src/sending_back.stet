@@ -5,15 +5,15 @@ import ../../src/reviews { Review }
 import ../../src/send_backs
 import ./decisions { deciding_on }
 import ./ending_dialog { EndingDialog }
-import ./points { Aftermath, outstanding_in }
+import ./followed_items { AnswerAndStatus, outstanding_in }
 import ./round_list { ItemRow, Rows }
 import ./unsaved_words
 
-pub view SendBackDialog(project: Overview, followed: FollowUp, review: Review, on.close) {
-  live returning = review.returning
+pub view SendBackDialog(project: Overview, follow_up: FollowUp, review: Review, on.close) {
+  live summary = review.send_back_summary
   var chosen: List<Int> = []
-  live decision = deciding_on(@returning)
-  live unmet = outstanding_in(followed)
+  live decision = deciding_on(@summary)
+  live unmet = outstanding_in(follow_up)
   live has_all = @chosen.size == @unmet.size
 
   fn choose(item: Int, is_chosen: Bool) {
@@ -30,9 +30,9 @@ pub view SendBackDialog(project: Overview, followed: FollowUp, review: Review, o
     on.close={on.close()}
   >
     <hgroup>
-      <h2 tabindex="-1" autofocus>"Send draft {@returning.draft} back?"</h2>
+      <h2 tabindex="-1" autofocus>"Send draft {@summary.draft} back?"</h2>
       <p>
-        "{project.writer} gets just the items that you choose, as they were sent in round {followed.round}. This closes the draft for good."
+        "{project.writer} gets just the items that you choose, as they were sent in round {follow_up.round}. This closes the draft for good."
       </p>
     </hgroup>
     <div class="row">
@@ -40,22 +40,22 @@ pub view SendBackDialog(project: Overview, followed: FollowUp, review: Review, o
       <button
         type="button"
         class="small end"
-        on.click={@chosen = if @has_all { [] } else { @unmet.map(point => point.paragraph) }}
+        on.click={@chosen = if @has_all { [] } else { @unmet.map(item => item.paragraph) }}
       >
         if @has_all { "Choose none" } else { "Choose all" }
       </button>
     </div>
     <Rows>
-      for point in @unmet {
-        <ItemRow paragraph={point.paragraph} instruction={point.instruction} text={point.text}>
-          <Aftermath point={point}/>
+      for item in @unmet {
+        <ItemRow paragraph={item.paragraph} instruction={item.instruction} text={item.text}>
+          <AnswerAndStatus item={item}/>
           <label>
             <input
               type="checkbox"
-              checked={@chosen.has(point.paragraph)}
-              on.change={choose(point.paragraph, checked)}
+              checked={@chosen.has(item.paragraph)}
+              on.change={choose(item.paragraph, checked)}
             />
-            "Send back item {point.paragraph}"
+            "Send back item {item.paragraph}"
           </label>
         </ItemRow>
       }
@@ -63,7 +63,7 @@ pub view SendBackDialog(project: Overview, followed: FollowUp, review: Review, o
     view cost() {
       <p>
         <b>"This uses no round, and costs nothing."</b>
-        " {@returning.unsent_marks.with_noun("mark", "marks")} will go unsent, and the next draft starts unmarked."
+        " {@summary.unsent_marks.with_noun("mark", "marks")} will go unsent, and the next draft starts unmarked."
       </p>
     }
   </EndingDialog>

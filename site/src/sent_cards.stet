@@ -24,19 +24,19 @@ pub view RoundCard(project: Overview, round: SentRound, paragraphs: [Text]) {
   </article>
 }
 
-pub view SentBackCard(followed: FollowUp, sent: ShownSendBack) {
+pub view SentBackCard(follow_up: FollowUp, sent: ShownSendBack) {
   <article class="card stack">
     <hgroup>
-      <h2>"Sent back for round {followed.round}"</h2>
+      <h2>"Sent back for round {follow_up.round}"</h2>
       <p>"Sent back by {sent.lead} on {locale.moment_date(sent.sent_at)} · Free"</p>
     </hgroup>
     <Rows class="sent-back">
-      for point in followed.points if sent.items.has(point.paragraph) {
-        <ItemRow paragraph={point.paragraph} instruction={point.instruction} text={point.text}/>
+      for item in follow_up.items if sent.items.has(item.paragraph) {
+        <ItemRow paragraph={item.paragraph} instruction={item.instruction} text={item.text}/>
       }
     </Rows>
     <p class="muted">
-      "Items go by their numbers in draft {followed.draft}. The next draft answers round {followed.round} again, in full."
+      "Items go by their numbers in draft {follow_up.draft}. The next draft answers round {follow_up.round} again, in full."
     </p>
   </article>
 }

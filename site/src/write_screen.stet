@@ -30,8 +30,8 @@ view WriteScreen(id: Text) at "/projects/{id}/write" in ProjectLayout {
       if @latest is some(latest) and latest.round is some(round) {
         <RoundCard project={@project} round={round} paragraphs={latest.paragraphs}/>
       }
-      if (@latest?.follow_up, @latest?.send_back) is (some(followed), some(sent)) {
-        <SentBackCard followed={followed} sent={sent}/>
+      if (@latest?.follow_up, @latest?.send_back) is (some(follow_up), some(sent)) {
+        <SentBackCard follow_up={follow_up} sent={sent}/>
       }
     </Editor>
   }

@@ -2,12 +2,12 @@
 import ../../share/outstanding { Why }
 import ../../src/answers { Reply }
 import ../../src/ballot { Instruction }
-import ../../src/follow_up { FollowUp, Point }
+import ../../src/follow_up { FollowedItem, FollowUp }
 import ./instructions { VerdictLabel }
 import ./round_list { ItemRow, Rows }
 
-pub fn outstanding_in(followed: FollowUp) -> List<Point> {
-  followed.points.filter(point => point.why is not none)
+pub fn outstanding_in(follow_up: FollowUp) -> List<FollowedItem> {
+  follow_up.items.filter(item => item.why is not none)
 }
 
 pub fn count_items(count: Int) -> Text { count.with_noun("outstanding item", "outstanding items") }
@@ -19,51 +19,51 @@ pub table explain(why: Why, is_done: Bool) -> Str {
   :missing     | _     => "Was to be kept, but is reworded or gone"
 }
 
-pub view AnswersCard(project_id: Str, followed: FollowUp) {
-  live unmet = outstanding_in(followed)
-  live others = followed.points.filter(it => it.why is none and it.instruction.verdict is not :keep)
+pub view AnswersCard(project_id: Str, follow_up: FollowUp) {
+  live unmet = outstanding_in(follow_up)
+  live others = follow_up.items.filter(it => it.why is none and it.instruction.verdict is not :keep)
 
   <article class="card stack">
     <hgroup>
-      <h2>"Answers to round {followed.round}"</h2>
+      <h2>"Answers to round {follow_up.round}"</h2>
       <p>
         "Items go by their numbers in "
-        <a href="/projects/{project_id}?draft={followed.draft}">"draft {followed.draft}"</a>
+        <a href="/projects/{project_id}?draft={follow_up.draft}">"draft {follow_up.draft}"</a>
         ". Only the text is compared, so read each change for yourself."
       </p>
     </hgroup>
     if not @unmet.is_empty() {
       <h3>"Outstanding"</h3>
-      <PointList class="outstanding" points={@unmet}/>
+      <FollowedList class="outstanding" items={@unmet}/>
     }
     if not @others.is_empty() {
       <h3>"Not outstanding"</h3>
-      <PointList class="answered" points={@others}/>
+      <FollowedList class="answered" items={@others}/>
     }
   </article>
 }
 
 // For the dialogs that send a round or approve the copy.
-pub view DroppedList(followed: FollowUp) {
-  live unmet = outstanding_in(followed)
+pub view DroppedList(follow_up: FollowUp) {
+  live unmet = outstanding_in(follow_up)
 
   if @unmet.is_empty() { return }
   <div class="card stack dropped">
     <hgroup>
-      <h3>"{count_items(@unmet.size)} from round {followed.round}"</h3>
+      <h3>"{count_items(@unmet.size)} from round {follow_up.round}"</h3>
       <p>
-        "Going on drops any that aren't asked for afresh. They go by their numbers in draft {followed.draft}."
+        "Going on drops any that aren't asked for afresh. They go by their numbers in draft {follow_up.draft}."
       </p>
     </hgroup>
-    <PointList points={@unmet}/>
+    <FollowedList items={@unmet}/>
   </div>
 }
 
-pub view PointList(points: [Point], ...Rows) {
+pub view FollowedList(items: [FollowedItem], ...Rows) {
   <Rows ...>
-    for point in points {
-      <ItemRow paragraph={point.paragraph} instruction={point.instruction} text={point.text}>
-        <Aftermath point={point}/>
+    for item in items {
+      <ItemRow paragraph={item.paragraph} instruction={item.instruction} text={item.text}>
+        <AnswerAndStatus item={item}/>
       </ItemRow>
     }
   </Rows>
@@ -73,36 +73,37 @@ pub view PointList(points: [Point], ...Rows) {
 const unfolded_count = 5
 
 // The items that belong beside one paragraph of the new draft.
-pub view PointsBeside(followed: FollowUp, number: Int, text: Str) {
+pub view ItemsBeside(follow_up: FollowUp, number: Int, text: Str) {
   var shows_all = false
-  live points = followed.points.filter(point => {
-    is_named = point.reply is :done(done) and done.carried_by == number
-    is_named or (point.why is not none and point.text == text)
+  live items = follow_up.items.filter(item => {
+    is_named = item.reply is :done(done) and done.carried_by == number
+    is_named or (item.why is not none and item.text == text)
   })
 
-  for index, point in @points if @shows_all or index < unfolded_count {
-    <div class="beside" class.unmet={point.why is not none}>
+  for index, item in @items if @shows_all or index < unfolded_count {
+    <div class="beside" class.unmet={item.why is not none}>
       <div class="row">
-        <VerdictLabel verdict={point.instruction.verdict}/>
-        <span class="muted">"Round {followed.round}, item {point.paragraph}"</span>
+        <VerdictLabel verdict={item.instruction.verdict}/>
+        <span class="muted">"Round {follow_up.round}, item {item.paragraph}"</span>
       </div>
-      if not point.instruction.comment.is_empty() {
-        <p class="comment">{point.instruction.comment}</p>
+      if not item.instruction.comment.is_empty() {
+        <p class="comment">{item.instruction.comment}</p>
       }
-      <Aftermath point={point}/>
+      <AnswerAndStatus item={item}/>
     </div>
   }
-  if not @shows_all and @points.size > unfolded_count {
+  if not @shows_all and @items.size > unfolded_count {
     <button class="ghost small" on.click={@shows_all = true}>
-      "Show all {@points.size} items for paragraph {number}"
+      "Show all {@items.size} items for paragraph {number}"
     </button>
   }
 }
 
-pub view Aftermath(point: Point) {
-  if point.instruction.verdict is not :keep { <ReplyLine reply={point.reply}/> }
-  if point.why is some(why) {
-    <p class="status warning why">{explain(why, is_done: point.reply is :done(_))}</p>
+// The writer's answer to an item, and why it's outstanding if it is.
+pub view AnswerAndStatus(item: FollowedItem) {
+  if item.instruction.verdict is not :keep { <ReplyLine reply={item.reply}/> }
+  if item.why is some(why) {
+    <p class="status warning why">{explain(why, is_done: item.reply is :done(_))}</p>
   }
 }
 
@@ -124,7 +125,7 @@ view ReplyLine(reply: Reply) {
 }
 
 test "a change that an earlier release's draft never answered says so" {
-  point = Point {
+  item = FollowedItem {
     paragraph: 2,
     text: "Since 1949.",
     instruction: Instruction { verdict: :change, comment: "It was 1952" },
@@ -132,6 +133,6 @@ test "a change that an earlier release's draft never answered says so" {
     why: each(none, some(Why.still_there)),
   }
 
-  html = Text(Aftermath.html(point).text())
+  html = Text(AnswerAndStatus.html(item).text())
   expect html.contains("Not answered") and not html.contains("answered done")
 }
