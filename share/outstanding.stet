@@ -7,6 +7,13 @@ pub type Why = declined | still_there | missing
 // `declined` that.
 pub type Plan = stay | go | declined
 
+pub table plan_for(is_kept: Bool, is_declined: Bool) -> Plan {
+  true  | _     => :stay
+  false | true  => :declined
+  false | false => :go
+}
+
+// All of an item that the comparison needs.
 pub data PlannedItem { text: Text, plan: Plan }
 
 // Says, for each paragraph of the old draft, why it's outstanding, or none if it isn't.

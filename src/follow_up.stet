@@ -2,9 +2,9 @@
 // it can depend on the marks.
 import json { Json }
 import server/store
-import ../share/outstanding { Plan, PlannedItem, Why }
+import ../share/outstanding { PlannedItem, Why }
 import ./answers { Reply }
-import ./ballot { Instruction, Verdict }
+import ./ballot { Instruction }
 import ./state { PostedDraft, Round }
 
 type Drafts = store.Table<(Text, Int), PostedDraft>
@@ -76,7 +76,10 @@ pub fn of(drafts: Drafts, rounds: Rounds, project_id: Str, draft: Int) -> Follow
   replies = List.filled_by(old_texts.size, index => answers.reply_to(posted.answers, index + 1))
   planned = List.filled_by(old_texts.size, index => PlannedItem {
     text: old_texts[index],
-    plan: plan(round.instructions[index].verdict, replies[index]),
+    plan: outstanding.plan_for(
+      is_kept: round.instructions[index].verdict is :keep,
+      is_declined: replies[index] is :declined(_),
+    ),
   })
 
   whys = outstanding.find(planned, posted.paragraphs)
@@ -101,12 +104,6 @@ pub fn outstanding_items(drafts: Drafts, rounds: Rounds, project_id: Str, draft:
 
   follow_up = of(drafts, rounds, project_id, draft) else return []
   follow_up.items.filter(item => item.why is not none).map(item => item.paragraph)
-}
-
-table plan(verdict: Verdict, reply: Reply) -> Plan {
-  :keep | _            => :stay
-  _     | :declined(_) => :declined
-  _     | _            => :go
 }
 
 spec fn is_outstanding(item: FollowedItem, items: [FollowedItem], new_texts: [Text]) -> Bool {

@@ -1,55 +1,63 @@
 // The part of the writer's form that answers the latest round.
 import editing { Draft }
-import ../../share/outstanding { Plan, PlannedItem }
+import ../../share/outstanding { PlannedItem }
 import ../../src/answers { Answer, Done, Reply }
-import ../../src/ballot { Instruction }
+import ../../src/ballot { Verdict }
 import ../../src/drafts { NewDraft, ShownDraft }
-import ../../src/follow_up { FollowedItem, FollowUp }
-import ./instructions { VerdictLabel }
+import ../../src/rounds { Item }
 import ./followed_items { explain }
+import ./instructions { VerdictLabel }
 import ./round_list { ItemRow, Rows }
 
-// The round that the next draft answers, with any answers that the latest draft gave it.
-pub fn to_answer(shown: ShownDraft?) -> FollowUp? {
+// `paragraphs` are those that the round was sent on, and `items` are just its changes and cuts.
+// `answers` has the one that the form starts with for each of those.
+pub data RoundToAnswer {
+  number: Int,
+  paragraphs: List<Text>,
+  items: List<Item>,
+  answers: List<Answer>,
+}
+
+// That's the latest draft's own round, or else the one that it followed, with its answers.
+pub fn round_to_answer(shown: ShownDraft?) -> RoundToAnswer? {
   latest = try shown
-  round = latest.round else return latest.follow_up
-  items = List.filled_by(latest.paragraphs.size, index => FollowedItem {
-    paragraph: index + 1,
-    text: latest.paragraphs[index],
-    instruction: round.items.first_where(item => item.paragraph == index + 1)?.instruction
-      else Instruction { verdict: :keep },
-    reply: :unanswered,
-    why: none,
-  })
+  if latest.round is some(round) {
+    items = round.items.filter(item => item.instruction.verdict is not :keep)
+    answers = items.map(item => Answer { paragraph: item.paragraph })
+    return RoundToAnswer { number: round.number, paragraphs: latest.paragraphs, items, answers }
+  }
 
-  FollowUp { round: round.number, draft: latest.number, items }
+  follow_up = try latest.follow_up
+  answered = follow_up.items.filter(item => item.instruction.verdict is not :keep)
+  RoundToAnswer {
+    number: follow_up.round,
+    paragraphs: follow_up.items.map(item => item.text),
+    items: answered.map(item => Item { paragraph: item.paragraph, instruction: item.instruction }),
+    answers: answered.map(item => Answer { paragraph: item.paragraph, reply: item.reply }),
+  }
 }
 
-fn requests(asked: FollowUp) -> List<FollowedItem> {
-  asked.items.filter(item => item.instruction.verdict is not :keep)
-}
-
-pub fn start_answers(edit draft: Draft<NewDraft>, asked: FollowUp) {
-  draft.round.set(asked.round)
-  draft.answers.set(requests(asked).map(it => Answer { paragraph: it.paragraph, reply: it.reply }))
+pub fn start_answers(edit draft: Draft<NewDraft>, round: RoundToAnswer) {
+  draft.round.set(round.number)
+  draft.answers.set(round.answers)
 }
 
 // `paragraphs` are the new draft's, as it's typed.
-pub view AnswerFields(asked: FollowUp, paragraphs: [Text], edit draft: Draft<NewDraft>) {
-  live items = requests(asked)
-  live is_current = @draft.round.value() == asked.round and @draft.answers.size == @items.size
-  live unanswered = chosen(@draft, "unanswered").size
+pub view AnswerFields(round: RoundToAnswer, paragraphs: [Text], edit draft: Draft<NewDraft>) {
+  live count = round.items.size
+  live is_current = @draft.round.value() == round.number and @draft.answers.size == @count
+  live unanswered = @draft.answers.count(answer => answer.reply.unanswered.is_on())
 
   // What was typed may date from before this round. Its copy stays, but its answers can't.
   task start_afresh {
     run while not @is_current
 
-    start_answers(edit @draft, asked)
+    start_answers(edit @draft, round)
   }
 
   fn mark_rest_done() {
     for index in 0..@draft.answers.size {
-      if @draft.answers[index].reply.text() == "unanswered" {
+      if @draft.answers[index].reply.unanswered.is_on() {
         @draft.answers[index].reply.set(:done(Done {}))
       }
     }
@@ -58,37 +66,45 @@ pub view AnswerFields(asked: FollowUp, paragraphs: [Text], edit draft: Draft<New
   if not @is_current { return }
   <div class="row">
     <hgroup>
-      <h3>"Your answers to round {asked.round}"</h3>
-      <p>"{@items.size - @unanswered} of {@items.size} answered"</p>
+      <h3>"Your answers to round {round.number}"</h3>
+      <p>"{@count - @unanswered} of {@count} answered"</p>
     </hgroup>
     <button type="button" class="small end" disabled={@unanswered == 0} on.click={mark_rest_done()}>
       "Mark the rest done"
     </button>
   </div>
   <Rows class="answer-fields">
-    for index, item in @items {
-      <ItemRow paragraph={item.paragraph} instruction={item.instruction} text={item.text}>
+    for index, item in round.items {
+      <ItemRow
+        paragraph={item.paragraph}
+        instruction={item.instruction}
+        text={round.paragraphs[item.paragraph - 1]}
+      >
         <ReplyFields item={item} paragraphs={paragraphs} reply={edit @draft.answers[index].reply}/>
       </ItemRow>
     }
   </Rows>
   <Forecast
-    asked={asked}
+    round={round}
     paragraphs={paragraphs}
-    done={chosen(@draft, "done")}
-    declined={chosen(@draft, "declined")}
+    done={items_where(@draft, reply => reply.done.is_on())}
+    declined={items_where(@draft, reply => reply.declined.is_on())}
   />
 }
 
-// The items whose answer is that case of Reply, whether or not the rest of it is valid yet.
-fn chosen(draft: Draft<NewDraft>, name: Str) -> List<Int> {
-  draft.answers.filter_map(it => if it.reply.text() == name { it.paragraph.value() } else { none })
+// This tests the reply's draft, since a case can be chosen before the rest of it is valid.
+fn items_where(draft: Draft<NewDraft>, is_wanted: fn(Draft<Reply>) -> Bool) -> List<Int> {
+  draft.answers.filter_map(it => if is_wanted(it.reply) { it.paragraph.value() } else { none })
 }
 
-view Forecast(asked: FollowUp, paragraphs: [Text], done: [Int], declined: [Int]) {
-  live planned = asked.items.map(item => PlannedItem {
-    text: item.text,
-    plan: plan(item.instruction.verdict is :keep, declined.has(item.paragraph)),
+view Forecast(round: RoundToAnswer, paragraphs: [Text], done: [Int], declined: [Int]) {
+  live verdicts = List.filled_by(round.paragraphs.size, index => verdict_on(round, index + 1))
+  live planned = List.filled_by(round.paragraphs.size, index => PlannedItem {
+    text: round.paragraphs[index],
+    plan: outstanding.plan_for(
+      is_kept: @verdicts[index] is :keep,
+      is_declined: declined.has(index + 1),
+    ),
   })
 
   live whys = outstanding.find(@planned, paragraphs)
@@ -102,27 +118,25 @@ view Forecast(asked: FollowUp, paragraphs: [Text], done: [Int], declined: [Int])
         "{@count.with_noun("item", "items")} will be outstanding. That won't stop you posting."
       }
     </b>
-    for index, item in asked.items {
+    for index, text in round.paragraphs key index {
       why = @whys[index] else continue
       <div>
         <div class="row">
-          <b class="numeral">"¶ {item.paragraph}"</b>
-          <VerdictLabel verdict={item.instruction.verdict}/>
-          <p>{explain(why, is_done: done.has(item.paragraph))}</p>
+          <b class="numeral">"¶ {index + 1}"</b>
+          <VerdictLabel verdict={@verdicts[index]}/>
+          <p>{explain(why, is_done: done.has(index + 1))}</p>
         </div>
-        <p class="excerpt">{item.text}</p>
+        <p class="excerpt">{text}</p>
       </div>
     }
   </div>
 }
 
-table plan(is_kept: Bool, is_declined: Bool) -> Plan {
-  true  | _     => :stay
-  false | true  => :declined
-  false | false => :go
+fn verdict_on(round: RoundToAnswer, paragraph: Int) -> Verdict {
+  round.items.first_where(item => item.paragraph == paragraph)?.instruction.verdict else :keep
 }
 
-view ReplyFields(item: FollowedItem, paragraphs: [Text], edit reply: Draft<Reply>) {
+view ReplyFields(item: Item, paragraphs: [Text], edit reply: Draft<Reply>) {
   live number = item.paragraph
 
   // These have no <label>s, which in a round of 200 items make every keystroke slow.

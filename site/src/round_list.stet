@@ -32,12 +32,30 @@ pub view Rows(children: view(), ...ol) {<ol ...>children()</ol>}
 
 // `text` is the paragraph that the instruction is about, and `children` goes below that.
 pub view ItemRow(paragraph: Int, instruction: Instruction, text: Str, children: view()) {
+  <InstructionRow paragraph={paragraph} instruction={instruction}>
+    <p class="quoted">{text}</p>
+    children()
+  </InstructionRow>
+}
+
+view InstructionRow(
+  paragraph: Int,
+  instruction: Instruction,
+  author: Text? = none,
+  children: view(),
+) {
   <li>
     <span class="numeral">"¶ {paragraph}"</span>
     <div>
-      <VerdictLabel verdict={instruction.verdict}/>
+      if author is some(name) {
+        <div class="row">
+          <VerdictLabel verdict={instruction.verdict}/>
+          <span class="muted who">{name}</span>
+        </div>
+      } else {
+        <VerdictLabel verdict={instruction.verdict}/>
+      }
       if not instruction.comment.is_empty() { <p class="comment">{instruction.comment}</p> }
-      <p class="quoted">{text}</p>
       children()
     </div>
   </li>
@@ -50,20 +68,15 @@ pub view LeftOutList(comments: [LeftOut]) {
       <h3>"{comments.size.with_noun("other comment", "other comments")} won't be sent"</h3>
       <p>"These weren't overruled, but the list has only one instruction for each paragraph."</p>
     </hgroup>
-    <ol>
+    <Rows>
       for index, comment in comments key index {
-        <li>
-          <span class="numeral">"¶ {comment.paragraph}"</span>
-          <div>
-            <div class="row">
-              <VerdictLabel verdict={comment.instruction.verdict}/>
-              <span class="muted who">{comment.author}</span>
-            </div>
-            <p class="comment">{comment.instruction.comment}</p>
-          </div>
-        </li>
+        <InstructionRow
+          paragraph={comment.paragraph}
+          instruction={comment.instruction}
+          author={comment.author}
+        />
       }
-    </ol>
+    </Rows>
   </div>
 }
 

@@ -4,9 +4,8 @@ import editing { Draft }
 import router
 import ../../share/paragraphs
 import ../../src/drafts { NewDraft }
-import ../../src/follow_up { FollowUp }
 import ../../src/projects { Overview }
-import ./answer_fields { AnswerFields, start_answers, to_answer }
+import ./answer_fields { AnswerFields, round_to_answer, RoundToAnswer, start_answers }
 import ./decisions { deciding_on }
 import ./layout { Field }
 import ./manuscript { PlainSheet }
@@ -25,7 +24,7 @@ view WriteScreen(id: Text) at "/projects/{id}/write" in ProjectLayout {
     <Editor
       project={@project}
       last_text={(@latest?.paragraphs else []).join("\n\n")}
-      asked={to_answer(@latest)}
+      to_answer={round_to_answer(@latest)}
     >
       if @latest is some(latest) and latest.round is some(round) {
         <RoundCard project={@project} round={round} paragraphs={latest.paragraphs}/>
@@ -38,10 +37,10 @@ view WriteScreen(id: Text) at "/projects/{id}/write" in ProjectLayout {
 }
 
 // `children` goes beside the form, above the preview.
-view Editor(project: Overview, last_text: Str, asked: FollowUp?, children: view()) {
+view Editor(project: Overview, last_text: Str, to_answer: RoundToAnswer?, children: view()) {
   var draft = Draft<NewDraft>.blank().preset((edit new) => {
     new.text.set(last_text)
-    if asked is some(round) { start_answers(edit new, round) }
+    if to_answer is some(round) { start_answers(edit new, round) }
   })
 
   live decision = deciding_on(project.progress)
@@ -78,8 +77,8 @@ view Editor(project: Overview, last_text: Str, asked: FollowUp?, children: view(
           ></textarea>
         </label>
       </div>
-      if asked is some(round) {
-        <AnswerFields asked={round} paragraphs={@preview} draft={edit @draft}/>
+      if to_answer is some(round) {
+        <AnswerFields round={round} paragraphs={@preview} draft={edit @draft}/>
       }
       <div>
         <label>
