@@ -1,7 +1,6 @@
 // What the writer says, with a new draft, about each change and cut of the latest round.
 import calls
-import unicode
-import ./ballot { Comment, Instruction }
+import ./ballot { Comment, Instruction, trimmed }
 import ./state
 
 // `carried_by` is the number of the new paragraph that carries a change.
@@ -23,7 +22,7 @@ pub fn read(typed: [Answer], asked: [Instruction], paragraph_count: Int) -> List
   claim if succeeds { state.answers_in_full(result, asked, paragraph_count) }
 
   answers =
-    typed.map(answer => Answer { paragraph: answer.paragraph, reply: trimmed(answer.reply) })
+    typed.map(answer => Answer { paragraph: answer.paragraph, reply: answer.reply.as_saved() })
   for index, answer in answers {
     check_answer(answer, asked, paragraph_count, "answers[{index}].reply")
   }
@@ -76,14 +75,10 @@ fn check_answer(answer: Answer, asked: [Instruction], paragraph_count: Int, fiel
   }
 }
 
-fn trimmed(reply: Reply) -> Reply {
-  match reply {
+fn Reply.as_saved(self) -> Reply {
+  match self {
     :unanswered => :unanswered
-    :done(done) => :done(Done { ..done, note: trimmed_comment(done.note) })
-    :declined(reason) => :declined(trimmed_comment(reason))
+    :done(done) => :done(Done { ..done, note: trimmed(done.note) })
+    :declined(reason) => :declined(trimmed(reason))
   }
-}
-
-fn trimmed_comment(comment: Comment) -> Comment {
-  if comment.is_blank() { "" } else { unicode.trim(comment) }
 }

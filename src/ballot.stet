@@ -1,5 +1,6 @@
 // A ballot is all that the client's side has said about one paragraph. This file decides whether
 // they disagree, and which single instruction speaks for them.
+import unicode
 
 pub type Verdict = keep | change | cut
 pub type Comment = Text where it.char_count() <= 1_000, "Keep a comment to 1,000 characters."
@@ -18,6 +19,21 @@ pub fn Instruction.asks_for_work(self) -> Bool { @verdict is not :keep }
 // A keep or a cut means the same whatever its comment says, but a change is its comment.
 pub fn Instruction.agrees_with(self, other: Instruction) -> Bool {
   @verdict == other.verdict and (@verdict is not :change or @comment == other.comment)
+}
+
+// `outcome` is this mark's paragraph's. Nobody is overruled while that's unsettled.
+pub fn Instruction.is_overruled_by(self, outcome: Instruction?) -> Bool {
+  outcome is some(chosen) and not @agrees_with(chosen)
+}
+
+// A comment as it's saved, whether on a mark, a pick or an answer. Otherwise a stray space would
+// make two changes disagree, or be sent in place of a real comment.
+pub fn trimmed(comment: Comment) -> Comment {
+  if comment.is_blank() { "" } else { unicode.trim(comment) }
+}
+
+pub fn Instruction.as_saved(self) -> Instruction {
+  Instruction { verdict: @verdict, comment: trimmed(@comment) }
 }
 
 // Two reviewers want things that the writer can't do at once. This is the claims' own definition,

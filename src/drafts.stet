@@ -89,7 +89,7 @@ export query get(user: User, db: State, project_id: Text, number: Int?) -> Shown
 spec fn shows_round(shown: SentRound?, saved: Round?) -> Bool {
   round = saved else return shown is none
   shown is some(sent)
-    and rounds.lists_all(sent.items, round.instructions)
+    and rounds.lists_each_instruction(sent.items, round.instructions)
     and sent.number == round.number
     and sent.fee == round.fee
 }

@@ -52,7 +52,7 @@ claim never uses PendingMail.add except [
 claim never uses jobs.Queue.add except [
   state.State.add_to_change,
   account.join,
-  people.Invitation.save,
+  people.NewAccount.save,
   reset.send_link,
 ]
 

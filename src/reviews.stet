@@ -54,10 +54,14 @@ pub Review is Json { send_back_summary as "returning" }
 
 // Gives the latest draft's review if there's no `draft`. The writer always gets none.
 export query get(user: User, db: State, project_id: Text, draft: Int?) -> Review? {
-  // It has every comment that the round would lose, and those are the ones that the lead confirms.
+  // It has every comment that the round would leave out, and those are the ones that the lead
+  // confirms.
   claim if succeeds and result is some(review) {
-    left_out.lists_all(review.left_out, db, access.saved_ballots(db, project_id, review.draft))
-      and review.outgoing.left_out_digest == left_out.digest(review.left_out)
+    left_out.lists_each_comment(
+      review.left_out,
+      db,
+      access.saved_ballots(db, project_id, review.draft),
+    ) and review.outgoing.left_out_digest == left_out.digest(review.left_out)
   }
 
   // No comment goes missing in silence, whatever the rules for overruling and listing may be.
@@ -69,7 +73,7 @@ export query get(user: User, db: State, project_id: Text, draft: Int?) -> Review
   client = try access.client_side(seat)
   number = draft else seat.project.progress.draft
   ballots = client.ballots(db, number)
-  unsent = left_out.find(db, ballots)
+  left_out_comments = left_out.find(db, ballots)
   colleagues = seat.project.reviewer_ids.filter(id => id != seat.project.lead_id)
   Review {
     draft: number,
@@ -84,8 +88,8 @@ export query get(user: User, db: State, project_id: Text, draft: Int?) -> Review
       is_finished: client.has_finished(db, number, id),
     }),
     invited: db.invited_to(project_id),
-    outgoing: rounds.outgoing(seat, number, ballots, unsent),
-    left_out: unsent,
+    outgoing: rounds.outgoing(seat, number, ballots, left_out_comments),
+    left_out: left_out_comments,
     send_back_summary: send_backs.summary(project_id, number, ballots),
   }
 }
@@ -115,7 +119,7 @@ fn debate_of(db: State, ballot: Ballot) -> Debate {
     reviewer_id,
     reviewer: account.name_of(db, reviewer_id),
     instruction,
-    is_overruled: outcome is some(chosen) and not instruction.agrees_with(chosen),
+    is_overruled: instruction.is_overruled_by(outcome),
   })
 
   Debate { marks, pick: ballot.pick?.instruction }
@@ -153,7 +157,7 @@ export mutation mark(
     ballot.marks.get(user.id),
     message: "You've changed this mark on another screen. Check it, and try again.",
   )
-  new_mark = instruction.map(trimmed)
+  new_mark = instruction.map(typed => typed.as_saved())
   if new_mark == ballot.marks.get(user.id) { return }
   ballot.set_mark(user.id, new_mark)
   save_ballot(edit db, tx, place, ballot, :marked)
@@ -203,7 +207,7 @@ export mutation settle(
     debate_of(db, ballot),
     message: "This paragraph's marks have changed. Read them, and then choose again.",
   )
-  pick = instruction.map(chosen => Pick { instruction: trimmed(chosen) })
+  pick = instruction.map(chosen => Pick { instruction: chosen.as_saved() })
   if pick == ballot.pick { return }
   ballot.pick = pick
   save_ballot(edit db, tx, place, ballot, if pick is none { :unsettled } else { :settled })
@@ -241,12 +245,6 @@ fn save_ballot(edit db: State, tx: Tx, place: Place, ballot: Ballot, deed: Revie
   activity.record(edit db, tx, project_id, draft, deed, paragraph)
 }
 
-// Otherwise a stray space would make two changes disagree, or be sent in place of a real comment.
-fn trimmed(instruction: Instruction) -> Instruction {
-  Instruction { verdict, comment } = instruction
-  Instruction { verdict, comment: if comment.is_blank() { "" } else { unicode.trim(comment) } }
-}
-
 // ## The claims' terms
 
 // Where a paragraph is settled, each saved comment's words would be sent, or its mark is labeled as
@@ -254,7 +252,7 @@ fn trimmed(instruction: Instruction) -> Instruction {
 spec fn accounts_for_all(review: Review, db: State, ballots: [Ballot]) -> Bool {
   review.paragraphs.size == ballots.size and every index in 0..ballots.size {
     every id, mark in ballots[index].marks {
-      is_lost = ballots[index].outcome() is some(sent) and sent.comment != mark.comment
+      has_other_words = ballots[index].outcome() is some(sent) and sent.comment != mark.comment
       is_labeled = any shown in review.paragraphs[index].debate.marks {
         shown.reviewer_id == id and shown.instruction == mark and shown.is_overruled
       }
@@ -265,7 +263,7 @@ spec fn accounts_for_all(review: Review, db: State, ballots: [Ballot]) -> Bool {
           and listed.instruction == mark
       }
 
-      if mark.comment != "" and is_lost { is_labeled or is_listed }
+      if mark.comment != "" and has_other_words { is_labeled or is_listed }
     }
   }
 }

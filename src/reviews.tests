@@ -111,13 +111,13 @@ test "no space counts as a comment, or as part of one at its ends" {
   for code in 0..=0xffff {
     letter = Char.of(u32(code)) else continue
     if "{letter}".is_blank() {
-      expect trimmed(cut("{letter} {letter}")) == cut()
+      expect cut("{letter} {letter}").as_saved() == cut()
     } else {
-      expect trimmed(change("{letter}")) == change("{letter}")
+      expect change("{letter}").as_saved() == change("{letter}")
     }
 
     if letter.is_space() {
-      expect trimmed(change("{letter}A b{letter}")) == change("A b")
+      expect change("{letter}A b{letter}").as_saved() == change("A b")
     }
   }
 }

@@ -22,19 +22,24 @@ pub data Outgoing {
   fee: Fee?,
 }
 
-pub fn outgoing(seat: Seat, draft: Int, ballots: [Ballot], unsent: List<LeftOut>) -> Outgoing {
+pub fn outgoing(
+  seat: Seat,
+  draft: Int,
+  ballots: [Ballot],
+  left_out_comments: List<LeftOut>,
+) -> Outgoing {
   allowance = seat.project.allowance
   Outgoing {
     project_id: seat.project_id,
     draft,
     number: allowance.rounds_sent() + 1,
     items: items_of(ballots.map(ballot => ballot.outcome())),
-    left_out_digest: left_out.digest(unsent),
+    left_out_digest: left_out.digest(left_out_comments),
     fee: allowance.next_fee(),
   }
 }
 
-// Each item is its own paragraph's instruction, in order and once. The only ones that are left out
+// Each item is its own paragraph's instruction, in order and once. The only ones that it skips
 // keep a paragraph without comment, or are still unsettled.
 spec fn is_list_of(items: [Item], instructions: [Instruction?]) -> Bool {
   is_true = every item in items {
@@ -53,7 +58,7 @@ spec fn is_list_of(items: [Item], instructions: [Instruction?]) -> Bool {
   is_true and is_whole and is_in_order
 }
 
-pub spec fn lists_all(items: [Item], settled: [Instruction]) -> Bool {
+pub spec fn lists_each_instruction(items: [Item], settled: [Instruction]) -> Bool {
   is_list_of(items, settled.map(instruction => some(instruction)))
 }
 
@@ -84,12 +89,12 @@ export mutation send(user: User, edit db: State, edit tx: Tx, seen: Seen<Outgoin
   // The round that's saved has just the list, the number and the fee that the lead was shown.
   claim if succeeds {
     db.rounds.row((seen.value.project_id, seen.value.draft)) is some(round)
-      and lists_all(seen.value.items, round.instructions)
+      and lists_each_instruction(seen.value.items, round.instructions)
       and round.number == seen.value.number
       and round.fee == seen.value.fee
   }
 
-  claim if succeeds { confirms_what_is_lost(old db, seen.value) }
+  claim if succeeds { confirms_left_out(old db, seen.value) }
 
   seat = access.seat(db, user, seen.value.project_id, :decide)
   instructions = settled_instructions(db, seat, seen)
@@ -118,7 +123,7 @@ export mutation send(user: User, edit db: State, edit tx: Tx, seen: Seen<Outgoin
 // Accepts the draft as it's written. That uses no round, so none of its marks are sent.
 export mutation approve(user: User, edit db: State, edit tx: Tx, seen: Seen<Outgoing>) {
   claim succeeds == may_end_review(old db, user.id, seen.value)
-  claim if succeeds { confirms_what_is_lost(old db, seen.value) }
+  claim if succeeds { confirms_left_out(old db, seen.value) }
 
   seat = access.seat(db, user, seen.value.project_id, :decide)
   _ = settled_instructions(db, seat, seen)
@@ -145,17 +150,20 @@ spec fn may_end_review(db: State, user_id: Str, shown: Outgoing) -> Bool {
     and shown.fee == project.allowance.next_fee()
 }
 
-spec fn confirms_what_is_lost(db: State, shown: Outgoing) -> Bool {
+spec fn confirms_left_out(db: State, shown: Outgoing) -> Bool {
   any comments: List<LeftOut> {
-    left_out.lists_all(comments, db, access.saved_ballots(db, shown.project_id, shown.draft))
-      and left_out.digest(comments) == shown.left_out_digest
+    left_out.lists_each_comment(
+      comments,
+      db,
+      access.saved_ballots(db, shown.project_id, shown.draft),
+    ) and left_out.digest(comments) == shown.left_out_digest
   }
 }
 
 // Fails unless the draft is still open, all settled, and just as the lead saw it.
 fn settled_instructions(db: State, seat: Seat, seen: Seen<Outgoing>) -> List<Instruction> {
   // `send` claims these of the round that it saves, and its proof is much steadier with them.
-  claim if succeeds { lists_all(seen.value.items, result) }
+  claim if succeeds { lists_each_instruction(seen.value.items, result) }
   claim if succeeds {
     allowance = seat.project.allowance
     seen.value.number == allowance.rounds_sent() + 1 and seen.value.fee == allowance.next_fee()

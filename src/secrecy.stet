@@ -44,9 +44,9 @@ fn is_reviewer(db: State, user: User, id: Str) -> Bool {
   db.projects.get(id) is some(saved) and saved.reviewer_ids.has(user.id)
 }
 
-type Answer<T> = replied(T) | refused(CallError) | failed(Error)
+type Response<T> = replied(T) | refused(CallError) | failed(Error)
 
-inline fn answer<T>(ask: fn() -> T fails CallError | Error) -> Answer<T> {
+inline fn response_to<T>(ask: fn() -> T fails CallError | Error) -> Response<T> {
   :replied(ask() catch failure {
     return match failure {
       CallError(refusal) => :refused(refusal)
@@ -73,24 +73,24 @@ pub fn queries_hide_secrets(
 }
 
 data Screens {
-  name: Answer<Text>,
-  offers: Answer<List<Offer>>,
-  project: Answer<projects.Overview>,
-  draft: Answer<drafts.ShownDraft?>,
-  review: Answer<reviews.Review?>,
-  history: Answer<List<history.Entry>>,
-  team: Answer<team.Team>,
+  name: Response<Text>,
+  offers: Response<List<Offer>>,
+  project: Response<projects.Overview>,
+  draft: Response<drafts.ShownDraft?>,
+  review: Response<reviews.Review?>,
+  history: Response<List<history.Entry>>,
+  team: Response<team.Team>,
 }
 
 fn screens(db: State, user: User, id: Str, draft: Int?) -> Screens {
   Screens {
-    name: answer(() => account.my_name(user, db)),
-    offers: answer(() => invitations.mine(user, db)),
-    project: answer(() => projects.get(user, db, id)),
-    draft: answer(() => drafts.get(user, db, id, draft)),
-    review: answer(() => reviews.get(user, db, id, draft)),
-    history: answer(() => history.get(user, db, id)),
-    team: answer(() => team.get(user, db, id)),
+    name: response_to(() => account.my_name(user, db)),
+    offers: response_to(() => invitations.mine(user, db)),
+    project: response_to(() => projects.get(user, db, id)),
+    draft: response_to(() => drafts.get(user, db, id, draft)),
+    review: response_to(() => reviews.get(user, db, id, draft)),
+    history: response_to(() => history.get(user, db, id)),
+    team: response_to(() => team.get(user, db, id)),
   }
 }
 
@@ -107,8 +107,8 @@ pub fn list_hides_secrets(db: State, secrets: Secrets, user: User) -> ProofOnly<
     }
   }
 
-  here = answer(() => projects.list(user, db))
-  there = answer(() => projects.list(user, with_secrets(db, secrets)))
+  here = response_to(() => projects.list(user, db))
+  there = response_to(() => projects.list(user, with_secrets(db, secrets)))
   proof_only(not has_own_steps or identical(here, there))
 }
 
@@ -156,8 +156,10 @@ inline fn Worlds.agree_on<T>(
   var tx_here = copy @tx, tx_there = copy @tx
 
   // allow(lost-edit): nothing in a proof is saved
-  (first, second) =
-    (answer(() => mutate(edit here, edit tx_here)), answer(() => mutate(edit there, edit tx_there)))
+  (first, second) = (
+    response_to(() => mutate(edit here, edit tx_here)),
+    response_to(() => mutate(edit there, edit tx_there)),
+  )
   proof_only(identical(first, second) and look_alike(here, there))
 }
 

@@ -130,10 +130,10 @@ view ApproveDialog(project: Overview, draft: ShownDraft, review: Review, on.clos
 
 // The buttons can be pressed without scrolling, so this points out what may be out of sight.
 view AlsoListed(draft: ShownDraft, review: Review) {
-  live unsent = review.left_out.size
+  live left_out = review.left_out.size
   live dropped = draft.follow_up.map(follow_up => outstanding_in(follow_up).size) else 0
   live counts = [
-    (@unsent, @unsent.with_noun("comment that won't be sent", "comments that won't be sent")),
+    (@left_out, @left_out.with_noun("comment that won't be sent", "comments that won't be sent")),
     (@dropped, count_items(@dropped)),
   ]
   live parts = @counts.filter(count => count.0 > 0).map(count => count.1)
