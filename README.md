@@ -69,8 +69,8 @@ These proofs say nothing of the codes and links that are mailed for accounts, or
 ## What's only tested
 - That everything else that's allowed works. A server that refused to start a project would keep the rules above.
 - That a draft with sound answers is accepted, that they're saved as typed, and that a refusal names the item at fault.
-- That drafts from before there were answers still open and can be sent back. test/earlier_release.mjs starts on data that such a release saved.
-- That projects from before there were lines of activity show their latest post, round, send-back or approval. test/earlier_activity.mjs starts on data that such a release saved.
+- That drafts from before there were answers still open and can be sent back. test/data_before_answers.mjs starts on data that such a release saved.
+- That projects from before there were lines of activity show their latest post, round, send-back or approval. test/data_before_activity.mjs starts on data that such a release saved.
 - That reviewers are shown the right marks, outcomes and finishes, that each person's line is the latest that they may see, and that the history says what became of each draft. src/model.tests compares generated reviews with a plain model.
 - That the page shows people what they confirm, and everything else on the page, including its figures, that a new draft waits to be opened, and that unsaved comments and answers are kept. The writer's forecast of what will be outstanding uses the proved comparison, but what the form gives it is only tested.
 - That a change which the page has shown stops the next press, once. src/stopped_presses.tests puts a sign-in, an outage, a restart, another save or a long pause in between.

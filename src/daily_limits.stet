@@ -3,10 +3,11 @@ import calls
 import time
 import ./state { DailyCount, max_daily_additions, State }
 
-// Anyone can join and invite, so this keeps one account from using the server to send spam.
+// Anyone can join and invite, so this keeps one account from using the server to send spam. A
+// hand-over and a request for a new lead send mail too, so they count as invitations.
 const max_daily_invitations = 50
 
-pub fn count_invitation(edit db: State, inviter_id: Str, now: Moment) {
+pub fn count_invitation_or_lead_change(edit db: State, inviter_id: Str, now: Moment) {
   sent = one_more(db.invitations_sent.get(inviter_id), time.date(now), max_daily_invitations)
     else fail calls.invalid(
       "You can send {max_daily_invitations} invitations a day, counting changes of lead. Try again tomorrow."

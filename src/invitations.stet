@@ -59,7 +59,7 @@ export mutation invite(user: User, edit db: State, edit tx: Tx, project_id: Text
     fail calls.invalid("A project can have up to {max_reviewers} reviewers.", field: "email")
   }
 
-  daily_limits.count_invitation(edit db, user.id, tx.now)
+  daily_limits.count_invitation_or_lead_change(edit db, user.id, tx.now)
   notices.tell_invitee(edit db, seat, address)
 }
 

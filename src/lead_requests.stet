@@ -25,13 +25,13 @@ pub fn describe(db: State, seat: Seat) -> ShownRequest? {
   }
 }
 
-// This replaces any open request. It sends mail, so it counts as one of the day's invitations.
+// This replaces any open request.
 export mutation ask(user: User, edit db: State, edit tx: Tx, project_id: Text, reviewer_id: Text) {
   seat = access.seat(db, user, project_id, :request_lead)
   team.check_is_reviewer(seat.project, reviewer_id)
   lead_id = seat.project.lead_id else panic("a project with reviewers has a lead")
   if reviewer_id == lead_id { fail calls.invalid("They're already the lead.") }
-  daily_limits.count_invitation(edit db, user.id, tx.now)
+  daily_limits.count_invitation_or_lead_change(edit db, user.id, tx.now)
 
   request = LeadRequest { reviewer_id, asked_at: tx.now }
   db.projects.put(project_id, Project { ..seat.project, lead_request: request })

@@ -4,7 +4,7 @@ import server/scenarios
 import ./account { joined }  // so that stet eval has it
 import ./cast { with_team }
 
-// Starts the server and runs a scene. Put any settings that the server needs here, as in "LIMIT=5".
+// Starts the server, with an admin and a mail relay, and runs a scene.
 pub fn play(scene: fn()) { play_on(main, scene) }
 
 fn play_on(server: concurrent fn() -> u8, scene: fn()) {

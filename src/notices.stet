@@ -1,4 +1,5 @@
-// The mail that tells someone that it's their turn. It never quotes a comment.
+// The mail about a project: its invitations, its drafts and what becomes of them, and its changes
+// of lead. It never quotes a comment.
 import error
 import json { Json }
 import logging

@@ -1,4 +1,4 @@
-// The two ways in which a settled review ends: the lead sends a round, or approves the copy.
+// Sending a round and approving the copy, both of which need every disagreement to be settled.
 import calls { Seen }
 import server/backend { Tx, User }
 import ./access { Seat }

@@ -17,7 +17,6 @@ import ./send_backs
 import ./state { database }
 import ./team
 
-// To keep one user from filling the server, add `calls_per_tenant` (`stet doc OVERLOAD`).
 pub fn config() -> http.Config {
   http.Config {
     logged_params: ["id", "project_id"],  // The log shows these, so they mustn't be secrets.

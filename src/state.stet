@@ -65,7 +65,9 @@ pub type State {
   // By project and email address.
   pub invitations: store.Table<(Text, Text), Invitation, store.InMemory, InvitationIndexes> =
     store.Table(),
-  pub invitations_sent: store.Table<Text, DailyCount> = store.Table(),  // by user id
+
+  // How many invitations and changes of lead each user has sent, on the last day that they did.
+  pub invitations_sent: store.Table<Text, DailyCount> = store.Table(),
 
   // How many projects each user has started, and drafts posted, on the last day that they did.
   pub additions: store.Table<Text, DailyCount> = store.Table(),

@@ -25,7 +25,6 @@ export query get(user: User, db: State, project_id: Text) -> Team {
   Team { members, invited: db.invited_to(project_id) }
 }
 
-// This sends mail, so it counts as one of the lead's invitations for the day.
 export mutation make_lead(
   user: User,
   edit db: State,
@@ -36,7 +35,7 @@ export mutation make_lead(
   seat = access.seat(db, user, project_id, :choose_lead)
   if reviewer_id == user.id { return }
   replace_lead(edit db, seat, reviewer_id)
-  daily_limits.count_invitation(edit db, user.id, tx.now)
+  daily_limits.count_invitation_or_lead_change(edit db, user.id, tx.now)
 }
 
 pub fn replace_lead(edit db: State, seat: Seat, reviewer_id: Str) {

@@ -18,7 +18,7 @@ import ./write_screen
 // decisions.stet has one that doesn't.
 claim never uses calls.deciding_on
 
-// The page's settings, which an ordinary app leaves as they are.
+// The page uses Stet's default settings.
 const config = site.Config {}
 
 // This takes a screen's place if there's no such address, or if a query that the screen awaits is

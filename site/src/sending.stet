@@ -1,4 +1,5 @@
-// The lead's two ways of ending a review. Each shows them what will happen before it does.
+// The lead's buttons and dialogs for sending a round and for approving the copy. Each shows them
+// what will happen before it does. Their third way to close a draft is in sending_back.stet.
 import icons { Icon }
 import locale
 import ../../src/drafts { ShownDraft }
