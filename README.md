@@ -1,91 +1,95 @@
 # One Voice Per Round
 
-A copywriter's approval portal. The writer posts a draft as numbered paragraphs, and the client's reviewers mark each one keep, change or cut, where the writer can't see. Their lead settles each disagreement, and then either sends one clean list, which uses a round, or approves the copy. The next draft answers each change and cut, the app points out what's outstanding, and the lead can send that back for free. Every screen of a project shows how many included rounds are left before extra fees begin. The first screen says what last happened on each project, with the latest first, though it never tells the writer of a mark, a pick or a finish. NOTES.md has the rules.
+This is a web app in which a copywriter gets a client's approval. The client has paid for a few rounds of revisions, and the app keeps its reviewers from spending one on comments that contradict each other.
 
-    stet run --watch    # serves it at http://127.0.0.1:8081, and prints its mail
-    stet prove --thorough && stet test --thorough --scripts
+The writer posts a draft as numbered paragraphs. The reviewers mark each one keep, change or cut, where they can see each other's marks and the writer can't. Their lead settles each disagreement by picking one instruction. The lead then either approves the copy as final, or sends the writer one clean list, which uses a round. The next draft has to answer each change and cut. The app points out the items that are still outstanding, and the lead can send the draft back for those at no cost. Everyone sees how many included rounds are left before extra fees begin.
 
-Both need Node 22.15 or later. To try it, create an account with the code that's printed, start a project and invite a lead. Then join with that address in a private window, and invite a reviewer from there. A built server starts with no settings, but nobody can join until SMTP is set, if only to `log`.
+NOTES.md has the rules in full.
+
+## Try it
+You need Stet, and Node 22.15 or later. Start the server from this folder:
+
+    stet run
+
+Open http://127.0.0.1:8080. You'll play three people in turn, so press **Sign out** after each step. To create an account, press **Create an account**, enter the address, the name and the password `a-password`, and press **Join**. The server prints its mail in place of sending it, so copy the code from the terminal, and press **Join** again.
+
+1. Create an account for Wren, the writer, at `wren@example.com`. Press **New project**, enter `Home page` for the company `Acme` with a fee of `150`, and press **Start project**. Invite `lee@example.com`. Then press **Draft** and **Write draft 1**, enter this copy, and press **Post draft 1**.
+
+       Anvils that last.
+
+       Since 1949.
+
+2. Create an account for Lee, the lead, at `lee@example.com`. Press **Accept**, and open **Home page**. Beside paragraph 2, press **Change**, enter `It was 1952`, and press **Save my mark**. Then press **Team**, and invite `rae@example.com`.
+3. Create an account for Rae, a reviewer, at `rae@example.com`. Press **Accept**, open **Home page**, and press **Cut** beside paragraph 2. The page says "1 disagreement to settle".
+4. Sign in as Lee, and open **Home page**. Press **Use this** beside his own mark, which overrules Rae's. Then press **Send round 1** and **Send to Wren**.
+5. Sign in as Wren, and open **Home page**. It says "1 of 2 included rounds left", and shows this round, with no sign of Rae's cut:
+
+       ¶ 2  Change
+            It was 1952
+            Since 1949.
+       Keep the other paragraph as written.
 
 ## For clients
-**The app can't know whose an account is.** It only knows that they can read mail at its address. The writer invites the first lead, so that could be a second account of the writer's, and every reviewer can read every comment. When you become the lead, check the addresses on the team screen. Remove any reviewer, and withdraw any invitation, that you don't know.
+**The app can't know whose an account is.** It only knows that they can read mail at its address. The writer invites the first lead, so that could be a second account of the writer's, and every reviewer can read every comment. When you become the lead, check the addresses on the team screen. Remove any reviewer, and withdraw any invitation, that you don't know, since a former lead's invitations still work.
 
-**The app only compares text.** It looks for each paragraph's exact words in the new draft, wherever they stand, and can't tell whether a change does what was asked. A change or a cut that's answered done stops being outstanding once one character differs, and a paragraph that was to be kept becomes outstanding for as little. So read the changes yourself. Spaces at the ends of a line are dropped when a draft is posted. But a draft that an earlier release saved can still have no-break or wide spaces there. It stays as saved and is compared as saved, so its paragraph won't match the same words in a later draft.
+**The app only compares text.** It looks for each paragraph's exact words in the new draft, wherever they stand, and can't tell whether a change does what was asked. A change or a cut that's answered done stops being outstanding once one character differs, and a paragraph that was to be kept becomes outstanding for as little. So read the changes yourself. A draft that an earlier release saved can also have no-break or wide spaces at the ends of its lines, and such a paragraph won't match the same words in a later draft.
 
 **Save a comment before you go on.** Sending, approving, sending back and finishing each warn you of words that you've typed on that screen and haven't saved. They may miss words from before a reload, or on another screen.
 
-The writer can ask for another reviewer to take over from you. You're mailed, and have 168 hours to refuse.
+**The writer can ask for another reviewer to take over from you.** You're mailed, and have 168 hours to refuse.
+
+## Known limits
+- If a project's only reviewer is gone or disabled, it's stuck, since the writer can't invite anyone else.
+- The page doesn't say that someone is disabled. So a lead can pay for a round to a writer who can't sign in, or hand over for good to a reviewer who can't.
+- A draft is only compared with the one just before it. If the writer adds a paragraph and then replaces that draft, nothing points out the addition.
+- Pressing Enter in an answer's "Now in paragraph" field posts the draft, if every item is answered.
+- On a slow line, a reviewer who corrects a mark at once can be refused, and wrongly told that they changed it on another screen.
+- After a reviewer leaves a draft and comes back, their unsaved comment is quoted without its paragraph.
+- On a phone, the review bar covers the paragraph that its link to a disagreement goes to.
+- Right-to-left copy, such as Arabic or Hebrew, is shown out of order.
+- A long name can run out of its card or its dialog, or off a phone's screen.
+- Someone who calls the server directly can join under a name with line breaks, and so put lines of their own in the invitations that they send.
 
 ## What's proved
-The proofs are about the server, and not the page. They assume that Stet's store works as it says, and don't cover a call that panics. They're about accounts, and can't tell that two belong to one person.
+This runs the proofs and the tests, and takes about ten minutes:
 
-A *query* is a call that reads, and a *mutation* is one that saves. A *pick* is the instruction that the lead has chosen for a paragraph. A review's *last step* is the mark, pick or finish that its reviewers see in their list of projects.
+    stet prove --thorough && stet test --thorough --scripts
 
-### For every mutation
-These also cover any mutation that's added later, and are checked again as each change is saved. In data from an earlier release, only the counts of rounds and who leads are checked, when the server starts.
-- A round is only sent when every paragraph has one instruction: what its marks agree on, or the lead's pick. Marks that disagree need an up-to-date pick. While there's a pick, nothing else can be sent for that paragraph.
-- Adding, changing or removing a mark puts the pick out of date, unless the new mark is the same as the pick.
-- A draft has at most one round, which only the lead sends and which never changes. It asks for a change or a cut, takes the next number, and says who sent it and when. The rounds that are counted as used are exactly those that were sent.
-- A round is free while an included one remains, and then costs the agreed fee. Once the lead has joined, the terms never get worse.
-- Only the writer posts a draft, which takes the next number and never changes. It closes only by being sent, sent back, replaced or approved, and never reopens.
-- A draft after a round has exactly one answer to each of the latest round's changes and cuts, and no others, and they never change. A declined one has a reason, and only a done change names a paragraph, which the draft has.
-- Only the lead sends a draft back, and only an open one. That uses no round, costs no fee and names one or more outstanding items, with no words of its own. The record of those items, who sent them back and when never changes.
-- Nobody changes someone else's mark, or any mark on a closed draft, and only the lead picks.
-- Only the lead approves, and only an open draft whose disagreements are all settled. That's final, and so is the record of who did it and when.
-- The lead is one of the reviewers, and never the writer.
-- A lead only loses their place by handing over, or when the writer completes a request for a named reviewer to take over. The request has to have been open for 168 hours. Only the writer makes one, and it can't be backdated. It ends if the lead changes or the named reviewer is removed.
-- A project's start and each post are saved with their true time, which never changes. A review's last step really happened on that draft, and is saved with who took it and when.
-- Nobody adds more than 100 projects and drafts in a day, by UTC.
-- Nobody becomes a reviewer without an invitation to their saved address. Once there's a lead, only the lead invites, and no invitation from the writer or from someone who has been removed lets anyone in. One that a former lead sent before handing over still does.
+These are the main things that are proved of the server. The claims in src/ and share/ state them exactly.
 
-### For today's queries and mutations
-A new one would need claims of its own. "Confirmed" means that the person's page told the server that it had shown this. They may not have read it.
-- A sent round has just the list, the number and the fee that the lead confirmed. Everyone is later shown that same list, number and fee with the draft. That list has each instruction once, in order and under its own paragraph, and leaves out only a keep without a comment.
-- On a paragraph that's agreed or settled, each saved comment has its words sent, is given to the page as overruled, or is in a list of comments that won't be sent. That list has just the keeps and cuts that agree with the paragraph's instruction but have other words, each with its paragraph and author, whether or not there's a pick. That a mark is only called overruled if it disagrees is only tested. A send or an approval has to confirm that list by its SHA-256 digest. That a changed list has a different digest is only tested.
-- A draft is shown with the latest round before it: each old paragraph, its instruction as it was sent, and its answer. An item is outstanding exactly when NOTES.md says so, going by the paragraphs as they were saved. A sent-back draft is shown with the items that the lead chose. Turning the writer's text into those paragraphs, which drops the spaces at the ends of its lines, is only tested, and so is looking up an item's answer, which says whether it was declined.
-- A pick is only saved if the lead confirmed every mark on the paragraph, and someone only joins on the terms that they confirmed.
-- Everyone on a project can get its overview, and nobody else can. It has the saved terms and the included rounds that are left. The history has every draft, with its round's number and fee.
-- Each line in a list of projects matches a start, a post, a step of a review, a round, a send-back or an approval that's saved for that project, with its time and that person's current name. The list has the latest instant first, equal instants by title, and projects with no line last. That a line is the latest, that no line or project is missing, and the local times that the page shows are only tested.
-- Saving a mark or a pick makes it the review's last step if it changes something, and not otherwise. For a finish, that's only tested.
-- A mark, a pick, a send, a send-back or an approval is accepted whenever it's allowed and the screen is up to date. Marks and picks are saved as typed, apart from spaces at their ends.
-- A send-back is only accepted if the lead confirmed how many marks will go unsent.
-- A lead who is signed in can always refuse the open request to replace them, which ends it. A disabled lead can't sign in, and the 168 hours run anyway.
-- Disabling an account withdraws all of its open invitations, and nobody else's. Enabling it brings none back.
+- **A round speaks with one voice.** No round is sent, and no copy approved, while a disagreement is unsettled. A round asks for at least one change or cut, and has only what the reviewers agreed on or the lead picked. A new objection puts a pick out of date.
+- **A review is secret from the writer.** Apart from what the lead chooses to send, the marks, the picks and who has finished make no difference to the replies that the writer or a stranger gets, or to any mail about a project.
+- **A round is used once, and charged as agreed.** The rounds that are counted are those that were sent. Each is free while an included one remains, and the terms never get worse once the lead has joined. Everyone on a project is given the true count and fees.
+- **People get what they confirmed.** A round has the list and the fee that the lead confirmed, and nobody joins on other terms than they confirmed. Each saved comment on a settled paragraph has its words sent, is marked as overruled, or is in a list of left-out comments that the lead confirms.
+- **Every change and cut gets one answer,** and an item is outstanding exactly when NOTES.md says so. Sending back is free, and only names outstanding items.
+- **People keep to their roles.** Only the writer posts, only the lead picks, sends, sends back and approves, and nobody changes another's mark. Reviewers only join by invitation, and disabling an account withdraws those that it sent. A lead only loses their place by handing over, or by leaving a request open for 168 hours.
+- **The record is true, and stays.** Drafts, rounds, send-backs and approvals never change, and a closed draft never reopens. Each line in a list of projects tells of something that happened, and the latest comes first.
+- **What's allowed is accepted.** That holds for a mark, a pick, a round, a send-back, an approval and a lead's refusal to be replaced, if the screen is up to date.
 
-### About secrets
-The secrets are the marks, the picks, who has finished, and each review's last step.
-- A project's writer, or anyone else who isn't one of its reviewers, gets the same replies and refusals about it whatever its secrets are. That includes their invitations, and the lines and order of their list of projects, even if they review other projects. It covers every query and mutation but those that manage accounts. src/secrecy.stet names each one, so a new one isn't covered until it's added.
-- None of those mutations copies a secret to where the writer could see it, apart from a sent round's list. That isn't proved for a reviewer's mark or a lead's pick that changes nothing, which in today's code saves nothing. What was overruled makes no difference to what a send saves, and no mark makes any to what an approval or a send-back saves.
-- The secrets make no difference to the mail that those mutations queue: who it's to, what it says, and whether there is any.
-- The compiler checks that mail is only sent by way of the mutations listed in src/main.stet. So marking, picking and finishing have none of their own, and nor has a new mutation until it's listed. It also checks that the function which delivers a project's mail can't read the marks.
-- The compiler checks that what a mark or a last step says can only be read through one function, which is proved to refuse the writer and strangers. That doesn't stop new code from asking whether a paragraph has marks, whether a review has a last step, or who has finished.
-
-These proofs say nothing of the codes and links that are mailed for accounts, or of how long a reply or a mail takes.
-
-## What's only checked at run time
-- That only staff set someone else's name or address, and that nobody's address is edited.
-- That the writer isn't listed as a reviewer, and the limits on texts, answers, fees and included rounds, which are all in their types.
+### Where the proofs stop
+- They don't cover the page. "Confirmed" only means that someone's page told the server that it had shown this, and they may not have read it.
+- They assume that Stet's store works as it says, and don't cover a call that panics.
+- They're about accounts, and can't tell that two belong to one person. A disabled lead can't sign in to refuse a request, and its 168 hours run anyway.
+- The rules in src/state.stet cover any change that's saved, even by code that's added later. In data from an earlier release, only the counts of rounds and who leads are checked, when the server starts.
+- What's said above of secrets, of confirming, of what people are given and of what's accepted covers today's calls only. A new call needs its own claims, and a place in src/secrecy.stet.
+- The proofs of secrecy leave out the calls and the mail that manage accounts, and how long a reply or a mail takes. They also leave out a mark or a pick that changes nothing, which today saves nothing.
+- The compiler checks that only the calls listed in src/main.stet send mail, and that what a mark says is only read through a function that refuses the writer. New code could still ask whether a paragraph has marks, whether a review has had any activity, or who has finished.
+- Some rules are only checked as the server runs. Only staff set another's name or address, no address is edited, and the writer isn't a reviewer. The limits on texts, answers, fees and included rounds are checked in the same way.
 
 ## What's only tested
-- That everything else that's allowed works. A server that refused to start a project would keep the rules above.
-- That a draft with sound answers is accepted, that they're saved as typed, and that a refusal names the item at fault.
-- That drafts from before there were answers still open and can be sent back. test/data_before_answers.mjs starts on data that such a release saved.
-- That projects from before there were lines of activity show their latest post, round, send-back or approval. test/data_before_activity.mjs starts on data that such a release saved.
-- That reviewers are shown the right marks, outcomes and finishes, that each person's line is the latest that they may see, and that the history says what became of each draft. src/model.tests compares generated reviews with a plain model.
-- That the page shows people what they confirm, and everything else on the page, including its figures, that a new draft waits to be opened, and that unsaved comments and answers are kept. The writer's forecast of what will be outstanding uses the proved comparison, but what the form gives it is only tested.
-- That a change which the page has shown stops the next press, once. src/stopped_presses.tests puts a sign-in, an outage, a restart, another save or a long pause in between.
-- That the warning names just the paragraphs with unsaved words, and stays in view on a phone.
-- That copy, comments, answers and notes are shown with their spaces and tabs. src/spacing.tests measures them in Chromium.
-- That the right people are mailed, including a lead whom the writer asks to replace, and that a disabled account isn't.
-- That the routes for accounts don't tell the writer about marks, and that strangers and removed reviewers get nothing else of a project.
-- The limits on paragraphs, reviewers and invitations, and that requests and hand-overs count toward the last.
-- That someone's saved address is their own, and the rest of accounts and mail.
-- Other screens that are out of date, people acting at once, lost replies, crashes, and the largest review and answers that the limits allow.
+What the claims don't cover is only tested, mostly by scenes that run the real page against the real server.
+
+- Scenes check the whole page, including its stopped presses, its warnings of unsaved words, its figures and times, and the writer's forecast of what will be outstanding. src/readme.tests follows the example above.
+- Four steps that feed the proved ones are only tested: splitting a draft into paragraphs, looking up an item's answer, deciding that a mark is overruled, and giving a changed list of left-out comments a different SHA-256 digest.
+- Only tests show that other allowed calls work, such as starting a project or posting a draft with sound answers. A server that refused those would pass the proofs.
+- Tests check that reviewers are shown the right marks and finishes, that the history says what became of each draft, that a finish counts as activity, and that a list misses no project and has each one's latest line. src/model.tests compares generated reviews with a plain model.
+- Tests cover accounts, who is mailed, what strangers and removed reviewers are refused, and the limits on paragraphs, reviewers and invitations.
+- They also try people acting at once, lost replies and crashes. The scripts in test/ try the largest review and answers, and data that two earlier releases saved.
 
 ## Reading the code
-Start with src/ballot.stet, which decides what a disagreement is, and share/outstanding.stet, which decides what's outstanding. src/state.stet has the saved data and names its rules, src/rules.stet spells those out, and src/access.stet says who may do what. src/activity.stet finds each person's line for a project. The page is in site/src/, and starts at app.stet.
+The server is in src/, the page is in site/src/, and share/ has what both use. Start with src/ballot.stet, which decides what a disagreement is, and share/outstanding.stet, which decides what's outstanding. src/state.stet has the saved data and names its rules, src/rules.stet spells those out, and src/access.stet says who may do what. The page starts at app.stet. AGENTS.md says what to remember when you change it.
 
-The page uses Stet's look, dialogs, toasts, tabs, data table and diff view. It leaves out extra/sortable and extra/panes, since a draft is edited as one text and its screens scroll as a page, and the combobox, since suggesting people to invite would show who has an account. It has its own `deciding_on`, in site/src/decisions.stet, since Stet's forgets a change that arrives with a sign-in or another save, or that's ten minutes old. An answer names its paragraph by number, and not from a list, since 200 answers would each list 200 paragraphs.
+The page uses Stet's look, dialogs, toasts, tabs, data table and diff view. It leaves out extra/sortable and extra/panes, since a draft is edited as one text and its screens scroll as a page. It leaves out the combobox, since suggesting people to invite would show who has an account, and 200 answers would each list 200 paragraphs. It has its own `deciding_on`, in site/src/decisions.stet, since Stet's forgets a change that arrives with a sign-in or another save, or that's ten minutes old.
 
 ## Putting it online
 Stet's pages are experimental.
@@ -95,4 +99,4 @@ For a hosting service, run `stet release --verify --target x86_64-linux-gnu` and
 - STET_BEHIND_PROXY=https says that a proxy in front of it handles TLS. With no proxy, as on a local network, set it to `none`. Passwords and cookies then travel unencrypted.
 - DATA is the folder that it saves in, which has to be on a disk that lasts. After the first start, set DATA_THERE=1, so that it won't start empty if that disk is missing. Back it up with `out/backup --from FOLDER --to NEW_FOLDER`, and never with cp.
 - ADMIN_EMAIL and ADMIN_PASSWORD add an admin. Use an address that's yours, since its mail can reset the password. If no admin can sign in, a new address adds another. The app works without one. Admins and staff only manage accounts, and see no projects but their own. Any admin can demote or disable another.
-- SMTP is the mail relay's HOST:PORT, and SMTP_LOGIN is user:password@HOST if it needs a login. MAIL_FROM is the sender's address, and SITE_URL is where a mail's links lead.
+- SMTP is the mail relay's HOST:PORT, and SMTP_LOGIN is user:password@HOST if it needs a login. MAIL_FROM is the sender's address, and SITE_URL is where a mail's links lead. A built server starts with no settings, but nobody can join until SMTP is set, if only to `log`.
