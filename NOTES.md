@@ -58,8 +58,8 @@ A role belongs to one project, so someone can write for one and review another. 
 ### Rounds, send-backs and approvals
 - The writer's list doesn't say whose words they were, and leaves out paragraphs that are kept without comment.
 - When the included rounds run out, the lead can still send one, after accepting its fee. The app records fees, and takes no payments. A round keeps the fee that it was sent at, and if the writer adds an included round later, the next one is free.
-- Approving is free, and sends no comments.
-- The lead may send an open draft back however many rounds are left, and whatever is unsettled. The writer gets the old text and the instruction as first sent, and sees them while writing. The history and the draft show the send-back, with who sent it and when.
+- Approving is free and final, and sends no comments.
+- The lead may send an open draft back for one or more of its outstanding items, however many rounds are left, and whatever is unsettled. The writer gets the old text and the instruction as first sent, and sees them while writing. The history and the draft show the send-back, with who sent it and when.
 - The send, approve and send-back dialogs each say what going on would lose, and block nothing because of it. They keep their warning, their cost and their buttons in view, however long their lists are.
     - All three name each paragraph where the lead has typed a comment or their own words, and neither saved nor canceled them. A reviewer is warned likewise before they finish. A form that's only been opened, switched between keep, change and cut, or given spaces at its ends has no unsaved words.
     - The send and approve dialogs show the round's list, and apart from it each left-out comment, with its paragraph and author. A comment isn't left out if its paragraph is unsettled, if it's overruled, or if its words are being sent for that paragraph. They also list the outstanding items, and say that going on drops any that aren't asked for afresh.
@@ -78,7 +78,7 @@ A role belongs to one project, so someone can write for one and review another. 
 - A lead hands over at once. The writer can only ask for a named reviewer to take over, and then has to complete that request, since nothing happens by itself. Its button is disabled during the wait, by the device's clock.
 - The lead sees a request on every screen of the project, and everyone sees it on the team screen, with when its wait ends. Until it's completed, the lead may refuse it and the writer may withdraw it. It also ends if the lead changes or that reviewer is removed. A new one replaces it, and restarts the wait.
 - A removed reviewer's marks stay, and still count toward the round. The lead can't be removed until someone else is the lead. Nobody can leave a project by themselves.
-- A disabled account keeps its places and its marks. A request's wait runs even while the lead is disabled.
+- A disabled account keeps its places and its marks.
 
 ### The list of projects
 - Each project has a line on the latest activity that its reader may see: who did what, to which draft or round, and when. It uses that person's current name, even if they've been removed, and quotes no words. Of two things at one instant, it shows the second.

@@ -1,6 +1,9 @@
 // When a press is stopped. A page can't tell what has been read. So a change to what someone is
-// deciding on stops their next press, once, however the change arrived and however long ago. The
-// only exception is a change that they asked for on this screen, and all three of those are here.
+// deciding on stops their next press, once, however the change arrived and however long ago. It
+// doesn't if it's a mark, a pick or a request that they asked for on this screen.
+//
+// The margin's "Use this", "Undo" and "Agree" don't come through here, since marks are meant to keep
+// arriving beside them. The server still refuses those if the page is behind.
 import calls { CallError, Seen }
 import ../../src/ballot { Instruction }
 import ../../src/invitations { Offer }

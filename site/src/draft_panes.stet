@@ -6,9 +6,9 @@ import widgets/tabs
 import ../../src/drafts { ShownDraft }
 import ../../src/projects { Overview }
 import ../../src/reviews { Review }
+import ./followed_items { AnswersCard }
 import ./manuscript { PlainSheet }
 import ./outstanding_bar { OutstandingBar }
-import ./followed_items { AnswersCard }
 import ./review_sheet { ReviewSheet }
 import ./sent_cards { RoundCard, SentBackCard }
 

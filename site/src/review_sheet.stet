@@ -2,9 +2,9 @@
 import ../../src/drafts { ShownDraft }
 import ../../src/projects { Overview }
 import ../../src/reviews { Place, Review }
+import ./followed_items { ItemsBeside }
 import ./manuscript { Paragraph, Sheet }
 import ./margin { Margin, Mode }
-import ./followed_items { ItemsBeside }
 import ./review_bar { ReviewBar }
 
 pub view ReviewSheet(project: Overview, draft: ShownDraft, review: Review) {
