@@ -2,8 +2,8 @@
 // deciding on stops their next press, once, however the change arrived and however long ago. It
 // doesn't if it's a mark, a pick or a request that they asked for on this screen.
 //
-// The margin's "Use this", "Undo" and "Agree" don't come through here, since marks are meant to keep
-// arriving beside them. The server still refuses those if the page is behind.
+// The margin's "Use this", "Undo" and "Agree" don't come through here, since marks are meant to
+// keep arriving beside them. The server still refuses those if the page is behind.
 import calls { CallError, Seen }
 import ../../src/ballot { Instruction }
 import ../../src/invitations { Offer }
