@@ -70,8 +70,7 @@ pub fn start_project(
 }
 
 pub fn bring_in(inviter: TestClient, project_id: Str, newcomer: TestClient) {
-  name = newcomer.send(Server.account.my_name())
-  inviter.send(Server.invitations.invite(project_id, "{name}@example.com"))
+  inviter.send(Server.invitations.invite(project_id, "{newcomer.name}@example.com"))
   offers = newcomer.send(Server.invitations.mine())
   offer = offers.first_where(it => it.project_id == project_id) else panic("they were just invited")
   newcomer.send(Server.invitations.accept(Seen.of(offer)))
